@@ -1,0 +1,19 @@
+# Notes
+
+## Open questions about the spec
+- **What is the margin?** It's taken to be a band of a given width around the drawing's rectangle.
+  Cells may be added there, and in any cell of the drawing that the artist left open.
+- **Which cells are neighbors?** The eight around a cell, as in Life, on a grid with no edge.
+- **What is a troublesome area?** After a completed search, it's a rectangle whose cells can't all
+  hold still, whatever is added in or around it. After an early stop with no picture, it's only
+  where the search was stuck, and the message says so.
+
+## Rules that must always hold
+1. One step of the rule leaves my finished picture exactly as it is, and nothing is born in the
+   empty space outside its margin.
+2. Every cell that I fixed as live is live, and every cell that I fixed as empty is empty.
+3. Nothing is added outside my margin.
+4. If I'm told that it's minimal, a completed search has shown that no picture adds fewer cells.
+5. If I'm told that it's impossible, a completed search has shown that there's no picture, and that
+   the area I'm shown can't hold still.
+6. If the search didn't complete, I'm told that it stopped early.
