@@ -1,0 +1,15 @@
+// Places on a grid that has no edge. x runs to the right and y runs down.
+
+pub data Point { x: Int, y: Int }
+
+// A rectangle of cells. It includes its left and top, but not its right and bottom.
+pub data Area { left: Int, top: Int, right: Int, bottom: Int }
+
+pub fn Area.width(self) -> Int { @right - @left }
+pub fn Area.height(self) -> Int { @bottom - @top }
+pub fn Area.has(self, x: Int, y: Int) -> Bool { @left <= x < @right and @top <= y < @bottom }
+
+// Returns the area with a band of this width added on every side.
+pub fn Area.grown(self, band: Int) -> Area {
+  Area { left: @left - band, top: @top - band, right: @right + band, bottom: @bottom + band }
+}

@@ -1,0 +1,47 @@
+// What the artist asks for: the cells that are fixed, and the cells where additions are allowed.
+import ./area { Area }
+
+pub type Cell = live | empty | open
+
+// The first cell of the first row is at (0, 0), so the margin has negative places. A row that's
+// shorter than the width is open from its end.
+pub data Drawing { rows: List<List<Cell>>, width: Size, margin: u16 }
+
+// The line and the column count from 1.
+pub data UnknownSymbol { line: Int, column: Int }
+
+// A + is live so that a finished picture can be used as a drawing.
+table cell_of(symbol: u8) -> Cell? {
+  '#' or '+' => :live
+  '.'        => :empty
+  ' ' or '?' => :open
+  else       => none
+}
+
+pub fn Drawing.parse(text: Str, margin: u16) -> Drawing {
+  var rows = List<List<Cell>>(), width: Size = 0
+  for y, line in text.lines() {
+    var row = List<Cell>()
+    for x, symbol in line.bytes {
+      row.push(cell_of(symbol) else fail UnknownSymbol { line: y + 1, column: x + 1 })
+    }
+
+    width = max(width, row.size)
+    rows.push(row)
+  }
+
+  Drawing { rows, width, margin }
+}
+
+// The drawing and its margin. Every cell outside it has to be empty.
+pub fn Drawing.canvas(self) -> Area {
+  Area { left: 0, top: 0, right: @width, bottom: @rows.size }.grown(@margin)
+}
+
+// Every cell that could have a live neighbor, and so has to be checked.
+pub fn Drawing.reach(self) -> Area { @canvas().grown(1) }
+
+pub fn Drawing.at(self, x: Int, y: Int) -> Cell {
+  if not @canvas().has(x, y) { return :empty }
+  if 0 <= y < @rows.size and 0 <= x < @rows[y].size { @rows[y][x] } else { :open }
+}

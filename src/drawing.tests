@@ -1,0 +1,20 @@
+test "each symbol gives its cell" {
+  expect Drawing.parse("#+. ?", 0).rows == [[:live, :live, :empty, :open, :open]]
+}
+
+test "short rows and the margin are open, and all beyond is empty" {
+  drawing = Drawing.parse("#..\r\n#\r\n", 2)
+  expect drawing.canvas() == Area { left: -2, top: -2, right: 5, bottom: 4 }
+  expect drawing.at(0, 1) is :live and drawing.at(2, 0) is :empty
+
+  (x, y) = each((1, 1), (-2, -2), (4, 3))
+  expect drawing.at(x, y) is :open
+
+  (far_x, far_y) = each((-3, 0), (5, 0), (0, -3), (0, 4), (Int.max_value(), Int.min_value()))
+  expect drawing.at(far_x, far_y) is :empty
+}
+
+test "an unknown symbol is refused, with its place" {
+  expect Drawing.parse("##\n #é", 1) fails UnknownSymbol { line: 2, column: 3 }
+  expect Drawing.parse("\t#", 1) fails UnknownSymbol { line: 1, column: 1 }
+}
