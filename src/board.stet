@@ -1,0 +1,235 @@
+// A partly decided grid, in row bitmasks. It propagates forced values, and can undo them.
+//
+// The grid is cut into upright strips, so that a row of a strip is one word and the rows around it
+// are the words beside it. A strip owns the columns in its low 62 bits, and its top two bits mirror
+// the next strip's first two. So every cell has all of its neighbors in view in one strip.
+import ./area { Area, Point }
+import ./drawing { Cell, Drawing }
+import ./rule { Rule }
+import ./slices { Masks, Rows }
+
+pub const strip_width = 62
+pub const owned_bits: u64 = (1 << strip_width) - 1
+
+// How many rows are examined side by side.
+const lanes = 4
+
+// The empty words before the first strip, and after the last, that let a pass overhang the grid.
+const padding = lanes
+
+// Some cells of one word that were unknown.
+data Change { word: Size, to_live: u64, to_empty: u64 }
+
+// A state to go back to.
+pub type Mark { changes: Size, pub readonly added: Int }
+
+pub type Board {
+  pub readonly rule: Rule,
+  pub readonly masks: Masks,
+  pub readonly area: Area,  // The cells that may have to hold still, and a ring of their neighbors.
+  pub readonly live: List<u64>,
+  pub readonly unknown: List<u64>,
+  pub readonly checked: List<u64>,  // The cells that have to hold still.
+  pub readonly added: Int = 0,      // How many open cells have been made live.
+  pub readonly passes: Int = 0,     // How many passes propagation has made, as a measure of work.
+  pub readonly last_conflict: Point? = none,
+  trail: List<Change> = [],
+  pending: List<Size> = [],  // Words that have changed since the cells around them were examined.
+  is_pending: List<Bool>,
+}
+
+// Makes a board on which the cells of the area that pass the test have to hold still. Call `settle`
+// before deciding anything.
+pub fn Board.new(
+  rule: Rule,
+  inner: Area,
+  cell_at: fn(Int, Int) -> Cell,
+  is_checked: fn(Int, Int) -> Bool,
+) -> Board {
+  area = inner.grown(1)
+  strips = area.width().ceil_div(strip_width)
+  size = strips * area.height() + 2 * padding
+  zeros = List.filled(size, u64(0))
+  var board = Board {
+    rule,
+    masks: Masks.of(rule),
+    area,
+    live: zeros,
+    unknown: zeros,
+    checked: zeros,
+    is_pending: List.filled(size, false),
+  }
+
+  for word in reverse padding..size - padding {
+    start = board.point_of(word, 0)
+    for bit in 0..min(64, area.right - start.x) {
+      (x, y, cell) = (start.x + bit, start.y, u64(1) << bit)
+      match cell_at(x, y) {
+        :live => board.live[word] |= cell
+        :open => board.unknown[word] |= cell
+        :empty => {}
+      }
+
+      if 1 <= bit <= strip_width and inner.has(x, y) and is_checked(x, y) {
+        board.checked[word] |= cell
+      }
+    }
+
+    board.schedule(word)
+  }
+
+  board
+}
+
+// Makes a board on which only the cells of this area have to hold still. Any picture that finishes
+// the drawing also solves this board, so if the board has no solution then the drawing has none.
+pub fn Board.of(rule: Rule, drawing: Drawing, inner: Area) -> Board {
+  Board(rule, inner, (x, y) => drawing.at(x, y), (_, _) => true)
+}
+
+// The words that hold cells are first_word..end_word. On a board with one strip, they're its rows.
+pub const first_word = padding
+pub fn Board.end_word(self) -> Int { @live.size - padding }
+
+pub fn Board.point_of(self, word: Int, bit: Int) -> Point {
+  (strip, row) = ((word - padding) / @area.height(), (word - padding) % @area.height())
+  Point { x: @area.left + strip * strip_width + bit, y: @area.top + row }
+}
+
+pub inline fn rows_at(words: [u64], word: Int) -> Rows {
+  Rows { above: words[word - 1], middle: words[word], below: words[word + 1] }
+}
+
+// Decides one unknown cell, and all that follows from it. Returns false at a contradiction, after
+// which the board is only fit to be undone.
+pub fn Board.decide(edit self, word: Size, cell: u64, is_live: Bool) -> Bool {
+  if is_live { @assign(word, cell, 0) } else { @assign(word, 0, cell) }
+  @settle()
+}
+
+// Decides cells until no checked cell forces anything more. Returns false at a contradiction.
+pub simd fn Board.settle(edit self) -> Bool {
+  while @pending.pop() is some(word) {
+    if not @is_pending[word] { continue }
+    if not @examine(word) {
+      for other in @pending { @is_pending[other] = false }
+      @pending.clear()
+      return false
+    }
+  }
+
+  true
+}
+
+// Examines as many rows as there are lanes, from the one above this word, and decides what they
+// force in those rows and the two that border them.
+inline fn Board.examine(edit self, word: Size) -> Bool {
+  @passes += 1
+  for k in 0..lanes - 2 { @is_pending[word + k] = false }
+
+  top = word - 2
+  live = @live[top..top + lanes + 2]
+  unknown = @unknown[top..top + lanes + 2]
+  checked = @checked[top + 1..top + lanes + 1]
+
+  // For each row: the cells that are forced in it, and those that it forces above and below.
+  var own_live = [u64(0); lanes], near_live = [u64(0); lanes]
+  var own_empty = [u64(0); lanes], near_empty = [u64(0); lanes]
+  var stuck = [u64(0); lanes]
+  for k in 0..lanes {
+    found = slices.options(@masks, rows_at(live, k + 1), rows_at(unknown, k + 1))
+    (all_live, all_empty) = (checked[k] & ~found.can_spare, checked[k] & ~found.can_gain)
+    stuck[k] = checked[k] & ~(found.can_be_live | found.can_be_empty)
+    own_live[k] = beside(all_live) | (checked[k] & ~found.can_be_empty)
+    own_empty[k] = beside(all_empty) | (checked[k] & ~found.can_be_live)
+    near_live[k] = beside(all_live) | all_live
+    near_empty[k] = beside(all_empty) | all_empty
+  }
+
+  var to_live = [u64(0); lanes + 2], to_empty = [u64(0); lanes + 2]
+  for k in 0..lanes {
+    if stuck[k] != 0 { return @conflict(top + 1 + k, stuck[k]) }
+    to_live[k] |= near_live[k]
+    to_live[k + 1] |= own_live[k]
+    to_live[k + 2] |= near_live[k]
+    to_empty[k] |= near_empty[k]
+    to_empty[k + 1] |= own_empty[k]
+    to_empty[k + 2] |= near_empty[k]
+  }
+
+  // A cell that's forced both ways is made live. The cell that needed it empty is then examined
+  // again, and is the contradiction.
+  for k in 0..lanes + 2 {
+    forced = (to_live[k] | to_empty[k]) & @unknown[top + k]
+    if forced != 0 { @assign(top + k, forced & to_live[k], forced & ~to_live[k]) }
+  }
+
+  true
+}
+
+inline fn beside(cells: u64) -> u64 { (cells <<% 1) | (cells >> 1) }
+
+fn Board.conflict(edit self, word: Int, cells: u64) -> Bool {
+  @last_conflict = @point_of(word, cells.trailing_zeros())
+  false
+}
+
+// Decides unknown cells of one word, along with their mirrors in the strips on either side.
+inline fn Board.assign(edit self, word: Size, to_live: u64, to_empty: u64) {
+  @write(word, to_live, to_empty)
+
+  (cells, height) = (to_live | to_empty, @area.height())
+  if word + height < @end_word() and cells >> strip_width != 0 {
+    @write(word + height, to_live >> strip_width, to_empty >> strip_width)
+  }
+
+  if word - height >= first_word and cells <<% strip_width != 0 {
+    @write(word - height, to_live <<% strip_width, to_empty <<% strip_width)
+  }
+}
+
+inline fn Board.write(edit self, word: Size, to_live: u64, to_empty: u64) {
+  @live[word] |= to_live
+  @unknown[word] &= ~(to_live | to_empty)
+  @added += (to_live & owned_bits).count_ones()
+  @trail.push(Change { word, to_live, to_empty })
+  @schedule(word)
+}
+
+inline fn Board.schedule(edit self, word: Size) {
+  if not @is_pending[word] {
+    @is_pending[word] = true
+    @pending.push(word)
+  }
+}
+
+// Call this on a board that has settled.
+pub fn Board.mark(self) -> Mark { Mark { changes: @trail.size, added: @added } }
+
+pub fn Board.undo(edit self, mark: Mark) {
+  for change in @trail[mark.changes..] {
+    @live[change.word] &= ~change.to_live
+    @unknown[change.word] |= change.to_live | change.to_empty
+  }
+
+  @trail.truncate(mark.changes)
+  @added = mark.added
+}
+
+// Returns the open cells that have been made live.
+pub fn Board.additions(self) -> List<Point> {
+  var points = List<Point>()
+  for change in @trail {
+    each_bit(change.to_live & owned_bits, bit => points.push(@point_of(change.word, bit)))
+  }
+
+  points
+}
+
+pub inline fn each_bit(cells: u64, visit: fn(Int)) {
+  var remaining = cells
+  while remaining != 0 {
+    visit(remaining.trailing_zeros())
+    remaining &= remaining - 1
+  }
+}

@@ -1,0 +1,33 @@
+// Random problems for the tests.
+import random
+import ./drawing { Cell, Drawing }
+import ./rule { Rule }
+
+pub fn rule_of(text: Str) -> Rule { Rule.parse(text) else panic("a rule") }
+
+// Half of the rules are well known. None has a birth with no neighbors.
+pub fn any_rule(edit rng: random.Rng) -> Rule {
+  if rng.chance(0.5) {
+    known = ["B3/S23", "B3/S23", "B36/S23", "B3/S12345", "B3678/S34678", "B36/S125", "B45/S2345"]
+    return rule_of(known[rng.below(known.size)])
+  }
+
+  var rule = rule_of("B/S")
+  for count in 0..9 {
+    rule.births[count] = count > 0 and rng.chance(if count < 3 { 0.1 } else { 0.3 })
+    rule.survivals[count] = rng.chance(0.5)
+  }
+
+  rule
+}
+
+// Each cell is fixed with the given chance, and most of those that are fixed are live.
+pub fn any_drawing(edit rng: random.Rng, width: Size, height: Size, fixed: F64) -> Drawing {
+  rows = List.filled_by(height, _ => {
+    List.filled_by(width, _ => {
+      if not rng.chance(fixed) { Cell.open } else if rng.chance(0.7) { :live } else { :empty }
+    })
+  })
+
+  Drawing { rows, width, margin: 0 }
+}
