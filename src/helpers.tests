@@ -31,3 +31,17 @@ pub fn any_drawing(edit rng: random.Rng, width: Size, height: Size, fixed: F64) 
 
   Drawing { rows, width, margin: 0 }
 }
+
+// Returns a drawing with few enough open cells for the plain solver.
+pub fn small_drawing(edit rng: random.Rng) -> Drawing {
+  (width, height, margin) =
+    [(4, 4, 0), (3, 6, 0), (7, 3, 0), (5, 4, 0), (2, 2, 1), (3, 2, 1)][rng.below(6)]
+  Drawing { ..any_drawing(edit rng, width, height, 0.35), margin: u16(margin) }
+}
+
+// Returns the same problem, after this many columns of empty cells. The drawing can't have a
+// margin.
+pub fn moved_right(drawing: Drawing, columns: Size) -> Drawing {
+  rows = drawing.rows.map(row => List.filled(columns, Cell.empty) + row)
+  Drawing { rows, width: drawing.width + columns, margin: 0 }
+}

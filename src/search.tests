@@ -1,0 +1,47 @@
+import random
+import ./drawing { Drawing }
+import ./helpers { any_drawing, any_rule, moved_right, small_drawing }
+import ./plain
+import ./rule { life }
+
+fn completed(rule: Rule, drawing: Drawing, limit: Int = no_limit) -> Search {
+  var search = Search(Board.of(rule, drawing, drawing.reach()), limit)
+  while not search.is_complete { search.advance(7) }
+  if search.best is some(additions) { expect plain.is_solution(rule, drawing, additions) }
+  search
+}
+
+test "it adds as few cells as the plain solver" (seed: u64) {
+  var rng = random.new(seed)
+  (rule, drawing) = (any_rule(edit rng), small_drawing(edit rng))
+  fewest = plain.fewest_additions(rule, drawing)
+  expect completed(rule, drawing).best?.size == fewest
+
+  // A bound that's too high would only show at the tightest limit.
+  if fewest is some(count) {
+    expect completed(rule, drawing, count).best?.size == count
+    expect completed(rule, drawing, count - 1).best is none
+  }
+}
+
+test "the seam between two strips makes no difference" (seed: u64) {
+  var rng = random.new(seed)
+  (rule, drawing) = (any_rule(edit rng), any_drawing(edit rng, 6, 5, 0.2))
+  fewest = completed(rule, drawing).best?.size
+  for columns in 54..63 {
+    expect completed(rule, moved_right(drawing, columns), fewest else no_limit).best?.size == fewest
+  }
+}
+
+test "one cell becomes a block or a tub, and a still life is left alone" {
+  expect completed(life, Drawing.parse("#", 2)).best?.size == 3
+  expect completed(life, Drawing.parse("##\n##", 2)).best?.size == 0
+  expect completed(life, Drawing.parse("#", 0)).best is none
+}
+
+test "a search that's cut short isn't complete" {
+  drawing = Drawing.parse("#####", 3)
+  var search = Search(Board.of(life, drawing, drawing.reach()), no_limit)
+  search.advance(10)
+  expect not search.is_complete
+}
