@@ -1,0 +1,80 @@
+// What the artist sees: a picture, a verdict and an exit code.
+import ./area { Area }
+import ./drawing { Drawing }
+import ./picture { Picture }
+import ./solver { Outcome }
+
+pub data Report { picture: Text, verdict: Text, exit_code: u8 }
+
+pub fn Report.of(outcome: Outcome, drawing: Drawing) -> Report {
+  match outcome {
+    :minimal(found) => Report {
+      picture: draw_picture(found, drawing),
+      verdict: "minimal: it holds still with {added(found, drawing)} added",
+      exit_code: 0,
+    }
+    :impossible(trouble) => Report {
+      picture: draw_trouble(trouble, drawing),
+      verdict: "impossible: the marked area can't hold still ({describe(trouble)})",
+      exit_code: 1,
+    }
+    :space_fills => Report {
+      picture: "",
+      verdict: "impossible: under a rule with B0, the empty space outside the margin comes alive",
+      exit_code: 1,
+    }
+    :stopped_with(found) => Report {
+      picture: draw_picture(found, drawing),
+      verdict: "stopped early: it holds still with {added(found, drawing)} added, but fewer may do",
+      exit_code: 3,
+    }
+    :stopped_at(trouble) => Report {
+      picture: draw_trouble(trouble, drawing),
+      verdict: "stopped early: no picture yet, and stuck in the marked area ({describe(trouble)})",
+      exit_code: 4,
+    }
+  }
+}
+
+fn added(found: Picture, drawing: Drawing) -> Text {
+  live = found.rows.sum(row => row.count(is_live => is_live))
+  fixed = drawing.rows.sum(row => row.count(cell => cell is :live))
+  (live - fixed).with_noun("cell", "cells")
+}
+
+// Places are those of the artist's file, so the margin above and to the left is at 0 and below.
+fn describe(area: Area) -> Text {
+  "{span("line", area.top + 1, area.bottom)}, {span("column", area.left + 1, area.right)}"
+}
+
+fn span(noun: Str, first: Int, last: Int) -> Text {
+  if first == last { "{noun} {first}" } else { "{noun}s {first} to {last}" }
+}
+
+fn draw_picture(found: Picture, drawing: Drawing) -> Text {
+  draw(found.canvas, (x, y) => {
+    if not found.is_live(x, y) { '.' } else if drawing.at(x, y) is :live { '#' } else { '+' }
+  })
+}
+
+// The trouble may be a birth just outside the margin, so this draws one more ring of cells.
+fn draw_trouble(trouble: Area, drawing: Drawing) -> Text {
+  draw(drawing.reach(), (x, y) => trouble_symbol(drawing.at(x, y) is :live, trouble.has(x, y)))
+}
+
+table trouble_symbol(is_live: Bool, is_marked: Bool) -> u8 {
+  true  | true  => 'X'
+  false | true  => '!'
+  true  | false => '#'
+  false | false => '.'
+}
+
+fn draw(area: Area, symbol_at: fn(Int, Int) -> u8) -> Text {
+  var text = ""
+  for y in area.top..area.bottom {
+    for x in area.left..area.right { text.push(symbol_at(x, y)) }
+    text.push('\n')
+  }
+
+  text
+}
