@@ -13,3 +13,18 @@ pub fn Area.has(self, x: Int, y: Int) -> Bool { @left <= x < @right and @top <= 
 pub fn Area.grown(self, band: Int) -> Area {
   Area { left: @left - band, top: @top - band, right: @right + band, bottom: @bottom + band }
 }
+
+// Returns the square of cells that are within this distance of a point.
+pub fn Area.around(point: Point, radius: Int) -> Area {
+  Area { left: point.x, top: point.y, right: point.x + 1, bottom: point.y + 1 }.grown(radius)
+}
+
+// Returns the cells that are in both areas, which have to overlap.
+pub fn Area.within(self, other: Area) -> Area {
+  Area {
+    left: max(@left, other.left),
+    top: max(@top, other.top),
+    right: min(@right, other.right),
+    bottom: min(@bottom, other.bottom),
+  }
+}

@@ -35,6 +35,22 @@ test "the rule is the artist's" with scenarios {
   })
 }
 
+test "an impossible drawing is printed with its trouble marked" with scenarios {
+  with_tool(() => {
+    expect run_command("-m 0 -r B3/S12", input: "###") == CommandResult {
+      exit_code: 1,
+      stdout: "..!..\n.###.\n.....\n",
+      stderr: "impossible: the marked area can't hold still (line 0, column 2)\n",
+    }
+
+    expect run_command("-m 1", input: " #\n###\n #") == CommandResult {
+      exit_code: 1,
+      stdout: ".......\n.......\n...#...\n..#X#..\n...#...\n.......\n.......\n",
+      stderr: "impossible: the marked area can't hold still (line 2, column 2)\n",
+    }
+  })
+}
+
 test "an empty drawing already holds still" with scenarios {
   with_tool(() => {
     expect run_command("-m 0", input: "")

@@ -5,6 +5,7 @@ import ./drawing { Drawing }
 import ./picture { Picture, holds_still, respects }
 import ./rule { Rule }
 import ./search { Search, no_limit }
+import ./trouble { Trouble }
 
 // The work in one turn, which takes about a millisecond.
 const turn_work = 10_000
@@ -16,16 +17,36 @@ pub type Outcome =
   | stopped_with(Picture)
   | stopped_at(Area)  // There's no picture yet, and this is where the search was stuck.
 
-pub type Solver { pub readonly rule: Rule, pub readonly drawing: Drawing, search: Search }
+pub type Solver {
+  pub readonly rule: Rule,
+  pub readonly drawing: Drawing,
+  search: Search,
+  trouble: Trouble? = none,  // It's set once a completed search has found no picture.
+}
 
 pub fn Solver.new(rule: Rule, take drawing: Drawing) -> Solver {
   search = Search(Board.of(rule, drawing, drawing.reach()), no_limit)
   Solver { rule, drawing, search }
 }
 
-pub fn Solver.is_done(self) -> Bool { @rule.births[0] or @search.is_complete }
+pub fn Solver.is_done(self) -> Bool {
+  if @trouble is some(found) { return found.is_narrowed() }
+  @rule.births[0] or (@search.is_complete and @search.best is not none)
+}
 
-pub fn Solver.take_turn(edit self) { @search.advance(turn_work) }
+pub fn Solver.take_turn(edit self) {
+  if edit @trouble is some(found) { return found.narrow(@rule, @drawing) }
+
+  @search.advance(turn_work)
+  if @search.is_complete and @search.best is none {
+    @trouble = Trouble(@refuted_near_conflict() else @drawing.reach())
+  }
+}
+
+// On a large drawing, this is a much quicker start than narrowing down from all of it.
+fn Solver.refuted_near_conflict(self) -> Area? {
+  trouble.refuted_near(@rule, @drawing, try @search.board.last_conflict)
+}
 
 pub fn Solver.outcome(self) -> Outcome {
   claim if result is :minimal(found) | :stopped_with(found) {
@@ -38,7 +59,7 @@ pub fn Solver.outcome(self) -> Outcome {
     return if @search.is_complete { :minimal(found) } else { :stopped_with(found) }
   }
 
-  if @search.is_complete { :impossible(@drawing.reach()) } else { :stopped_at(@drawing.reach()) }
+  if @trouble is some(found) { :impossible(found.area) } else { :stopped_at(@drawing.reach()) }
 }
 
 fn Solver.checked_picture(self, additions: [Point]) -> Picture {
