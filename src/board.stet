@@ -203,6 +203,9 @@ inline fn Board.schedule(edit self, word: Size) {
   }
 }
 
+// Changes which cells of a word have to hold still. It doesn't examine them.
+pub fn Board.set_checked(edit self, word: Size, cells: u64) { @checked[word] = cells }
+
 // Call this on a board that has settled.
 pub fn Board.mark(self) -> Mark { Mark { changes: @trail.size, added: @added } }
 

@@ -1,0 +1,51 @@
+// Remembers how many additions the rest of a sweep needs. It's a cache: an entry may be pushed out,
+// which only costs time, but whole keys are compared, so it never answers for another key.
+
+const initial_slots = 1 << 10
+const max_slots = 1 << 22  // This comes to 128 MB.
+
+// The rows from this word on are undecided, and the two rows above it have these live cells.
+pub data Frontier { word: Size, upper: u64, lower: u64 }
+
+// No solution adds fewer cells than this. If it's exact, one adds just that many.
+pub data Need { additions: i32, is_exact: Bool }
+
+data Slot { frontier: Frontier, need: Need }
+
+// Nothing needs fewer than no additions, so an unused slot is true of any frontier.
+const nothing_known = Need { additions: 0, is_exact: false }
+const unused = Slot { frontier: Frontier { word: 0, upper: 0, lower: 0 }, need: nothing_known }
+
+pub type Memo { slots: List<Slot>, stores: Int = 0 } where slots.size > 0
+
+pub fn Memo.new() -> Memo { Memo { slots: List.filled(initial_slots, unused) } }
+
+pub fn Memo.get(self, frontier: Frontier) -> Need {
+  slot = @slots[slot_of(frontier, @slots.size)]
+  if slot.frontier == frontier { slot.need } else { nothing_known }
+}
+
+pub fn Memo.put(edit self, frontier: Frontier, need: Need) {
+  @stores += 1
+  if @stores > @slots.size / 4 and @slots.size < max_slots { @grow() }
+  @slots[slot_of(frontier, @slots.size)] = Slot { frontier, need }
+}
+
+fn Memo.grow(edit self) {
+  var larger = List.filled(4 * @slots.size, unused)
+  for slot in @slots { larger[slot_of(slot.frontier, larger.size)] = slot }
+  @slots = larger
+}
+
+inline fn slot_of(frontier: Frontier, slots: Size) -> Int {
+  require slots > 0
+
+  hash = mix(mix(frontier.upper +% u64(frontier.word).rotate_left(48)) ^ frontier.lower)
+  Int(hash & u64(slots - 1))
+}
+
+// The factor is 2^64 over the golden ratio.
+inline fn mix(bits: u64) -> u64 {
+  factor = u64(0x9e37_79b9_7f4a_7c15)
+  (bits *% factor) ^ bits.mul_high(factor)
+}

@@ -1,0 +1,52 @@
+import random
+import ./helpers { any_drawing, any_rule, small_drawing }
+import ./plain
+import ./rule { life }
+import ./search { Search, no_limit }
+
+// Returns the fewest additions, and checks that no floor on the way was above that.
+fn swept(rule: Rule, drawing: Drawing) -> Int? {
+  var sweep = Sweep.of(rule, drawing) else panic("it's narrow"), highest_floor = 0
+  while sweep.progress is :running {
+    sweep.advance(7)
+    highest_floor = max(highest_floor, sweep.floor())
+  }
+
+  :solved(additions) = sweep.progress else return none
+  expect plain.is_solution(rule, drawing, additions) and highest_floor == additions.size
+  additions.size
+}
+
+test "it adds as few cells as the plain solver" (seed: u64) {
+  var rng = random.new(seed)
+  (rule, drawing) = (any_rule(edit rng), small_drawing(edit rng))
+  expect swept(rule, drawing) == plain.fewest_additions(rule, drawing)
+}
+
+// These are too large for the plain solver, and long enough for the memo and the floors to matter.
+test "it agrees with the other search on longer drawings, either way up" (seed: u64) {
+  var rng = random.new(seed)
+  (width, height) = [(5, 11), (11, 5), (4, 16), (7, 7)][rng.below(4)]
+  (rule, drawing) = (any_rule(edit rng), any_drawing(edit rng, width, height, 0.15))
+  fewest = swept(rule, drawing)
+  var search = Search(Board.of(rule, drawing, drawing.reach()), fewest else no_limit)
+  while not search.is_complete { search.advance(1000) }
+  expect search.best?.size == fewest
+}
+
+test "its work grows in proportion to the drawing's length" {
+  works = [20, 80].map(dots => {
+    var sweep = Sweep.of(life, Drawing.parse("#     ".repeat(dots), 1)) else panic("it's narrow")
+    sweep.advance(1_000_000)
+    expect sweep.progress is :solved(additions) and additions.size == 3 * dots
+    sweep.work()
+  })
+
+  expect works[1] < 5 * works[0]
+}
+
+test "it takes the widest drawing that fits in a strip, and no wider" {
+  block = "##".pad_start(58) + "\n"
+  expect swept(life, Drawing.parse("\n".repeat(60) + block + "#".pad_start(58), 0)) == 1
+  expect Sweep.of(life, Drawing.parse(" ".repeat(59) + "\n".repeat(59), 0)) is none
+}
