@@ -65,7 +65,7 @@ test "a search that's stopped says so" with scenarios {
       expect result.exit_code == 4 and result.stderr.starts_with("stopped early: no picture yet")
     }
 
-    result = run_command("--turns 2", input: "#   #   #   #   #")
+    result = run_command("--turns 2 -m 3", input: "#".repeat(60))
     expect result.exit_code == 3 and result.stderr.starts_with("stopped early: it holds still")
   })
 }

@@ -23,9 +23,10 @@ pub fn Report.of(outcome: Outcome, drawing: Drawing) -> Report {
       verdict: "impossible: under a rule with B0, the empty space outside the margin comes alive",
       exit_code: 1,
     }
-    :stopped_with(found) => Report {
+    :stopped_with(found, floor) => Report {
       picture: draw_picture(found, drawing),
-      verdict: "stopped early: it holds still with {added(found, drawing)} added, but fewer may do",
+      verdict: "stopped early: it holds still with {added(found, drawing)} added, but fewer may do"
+        + if floor > 0 { " (it takes at least {floor.with_commas()})" } else { "" },
       exit_code: 3,
     }
     :stopped_at(trouble) => Report {

@@ -1,0 +1,54 @@
+import random
+import ./helpers { any_rule, small_drawing }
+import ./plain
+import ./rule { life }
+
+fn additions_in(found: Picture, drawing: Drawing) -> List<Point> {
+  var additions = List<Point>()
+  for y in found.canvas.top..found.canvas.bottom {
+    for x in found.canvas.left..found.canvas.right {
+      if found.is_live(x, y) and drawing.at(x, y) is not :live { additions.push(Point { x, y }) }
+    }
+  }
+
+  additions
+}
+
+// Checks what the artist would be told at this point, given the true answer.
+fn expect_honest(solver: Solver, fewest: Int?) {
+  (rule, drawing) = (solver.rule, solver.drawing)
+  match solver.outcome() {
+    :minimal(found) => {
+      additions = additions_in(found, drawing)
+      expect plain.is_solution(rule, drawing, additions) and additions.size == fewest
+    }
+    :stopped_with(found, floor) => {
+      expect plain.is_solution(rule, drawing, additions_in(found, drawing))
+      expect fewest is some(count) and floor <= count and not solver.is_done()
+    }
+    :impossible(area) =>
+      expect fewest is none and plain.fewest_additions(rule, drawing, area) is none
+    :space_fills => expect rule.births[0]
+    :stopped_at(_) => expect not solver.is_done()
+  }
+}
+
+fn expect_honest_at_every_turn(rule: Rule, drawing: Drawing, fewest: Int?) {
+  var solver = Solver(rule, drawing)
+  expect_honest(solver, fewest)
+  while not solver.is_done() {
+    solver.take_turn()
+    expect_honest(solver, fewest)
+  }
+}
+
+test "wherever it's stopped, what it says agrees with the plain solver" (seed: u64) {
+  var rng = random.new(seed)
+  (rule, drawing) = (any_rule(edit rng), small_drawing(edit rng))
+  expect_honest_at_every_turn(rule, drawing, plain.fewest_additions(rule, drawing))
+}
+
+// The dots are too far apart to share any cells, and each needs three.
+test "and on a drawing that takes many turns" {
+  expect_honest_at_every_turn(life, Drawing.parse("#       ".repeat(12), 3), 36)
+}
