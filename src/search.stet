@@ -87,6 +87,7 @@ simd fn Search.survey(edit self) -> Survey {
   var survey = Survey.solved, fewest = 10
   for word in first_word..end {
     var remaining = @troubled[word]
+    @surveyed += remaining.count_ones() / 2
     while remaining != 0 {
       // The cell's square of nine starts one column to its left.
       left = remaining.trailing_zeros() - 1

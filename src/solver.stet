@@ -1,7 +1,8 @@
-// Runs the searches in turns, and says what's known when one completes or they're stopped.
+// Runs the mender and the two complete searches in turns, and says what's known at any point.
 import ./area { Area, Point }
 import ./board { Board }
 import ./drawing { Drawing }
+import ./mender { Mender }
 import ./picture { Picture, holds_still, respects }
 import ./rule { Rule }
 import ./search { Search, no_limit }
@@ -10,6 +11,9 @@ import ./trouble { Trouble }
 
 // The work in one method's turn, which takes about a third of a millisecond.
 const turn_work = 10_000
+
+// After this many failures to repair a cell, it's worth asking whether that can be done at all.
+const suspicious_failures = 20
 
 pub type Outcome =
   | minimal(Picture)
@@ -23,61 +27,73 @@ pub type Solver {
   pub readonly drawing: Drawing,
   search: Search,
   sweep: Sweep?,
-  best: List<Point>? = none,  // The additions of the best picture so far.
+  mender: Mender,  // It keeps the best picture so far, whichever method found that.
   floor: Int = 0,  // Completed searches have ruled out every picture with fewer additions.
   trouble: Trouble? = none,  // It's set once a completed search has found no picture.
+  last_suspect: Point? = none,
 }
 
 pub fn Solver.new(rule: Rule, take drawing: Drawing) -> Solver {
   search = Search(Board.of(rule, drawing, drawing.reach()), no_limit)
-  Solver { rule, search, sweep: Sweep.of(rule, drawing), drawing }
+  sweep = Sweep.of(rule, drawing, drawing.reach())
+  Solver { rule, search, sweep, mender: Mender(drawing), drawing }
 }
 
 pub fn Solver.is_done(self) -> Bool {
   if @trouble is some(found) { return found.is_narrowed() }
-  @rule.births[0] or @best?.size == @floor
+  @rule.births[0] or (@mender.is_still and @mender.added == @floor)
 }
 
 pub fn Solver.take_turn(edit self) {
-  if edit @trouble is some(found) { return found.narrow(@rule, @drawing) }
+  if edit @trouble is some(found) { return found.narrow(@rule, @drawing, turn_work) }
 
-  @run_search()
+  if @is_searching() { @run_mender() }
+  if @is_searching() { @run_search() }
   if @is_searching() { @run_sweep() }
 }
 
 fn Solver.is_searching(self) -> Bool { @trouble is none and not @is_done() }
+
+fn Solver.run_mender(edit self) {
+  @mender.advance(@rule, @drawing, 2 * turn_work)
+  if @mender.is_still {
+    @search.must_beat(@mender.added)
+  } else if @mender.failures >= suspicious_failures and @last_suspect != @mender.cursor {
+    @last_suspect = @mender.cursor
+    @trouble = @refuted_near(@mender.cursor).map(area => Trouble(area))
+  }
+}
 
 fn Solver.run_search(edit self) {
   @search.advance(turn_work)
   if @search.best is some(additions) { @offer(additions) }
   if not @search.is_complete { return }
 
-  // The search's limit was one less than the best, whichever method found that.
-  if @best is some(additions) {
-    @floor = additions.size
+  // The search's limit was one less than the best picture's additions, if there is one.
+  if @mender.is_still {
+    @floor = @search.limit + 1
   } else {
-    @trouble = Trouble(@refuted_near(@search.board.last_conflict) else @drawing.reach())
+    // On a large drawing, the last conflict is a much quicker start than all of it.
+    area = @refuted_near(@search.board.last_conflict) else @drawing.reach()
+    @trouble = Trouble(area, @search.work())
   }
 }
 
 fn Solver.run_sweep(edit self) {
   edit sweep = @sweep else return
-  sweep.advance(4 * turn_work)  // Where a sweep is possible, it's the likeliest to finish.
+  sweep.advance(4 * turn_work)  // Where a sweep is possible, it's the likeliest to complete.
   @floor = sweep.floor()
   match sweep.progress {
     :running => {}
     :solved(additions) => @offer(additions)
-    :impossible => @trouble = Trouble(@drawing.reach())
+    :impossible => @trouble = Trouble(@drawing.reach(), sweep.work())
   }
 }
 
 fn Solver.offer(edit self, additions: [Point]) {
-  if @best is some(best) and best.size <= additions.size { return }
-  @best = copy additions
-  @search.must_beat(additions.size)
+  if not @mender.is_still or additions.size < @mender.added { @mender.adopt(@drawing, additions) }
 }
 
-// On a large drawing, this is a much quicker start than narrowing down from all of it.
 fn Solver.refuted_near(self, point: Point?) -> Area? {
   trouble.refuted_near(@rule, @drawing, try point)
 }
@@ -88,19 +104,12 @@ pub fn Solver.outcome(self) -> Outcome {
   }
 
   if @rule.births[0] { return :space_fills }
-  if @best is some(additions) {
-    found = @checked_picture(additions)
-    return if additions.size == @floor { :minimal(found) } else { :stopped_with(found, @floor) }
+  if @trouble is some(found) { return :impossible(found.area) }
+  if not @mender.is_still {
+    return :stopped_at(Area.around(@mender.cursor, 2).within(@drawing.reach()))
   }
 
-  if @trouble is some(found) { :impossible(found.area) } else { :stopped_at(@drawing.reach()) }
-}
-
-fn Solver.checked_picture(self, additions: [Point]) -> Picture {
-  claim holds_still(@rule, result) and respects(@drawing, result)
-
-  var found = Picture.of(@drawing)
-  for point in additions { found.set(point, true) }
-  if not found.finishes(@drawing, @rule) { panic("the search's picture failed its check") }
-  found
+  found = @mender.picture
+  if not found.finishes(@drawing, @rule) { panic("the best picture failed its check") }
+  if @mender.added == @floor { :minimal(found) } else { :stopped_with(found, @floor) }
 }

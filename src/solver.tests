@@ -52,3 +52,16 @@ test "wherever it's stopped, what it says agrees with the plain solver" (seed: u
 test "and on a drawing that takes many turns" {
   expect_honest_at_every_turn(life, Drawing.parse("#       ".repeat(12), 3), 36)
 }
+
+// Propagation alone doesn't refute the corner, and the search is lost among the dots above it.
+test "trouble is found in a large drawing, behind much that's easy" {
+  dots = ("#       ".repeat(9) + "\n".repeat(8)).repeat(8)
+  corner = "#  #\n#  ##\n#   #\n#\n"
+  var solver = Solver(life, Drawing.parse(dots + corner, 2))
+  expect not solver.search.is_complete
+  for _ in 0..200 {
+    if not solver.is_done() { solver.take_turn() }
+  }
+
+  expect solver.outcome() is :impossible(area) and area.top >= 62 and area.right <= 9
+}

@@ -45,17 +45,17 @@ pub type Sweep {
   steps: Int = 0,
 }
 
-// Returns none if the drawing doesn't fit in a strip either way up.
-pub fn Sweep.of(rule: Rule, drawing: Drawing) -> Sweep? {
-  reach = drawing.reach()
-  if min(reach.width(), reach.height()) + 2 > strip_width { return none }
+// Only the area's cells have to hold still. Returns none if it doesn't fit in a strip either way
+// up.
+pub fn Sweep.of(rule: Rule, drawing: Drawing, area: Area) -> Sweep? {
+  if min(area.width(), area.height()) + 2 > strip_width { return none }
 
-  is_turned = reach.width() > reach.height()
+  is_turned = area.width() > area.height()
   var board = if is_turned {
-    turned = Area { left: reach.top, top: reach.left, right: reach.bottom, bottom: reach.right }
+    turned = Area { left: area.top, top: area.left, right: area.bottom, bottom: area.right }
     Board(rule, turned, (x, y) => drawing.at(y, x), (_, _) => true)
   } else {
-    Board.of(rule, drawing, reach)
+    Board.of(rule, drawing, area)
   }
 
   progress = if board.settle() { Progress.running } else { :impossible }

@@ -4,9 +4,11 @@ import ./plain
 import ./rule { life }
 import ./search { Search, no_limit }
 
+fn whole_sweep(rule: Rule, drawing: Drawing) -> Sweep? { Sweep.of(rule, drawing, drawing.reach()) }
+
 // Returns the fewest additions, and checks that no floor on the way was above that.
 fn swept(rule: Rule, drawing: Drawing) -> Int? {
-  var sweep = Sweep.of(rule, drawing) else panic("it's narrow"), highest_floor = 0
+  var sweep = whole_sweep(rule, drawing) else panic("it's narrow"), highest_floor = 0
   while sweep.progress is :running {
     sweep.advance(7)
     highest_floor = max(highest_floor, sweep.floor())
@@ -36,7 +38,7 @@ test "it agrees with the other search on longer drawings, either way up" (seed: 
 
 test "its work grows in proportion to the drawing's length" {
   works = [20, 80].map(dots => {
-    var sweep = Sweep.of(life, Drawing.parse("#     ".repeat(dots), 1)) else panic("it's narrow")
+    var sweep = whole_sweep(life, Drawing.parse("#     ".repeat(dots), 1)) else panic("it's narrow")
     sweep.advance(1_000_000)
     expect sweep.progress is :solved(additions) and additions.size == 3 * dots
     sweep.work()
@@ -48,5 +50,5 @@ test "its work grows in proportion to the drawing's length" {
 test "it takes the widest drawing that fits in a strip, and no wider" {
   block = "##".pad_start(58) + "\n"
   expect swept(life, Drawing.parse("\n".repeat(60) + block + "#".pad_start(58), 0)) == 1
-  expect Sweep.of(life, Drawing.parse(" ".repeat(59) + "\n".repeat(59), 0)) is none
+  expect whole_sweep(life, Drawing.parse(" ".repeat(59) + "\n".repeat(59), 0)) is none
 }

@@ -5,7 +5,7 @@ import ./rule { life }
 
 fn narrowed(rule: Rule, drawing: Drawing) -> Area {
   var trouble = Trouble(drawing.reach())
-  while not trouble.is_narrowed() { trouble.narrow(rule, drawing) }
+  while not trouble.is_narrowed() { trouble.narrow(rule, drawing, 50) }
   trouble.area
 }
 
@@ -35,4 +35,29 @@ test "in Life, the trouble with a T is the crowded cell at the top of its stem" 
 
 test "no area of a drawing that can be finished is refuted" {
   expect refuted_near(life, Drawing.parse("#####", 3), Point { x: 2, y: 0 }) is none
+}
+
+test "the sweep judges any part of a drawing as the plain solver does" (seed: u64) {
+  var rng = random.new(seed)
+  (rule, drawing) = (any_rule(edit rng), small_drawing(edit rng))
+  middle = Point { x: rng.below(drawing.width), y: rng.below(drawing.rows.size) }
+  area = Area.around(middle, rng.below(3)).within(drawing.reach())
+  var sweep = Sweep.of(rule, drawing, area) else panic("it's narrow")
+  while sweep.progress is :running { sweep.advance(1000) }
+  expect (sweep.progress is :impossible) == (plain.fewest_additions(rule, drawing, area) is none)
+}
+
+// With the search alone, this was left as the whole drawing.
+test "trouble that takes a sweep to refute is narrowed too" {
+  rows = [
+    "#  # #              # # ##    ",
+    "          #               # # ",
+    "       #       ###     #  #   ",
+    "  #           #     #         ",
+    "  #               #   #       ",
+    "     #      #               ##",
+    "         ##   #  # #      #   ",
+  ]
+
+  expect narrowed(life, Drawing.parse(rows.join("\n"), 0)).width() <= 16
 }
