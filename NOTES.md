@@ -6,7 +6,7 @@
 - **Which cells are neighbors?** The eight around a cell, as in Life, on a grid with no edge.
 - **What is a troublesome area?** After a completed search, it's a rectangle whose cells can't all
   hold still, whatever is added in or around it. After an early stop with no picture, it's only
-  where the search was stuck, and the message says so.
+  where the work had got to, and the message says so.
 
 ## Rules that must always hold
 1. One step of the rule leaves my finished picture exactly as it is, and nothing is born in the

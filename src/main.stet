@@ -3,6 +3,7 @@
 // Reads a drawing, searches until it's done or told to stop, and prints what it found.
 import cli
 import io
+import sockets
 import system
 import ./drawing { Drawing }
 import ./report { Report }
@@ -26,14 +27,18 @@ Options is cli.Cli {
 
 const error_code = 2
 
+// Ctrl-C stops the search as a limit does, so the best picture so far isn't lost.
 fn solve(options: Options, drawing: Drawing) -> Outcome {
   start = Clock.monotonic()
   var solver = Solver(options.rule, drawing), turns = 0
-  while not solver.is_done() and turns != options.turns {
-    if Clock.monotonic() - start >= options.time { break }
-    solver.take_turn()
-    turns += 1
-  }
+  sockets.receive_signals([:int], interrupts => {
+    while not solver.is_done() and turns != options.turns {
+      if Clock.monotonic() - start >= options.time { break }
+      if interrupts.next(wait: 0s) is not none { break }
+      solver.take_turn()
+      turns += 1
+    }
+  })
 
   solver.outcome()
 }

@@ -31,7 +31,7 @@ pub fn Report.of(outcome: Outcome, drawing: Drawing) -> Report {
     }
     :stopped_at(trouble) => Report {
       picture: draw_trouble(trouble, drawing),
-      verdict: "stopped early: no picture yet, and stuck in the marked area ({describe(trouble)})",
+      verdict: "stopped early: no picture yet, and still working on the marked area ({describe(trouble)})",
       exit_code: 4,
     }
   }

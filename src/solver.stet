@@ -20,7 +20,7 @@ pub type Outcome =
   | impossible(Area)  // These cells can't all hold still.
   | space_fills  // It's impossible for any drawing, since cells are born with no neighbors.
   | stopped_with(Picture, floor: Int)  // No picture has fewer additions than the floor.
-  | stopped_at(Area)  // There's no picture yet, and this is where the search was stuck.
+  | stopped_at(Area)  // There's no picture yet, and this is where the work had got to.
 
 pub type Solver {
   pub readonly rule: Rule,

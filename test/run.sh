@@ -33,3 +33,11 @@ expect_text err 'no such file or folder'
 
 expect_exit 0 "$PROGRAM" --help
 expect_text out usage
+
+# No search completes on a row this long and a margin this wide, so only a limit or Ctrl-C ends it.
+printf '%0200d\n' 0 | tr 0 '#' > bar
+expect_exit 3 "$PROGRAM" bar --margin 40 --time 2s
+expect_text err 'stopped early: it holds still'
+expect_exit 3 timeout --preserve-status --signal INT 2 "$PROGRAM" bar --margin 40 --time 1h
+expect_text err 'stopped early: it holds still'
+expect_text out "$(cat bar)"
