@@ -26,6 +26,7 @@ pub type Solver {
   pub readonly rule: Rule,
   pub readonly drawing: Drawing,
   search: Search,
+  search_allowance: Int = 0,
   sweep: Sweep?,
   mender: Mender,  // It keeps the best picture so far, whichever method found that.
   floor: Int = 0,  // Completed searches have ruled out every picture with fewer additions.
@@ -65,7 +66,9 @@ fn Solver.run_mender(edit self) {
 }
 
 fn Solver.run_search(edit self) {
-  @search.advance(turn_work)
+  // On a huge board one node outlasts a turn, so the search then sits out until it has paid for it.
+  @search_allowance += turn_work
+  @search.advance(@search_allowance - @search.work())
   if @search.best is some(additions) { @offer(additions) }
   if not @search.is_complete { return }
 

@@ -1,0 +1,42 @@
+#!/bin/sh
+# Runs the built program, $PROGRAM, on large drawings. The limits are in turns, so that the answers
+# don't depend on the machine's speed.
+set -e
+
+# Expects this exit code and the start of this verdict, from a run with the remaining arguments.
+expect_verdict() {
+  expected="$1 $2"
+  shift 2
+  code=0
+  "$PROGRAM" "$@" --time 1h > out 2> err || code=$?
+  case "$code $(cat err)" in
+    "$expected"*) ;;
+    *) echo "$*: expected '$expected', but got '$code $(cat err)'"; exit 1 ;;
+  esac
+}
+
+# Prints so many lines of so many dots. They're too far apart to share cells, and each needs three.
+dots() {
+  awk -v lines="$1" -v dots="$2" 'BEGIN {
+    for (y = 0; y < lines; y++) {
+      for (x = 0; x < dots; x++) printf "#         "
+      printf "\n\n\n\n\n\n\n\n\n\n"
+    }
+  }'
+}
+
+# A line that's 100,000 cells long.
+dots 1 10000 | head -n 1 > line
+expect_verdict 0 'minimal: it holds still with 30,000 cells added' line --turns 5000
+
+# Four million cells, which is too many to show that the picture is minimal. It's then read back.
+dots 200 200 > field
+expect_verdict 3 'stopped early: it holds still with 120,000 cells added' field --turns 1500
+mv out picture
+expect_verdict 0 'minimal: it holds still with 0 cells added' picture --margin 0 --turns 500
+
+printf ' #\n###\n #\n' >> field
+expect_verdict 1 "impossible: the marked area can't hold still (line 2002, column 2)" field
+
+printf '#\n' > dot
+expect_verdict 0 'minimal: it holds still with 3 cells added' dot --margin 1000 --turns 1000
