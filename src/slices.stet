@@ -67,6 +67,10 @@ pub inline fn changing(masks: Masks, live: Rows) -> u64 {
 // Word n of the result has the cells with at least n neighbors in the rows. Counting in unary makes
 // a range of counts as cheap to test for one rule as for any other. It's a sorting network.
 inline fn at_least(rows: Rows) -> [u64; 10] {
+  claim every n in 0..10 {
+    every i in 0..64 { has_cell(result[n], i) == (count_around(rows, i) >= n) }
+  } by bits
+
   // Sort each column: first the two cells that touch the middle one, and then all three.
   (either, both) = sorted(rows.above, rows.below)
   one = either | rows.middle
@@ -96,3 +100,21 @@ inline fn at_least(rows: Rows) -> [u64; 10] {
 }
 
 inline fn sorted(a: u64, b: u64) -> (u64, u64) { (a | b, a & b) }
+
+// The count, a cell at a time.
+spec fn count_around(rows: Rows, i: Int) -> Int {
+  three_at(rows.above, i)
+    + one_at(rows.middle, i - 1)
+    + one_at(rows.middle, i + 1)
+    + three_at(rows.below, i)
+}
+
+spec fn three_at(word: u64, i: Int) -> Int {
+  one_at(word, i - 1) + one_at(word, i) + one_at(word, i + 1)
+}
+
+spec fn one_at(word: u64, i: Int) -> Int {
+  if has_cell(word, i) { 1 } else { 0 }
+}
+
+spec fn has_cell(word: u64, i: Int) -> Bool { 0 <= i < 64 and (word >> i) & 1 == 1 }
