@@ -1,0 +1,48 @@
+import random
+import ./area { Point }
+import ./helpers { any_rule, small_drawing }
+import ./plain
+import ./solver { Solver }
+
+test "the printed picture is a minimal solution, and its verdict counts the additions" (seed: u64) {
+  var rng = random.new(seed)
+  (rule, drawing) = (any_rule(edit rng), small_drawing(edit rng))
+  var solver = Solver(rule, drawing)
+  while not solver.is_done() { solver.take_turn() }
+  report = Report.of(solver.outcome(), drawing)
+  fewest = plain.fewest_additions(rule, drawing) else {
+    expect report.exit_code == 1 and report.verdict.starts_with("impossible")
+    return
+  }
+
+  var additions = List<Point>()
+  expect report.picture.lines().size == drawing.rows.size + 2 * drawing.margin
+  for row, line in report.picture.lines() {
+    expect line.size == drawing.width + 2 * drawing.margin
+    for column, symbol in line.bytes {
+      point = Point { x: column - drawing.margin, y: row - drawing.margin }
+      expect (symbol == '#') == (drawing.at(point.x, point.y) is :live)
+      if symbol == '+' { additions.push(point) }
+    }
+  }
+
+  expect plain.is_solution(rule, drawing, additions) and additions.size == fewest
+  expect report.exit_code == 0
+  expect report.verdict.starts_with("minimal: it holds still with {fewest} cell")
+}
+
+test "an early stop is worded as one, with or without a picture" {
+  drawing = Drawing.parse("#?\n??", 0)
+  block = Picture.of(Drawing.parse("##\n##", 0))
+  expect Report.of(:stopped_with(block, 2), drawing) == Report {
+    picture: "#+\n++\n",
+    verdict: "stopped early: it holds still with 3 cells added, but fewer may do (it takes at least 2)",
+    exit_code: 3,
+  }
+
+  expect Report.of(:stopped_at(Area { left: 0, top: 0, right: 2, bottom: 1 }), drawing) == Report {
+    picture: "....\n.X!.\n....\n....\n",
+    verdict: "stopped early: no picture yet, and still working on the marked area (line 1, columns 1 to 2)",
+    exit_code: 4,
+  }
+}
