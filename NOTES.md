@@ -17,3 +17,17 @@
 5. If I'm told that it's impossible, a completed search has shown that there's no picture, and that
    the area I'm shown can't hold still.
 6. If the search didn't complete, I'm told that it stopped early.
+
+## Other rules that a user would notice
+- A drawing's rectangle is all of its lines by its longest line, so blank lines and trailing spaces
+  make it larger. A shorter line is open from its end. Any other symbol, even a tab, is refused.
+- The margin is at most 65,535, and the whole canvas is held in memory, at about two bytes a cell.
+- A rule with B0 makes every drawing impossible, since the space outside comes alive. No search is
+  needed, and no area is drawn.
+- An area's lines and columns are those of the drawing's file, so the margin above and to the left
+  is at 0 and below.
+- Only one troublesome area is shown. It's made as small as a limited effort can show, so it's
+  larger if the search is stopped while it's being narrowed.
+- Among pictures with equally few additions, the choice is arbitrary. A run that completes gives the
+  same one every time.
+- The time limit is tested between turns, and doesn't cover reading, the final check or printing.
