@@ -66,8 +66,6 @@ fn Picture.finishes_row(self, drawing: Drawing, rule: Rule, y: Int, left: Int, r
   claim result == every x in left..right { is_right_at(rule, drawing, self, x, y) }
 
   for x in left..right {
-    invariant every column in left..x { is_right_at(rule, drawing, self, column, y) }
-
     is_respected = match drawing.at(x, y) {
       :live => @is_live(x, y)
       :empty => not @is_live(x, y)
