@@ -1,7 +1,9 @@
 // Random problems for the tests.
 import random
 import ./drawing { Cell, Drawing }
+import ./prices { Prices }
 import ./rule { Rule }
+import ./strip { Strip }
 
 pub fn rule_of(text: Str) -> Rule { Rule.parse(text) else panic("a rule") }
 
@@ -44,4 +46,10 @@ pub fn small_drawing(edit rng: random.Rng) -> Drawing {
 pub fn moved_right(drawing: Drawing, columns: Size) -> Drawing {
   rows = drawing.rows.map(row => List.filled(columns, Cell.empty) + row)
   Drawing { rows, width: drawing.width + columns, margin: 0 }
+}
+
+pub fn settled_prices(rule: Rule, drawing: Drawing, rounds: Int) -> Prices {
+  var prices = Prices(Strip.of(rule, drawing) else panic("it's narrow"), rounds)
+  while not prices.is_settled() { prices.improve() }
+  prices
 }
