@@ -76,6 +76,9 @@ pub fn Strip.of(rule: Rule, drawing: Drawing) -> Strip? {
 // How many columns of squares there are.
 pub fn Strip.length(self) -> Int { @columns.size - 2 }
 
+// Returns the cells of a column that are fixed as live.
+pub fn Strip.live_in(self, x: Int) -> u32 { @columns[x].live }
+
 // Returns the place in the drawing of one of the strip's cells.
 pub fn Strip.point_of(self, x: Int, y: Int) -> Point {
   (across, down) = if @is_turned { (y, x) } else { (x, y) }

@@ -1,0 +1,113 @@
+import random
+import ./prices { Costs }
+import ./step { step_of }
+
+// Most patterns are cheap, so that there are many ways to go, and some are barred.
+pub fn any_columns(edit rng: random.Rng, rows: Size, dearest: Int) -> List<Costs> {
+  List.filled_by(1 + rng.below(5), _ => {
+    squares = List.filled_by(rows, _ => {
+      var square = [[u8(0); lanes]; 8]
+      for edit vector in square {
+        for edit cost in vector {
+          cost = if rng.chance(0.1) { barred } else { u8(rng.below(dearest)) }
+        }
+      }
+
+      square
+    })
+
+    Costs { squares, base: 0 }
+  })
+}
+
+pub fn next_key(key: u64, column: Int, rows: Int) -> u64 {
+  var next: u64 = 0
+  for y in 0..rows + 2 {
+    next |= (((key >> (2 * y + 1)) & 1) | u64(((column >> y) & 1) << 1)) << (2 * y)
+  }
+
+  next
+}
+
+// The least that the squares of one row can cost, after this seam.
+fn plain_outlook(columns: [Costs], y: Int, seam: u64) -> Int {
+  if columns.is_empty() { return 0 }
+  var least = Int(barred)
+  for cells in 0..8 {
+    cost = columns[0].squares[y][cells][Int(seam)]
+    if cost < least {
+      least = min(least, cost + plain_outlook(columns[1..], y, next_key(seam, cells, 1)))
+    }
+  }
+
+  least
+}
+
+// Returns the cost of adding a column, with an outlook of this depth.
+pub fn plain_cost(columns: [Costs], key: u64, column: Int, depth: Int) -> Int {
+  var cost = 0
+  for y, square in columns[0].squares {
+    (seam, cells) = ((key >> (2 * y)) & 63, (column >> y) & 7)
+    cost += square[cells][Int(seam)]
+    cost += plain_outlook(columns[1..].first_items(depth), y, next_key(seam, cells, 1))
+  }
+
+  cost
+}
+
+test "it finds just the columns that trying every one does" (seed: u64) {
+  var rng = random.new(seed)
+  rows = 2 + rng.below(5)
+  (columns, top) = (any_columns(edit rng, rows, 40), rng.below(4))
+  limits = Limits { own: rng.below(200), ahead: [rng.below(400), rng.below(200)] }
+  states = List.filled_by([1, 7, 70][rng.below(3)], _ => {
+    State { key: u64(rng.below(16 << (2 * rows))), cost: i32(rng.between(-50, 50)), parent: 0 }
+  })
+
+  var expected = List<(Int, u64, Int, Int)>()
+  for parent, state in states {
+    for column in top..4 << rows by 4 {
+      own = state.cost + plain_cost(columns, state.key, column, 0)
+      if own >= limits.own { continue }
+      guided = state.cost + plain_cost(columns, state.key, column, 2)
+      if guided < min(limits.ahead[0], Int(state.cost) + barred)
+          and state.cost + plain_cost(columns, state.key, column, 1) < limits.ahead[1] {
+        expected.push((parent, next_key(state.key, column, rows), own, guided))
+      }
+    }
+  }
+
+  var found = List<(Int, u64, Int, Int)>(), scratch = Scratch {}
+  step = step_of(columns, [2, 1], u8(top))
+  expect extend(step, limits, states, 1 << 20, edit scratch, (key, own, guided, parent) => {
+    found.push((parent, key, own, guided))
+  })
+
+  expect found.sorted() == expected.sorted()
+  if found.size > 0 {
+    expect not extend(step, limits, states, 0, edit scratch, (_, _, _, _) => {})
+  }
+}
+
+test "every row of the broadest strip is in its place" (seed: u64) {
+  var rng = random.new(seed)
+  rows = max_rows - rng.below(4)
+  (columns, key) = (any_columns(edit rng, rows, 12), u64(rng.below(1 << 62)) >> (62 - 2 * rows))
+  limits = Limits { own: 250, ahead: [250] }
+  var scratch = Scratch {}
+  states = [State { key, cost: 0, parent: 0 }]
+  _ = extend(
+    step_of(columns, [1], 0),
+    limits,
+    states,
+    100,
+    edit scratch,
+    (next, own, guided, _) => {
+      var column = 0
+      for y in 0..rows + 2 { column |= Int((next >> (2 * y + 1)) & 1) << y }
+      expect next == next_key(key, column, rows)
+      expect own == plain_cost(columns, key, column, 0)
+        and guided == plain_cost(columns, key, column, 1)
+    },
+  )
+}
