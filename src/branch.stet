@@ -33,6 +33,8 @@ pub type Scratch {
   onward: [[Bytes; 8]; max_rows] = [[[0; lanes]; 8]; max_rows],
 }
 
+pub fn Scratch.new() -> Scratch { Scratch {} }
+
 // Calls `emit` with the key, the cost, the cost with the guide's outlook and the parent's position
 // for each state that's within the limits, except that one step never costs `barred` or more with
 // the guide's outlook. It stops, and returns false, once it has found more than `most`.

@@ -1,0 +1,41 @@
+import random
+import ./drawing { Drawing }
+import ./helpers { any_rule, settled_prices, small_drawing }
+import ./plain
+import ./rule { Rule, life }
+
+// Returns the additions of the picture that it finds, if it finds one, and checks that picture.
+fn beamed(rule: Rule, drawing: Drawing, width: Int) -> Int? {
+  prices = settled_prices(rule, drawing, 3)
+  strip = prices.strip
+  var beam = Beam.from_start(strip, width)
+  while beam.x < strip.length() {
+    beam.advance(prices)
+    if beam.is_stuck { return none }
+  }
+
+  path = beam.path_to(fixed_key(strip, strip.length())) else panic("every path ends there")
+  additions = additions_on(path, strip)
+  expect plain.is_solution(rule, drawing, additions)
+  expect path.size == strip.length() + 1 and beam.cheapest.size == path.size
+  for x, state in path { expect beam.cheapest[x] <= state.cost }
+  expect beam.base() + path[strip.length()].cost == unit * (additions.size + strip.fixed_live())
+  additions.size
+}
+
+test "a wide beam adds as few cells as the plain solver" (seed: u64) {
+  var rng = random.new(seed)
+  (rule, drawing) = (any_rule(edit rng), small_drawing(edit rng))
+  expect beamed(rule, drawing, 1 << 20) == plain.fewest_additions(rule, drawing)
+}
+
+test "whatever a narrow beam finds is a solution" (seed: u64) {
+  var rng = random.new(seed)
+  (rule, drawing) = (any_rule(edit rng), small_drawing(edit rng))
+  _ = beamed(rule, Drawing { ..drawing, margin: 3 }, 1 + rng.below(20))
+}
+
+// The dots are too far apart to share any cells, and each needs three.
+test "it finds its way back along a long strip, in one part or in several" {
+  expect beamed(life, Drawing.parse("#      ".repeat(12), 2), each(30, 600)) == 36
+}
