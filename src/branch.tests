@@ -1,59 +1,6 @@
 import random
-import ./prices { Costs }
+import ./columns { any_columns, next_key, plain_cost }
 import ./step { step_of }
-
-// Most patterns are cheap, so that there are many ways to go, and some are barred.
-pub fn any_columns(edit rng: random.Rng, rows: Size, dearest: Int) -> List<Costs> {
-  List.filled_by(1 + rng.below(5), _ => {
-    squares = List.filled_by(rows, _ => {
-      var square = [[u8(0); lanes]; 8]
-      for edit vector in square {
-        for edit cost in vector {
-          cost = if rng.chance(0.1) { barred } else { u8(rng.below(dearest)) }
-        }
-      }
-
-      square
-    })
-
-    Costs { squares, base: 0 }
-  })
-}
-
-pub fn next_key(key: u64, column: Int, rows: Int) -> u64 {
-  var next: u64 = 0
-  for y in 0..rows + 2 {
-    next |= (((key >> (2 * y + 1)) & 1) | u64(((column >> y) & 1) << 1)) << (2 * y)
-  }
-
-  next
-}
-
-// The least that the squares of one row can cost, after this seam.
-fn plain_outlook(columns: [Costs], y: Int, seam: u64) -> Int {
-  if columns.is_empty() { return 0 }
-  var least = Int(barred)
-  for cells in 0..8 {
-    cost = columns[0].squares[y][cells][Int(seam)]
-    if cost < least {
-      least = min(least, cost + plain_outlook(columns[1..], y, next_key(seam, cells, 1)))
-    }
-  }
-
-  least
-}
-
-// Returns the cost of adding a column, with an outlook of this depth.
-pub fn plain_cost(columns: [Costs], key: u64, column: Int, depth: Int) -> Int {
-  var cost = 0
-  for y, square in columns[0].squares {
-    (seam, cells) = ((key >> (2 * y)) & 63, (column >> y) & 7)
-    cost += square[cells][Int(seam)]
-    cost += plain_outlook(columns[1..].first_items(depth), y, next_key(seam, cells, 1))
-  }
-
-  cost
-}
 
 test "it finds just the columns that trying every one does" (seed: u64) {
   var rng = random.new(seed)

@@ -1,0 +1,174 @@
+// Finds every cheap enough way to fill one column of squares, whatever came before it.
+//
+// Most of them are one of a few top halves with one of a few bottom halves, so it lists the halves
+// and pairs them up.
+import masks
+import ./branch { Limits, State, each_lane }
+import ./prices { Square, barred }
+import ./step { Step, max_depth, with_outlook }
+import ./views { lanes }
+
+// It tests the cost by itself, and with each of the first three outlooks.
+const bounds = 4
+
+// How much more can be spent under each bound, beyond the cheapest way to finish the column.
+type Room = [u8; bounds]
+
+// The six cells that a square shares with the one above it: four of a key's, and then two new ones.
+type Seam = u8 where it < lanes
+
+// For each bound, each way to fill the square's last row and each seam, how much more that costs
+// than the best way.
+type Regrets = [[[u8; lanes]; 8]; bounds]
+
+// Some rows of a column. `key` has their part of the next state's.
+data Half { key: u64, room: Room, seam: Seam, y: u8 }
+
+// Returns the states that follow any state that has this cost, or none if there are more than
+// `most`. No limit may be more than `barred` above the cost.
+pub simd fn free_starts(
+  squares: [Square],
+  step: Step<max_depth>,
+  limits: Limits<max_depth>,
+  cost: Int,
+  most: Int,
+) -> List<State>? {
+  var states = List<State>()
+  if limits.own <= cost { return states }
+
+  var regrets = List<Regrets>.filled(squares.size, [[[0; lanes]; 8]; bounds])
+  var least = [[u8(0); lanes]; bounds]
+  for y in reverse 0..squares.size {
+    least[0] = weigh(squares[y], least[0], edit regrets[y][0])
+    for i in 1..bounds {
+      least[i] =
+        weigh(with_outlook(squares[y], step.outlooks[y][i - 1]), least[i], edit regrets[y][i])
+    }
+  }
+
+  var firsts = List<Half>()
+  for seam in 0..lanes {
+    var room = [u8(0); bounds]
+    for i in 0..bounds {
+      room[i] =
+        u8(max((if i == 0 { limits.own } else { limits.ahead[i - 1] }) - cost - least[i][seam], 0))
+    }
+
+    key = ((seam >> 1) & 0b0101) | ((seam >> 3) & 0b0010) | ((seam >> 2) & 0b1000)
+    if room.all(left => left > 0) {
+      firsts.push(Half { key: u64(key), room, seam: u8(seam), y: 0 })
+    }
+  }
+
+  middle = squares.size / 2
+  var tops = try descend(regrets[..middle], firsts, most)
+  tops.sort_by_int(top => top.seam)
+  for group in tops.chunks_by(top => top.seam) {
+    var room = [u8(0); bounds]
+    for top in group {
+      for i in 0..bounds { room[i] = max(room[i], top.room[i]) }
+    }
+
+    start = Half { key: 0, room, seam: group[0].seam, y: u8(middle) }
+    for bottoms in (try descend(regrets, [start], most)).chunks(lanes) {
+      var spent = [[barred; lanes]; bounds]
+      for k, bottom in bottoms {
+        for i in 0..bounds { spent[i][k] = room[i] - bottom.room[i] }
+      }
+
+      for top in group {
+        var fitting = u64.max_value()
+        for i in 0..bounds { fitting &= masks.bitmask_x64(k => spent[i][k] < top.room[i]) }
+        each_lane(fitting, k => {
+          total = limits.own - top.room[0] + spent[0][k]
+          states.push(State { key: top.key | bottoms[k].key, cost: i32(total), parent: 0 })
+        })
+      }
+
+      if states.size > most { return none }
+    }
+  }
+
+  states
+}
+
+// The seam below each pattern.
+const lower_seams: [[Seam; lanes]; 8] = list_lower_seams()
+
+fn list_lower_seams() -> [[Seam; lanes]; 8] {
+  var seams: [[Seam; lanes]; 8] = [[0; lanes]; 8]
+  for cells in 0..8 {
+    for lane in 0..lanes { seams[cells][lane] = u8((lane >> 2) | ((cells >> 1) << 4)) }
+  }
+
+  seams
+}
+
+// Returns the least cost from each seam above the square, given that from each seam below it.
+inline fn weigh(square: Square, below: [u8; lanes], edit regrets: [[u8; lanes]; 8]) -> [u8; lanes] {
+  for cells in 0..8 {
+    var onward = [u8(0); lanes]
+    for k in 0..lanes {
+      onward[k] = square[cells][k].saturating_add(below[lower_seams[cells][k]])
+    }
+
+    for pair in 0..4 {
+      for k in 0..16 {
+        regrets[(cells & 4) | pair][16 * (cells & 3) + k] = onward[16 * pair + k]
+      }
+    }
+  }
+
+  var least = [barred; lanes]
+  for row in 0..8 {
+    for k in 0..lanes { least[k] = min(least[k], regrets[row][k]) }
+  }
+
+  for row in 0..8 {
+    for k in 0..lanes { regrets[row][k] = regrets[row][k].saturating_sub(least[k]) }
+  }
+
+  least
+}
+
+// Takes the halves on to the end of these rows, in every way that they have room for. Of those that
+// differ only in cells that nothing else will see, it keeps the cheapest.
+fn descend(regrets: [Regrets], take pending: List<Half>, most: Int) -> List<Half>? {
+  var finished = List<Half>(), positions = Map<(u64, u8), Int>(), arrivals = 0
+  while pending.pop() is some(half) {
+    if half.y == regrets.size {
+      arrivals += 1
+      if arrivals > most { return none }
+      at = positions.get_or_insert((half.key, half.seam), finished.size)
+      if at == finished.size {
+        finished.push(half)
+      } else if half.room[0] > finished[at].room[0] {
+        finished[at] = half
+      }
+
+      continue
+    }
+
+    (costs, seam) = (regrets[half.y], half.seam)
+    var affordable: u64 = 0
+    for row in 0..8 { affordable |= u64(costs[0][row][seam] < half.room[0]) << row }
+    each_lane(affordable, row => {
+      var room = half.room, has_room = true
+      for i in 0..bounds {
+        room[i] = room[i].saturating_sub(costs[i][row][seam])
+        has_room &= room[i] > 0
+      }
+
+      if has_room {
+        pending.push(Half {
+          key: half.key | (u64(row >> 1) << (2 * half.y + 4)),
+          room,
+          seam: ((seam >> 2) & 3) | ((seam >> 1) & 16) | u8(((row & 3) << 2) | ((row & 4) << 3)),
+          y: half.y + 1,
+        })
+      }
+    })
+  }
+
+  finished
+}
