@@ -38,6 +38,13 @@ pub fn Layer.of(take states: List<State>) -> Layer { Layer { parts: [states] } }
 
 pub fn Layer.at(self, parent: u32) -> State { @parts[parent % max_parts][parent / max_parts] }
 
+// Returns the same states, with this much added to each one's cost.
+pub fn Layer.raised(self, amount: i32) -> Layer {
+  Layer {
+    parts: @parts.map(states => states.map(state => State { ..state, cost: state.cost + amount })),
+  }
+}
+
 pub fn Wave.new(take layer: Layer) -> Wave {
   var parts = List<Part>()
   for states in take layer.parts { parts.push(Part { states }) }

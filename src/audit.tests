@@ -1,0 +1,62 @@
+import random
+import ./drawing { Drawing }
+import ./helpers { any_drawing, any_rule, settled_prices, small_drawing }
+import ./plain
+import ./prices { unit }
+import ./rule { life }
+
+// Floors that rise at random, and have nothing to do with the drawing.
+fn any_floors(edit rng: random.Rng, length: Int) -> List<i32> {
+  var floors: List<i32> = [0]
+  for x in 0..length { floors.push(floors[x] + i32(rng.between(-2, 2 * unit))) }
+  floors
+}
+
+fn complete(edit audit: Audit, prices: Prices, floors: [i32]) {
+  while audit.x > 0 and not audit.has_given_up { audit.advance(prices, floors) }
+}
+
+test "whatever the guesses are, its floor is never above the plain solver's answer" (seed: u64) {
+  var rng = random.new(seed)
+  (rule, drawing) = (any_rule(edit rng), small_drawing(edit rng))
+  fewest = plain.fewest_additions(rule, drawing) else return
+  prices = settled_prices(rule, drawing, 2)
+  length = prices.strip.length()
+  floors = any_floors(edit rng, length)
+  var audit = Audit(length, 1 << 20), base = 0
+  complete(edit audit, prices, floors)
+  if audit.has_given_up { return }
+
+  for x in 0..length { base += prices.costs(x, :left).base }
+  expect prices.additions_for(base + floors[length] - audit.shortfall()) <= fewest
+}
+
+test "after its floors are revised, it ends as a new audit would" (seed: u64) {
+  var rng = random.new(seed)
+  prices = settled_prices(any_rule(edit rng), any_drawing(edit rng, 50, 3, 0.05), 1)
+  length = prices.strip.length()
+  var floors = any_floors(edit rng, length).map(floor => floor / 8), audit = Audit(length, 1 << 20)
+  for _ in 0..3 {
+    complete(edit audit, prices, floors)
+    if audit.has_given_up { return }
+
+    (unchanged, drop) = (1 + rng.below(length), i32(rng.below(unit)))
+    for x in 1..=length {
+      floors[x] -= if x < unchanged { i32(rng.below(4)) } else { drop }
+    }
+
+    audit.revise(floors, unchanged)
+    var fresh = Audit(length, 1 << 20)
+    complete(edit audit, prices, floors)
+    complete(edit fresh, prices, floors)
+    expect audit.shortfall() == fresh.shortfall()
+  }
+}
+
+test "it gives up if there are too many states, or more credit than a byte can hold" {
+  prices = settled_prices(life, Drawing.parse("#", 3), 2)
+  (rise, most) = each((2 * unit, 10), (256, 1 << 20))
+  var audit = Audit(prices.strip.length(), most)
+  complete(edit audit, prices, List.filled_by(prices.strip.length() + 1, x => i32(x * rise)))
+  expect audit.has_given_up
+}
