@@ -111,7 +111,7 @@ fn Beam.extend(edit self, step: Step<1>) -> Tally {
     @limit = match (too_low, too_high) {
       (some(low), some(high)) => (low + high + 1) >> 1
       (none, some(high)) => high - unit
-      else => @limit + @correction(tally)
+      else => @limit + max(@correction(tally), doubling)
     }
   }
 }

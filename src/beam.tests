@@ -39,3 +39,7 @@ test "whatever a narrow beam finds is a solution" (seed: u64) {
 test "it finds its way back along a long strip, in one part or in several" {
   expect beamed(life, Drawing.parse("#      ".repeat(12), 2), each(30, 600)) == 36
 }
+
+test "a beam that's one state wide gets stuck on an impossible drawing" {
+  expect beamed(life, Drawing.parse(" #\n###\n #", 1), 1) is none
+}

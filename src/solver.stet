@@ -1,16 +1,27 @@
-// Runs the mender and the two complete searches in turns, and says what's known at any point.
+// Gives each method its turns, and says what's known at any point.
 import ./area { Area, Point }
 import ./board { Board }
 import ./drawing { Drawing }
+import ./line { Line }
 import ./mender { Mender }
 import ./picture { Picture, holds_still, respects }
 import ./rule { Rule }
 import ./search { Search, no_limit }
+import ./strip { Strip }
 import ./sweep { Sweep }
 import ./trouble { Trouble }
 
 // The work in one method's turn, which takes about a third of a millisecond.
 const turn_work = 10_000
+
+// The work in a line's turn, which is counted in states and takes a millisecond or two.
+const line_work = 60_000
+
+// A line's prices take 256 bytes a cell, so a drawing with more cells is left to the sweep.
+const max_line_cells = 1 << 21
+
+// The sweep is quicker than a line on a drawing where it takes less work than this for each row.
+const sweep_pace = 1000
 
 // After this many failures to repair a cell, it's worth asking whether that can be done at all.
 const suspicious_failures = 20
@@ -28,6 +39,7 @@ pub type Solver {
   search: Search,
   search_allowance: Int = 0,
   sweep: Sweep?,
+  line: Line?,
   mender: Mender,  // It keeps the best picture so far, whichever method found that.
   floor: Int = 0,  // Completed searches have ruled out every picture with fewer additions.
   trouble: Trouble? = none,  // It's set once a completed search has found no picture.
@@ -37,7 +49,21 @@ pub type Solver {
 pub fn Solver.new(rule: Rule, take drawing: Drawing) -> Solver {
   search = Search(Board.of(rule, drawing, drawing.reach()), no_limit)
   sweep = Sweep.of(rule, drawing, drawing.reach())
-  Solver { rule, search, sweep, mender: Mender(drawing), drawing }
+  canvas = drawing.canvas()
+  strip = if canvas.width() * canvas.height() <= max_line_cells {
+    Strip.of(rule, drawing)
+  } else {
+    none
+  }
+
+  Solver {
+    rule,
+    search,
+    sweep,
+    line: strip.map(whole => Line(whole)),
+    mender: Mender(drawing),
+    drawing,
+  }
 }
 
 pub fn Solver.is_done(self) -> Bool {
@@ -48,26 +74,57 @@ pub fn Solver.is_done(self) -> Bool {
 pub fn Solver.take_turn(edit self) {
   if edit @trouble is some(found) { return found.narrow(@rule, @drawing, turn_work) }
 
+  // A line that's going well is far likelier to finish than the rest, so they only get a moment.
+  if @line is some(line) and line.is_going_well() {
+    if @is_searching() { @run_search(turn_work / 10) }
+    if @is_searching() and not @sweep_keeps_pace() { @run_line() }
+    return
+  }
+
   if @is_searching() { @run_mender() }
-  if @is_searching() { @run_search() }
-  if @is_searching() { @run_sweep() }
+  if @is_searching() { @run_search(turn_work) }
+  if @is_searching() { @run_sweep(4 * turn_work) }
+  if @is_searching() { @run_line() }
+}
+
+// Gives the sweep a turn, but only for as long as it keeps up its pace.
+fn Solver.sweep_keeps_pace(edit self) -> Bool {
+  for _ in 0..50 {
+    sweep = @sweep else return false
+    head_start = 2 + sweep.rows() / 128
+    if sweep.work() > sweep_pace * (sweep.rows_done() + head_start) { return false }
+    if @is_searching() { @run_sweep(turn_work / 10) }
+  }
+
+  true
+}
+
+fn Solver.run_line(edit self) {
+  edit line = @line else return
+  line.advance(line_work)
+  @floor = max(@floor, line.floor)
+  is_finished = line.is_finished()
+  if line.best is some(additions) { @offer(additions) }
+  if is_finished { @line = none }
 }
 
 fn Solver.is_searching(self) -> Bool { @trouble is none and not @is_done() }
 
 fn Solver.run_mender(edit self) {
   @mender.advance(@rule, @drawing, 2 * turn_work)
-  if @mender.is_still {
-    @search.must_beat(@mender.added)
-  } else if @mender.failures >= suspicious_failures and @last_suspect != @mender.cursor {
+  if not @mender.is_still
+      and @mender.failures >= suspicious_failures
+      and @last_suspect != @mender.cursor {
     @last_suspect = @mender.cursor
     @trouble = @refuted_near(@mender.cursor).map(area => Trouble(area))
   }
 }
 
-fn Solver.run_search(edit self) {
+fn Solver.run_search(edit self, work: Int) {
+  if @mender.is_still { @search.must_beat(@mender.added) }
+
   // On a huge board one node outlasts a turn, so the search then sits out until it has paid for it.
-  @search_allowance += turn_work
+  @search_allowance += work
   @search.advance(@search_allowance - @search.work())
   if @search.best is some(additions) { @offer(additions) }
   if not @search.is_complete { return }
@@ -82,10 +139,10 @@ fn Solver.run_search(edit self) {
   }
 }
 
-fn Solver.run_sweep(edit self) {
+fn Solver.run_sweep(edit self, work: Int) {
   edit sweep = @sweep else return
-  sweep.advance(4 * turn_work)  // Where a sweep is possible, it's the likeliest to complete.
-  @floor = sweep.floor()
+  sweep.advance(work)
+  @floor = max(@floor, sweep.floor())
   match sweep.progress {
     :running => {}
     :solved(additions) => @offer(additions)

@@ -78,6 +78,9 @@ pub fn Sweep.of(rule: Rule, drawing: Drawing, area: Area) -> Sweep? {
 // Completed searches have shown that every solution adds at least this many cells.
 pub fn Sweep.floor(self) -> Int { @root.added + @limit }
 
+pub fn Sweep.rows(self) -> Int { @board.end_word() - first_word }
+pub fn Sweep.rows_done(self) -> Int { @board.end_word() - 1 - @tail }
+
 pub fn Sweep.work(self) -> Int { @board.passes + @steps }
 
 pub fn Sweep.advance(edit self, work: Int) {

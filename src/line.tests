@@ -1,0 +1,62 @@
+import random
+import ./drawing { Drawing }
+import ./helpers { any_drawing, any_rule, small_drawing }
+import ./plain
+import ./rule { Rule, life }
+import ./sweep { Sweep }
+
+// Runs a line to its end, and checks all that it says on the way against the true answer.
+fn finished(rule: Rule, drawing: Drawing, effort: Effort, fewest: Int?) -> Line {
+  var line = Line(Strip.of(rule, drawing) else panic("it's narrow"), effort)
+  while not line.is_finished() {
+    line.advance(2000)
+    if fewest is some(count) { expect line.floor <= count }
+  }
+
+  if line.best is some(additions) { expect plain.is_solution(rule, drawing, additions) }
+  line
+}
+
+fn swept(rule: Rule, drawing: Drawing) -> Int? {
+  var sweep = Sweep.of(rule, drawing, drawing.reach()) else panic("it's narrow")
+  while sweep.progress is :running { sweep.advance(1000) }
+  :solved(additions) = sweep.progress else return none
+  additions.size
+}
+
+// Poor prices and a narrow beam leave many wrong floors for the audit to find.
+fn any_effort(edit rng: random.Rng) -> Effort {
+  Effort { rounds: 1 + rng.below(3), width: [1, 2, 10, 300][rng.below(4)], max_width: 5000 }
+}
+
+test "it shows the plain solver's answer to be minimal" (seed: u64) {
+  var rng = random.new(seed)
+  (rule, drawing) = (any_rule(edit rng), small_drawing(edit rng))
+  fewest = plain.fewest_additions(rule, drawing)
+  line = finished(rule, drawing, any_effort(edit rng), fewest)
+  expect line.best?.size == fewest
+  if fewest is some(count) { expect line.floor == count }
+}
+
+test "it agrees with the sweep on longer drawings, either way up" (seed: u64) {
+  var rng = random.new(seed)
+  (width, height) = [(40, 3), (3, 40), (20, 5), (7, 7)][rng.below(4)]
+  rule = any_rule(edit rng)
+  drawing = Drawing { ..any_drawing(edit rng, width, height, 0.08), margin: 1 }
+  fewest = swept(rule, drawing)
+  line = finished(rule, drawing, any_effort(edit rng), fewest)
+  if line.best?.size == line.floor { expect line.floor == fewest }
+}
+
+test "the audit makes up for a beam that's too narrow" {
+  drawing = Drawing.parse(" ###     #\n#   #    #\n#        #\n#   #    #\n ###     #####", 3)
+  fewest = swept(life, drawing)
+  line = finished(life, drawing, Effort { rounds: 4, width: 4 }, fewest)
+  expect line.best?.size == fewest and line.floor == fewest
+}
+
+test "if the audit gives up, it keeps its picture and doesn't call it minimal" {
+  drawing = Drawing.parse("#######", 3)
+  line = finished(life, drawing, Effort { rounds: 1, max_states: 1 }, swept(life, drawing))
+  expect line.best is some(additions) and additions.size > line.floor
+}
