@@ -10,7 +10,7 @@
 // got to the end, or was dropped on the word of an earlier floor. That holds for any guesses at
 // all. Close ones keep the states few, however long the strip is.
 import arrays
-import ./branch { Limits, State }
+import ./branch { Limits, State, older_column }
 import ./prices { Prices, barred }
 import ./starts { free_starts }
 import ./step { Feed, Step, max_depth, step_of }
@@ -50,8 +50,7 @@ pub fn Audit.shortfall(self) -> Int { max(-@least, 0) }
 
 // Returns by how much a way to reach column x from the other end shows some floor to be too high.
 pub fn Audit.shortfall_by(self, state: State) -> Int {
-  older: u64 = 0x5555_5555_5555_5555
-  mirrored = ((state.key & older) << 1) | ((state.key >> 1) & older)
+  mirrored = ((state.key & older_column) << 1) | ((state.key >> 1) & older_column)
   met = @wave.find(mirrored) else return 0
   max(-(Int(met.cost) + state.cost), 0)
 }
@@ -101,8 +100,10 @@ fn Audit.prepare(edit self, prices: Prices, floors: [i32]) {
   })
 }
 
-// Goes back far enough for new floors. Those from `unchanged` on must all have moved by one amount.
-pub fn Audit.revise(edit self, floors: [i32], unchanged: Int) {
+// Goes back far enough to carry on with new floors, and room for more states. The floors from
+// `unchanged` on must all have moved by one amount.
+pub fn Audit.revise(edit self, floors: [i32], unchanged: Int, most: Int) {
+  (@most, @has_given_up) = (most, false)
   @checkpoints.retain(checkpoint => checkpoint.x - max_depth >= unchanged)
   checkpoint = @checkpoints.last() else {
     self = Audit { ..Audit(floors.size - 1, @most), work: @work }

@@ -45,7 +45,7 @@ test "after its floors are revised, it ends as a new audit would" (seed: u64) {
       floors[x] -= if x < unchanged { i32(rng.below(4)) } else { drop }
     }
 
-    audit.revise(floors, unchanged)
+    audit.revise(floors, unchanged, 1 << 20)
     var fresh = Audit(length, 1 << 20)
     complete(edit audit, prices, floors)
     complete(edit fresh, prices, floors)

@@ -1,7 +1,7 @@
 // A search along a strip that keeps only the most promising partial pictures at each column. With a
 // width of a thousand or so it nearly always finds the best picture, but it can't show that.
 import ./area { Point }
-import ./branch { Limits, State }
+import ./branch { Limits, State, each_lane, older_column }
 import ./prices { Prices, barred, unit }
 import ./step { Feed, Step, max_depth, step_of }
 import ./strip { Strip }
@@ -10,74 +10,107 @@ import ./wave { Layer, Tally, Wave }
 // About how much the limit has to rise to let through twice as many states.
 const doubling = 9
 
+// How many columns it goes back when it's blocked, at first and at most.
+const least_retreat = 8
+const most_retreat = 16
+
+// What it takes to make one column's tables, counted in states.
+pub const column_work = 200
+
 // A picture, as its state before each column of squares and after the last.
 pub type Path = List<State>
 
+// How many states to keep. Where none can go on, the beam goes back and tries again with more.
+pub data Width { usual: Int, most: Int }
+
 pub type Beam {
-  pub readonly x: Int,  // The next column to cross.
-  pub readonly is_stuck: Bool = false,
-  // The least cost that it has seen before each column, from its first.
+  pub readonly x: Int,                   // The next column to cross.
+  pub readonly blocked_at: Int? = none,  // A column that it has yet to find a way across.
+  pub readonly is_stuck: Bool = false,   // It has given up on that column.
+  // The least cost it has seen before each column, from its first.
   pub readonly cheapest: List<i32>,
+  pub readonly base: Int = 0,  // What the costs leave out, for the columns that it has crossed.
   pub readonly work: Int = 0,
+  widths: Width,
   width: Int,
+  wide_until: Int = 0,
+  furthest: Int,
   limit: Int,
   feed: Feed,
-  steps: List<Step<1>> = [],
+  steps: List<(Step<1>, Int)> = [],  // Each is with its column's base.
   wave: Wave,
   path: Path = [],           // What every state in the wave began with.
   layers: List<Layer> = [],  // The waves since then.
-  layers_to_keep: Int = 16,
+  layers_to_keep: Int = 2 * most_retreat,
 }
 
 // Starts from one state, before column x.
-pub fn Beam.new(x: Int, start: State, width: Int) -> Beam {
+pub fn Beam.new(x: Int, start: State, widths: Width) -> Beam {
   Beam {
     x,
     cheapest: [start.cost],
-    width,
+    widths,
+    width: widths.usual,
+    furthest: x,
     limit: start.cost + 4 * unit,
     feed: Feed.forward_from(x),
     wave: Wave(Layer.of([start])),
   }
 }
 
-pub fn Beam.from_start(strip: Strip, width: Int) -> Beam {
-  Beam(0, State { key: fixed_key(strip, 0), cost: 0, parent: 0 }, width)
+pub fn Beam.from_start(strip: Strip, widths: Width) -> Beam {
+  Beam(0, State { key: strip.live_in(0), cost: 0, parent: 0 }, widths)
 }
 
-// Returns the key of the fixed cells in columns x and x + 1.
-pub fn fixed_key(strip: Strip, x: Int) -> u64 {
-  (older, newer) = (u64(strip.live_in(x)), u64(strip.live_in(x + 1)))
-  var key: u64 = 0
-  for y in 0..strip.rows + 2 {
-    key |= (((older >> y) & 1) | (((newer >> y) & 1) << 1)) << (2 * y)
-  }
+// Changes the usual width from here on.
+pub fn Beam.set_width(edit self, usual: Int) { @widths.usual = usual }
 
-  key
-}
-
-// What the costs leave out, for the columns that have been crossed and perhaps a few more.
-pub fn Beam.base(self) -> Int { @feed.base }
-
-// Crosses one more column, or gets stuck.
+// Crosses one more column, or goes back, or gets stuck.
 pub fn Beam.advance(edit self, prices: Prices) {
   if @steps.is_empty() {
-    @steps = @feed.take_batch(prices, (_, columns, top) => step_of(columns, [max_depth], top))
+    @steps = @feed.take_batch(prices, (_, columns, top) => {
+      (step_of(columns, [max_depth], top), columns[0].base)
+    })
   }
 
-  step = @steps.pop() else panic("the strip has another column")
+  (step, base) = @steps.pop() else panic("the strip has another column")
+  @work += column_work
   tally = @extend(step)
-  if tally.found == 0 {
-    @is_stuck = true
-    return
-  }
+  if tally.found == 0 { return @retreat() }
 
   @layers.push(@wave.take_layer())
   @wave.merge()
   @cheapest.push(i32(tally.least))
+  if @x == @furthest {
+    (@furthest, @base, @blocked_at) = (@x + 1, @base + base, none)
+  }
+
   @x += 1
+  if @x >= @wide_until { @width = @widths.usual }
   @limit = min(@limit + @correction(tally), tally.least_guided + @span()) + unit / 2
   if @layers.size > @layers_to_keep { @forget() }
+}
+
+fn Beam.retreat(edit self) {
+  distance = if @blocked_at is none { least_retreat } else { most_retreat }
+  @blocked_at = @furthest
+  if @width >= @widths.most {
+    @is_stuck = true
+    return
+  }
+
+  @width = min(4 * @width, @widths.most)
+  @wide_until = @furthest + 3
+  back = min(distance, @layers.size)
+  if back > 0 {
+    @wave = Wave(@layers.split_off(@layers.size - back).swap_remove(0))
+  }
+
+  @x -= back
+  @cheapest.truncate(@cheapest.size - back)
+  @limit = @cheapest[@cheapest.size - 1] + 4 * unit
+  @feed = Feed.forward_from(@x)
+  @steps.clear()
 }
 
 // States that cost this much more than the best are hopeless, even if there's room for them.
@@ -116,14 +149,13 @@ fn Beam.extend(edit self, step: Step<1>) -> Tally {
   }
 }
 
-// Drops the layers up to the last in which all of the wave has one ancestor, and keeps just that
-// ancestor's path.
+// Drops the layers before one in which all of the wave has one ancestor, and keeps just its path.
 fn Beam.forget(edit self) {
   var ancestors = @wave.parents()
   for i in reverse 0..@layers.size {
     ancestors.sort_by_int(parent => parent)
     ancestors.dedup()
-    if ancestors.size == 1 and i > 0 {
+    if ancestors.size == 1 and 0 < i <= @layers.size - most_retreat {
       @path.append(path_in(@layers[..i], @layers[i].at(ancestors[0]).parent))
       @layers.remove_range(0, i)
       break
@@ -132,7 +164,7 @@ fn Beam.forget(edit self) {
     for edit ancestor in ancestors { ancestor = @layers[i].at(ancestor).parent }
   }
 
-  @layers_to_keep = @layers.size + max(@layers.size / 2, 16)
+  @layers_to_keep = @layers.size * 3 / 2 + 1
 }
 
 fn path_in(layers: [Layer], last: u32) -> Path {
@@ -156,10 +188,8 @@ pub fn Beam.path_to(self, key: u64) -> Path? {
 pub fn additions_on(path: [State], strip: Strip) -> List<Point> {
   var points = List<Point>()
   for x, state in path {
-    for y in 0..strip.rows + 2 {
-      is_added = (state.key >> (2 * y)) & 1 == 1 and (strip.live_in(x) >> y) & 1 == 0
-      if is_added { points.push(strip.point_of(x, y)) }
-    }
+    added = state.key & ~strip.live_in(x) & older_column
+    each_lane(added, bit => points.push(strip.point_of(x, bit / 2)))
   }
 
   points

@@ -8,18 +8,18 @@ import ./rule { Rule, life }
 fn beamed(rule: Rule, drawing: Drawing, width: Int) -> Int? {
   prices = settled_prices(rule, drawing, 3)
   strip = prices.strip
-  var beam = Beam.from_start(strip, width)
+  var beam = Beam.from_start(strip, Width { usual: width, most: 16 * width })
   while beam.x < strip.length() {
     beam.advance(prices)
     if beam.is_stuck { return none }
   }
 
-  path = beam.path_to(fixed_key(strip, strip.length())) else panic("every path ends there")
+  path = beam.path_to(strip.live_in(strip.length())) else panic("every path ends there")
   additions = additions_on(path, strip)
   expect plain.is_solution(rule, drawing, additions)
   expect path.size == strip.length() + 1 and beam.cheapest.size == path.size
   for x, state in path { expect beam.cheapest[x] <= state.cost }
-  expect beam.base() + path[strip.length()].cost == unit * (additions.size + strip.fixed_live())
+  expect beam.base + path[strip.length()].cost == unit * (additions.size + strip.fixed_live())
   additions.size
 }
 
@@ -42,4 +42,18 @@ test "it finds its way back along a long strip, in one part or in several" {
 
 test "a beam that's one state wide gets stuck on an impossible drawing" {
   expect beamed(life, Drawing.parse(" #\n###\n #", 1), 1) is none
+}
+
+test "where it's blocked, it goes back and tries again with more states" {
+  drawing = Drawing.parse(" ###\n#   #\n#   #\n#   #\n#   #\n#   #\n ###", 3)
+  prices = settled_prices(life, drawing, 1)
+  var beam = Beam.from_start(prices.strip, Width { usual: 1, most: 4096 }), was_blocked = false
+  while beam.x < prices.strip.length() {
+    beam.advance(prices)
+    expect not beam.is_stuck and beam.cheapest.size == beam.x + 1
+    if beam.blocked_at is not none { was_blocked = true }
+  }
+
+  path = beam.path_to(prices.strip.live_in(beam.x)) else panic("every path ends there")
+  expect was_blocked and plain.is_solution(life, drawing, additions_on(path, prices.strip))
 }

@@ -24,15 +24,15 @@ test "it finds just the columns that trying every one does" (seed: u64) {
     }
   }
 
-  var found = List<(Int, u64, Int, Int)>(), scratch = Scratch {}
+  var found = List<(Int, u64, Int, Int)>()
   step = step_of(columns, [2, 1], u8(top))
-  expect extend(step, limits, states, 1 << 20, edit scratch, (key, own, guided, parent) => {
+  expect extend(step, limits, states, 1 << 20, (key, own, guided, parent) => {
     found.push((parent, key, own, guided))
   })
 
   expect found.sorted() == expected.sorted()
   if found.size > 0 {
-    expect not extend(step, limits, states, 0, edit scratch, (_, _, _, _) => {})
+    expect not extend(step, limits, states, 0, (_, _, _, _) => {})
   }
 }
 
@@ -41,20 +41,12 @@ test "every row of the broadest strip is in its place" (seed: u64) {
   rows = max_rows - rng.below(4)
   (columns, key) = (any_columns(edit rng, rows, 12), u64(rng.below(1 << 62)) >> (62 - 2 * rows))
   limits = Limits { own: 250, ahead: [250] }
-  var scratch = Scratch {}
   states = [State { key, cost: 0, parent: 0 }]
-  _ = extend(
-    step_of(columns, [1], 0),
-    limits,
-    states,
-    100,
-    edit scratch,
-    (next, own, guided, _) => {
-      var column = 0
-      for y in 0..rows + 2 { column |= Int((next >> (2 * y + 1)) & 1) << y }
-      expect next == next_key(key, column, rows)
-      expect own == plain_cost(columns, key, column, 0)
-        and guided == plain_cost(columns, key, column, 1)
-    },
-  )
+  _ = extend(step_of(columns, [1], 0), limits, states, 100, (next, own, guided, _) => {
+    var column = 0
+    for y in 0..rows + 2 { column |= Int((next >> (2 * y + 1)) & 1) << y }
+    expect next == next_key(key, column, rows)
+    expect own == plain_cost(columns, key, column, 0)
+      and guided == plain_cost(columns, key, column, 1)
+  })
 }

@@ -50,6 +50,6 @@ pub fn moved_right(drawing: Drawing, columns: Size) -> Drawing {
 
 pub fn settled_prices(rule: Rule, drawing: Drawing, rounds: Int) -> Prices {
   var prices = Prices(Strip.of(rule, drawing) else panic("it's narrow"), rounds)
-  while not prices.is_settled() { prices.improve() }
+  while not prices.is_settled() { _ = prices.improve() }
   prices
 }

@@ -1,36 +1,38 @@
 // Finds the best picture of a drawing that fits in a strip, such as a line of lettering, and shows
 // that it's the best. It prices the strip, sends a beam along it, and audits what the beam saw.
-import ./area { Point }
+import ./area { Area, Point }
 import ./audit { Audit }
-import ./beam { Beam, Path, additions_on, fixed_key }
+import ./beam { Beam, Path, Width, additions_on, column_work }
 import ./prices { Prices, unit }
 import ./strip { Strip }
 
-// How hard to try.
+// How hard to try. Each setback in the audit multiplies its states and the beam's width by four.
 pub data Effort {
-  rounds: Int = 12,           // How often to pass messages.
-  width: Int = 1500,          // The width of the first beam.
-  max_width: Int = 100_000,   // It gives up if it would need a beam wider than this,
-  max_states: Int = 1 << 21,  // or if the audit would need more states at one column.
+  rounds: Int = 12,       // How often to pass messages.
+  width: Int = 1500,      // The width of the first beam.
+  states: Int = 1 << 19,  // How many states the audit may have at one column.
+  setbacks: Int = 2,      // It gives up after more than this many in one place.
 }
 
 // A floor that's too high by less than a cell doesn't spoil the audit, but does slow it down.
 const tolerance = unit / 2
 
-// How many columns the first beam to look into a shortfall crosses.
+// How many columns a beam crosses to look into a setback, the first time.
 const first_reach = 24
+
+// More work than an audit of lettering does for a column, on average.
+const usual_audit = 100_000
 
 type Stage =
   | pricing
-  | beaming(Beam, width: Int)
+  | beaming(Beam)
   | auditing
   | correcting(Beam, from: Int, to: Int)  // A wider beam looks for what the first one missed.
   | finished
 
 pub type Line {
   pub readonly best: List<Point>? = none,
-  pub readonly floor: Int = 0,         // Every picture adds at least this many cells.
-  pub readonly stuck_at: Int? = none,  // The column of squares at which the last beam got stuck.
+  pub readonly floor: Int = 0,  // Every picture adds at least this many cells.
   pub readonly prices: Prices,
   effort: Effort,
   stage: Stage = :pricing,
@@ -38,90 +40,104 @@ pub type Line {
   path: Path = [],
   floors: List<i32> = [],
   base: Int = 0,
-  // Where the audit last met a shortfall, and how many times it has since it got any further.
-  last_shortfall: Int = Int.max_value(),
+  // The furthest column at which the audit has had a setback, and how many since it got there.
+  last_setback: Int = Int.max_value(),
   setbacks: Int = 0,
 }
 
 pub fn Line.new(take strip: Strip, effort: Effort = Effort {}) -> Line {
-  Line {
-    audit: Audit(strip.length(), effort.max_states),
-    prices: Prices(strip, effort.rounds),
-    effort,
-  }
+  Line { audit: Audit(strip.length(), effort.states), prices: Prices(strip, effort.rounds), effort }
 }
 
 // It has shown its picture to be minimal, or has given up.
 pub fn Line.is_finished(self) -> Bool { @stage is :finished }
 
-// No beam is stuck, and the audit hasn't been unusually slow.
-pub fn Line.is_going_well(self) -> Bool {
-  @stuck_at is none and @audit.work < usual_audit * (@prices.strip.length() - @audit.x + 16)
+// The cells of a column that the first beam can't get across, which may mean that no picture can.
+pub fn Line.blocked_at(self) -> Area? {
+  :beaming(beam) = @stage else return none
+  @prices.strip.middles_of(try beam.blocked_at)
 }
 
-// More than an audit of lettering does for a column, on average.
-const usual_audit = 100_000
+// The cells that the first beam has got to, while it's under way.
+pub fn Line.focus(self) -> Area? {
+  :beaming(beam) = @stage else return none
+  @prices.strip.middles_of(beam.blocked_at else beam.x)
+}
 
-// Does about this much work, which is counted in states. It also returns if a beam gets stuck.
+// It isn't blocked, and the audit hasn't been unusually slow.
+pub fn Line.is_going_well(self) -> Bool {
+  @blocked_at() is none and @audit.work < usual_audit * (@prices.strip.length() - @audit.x + 16)
+}
+
+// Does about this much work, which is counted in states. It returns early with its first picture,
+// or when it's first blocked.
 pub fn Line.advance(edit self, work: Int) {
   var done = 0
   while done < work and not @is_finished() {
-    done += column_work
     if @stage is :pricing {
-      @prices.improve()
-      done += 4 * @prices.strip.length() * @prices.strip.rows
-      if @prices.is_settled() { @start_beam(@effort.width) }
+      done += @prices.improve()
+      if @prices.is_settled() {
+        widths = Width { usual: @effort.width, most: 16 * @effort.width }
+        @stage = :beaming(Beam.from_start(@prices.strip, widths))
+      }
     } else if @stage is :auditing {
       before = @audit.work
       @audit.advance(@prices, @floors)
-      done += @audit.work - before
+      done += column_work + @audit.work - before
       @review_audit()
-    } else if edit @stage is :beaming(beam, _) | :correcting(beam, _, _) {
-      before = beam.work
+    } else if edit @stage is :beaming(beam) | :correcting(beam, _, _) {
+      (before, was_blocked, had_none) = (beam.work, beam.blocked_at is not none, @best is none)
       beam.advance(@prices)
       done += beam.work - before
-      is_stuck = beam.is_stuck
       @review_beam()
-      if is_stuck { return }
+      if (had_none and @best is not none) or (not was_blocked and @blocked_at() is not none) {
+        return
+      }
     }
   }
 }
 
-// What it takes to make one column's tables, in states.
-const column_work = 200
-
-fn Line.start_beam(edit self, width: Int) {
-  if width > @effort.max_width { return @finish() }
-  @stage = :beaming(Beam.from_start(@prices.strip, width), width)
-}
-
-fn Line.finish(edit self) {
-  @stage = :finished
-  @audit = Audit(0, 0)
-}
+fn Line.finish(edit self) { @stage = :finished }
 
 fn Line.review_beam(edit self) {
   length = @prices.strip.length()
+  if edit @stage is :beaming(beam) { beam.set_width(width_after(beam.cheapest, @effort.width)) }
   match @stage {
-    :beaming(beam, width) if beam.is_stuck => {
-      @stuck_at = beam.x
-      @start_beam(8 * width)
-    }
-    :beaming(beam, _) if beam.x == length => {
-      @path = beam.path_to(fixed_key(@prices.strip, length)) else panic("every path ends there")
-      (@floors, @base, @stuck_at) = (beam.cheapest, beam.base(), none)
+    :beaming(beam) if beam.is_stuck => @finish()
+    :beaming(beam) if beam.x == length => {
+      @path = beam.path_to(@prices.strip.live_in(length)) else panic("every path ends there")
+      (@floors, @base) = (softened(beam.cheapest), beam.base)
       @floor = @prices.additions_for(@base)
       @go_on()
     }
     :correcting(beam, from, to) if beam.is_stuck or beam.x == to => {
       detour = if beam.is_stuck { none } else { beam.path_to(@path[to].key) }
-      for i, cost in beam.cheapest { @floors[from + i] = min(@floors[from + i], cost) }
+      for i, cost in softened(beam.cheapest) { @floors[from + i] = min(@floors[from + i], cost) }
       if detour is some(states) { @take_detour(from, states) }
-      @audit.revise(@floors, to + 1)
+      @audit.revise(@floors, to + 1, @effort.states << (2 * min(@setbacks, 1)))
       @go_on()
     }
     else => {}
   }
+}
+
+// The costs are what the prices failed to foresee. Where they've been rising more slowly than
+// lettering's do under Life, the prices are a good guide, and a narrower beam will do.
+fn width_after(costs: [i32], full: Int) -> Int {
+  pace = F64(costs[costs.size - 1] + 8 * unit) / F64((costs.size + 16) * unit)
+  (F64(full) * (pace / 0.3).powi(4)).to_int_clamped(full.ceil_div(16), full)
+}
+
+// The audit's starts grow exponentially with each rise in the floors, so this spreads out the steep
+// ones. The last floor is kept, since it's the one that counts.
+fn softened(costs: [i32]) -> List<i32> {
+  var floors = copy costs
+  for x in 1..floors.size - 1 {
+    rise = costs[x] - floors[x - 1]
+    floors[x] = floors[x - 1] + min(rise, max(rise * 5 / 8, unit))
+  }
+
+  floors
 }
 
 // Puts these states in the path from this column on, if they're cheaper.
@@ -142,19 +158,25 @@ fn Line.go_on(edit self) {
 
 fn Line.review_audit(edit self) {
   x = @audit.x
-  if @audit.has_given_up { return @finish() }
-  if x == 0 {
-    @floor =
-      max(@floor, @prices.additions_for(@base + @floors[@floors.size - 1] - @audit.shortfall()))
-    if @best?.size == @floor { return @finish() }
-  } else if x % 4 != 0 or @audit.shortfall_by(@path[x]) <= tolerance {
-    return
+  if @audit.has_given_up {
+    // Too many states are often a sign that the floors around here are too high.
+    @look_into(x, max(x - first_reach / 2, 0))
+  } else if x == 0 {
+    least = @base + @floors[@floors.size - 1] - @audit.shortfall()
+    @floor = max(@floor, @prices.additions_for(least))
+    if @best?.size == @floor { @finish() } else { @look_into(x, x) }
+  } else if x % 4 == 0 and @audit.shortfall_by(@path[x]) > tolerance {
+    @look_into(x, x)
   }
+}
 
-  @setbacks = if x < @last_shortfall { 0 } else { @setbacks + 1 }
-  @last_shortfall = min(@last_shortfall, x)
+// Answers a setback at column x with a wider beam.
+fn Line.look_into(edit self, x: Int, from: Int) {
+  @setbacks = if x < @last_setback { 0 } else { @setbacks + 1 }
+  @last_setback = min(@last_setback, x)
+  if @setbacks >= @effort.setbacks { return @finish() }
+
   width = @effort.width << (2 * @setbacks + 2)
-  if width > @effort.max_width { return @finish() }
   to = min(x + (first_reach << @setbacks), @prices.strip.length())
-  @stage = :correcting(Beam(x, @path[x], width), x, to)
+  @stage = :correcting(Beam(from, @path[from], Width { usual: width, most: width }), from, to)
 }

@@ -26,7 +26,7 @@ fn swept(rule: Rule, drawing: Drawing) -> Int? {
 
 // Poor prices and a narrow beam leave many wrong floors for the audit to find.
 fn any_effort(edit rng: random.Rng) -> Effort {
-  Effort { rounds: 1 + rng.below(3), width: [1, 2, 10, 300][rng.below(4)], max_width: 5000 }
+  Effort { rounds: 1 + rng.below(3), width: [1, 2, 10, 300][rng.below(4)], setbacks: 6 }
 }
 
 test "it shows the plain solver's answer to be minimal" (seed: u64) {
@@ -51,12 +51,12 @@ test "it agrees with the sweep on longer drawings, either way up" (seed: u64) {
 test "the audit makes up for a beam that's too narrow" {
   drawing = Drawing.parse(" ###     #\n#   #    #\n#        #\n#   #    #\n ###     #####", 3)
   fewest = swept(life, drawing)
-  line = finished(life, drawing, Effort { rounds: 4, width: 4 }, fewest)
+  line = finished(life, drawing, Effort { rounds: 4, width: 16, setbacks: 6 }, fewest)
   expect line.best?.size == fewest and line.floor == fewest
 }
 
 test "if the audit gives up, it keeps its picture and doesn't call it minimal" {
   drawing = Drawing.parse("#######", 3)
-  line = finished(life, drawing, Effort { rounds: 1, max_states: 1 }, swept(life, drawing))
+  line = finished(life, drawing, Effort { rounds: 1, states: 0 }, swept(life, drawing))
   expect line.best is some(additions) and additions.size > line.floor
 }

@@ -35,6 +35,16 @@ pub fn Mender.new(drawing: Drawing) -> Mender {
 // Goes on from a solution that was found another way.
 pub fn Mender.adopt(edit self, drawing: Drawing, additions: [Point]) {
   @replace(drawing, drawing.canvas(), additions)
+  @go_on_from_still()
+}
+
+// The same, for a whole picture with so many additions.
+pub fn Mender.adopt_picture(edit self, picture: Picture, added: Int) {
+  (@picture, @added) = (picture, added)
+  @go_on_from_still()
+}
+
+fn Mender.go_on_from_still(edit self) {
   @is_still = true
   @failures = 0
   @attempt = none
@@ -52,7 +62,7 @@ pub fn Mender.advance(edit self, rule: Rule, drawing: Drawing, work: Int) {
       }
     } else if not @is_still and not @picture.holds_at(rule, @cursor.x, @cursor.y) {
       @attempt = @repair(rule, drawing)
-    } else if @is_still and @is_addition(drawing, @cursor.x, @cursor.y) {
+    } else if @is_still and @picture.is_addition(drawing, @cursor.x, @cursor.y) {
       @attempt = @trim(rule, drawing)
     } else {
       @move_on(drawing.reach())
@@ -83,7 +93,7 @@ fn Mender.repair(edit self, rule: Rule, drawing: Drawing) -> Attempt {
     (x, y) => goal.has(x, y) or @picture.holds_at(rule, x, y),
   )
 
-  limit = @additions_in(drawing, window) + 6 + @rng.below(1 + 4 * @failures.isqrt())
+  limit = @picture.additions_in(drawing, window) + 6 + @rng.below(1 + 4 * @failures.isqrt())
   @work += 2 * window.width() * window.height()
   Attempt { window, search: Search(board, limit), allowance: 2000 * (1 + @failures.isqrt()) }
 }
@@ -100,7 +110,7 @@ fn Mender.trim(edit self, rule: Rule, drawing: Drawing) -> Attempt {
   )
 
   @work += window.width() * window.height()
-  search = Search(board, @additions_in(drawing, window))
+  search = Search(board, @picture.additions_in(drawing, window))
   Attempt { window, search, allowance: 1000 * (1 + @laps) }
 }
 
@@ -125,27 +135,10 @@ fn Mender.conclude(edit self, drawing: Drawing) {
 
 // Puts these additions in place of those that are in the window.
 fn Mender.replace(edit self, drawing: Drawing, window: Area, additions: [Point]) {
-  @added += additions.size - @additions_in(drawing, window)
-  for y in window.top..window.bottom {
-    for x in window.left..window.right { @picture.set(Point { x, y }, drawing.at(x, y) is :live) }
-  }
-
-  for point in additions { @picture.set(point, true) }
+  @added += additions.size - @picture.additions_in(drawing, window)
+  @picture.replace(drawing, window, additions)
 }
 
 fn Mender.cell_at(self, drawing: Drawing, window: Area, x: Int, y: Int) -> Cell {
   if window.has(x, y) { drawing.at(x, y) } else if @picture.is_live(x, y) { :live } else { :empty }
-}
-
-fn Mender.is_addition(self, drawing: Drawing, x: Int, y: Int) -> Bool {
-  @picture.is_live(x, y) and drawing.at(x, y) is :open
-}
-
-fn Mender.additions_in(self, drawing: Drawing, window: Area) -> Int {
-  var count = 0
-  for y in window.top..window.bottom {
-    for x in window.left..window.right { count += Int(@is_addition(drawing, x, y)) }
-  }
-
-  count
 }

@@ -2,7 +2,7 @@ import ./helpers { any_drawing, any_rule }
 import ./rule { life }
 
 fn expect_consistent(mender: Mender, rule: Rule, drawing: Drawing) {
-  expect mender.added == mender.additions_in(drawing, drawing.canvas())
+  expect mender.added == mender.picture.additions_in(drawing, drawing.canvas())
   if mender.is_still { expect mender.picture.finishes(drawing, rule) }
 }
 

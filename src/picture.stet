@@ -24,8 +24,27 @@ pub fn Picture.is_live(self, x: Int, y: Int) -> Bool {
   @canvas.has(x, y) and row < @rows.size and column < @rows[row].size and @rows[row][column]
 }
 
-pub fn Picture.set(edit self, point: Point, is_live: Bool) {
-  @rows[point.y - @canvas.top][point.x - @canvas.left] = is_live
+// Puts these additions in place of those that are in the window.
+pub fn Picture.replace(edit self, drawing: Drawing, window: Area, additions: [Point]) {
+  for y in window.top..window.bottom {
+    edit row = @rows[y - @canvas.top]
+    for x in window.left..window.right { row[x - @canvas.left] = drawing.at(x, y) is :live }
+  }
+
+  for point in additions { @rows[point.y - @canvas.top][point.x - @canvas.left] = true }
+}
+
+pub fn Picture.is_addition(self, drawing: Drawing, x: Int, y: Int) -> Bool {
+  @is_live(x, y) and drawing.at(x, y) is :open
+}
+
+pub fn Picture.additions_in(self, drawing: Drawing, window: Area) -> Int {
+  var count = 0
+  for y in window.top..window.bottom {
+    for x in window.left..window.right { count += Int(@is_addition(drawing, x, y)) }
+  }
+
+  count
 }
 
 // Says whether one step of the rule leaves this cell as it is.

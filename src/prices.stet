@@ -5,8 +5,8 @@
 // prices leave each square's cheapest patterns those that a good picture has, and they're found by
 // passing messages up and down the strip (it's a damped TRW-S). Bad prices only make a search
 // slower.
-import ./strip { Demand, Strip, max_rows, middle }
-import ./views { Side, View, lanes, marked_patterns, views }
+import ./strip { Demand, Strip }
+import ./views { Side, View, lanes, views }
 
 // What one live cell costs.
 pub const unit = 16
@@ -18,7 +18,8 @@ pub const barred: u8 = 255
 const fineness = 8
 const max_price: i16 = 16 * unit * fineness
 const max_push: i16 = 12 * unit * fineness
-const never_used: i16 = 8 * max_price
+const ruled_out: i16 = 9000
+const max_cost: i16 = 3 * ruled_out + 2 * max_price
 
 // How many columns one core passes messages through at a time.
 const block_length = 8
@@ -26,8 +27,12 @@ const block_length = 8
 type Price = i16 where -max_price <= it <= max_price
 type Seam = [Price; lanes]
 
-// What a pattern costs its square.
-type Cost = i16 where -4 * max_price <= it <= never_used
+// A pattern's cost is a sum of tolls. One of them is for its middle cell.
+type Toll = i16 where -max_price <= it <= ruled_out
+type Cost = i16 where -5 * max_price <= it <= max_cost
+
+// That one, for each side's view.
+type OwnCosts = [[[Toll; lanes]; 8]; 5]
 
 // The prices around some columns of squares. The seams at each end are also in the next block.
 type Block {
@@ -39,7 +44,7 @@ type Block {
 
 pub type Prices {
   pub readonly strip: Strip,
-  patterns: List<[[u16; lanes]; 8]>,
+  own_costs: Box<[OwnCosts; 2]>,  // For a cell that doesn't have to hold still, and one that does.
   blocks: List<Block>,
   rounds_left: Int,
 }
@@ -50,22 +55,45 @@ pub fn Prices.new(take strip: Strip, rounds: Int) -> Prices {
     Block { first, length: min(block_length, strip.length() - first), upright: [], level: [] }
   })
 
-  Prices { patterns: marked_patterns(strip.rule), strip, blocks, rounds_left: max(rounds, 1) }
+  var prices = Prices {
+    own_costs: Box.of([[[[0; lanes]; 8]; 5]; 2]),
+    strip,
+    blocks,
+    rounds_left: max(rounds, 1),
+  }
+
+  prices.set_own_costs(unit * fineness)
+  prices
+}
+
+fn Prices.set_own_costs(edit self, per_cell: Toll) {
+  for side, view in views {
+    for rest in 0..8 {
+      for k in 0..lanes {
+        is_live = view.is_live[rest][k]
+        cost = if is_live { per_cell } else { 0 }
+        is_kept = @strip.rule.keeps(is_live, view.neighbors[rest][k])
+        @own_costs[0][side][rest][k] = cost
+        @own_costs[1][side][rest][k] = if is_kept { cost } else { ruled_out }
+      }
+    }
+  }
 }
 
 pub fn Prices.is_settled(self) -> Bool { @rounds_left == 0 }
 
-// Passes messages to the far corner of the strip and back.
-pub fn Prices.improve(edit self) {
+// Passes messages to the far corner of the strip and back. Returns the work, counted in states.
+pub fn Prices.improve(edit self) -> Int {
   require not @is_settled()
 
-  (strip, patterns, rows) = (@strip, @patterns[..], @strip.rows)
+  (strip, rows) = (@strip, @strip.rows)
+  own_costs: [OwnCosts; 2] = @own_costs
   @rounds_left -= 1
   is_last = @rounds_left == 0
   @blocks.parallel_each((_, edit block) => {
     block.upright.grow_to((block.length + 1) * rows, [0; lanes])
     block.level.grow_to(block.length * (rows + 1), [0; lanes])
-    block.push_on(strip, patterns)
+    block.push_on(strip, own_costs)
   })
 
   for i in 1..@blocks.size {
@@ -75,7 +103,7 @@ pub fn Prices.improve(edit self) {
   }
 
   @blocks.parallel_each((_, edit block) => {
-    if is_last { block.settle(strip, patterns) } else { block.push_back(strip, patterns) }
+    if is_last { block.settle(strip, own_costs) } else { block.push_back(strip, own_costs) }
   })
 
   for i in 1..@blocks.size {
@@ -83,59 +111,73 @@ pub fn Prices.improve(edit self) {
       before.upright[before.length * rows..].copy_from(after.upright[..rows])
     })
   }
+
+  if is_last { @set_own_costs(unit) }
+  4 * @strip.length() * @strip.rows
 }
 
-// The four seams of a square. It pays for the first two, and is paid for the others.
-data Seams { left: Seam, top: Seam, right: Seam, bottom: Seam }
+// What the four seams of a square add to its patterns' costs. The first two also rule out the
+// patterns that go against its fixed cells, since between them they have all nine.
+data Tolls { left: [Toll; lanes], right: [Toll; lanes], top: Seam, bottom: Seam }
 
-inline fn Block.seams(self, rows: Int, x: Int, y: Int) -> Seams {
-  Seams {
-    left: @upright[x * rows + y],
+inline fn Block.tolls(self, rows: Int, x: Int, y: Int, demand: Demand) -> Tolls {
+  (left, right) = (@upright[x * rows + y], @upright[(x + 1) * rows + y])
+  var tolls = Tolls {
+    left: [0; lanes],
+    right: [0; lanes],
     top: @level[x * (rows + 1) + y],
-    right: @upright[(x + 1) * rows + y],
     bottom: @level[x * (rows + 1) + y + 1],
   }
+
+  for k in 0..lanes {
+    tolls.left[k] = if demand.left.allows(k) { left[k] } else { ruled_out }
+    tolls.right[k] = if demand.right.allows(k) { -right[k] } else { ruled_out }
+  }
+
+  tolls
 }
 
 // Has each square pass some of its costs to the squares on its right and below it.
-simd fn Block.push_on(edit self, strip: Strip, patterns: [[[u16; lanes]; 8]]) {
+simd fn Block.push_on(edit self, strip: Strip, own_costs: [OwnCosts; 2]) {
   rows = strip.rows
-  for x in 0..@length {
-    for y in 0..rows {
-      (seams, demand) = (@seams(rows, x, y), strip.demand(@first + x, y))
+  for diagonal in 0..@length + rows - 1 {
+    for x in max(diagonal - rows + 1, 0)..min(diagonal + 1, @length) {
+      y = diagonal - x
+      demand = strip.demand(@first + x, y)
+      (tolls, own) = (@tolls(rows, x, y, demand), own_costs[Int(demand.is_checked)])
       if @first + x + 1 < strip.length() {
-        @upright[(x + 1) * rows + y] =
-          pushed(seams.right, 1, share(:right, patterns, seams, demand))
+        push(edit @upright[(x + 1) * rows + y], 1, share(:right, own, tolls))
       }
 
       if y + 1 < rows {
-        @level[x * (rows + 1) + y + 1] =
-          pushed(seams.bottom, 1, share(:bottom, patterns, seams, demand))
+        push(edit @level[x * (rows + 1) + y + 1], 1, share(:bottom, own, tolls))
       }
     }
   }
 }
 
-simd fn Block.push_back(edit self, strip: Strip, patterns: [[[u16; lanes]; 8]]) {
+simd fn Block.push_back(edit self, strip: Strip, own_costs: [OwnCosts; 2]) {
   rows = strip.rows
-  for x in reverse 0..@length {
-    for y in reverse 0..rows {
-      (seams, demand) = (@seams(rows, x, y), strip.demand(@first + x, y))
+  for diagonal in reverse 0..@length + rows - 1 {
+    for x in max(diagonal - rows + 1, 0)..min(diagonal + 1, @length) {
+      y = diagonal - x
+      demand = strip.demand(@first + x, y)
+      (tolls, own) = (@tolls(rows, x, y, demand), own_costs[Int(demand.is_checked)])
       if @first + x > 0 {
-        @upright[x * rows + y] = pushed(seams.left, -1, share(:left, patterns, seams, demand))
+        push(edit @upright[x * rows + y], -1, share(:left, own, tolls))
       }
 
       if y > 0 {
-        @level[x * (rows + 1) + y] = pushed(seams.top, -1, share(:top, patterns, seams, demand))
+        push(edit @level[x * (rows + 1) + y], -1, share(:top, own, tolls))
       }
     }
   }
 }
 
 // A pass heaps the costs up at its far end, so the last prices are halfway between those of two.
-simd fn Block.settle(edit self, strip: Strip, patterns: [[[u16; lanes]; 8]]) {
+simd fn Block.settle(edit self, strip: Strip, own_costs: [OwnCosts; 2]) {
   before = copy self
-  @push_back(strip, patterns)
+  @push_back(strip, own_costs)
   for i, edit seam in @upright { seam = halfway(seam, before.upright[i]) }
   for i, edit seam in @level { seam = halfway(seam, before.level[i]) }
 }
@@ -150,50 +192,39 @@ inline fn halfway(one: Seam, other: Seam) -> Seam {
   seam
 }
 
-inline fn pushed(seam: Seam, sign: i16, share: Seam) -> Seam {
-  var moved: Seam = [0; lanes]
+inline fn push(edit seam: Seam, sign: i16, share: Seam) {
   for k in 0..lanes {
-    moved[k] = max(min(seam[k] + sign * share[k], max_price), -max_price)
+    seam[k] = (seam[k] + sign * share[k]).clamp(-max_price, max_price)
   }
-
-  moved
 }
 
-// For each way to fill one seam, returns 13/32 of the least extra that it costs the square. With a
+// For each way to fill one seam, returns 7/16 of the least extra that it costs the square. With a
 // half the floor would be higher, but the searches would have more near ties to look through.
-inline fn share(side: Side, patterns: [[[u16; lanes]; 8]], seams: Seams, demand: Demand) -> Seam {
-  var least: [Cost; lanes] = [never_used; lanes]
+inline fn share(side: Side, own: OwnCosts, tolls: Tolls) -> Seam {
+  var least: [Cost; lanes] = [max_cost; lanes]
   for rest in 0..8 {
-    costs = costs_in(views[Int(side)], patterns[Int(side)], rest, seams, demand, fineness)
+    costs = costs_in(views[Int(side)], rest, own[Int(side)][rest], tolls)
     for k in 0..lanes { least[k] = min(least[k], costs[k]) }
   }
 
-  var lowest: Cost = never_used
+  var lowest: Cost = ruled_out
   for k in 0..lanes { lowest = min(lowest, least[k]) }
   var extra: Seam = [0; lanes]
   for k in 0..lanes {
-    extra[k] = ((least[k] - lowest).clamp(0, max_push) * 13) >> 5
+    extra[k] = ((least[k].clamp(lowest, lowest + max_push) - lowest) * 7) >> 4
   }
 
   extra
 }
 
-inline fn costs_in(
-  view: View,
-  patterns: [[u16; lanes]; 8],
-  rest: Int,
-  seams: Seams,
-  demand: Demand,
-  scale: i16,
-) -> [Cost; lanes] {
+inline fn costs_in(view: View, rest: Int, own: [Toll; lanes], tolls: Tolls) -> [Cost; lanes] {
   var costs: [Cost; lanes] = [0; lanes]
   for k in 0..lanes {
-    cost = i16(patterns[rest][k] & middle) * scale
-      + seams.left[view.left[rest][k]]
-      + seams.top[view.top[rest][k]]
-      - seams.right[view.right[rest][k]]
-      - seams.bottom[view.bottom[rest][k]]
-    costs[k] = if patterns[rest][k] & demand.mask == demand.bits { cost } else { never_used }
+    costs[k] = own[k]
+      + tolls.left[view.left[rest][k]]
+      + tolls.right[view.right[rest][k]]
+      + tolls.top[view.top[rest][k]]
+      - tolls.bottom[view.bottom[rest][k]]
   }
 
   costs
@@ -207,15 +238,21 @@ pub type Square = [[u8; lanes]; 8]
 pub data Costs { squares: List<Square>, base: Int }
 
 pub simd fn Prices.costs(self, x: Int, side: Side) -> Costs {
-  require @is_settled()
+  require @is_settled(), side is :left | :mirrored
 
-  (block, view, patterns) = (@blocks[x / block_length], views[Int(side)], @patterns[Int(side)])
+  if side is :left { @costs_from(x, :left) } else { @costs_from(x, :mirrored) }
+}
+
+inline fn Prices.costs_from(self, x: Int, side: Side) -> Costs {
+  block = @blocks[x / block_length]
   var squares = List<Square>.filled(@strip.rows, [[0; lanes]; 8]), base = 0
   for y, edit square in squares {
-    (seams, demand) = (block.seams(@strip.rows, x - block.first, y), @strip.demand(x, y))
-    var costs: [[Cost; lanes]; 8] = [[0; lanes]; 8], least: [Cost; lanes] = [never_used; lanes]
+    demand = @strip.demand(x, y)
+    (tolls, own) =
+      (block.tolls(@strip.rows, x - block.first, y, demand), @own_costs[Int(demand.is_checked)])
+    var costs: [[Cost; lanes]; 8] = [[0; lanes]; 8], least: [Cost; lanes] = [max_cost; lanes]
     for rest in 0..8 {
-      costs[rest] = costs_in(view, patterns, rest, seams, demand, 1)
+      costs[rest] = costs_in(views[Int(side)], rest, own[Int(side)][rest], tolls)
       for k in 0..lanes { least[k] = min(least[k], costs[rest][k]) }
     }
 
@@ -223,7 +260,9 @@ pub simd fn Prices.costs(self, x: Int, side: Side) -> Costs {
     var lowest: Cost = max_price
     for k in 0..lanes { lowest = min(lowest, least[k]) }
     for rest in 0..8 {
-      for k in 0..lanes { square[rest][k] = u8(min(costs[rest][k] - lowest, barred)) }
+      for k in 0..lanes {
+        square[rest][k] = u8(costs[rest][k].clamp(lowest, lowest + barred) - lowest)
+      }
     }
 
     base += lowest

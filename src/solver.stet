@@ -1,5 +1,6 @@
 // Gives each method its turns, and says what's known at any point.
 import ./area { Area, Point }
+import ./bands { Bands, is_worth_banding }
 import ./board { Board }
 import ./drawing { Drawing }
 import ./line { Line }
@@ -9,16 +10,24 @@ import ./rule { Rule }
 import ./search { Search, no_limit }
 import ./strip { Strip }
 import ./sweep { Sweep }
-import ./trouble { Trouble }
+import ./trouble { Trouble, refuted_near }
 
 // The work in one method's turn, which takes about a third of a millisecond.
 const turn_work = 10_000
 
-// The work in a line's turn, which is counted in states and takes a millisecond or two.
+// The same for a line and for each band, whose work is counted in states. It takes 1 to 3 ms.
 const line_work = 60_000
+const band_work = 40_000
 
-// A line's prices take 256 bytes a cell, so a drawing with more cells is left to the sweep.
+// A line's prices take 256 bytes a cell, so a drawing with more cells is left to the other methods.
 const max_line_cells = 1 << 21
+
+// A line with more rows than this is slow to audit, so bands go first.
+const broad_line = 23
+
+// How many rounds the bands have to themselves, until they have a picture and in all.
+const drafting_laps = 3
+const leading_laps = 8
 
 // The sweep is quicker than a line on a drawing where it takes less work than this for each row.
 const sweep_pace = 1000
@@ -40,30 +49,22 @@ pub type Solver {
   search_allowance: Int = 0,
   sweep: Sweep?,
   line: Line?,
+  bands: Bands?,
   mender: Mender,  // It keeps the best picture so far, whichever method found that.
   floor: Int = 0,  // Completed searches have ruled out every picture with fewer additions.
   trouble: Trouble? = none,  // It's set once a completed search has found no picture.
-  last_suspect: Point? = none,
+  last_suspect: Area? = none,
 }
 
 pub fn Solver.new(rule: Rule, take drawing: Drawing) -> Solver {
   search = Search(Board.of(rule, drawing, drawing.reach()), no_limit)
   sweep = Sweep.of(rule, drawing, drawing.reach())
-  canvas = drawing.canvas()
-  strip = if canvas.width() * canvas.height() <= max_line_cells {
-    Strip.of(rule, drawing)
-  } else {
-    none
-  }
-
-  Solver {
-    rule,
-    search,
-    sweep,
-    line: strip.map(whole => Line(whole)),
-    mender: Mender(drawing),
-    drawing,
-  }
+  cells = drawing.canvas().width() * drawing.canvas().height()
+  strip = if cells <= max_line_cells { Strip.of(rule, drawing) } else { none }
+  is_broad = strip is none or (strip?.rows else 0) > broad_line
+  bands = if is_broad and is_worth_banding(drawing) { some(Bands(drawing)) } else { none }
+  line = strip.map(whole => Line(whole))
+  Solver { rule, search, sweep, line, bands, mender: Mender(drawing), drawing }
 }
 
 pub fn Solver.is_done(self) -> Bool {
@@ -71,20 +72,40 @@ pub fn Solver.is_done(self) -> Bool {
   @rule.births[0] or (@mender.is_still and @mender.added == @floor)
 }
 
+// Bands or a line that are going well get much further than the other methods. So those only get a
+// moment, which is enough for a small drawing.
 pub fn Solver.take_turn(edit self) {
   if edit @trouble is some(found) { return found.narrow(@rule, @drawing, turn_work) }
 
-  // A line that's going well is far likelier to finish than the rest, so they only get a moment.
-  if @line is some(line) and line.is_going_well() {
+  if @are_bands_leading() {
+    if @is_searching() { @run_search(turn_work / 10) }
+    if @is_searching() { @run_bands() }
+  } else if @line is some(line) and line.is_going_well() {
     if @is_searching() { @run_search(turn_work / 10) }
     if @is_searching() and not @sweep_keeps_pace() { @run_line() }
-    return
+  } else {
+    if @is_searching() { @run_mender() }
+    if @is_searching() { @run_search(turn_work) }
+    if @is_searching() { @run_sweep(4 * turn_work) }
+    if @is_searching() { @run_line() }
+    if @is_searching() { @run_bands() }
   }
+}
 
-  if @is_searching() { @run_mender() }
-  if @is_searching() { @run_search(turn_work) }
-  if @is_searching() { @run_sweep(4 * turn_work) }
-  if @is_searching() { @run_line() }
+fn Solver.is_searching(self) -> Bool { @trouble is none and not @is_done() }
+
+fn Solver.are_bands_leading(self) -> Bool {
+  bands = @bands else return false
+  bands.laps < if bands.is_still() { leading_laps } else { drafting_laps }
+}
+
+fn Solver.run_bands(edit self) {
+  edit bands = @bands else return
+  if @mender.is_still { bands.offer(@mender.picture, @mender.added) }
+  bands.advance(@rule, @drawing, band_work)
+  if bands.is_still() and (not @mender.is_still or bands.added < @mender.added) {
+    @mender.adopt_picture(bands.picture, bands.added)
+  }
 }
 
 // Gives the sweep a turn, but only for as long as it keeps up its pace.
@@ -103,21 +124,22 @@ fn Solver.run_line(edit self) {
   edit line = @line else return
   line.advance(line_work)
   @floor = max(@floor, line.floor)
-  is_finished = line.is_finished()
+  (is_finished, blocked_at) = (line.is_finished(), line.blocked_at())
   if line.best is some(additions) { @offer(additions) }
   if is_finished { @line = none }
+  if blocked_at is some(column) { @suspect(column) }
 }
-
-fn Solver.is_searching(self) -> Bool { @trouble is none and not @is_done() }
 
 fn Solver.run_mender(edit self) {
   @mender.advance(@rule, @drawing, 2 * turn_work)
-  if not @mender.is_still
-      and @mender.failures >= suspicious_failures
-      and @last_suspect != @mender.cursor {
-    @last_suspect = @mender.cursor
-    @trouble = @refuted_near(@mender.cursor).map(area => Trouble(area))
-  }
+  if @mender.failures >= suspicious_failures { @suspect(Area.around(@mender.cursor, 0)) }
+}
+
+// Looks for trouble where a method can't get on, unless there's a picture or it has just looked.
+fn Solver.suspect(edit self, area: Area) {
+  if @mender.is_still or @last_suspect == area { return }
+  @last_suspect = area
+  @trouble = refuted_near(@rule, @drawing, area).map(refuted => Trouble(refuted))
 }
 
 fn Solver.run_search(edit self, work: Int) {
@@ -155,7 +177,13 @@ fn Solver.offer(edit self, additions: [Point]) {
 }
 
 fn Solver.refuted_near(self, point: Point?) -> Area? {
-  trouble.refuted_near(@rule, @drawing, try point)
+  refuted_near(@rule, @drawing, Area.around(try point, 0))
+}
+
+// Where the work on a first picture has got to.
+fn Solver.focus(self) -> Area {
+  lead = if @are_bands_leading() { @bands?.focus() } else { @line?.focus() }
+  lead else Area.around(@mender.cursor, 2)
 }
 
 pub fn Solver.outcome(self) -> Outcome {
@@ -165,9 +193,7 @@ pub fn Solver.outcome(self) -> Outcome {
 
   if @rule.births[0] { return :space_fills }
   if @trouble is some(found) { return :impossible(found.area) }
-  if not @mender.is_still {
-    return :stopped_at(Area.around(@mender.cursor, 2).within(@drawing.reach()))
-  }
+  if not @mender.is_still { return :stopped_at(@focus().within(@drawing.reach())) }
 
   found = @mender.picture
   if not found.finishes(@drawing, @rule) { panic("the best picture failed its check") }

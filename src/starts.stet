@@ -42,7 +42,7 @@ pub simd fn free_starts(
     least[0] = weigh(squares[y], least[0], edit regrets[y][0])
     for i in 1..bounds {
       least[i] =
-        weigh(with_outlook(squares[y], step.outlooks[y][i - 1]), least[i], edit regrets[y][i])
+        weigh(with_outlook(squares[y], step.outlooks[i - 1][y]), least[i], edit regrets[y][i])
     }
   }
 

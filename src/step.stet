@@ -1,4 +1,5 @@
 // The tables that a search needs to cross one column of a strip's squares.
+import arrays
 import parallel
 import ./prices { Costs, Prices, Square, barred }
 import ./views { lanes }
@@ -13,7 +14,7 @@ pub type Outlook = [u8; lanes]
 // A search has n outlooks of different depths, and the first is its guide.
 pub data Step<n> {
   guided: List<Square>,  // For each row, a pattern's cost plus the guide's outlook from there.
-  outlooks: List<[Outlook; n]>,
+  outlooks: [List<Outlook>; n],
   top: u8,  // The first two cells of the column that's being decided, which are fixed.
 }
 
@@ -34,25 +35,25 @@ fn list_far_seams() -> [[FarSeam; lanes]; 8] {
 // The columns are the one to cross, and then those that follow it.
 pub simd fn step_of<n>(columns: [Costs], depths: [Int; n], top: u8) -> Step<n> {
   rows = columns[0].squares.size
-  var guided = List<Square>(), outlooks = List<[Outlook; n]>.filled(rows, [[0; lanes]; n])
-  guided.reserve(rows)
-  for y, edit row in outlooks {
-    for i in 0..n {
-      var outlook = [u8(0); lanes]
-      for x in reverse 1..min(depths[i] + 1, columns.size) {
-        square = with_outlook(columns[x].squares[y], outlook)
-        outlook = [barred; lanes]
+  var outlooks = arrays.map(depths, _ => List<Outlook>.filled(rows, [0; lanes]))
+  for i in 0..n {
+    edit sums = outlooks[i]
+    for x in reverse 1..min(depths[i] + 1, columns.size) {
+      for y, square in columns[x].squares {
+        var least = [barred; lanes]
         for cells in 0..8 {
-          for k in 0..lanes { outlook[k] = min(outlook[k], square[cells][k]) }
+          for k in 0..lanes {
+            least[k] = min(least[k], square[cells][k].saturating_add(sums[y][far_seams[cells][k]]))
+          }
         }
+
+        sums[y] = least
       }
-
-      row[i] = outlook
     }
-
-    guided.push(with_outlook(columns[0].squares[y], row[0]))
   }
 
+  var guided = List<Square>.filled(rows, [[0; lanes]; 8])
+  for y, edit square in guided { square = with_outlook(columns[0].squares[y], outlooks[0][y]) }
   Step { guided, outlooks, top }
 }
 
@@ -75,7 +76,6 @@ pub type Feed {
   next: Int,  // The column that the first of `ahead` is for.
   is_backward: Bool,
   ahead: List<Costs> = [],
-  pub readonly base: Int = 0,  // The sum of the bases of the columns that it has passed.
 }
 
 pub fn Feed.forward_from(x: Int) -> Feed { Feed { next: x, is_backward: false } }
@@ -98,10 +98,9 @@ pub inline fn Feed.take_batch<T: Owned>(
   made = parallel.filled_by(count, from_end => {
     i = count - 1 - from_end
     x = first + stride * i
-    make(x, ahead[i..], u8(prices.strip.live_in(x + 1 + stride) & 3))
+    make(x, ahead[i..], prices.strip.top_of(x + 1 + stride))
   })
 
-  @base += ahead[..count].sum(costs => costs.base)
   @ahead.remove_range(0, count)
   @next += stride * count
   made

@@ -14,17 +14,17 @@ pub const max_breadth = max_rows - 2
 // How many rows of squares there are.
 pub type RowCount = Int where 2 <= it <= max_rows
 
-// Bit y is about the cell in row y.
-data Column { live: u32, fixed: u32, checked: u32 }
+// Bit 2 * y is about the cell in row y, so that two columns can be laid between each other.
+data Column { live: u64, fixed: u64, checked: u64 }
 
-// Bit 3 * y + x of a *pattern* is a square's cell (x, y). This is the middle one.
-pub const middle: u16 = 1 << 4
+// Two columns of a square, with the cell in row y as bit 2 * y of the first and the next bit of the
+// second. The cells in `mask` are fixed, and have to be as they are in `live`.
+pub data Fixed { mask: u16, live: u16 }
 
-// This bit is set beside a pattern whose middle cell would change.
-pub const unstable: u16 = 1 << 9
+pub inline fn Fixed.allows(self, cells: Int) -> Bool { u16(cells) & @mask == @live }
 
-// What a square asks of its pattern: the bits in `mask` have to be as they are in `bits`.
-pub data Demand { mask: u16, bits: u16 }
+// What a square asks of its cells.
+pub data Demand { left: Fixed, right: Fixed, is_checked: Bool }
 
 pub type Strip {
   pub readonly rule: Rule,
@@ -55,9 +55,9 @@ pub fn Strip.new(
     for y in 0..breadth + 4 {
       point = strip.point_of(x, y)
       cell = cell_at(point.x, point.y)
-      column.live |= u32(cell is :live) << y
-      column.fixed |= u32(cell is not :open) << y
-      column.checked |= u32(is_checked(point.x, point.y)) << y
+      column.live |= u64(cell is :live) << (2 * y)
+      column.fixed |= u64(cell is not :open) << (2 * y)
+      column.checked |= u64(is_checked(point.x, point.y)) << (2 * y)
     }
 
     strip.columns.push(column)
@@ -76,8 +76,13 @@ pub fn Strip.of(rule: Rule, drawing: Drawing) -> Strip? {
 // How many columns of squares there are.
 pub fn Strip.length(self) -> Int { @columns.size - 2 }
 
-// Returns the cells of a column that are fixed as live.
-pub fn Strip.live_in(self, x: Int) -> u32 { @columns[x].live }
+// Returns the cells that are fixed as live in columns x and x + 1, laid between each other.
+pub fn Strip.live_in(self, x: Int) -> u64 { @columns[x].live | (@columns[x + 1].live <<% 1) }
+
+// Returns the first two cells of a column, which are fixed, as two bits.
+pub fn Strip.top_of(self, x: Int) -> u8 {
+  u8((@columns[x].live & 1) | ((@columns[x].live >> 1) & 2))
+}
 
 // Returns the place in the drawing of one of the strip's cells.
 pub fn Strip.point_of(self, x: Int, y: Int) -> Point {
@@ -85,24 +90,30 @@ pub fn Strip.point_of(self, x: Int, y: Int) -> Point {
   Point { x: @window.left - 2 + across, y: @window.top - 2 + down }
 }
 
+// Returns the middle cells of a column of squares.
+pub fn Strip.middles_of(self, x: Int) -> Area {
+  (first, last) = (@point_of(x + 1, 1), @point_of(x + 1, @rows))
+  Area { left: first.x, top: first.y, right: last.x + 1, bottom: last.y + 1 }
+}
+
 pub inline fn Strip.demand(self, x: Int, y: Int) -> Demand {
   (left, center, right) = (@columns[x], @columns[x + 1], @columns[x + 2])
-  is_checked = (center.checked >> (y + 1)) & 1 == 1
   Demand {
-    mask: pattern_at(left.fixed, center.fixed, right.fixed, y) | (unstable * u16(is_checked)),
-    bits: pattern_at(left.live, center.live, right.live, y),
+    left: fixed_at(left, center, y),
+    right: fixed_at(center, right, y),
+    is_checked: (center.checked >> (2 * y + 2)) & 1 == 1,
   }
 }
 
-inline fn pattern_at(left: u32, center: u32, right: u32, y: Int) -> u16 {
-  upright(left >> y) | (upright(center >> y) << 1) | (upright(right >> y) << 2)
+inline fn fixed_at(first: Column, second: Column, y: Int) -> Fixed {
+  Fixed {
+    mask: u16(((first.fixed | (second.fixed <<% 1)) >> (2 * y)) & 63),
+    live: u16(((first.live | (second.live <<% 1)) >> (2 * y)) & 63),
+  }
 }
-
-// Returns the pattern that has these three cells as its first column.
-inline fn upright(cells: u32) -> u16 { u16((cells & 1) | ((cells & 2) << 2) | ((cells & 4) << 4)) }
 
 // How many of the squares have a middle cell that's fixed as live.
 pub fn Strip.fixed_live(self) -> Int {
-  middles = ((u32(1) << @rows) - 1) << 1
+  middles = ((u64(1) << (2 * @rows)) - 1) << 2
   @columns[1..@columns.size - 1].sum(column => (column.live & middles).count_ones())
 }

@@ -1,5 +1,5 @@
 // Finds a small area that can't hold still, to show the artist why a drawing is impossible.
-import ./area { Area, Point }
+import ./area { Area }
 import ./board { Board }
 import ./drawing { Drawing }
 import ./rule { Rule }
@@ -37,10 +37,10 @@ fn Trial.advance(edit self, work: Int) -> Finding {
   if @allowance > 0 { :undecided } else { :let_off }
 }
 
-// Looks briefly for an area near a point that can't hold still.
-pub fn refuted_near(rule: Rule, drawing: Drawing, point: Point) -> Area? {
+// Looks briefly for an area near this one that can't hold still.
+pub fn refuted_near(rule: Rule, drawing: Drawing, suspect: Area) -> Area? {
   for radius in [0, 1, 2, 3, 5, 8] {
-    area = Area.around(point, radius).within(drawing.reach())
+    area = suspect.grown(radius).within(drawing.reach())
     var trial = Trial(rule, drawing, area, least_allowance), finding = Finding.undecided
     while finding is :undecided { finding = trial.advance(1000) }
     if finding is :refuted { return area }

@@ -2,8 +2,10 @@
 //
 // Neighboring squares share six cells, which are their *seam*. A view from one side has a lane for
 // each way to fill the seam on that side, and a vector for each way to fill the other three cells.
-import ./rule { Rule }
-import ./strip { middle, unstable }
+import ./rule { Count }
+
+// Bit 3 * y + x of a *pattern* is a square's cell (x, y). This is the middle one.
+const middle = 1 << 4
 
 pub const lanes = 64
 pub type Lane = u16 where it < lanes
@@ -11,9 +13,10 @@ pub type Lane = u16 where it < lanes
 // A mirrored view is one from the right, with its cells numbered as they are in one from the left.
 pub type Side = left | right | top | bottom | mirrored
 
-// For each pattern of a view, which lane it has in the view from each side.
+// For each pattern of a view: its middle cell, that cell's count, and its lane from each side.
 pub data View {
-  patterns: [[u16; lanes]; 8],
+  is_live: [[Bool; lanes]; 8],
+  neighbors: [[Count; lanes]; 8],
   left: [[Lane; lanes]; 8],
   right: [[Lane; lanes]; 8],
   top: [[Lane; lanes]; 8],
@@ -34,7 +37,8 @@ pub const views: List<View> = Side.all.map(side => view_from(side))
 fn view_from(side: Side) -> View {
   blank: [[Lane; lanes]; 8] = [[0; lanes]; 8]
   var view = View {
-    patterns: [[0; lanes]; 8],
+    is_live: [[false; lanes]; 8],
+    neighbors: [[0; lanes]; 8],
     left: blank,
     right: blank,
     top: blank,
@@ -45,7 +49,8 @@ fn view_from(side: Side) -> View {
     for lane in 0..lanes {
       var pattern = 0
       for bit, cell in cells_of(side) { pattern |= (((rest * lanes + lane) >> bit) & 1) << cell }
-      view.patterns[rest][lane] = u16(pattern)
+      view.is_live[rest][lane] = pattern & middle != 0
+      view.neighbors[rest][lane] = (pattern & ~middle).count_ones()
       view.left[rest][lane] = lane_of(pattern, :left)
       view.right[rest][lane] = lane_of(pattern, :right)
       view.top[rest][lane] = lane_of(pattern, :top)
@@ -60,22 +65,4 @@ fn lane_of(pattern: Int, side: Side) -> Lane {
   var lane = 0
   for bit in 0..6 { lane |= ((pattern >> cells_of(side)[bit]) & 1) << bit }
   u16(lane)
-}
-
-// Returns each view's patterns, with a mark on those whose middle cell the rule would change.
-pub fn marked_patterns(rule: Rule) -> List<[[u16; lanes]; 8]> {
-  var marks = [u16(0); 512]
-  for pattern in 0..512 {
-    is_kept = rule.keeps(u16(pattern) & middle != 0, (u16(pattern) & ~middle).count_ones())
-    marks[pattern] = if is_kept { 0 } else { unstable }
-  }
-
-  views.map(view => {
-    var patterns = view.patterns
-    for edit vector in patterns {
-      for edit pattern in vector { pattern |= marks[pattern] }
-    }
-
-    patterns
-  })
 }

@@ -1,6 +1,6 @@
 // The partial pictures that a search has at one column of a strip. They're kept in parts by their
 // keys' hashes, so that several cores can extend and merge them without sharing anything.
-import ./branch { Limits, Scratch, State, extend }
+import ./branch { Limits, State, extend }
 import ./step { Step }
 
 // The count of parts depends only on the count of states, so any machine gets the same answers.
@@ -23,7 +23,7 @@ pub data Tally {
 }
 
 // Extends one part, and sorts what it finds by the part that it will be in.
-type Worker { scratch: Box<Scratch>, outboxes: List<List<State>>, tally: Tally = Tally {} }
+type Worker { outboxes: List<List<State>>, tally: Tally = Tally {} }
 
 // `slots` is a hash table of positions in `states`. It's never cleared and a key may be pushed out,
 // which at worst leaves a key in twice.
@@ -86,9 +86,7 @@ pub fn Wave.extend<n>(
   extra: Int = 0,
 ) -> Tally {
   @next_count = parts_for(@size() + extra)
-  while @workers.size < @count {
-    @workers.push(Worker { scratch: Box.of(Scratch()), outboxes: [] })
-  }
+  while @workers.size < @count { @workers.push(Worker { outboxes: [] }) }
 
   (parts, count, share) = (@parts[..], @next_count, most / @count)
   @workers[..@count].parallel_each((i, edit worker) => {
@@ -122,7 +120,7 @@ simd fn Worker.extend<n>(
 
   edit outboxes = @outboxes[..parts]
   var least = Int.max_value(), least_guided = Int.max_value()
-  is_whole = extend(step, limits, states, most, edit @scratch, (key, cost, guided, parent) => {
+  is_whole = extend(step, limits, states, most, (key, cost, guided, parent) => {
     state = State { key, cost: i32(cost), parent: u32(parent * max_parts + part) }
     outboxes[part_of(key, parts)].push(state)
     (least, least_guided) = (min(least, cost), min(least_guided, guided))

@@ -1,0 +1,60 @@
+import ./helpers { any_drawing, any_rule }
+import ./rule { life }
+
+fn expect_consistent(bands: Bands, rule: Rule, drawing: Drawing) {
+  expect bands.added == bands.picture.additions_in(drawing, drawing.canvas())
+  if bands.is_still() { expect bands.picture.finishes(drawing, rule) }
+
+  // Each row that's said to hold still does, all the way along.
+  for i, holds in bands.holds {
+    if not holds { continue }
+    row = bands.area_of(Span { first: i - 1, end: i })
+    for y in row.top..row.bottom {
+      for x in row.left..row.right { expect bands.picture.holds_at(rule, x, y) }
+    }
+  }
+}
+
+test "once it has a picture, that stays finished and never gains cells" (seed: u64) {
+  var rng = random.new(seed)
+  (width, height) = [(31, 30), (30, 31), (9, 9)][rng.below(3)]
+  (rule, drawing) = (any_rule(edit rng), any_drawing(edit rng, width, height, 0.04))
+  var bands = Bands(drawing)
+  while bands.laps < 3 {
+    (was_still, added) = (bands.is_still(), bands.added)
+    bands.advance(rule, drawing, 20_000)
+    expect_consistent(bands, rule, drawing)
+    if was_still { expect bands.is_still() and bands.added <= added }
+  }
+}
+
+// The dots are too far apart to share any cells, and each needs three.
+fn dots() -> Text { ("#      ".repeat(5) + "\n".repeat(7)).repeat(5) }
+
+test "two rounds finish a drawing, whatever its margin" {
+  drawing = Drawing.parse(dots(), each(1, 9))
+  var bands = Bands(drawing)
+  while bands.laps < 2 { bands.advance(life, drawing, 20_000) }
+  expect_consistent(bands, life, drawing)
+  expect bands.is_still() and bands.added == 3 * 25
+}
+
+test "a band that can't be finished doesn't hold up the others" {
+  drawing = Drawing.parse(dots() + " #\n###\n #", 1)
+  var bands = Bands(drawing)
+  while bands.laps < 3 { bands.advance(life, drawing, 20_000) }
+  expect_consistent(bands, life, drawing)
+  expect not bands.is_still() and bands.holds.count(holds => holds) > 10
+}
+
+test "it improves a picture that it's offered" {
+  drawing = Drawing.parse("#", 9)
+  var picture = Picture.of(drawing), bands = Bands(drawing)
+  beehive = [(1, -1), (2, -1), (3, 0), (1, 1), (2, 1)]
+  picture.replace(drawing, drawing.canvas(), beehive.map(((x, y)) => Point { x, y }))
+  bands.offer(picture, 5)
+  expect bands.is_still() and bands.added == 5
+  while bands.laps < 2 { bands.advance(life, drawing, 20_000) }
+  expect_consistent(bands, life, drawing)
+  expect bands.added == 3
+}
