@@ -94,12 +94,16 @@ pub fn Beam.advance(edit self, prices: Prices) {
 fn Beam.retreat(edit self) {
   distance = if @blocked_at is none { least_retreat } else { most_retreat }
   @blocked_at = @furthest
-  if @width >= @widths.most {
-    @is_stuck = true
-    return
-  }
+  if @width >= @widths.most { @is_stuck = true } else { @go_back(distance, 4 * @width) }
+}
 
-  @width = min(4 * @width, @widths.most)
+// Goes over the last few columns again with more states, unless it already had more.
+pub fn Beam.look_again(edit self, width: Int) {
+  if min(width, @widths.most) >= 2 * @width { @go_back(least_retreat, width) }
+}
+
+fn Beam.go_back(edit self, distance: Int, width: Int) {
+  @width = min(width, @widths.most)
   @wide_until = @furthest + 3
   back = min(distance, @layers.size)
   if back > 0 {
@@ -114,7 +118,7 @@ fn Beam.retreat(edit self) {
 }
 
 // States that cost this much more than the best are hopeless, even if there's room for them.
-fn Beam.span(self) -> Int { unit * max(u64(@width).bit_width() - 5, 5) }
+fn Beam.span(self) -> Int { unit * max(u64(@width).bit_width() - 3, 5) }
 
 // Returns a change to the limit that would have let through about as many states as are wanted.
 fn Beam.correction(self, tally: Tally) -> Int {

@@ -6,13 +6,21 @@ import ./beam { Beam, Path, Width, additions_on, column_work }
 import ./prices { Prices, unit }
 import ./strip { Strip }
 
-// How hard to try. Each setback in the audit multiplies its states and the beam's width by four.
+// How hard to try. Each setback in the audit doubles its states, and the next beam's width.
 pub data Effort {
-  rounds: Int = 12,       // How often to pass messages.
-  width: Int = 1500,      // The width of the first beam.
+  rounds: Int = 16,       // How often to pass messages.
+  width: Int = 1100,      // The usual width of the first beam.
   states: Int = 1 << 19,  // How many states the audit may have at one column.
-  setbacks: Int = 2,      // It gives up after more than this many in one place.
+  setbacks: Int = 5,      // It gives up after this many in one place.
 }
+
+// The audit's states are never doubled more often than this, which comes to about 100 MB.
+const max_doublings = 3
+
+// Where the costs rise by this much in three columns, the beam has probably lost a better way, and
+// a floor that's too high would cost the audit most.
+const steep = 21 * unit / 4
+const very_steep = 15 * unit / 2
 
 // A floor that's too high by less than a cell doesn't spoil the audit, but does slow it down.
 const tolerance = unit / 2
@@ -77,7 +85,7 @@ pub fn Line.advance(edit self, work: Int) {
     if @stage is :pricing {
       done += @prices.improve()
       if @prices.is_settled() {
-        widths = Width { usual: @effort.width, most: 16 * @effort.width }
+        widths = Width { usual: @effort.width, most: 64 * @effort.width }
         @stage = :beaming(Beam.from_start(@prices.strip, widths))
       }
     } else if @stage is :auditing {
@@ -101,7 +109,7 @@ fn Line.finish(edit self) { @stage = :finished }
 
 fn Line.review_beam(edit self) {
   length = @prices.strip.length()
-  if edit @stage is :beaming(beam) { beam.set_width(width_after(beam.cheapest, @effort.width)) }
+  if edit @stage is :beaming(beam) { fit_width(edit beam, @effort.width) }
   match @stage {
     :beaming(beam) if beam.is_stuck => @finish()
     :beaming(beam) if beam.x == length => {
@@ -114,18 +122,24 @@ fn Line.review_beam(edit self) {
       detour = if beam.is_stuck { none } else { beam.path_to(@path[to].key) }
       for i, cost in softened(beam.cheapest) { @floors[from + i] = min(@floors[from + i], cost) }
       if detour is some(states) { @take_detour(from, states) }
-      @audit.revise(@floors, to + 1, @effort.states << (2 * min(@setbacks, 1)))
+      @audit.revise(@floors, to + 1, @effort.states << min(@setbacks + 1, max_doublings))
       @go_on()
     }
     else => {}
   }
 }
 
-// The costs are what the prices failed to foresee. Where they've been rising more slowly than
+// A beam's costs are what the prices failed to foresee. Where they've been rising more slowly than
 // lettering's do under Life, the prices are a good guide, and a narrower beam will do.
-fn width_after(costs: [i32], full: Int) -> Int {
-  pace = F64(costs[costs.size - 1] + 8 * unit) / F64((costs.size + 16) * unit)
-  (F64(full) * (pace / 0.3).powi(4)).to_int_clamped(full.ceil_div(16), full)
+fn fit_width(edit beam: Beam, full: Int) {
+  cost = beam.cheapest[beam.x]
+  pace = F64(cost + 8 * unit) / F64((beam.x + 16) * unit)
+  beam.set_width((F64(full) * (pace / 0.3).powi(4)).to_int_clamped(full.ceil_div(16), full))
+
+  rise = cost - beam.cheapest[max(beam.x - 3, 0)]
+  if rise > steep {
+    beam.look_again(full * if rise > very_steep { 16 } else { 4 })
+  }
 }
 
 // The audit's starts grow exponentially with each rise in the floors, so this spreads out the steep
@@ -176,7 +190,7 @@ fn Line.look_into(edit self, x: Int, from: Int) {
   @last_setback = min(@last_setback, x)
   if @setbacks >= @effort.setbacks { return @finish() }
 
-  width = @effort.width << (2 * @setbacks + 2)
+  width = @effort.width << (@setbacks + 2)
   to = min(x + (first_reach << @setbacks), @prices.strip.length())
   @stage = :correcting(Beam(from, @path[from], Width { usual: width, most: width }), from, to)
 }
