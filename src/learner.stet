@@ -1,0 +1,374 @@
+// Decides whether an area's cells can all hold still, however many cells that adds. It's a search
+// that learns a clause from each conflict, as a SAT solver does, so it isn't slowed down by all the
+// ways to fill the space around the trouble.
+import ./agenda { Agenda }
+import ./area { Area }
+import ./drawing { Drawing }
+import ./rule { Rule }
+import ./tally { Demand, demands_of, neighbor_weight, own_weight }
+
+// That a cell has a value. It's twice the cell's number, plus one for live.
+type Fact = i32
+
+inline fn cell_of(fact: Fact) -> Int { fact >> 1 }
+
+// The cells whose holding still a conclusion rests on are all in this rectangle of the grid.
+data Basis { left: i32, top: i32, right: i32, bottom: i32 }
+
+const no_basis = Basis { left: i32.max_value(), top: i32.max_value(), right: 0, bottom: 0 }
+
+inline fn Basis.add(edit self, other: Basis) {
+  (@left, @top) = (min(@left, other.left), min(@top, other.top))
+  (@right, @bottom) = (max(@right, other.right), max(@bottom, other.bottom))
+}
+
+// Why a fact holds, or what a conflict is with.
+type Reason = given | square(i32) | clause(i32)
+
+// These facts can't all hold. The first two are watched. `levels` is how many decisions they came
+// from, and the fewer the more useful it tends to be.
+data Clause { first: Int, size: Int, levels: Int, basis: Basis }
+
+// A clause to look at when a fact comes to hold, unless the other one is known not to.
+data Watch { clause: i32, other: Fact }
+
+data Cause { reason: Reason = :given, level: i32 = 0, position: i32 = 0, basis: Basis = no_basis }
+
+pub type Verdict = running | possible | refuted(Area)  // That part of the area can't hold still.
+
+pub type Learner {
+  pub readonly verdict: Verdict = :running,
+  pub readonly work: Int = 0,
+  grid: Area,        // The area and two rings around it. Its cells are numbered in reading order.
+  square: [Int; 9],  // How far each cell of a square is from its middle.
+  demands: [Demand; 256],
+  is_checked: List<Bool>,
+  tallies: List<u8>,
+  holds: List<Bool>,  // For each fact.
+  causes: List<Cause>,
+  was_live: List<Bool>,  // The value that each cell last had, which is tried first.
+  is_seen: List<Bool>,   // Scratch space for `learn`.
+  trail: List<Fact> = [],
+  propagated: Int = 0,
+  decisions: List<Int> = [],  // Where each one is in the trail.
+  agenda: Agenda,
+  clauses: List<Clause> = [],
+  facts: List<Fact> = [],  // Those of all the clauses.
+  watches: List<List<Watch>>,
+  conflicts: Int = 0,
+  max_clauses: Int = 2000,
+}
+
+const conflicts_between_restarts = 64
+
+pub fn Learner.new(rule: Rule, drawing: Drawing, area: Area) -> Learner {
+  grid = area.grown(2)
+  (width, cells) = (grid.width(), grid.width() * grid.height())
+  var learner = Learner {
+    grid,
+    square: [0, -width - 1, -width, 1 - width, -1, 1, width - 1, width, width + 1],
+    demands: demands_of(rule),
+    is_checked: List.filled(cells, false),
+    tallies: List.filled(cells, 0),
+    holds: List.filled(2 * cells, false),
+    causes: List.filled(cells, Cause {}),
+    was_live: List.filled(cells, false),
+    is_seen: List.filled(cells, false),
+    agenda: Agenda(cells),
+    watches: List.filled(2 * cells, []),
+    work: cells,
+  }
+
+  for y in area.top - 1..=area.bottom {
+    for x in area.left - 1..=area.right {
+      cell = (y - grid.top) * width + x - grid.left
+      learner.is_checked[cell] = area.has(x, y)
+      match drawing.at(x, y) {
+        :open => learner.agenda.add(cell)
+        :live => learner.assume(i32(2 * cell + 1), :given)
+        :empty => learner.assume(i32(2 * cell), :given)
+      }
+    }
+  }
+
+  // Some rules make demands even of a square in which nothing is fixed.
+  for cell in 0..cells {
+    if learner.verdict is :running and not learner.enforce(cell) {
+      learner.refute(:square(i32(cell)))
+    }
+  }
+
+  learner
+}
+
+// Searches until there's a verdict, or it has done about this much more work.
+pub fn Learner.advance(edit self, work: Int) {
+  end = @work + work
+  while @verdict is :running and @work < end {
+    if @propagate() is some(conflict) {
+      if @decisions.is_empty() { return @refute(conflict) }
+      @learn(conflict)
+    } else if @conflicts >= conflicts_between_restarts {
+      @restart()
+    } else {
+      @decide()
+    }
+  }
+}
+
+inline fn Learner.is_open(self, cell: Int) -> Bool { not (@holds[2 * cell] | @holds[2 * cell + 1]) }
+
+inline fn Learner.fact_about(self, cell: Int) -> Fact { i32(2 * cell + Int(@holds[2 * cell + 1])) }
+
+fn Learner.decide(edit self) {
+  while @agenda.pop() is some(cell) {
+    @work += 1
+    if not @is_open(cell) { continue }
+    @decisions.push(@trail.size)
+    return @assume(i32(2 * cell + Int(@was_live[cell])), :given)
+  }
+
+  @verdict = :possible
+}
+
+fn Learner.assume(edit self, fact: Fact, reason: Reason) {
+  (cell, is_live) = (cell_of(fact), fact & 1 == 1)
+  @holds[fact] = true
+  edit cause = @causes[cell]
+  (cause.reason, cause.level, cause.position) = (reason, i32(@decisions.size), i32(@trail.size))
+  @trail.push(fact)
+  @tallies[cell] += own_weight(is_live)
+  for i in 1..9 { @tallies[cell + @square[i]] += neighbor_weight(is_live) }
+  if @decisions.is_empty() { @causes[cell].basis = @basis_of(reason, cell) }
+}
+
+// Takes back all but this many decisions, and what followed from them.
+fn Learner.go_back(edit self, level: Int) {
+  if level == @decisions.size { return }
+  @propagated = @decisions[level]
+  for fact in @trail[@propagated..] {
+    (cell, is_live) = (cell_of(fact), fact & 1 == 1)
+    (@holds[fact], @was_live[cell]) = (false, is_live)
+    @tallies[cell] -= own_weight(is_live)
+    for i in 1..9 { @tallies[cell + @square[i]] -= neighbor_weight(is_live) }
+    @agenda.add(cell)
+  }
+
+  @trail.truncate(@propagated)
+  @decisions.truncate(level)
+}
+
+// Draws all conclusions, and returns what's in conflict if anything is.
+fn Learner.propagate(edit self) -> Reason? {
+  while @propagated < @trail.size {
+    fact = @trail[@propagated]
+    @propagated += 1
+    @work += 2
+    for i in 0..9 {
+      middle = cell_of(fact) + @square[i]
+      if not @enforce(middle) { return :square(i32(middle)) }
+    }
+
+    if @visit_watches(fact) is some(clause) { return :clause(clause) }
+  }
+
+  none
+}
+
+// Decides what a cell needs in order to hold still. Returns false if it can't.
+inline fn Learner.enforce(edit self, middle: Int) -> Bool {
+  demand = @demands[@tallies[middle]]
+  if demand is :nothing or not @is_checked[middle] { return true }
+  if demand is :too_much { return false }
+
+  (first, end) = if demand is :own_empty | :own_live { (0, 1) } else { (1, 9) }
+  for i in first..end {
+    cell = middle + @square[i]
+    if @is_open(cell) {
+      @assume(i32(2 * cell + Int(demand is :own_live | :all_live)), :square(i32(middle)))
+    }
+  }
+
+  true
+}
+
+// Returns a clause whose facts all hold, if it finds one.
+fn Learner.visit_watches(edit self, fact: Fact) -> i32? {
+  var at = 0
+  @work += @watches[fact].size / 4
+  while at < @watches[fact].size {
+    watch = @watches[fact][at]
+    at += 1
+    if @holds[watch.other ^ 1] { continue }
+
+    Clause { first, size, .. } = @clauses[watch.clause]
+    edit facts = @facts[first..first + size]
+    if facts[0] == fact { facts.swap(0, 1) }
+    other = facts[0]
+    @watches[fact][at - 1].other = other
+    if @holds[other ^ 1] { continue }
+
+    if facts[2..].find_where(candidate => not @holds[candidate]) is some(i) {
+      facts.swap(1, i + 2)
+      @watches[facts[1]].push(Watch { clause: watch.clause, other })
+      at -= 1
+      _ = @watches[fact].swap_remove(at)
+    } else if @holds[other] {
+      return watch.clause
+    } else {
+      @assume(other ^ 1, :clause(watch.clause))
+    }
+  }
+
+  none
+}
+
+// Visits enough earlier facts to have forced this cell, or with no cell to have made the conflict.
+// Returns the basis of the reason itself.
+inline fn Learner.explain(self, reason: Reason, forced: Int?, visit: fn(Fact)) -> Basis {
+  match reason {
+    :given => no_basis
+    :clause(number) => {
+      clause = @clauses[number]
+      for fact in @facts[clause.first..clause.first + clause.size] {
+        if cell_of(fact) != forced { visit(fact) }
+      }
+
+      clause.basis
+    }
+    :square(middle) => {
+      needed = @needed_in(middle, forced)
+      for i in 0..9 {
+        if needed[i] > 0 { visit(@fact_about(middle + @square[i])) }
+      }
+
+      (x, y) = (i32(middle % @grid.width()), i32(middle / @grid.width()))
+      Basis { left: x, top: y, right: x + 1, bottom: y + 1 }
+    }
+  }
+}
+
+// Returns the weights of some cells of a square that would stop it from holding still, if the
+// forced one had its other value. The rest are 0. It keeps the cells that are already in a clause
+// if it can.
+fn Learner.needed_in(self, middle: Int, forced: Int?) -> [u8; 9] {
+  before = if forced is some(cell) { Int(@causes[cell].position) } else { @trail.size }
+  var weights = [u8(0); 9], tally: u8 = 0
+  for i in 0..9 {
+    cell = middle + @square[i]
+    is_live = @holds[2 * cell + 1] != (cell == forced)
+    weight = if i == 0 { own_weight(is_live) } else { neighbor_weight(is_live) }
+    if not @is_open(cell) and @causes[cell].position < before { weights[i] = weight }
+    tally += if cell == forced { weight } else { weights[i] }
+  }
+
+  for is_free in [false, true] {
+    for i in 0..9 {
+      cell = middle + @square[i]
+      if weights[i] == 0 or (@is_seen[cell] or @causes[cell].level == 0) != is_free { continue }
+      if @demands[tally - weights[i]] is :too_much { (tally, weights[i]) = (tally - weights[i], 0) }
+    }
+  }
+
+  weights
+}
+
+// Returns the basis of something that follows with no decisions.
+fn Learner.basis_of(self, reason: Reason, forced: Int?) -> Basis {
+  var basis = no_basis
+  own = @explain(reason, forced, fact => basis.add(@causes[cell_of(fact)].basis))
+  basis.add(own)
+  basis
+}
+
+fn Learner.refute(edit self, conflict: Reason) {
+  basis = @basis_of(conflict, none)
+  @verdict = :refuted(Area {
+    left: @grid.left + basis.left,
+    top: @grid.top + basis.top,
+    right: @grid.left + basis.right,
+    bottom: @grid.top + basis.bottom,
+  })
+}
+
+// Traces a conflict back until just one of its facts follows from the last decision. It keeps them
+// as a clause, and goes back to where that clause rules the one out.
+fn Learner.learn(edit self, conflict: Reason) {
+  var seen = List<Fact>(), basis = no_basis, reason = conflict, forced: Int? = none
+  var untraced = 0, at = @trail.size, found = List<Fact>()
+  loop {
+    found.clear()
+    basis.add(@explain(reason, forced, fact => found.push(fact)))
+    @work += 2 + found.size
+    for fact in found {
+      (cell, level) = (cell_of(fact), @causes[cell_of(fact)].level)
+      if level == 0 { basis.add(@causes[cell].basis) }
+      if level == 0 or @is_seen[cell] { continue }
+      @is_seen[cell] = true
+      @agenda.promote(cell)
+      seen.push(fact)
+      untraced += Int(level == @decisions.size)
+    }
+
+    at = @trail[..at].find_last_where(fact => @is_seen[cell_of(fact)]) else panic("one is untraced")
+    untraced -= 1
+    if untraced == 0 { break }
+    (reason, forced) = (@causes[cell_of(@trail[at])].reason, cell_of(@trail[at]))
+  }
+
+  var kept: List<Fact> = [@trail[at]]
+  for fact in seen {
+    if @causes[cell_of(fact)].level == @decisions.size { continue }
+    if @implied_by_seen(cell_of(fact)) is some(more) { basis.add(more) } else { kept.push(fact) }
+  }
+
+  for fact in seen { @is_seen[cell_of(fact)] = false }
+  @agenda.age()
+  @conflicts += 1
+  @keep(kept, basis)
+}
+
+// If a cell's value follows from the others in a clause, returns the basis of that.
+fn Learner.implied_by_seen(self, cell: Int) -> Basis? {
+  var basis = no_basis, is_implied = @causes[cell].reason is not :given
+  own = @explain(@causes[cell].reason, cell, fact => {
+    cause = @causes[cell_of(fact)]
+    if cause.level == 0 { basis.add(cause.basis) } else { is_implied &= @is_seen[cell_of(fact)] }
+  })
+
+  basis.add(own)
+  if is_implied { basis } else { none }
+}
+
+fn Learner.keep(edit self, take facts: List<Fact>, basis: Basis) {
+  facts.sort_by(fact => -@causes[cell_of(fact)].level)
+  levels = facts.chunks_by(fact => @causes[cell_of(fact)].level).size
+  @go_back(if facts.size > 1 { @causes[cell_of(facts[1])].level } else { 0 })
+  @add_clause(facts, levels, basis)
+  @assume(facts[0] ^ 1, :clause(i32(@clauses.size - 1)))
+}
+
+fn Learner.add_clause(edit self, facts: [Fact], levels: Int, basis: Basis) {
+  clause = i32(@clauses.size)
+  @clauses.push(Clause { first: @facts.size, size: facts.size, levels, basis })
+  @facts.extend(facts)
+  [first, second, ..] = facts else return
+  @watches[first].push(Watch { clause, other: second })
+  @watches[second].push(Watch { clause, other: first })
+}
+
+// Takes back every decision, and if there are many clauses, forgets the less useful half.
+fn Learner.restart(edit self) {
+  @go_back(0)
+  @conflicts = 0
+  if @clauses.size < @max_clauses { return }
+
+  @max_clauses += 300
+  (clauses, facts) = (replace(edit @clauses, []), replace(edit @facts, []))
+  for edit watches in @watches { watches.clear() }
+  for clause in clauses
+      .sorted_by(clause => (clause.levels, -clause.first))
+      .first_items(clauses.size / 2) {
+    @add_clause(facts[clause.first..clause.first + clause.size], clause.levels, clause.basis)
+  }
+}
