@@ -51,7 +51,8 @@ type Job {
 pub type Bands {
   pub readonly picture: Picture,
   pub readonly added: Int = 0,
-  pub readonly laps: Int = 0,  // How many rounds are over.
+  pub readonly laps: Int = 0,           // How many rounds are over.
+  pub readonly stuck_at: Area? = none,  // The last cells that a beam gave up on.
   area: Area,
   is_turned: Bool,
   holds: List<Bool>,  // Which rows are known to hold still, from the one above the area.
@@ -201,7 +202,11 @@ fn Job.advance(edit self, work: Int) {
 
 // Takes a job's additions, unless the band already held still with fewer.
 fn Bands.conclude(edit self, drawing: Drawing, job: Job) {
-  found = job.additions else return
+  found = job.additions else {
+    @stuck_at = job.beam?.blocked_at.map(x => job.prices.strip.middles_of(x))
+    return
+  }
+
   window = @area_of(job.kept)
   additions = found.filter(point => window.has(point.x, point.y))
   before = @picture.additions_in(drawing, window)

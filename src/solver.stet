@@ -10,7 +10,7 @@ import ./rule { Rule }
 import ./search { Search, no_limit }
 import ./strip { Strip }
 import ./sweep { Sweep }
-import ./trouble { Trouble, refuted_near }
+import ./trouble { Trial, Trouble }
 
 // The work in one method's turn, which takes about a third of a millisecond.
 const turn_work = 10_000
@@ -35,6 +35,10 @@ const sweep_pace = 1000
 // After this many failures to repair a cell, it's worth asking whether that can be done at all.
 const suspicious_failures = 20
 
+// How far around a suspect an inquiry looks, and how much work it does before the rest go on.
+const inquiry_radius = 10
+const urgent_work = 2_000_000
+
 pub type Outcome =
   | minimal(Picture)
   | impossible(Area)  // These cells can't all hold still.
@@ -54,6 +58,7 @@ pub type Solver {
   floor: Int = 0,  // Completed searches have ruled out every picture with fewer additions.
   trouble: Trouble? = none,  // It's set once a completed search has found no picture.
   last_suspect: Area? = none,
+  inquiry: Trial? = none,  // It asks whether the area around that suspect can hold still.
 }
 
 pub fn Solver.new(rule: Rule, take drawing: Drawing) -> Solver {
@@ -76,6 +81,9 @@ pub fn Solver.is_done(self) -> Bool {
 // moment, which is enough for a small drawing.
 pub fn Solver.take_turn(edit self) {
   if edit @trouble is some(found) { return found.narrow(@rule, @drawing, turn_work) }
+
+  if @inquiry is not none { @run_inquiry() }
+  if @inquiry is some(trial) and trial.work() < urgent_work { return }
 
   if @are_bands_leading() {
     if @is_searching() { @run_search(turn_work / 10) }
@@ -106,6 +114,8 @@ fn Solver.run_bands(edit self) {
   if bands.is_still() and (not @mender.is_still or bands.added < @mender.added) {
     @mender.adopt_picture(bands.picture, bands.added)
   }
+
+  if bands.stuck_at is some(column) { @suspect(column) }
 }
 
 // Gives the sweep a turn, but only for as long as it keeps up its pace.
@@ -126,7 +136,11 @@ fn Solver.run_line(edit self) {
   @floor = max(@floor, line.floor)
   (is_finished, blocked_at) = (line.is_finished(), line.blocked_at())
   if line.best is some(additions) { @offer(additions) }
-  if is_finished { @line = none }
+  if is_finished {
+    @line = none
+    @suspect(@drawing.reach())
+  }
+
   if blocked_at is some(column) { @suspect(column) }
 }
 
@@ -135,11 +149,21 @@ fn Solver.run_mender(edit self) {
   if @mender.failures >= suspicious_failures { @suspect(Area.around(@mender.cursor, 0)) }
 }
 
-// Looks for trouble where a method can't get on, unless there's a picture or it has just looked.
+// Looks for trouble where a method can't get on, unless there's a picture or it's already looking.
 fn Solver.suspect(edit self, area: Area) {
-  if @mender.is_still or @last_suspect == area { return }
+  if @mender.is_still or @inquiry is not none or @last_suspect == area { return }
   @last_suspect = area
-  @trouble = refuted_near(@rule, @drawing, area).map(refuted => Trouble(refuted))
+  @inquiry = Trial(@rule, @drawing, area.grown(inquiry_radius).within(@drawing.reach()))
+}
+
+fn Solver.run_inquiry(edit self) {
+  var trial = @inquiry.take() else return
+  if @mender.is_still { return }
+  match trial.advance(4 * turn_work) {
+    :undecided => @inquiry = trial
+    :refuted(area) => @trouble = Trouble(area, trial.work())
+    :let_off => {}
+  }
 }
 
 fn Solver.run_search(edit self, work: Int) {
@@ -177,7 +201,7 @@ fn Solver.offer(edit self, additions: [Point]) {
 }
 
 fn Solver.refuted_near(self, point: Point?) -> Area? {
-  refuted_near(@rule, @drawing, Area.around(try point, 0))
+  trouble.refuted_near(@rule, @drawing, try point)
 }
 
 // Where the work on a first picture has got to.

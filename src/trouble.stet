@@ -1,49 +1,69 @@
 // Finds a small area that can't hold still, to show the artist why a drawing is impossible.
-import ./area { Area }
+import ./area { Area, Point }
 import ./board { Board }
 import ./drawing { Drawing }
+import ./learner { Learner }
 import ./rule { Rule }
 import ./search { Search, no_limit }
-import ./sweep { Sweep }
 
 const least_allowance = 200_000
 
+// A learner takes about 100 bytes a cell, so a larger area is left to the search, which takes 1.
+const max_learner_cells = 1 << 20
+
 // Asks whether an area's cells can all hold still, if the cells around it don't have to.
-type Trial { area: Area, search: Search, sweep: Sweep?, allowance: Int }
+pub type Trial { area: Area, method: Method, allowance: Int }
 
-// Only a completed search refutes an area. One that outlasts its allowance is let off.
-type Finding = undecided | refuted | let_off
+type Method = learning(Learner) | searching(Search)
 
-fn Trial.new(rule: Rule, drawing: Drawing, area: Area, allowance: Int) -> Trial {
-  search = Search(Board.of(rule, drawing, area), no_limit)
-  Trial { area, search, sweep: Sweep.of(rule, drawing, area), allowance }
+// Only a completed search refutes an area, or a part of it. One that outlasts its allowance is let
+// off.
+pub type Finding = undecided | refuted(Area) | let_off
+
+pub fn Trial.new(
+  rule: Rule,
+  drawing: Drawing,
+  area: Area,
+  allowance: Int = Int.max_value(),
+) -> Trial {
+  method = if area.width() * area.height() <= max_learner_cells {
+    Method.learning(Learner(rule, drawing, area))
+  } else {
+    :searching(Search(Board.of(rule, drawing, area), no_limit))
+  }
+
+  Trial { area, method, allowance }
 }
 
-fn Trial.advance(edit self, work: Int) -> Finding {
-  @search.advance(work)
-  if @search.best is not none { return :let_off }
-  if @search.is_complete { return :refuted }
+pub fn Trial.work(self) -> Int {
+  match @method {
+    :learning(learner) => learner.work
+    :searching(search) => search.work()
+  }
+}
 
-  if edit @sweep is some(sweep) {
-    sweep.advance(work)
-    match sweep.progress {
-      :running => {}
-      :solved(_) => return :let_off
-      :impossible => return :refuted
-    }
+pub fn Trial.advance(edit self, work: Int) -> Finding {
+  if edit @method is :learning(learner) {
+    learner.advance(work)
+    if learner.verdict is :possible { return :let_off }
+    if learner.verdict is :refuted(part) { return :refuted(part) }
+  } else if edit @method is :searching(search) {
+    search.advance(work)
+    if search.best is not none { return :let_off }
+    if search.is_complete { return :refuted(@area) }
   }
 
   @allowance -= work
   if @allowance > 0 { :undecided } else { :let_off }
 }
 
-// Looks briefly for an area near this one that can't hold still.
-pub fn refuted_near(rule: Rule, drawing: Drawing, suspect: Area) -> Area? {
+// Looks briefly for an area near a point that can't hold still.
+pub fn refuted_near(rule: Rule, drawing: Drawing, point: Point) -> Area? {
   for radius in [0, 1, 2, 3, 5, 8] {
-    area = suspect.grown(radius).within(drawing.reach())
+    area = Area.around(point, radius).within(drawing.reach())
     var trial = Trial(rule, drawing, area, least_allowance), finding = Finding.undecided
     while finding is :undecided { finding = trial.advance(1000) }
-    if finding is :refuted { return area }
+    if finding is :refuted(_) { return area }
   }
 
   none
@@ -82,7 +102,7 @@ pub fn Trouble.narrow(edit self, rule: Rule, drawing: Drawing, work: Int) {
   var trial = @trial.take() else Trial(rule, drawing, moved_in(@area, side, stride), @allowance)
   match trial.advance(work) {
     :undecided => @trial = trial
-    :refuted => @area = trial.area
+    :refuted(part) => @area = moved_to(@area, side, part)
     :let_off => @stride = stride / 2
   }
 }
@@ -93,5 +113,15 @@ fn moved_in(area: Area, side: Side, stride: Int) -> Area {
     :top => Area { ..area, top: area.top + stride }
     :right => Area { ..area, right: area.right - stride }
     :bottom => Area { ..area, bottom: area.bottom - stride }
+  }
+}
+
+// Moves just one side, so that which trouble is shown doesn't depend on how it was refuted.
+fn moved_to(area: Area, side: Side, part: Area) -> Area {
+  match side {
+    :left => Area { ..area, left: part.left }
+    :top => Area { ..area, top: part.top }
+    :right => Area { ..area, right: part.right }
+    :bottom => Area { ..area, bottom: part.bottom }
   }
 }

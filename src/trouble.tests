@@ -1,8 +1,8 @@
 import random
-import ./area { Point }
 import ./helpers { any_rule, small_drawing }
 import ./plain
 import ./rule { life }
+import ./sweep { Sweep }
 
 fn narrowed(rule: Rule, drawing: Drawing) -> Area {
   var trouble = Trouble(drawing.reach())
@@ -31,12 +31,11 @@ test "in Life, the trouble with a T is the crowded cell at the top of its stem" 
   drawing = Drawing.parse("#####\n  #\n  #\n  #", 3)
   crowded = Area.around(Point { x: 2, y: 1 }, 0)
   expect narrowed(life, drawing) == crowded
-  expect refuted_near(life, drawing, Area.around(Point { x: 3, y: 2 }, 0)) is some(area)
-    and area.has(2, 1)
+  expect refuted_near(life, drawing, Point { x: 3, y: 2 }) is some(area) and area.has(2, 1)
 }
 
 test "no area of a drawing that can be finished is refuted" {
-  expect refuted_near(life, Drawing.parse("#####", 3), Area.around(Point { x: 2, y: 0 }, 0)) is none
+  expect refuted_near(life, Drawing.parse("#####", 3), Point { x: 2, y: 0 }) is none
 }
 
 test "the sweep judges any part of a drawing as the plain solver does" (seed: u64) {
