@@ -115,7 +115,8 @@ fn Solver.run_bands(edit self) {
     @mender.adopt_picture(bands.picture, bands.added)
   }
 
-  if bands.stuck_at is some(column) { @suspect(column) }
+  // The longer they've been stuck, the more widespread the trouble may be.
+  if bands.stuck_at is some(column) { @suspect(column.grown(4 * bands.laps)) }
 }
 
 // Gives the sweep a turn, but only for as long as it keeps up its pace.
