@@ -31,12 +31,14 @@ test "once it has a picture, that stays finished and never gains cells" (seed: u
 // The dots are too far apart to share any cells, and each needs three.
 fn dots() -> Text { ("#      ".repeat(5) + "\n".repeat(7)).repeat(5) }
 
-test "two rounds finish a drawing, whatever its margin" {
+test "two rounds finish a drawing and a third trims it, whatever its margin" {
   drawing = Drawing.parse(dots(), each(1, 9))
   var bands = Bands(drawing)
   while bands.laps < 2 { bands.advance(life, drawing, 20_000) }
   expect_consistent(bands, life, drawing)
-  expect bands.is_still() and bands.added == 3 * 25
+  expect bands.is_still()
+  while bands.laps < 3 { bands.advance(life, drawing, 20_000) }
+  expect bands.added == 3 * 25
 }
 
 test "a band that can't be finished doesn't hold up the others" {

@@ -41,6 +41,7 @@ pub type Beam {
   wave: Wave,
   path: Path = [],           // What every state in the wave began with.
   layers: List<Layer> = [],  // The waves since then.
+  closed_layers: Int = 0,    // The first few of those also have states that began otherwise.
   layers_to_keep: Int = 2 * most_retreat,
 }
 
@@ -87,7 +88,7 @@ pub fn Beam.advance(edit self, prices: Prices) {
 
   @x += 1
   if @x >= @wide_until { @width = @widths.usual }
-  @limit = min(@limit + @correction(tally), tally.least_guided + @span()) + unit / 2
+  @limit = min(@limit + @correction(tally), tally.least_guided + @span()) + unit / 4
   if @layers.size > @layers_to_keep { @forget() }
 }
 
@@ -105,7 +106,7 @@ pub fn Beam.look_again(edit self, width: Int) {
 fn Beam.go_back(edit self, distance: Int, width: Int) {
   @width = min(width, @widths.most)
   @wide_until = @furthest + 3
-  back = min(distance, @layers.size)
+  back = min(distance, @layers.size - @closed_layers)
   if back > 0 {
     @wave = Wave(@layers.split_off(@layers.size - back).swap_remove(0))
   }
@@ -131,7 +132,7 @@ fn Beam.extend(edit self, step: Step<1>) -> Tally {
   hopeless = @limit + barred
   var too_low: Int? = none, too_high: Int? = none
   loop {
-    tally = @wave.extend(step, Limits { own: @limit, ahead: [@limit] }, 8 * @width)
+    tally = @wave.extend(step, Limits { own: @limit, ahead: [@limit] }, 3 * @width)
     @work += @wave.size() + tally.found
     if not tally.is_whole {
       if too_low == @limit - 1 { return tally }
@@ -140,7 +141,7 @@ fn Beam.extend(edit self, step: Step<1>) -> Tally {
       if @limit >= hopeless { return tally }
       too_low = @limit
     } else {
-      is_enough = 2 * tally.found >= @width or @limit + unit >= tally.least_guided + @span()
+      is_enough = 8 * tally.found >= 5 * @width or @limit + unit >= tally.least_guided + @span()
       if is_enough or too_high is not none { return tally }
       too_low = @limit
     }
@@ -153,22 +154,25 @@ fn Beam.extend(edit self, step: Step<1>) -> Tally {
   }
 }
 
-// Drops the layers before one in which all of the wave has one ancestor, and keeps just its path.
+// Drops the layers before one in which all that it could still go back to has one ancestor, and
+// keeps just that one's path.
 fn Beam.forget(edit self) {
-  var ancestors = @wave.parents()
-  for i in reverse 0..@layers.size {
+  recent = max(@layers.size - most_retreat, @closed_layers)
+  var ancestors = @layers[recent].states().map(state => state.parent)
+  for i in reverse 1..recent {
     ancestors.sort_by_int(parent => parent)
     ancestors.dedup()
-    if ancestors.size == 1 and 0 < i <= @layers.size - most_retreat {
+    if ancestors.size == 1 {
       @path.append(path_in(@layers[..i], @layers[i].at(ancestors[0]).parent))
       @layers.remove_range(0, i)
+      @closed_layers = recent - i
       break
     }
 
     for edit ancestor in ancestors { ancestor = @layers[i].at(ancestor).parent }
   }
 
-  @layers_to_keep = @layers.size * 3 / 2 + 1
+  @layers_to_keep = @layers.size * 5 / 4 + 1
 }
 
 fn path_in(layers: [Layer], last: u32) -> Path {

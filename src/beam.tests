@@ -1,6 +1,6 @@
 import random
 import ./drawing { Drawing }
-import ./helpers { any_rule, settled_prices, small_drawing }
+import ./helpers { any_drawing, any_rule, settled_prices, small_drawing }
 import ./plain
 import ./rule { Rule, life }
 
@@ -56,4 +56,20 @@ test "where it's blocked, it goes back and tries again with more states" {
 
   path = beam.path_to(prices.strip.live_in(beam.x)) else panic("every path ends there")
   expect was_blocked and plain.is_solution(life, drawing, additions_on(path, prices.strip))
+}
+
+// It once went back to states whose beginnings it had forgotten, and joined them to another's.
+test "however far it goes back, its path is all of a piece" (seed: u64) {
+  var rng = random.new(seed)
+  drawing = Drawing { ..any_drawing(edit rng, 70, 1, 0.15), margin: 2 }
+  prices = settled_prices(life, drawing, 1)
+  var beam = Beam.from_start(prices.strip, Width { usual: 8, most: 1 << 20 })
+  while beam.x < 50 and not beam.is_stuck { beam.advance(prices) }
+  for _ in 0..6 { beam.go_back(most_retreat, 8) }
+  for state in beam.wave.layer().states() {
+    path = beam.path_to(state.key) else panic("it's in the wave")
+    for x in 1..path.size {
+      expect path[x].key & older_column == (path[x - 1].key >> 1) & older_column
+    }
+  }
 }

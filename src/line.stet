@@ -9,7 +9,7 @@ import ./strip { Strip }
 // How hard to try. Each setback in the audit doubles its states, and the next beam's width.
 pub data Effort {
   rounds: Int = 16,       // How often to pass messages.
-  width: Int = 1100,      // The usual width of the first beam.
+  width: Int = 900,       // The usual width of the first beam.
   states: Int = 1 << 19,  // How many states the audit may have at one column.
   setbacks: Int = 5,      // It gives up after this many in one place.
 }

@@ -38,6 +38,8 @@ pub fn Layer.of(take states: List<State>) -> Layer { Layer { parts: [states] } }
 
 pub fn Layer.at(self, parent: u32) -> State { @parts[parent % max_parts][parent / max_parts] }
 
+pub fn Layer.states(self) -> List<State> { @parts.flatten() }
+
 // Returns the same states, with this much added to each one's cost.
 pub fn Layer.raised(self, amount: i32) -> Layer {
   Layer {
@@ -59,15 +61,6 @@ pub fn Wave.find(self, key: u64) -> State? {
 }
 
 pub fn Wave.layer(self) -> Layer { Layer { parts: @parts[..@count].map(part => part.states) } }
-
-pub fn Wave.parents(self) -> List<u32> {
-  var parents = List<u32>()
-  for part in @parts[..@count] {
-    for state in part.states { parents.push(state.parent) }
-  }
-
-  parents
-}
 
 // Takes the states away, which is allowed between `extend` and `merge`.
 pub fn Wave.take_layer(edit self) -> Layer {
