@@ -8,10 +8,11 @@ import ./strip { Strip }
 
 // How hard to try. Each setback in the audit doubles its states, and the next beam's width.
 pub data Effort {
-  rounds: Int = 16,       // How often to pass messages.
-  width: Int = 900,       // The usual width of the first beam.
-  states: Int = 1 << 19,  // How many states the audit may have at one column.
-  setbacks: Int = 5,      // It gives up after this many in one place.
+  rounds: Int = 16,        // How often to pass messages.
+  more_rounds: Int = 150,  // How often again, around a crowded place.
+  width: Int = 900,        // The usual width of the first beam.
+  states: Int = 1 << 19,   // How many states the audit may have at one column.
+  setbacks: Int = 5,       // It gives up after this many in one place.
 }
 
 // The audit's states are never doubled more often than this, which comes to about 100 MB.
@@ -21,6 +22,9 @@ const max_doublings = 3
 // a floor that's too high would cost the audit most.
 const steep = 21 * unit / 4
 const very_steep = 15 * unit / 2
+
+// Where they rise by this much in eight columns, the prices are too poor for the audit.
+const crowded = 25 * unit / 2
 
 // A floor that's too high by less than a cell doesn't spoil the audit, but does slow it down.
 const tolerance = unit / 2
@@ -111,12 +115,13 @@ fn Line.review_beam(edit self) {
   length = @prices.strip.length()
   if edit @stage is :beaming(beam) { fit_width(edit beam, @effort.width) }
   match @stage {
-    :beaming(beam) if beam.is_stuck => @finish()
+    :beaming(beam) if beam.is_stuck => if not @refine([beam.x]) { @finish() }
     :beaming(beam) if beam.x == length => {
       @path = beam.path_to(@prices.strip.live_in(length)) else panic("every path ends there")
       (@floors, @base) = (softened(beam.cheapest), beam.base)
-      @floor = @prices.additions_for(@base)
+      @floor = max(@floor, @prices.additions_for(@base))
       @go_on()
+      if not @is_finished() { _ = @refine(crowded_columns(@floors)) }
     }
     :correcting(beam, from, to) if beam.is_stuck or beam.x == to => {
       detour = if beam.is_stuck { none } else { beam.path_to(@path[to].key) }
@@ -154,6 +159,25 @@ fn softened(costs: [i32]) -> List<i32> {
   floors
 }
 
+// Returns the middle of each stretch in which the floors rise too fast for the audit.
+fn crowded_columns(floors: [i32]) -> List<Int> {
+  var columns = List<Int>()
+  for x in 4..floors.size - 4 {
+    if floors[x + 4] - floors[x - 4] > crowded { columns.push(x) }
+  }
+
+  columns
+}
+
+// Starts again with better prices around these columns, unless they've had them.
+fn Line.refine(edit self, columns: [Int]) -> Bool {
+  if not @prices.refine(columns, @effort.more_rounds) { return false }
+  @stage = :pricing
+  @audit = Audit(@prices.strip.length(), @effort.states)
+  (@last_setback, @setbacks) = (Int.max_value(), 0)
+  true
+}
+
 // Puts these states in the path from this column on, if they're cheaper.
 fn Line.take_detour(edit self, from: Int, detour: Path) {
   end = from + detour.size
@@ -173,8 +197,8 @@ fn Line.go_on(edit self) {
 fn Line.review_audit(edit self) {
   x = @audit.x
   if @audit.has_given_up {
-    // Too many states are often a sign that the floors around here are too high.
-    @look_into(x, max(x - first_reach / 2, 0))
+    // Too many states are a sign that the prices around here are poor, or the floors too high.
+    if not @refine([x - 1]) { @look_into(x, max(x - first_reach / 2, 0)) }
   } else if x == 0 {
     least = @base + @floors[@floors.size - 1] - @audit.shortfall()
     @floor = max(@floor, @prices.additions_for(least))

@@ -26,7 +26,7 @@ fn swept(rule: Rule, drawing: Drawing) -> Int? {
 
 // Poor prices and a narrow beam leave many wrong floors for the audit to find.
 fn any_effort(edit rng: random.Rng) -> Effort {
-  Effort { rounds: 1 + rng.below(3), width: [1, 2, 10, 300][rng.below(4)], setbacks: 6 }
+  Effort { rounds: 1 + rng.below(3), width: [1, 2, 10, 300][rng.below(4)], more_rounds: 3 }
 }
 
 test "it shows the plain solver's answer to be minimal" (seed: u64) {
@@ -57,6 +57,7 @@ test "the audit makes up for a beam that's too narrow" {
 
 test "if the audit gives up, it keeps its picture and doesn't call it minimal" {
   drawing = Drawing.parse("#######", 3)
-  line = finished(life, drawing, Effort { rounds: 1, states: 0 }, swept(life, drawing))
+  line =
+    finished(life, drawing, Effort { rounds: 1, more_rounds: 1, states: 0 }, swept(life, drawing))
   expect line.best is some(additions) and additions.size > line.floor
 }

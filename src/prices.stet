@@ -5,6 +5,7 @@
 // prices leave each square's cheapest patterns those that a good picture has, and they're found by
 // passing messages up and down the strip (it's a damped TRW-S). Bad prices only make a search
 // slower.
+import arrays
 import ./strip { Demand, Strip }
 import ./views { Side, View, lanes, views }
 
@@ -38,8 +39,10 @@ type OwnCosts = [[[Toll; lanes]; 8]; 5]
 type Block {
   first: Int,
   length: Int,
-  upright: List<Seam>,  // Item x * rows + y is on the left of square (first + x, y).
-  level: List<Seam>,    // Item x * (rows + 1) + y is above it.
+  upright: List<Seam>,     // Item x * rows + y is on the left of square (first + x, y).
+  level: List<Seam>,       // Item x * (rows + 1) + y is above it.
+  is_active: Bool = true,  // It takes part in every round, and not just the last.
+  is_refined: Bool = false,
 }
 
 pub type Prices {
@@ -90,31 +93,73 @@ pub fn Prices.improve(edit self) -> Int {
   own_costs: [OwnCosts; 2] = @own_costs
   @rounds_left -= 1
   is_last = @rounds_left == 0
+  if is_last {
+    for edit block in @blocks { block.is_active = true }
+  }
+
   @blocks.parallel_each((_, edit block) => {
+    if not block.is_active { return }
     block.upright.grow_to((block.length + 1) * rows, [0; lanes])
     block.level.grow_to(block.length * (rows + 1), [0; lanes])
     block.push_on(strip, own_costs)
   })
 
   for i in 1..@blocks.size {
+    if not @blocks[i - 1].is_active { continue }
     @blocks.edit_two(i - 1, i, (edit before, edit after) => {
       after.upright[..rows].copy_from(before.upright.last_items(rows))
     })
   }
 
   @blocks.parallel_each((_, edit block) => {
+    if not block.is_active { return }
     if is_last { block.settle(strip, own_costs) } else { block.push_back(strip, own_costs) }
   })
 
   for i in 1..@blocks.size {
+    if not @blocks[i].is_active { continue }
     @blocks.edit_two(i - 1, i, (edit before, edit after) => {
       before.upright[before.length * rows..].copy_from(after.upright[..rows])
     })
   }
 
   if is_last { @set_own_costs(unit) }
-  4 * @strip.length() * @strip.rows
+  4 * @strip.rows * @blocks.sum(block => block.length * Int(block.is_active))
 }
+
+// Where the cells are so crowded that few patterns can really be used, the prices take far longer
+// to learn that. This unsettles them, for more rounds around these columns, and changes every cost.
+// It returns false, and does nothing, if it has already done so for them all.
+pub fn Prices.refine(edit self, columns: [Int], rounds: Int) -> Bool {
+  require @is_settled(), rounds > 0
+
+  fresh = columns.map(x => x / block_length).filter(i => not @blocks[i].is_refined)
+  if fresh.is_empty() { return false }
+
+  for edit block in @blocks {
+    block.is_active = false
+    for edit seam in block.upright { seam = finer(seam) }
+    for edit seam in block.level { seam = finer(seam) }
+  }
+
+  for i in fresh {
+    @blocks[i].is_refined = true
+    for edit block in @blocks[
+      max(i - refined_blocks, 0)..min(i + refined_blocks + 1, @blocks.size)
+    ] {
+      block.is_active = true
+    }
+  }
+
+  @rounds_left = rounds
+  @set_own_costs(unit * fineness)
+  true
+}
+
+// How many blocks on each side of a column are refined with it.
+const refined_blocks = 2
+
+fn finer(seam: Seam) -> Seam { arrays.map(seam, price => price * fineness) }
 
 // What the four seams of a square add to its patterns' costs. The first two also rule out the
 // patterns that go against its fixed cells, since between them they have all nine.
@@ -182,7 +227,6 @@ simd fn Block.settle(edit self, strip: Strip, own_costs: [OwnCosts; 2]) {
   for i, edit seam in @level { seam = halfway(seam, before.level[i]) }
 }
 
-// lane.
 inline fn halfway(one: Seam, other: Seam) -> Seam {
   var seam: Seam = [0; lanes]
   for k in 0..lanes {

@@ -23,9 +23,11 @@ fn cost_of(square: Square, cell: fn(Int, Int) -> Int) -> u8 {
 
 test "from either end, a picture's squares cost what its cells do, or one is barred" (seed: u64) {
   var rng = random.new(seed)
-  (width, height) = [(19, 3), (2, 9), (4, 4), (29, 28)][rng.below(4)]
+  (width, height) = [(45, 3), (2, 9), (4, 4), (29, 28)][rng.below(4)]
   (rule, drawing) = (any_rule(edit rng), any_drawing(edit rng, width, height, 0.1))
-  prices = settled_prices(rule, drawing, 1 + rng.below(2))
+  var prices = settled_prices(rule, drawing, 1 + rng.below(2))
+  if rng.chance(0.5) { expect prices.refine([rng.below(prices.strip.length())], 2) }
+  while not prices.is_settled() { _ = prices.improve() }
   strip = prices.strip
   cells = List.filled_by(strip.length() + 2, x => List.filled_by(strip.rows + 2, y => {
     point = strip.point_of(x, y)
@@ -63,4 +65,12 @@ test "the floor is never above the plain solver's answer" (seed: u64) {
 // The dots are too far apart to share any cells, and each needs three.
 test "the floor is a good one" {
   expect floor_of(settled_prices(life, Drawing.parse("#      #      #", 2), 12)) >= 7
+}
+
+test "refining a place raises the floor, and is only done once" {
+  var prices = settled_prices(life, Drawing.parse("#####", 3), 1)
+  before = floor_of(prices)
+  expect prices.refine([5], 10)
+  while not prices.is_settled() { _ = prices.improve() }
+  expect floor_of(prices) > before and not prices.refine([5], 10)
 }

@@ -138,11 +138,12 @@ fn Solver.run_line(edit self) {
   (is_finished, blocked_at) = (line.is_finished(), line.blocked_at())
   if line.best is some(additions) { @offer(additions) }
   if is_finished {
-    @line = none
+    (@line, @inquiry) = (none, none)
     @suspect(@drawing.reach())
   }
 
-  if blocked_at is some(column) { @suspect(column) }
+  // A beam is blocked at the far end of the trouble.
+  if blocked_at is some(column) { @suspect(column.grown(inquiry_radius)) }
 }
 
 fn Solver.run_mender(edit self) {
