@@ -12,7 +12,7 @@
 import arrays
 import ./branch { Limits, State, older_column }
 import ./prices { Prices, barred }
-import ./starts { free_starts }
+import ./starts { Starts }
 import ./step { Feed, Step, max_depth, step_of }
 import ./wave { Layer, Wave }
 
@@ -27,7 +27,7 @@ const max_checkpoint_size = 4096
 type Checkpoint { x: Int, layer: Layer, least: Int, floor: Int }
 
 // What's needed to cross one column. There are no starts if there would be too many.
-type Crossing { step: Step<max_depth>, limits: Limits<max_depth>, starts: List<State>? }
+type Crossing { step: Step<max_depth>, limits: Limits<max_depth>, starts: Starts? }
 
 pub type Audit {
   pub readonly x: Int,  // The columns from here on have been crossed.
@@ -65,13 +65,12 @@ pub fn Audit.advance(edit self, prices: Prices, floors: [i32]) {
   // Past `barred`, a step would leave out states that are within the limit.
   starts = listed else return @give_up()
   if @least < limits.ahead[0] - barred { return @give_up() }
-  tally = @wave.extend(step, limits, @most, starts.size)
+  tally = @wave.extend(step, limits, @most, starts)
   if not tally.is_whole { return @give_up() }
 
-  @work += @wave.size() + tally.found + starts.size
-  @wave.merge(starts)
+  @work += @wave.size() + tally.found
+  @wave.merge()
   @least = tally.least
-  for state in starts { @least = min(@least, state.cost) }
   @x -= 1
 
   last = @checkpoints.last()?.x else prices.strip.length()
@@ -91,7 +90,7 @@ fn Audit.prepare(edit self, prices: Prices, floors: [i32]) {
     (limits, cost) = (Limits { own: -Int(floors[x]), ahead }, -Int(floors[x + 1]))
     is_in_range = limits.own - cost <= barred and ahead.all(limit => limit - cost <= barred)
     starts = if is_in_range {
-      free_starts(columns[0].squares, step, limits, cost, most)
+      Starts.of(columns[0].squares, step, limits, cost, most)
     } else {
       none
     }

@@ -3,7 +3,7 @@
 // Most of them are one of a few top halves with one of a few bottom halves, so it lists the halves
 // and pairs them up.
 import masks
-import ./branch { Limits, State, each_lane }
+import ./branch { Limits, each_lane }
 import ./prices { Square, barred }
 import ./step { Step, max_depth, with_outlook }
 import ./views { lanes }
@@ -24,17 +24,59 @@ type Regrets = [[[u8; lanes]; 8]; bounds]
 // Some rows of a column. `key` has their part of the next state's.
 data Half { key: u64, room: Room, seam: Seam, y: u8 }
 
-// Returns the states that follow any state that has this cost, or none if there are more than
-// `most`. No limit may be more than `barred` above the cost.
-pub simd fn free_starts(
+// Up to 64 bottom halves, and how much of each bound's room they take.
+data Bottoms { keys: [u64; lanes], spent: [[u8; lanes]; bounds] }
+
+// The halves that meet at one seam.
+data Group { tops: List<Half>, bottoms: List<Bottoms> }
+
+pub type Starts { groups: List<Group> = [], limit: Int = 0 }
+
+pub fn Starts.empty() -> Starts { Starts {} }
+
+// A rough guess at how many there are.
+pub fn Starts.estimate(self) -> Int {
+  @groups.sum(group => 4 * group.tops.size * group.bottoms.size)
+}
+
+// Calls `emit` with the key and the cost of each state in one of some equal shares. It stops, and
+// returns false, once it has found more than `most`.
+pub inline fn Starts.each(self, share: Int, shares: Int, most: Int, emit: fn(u64, Int)) -> Bool {
+  var found = 0
+  for i, group in @groups {
+    for at in (share + i) % shares..group.tops.size by shares {
+      top = group.tops[at]
+      for bottoms in group.bottoms {
+        var fitting = u64.max_value()
+        for bound in 0..bounds {
+          fitting &= masks.bitmask_x64(k => bottoms.spent[bound][k] < top.room[bound])
+        }
+
+        each_lane(
+          fitting,
+          k => emit(top.key | bottoms.keys[k], @limit - top.room[0] + bottoms.spent[0][k]),
+        )
+        found += fitting.count_ones()
+      }
+
+      if found > most { return false }
+    }
+  }
+
+  true
+}
+
+// Finds the states that follow any state that has this cost, or returns none if there are more than
+// `most` halves. No limit may be more than `barred` above the cost.
+pub simd fn Starts.of(
   squares: [Square],
   step: Step<max_depth>,
   limits: Limits<max_depth>,
   cost: Int,
   most: Int,
-) -> List<State>? {
-  var states = List<State>()
-  if limits.own <= cost { return states }
+) -> Starts? {
+  var starts = Starts { limit: limits.own }
+  if limits.own <= cost { return starts }
 
   var regrets = List<Regrets>.filled(squares.size, [[[0; lanes]; 8]; bounds])
   var least = [[u8(0); lanes]; bounds]
@@ -70,26 +112,22 @@ pub simd fn free_starts(
     }
 
     start = Half { key: 0, room, seam: group[0].seam, y: u8(middle) }
-    for bottoms in (try descend(regrets, [start], most)).chunks(lanes) {
-      var spent = [[barred; lanes]; bounds]
-      for k, bottom in bottoms {
-        for i in 0..bounds { spent[i][k] = room[i] - bottom.room[i] }
-      }
-
-      for top in group {
-        var fitting = u64.max_value()
-        for i in 0..bounds { fitting &= masks.bitmask_x64(k => spent[i][k] < top.room[i]) }
-        each_lane(fitting, k => {
-          total = limits.own - top.room[0] + spent[0][k]
-          states.push(State { key: top.key | bottoms[k].key, cost: i32(total), parent: 0 })
-        })
-      }
-
-      if states.size > most { return none }
-    }
+    bottoms =
+      (try descend(regrets, [start], most)).chunks(lanes).map(halves => packed(halves, room))
+    starts.groups.push(Group { tops: copy group, bottoms })
   }
 
-  states
+  starts
+}
+
+fn packed(halves: [Half], room: Room) -> Bottoms {
+  var bottoms = Bottoms { keys: [0; lanes], spent: [[barred; lanes]; bounds] }
+  for k, half in halves {
+    bottoms.keys[k] = half.key
+    for i in 0..bounds { bottoms.spent[i][k] = room[i] - half.room[i] }
+  }
+
+  bottoms
 }
 
 // The seam below each pattern.

@@ -28,15 +28,17 @@ test "it finds the cheapest way to each key that trying every pattern does" (see
   }
 
   step = step_of(columns, [2, 1, 3, 4], 0)
-  states = free_starts(columns[0].squares, step, limits, cost, 1 << 20) else panic("there's room")
+  starts = Starts.of(columns[0].squares, step, limits, cost, 1 << 20) else panic("there's room")
   var found = Map<u64, Int>()
-  for state in states {
-    edit least = found.get_or_insert(state.key, state.cost)
-    least = min(least, state.cost)
+  for share in 0..3 {
+    expect starts.each(share, 3, 1 << 20, (key, total) => {
+      edit least = found.get_or_insert(key, total)
+      least = min(least, total)
+    })
   }
 
   expect found == expected
-  if states.size > 0 {
-    expect free_starts(columns[0].squares, step, limits, cost, 0) is none
-  }
+  if found.size == 0 { return }
+  expect not starts.each(0, 1, 0, (_, _) => {})
+  expect Starts.of(columns[0].squares, step, limits, cost, 0) is none
 }

@@ -1,6 +1,7 @@
 // The partial pictures that a search has at one column of a strip. They're kept in parts by their
 // keys' hashes, so that several cores can extend and merge them without sharing anything.
 import ./branch { Limits, State, extend }
+import ./starts { Starts }
 import ./step { Step }
 
 // The count of parts depends only on the count of states, so any machine gets the same answers.
@@ -23,13 +24,19 @@ pub data Tally {
 }
 
 // Extends one part, and sorts what it finds by the part that it will be in.
-type Worker { outboxes: List<List<State>>, tally: Tally = Tally {} }
+type Worker { outboxes: List<List<State>> = [], tally: Tally = Tally {} }
 
 // `slots` is a hash table of positions in `states`. It's never cleared and a key may be pushed out,
 // which at worst leaves a key in twice.
 type Part { states: List<State> = [], slots: List<u32> = [] }
 
-pub type Wave { parts: List<Part>, count: Int = 1, next_count: Int = 1, workers: List<Worker> = [] }
+pub type Wave {
+  parts: List<Part>,  // Only the first `count` are in use. The rest are kept for their memory.
+  count: Int,
+  workers: List<Worker> = [],
+  busy: Int = 0,        // How many of those have found the next states,
+  next_count: Int = 1,  // and for how many parts.
+}
 
 // A copy of a wave's states, in which each state of the next wave can find its parent.
 pub type Layer { parts: List<List<State>> }
@@ -69,25 +76,34 @@ pub fn Wave.take_layer(edit self) -> Layer {
   Layer { parts }
 }
 
-// Finds the next states, or about `most` of them. It can be tried again with other limits, until
-// `merge` makes them the wave. `extra` is how many states that will be given.
+// Finds the next states, or about `most` of them, and takes in these starts. It can be tried again
+// with other limits, until `merge` makes them the wave.
 pub fn Wave.extend<n>(
   edit self,
   step: Step<n>,
   limits: Limits<n>,
   most: Int,
-  extra: Int = 0,
+  starts: Starts = Starts.empty(),
 ) -> Tally {
-  @next_count = parts_for(@size() + extra)
-  while @workers.size < @count { @workers.push(Worker { outboxes: [] }) }
+  @next_count = parts_for(@size() + starts.estimate())
+  @busy = max(@count, @next_count)
+  @workers.grow_to(@busy, Worker {})
 
-  (parts, count, share) = (@parts[..], @next_count, most / @count)
-  @workers[..@count].parallel_each((i, edit worker) => {
-    worker.extend(step, limits, parts[i].states, i, count, share)
+  (parts, busy, next_count) = (@parts[..@count], @busy, @next_count)
+  @workers[..busy].parallel_each((i, edit worker) => {
+    states: [State] = if i < parts.size { parts[i].states } else { [] }
+    worker.extend(
+      step,
+      limits,
+      states,
+      starts,
+      Share { number: i, of: busy, most: most / parts.size },
+      next_count,
+    )
   })
 
   var sum = Tally {}
-  for worker in @workers[..@count] {
+  for worker in @workers[..busy] {
     sum = Tally {
       found: sum.found + worker.tally.found,
       is_whole: sum.is_whole and worker.tally.is_whole,
@@ -99,49 +115,52 @@ pub fn Wave.extend<n>(
   sum
 }
 
+// Which worker it is, and how many states it may find in each of its two ways.
+data Share { number: Int, of: Int, most: Int }
+
 simd fn Worker.extend<n>(
   edit self,
   step: Step<n>,
   limits: Limits<n>,
   states: [State],
-  part: Int,
+  starts: Starts,
+  share: Share,
   parts: Int,
-  most: Int,
 ) {
   @outboxes.grow_to(parts, [])
   for edit outbox in @outboxes { outbox.clear() }
 
   edit outboxes = @outboxes[..parts]
   var least = Int.max_value(), least_guided = Int.max_value()
-  is_whole = extend(step, limits, states, most, (key, cost, guided, parent) => {
-    state = State { key, cost: i32(cost), parent: u32(parent * max_parts + part) }
+  is_extended = extend(step, limits, states, share.most, (key, cost, guided, parent) => {
+    state = State { key, cost: i32(cost), parent: u32(parent * max_parts + share.number) }
     outboxes[part_of(key, parts)].push(state)
     (least, least_guided) = (min(least, cost), min(least_guided, guided))
+  })
+
+  is_whole = is_extended and starts.each(share.number, share.of, share.most, (key, cost) => {
+    outboxes[part_of(key, parts)].push(State { key, cost: i32(cost), parent: 0 })
+    least = min(least, cost)
   })
 
   @tally = Tally { found: outboxes.sum(outbox => outbox.size), is_whole, least, least_guided }
 }
 
-// Moves on to the states that were found, along with these. Of those with one key, it keeps the
-// cheapest.
-pub fn Wave.merge(edit self, extra: [State] = []) {
-  (workers, count) = (@workers[..@count], @next_count)
-  @parts.grow_to(count, Part {})
-  @parts[..count].parallel_each((i, edit part) => {
-    arrivals = workers.sum(worker => worker.outboxes[i].size) + extra.size / count
+// Moves on to the states that were found. Of those with one key, it keeps the cheapest.
+pub fn Wave.merge(edit self) {
+  workers = @workers[..@busy]
+  @count = @next_count
+  @parts.grow_to(@count, Part {})
+  @parts[..@count].parallel_each((i, edit part) => {
+    arrivals = workers.sum(worker => worker.outboxes[i].size)
     slot_bits = u64(2 * arrivals + 16).bit_width()
     part.slots.grow_to(1 << slot_bits, 0)
     part.states.clear()
+    part.states.reserve(arrivals)
     for worker in workers {
       for state in worker.outboxes[i] { part.add(state, slot_bits) }
     }
-
-    for state in extra {
-      if part_of(state.key, count) == i { part.add(state, slot_bits) }
-    }
   })
-
-  @count = count
 }
 
 inline fn Part.add(edit self, state: State, slot_bits: Int) {
