@@ -10,8 +10,7 @@ const max_parts = 1 << part_bits
 
 table parts_for(states: Int) -> Int {
   0..=255       => 1
-  256..=4095    => 4
-  4096..=65_535 => 8
+  256..=131_071 => 4
   else          => max_parts
 }
 
@@ -153,10 +152,9 @@ pub fn Wave.merge(edit self) {
   @parts.grow_to(@count, Part {})
   @parts[..@count].parallel_each((i, edit part) => {
     arrivals = workers.sum(worker => worker.outboxes[i].size)
-    slot_bits = u64(2 * arrivals + 16).bit_width()
+    slot_bits = u64(arrivals + 16).bit_width()
     part.slots.grow_to(1 << slot_bits, 0)
     part.states.clear()
-    part.states.reserve(arrivals)
     for worker in workers {
       for state in worker.outboxes[i] { part.add(state, slot_bits) }
     }
