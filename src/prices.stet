@@ -190,13 +190,13 @@ simd fn Block.push_on(edit self, strip: Strip, own_costs: [OwnCosts; 2]) {
       y = diagonal - x
       demand = strip.demand(@first + x, y)
       (tolls, own) = (@tolls(rows, x, y, demand), own_costs[Int(demand.is_checked)])
+      (right, bottom) = (least_costs(:right, own, tolls), least_costs(:bottom, own, tolls))
+      lowest = lowest_of(right, ruled_out)
       if @first + x + 1 < strip.length() {
-        push(edit @upright[(x + 1) * rows + y], 1, share(:right, own, tolls))
+        push(edit @upright[(x + 1) * rows + y], 1, right, lowest)
       }
 
-      if y + 1 < rows {
-        push(edit @level[x * (rows + 1) + y + 1], 1, share(:bottom, own, tolls))
-      }
+      if y + 1 < rows { push(edit @level[x * (rows + 1) + y + 1], 1, bottom, lowest) }
     }
   }
 }
@@ -208,13 +208,10 @@ simd fn Block.push_back(edit self, strip: Strip, own_costs: [OwnCosts; 2]) {
       y = diagonal - x
       demand = strip.demand(@first + x, y)
       (tolls, own) = (@tolls(rows, x, y, demand), own_costs[Int(demand.is_checked)])
-      if @first + x > 0 {
-        push(edit @upright[x * rows + y], -1, share(:left, own, tolls))
-      }
-
-      if y > 0 {
-        push(edit @level[x * (rows + 1) + y], -1, share(:top, own, tolls))
-      }
+      (left, top) = (least_costs(:left, own, tolls), least_costs(:top, own, tolls))
+      lowest = lowest_of(left, ruled_out)
+      if @first + x > 0 { push(edit @upright[x * rows + y], -1, left, lowest) }
+      if y > 0 { push(edit @level[x * (rows + 1) + y], -1, top, lowest) }
     }
   }
 }
@@ -236,29 +233,64 @@ inline fn halfway(one: Seam, other: Seam) -> Seam {
   seam
 }
 
-inline fn push(edit seam: Seam, sign: i16, share: Seam) {
+// Passes on 7/16 of the extra that each way to fill a seam costs the square. With a half the floor
+// would be higher, but the searches would have more near ties to look through.
+inline fn push(edit seam: Seam, sign: i16, costs: [Cost; lanes], lowest: Lowest) {
   for k in 0..lanes {
-    seam[k] = (seam[k] + sign * share[k]).clamp(-max_price, max_price)
+    share = ((costs[k].clamp(lowest, lowest + max_push) - lowest) * 7) >> 4
+    seam[k] = (seam[k] + sign * share).clamp(-max_price, max_price)
   }
 }
 
-// For each way to fill one seam, returns 7/16 of the least extra that it costs the square. With a
-// half the floor would be higher, but the searches would have more near ties to look through.
-inline fn share(side: Side, own: OwnCosts, tolls: Tolls) -> Seam {
-  var least: [Cost; lanes] = [max_cost; lanes]
-  for rest in 0..8 {
-    costs = costs_in(views[Int(side)], rest, own[Int(side)][rest], tolls)
-    for k in 0..lanes { least[k] = min(least[k], costs[k]) }
+type Lowest = Cost where it <= ruled_out
+
+inline fn lowest_of(costs: [Cost; lanes], at_most: Lowest) -> Lowest {
+  var lowest = at_most
+  for k in 0..lanes { lowest = min(lowest, costs[k]) }
+  lowest
+}
+
+// Returns the least that the square can cost with each way to fill one seam. The last of the other
+// three cells is in only two seams, so it's chosen before the rest are added.
+inline fn least_costs(side: Side, own: OwnCosts, tolls: Tolls) -> [Cost; lanes] {
+  (view, middles) = (views[Int(side)], own[Int(side)])
+  var least: [Partial; lanes] = [max_partial; lanes]
+  for rest in 0..4 {
+    for k in 0..lanes {
+      without = middles[rest][k] + far_tolls(side, view, rest, k, tolls)
+      with_it = middles[rest + 4][k] + far_tolls(side, view, rest + 4, k, tolls)
+      near = if side is :left | :right {
+        tolls.top[view.top[rest][k]]
+      } else {
+        tolls.left[view.left[rest][k]]
+      }
+
+      least[k] = min(least[k], min(without, with_it) + near)
+    }
   }
 
-  var lowest: Cost = ruled_out
-  for k in 0..lanes { lowest = min(lowest, least[k]) }
-  var extra: Seam = [0; lanes]
+  var costs: [Cost; lanes] = [0; lanes]
   for k in 0..lanes {
-    extra[k] = ((least[k].clamp(lowest, lowest + max_push) - lowest) * 7) >> 4
+    costs[k] = match side {
+      :left => min(least[k], max_cost - ruled_out) + tolls.left[k]
+      :right | :mirrored => min(least[k], max_cost - ruled_out) + tolls.right[k]
+      :top => least[k] + tolls.top[k]
+      :bottom => least[k] - tolls.bottom[k]
+    }
   }
 
-  extra
+  costs
+}
+
+const max_partial = max_cost - max_price
+type Partial = i16 where -4 * max_price <= it <= max_partial
+
+inline fn far_tolls(side: Side, view: View, rest: Int, k: Int, tolls: Tolls) -> i16 {
+  match side {
+    :right | :mirrored => tolls.left[view.left[rest][k]] - tolls.bottom[view.bottom[rest][k]]
+    :left | :top => tolls.right[view.right[rest][k]] - tolls.bottom[view.bottom[rest][k]]
+    :bottom => tolls.right[view.right[rest][k]] + tolls.top[view.top[rest][k]]
+  }
 }
 
 inline fn costs_in(view: View, rest: Int, own: [Toll; lanes], tolls: Tolls) -> [Cost; lanes] {
@@ -301,8 +333,7 @@ inline fn Prices.costs_from(self, x: Int, side: Side) -> Costs {
     }
 
     // A square with no allowed pattern must keep them all barred.
-    var lowest: Cost = max_price
-    for k in 0..lanes { lowest = min(lowest, least[k]) }
+    lowest = lowest_of(least, max_price)
     for rest in 0..8 {
       for k in 0..lanes {
         square[rest][k] = u8(costs[rest][k].clamp(lowest, lowest + barred) - lowest)

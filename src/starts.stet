@@ -68,7 +68,7 @@ pub inline fn Starts.each(self, share: Int, shares: Int, most: Int, emit: fn(u64
 
 // Finds the states that follow any state that has this cost, or returns none if there are more than
 // `most` halves. No limit may be more than `barred` above the cost.
-pub simd fn Starts.of(
+pub fn Starts.of(
   squares: [Square],
   step: Step<max_depth>,
   limits: Limits<max_depth>,
@@ -78,16 +78,7 @@ pub simd fn Starts.of(
   var starts = Starts { limit: limits.own }
   if limits.own <= cost { return starts }
 
-  var regrets = List<Regrets>.filled(squares.size, [[[0; lanes]; 8]; bounds])
-  var least = [[u8(0); lanes]; bounds]
-  for y in reverse 0..squares.size {
-    least[0] = weigh(squares[y], least[0], edit regrets[y][0])
-    for i in 1..bounds {
-      least[i] =
-        weigh(with_outlook(squares[y], step.outlooks[i - 1][y]), least[i], edit regrets[y][i])
-    }
-  }
-
+  (regrets, least) = regrets_of(squares, step)
   var firsts = List<Half>()
   for seam in 0..lanes {
     var room = [u8(0); bounds]
@@ -140,6 +131,25 @@ fn list_lower_seams() -> [[Seam; lanes]; 8] {
   }
 
   seams
+}
+
+// Also returns the least that the whole column can cost under each bound, from each seam at its
+// top.
+simd fn regrets_of(
+  squares: [Square],
+  step: Step<max_depth>,
+) -> (List<Regrets>, [[u8; lanes]; bounds]) {
+  var regrets = List<Regrets>.filled(squares.size, [[[0; lanes]; 8]; bounds])
+  var least = [[u8(0); lanes]; bounds]
+  for y in reverse 0..squares.size {
+    least[0] = weigh(squares[y], least[0], edit regrets[y][0])
+    for i in 1..bounds {
+      least[i] =
+        weigh(with_outlook(squares[y], step.outlooks[i - 1][y]), least[i], edit regrets[y][i])
+    }
+  }
+
+  (regrets, least)
 }
 
 // Returns the least cost from each seam above the square, given that from each seam below it.
