@@ -32,7 +32,10 @@ const max_width = 4096
 const first_passes = 4
 const max_passes = 12
 
-const jobs_at_once = 8
+// How often to pass them again, around a place where a beam gets stuck.
+const more_passes = 40
+
+const jobs_at_once = 4
 
 // Some rows of the area, or columns if it's turned.
 data Span { first: Int, end: Int }
@@ -75,8 +78,7 @@ fn useful_area(drawing: Drawing) -> Area {
 pub fn Bands.new(drawing: Drawing) -> Bands {
   area = useful_area(drawing)
   is_turned = (area.height() > area.width()) == (max(area.width(), area.height()) <= max_length)
-  breadth = if is_turned { area.width() } else { area.height() }
-  holds = List.filled(breadth + 2, false)
+  holds = List.filled(breadth_of(area, is_turned) + 2, false)
   var bands = Bands { picture: Picture.of(drawing), area, is_turned, holds }
   for band in bands.first_bands()[1..] {
     bands.waiting.push(Span { first: band.first - gap, end: band.first })
@@ -84,6 +86,10 @@ pub fn Bands.new(drawing: Drawing) -> Bands {
 
   if bands.waiting.is_empty() { bands.start_round() }
   bands
+}
+
+fn breadth_of(area: Area, is_turned: Bool) -> Int {
+  if is_turned { area.width() } else { area.height() }
 }
 
 pub fn Bands.is_still(self) -> Bool { @holds.all(holds => holds) }
@@ -113,13 +119,23 @@ fn Bands.start_round(edit self) {
     return
   }
 
+  // Bands the other way can make changes that span these.
+  if @laps > 2 and @is_still() and max(@area.width(), @area.height()) <= max_length {
+    @is_turned = not @is_turned
+    @holds = List.filled(breadth_of(@area, @is_turned) + 2, true)
+  }
+
   // A band's edges are where the last round's had their middles, more or less.
   var first = 0
-  var end = @rng.below(5) + if @laps % 2 == 0 { band_rows / 2 - 4 } else { band_rows - 6 }
+  var end = @rng.below(5) + if @laps / 2 % 2 == 1 { band_rows / 2 - 4 } else { band_rows - 6 }
   while first < @breadth() {
     @waiting.push(Span { first, end: min(end, @breadth()) })
     first = end + gap
     end = first + band_rows - @rng.below(5)
+  }
+
+  if not @is_still() {
+    @waiting.retain(span => @holds[span.first..span.end + 2].has(false))
   }
 }
 
@@ -180,7 +196,7 @@ fn Bands.job_for(self, rule: Rule, drawing: Drawing, kept: Span) -> Job {
 }
 
 fn Job.advance(edit self, work: Int) {
-  strip = @prices.strip
+  length = @prices.strip.length()
   var done = 0
   while done < work and not @is_over {
     if not @prices.is_settled() {
@@ -188,14 +204,17 @@ fn Job.advance(edit self, work: Int) {
       continue
     }
 
-    if @beam is none { @beam = Beam.from_start(strip, @widths) }
+    if @beam is none { @beam = Beam.from_start(@prices.strip, @widths) }
     edit beam = @beam else return
     before = beam.work
     beam.advance(@prices)
     done += beam.work - before
-    @is_over = beam.is_stuck or beam.x == strip.length()
-    if beam.x == strip.length() {
-      @additions = beam.path_to(strip.live_in(beam.x)).map(path => additions_on(path, strip))
+    if beam.x == length {
+      path = beam.path_to(@prices.strip.live_in(length)) else panic("every path ends there")
+      @additions = additions_on(path, @prices.strip)
+      @is_over = true
+    } else if beam.is_stuck {
+      if @prices.refine([beam.x], more_passes) { @beam = none } else { @is_over = true }
     }
   }
 }

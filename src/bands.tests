@@ -20,7 +20,7 @@ test "once it has a picture, that stays finished and never gains cells" (seed: u
   (width, height) = [(31, 30), (30, 31), (9, 9)][rng.below(3)]
   (rule, drawing) = (any_rule(edit rng), any_drawing(edit rng, width, height, 0.04))
   var bands = Bands(drawing)
-  while bands.laps < 3 {
+  while bands.laps < 4 {
     (was_still, added) = (bands.is_still(), bands.added)
     bands.advance(rule, drawing, 20_000)
     expect_consistent(bands, rule, drawing)

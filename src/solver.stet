@@ -17,7 +17,7 @@ const turn_work = 10_000
 
 // The same for a line and for each band, whose work is counted in states. It takes 1 to 3 ms.
 const line_work = 60_000
-const band_work = 40_000
+const band_work = 60_000
 
 // A line's prices take 256 bytes a cell, so a drawing with more cells is left to the other methods.
 const max_line_cells = 1 << 21
@@ -37,7 +37,7 @@ const suspicious_failures = 20
 
 // How far around a suspect an inquiry looks, and how much work it does before the rest go on.
 const inquiry_radius = 10
-const urgent_work = 2_000_000
+const urgent_work = 200_000
 
 pub type Outcome =
   | minimal(Picture)
@@ -94,7 +94,7 @@ pub fn Solver.take_turn(edit self) {
   } else {
     if @is_searching() { @run_mender() }
     if @is_searching() { @run_search(turn_work) }
-    if @is_searching() { @run_sweep(4 * turn_work) }
+    if @is_searching() and @line is none { @run_sweep(4 * turn_work) }
     if @is_searching() { @run_line() }
     if @is_searching() { @run_bands() }
   }
