@@ -92,9 +92,10 @@ pub fn Solver.take_turn(edit self) {
     if @is_searching() { @run_search(turn_work / 10) }
     if @is_searching() and not @sweep_keeps_pace() { @run_line() }
   } else {
+    // A dense and broad line is beyond the sweep, whose memo would only take up memory.
     if @is_searching() { @run_mender() }
     if @is_searching() { @run_search(turn_work) }
-    if @is_searching() and @line is none { @run_sweep(4 * turn_work) }
+    if @is_searching() and (@line is none or @bands is none) { @run_sweep(4 * turn_work) }
     if @is_searching() { @run_line() }
     if @is_searching() { @run_bands() }
   }
