@@ -39,10 +39,8 @@ pub type Beam {
   feed: Feed,
   steps: List<(Step<1>, Int)> = [],  // Each is with its column's base.
   wave: Wave,
-  path: Path = [],           // What every state in the wave began with.
-  layers: List<Layer> = [],  // The waves since then.
-  closed_layers: Int = 0,    // The first few of those also have states that began otherwise.
-  layers_to_keep: Int = 2 * most_retreat,
+  layers: List<Layer> = [],  // The waves so far.
+  closed_layers: Int = 0,    // These first ones have only the ancestors of the rest.
 }
 
 // Starts from one state, before column x.
@@ -89,7 +87,7 @@ pub fn Beam.advance(edit self, prices: Prices) {
   @x += 1
   if @x >= @wide_until { @width = @widths.usual }
   @limit = min(@limit + @correction(tally), tally.least_guided + @span()) + unit / 4
-  if @layers.size > @layers_to_keep { @forget() }
+  if @layers.size - @closed_layers >= most_retreat + least_retreat { @forget() }
 }
 
 fn Beam.retreat(edit self) {
@@ -154,42 +152,32 @@ fn Beam.extend(edit self, step: Step<1>) -> Tally {
   }
 }
 
-// Drops the layers before one in which all that it could still go back to has one ancestor, and
-// keeps just that one's path.
+// Drops the states that have no descendants in a layer that it could still go back to.
 fn Beam.forget(edit self) {
-  recent = max(@layers.size - most_retreat, @closed_layers)
-  var ancestors = @layers[recent].states().map(state => state.parent)
-  for i in reverse 1..recent {
-    ancestors.sort_by_int(parent => parent)
-    ancestors.dedup()
-    if ancestors.size == 1 {
-      @path.append(path_in(@layers[..i], @layers[i].at(ancestors[0]).parent))
-      @layers.remove_range(0, i)
-      @closed_layers = recent - i
-      break
-    }
+  recent = @layers.size - most_retreat
+  for i in reverse 0..recent {
+    var has_shrunk = false
+    @layers.edit_two(i, i + 1, (edit layer, edit next) => {
+      has_shrunk = layer.keep_parents_of(edit next)
+    })
 
-    for edit ancestor in ancestors { ancestor = @layers[i].at(ancestor).parent }
+    if not has_shrunk and i < @closed_layers { break }
   }
 
-  @layers_to_keep = @layers.size * 5 / 4 + 1
-}
-
-fn path_in(layers: [Layer], last: u32) -> Path {
-  var path = List<State>(), parent = last
-  for layer in reverse layers {
-    path.push(layer.at(parent))
-    parent = layer.at(parent).parent
-  }
-
-  path.reverse()
-  path
+  @closed_layers = recent
 }
 
 // Returns the cheapest way that it has found from its start to this key.
 pub fn Beam.path_to(self, key: u64) -> Path? {
-  end = try @wave.find(key)
-  @path + path_in(@layers, end.parent) + [end]
+  var state = try @wave.find(key)
+  var path: Path = [state]
+  for layer in reverse @layers {
+    state = layer.at(state.parent)
+    path.push(state)
+  }
+
+  path.reverse()
+  path
 }
 
 // Returns the cells that a whole path makes live, other than the fixed ones.

@@ -58,6 +58,8 @@ test "where it's blocked, it goes back and tries again with more states" {
   expect was_blocked and plain.is_solution(life, drawing, additions_on(path, prices.strip))
 }
 
+fn keys_in(wave: Wave) -> List<u64> { wave.layer().parts.flatten().map(state => state.key) }
+
 // It once went back to states whose beginnings it had forgotten, and joined them to another's.
 test "however far it goes back, its path is all of a piece" (seed: u64) {
   var rng = random.new(seed)
@@ -66,10 +68,18 @@ test "however far it goes back, its path is all of a piece" (seed: u64) {
   var beam = Beam.from_start(prices.strip, Width { usual: 8, most: 1 << 20 })
   while beam.x < 50 and not beam.is_stuck { beam.advance(prices) }
   for _ in 0..6 { beam.go_back(most_retreat, 8) }
-  for state in beam.wave.layer().states() {
-    path = beam.path_to(state.key) else panic("it's in the wave")
+  for key in keys_in(beam.wave) {
+    path = beam.path_to(key) else panic("it's in the wave")
     for x in 1..path.size {
       expect path[x].key & older_column == (path[x - 1].key >> 1) & older_column
     }
   }
+}
+
+// A bar can be propped up in several ways, which never meet.
+test "it keeps few states for the columns that it has left behind" {
+  prices = settled_prices(life, Drawing.parse("#".repeat(200), 3), 2)
+  var beam = Beam.from_start(prices.strip, Width { usual: 200, most: 200 })
+  while beam.x < 200 and not beam.is_stuck { beam.advance(prices) }
+  expect beam.layers[..150].sum(layer => layer.parts.flatten().size) < 150 * 200 / 4
 }

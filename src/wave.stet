@@ -38,13 +38,33 @@ pub type Wave {
 }
 
 // A copy of a wave's states, in which each state of the next wave can find its parent.
-pub type Layer { parts: List<List<State>> }
+pub type Layer { pub readonly parts: List<List<State>> }
 
 pub fn Layer.of(take states: List<State>) -> Layer { Layer { parts: [states] } }
 
 pub fn Layer.at(self, parent: u32) -> State { @parts[parent % max_parts][parent / max_parts] }
 
-pub fn Layer.states(self) -> List<State> { @parts.flatten() }
+// Drops every state that isn't a parent of one in the next layer, and says whether there were any.
+pub fn Layer.keep_parents_of(edit self, edit next: Layer) -> Bool {
+  longest = @parts.map(states => states.size).max() else 0
+
+  // They count from 1.
+  var kept = List<State>(), numbers = List.filled(longest * max_parts, u32(0))
+  for edit states in next.parts {
+    for edit state in states {
+      if numbers[state.parent] == 0 {
+        kept.push(@at(state.parent))
+        numbers[state.parent] = u32(kept.size)
+      }
+
+      state.parent = (numbers[state.parent] - 1) * max_parts
+    }
+  }
+
+  has_shrunk = kept.size < @parts.sum(states => states.size)
+  @parts = [copy kept[..]]  // A copy has no room to spare.
+  has_shrunk
+}
 
 // Returns the same states, with this much added to each one's cost.
 pub fn Layer.raised(self, amount: i32) -> Layer {
@@ -91,14 +111,14 @@ pub fn Wave.extend<n>(
   (parts, busy, next_count) = (@parts[..@count], @busy, @next_count)
   @workers[..busy].parallel_each((i, edit worker) => {
     states: [State] = if i < parts.size { parts[i].states } else { [] }
-    worker.extend(
-      step,
-      limits,
-      states,
-      starts,
-      Share { number: i, of: busy, most: most / parts.size },
-      next_count,
-    )
+    share = Share {
+      number: i,
+      of: busy,
+      most_extended: most / parts.size,
+      most_started: most / busy,
+    }
+
+    worker.extend(step, limits, states, starts, share, next_count)
   })
 
   var sum = Tally {}
@@ -115,7 +135,7 @@ pub fn Wave.extend<n>(
 }
 
 // Which worker it is, and how many states it may find in each of its two ways.
-data Share { number: Int, of: Int, most: Int }
+data Share { number: Int, of: Int, most_extended: Int, most_started: Int }
 
 simd fn Worker.extend<n>(
   edit self,
@@ -131,16 +151,17 @@ simd fn Worker.extend<n>(
 
   edit outboxes = @outboxes[..parts]
   var least = Int.max_value(), least_guided = Int.max_value()
-  is_extended = extend(step, limits, states, share.most, (key, cost, guided, parent) => {
+  is_extended = extend(step, limits, states, share.most_extended, (key, cost, guided, parent) => {
     state = State { key, cost: i32(cost), parent: u32(parent * max_parts + share.number) }
     outboxes[part_of(key, parts)].push(state)
     (least, least_guided) = (min(least, cost), min(least_guided, guided))
   })
 
-  is_whole = is_extended and starts.each(share.number, share.of, share.most, (key, cost) => {
-    outboxes[part_of(key, parts)].push(State { key, cost: i32(cost), parent: 0 })
-    least = min(least, cost)
-  })
+  is_whole = is_extended
+    and starts.each(share.number, share.of, share.most_started, (key, cost) => {
+      outboxes[part_of(key, parts)].push(State { key, cost: i32(cost), parent: 0 })
+      least = min(least, cost)
+    })
 
   @tally = Tally { found: outboxes.sum(outbox => outbox.size), is_whole, least, least_guided }
 }
