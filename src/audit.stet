@@ -9,7 +9,6 @@
 // is more than s too high, by induction from the first: a way to fill the columns before x either
 // got to the end, or was dropped on the word of an earlier floor. That holds for any guesses at
 // all. Close ones keep the states few, however long the strip is.
-import arrays
 import ./branch { Limits, State, older_column }
 import ./prices { Prices, barred }
 import ./starts { Starts }
@@ -86,7 +85,8 @@ fn Audit.prepare(edit self, prices: Prices, floors: [i32]) {
   most = @most
   @crossings = @feed.take_batch(prices, (x, columns, top) => {
     step = step_of(columns, depths, top)
-    ahead = arrays.map(depths, depth => -Int(floors[max(x - depth, 0)]))
+    var ahead = [0; max_depth]
+    for i, depth in depths { ahead[i] = -Int(floors[max(x - depth, 0)]) }
     (limits, cost) = (Limits { own: -Int(floors[x]), ahead }, -Int(floors[x + 1]))
     is_in_range = limits.own - cost <= barred and ahead.all(limit => limit - cost <= barred)
     starts = if is_in_range {

@@ -5,7 +5,6 @@
 // prices leave each square's cheapest patterns those that a good picture has, and they're found by
 // passing messages up and down the strip (it's a damped TRW-S). Bad prices only make a search
 // slower.
-import arrays
 import ./strip { Demand, Strip }
 import ./views { Side, View, lanes, views }
 
@@ -138,8 +137,8 @@ pub fn Prices.refine(edit self, columns: [Int], rounds: Int) -> Bool {
 
   for edit block in @blocks {
     block.is_active = false
-    for edit seam in block.upright { seam = finer(seam) }
-    for edit seam in block.level { seam = finer(seam) }
+    for edit seam in block.upright { make_finer(edit seam) }
+    for edit seam in block.level { make_finer(edit seam) }
   }
 
   for i in fresh {
@@ -159,7 +158,9 @@ pub fn Prices.refine(edit self, columns: [Int], rounds: Int) -> Bool {
 // How many blocks on each side of a column are refined with it.
 const refined_blocks = 2
 
-fn finer(seam: Seam) -> Seam { arrays.map(seam, price => price * fineness) }
+fn make_finer(edit seam: Seam) {
+  for edit price in seam { price *= fineness }
+}
 
 // What the four seams of a square add to its patterns' costs. The first two also rule out the
 // patterns that go against its fixed cells, since between them they have all nine.

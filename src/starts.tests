@@ -1,4 +1,3 @@
-import arrays
 import random
 import ./columns { any_columns, next_key, plain_cost }
 import ./step { step_of }
@@ -7,11 +6,8 @@ test "it finds the cheapest way to each key that trying every pattern does" (see
   var rng = random.new(seed)
   rows = 2 + rng.below(3)
   (columns, cost) = (any_columns(edit rng, rows, 60), rng.between(-50, 50))
-  ahead = [rng.below(120), rng.below(256), rng.between(100, 255), 0]
-  limits = Limits {
-    own: cost + rng.below(10 * rows),
-    ahead: arrays.map(ahead, room => cost + room),
-  }
+  ahead = [cost + rng.below(120), cost + rng.below(256), cost + rng.between(100, 255), cost]
+  limits = Limits { own: cost + rng.below(10 * rows), ahead: ahead }
 
   var expected = Map<u64, Int>()
   for key in 0..16 << (2 * rows) {

@@ -1,5 +1,4 @@
 // The tables that a search needs to cross one column of a strip's squares.
-import arrays
 import parallel
 import ./prices { Costs, Prices, Square, barred }
 import ./views { lanes }
@@ -35,7 +34,7 @@ fn list_far_seams() -> [[FarSeam; lanes]; 8] {
 // The columns are the one to cross, and then those that follow it.
 pub simd fn step_of<n>(columns: [Costs], depths: [Int; n], top: u8) -> Step<n> {
   rows = columns[0].squares.size
-  var outlooks = arrays.map(depths, _ => List<Outlook>.filled(rows, [0; lanes]))
+  var outlooks = [List<Outlook>.filled(rows, [0; lanes]); n]
   for i in 0..n {
     edit sums = outlooks[i]
     for x in reverse 1..min(depths[i] + 1, columns.size) {

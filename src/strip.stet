@@ -77,7 +77,7 @@ pub fn Strip.of(rule: Rule, drawing: Drawing) -> Strip? {
 pub fn Strip.length(self) -> Int { @columns.size - 2 }
 
 // Returns the cells that are fixed as live in columns x and x + 1, laid between each other.
-pub fn Strip.live_in(self, x: Int) -> u64 { @columns[x].live | (@columns[x + 1].live <<% 1) }
+pub fn Strip.live_in(self, x: Int) -> u64 { @columns[x].live | (@columns[x + 1].live << 1) }
 
 // Returns the first two cells of a column, which are fixed, as two bits.
 pub fn Strip.top_of(self, x: Int) -> u8 {
@@ -107,8 +107,8 @@ pub inline fn Strip.demand(self, x: Int, y: Int) -> Demand {
 
 inline fn fixed_at(first: Column, second: Column, y: Int) -> Fixed {
   Fixed {
-    mask: u16(((first.fixed | (second.fixed <<% 1)) >> (2 * y)) & 63),
-    live: u16(((first.live | (second.live <<% 1)) >> (2 * y)) & 63),
+    mask: u16(((first.fixed | (second.fixed << 1)) >> (2 * y)) & 63),
+    live: u16(((first.live | (second.live << 1)) >> (2 * y)) & 63),
   }
 }
 
