@@ -1,5 +1,5 @@
 import random
-import ./helpers { any_rule, small_drawing }
+import ./helpers { any_drawing, any_rule, small_drawing }
 import ./plain
 import ./rule { life }
 
@@ -64,4 +64,45 @@ test "trouble is found in a large drawing, behind much that's easy" {
   }
 
   expect solver.outcome() is :impossible(area) and area.top >= 62 and area.right <= 9
+}
+
+fn swept(rule: Rule, drawing: Drawing) -> Int? {
+  var sweep = Sweep.of(rule, drawing, drawing.reach()) else panic("it's narrow")
+  while sweep.progress is :running { sweep.advance(1000) }
+  :solved(additions) = sweep.progress else return none
+  additions.size
+}
+
+// These outlast the search's first moment. The sweep is taken away, so that it's an outside check.
+test "on longer drawings, what it says at every turn agrees with the sweep" (seed: u64) {
+  var rng = random.new(seed)
+  rule = any_rule(edit rng)
+  drawing = Drawing { ..any_drawing(edit rng, 30, 4, 0.15), margin: 1 }
+  fewest = swept(rule, drawing)
+  var solver = Solver { ..Solver(rule, drawing), sweep: none }
+  while not solver.is_done() {
+    solver.take_turn()
+    if solver.outcome() is :impossible(area) {
+      var sweep = Sweep.of(rule, drawing, area) else panic("it's narrow")
+      while sweep.progress is :running { sweep.advance(1000) }
+      expect fewest is none and sweep.progress is :impossible
+    } else {
+      expect_honest(solver, fewest)
+    }
+  }
+}
+
+// The dots are too far apart to share any cells, and each needs three. The blocks make it dense.
+test "and where bands go first, and a line then shows their picture to be minimal" {
+  drawing =
+    Drawing.parse(("##      #       ".repeat(2) + "\n##              ##\n\n\n\n\n\n").repeat(3), 1)
+  expect Solver(life, drawing).are_bands_leading()
+  expect_honest_at_every_turn(life, drawing, 18)
+}
+
+test "with no picture yet, it shows where the beam has got to" {
+  var solver = Solver(life, Drawing.parse("#".repeat(400), 3))
+  while solver.line?.focus() is none { solver.take_turn() }
+  solver.take_turn()
+  expect solver.outcome() is :stopped_at(area) and area.width() == 1 and 0 < area.left < 400
 }
