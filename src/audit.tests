@@ -1,4 +1,5 @@
 import random
+import ./beam { Beam, Width }
 import ./drawing { Drawing }
 import ./helpers { any_drawing, any_rule, settled_prices, small_drawing }
 import ./plain
@@ -29,6 +30,25 @@ test "whatever the guesses are, its floor is never above the plain solver's answ
 
   for x in 0..length { base += prices.costs(x, :left).base }
   expect prices.additions_for(base + floors[length] - audit.shortfall()) <= fewest
+}
+
+// Good guesses leave the least room for error, so a state that's wrongly dropped shows here.
+test "it notices when a beam's floors are made a little too high, from any column on" (seed: u64) {
+  var rng = random.new(seed)
+  drawing = Drawing { ..any_drawing(edit rng, 12, 4, 0.2), margin: 1 }
+  prices = settled_prices(any_rule(edit rng), drawing, 2)
+  length = prices.strip.length()
+  var beam = Beam.from_start(prices.strip, Width { usual: 100, most: 400 })
+  while beam.x < length and not beam.is_stuck { beam.advance(prices) }
+  if beam.is_stuck { return }
+
+  for first in 1..=length {
+    excess = i32(1 + rng.below(4))
+    var floors = copy beam.cheapest, audit = Audit(length, 1 << 20)
+    for edit floor in floors[first..] { floor += excess }
+    complete(edit audit, prices, floors)
+    expect audit.has_given_up or audit.shortfall() >= excess
+  }
 }
 
 test "after its floors are revised, it ends as a new audit would" (seed: u64) {
