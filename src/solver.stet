@@ -57,6 +57,7 @@ pub type Solver {
   mender: Mender,  // It keeps the best picture so far, whichever method found that.
   floor: Int = 0,  // Completed searches have ruled out every picture with fewer additions.
   trouble: Trouble? = none,  // It's set once a completed search has found no picture.
+  last_cursor: Point? = none,  // Where the mender was last stuck.
   last_suspect: Area? = none,
   inquiry: Trial? = none,  // It asks whether the area around that suspect can hold still.
 }
@@ -85,7 +86,11 @@ pub fn Solver.take_turn(edit self) {
   if @inquiry is not none { @run_inquiry() }
   if @inquiry is some(trial) and trial.work() < urgent_work { return }
 
-  if @are_bands_leading() {
+  if @search.is_complete {
+    // Propagation has refuted it at once. The mender may find trouble nearer the drawing's start.
+    if @is_searching() { @run_mender() }
+    if @is_searching() { @run_search(0) }
+  } else if @are_bands_leading() {
     if @is_searching() { @run_search(turn_work / 10) }
     if @is_searching() { @run_bands() }
   } else if @line is some(line) and line.is_going_well() {
@@ -149,7 +154,10 @@ fn Solver.run_line(edit self) {
 
 fn Solver.run_mender(edit self) {
   @mender.advance(@rule, @drawing, 2 * turn_work)
-  if @mender.failures >= suspicious_failures { @suspect(Area.around(@mender.cursor, 0)) }
+  if @mender.failures < suspicious_failures or @last_cursor == @mender.cursor { return }
+  @last_cursor = @mender.cursor
+  @trouble = @refuted_near(@mender.cursor).map(area => Trouble(area))
+  if @trouble is none { @suspect(Area.around(@mender.cursor, 0)) }
 }
 
 // Looks for trouble where a method can't get on, unless there's a picture or it's already looking.

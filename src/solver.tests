@@ -106,3 +106,12 @@ test "with no picture yet, it shows where the beam has got to" {
   solver.take_turn()
   expect solver.outcome() is :stopped_at(area) and area.width() == 1 and 0 < area.left < 400
 }
+
+test "of two troubles that propagation finds, it shows the one that the mender meets first" {
+  rows = [
+    "#   #  #####", "#   #  #", "#   #  #", "#####  ####", "#   #  #", "#   #  #", "#   #  #####",
+  ]
+  var solver = Solver(life, Drawing.parse(rows.join("\n"), 2))
+  while not solver.is_done() { solver.take_turn() }
+  expect solver.outcome() is :impossible(area) and area == Area.around(Point { x: 8, y: 3 }, 0)
+}
