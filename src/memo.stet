@@ -2,7 +2,7 @@
 // which only costs time, but whole keys are compared, so it never answers for another key.
 
 const initial_slots = 1 << 10
-const max_slots = 1 << 22  // This comes to 128 MB.
+const max_slots = 1 << 22  // This comes to 96 MB.
 
 // The rows from this word on are undecided, and the two rows above it have these live cells.
 pub data Frontier { word: Size, upper: u64, lower: u64 }
@@ -10,11 +10,20 @@ pub data Frontier { word: Size, upper: u64, lower: u64 }
 // No solution adds fewer cells than this. If it's exact, one adds just that many.
 pub data Need { additions: i32, is_exact: Bool }
 
-data Slot { frontier: Frontier, need: Need }
+// The tag is twice the frontier's word, plus one if the need is exact, so that a slot is 24 bytes.
+data Slot { upper: u64, lower: u64, tag: u32, additions: i32 }
+
+fn Slot.of(frontier: Frontier, need: Need) -> Slot {
+  tag = u32(2 * frontier.word + Int(need.is_exact))
+  Slot { upper: frontier.upper, lower: frontier.lower, tag, additions: need.additions }
+}
+
+fn Slot.frontier(self) -> Frontier { Frontier { word: @tag / 2, upper: @upper, lower: @lower } }
+fn Slot.need(self) -> Need { Need { additions: @additions, is_exact: @tag % 2 == 1 } }
 
 // Nothing needs fewer than no additions, so an unused slot is true of any frontier.
 const nothing_known = Need { additions: 0, is_exact: false }
-const unused = Slot { frontier: Frontier { word: 0, upper: 0, lower: 0 }, need: nothing_known }
+const unused = Slot.of(Frontier { word: 0, upper: 0, lower: 0 }, nothing_known)
 
 pub type Memo { slots: List<Slot>, stores: Int = 0 } where slots.size > 0
 
@@ -22,18 +31,18 @@ pub fn Memo.new() -> Memo { Memo { slots: List.filled(initial_slots, unused) } }
 
 pub fn Memo.get(self, frontier: Frontier) -> Need {
   slot = @slots[slot_of(frontier, @slots.size)]
-  if slot.frontier == frontier { slot.need } else { nothing_known }
+  if slot.frontier() == frontier { slot.need() } else { nothing_known }
 }
 
 pub fn Memo.put(edit self, frontier: Frontier, need: Need) {
   @stores += 1
   if @stores > @slots.size / 4 and @slots.size < max_slots { @grow() }
-  @slots[slot_of(frontier, @slots.size)] = Slot { frontier, need }
+  @slots[slot_of(frontier, @slots.size)] = Slot.of(frontier, need)
 }
 
 fn Memo.grow(edit self) {
   var larger = List.filled(4 * @slots.size, unused)
-  for slot in @slots { larger[slot_of(slot.frontier, larger.size)] = slot }
+  for slot in @slots { larger[slot_of(slot.frontier(), larger.size)] = slot }
   @slots = larger
 }
 

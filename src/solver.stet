@@ -3,7 +3,7 @@ import ./area { Area, Point }
 import ./bands { Bands, is_worth_banding }
 import ./board { Board }
 import ./drawing { Drawing }
-import ./line { Line }
+import ./line { Effort, Line }
 import ./mender { Mender }
 import ./picture { Picture, holds_still, respects }
 import ./rule { Rule }
@@ -24,6 +24,9 @@ const max_line_cells = 1 << 21
 
 // A line with more rows than this is slow to audit, so bands go first.
 const broad_line = 23
+
+// Its audit seldom succeeds after a setback, so it gives up before it has taken much memory.
+const broad_effort = Effort { states: 1 << 18, setbacks: 2 }
 
 // How many rounds the bands have to themselves, until they have a picture and in all.
 const drafting_laps = 3
@@ -69,7 +72,8 @@ pub fn Solver.new(rule: Rule, take drawing: Drawing) -> Solver {
   strip = if cells <= max_line_cells { Strip.of(rule, drawing) } else { none }
   is_broad = strip is none or (strip?.rows else 0) > broad_line
   bands = if is_broad and is_worth_banding(drawing) { some(Bands(drawing)) } else { none }
-  line = strip.map(whole => Line(whole))
+  effort = if bands is none { Effort {} } else { broad_effort }
+  line = strip.map(whole => Line(whole, effort))
   Solver { rule, search, sweep, line, bands, mender: Mender(drawing), drawing }
 }
 
