@@ -7,6 +7,9 @@
 - **What is a troublesome area?** After a completed search, it's a rectangle whose cells can't all
   hold still, whatever is added in or around it. After an early stop with no picture, it's only
   where the work had got to, and the message says so.
+- **Must backtracking do all of the work?** It's taken to be one method among others. It starts every
+  run and goes on taking turns, but a line of lettering is usually settled by a search that goes a
+  column at a time. A search also counts as completed once a lower bound meets the best picture.
 
 ## Rules that must always hold
 1. One step of the rule leaves my finished picture exactly as it is, and nothing is born in the
@@ -22,12 +25,13 @@
 - A drawing's rectangle is all of its lines by its longest line, so blank lines and trailing spaces
   make it larger. A shorter line is open from its end. Any other symbol, even a tab, is refused.
 - The margin is at most 65,535, and the whole canvas is held in memory, at about two bytes a cell.
+  One that's at most 28 cells high or wide may take 300 more, if it has up to two million cells.
 - A rule with B0 makes every drawing impossible, since the space outside comes alive. No search is
   needed, and no area is drawn.
 - An area's lines and columns are those of the drawing's file, so the margin above and to the left
   is at 0 and below.
-- Only one troublesome area is shown. It's made as small as a limited effort can show, so it's
-  larger if the search is stopped while it's being narrowed.
+- Only one troublesome area is shown, and which is arbitrary. It's made as small as a limited effort
+  can show, so it's larger if the search is stopped while it's being narrowed.
 - Among pictures with equally few additions, the choice is arbitrary. A run that completes gives the
-  same one every time.
+  same one every time, on any number of cores.
 - The time limit is tested between turns, and doesn't cover reading, the final check or printing.
