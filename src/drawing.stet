@@ -1,5 +1,6 @@
 // What the artist asks for: the cells that are fixed, and the cells where additions are allowed.
 import ./area { Area }
+import ./terms { drawn_at }
 
 pub type Cell = live | empty | open
 
@@ -42,6 +43,8 @@ pub fn Drawing.canvas(self) -> Area {
 pub fn Drawing.reach(self) -> Area { @canvas().grown(1) }
 
 pub fn Drawing.at(self, x: Int, y: Int) -> Cell {
+  claim result == drawn_at(self, x, y)
+
   if not @canvas().has(x, y) { return :empty }
   if 0 <= y < @rows.size and 0 <= x < @rows[y].size { @rows[y][x] } else { :open }
 }

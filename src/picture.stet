@@ -3,6 +3,10 @@
 import ./area { Area, Point }
 import ./drawing { Drawing }
 import ./rule { Count, Rule }
+import ./terms {
+  additions_along, additions_within, allows, drawn_at, is_added_at, is_finished, is_still_at,
+  live_at,
+}
 
 // rows[0][0] is the top left cell of the canvas. Every cell that has no place in rows is empty.
 pub data Picture { canvas: Area, rows: List<List<Bool>> }
@@ -35,13 +39,32 @@ pub fn Picture.replace(edit self, drawing: Drawing, window: Area, additions: [Po
 }
 
 pub fn Picture.is_addition(self, drawing: Drawing, x: Int, y: Int) -> Bool {
-  @is_live(x, y) and drawing.at(x, y) is :open
+  claim result == is_added_at(drawing, self, x, y)
+
+  @is_live(x, y) and drawing.at(x, y) is not :live
 }
 
 pub fn Picture.additions_in(self, drawing: Drawing, window: Area) -> Int {
+  claim result == additions_within(drawing, self, window)
+
   var count = 0
   for y in window.top..window.bottom {
-    for x in window.left..window.right { count += Int(@is_addition(drawing, x, y)) }
+    invariant count == additions_within(drawing, self, Area { ..window, bottom: y })
+
+    count += @additions_in_row(drawing, y, window.left, window.right)
+  }
+
+  count
+}
+
+fn Picture.additions_in_row(self, drawing: Drawing, y: Int, left: Int, right: Int) -> Int {
+  claim result == additions_along(drawing, self, y, left, right)
+
+  var count = 0
+  for x in left..right {
+    invariant count == additions_along(drawing, self, y, left, x)
+
+    count += Int(@is_addition(drawing, x, y))
   }
 
   count
@@ -49,7 +72,7 @@ pub fn Picture.additions_in(self, drawing: Drawing, window: Area) -> Int {
 
 // Says whether one step of the rule leaves this cell as it is.
 pub fn Picture.holds_at(self, rule: Rule, x: Int, y: Int) -> Bool {
-  claim result == (live_after_step(rule, self, x, y) == live_at(self, x, y))
+  claim result == is_still_at(rule, self, x, y)
 
   neighbors: Count = @live_in_row(x, y - 1)
     + @live_in_row(x, y + 1)
@@ -64,7 +87,7 @@ fn Picture.live_in_row(self, x: Int, y: Int) -> Int {
 
 // Says whether the picture holds still, and has all of the drawing's fixed cells.
 pub fn Picture.finishes(self, drawing: Drawing, rule: Rule) -> Bool {
-  claim if result { holds_still(rule, self) and respects(drawing, self) }
+  claim if result { is_finished(rule, drawing, self) }
 
   // A birth with no neighbors would fill all of the space that the loops don't visit.
   if rule.births[0] or @canvas != drawing.canvas() { return false }
@@ -97,54 +120,6 @@ fn Picture.finishes_row(self, drawing: Drawing, rule: Rule, y: Int, left: Int, r
   true
 }
 
-// One step of the rule changes no cell, anywhere on the endless grid.
-pub spec fn holds_still(rule: Rule, picture: Picture) -> Bool {
-  every x: Int, y: Int {
-    live_after_step(rule, picture, x, y) == live_at(picture, x, y)
-  }
-}
-
-// Every fixed cell is as it was drawn, and no cell beyond the margin is live.
-pub spec fn respects(drawing: Drawing, picture: Picture) -> Bool {
-  every x: Int, y: Int { respects_at(drawing, picture, x, y) }
-}
-
 spec fn is_right_at(rule: Rule, drawing: Drawing, picture: Picture, x: Int, y: Int) -> Bool {
-  live_after_step(rule, picture, x, y) == live_at(picture, x, y)
-    and respects_at(drawing, picture, x, y)
-}
-
-spec fn respects_at(drawing: Drawing, picture: Picture, x: Int, y: Int) -> Bool {
-  margin = Int(drawing.margin)
-  if not (-margin <= x < drawing.width + margin and -margin <= y < drawing.rows.size + margin) {
-    return not live_at(picture, x, y)
-  }
-
-  if not (0 <= y < drawing.rows.size and 0 <= x < drawing.rows[y].size) { return true }
-  drawing.rows[y][x] is :open or live_at(picture, x, y) == (drawing.rows[y][x] is :live)
-}
-
-spec fn live_after_step(rule: Rule, picture: Picture, x: Int, y: Int) -> Bool {
-  neighbors = one_if_live(picture, x - 1, y - 1)
-    + one_if_live(picture, x, y - 1)
-    + one_if_live(picture, x + 1, y - 1)
-    + one_if_live(picture, x - 1, y)
-    + one_if_live(picture, x + 1, y)
-    + one_if_live(picture, x - 1, y + 1)
-    + one_if_live(picture, x, y + 1)
-    + one_if_live(picture, x + 1, y + 1)
-  if live_at(picture, x, y) { rule.survivals[neighbors] } else { rule.births[neighbors] }
-}
-
-spec fn one_if_live(picture: Picture, x: Int, y: Int) -> Int {
-  if live_at(picture, x, y) { 1 } else { 0 }
-}
-
-spec fn live_at(picture: Picture, x: Int, y: Int) -> Bool {
-  (column, row) = (x - picture.canvas.left, y - picture.canvas.top)
-  x < picture.canvas.right
-    and y < picture.canvas.bottom
-    and 0 <= row < picture.rows.size
-    and 0 <= column < picture.rows[row].size
-    and picture.rows[row][column]
+  is_still_at(rule, picture, x, y) and allows(drawn_at(drawing, x, y), live_at(picture, x, y))
 }

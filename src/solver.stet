@@ -5,11 +5,12 @@ import ./board { Board }
 import ./drawing { Drawing }
 import ./line { Effort, Line }
 import ./mender { Mender }
-import ./picture { Picture, holds_still, respects }
+import ./picture { Picture }
 import ./rule { Rule }
 import ./search { Search, no_limit }
 import ./strip { Strip }
 import ./sweep { Sweep }
+import ./terms
 import ./trouble { Trial, Trouble }
 
 // The work in one method's turn, which takes about a third of a millisecond.
@@ -227,8 +228,22 @@ fn Solver.focus(self) -> Area {
 
 pub fn Solver.outcome(self) -> Outcome {
   claim if result is :minimal(found) | :stopped_with(found, _) {
-    holds_still(@rule, found) and respects(@drawing, found)
+    terms.is_finished(@rule, @drawing, found)
   }
+
+  // The verdict goes by the picture's own cells, and not by the mender's count of them.
+  claim if result is :minimal(found) { terms.additions(@drawing, found) == @floor }
+  claim if result is :stopped_with(found, floor) {
+    floor == @floor and floor < terms.additions(@drawing, found)
+  }
+
+  // So if the floor is a true one, no picture beats one that's called minimal.
+  claim if result is :minimal(found) and terms.takes_at_least(@rule, @drawing, @floor) {
+    terms.takes_at_least(@rule, @drawing, terms.additions(@drawing, found))
+  }
+
+  // It says that it stopped early just when there's searching left to do.
+  claim (result is :stopped_with(_, _) | :stopped_at(_)) == (@trouble is none and not @is_done())
 
   if @rule.births[0] { return :space_fills }
   if @trouble is some(found) { return :impossible(found.area) }
@@ -236,5 +251,8 @@ pub fn Solver.outcome(self) -> Outcome {
 
   found = @mender.picture
   if not found.finishes(@drawing, @rule) { panic("the best picture failed its check") }
-  if @mender.added == @floor { :minimal(found) } else { :stopped_with(found, @floor) }
+  added = found.additions_in(@drawing, found.canvas)
+  if added != @mender.added { panic("the best picture's additions were miscounted") }
+  if added < @floor { panic("the best picture has fewer additions than the floor") }
+  if added == @floor { :minimal(found) } else { :stopped_with(found, @floor) }
 }

@@ -1,4 +1,6 @@
 import random
+import sim
+import tasks
 import ./helpers { any_drawing, any_rule, small_drawing }
 import ./plain
 import ./rule { life }
@@ -114,4 +116,24 @@ test "of two troubles that propagation finds, it shows the one that the mender m
   var solver = Solver(life, Drawing.parse(rows.join("\n"), 2))
   while not solver.is_done() { solver.take_turn() }
   expect solver.outcome() is :impossible(area) and area == Area.around(Point { x: 8, y: 3 }, 0)
+}
+
+fn is_refused(solver: Solver) -> Bool {
+  sim.allow_panics(1)
+  _ = tasks.isolated(() => solver.outcome()) catch _ { return true }
+  false
+}
+
+test "a wrong picture, a wrong count or a floor above the picture is never reported" {
+  drawing = Drawing.parse("#?\n??", 0)
+  (picture, added, floor, is_wrong) = each(
+    ("##\n##", 3, 3, false),
+    ("##\n#.", 2, 2, true),
+    ("##\n##", 2, 2, true),
+    ("##\n##", 3, 4, true),
+  )
+
+  var solver = Solver { ..Solver(life, drawing), floor }
+  solver.mender.adopt_picture(Picture.of(Drawing.parse(picture, 0)), added)
+  expect is_refused(solver) == is_wrong
 }

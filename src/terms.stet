@@ -1,0 +1,99 @@
+// What the promises to the artist mean, for the claims to use. None of it is built, and none of it
+// calls the program's code.
+import ./area { Area }
+import ./drawing { Cell, Drawing }
+import ./picture { Picture }
+import ./rule { Rule }
+
+// The picture is an answer to the drawing.
+pub spec fn is_finished(rule: Rule, drawing: Drawing, picture: Picture) -> Bool {
+  holds_still(rule, picture) and respects(drawing, picture)
+}
+
+// One step of the rule changes no cell, anywhere on the endless grid.
+pub spec fn holds_still(rule: Rule, picture: Picture) -> Bool {
+  every x: Int, y: Int { is_still_at(rule, picture, x, y) }
+}
+
+// Every fixed cell is as it was drawn, and no cell beyond the margin is live.
+pub spec fn respects(drawing: Drawing, picture: Picture) -> Bool {
+  every x: Int, y: Int { allows(drawn_at(drawing, x, y), live_at(picture, x, y)) }
+}
+
+// No answer to the drawing adds fewer cells than this.
+pub spec fn takes_at_least(rule: Rule, drawing: Drawing, floor: Int) -> Bool {
+  every other: Picture {
+    if is_finished(rule, drawing, other) { additions(drawing, other) >= floor }
+  }
+}
+
+// How many cells are live that weren't drawn so.
+pub spec fn additions(drawing: Drawing, picture: Picture) -> Int {
+  additions_within(drawing, picture, picture.canvas)
+}
+
+pub spec fn additions_within(drawing: Drawing, picture: Picture, area: Area) -> Int {
+  range_list(area.top, area.bottom)
+    .sum(y => { additions_along(drawing, picture, y, area.left, area.right) })
+}
+
+pub spec fn additions_along(
+  drawing: Drawing,
+  picture: Picture,
+  y: Int,
+  left: Int,
+  right: Int,
+) -> Int {
+  range_list(left, right).count(x => is_added_at(drawing, picture, x, y))
+}
+
+pub spec fn is_added_at(drawing: Drawing, picture: Picture, x: Int, y: Int) -> Bool {
+  live_at(picture, x, y) and drawn_at(drawing, x, y) is not :live
+}
+
+pub spec fn is_still_at(rule: Rule, picture: Picture, x: Int, y: Int) -> Bool {
+  neighbors = live_neighbors(picture, x, y)
+  if live_at(picture, x, y) { rule.survivals[neighbors] } else { not rule.births[neighbors] }
+}
+
+pub spec fn live_neighbors(picture: Picture, x: Int, y: Int) -> Int {
+  one_if_live(picture, x - 1, y - 1)
+    + one_if_live(picture, x, y - 1)
+    + one_if_live(picture, x + 1, y - 1)
+    + one_if_live(picture, x - 1, y)
+    + one_if_live(picture, x + 1, y)
+    + one_if_live(picture, x - 1, y + 1)
+    + one_if_live(picture, x, y + 1)
+    + one_if_live(picture, x + 1, y + 1)
+}
+
+spec fn one_if_live(picture: Picture, x: Int, y: Int) -> Int {
+  if live_at(picture, x, y) { 1 } else { 0 }
+}
+
+pub spec fn live_at(picture: Picture, x: Int, y: Int) -> Bool {
+  (column, row) = (x - picture.canvas.left, y - picture.canvas.top)
+  x < picture.canvas.right
+    and y < picture.canvas.bottom
+    and 0 <= row < picture.rows.size
+    and 0 <= column < picture.rows[row].size
+    and picture.rows[row][column]
+}
+
+pub spec fn allows(cell: Cell, is_live: Bool) -> Bool {
+  cell is :open or is_live == (cell is :live)
+}
+
+// What the artist asks of a cell.
+pub spec fn drawn_at(drawing: Drawing, x: Int, y: Int) -> Cell {
+  margin = Int(drawing.margin)
+  if not (-margin <= x < drawing.width + margin and -margin <= y < drawing.rows.size + margin) {
+    return :empty
+  }
+
+  if 0 <= y < drawing.rows.size and 0 <= x < drawing.rows[y].size {
+    drawing.rows[y][x]
+  } else {
+    :open
+  }
+}
