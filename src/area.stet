@@ -28,3 +28,17 @@ pub fn Area.within(self, other: Area) -> Area {
     bottom: min(@bottom, other.bottom),
   }
 }
+
+// Returns the smallest area that covers both.
+pub fn Area.joined(self, other: Area) -> Area {
+  Area {
+    left: min(@left, other.left),
+    top: min(@top, other.top),
+    right: max(@right, other.right),
+    bottom: max(@bottom, other.bottom),
+  }
+}
+
+pub fn Area.covers(self, other: Area) -> Bool {
+  @left <= other.left and @top <= other.top and other.right <= @right and other.bottom <= @bottom
+}

@@ -20,6 +20,19 @@ pub spec fn respects(drawing: Drawing, picture: Picture) -> Bool {
   every x: Int, y: Int { allows(drawn_at(drawing, x, y), live_at(picture, x, y)) }
 }
 
+// Whatever is added, in the area or around it, one step of the rule changes one of its cells.
+pub spec fn cant_hold_still(rule: Rule, drawing: Drawing, area: Area) -> Bool {
+  every picture: Picture {
+    not (respects(drawing, picture) and is_still_in(rule, picture, area))
+  }
+}
+
+pub spec fn is_still_in(rule: Rule, picture: Picture, area: Area) -> Bool {
+  every x in area.left..area.right {
+    every y in area.top..area.bottom { is_still_at(rule, picture, x, y) }
+  }
+}
+
 // No answer to the drawing adds fewer cells than this.
 pub spec fn takes_at_least(rule: Rule, drawing: Drawing, floor: Int) -> Bool {
   every other: Picture {
