@@ -1,9 +1,12 @@
 // Decides whether an area's cells can all hold still, however many cells that adds. It's a search
 // that learns a clause from each conflict, as a SAT solver does, so it isn't slowed down by all the
 // ways to fill the space around the trouble.
+//
+// It notes down an argument for all that it learns, so that a referee needn't take its word.
 import ./agenda { Agenda }
-import ./area { Area }
+import ./area { Area, Point }
 import ./drawing { Drawing }
+import ./referee { Argument, Ground, Step }
 import ./rule { Rule }
 import ./tally { Demand, demands_of, neighbor_weight, own_weight }
 
@@ -12,29 +15,22 @@ type Fact = i32
 
 inline fn cell_of(fact: Fact) -> Int { fact >> 1 }
 
-// The cells whose holding still a conclusion rests on are all in this rectangle of the grid.
-data Basis { left: i32, top: i32, right: i32, bottom: i32 }
-
-const no_basis = Basis { left: i32.max_value(), top: i32.max_value(), right: 0, bottom: 0 }
-
-inline fn Basis.add(edit self, other: Basis) {
-  (@left, @top) = (min(@left, other.left), min(@top, other.top))
-  (@right, @bottom) = (max(@right, other.right), max(@bottom, other.bottom))
-}
-
 // Why a fact holds, or what a conflict is with.
 type Reason = given | square(i32) | clause(i32)
 
 // These facts can't all hold. The first two are watched. `levels` is how many decisions they came
 // from, and the fewer the more useful it tends to be.
-data Clause { first: Int, size: Int, levels: Int, basis: Basis }
+data Clause { first: Int, size: Int, levels: Int, lemma: Int }
 
 // A clause to look at when a fact comes to hold, unless the other one is known not to.
 data Watch { clause: i32, other: Fact }
 
-data Cause { reason: Reason = :given, level: i32 = 0, position: i32 = 0, basis: Basis = no_basis }
+data Cause { reason: Reason = :given, level: i32 = 0, position: i32 = 0 }
 
-pub type Verdict = running | possible | refuted(Area)  // That part of the area can't hold still.
+pub type Verdict = running | possible | refuted(Argument)
+
+// A cell that's settled with no decisions gives its number to a lemma. Clauses get higher ones.
+pub type Note = learned(lemma: Int, Argument) | forgotten(lemma: Int)
 
 pub type Learner {
   pub readonly verdict: Verdict = :running,
@@ -57,6 +53,8 @@ pub type Learner {
   watches: List<List<Watch>>,
   conflicts: Int = 0,
   max_clauses: Int = 2000,
+  next_lemma: Int,
+  notes: List<Note> = [],
 }
 
 const conflicts_between_restarts = 64
@@ -77,6 +75,7 @@ pub fn Learner.new(rule: Rule, drawing: Drawing, area: Area) -> Learner {
     agenda: Agenda(cells),
     watches: List.filled(2 * cells, []),
     work: cells,
+    next_lemma: cells,
   }
 
   for y in area.top - 1..=area.bottom {
@@ -116,6 +115,9 @@ pub fn Learner.advance(edit self, work: Int) {
   }
 }
 
+// Returns what it has learned and forgotten since the last call, in order.
+pub fn Learner.take_notes(edit self) -> List<Note> { replace(edit @notes, []) }
+
 inline fn Learner.is_open(self, cell: Int) -> Bool { not (@holds[2 * cell] | @holds[2 * cell + 1]) }
 
 inline fn Learner.fact_about(self, cell: Int) -> Fact { i32(2 * cell + Int(@holds[2 * cell + 1])) }
@@ -139,7 +141,9 @@ fn Learner.assume(edit self, fact: Fact, reason: Reason) {
   @trail.push(fact)
   @tallies[cell] += own_weight(is_live)
   for i in 1..9 { @tallies[cell + @square[i]] += neighbor_weight(is_live) }
-  if @decisions.is_empty() { @causes[cell].basis = @basis_of(reason, cell) }
+  if @decisions.is_empty() and reason is not :given {
+    @notes.push(:learned(cell, @argument([fact ^ 1], @premises(reason, cell), reason)))
+  }
 }
 
 // Takes back all but this many decisions, and what followed from them.
@@ -224,26 +228,20 @@ fn Learner.visit_watches(edit self, fact: Fact) -> i32? {
 }
 
 // Visits enough earlier facts to have forced this cell, or with no cell to have made the conflict.
-// Returns the basis of the reason itself.
-inline fn Learner.explain(self, reason: Reason, forced: Int?, visit: fn(Fact)) -> Basis {
+inline fn Learner.explain(self, reason: Reason, forced: Int?, visit: fn(Fact)) {
   match reason {
-    :given => no_basis
+    :given => {}
     :clause(number) => {
       clause = @clauses[number]
       for fact in @facts[clause.first..clause.first + clause.size] {
         if cell_of(fact) != forced { visit(fact) }
       }
-
-      clause.basis
     }
     :square(middle) => {
       needed = @needed_in(middle, forced)
       for i in 0..9 {
         if needed[i] > 0 { visit(@fact_about(middle + @square[i])) }
       }
-
-      (x, y) = (i32(middle % @grid.width()), i32(middle / @grid.width()))
-      Basis { left: x, top: y, right: x + 1, bottom: y + 1 }
     }
   }
 }
@@ -273,36 +271,64 @@ fn Learner.needed_in(self, middle: Int, forced: Int?) -> [u8; 9] {
   weights
 }
 
-// Returns the basis of something that follows with no decisions.
-fn Learner.basis_of(self, reason: Reason, forced: Int?) -> Basis {
-  var basis = no_basis
-  own = @explain(reason, forced, fact => basis.add(@causes[cell_of(fact)].basis))
-  basis.add(own)
-  basis
+fn Learner.premises(self, reason: Reason, forced: Int?) -> List<Fact> {
+  var facts = List<Fact>()
+  @explain(reason, forced, fact => facts.push(fact))
+  facts
 }
 
 fn Learner.refute(edit self, conflict: Reason) {
-  basis = @basis_of(conflict, none)
-  @verdict = :refuted(Area {
-    left: @grid.left + basis.left,
-    top: @grid.top + basis.top,
-    right: @grid.left + basis.right,
-    bottom: @grid.top + basis.bottom,
+  @verdict = :refuted(@argument([], @premises(conflict, none), conflict))
+}
+
+// Spells out how some facts lead to a conflict, by way of others that are on the trail.
+fn Learner.argument(
+  self,
+  supposed: [Fact],
+  take derived: List<Fact>,
+  conflict: Reason,
+) -> Argument {
+  derived.retain(fact => @causes[cell_of(fact)].reason is not :given)
+  derived.sort_by_int(fact => @causes[cell_of(fact)].position)
+  derived.dedup()
+  steps = derived.map(fact => {
+    cause = @causes[cell_of(fact)]
+    ground = if cause.level == 0 { Ground.lemma(cell_of(fact)) } else { @ground_of(cause.reason) }
+    Step { fact: @spelled(fact), ground }
   })
+
+  Argument { supposed: supposed.map(fact => @spelled(fact)), steps, conflict: @ground_of(conflict) }
+}
+
+fn Learner.ground_of(self, reason: Reason) -> Ground {
+  match reason {
+    :square(middle) => :cell(@point_of(middle))
+    :clause(number) => :lemma(@clauses[number].lemma)
+    :given => panic("what's given isn't argued for")
+  }
+}
+
+inline fn Learner.spelled(self, fact: Fact) -> referee.Fact {
+  Point { x, y } = @point_of(cell_of(fact))
+  referee.Fact { x, y, is_live: fact & 1 == 1 }
+}
+
+inline fn Learner.point_of(self, cell: Int) -> Point {
+  Point { x: @grid.left + cell % @grid.width(), y: @grid.top + cell / @grid.width() }
 }
 
 // Traces a conflict back until just one of its facts follows from the last decision. It keeps them
 // as a clause, and goes back to where that clause rules the one out.
 fn Learner.learn(edit self, conflict: Reason) {
-  var seen = List<Fact>(), basis = no_basis, reason = conflict, forced: Int? = none
+  var seen = List<Fact>(), derived = List<Fact>(), reason = conflict, forced: Int? = none
   var untraced = 0, at = @trail.size, found = List<Fact>()
   loop {
     found.clear()
-    basis.add(@explain(reason, forced, fact => found.push(fact)))
+    @explain(reason, forced, fact => found.push(fact))
     @work += 2 + found.size
     for fact in found {
       (cell, level) = (cell_of(fact), @causes[cell_of(fact)].level)
-      if level == 0 { basis.add(@causes[cell].basis) }
+      if level == 0 { derived.push(fact) }
       if level == 0 or @is_seen[cell] { continue }
       @is_seen[cell] = true
       @agenda.promote(cell)
@@ -313,44 +339,48 @@ fn Learner.learn(edit self, conflict: Reason) {
     at = @trail[..at].find_last_where(fact => @is_seen[cell_of(fact)]) else panic("one is untraced")
     untraced -= 1
     if untraced == 0 { break }
+    derived.push(@trail[at])
     (reason, forced) = (@causes[cell_of(@trail[at])].reason, cell_of(@trail[at]))
   }
 
   var kept: List<Fact> = [@trail[at]]
   for fact in seen {
     if @causes[cell_of(fact)].level == @decisions.size { continue }
-    if @implied_by_seen(cell_of(fact)) is some(more) { basis.add(more) } else { kept.push(fact) }
+    if not @derive_from_seen(fact, edit derived) { kept.push(fact) }
   }
 
   for fact in seen { @is_seen[cell_of(fact)] = false }
   @agenda.age()
   @conflicts += 1
-  @keep(kept, basis)
+  @notes.push(:learned(@next_lemma, @argument(kept, derived, conflict)))
+  @keep(kept)
 }
 
-// If a cell's value follows from the others in a clause, returns the basis of that.
-fn Learner.implied_by_seen(self, cell: Int) -> Basis? {
-  var basis = no_basis, is_implied = @causes[cell].reason is not :given
-  own = @explain(@causes[cell].reason, cell, fact => {
-    cause = @causes[cell_of(fact)]
-    if cause.level == 0 { basis.add(cause.basis) } else { is_implied &= @is_seen[cell_of(fact)] }
+// If a fact follows from the others in a clause, adds it to `derived` with what else that takes.
+fn Learner.derive_from_seen(self, fact: Fact, edit derived: List<Fact>) -> Bool {
+  (reason, before) = (@causes[cell_of(fact)].reason, derived.size)
+  var is_implied = reason is not :given
+  @explain(reason, cell_of(fact), premise => {
+    cell = cell_of(premise)
+    if @causes[cell].level == 0 { derived.push(premise) } else { is_implied &= @is_seen[cell] }
   })
 
-  basis.add(own)
-  if is_implied { basis } else { none }
+  if is_implied { derived.push(fact) } else { derived.truncate(before) }
+  is_implied
 }
 
-fn Learner.keep(edit self, take facts: List<Fact>, basis: Basis) {
+fn Learner.keep(edit self, take facts: List<Fact>) {
   facts.sort_by(fact => -@causes[cell_of(fact)].level)
   levels = facts.chunks_by(fact => @causes[cell_of(fact)].level).size
   @go_back(if facts.size > 1 { @causes[cell_of(facts[1])].level } else { 0 })
-  @add_clause(facts, levels, basis)
+  @add_clause(facts, levels, @next_lemma)
+  @next_lemma += 1
   @assume(facts[0] ^ 1, :clause(i32(@clauses.size - 1)))
 }
 
-fn Learner.add_clause(edit self, facts: [Fact], levels: Int, basis: Basis) {
+fn Learner.add_clause(edit self, facts: [Fact], levels: Int, lemma: Int) {
   clause = i32(@clauses.size)
-  @clauses.push(Clause { first: @facts.size, size: facts.size, levels, basis })
+  @clauses.push(Clause { first: @facts.size, size: facts.size, levels, lemma })
   @facts.extend(facts)
   [first, second, ..] = facts else return
   @watches[first].push(Watch { clause, other: second })
@@ -366,9 +396,11 @@ fn Learner.restart(edit self) {
   @max_clauses += 300
   (clauses, facts) = (replace(edit @clauses, []), replace(edit @facts, []))
   for edit watches in @watches { watches.clear() }
-  for clause in clauses
-      .sorted_by(clause => (clause.levels, -clause.first))
-      .first_items(clauses.size / 2) {
-    @add_clause(facts[clause.first..clause.first + clause.size], clause.levels, clause.basis)
+  for rank, clause in clauses.sorted_by(clause => (clause.levels, -clause.first)) {
+    if rank < clauses.size / 2 {
+      @add_clause(facts[clause.first..clause.first + clause.size], clause.levels, clause.lemma)
+    } else {
+      @notes.push(:forgotten(clause.lemma))
+    }
   }
 }

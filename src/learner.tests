@@ -2,14 +2,17 @@ import random
 import ./area { Point }
 import ./helpers { any_drawing, any_rule, small_drawing }
 import ./plain
+import ./referee { Referee }
 import ./rule { life }
 import ./sweep { Sweep }
+import ./trouble { review }
 
-// Returns the part of the area that it refutes, if it does.
+// Returns the part of the area that it refutes, if it does. A referee has to take every argument.
 fn refuted(rule: Rule, drawing: Drawing, area: Area, max_clauses: Int = 2000) -> Area? {
   var learner = Learner { ..Learner(rule, drawing, area), max_clauses }
+  var referee = Referee(rule, drawing, area)
   while learner.verdict is :running { learner.advance(100) }
-  :refuted(part) = learner.verdict else return none
+  part = (try review(edit learner, edit referee)).area
   expect part.within(area) == part and part.width() > 0 and part.height() > 0
   part
 }

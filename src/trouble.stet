@@ -3,6 +3,7 @@ import ./area { Area, Point }
 import ./board { Board }
 import ./drawing { Drawing }
 import ./learner { Learner }
+import ./referee { Referee, Refutation }
 import ./rule { Rule }
 import ./search { Search, no_limit }
 
@@ -14,7 +15,7 @@ const max_learner_cells = 1 << 20
 // Asks whether an area's cells can all hold still, if the cells around it don't have to.
 pub type Trial { area: Area, method: Method, allowance: Int }
 
-type Method = learning(Learner) | searching(Search)
+type Method = learning(Learner, Referee) | searching(Search)
 
 // Only a completed search refutes an area, or a part of it. One that outlasts its allowance is let
 // off.
@@ -27,7 +28,7 @@ pub fn Trial.new(
   allowance: Int = Int.max_value(),
 ) -> Trial {
   method = if area.width() * area.height() <= max_learner_cells {
-    Method.learning(Learner(rule, drawing, area))
+    Method.learning(Learner(rule, drawing, area), Referee(rule, drawing, area))
   } else {
     :searching(Search(Board.of(rule, drawing, area), no_limit))
   }
@@ -37,16 +38,16 @@ pub fn Trial.new(
 
 pub fn Trial.work(self) -> Int {
   match @method {
-    :learning(learner) => learner.work
+    :learning(learner, _) => learner.work
     :searching(search) => search.work()
   }
 }
 
 pub fn Trial.advance(edit self, work: Int) -> Finding {
-  if edit @method is :learning(learner) {
+  if edit @method is :learning(learner, referee) {
     learner.advance(work)
     if learner.verdict is :possible { return :let_off }
-    if learner.verdict is :refuted(part) { return :refuted(part) }
+    if review(edit learner, edit referee) is some(refutation) { return :refuted(refutation.area) }
   } else if edit @method is :searching(search) {
     search.advance(work)
     if search.best is not none { return :let_off }
@@ -55,6 +56,21 @@ pub fn Trial.advance(edit self, work: Int) -> Finding {
 
   @allowance -= work
   if @allowance > 0 { :undecided } else { :let_off }
+}
+
+// Has the referee check all that the learner has said since the last time.
+pub fn review(edit learner: Learner, edit referee: Referee) -> Refutation? {
+  for note in learner.take_notes() {
+    match note {
+      :learned(lemma, argument) => if not referee.admit(lemma, argument) {
+        panic("the learner's argument for a lemma failed its check")
+      }
+      :forgotten(lemma) => referee.forget(lemma)
+    }
+  }
+
+  :refuted(argument) = learner.verdict else return none
+  referee.conclude(argument) else panic("the learner's last argument failed its check")
 }
 
 // Looks briefly for an area near a point that can't hold still.
