@@ -11,7 +11,7 @@ import ./search { Search, no_limit }
 import ./strip { Strip }
 import ./sweep { Sweep }
 import ./terms
-import ./trouble { Trial, Trouble }
+import ./trouble { Evidence, Trial, Trouble }
 
 // The work in one method's turn, which takes about a third of a millisecond.
 const turn_work = 10_000
@@ -65,6 +65,8 @@ pub type Solver {
   last_suspect: Area? = none,
   inquiry: Trial? = none,  // It asks whether the area around that suspect can hold still.
 }
+  claim if @trouble is some(found) { found.is_about(@rule, @drawing) }
+  claim if @inquiry is some(trial) { trial.is_about(@rule, @drawing) }
 
 pub fn Solver.new(rule: Rule, take drawing: Drawing) -> Solver {
   search = Search(Board.of(rule, drawing, drawing.reach()), no_limit)
@@ -79,14 +81,14 @@ pub fn Solver.new(rule: Rule, take drawing: Drawing) -> Solver {
 }
 
 pub fn Solver.is_done(self) -> Bool {
-  if @trouble is some(found) { return found.is_narrowed() }
+  if @trouble is some(found) { return found.is_settled() }
   @rule.births[0] or (@mender.is_still and @mender.added == @floor)
 }
 
 // Bands or a line that are going well get much further than the other methods. So those only get a
 // moment, which is enough for a small drawing.
 pub fn Solver.take_turn(edit self) {
-  if edit @trouble is some(found) { return found.narrow(@rule, @drawing, turn_work) }
+  if edit @trouble is some(found) { return found.advance(@rule, @drawing, turn_work) }
 
   if @inquiry is not none { @run_inquiry() }
   if @inquiry is some(trial) and trial.work() < urgent_work { return }
@@ -161,7 +163,7 @@ fn Solver.run_mender(edit self) {
   @mender.advance(@rule, @drawing, 2 * turn_work)
   if @mender.failures < suspicious_failures or @last_cursor == @mender.cursor { return }
   @last_cursor = @mender.cursor
-  @trouble = @refuted_near(@mender.cursor).map(area => Trouble(area))
+  @trouble = @refuted_near(@mender.cursor).map(found => Trouble(found))
   if @trouble is none { @suspect(Area.around(@mender.cursor, 0)) }
 }
 
@@ -177,12 +179,14 @@ fn Solver.run_inquiry(edit self) {
   if @mender.is_still { return }
   match trial.advance(4 * turn_work) {
     :undecided => @inquiry = trial
-    :refuted(area) => @trouble = Trouble(area, trial.work())
+    :refuted(found) => @trouble = Trouble(found, trial.work())
     :let_off => {}
   }
 }
 
 fn Solver.run_search(edit self, work: Int) {
+  claim @search.is_complete or (@floor == old @floor and identical(@trouble, old @trouble))
+
   if @mender.is_still { @search.must_beat(@mender.added) }
 
   // On a huge board one node outlasts a turn, so the search then sits out until it has paid for it.
@@ -196,8 +200,8 @@ fn Solver.run_search(edit self, work: Int) {
     @floor = @search.limit + 1
   } else {
     // On a large drawing, the last conflict is a much quicker start than all of it.
-    area = @refuted_near(@search.board.last_conflict) else @drawing.reach()
-    @trouble = Trouble(area, @search.work())
+    found = @refuted_near(@search.board.last_conflict) else :unchecked(@drawing.reach())
+    @trouble = Trouble(found, @search.work())
   }
 }
 
@@ -208,7 +212,7 @@ fn Solver.run_sweep(edit self, work: Int) {
   match sweep.progress {
     :running => {}
     :solved(additions) => @offer(additions)
-    :impossible => @trouble = Trouble(@drawing.reach(), sweep.work())
+    :impossible => @trouble = Trouble(:unchecked(@drawing.reach()), sweep.work())
   }
 }
 
@@ -216,7 +220,7 @@ fn Solver.offer(edit self, additions: [Point]) {
   if not @mender.is_still or additions.size < @mender.added { @mender.adopt(@drawing, additions) }
 }
 
-fn Solver.refuted_near(self, point: Point?) -> Area? {
+fn Solver.refuted_near(self, point: Point?) -> Evidence? {
   trouble.refuted_near(@rule, @drawing, try point)
 }
 
@@ -242,11 +246,26 @@ pub fn Solver.outcome(self) -> Outcome {
     terms.takes_at_least(@rule, @drawing, terms.additions(@drawing, found))
   }
 
-  // It says that it stopped early just when there's searching left to do.
-  claim (result is :stopped_with(_, _) | :stopped_at(_)) == (@trouble is none and not @is_done())
+  claim if result is :impossible(area) { terms.cant_hold_still(@rule, @drawing, area) }
+  claim if result is :impossible(_) | :space_fills { terms.is_impossible(@rule, @drawing) }
 
-  if @rule.births[0] { return :space_fills }
-  if @trouble is some(found) { return :impossible(found.area) }
+  // A search that's done never says that it stopped early. One that isn't always does, unless it
+  // has only to narrow down its trouble.
+  spec is_early = result is :stopped_with(_, _) | :stopped_at(_)
+  claim if @is_done() { not is_early } else { is_early or result is :impossible(_) | :space_fills }
+
+  if @rule.births[0] {
+    proof terms.space_comes_alive(@rule, @drawing)
+    return :space_fills
+  }
+
+  if @trouble is some(found) {
+    return match found.evidence {
+      :checked(refutation) => :impossible(refutation.area)
+      :unchecked(area) => :stopped_at(area)
+    }
+  }
+
   if not @mender.is_still { return :stopped_at(@focus().within(@drawing.reach())) }
 
   found = @mender.picture

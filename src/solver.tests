@@ -137,3 +137,15 @@ test "a wrong picture, a wrong count or a floor above the picture is never repor
   solver.mender.adopt_picture(Picture.of(Drawing.parse(picture, 0)), added)
   expect is_refused(solver) == is_wrong
 }
+
+test "a drawing that's wrongly found impossible is never said to be" {
+  drawing = Drawing.parse("#", 1)
+  var solver = Solver { ..Solver(life, drawing), trouble: Trouble(:unchecked(drawing.reach())) }
+  expect solver.outcome() is :stopped_at(_)
+
+  sim.allow_panics(1)
+  expect tasks.isolated(() => {
+    var checking = copy solver
+    while not checking.is_done() { checking.take_turn() }
+  }) fails tasks.StopReport { .. }
+}

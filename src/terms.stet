@@ -20,6 +20,11 @@ pub spec fn respects(drawing: Drawing, picture: Picture) -> Bool {
   every x: Int, y: Int { allows(drawn_at(drawing, x, y), live_at(picture, x, y)) }
 }
 
+// The drawing has no answer.
+pub spec fn is_impossible(rule: Rule, drawing: Drawing) -> Bool {
+  every picture: Picture { not is_finished(rule, drawing, picture) }
+}
+
 // Whatever is added, in the area or around it, one step of the rule changes one of its cells.
 pub spec fn cant_hold_still(rule: Rule, drawing: Drawing, area: Area) -> Bool {
   every picture: Picture {
@@ -108,5 +113,16 @@ pub spec fn drawn_at(drawing: Drawing, x: Int, y: Int) -> Cell {
     drawing.rows[y][x]
   } else {
     :open
+  }
+}
+
+// Under a rule with B0, a cell is born two cells beyond the margin, whatever is added.
+pub proof fn space_comes_alive(rule: Rule, drawing: Drawing) {
+  require rule.births[0]
+  claim is_impossible(rule, drawing)
+
+  spec far = -2 - Int(drawing.margin)
+  prove every picture: Picture {
+    if respects(drawing, picture) { not is_still_at(rule, picture, far, far) }
   }
 }

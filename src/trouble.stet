@@ -12,14 +12,33 @@ const least_allowance = 200_000
 // A learner takes about 100 bytes a cell, so a larger area is left to the search, which takes 1.
 const max_learner_cells = 1 << 20
 
+// A completed search has found that an area can't hold still. Only the learner's can be checked,
+// and the artist isn't told of any other until the learner has done it again.
+pub type Evidence = checked(Refutation) | unchecked(Area)
+
+pub fn Evidence.area(self) -> Area {
+  match self {
+    :checked(refutation) => refutation.area
+    :unchecked(area) => area
+  }
+}
+
+// Returns the same evidence, for an area that covers this one too.
+fn Evidence.widened(self, area: Area) -> Evidence {
+  match self {
+    :checked(refutation) => :checked(refutation.widened(area))
+    :unchecked(part) => :unchecked(part.joined(area))
+  }
+}
+
 // Asks whether an area's cells can all hold still, if the cells around it don't have to.
-pub type Trial { area: Area, method: Method, allowance: Int }
+pub type Trial { area: Area, method: Method, allowance: Int = Int.max_value() }
 
 type Method = learning(Learner, Referee) | searching(Search)
 
 // Only a completed search refutes an area, or a part of it. One that outlasts its allowance is let
 // off.
-pub type Finding = undecided | refuted(Area) | let_off
+pub type Finding = undecided | refuted(Evidence) | let_off
 
 pub fn Trial.new(
   rule: Rule,
@@ -27,13 +46,19 @@ pub fn Trial.new(
   area: Area,
   allowance: Int = Int.max_value(),
 ) -> Trial {
+  claim result.is_about(rule, drawing)
+
   method = if area.width() * area.height() <= max_learner_cells {
-    Method.learning(Learner(rule, drawing, area), Referee(rule, drawing, area))
+    learning(rule, drawing, area)
   } else {
     :searching(Search(Board.of(rule, drawing, area), no_limit))
   }
 
   Trial { area, method, allowance }
+}
+
+fn learning(rule: Rule, drawing: Drawing, area: Area) -> Method {
+  :learning(Learner(rule, drawing, area), Referee(rule, drawing, area))
 }
 
 pub fn Trial.work(self) -> Int {
@@ -44,14 +69,22 @@ pub fn Trial.work(self) -> Int {
 }
 
 pub fn Trial.advance(edit self, work: Int) -> Finding {
+  claim every rule: Rule, drawing: Drawing {
+    if (old self).is_about(rule, drawing) {
+      @is_about(rule, drawing) and if result is :refuted(found) { found.is_about(rule, drawing) }
+    }
+  }
+
   if edit @method is :learning(learner, referee) {
     learner.advance(work)
     if learner.verdict is :possible { return :let_off }
-    if review(edit learner, edit referee) is some(refutation) { return :refuted(refutation.area) }
+    if review(edit learner, edit referee) is some(refutation) {
+      return :refuted(:checked(refutation))
+    }
   } else if edit @method is :searching(search) {
     search.advance(work)
     if search.best is not none { return :let_off }
-    if search.is_complete { return :refuted(@area) }
+    if search.is_complete { return :refuted(:unchecked(@area)) }
   }
 
   @allowance -= work
@@ -60,6 +93,12 @@ pub fn Trial.advance(edit self, work: Int) -> Finding {
 
 // Has the referee check all that the learner has said since the last time.
 pub fn review(edit learner: Learner, edit referee: Referee) -> Refutation? {
+  claim every rule: Rule, drawing: Drawing {
+    if (old referee).is_about(rule, drawing) {
+      referee.is_about(rule, drawing) and if result is some(found) { found.is_about(rule, drawing) }
+    }
+  }
+
   for note in learner.take_notes() {
     match note {
       :learned(lemma, argument) => if not referee.admit(lemma, argument) {
@@ -74,12 +113,14 @@ pub fn review(edit learner: Learner, edit referee: Referee) -> Refutation? {
 }
 
 // Looks briefly for an area near a point that can't hold still.
-pub fn refuted_near(rule: Rule, drawing: Drawing, point: Point) -> Area? {
+pub fn refuted_near(rule: Rule, drawing: Drawing, point: Point) -> Evidence? {
+  claim if result is some(found) { found.is_about(rule, drawing) }
+
   for radius in [0, 1, 2, 3, 5, 8] {
     area = Area.around(point, radius).within(drawing.reach())
     var trial = Trial(rule, drawing, area, least_allowance), finding = Finding.undecided
     while finding is :undecided { finding = trial.advance(1000) }
-    if finding is :refuted(_) { return area }
+    if finding is :refuted(found) { return found.widened(area) }
   }
 
   none
@@ -89,7 +130,7 @@ type Side = bottom | right | top | left
 
 // An area that can't hold still. Each side in turn is moved in for as long as that stays true.
 pub type Trouble {
-  pub readonly area: Area,
+  pub readonly evidence: Evidence,
   allowance: Int,
   sides: List<Side> = [:left, :top, :right, :bottom],  // The last is the one that's moving.
   stride: Int? = none,  // How far to try moving it. It's halved at each failure.
@@ -98,16 +139,27 @@ pub type Trouble {
 
 // A smaller area has fewer cells to force the rest, so it may take more work to refute than this
 // one did.
-pub fn Trouble.new(area: Area, work_taken: Int = 0) -> Trouble {
-  Trouble { area, allowance: least_allowance + 4 * work_taken }
+pub fn Trouble.new(evidence: Evidence, work_taken: Int = 0) -> Trouble {
+  Trouble { evidence, allowance: least_allowance + 4 * work_taken }
 }
 
-pub fn Trouble.is_narrowed(self) -> Bool { @sides.is_empty() }
+// It's as small as it will get, and has been checked.
+pub fn Trouble.is_settled(self) -> Bool { @sides.is_empty() and @evidence is :checked(_) }
 
-// Does about this much work on trying a smaller area.
-pub fn Trouble.narrow(edit self, rule: Rule, drawing: Drawing, work: Int) {
-  side = @sides.last() else return
-  extent = if side is :left | :right { @area.width() } else { @area.height() }
+// Does about this much work on trying a smaller area, or at the end on checking this one.
+pub fn Trouble.advance(edit self, rule: Rule, drawing: Drawing, work: Int) {
+  claim if (old self).is_about(rule, drawing) { @is_about(rule, drawing) }
+
+  if @sides.last() is some(side) {
+    @narrow(rule, drawing, side, work)
+  } else if @evidence is :unchecked(area) {
+    @confirm(rule, drawing, area, work)
+  }
+}
+
+fn Trouble.narrow(edit self, rule: Rule, drawing: Drawing, side: Side, work: Int) {
+  area = @evidence.area()
+  extent = if side is :left | :right { area.width() } else { area.height() }
   stride = min(@stride else extent, extent / 2)
   if stride == 0 {
     _ = @sides.pop()
@@ -115,11 +167,21 @@ pub fn Trouble.narrow(edit self, rule: Rule, drawing: Drawing, work: Int) {
     return
   }
 
-  var trial = @trial.take() else Trial(rule, drawing, moved_in(@area, side, stride), @allowance)
+  var trial = @trial.take() else Trial(rule, drawing, moved_in(area, side, stride), @allowance)
   match trial.advance(work) {
     :undecided => @trial = trial
-    :refuted(part) => @area = moved_to(@area, side, part)
+    :refuted(part) => @evidence = part.widened(moved_to(area, side, part.area()))
     :let_off => @stride = stride / 2
+  }
+}
+
+// Has the learner refute the area too, however large that is and however long it takes.
+fn Trouble.confirm(edit self, rule: Rule, drawing: Drawing, area: Area, work: Int) {
+  var trial = @trial.take() else Trial { area, method: learning(rule, drawing, area) }
+  match trial.advance(work) {
+    :undecided => @trial = trial
+    :refuted(part) => @evidence = part.widened(area)
+    :let_off => panic("an area that was refuted can hold still")
   }
 }
 
@@ -140,4 +202,17 @@ fn moved_to(area: Area, side: Side, part: Area) -> Area {
     :right => Area { ..area, right: part.right }
     :bottom => Area { ..area, bottom: part.bottom }
   }
+}
+
+// A refutation is only of use for the rule and the drawing that it was made for.
+pub spec fn Evidence.is_about(self, rule: Rule, drawing: Drawing) -> Bool {
+  if self is :checked(refutation) { refutation.is_about(rule, drawing) }
+}
+
+pub spec fn Trial.is_about(self, rule: Rule, drawing: Drawing) -> Bool {
+  if @method is :learning(_, referee) { referee.is_about(rule, drawing) }
+}
+
+pub spec fn Trouble.is_about(self, rule: Rule, drawing: Drawing) -> Bool {
+  @evidence.is_about(rule, drawing) and if @trial is some(trial) { trial.is_about(rule, drawing) }
 }

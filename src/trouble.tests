@@ -5,9 +5,9 @@ import ./rule { life }
 import ./sweep { Sweep }
 
 fn narrowed(rule: Rule, drawing: Drawing) -> Area {
-  var trouble = Trouble(drawing.reach())
-  while not trouble.is_narrowed() { trouble.narrow(rule, drawing, 50) }
-  trouble.area
+  var trouble = Trouble(:unchecked(drawing.reach()))
+  while not trouble.is_settled() { trouble.advance(rule, drawing, 50) }
+  trouble.evidence.area()
 }
 
 test "the area can't hold still, and could if any side were moved in" (seed: u64) {
@@ -31,7 +31,8 @@ test "in Life, the trouble with a T is the crowded cell at the top of its stem" 
   drawing = Drawing.parse("#####\n  #\n  #\n  #", 3)
   crowded = Area.around(Point { x: 2, y: 1 }, 0)
   expect narrowed(life, drawing) == crowded
-  expect refuted_near(life, drawing, Point { x: 3, y: 2 }) is some(area) and area.has(2, 1)
+  expect refuted_near(life, drawing, Point { x: 3, y: 2 }) is some(:checked(found))
+    and found.area.has(2, 1)
 }
 
 test "no area of a drawing that can be finished is refuted" {
@@ -61,4 +62,11 @@ test "trouble that takes a sweep to refute is narrowed too" {
   ]
 
   expect narrowed(life, Drawing.parse(rows.join("\n"), 0)).width() <= 16
+}
+
+test "an area that can't be narrowed is still checked, however its trouble was found" {
+  (drawing, crowded) = (Drawing.parse(" #\n###\n #", 1), Area.around(Point { x: 1, y: 1 }, 0))
+  var trouble = Trouble(:unchecked(crowded))
+  while not trouble.is_settled() { trouble.advance(life, drawing, 50) }
+  expect trouble.evidence is :checked(found) and found.area == crowded
 }
