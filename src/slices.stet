@@ -6,6 +6,8 @@ import ./rule { Rule }
 pub data Masks { live: [u64; 9], empty: [u64; 9] }
 
 pub fn Masks.of(rule: Rule) -> Masks {
+  claim result.are_for(rule)
+
   var masks = Masks { live: [0; 9], empty: [0; 9] }
   for count in 0..9 {
     if rule.keeps(true, count) { masks.live[count] = u64.max_value() }
@@ -29,6 +31,15 @@ pub data Options {
 
 // No cell may be both live and unknown.
 pub inline fn options(masks: Masks, live: Rows, unknown: Rows) -> Options {
+  // However the unknown cells turn out, a cell that then holds still had those options.
+  claim every truth: Rows {
+    every i in 0..64 {
+      if is_between(live, unknown, truth) and masks.keep(truth, i) {
+        result.cover(unknown, truth, i)
+      }
+    }
+  }
+
   possible = Rows {
     above: live.above | unknown.above,
     middle: live.middle | unknown.middle,
@@ -38,8 +49,24 @@ pub inline fn options(masks: Masks, live: Rows, unknown: Rows) -> Options {
   // A cell can end up with any count from that of its live neighbors to that of its possible ones.
   has = at_least(live)
   could_have = at_least(possible)
+  prove every truth: Rows {
+    if is_between(live, unknown, truth) { are_counts_between(live, unknown, possible, truth) }
+  } by {
+    counts_between(live, unknown, possible, truth)
+  }
+
   var found = Options { can_be_live: 0, can_be_empty: 0, can_gain: 0, can_spare: 0 }
   for count in 0..9 {
+    invariant every truth: Rows {
+      every i in 0..64 {
+        if is_between(live, unknown, truth)
+            and masks.keep(truth, i)
+            and count_around(truth, i) < count {
+          found.cover(unknown, truth, i)
+        }
+      }
+    }
+
     in_range = could_have[count] & ~has[count + 1]
     as_live = in_range & masks.live[count] & possible.middle
     as_empty = in_range & masks.empty[count] & ~live.middle
@@ -54,9 +81,15 @@ pub inline fn options(masks: Masks, live: Rows, unknown: Rows) -> Options {
 
 // Returns the cells that one step would change, if only these cells were live.
 pub inline fn changing(masks: Masks, live: Rows) -> u64 {
+  claim every i in 0..64 { has_bit(result, i) == not masks.keep(live, i) }
+
   has = at_least(live)
   var kept: u64 = 0
   for count in 0..9 {
+    invariant every i in 0..64 {
+      has_bit(kept, i) == (masks.keep(live, i) and count_around(live, i) < count)
+    }
+
     allowed = (masks.live[count] & live.middle) | (masks.empty[count] & ~live.middle)
     kept |= has[count] & ~has[count + 1] & allowed
   }
@@ -68,7 +101,7 @@ pub inline fn changing(masks: Masks, live: Rows) -> u64 {
 // a range of counts as cheap to test for one rule as for any other. It's a sorting network.
 inline fn at_least(rows: Rows) -> [u64; 10] {
   claim every n in 0..10 {
-    every i in 0..64 { has_cell(result[n], i) == (count_around(rows, i) >= n) }
+    every i in 0..64 { has_bit(result[n], i) == (count_around(rows, i) >= n) }
   } by bits
 
   // Sort each column: first the two cells that touch the middle one, and then all three.
@@ -101,8 +134,80 @@ inline fn at_least(rows: Rows) -> [u64; 10] {
 
 inline fn sorted(a: u64, b: u64) -> (u64, u64) { (a | b, a & b) }
 
+pub spec fn Masks.are_for(self, rule: Rule) -> Bool {
+  every count in 0..9 {
+    @live[count] == all_if(rule.survivals[count])
+      and @empty[count] == all_if(not rule.births[count])
+  }
+}
+
+spec fn all_if(is_set: Bool) -> u64 {
+  if is_set { u64.max_value() } else { 0 }
+}
+
+// Cell i of the middle row holds still.
+pub spec fn Masks.keep(self, rows: Rows, i: Int) -> Bool {
+  count = count_around(rows, i)
+  has_bit(if has_bit(rows.middle, i) { @live[count] } else { @empty[count] }, i)
+}
+
+// The true cells have all of the live ones, and otherwise only unknown ones.
+pub spec fn is_between(live: Rows, unknown: Rows, truth: Rows) -> Bool {
+  fits(live.above, unknown.above, truth.above)
+    and fits(live.middle, unknown.middle, truth.middle)
+    and fits(live.below, unknown.below, truth.below)
+}
+
+pub spec fn fits(live: u64, unknown: u64, truth: u64) -> Bool { truth & ~unknown == live }
+
+// Cell i has the option of being as it truly is, and so do its unknown neighbors.
+pub spec fn Options.cover(self, unknown: Rows, truth: Rows, i: Int) -> Bool {
+  has_bit(if has_bit(truth.middle, i) { @can_be_live } else { @can_be_empty }, i)
+    and (has_bit(@can_gain, i) or not has_bit(gaining(unknown, truth), i))
+    and (has_bit(@can_spare, i) or not has_bit(sparing(unknown, truth), i))
+}
+
+// The cells that have an unknown neighbor that's truly live.
+pub spec fn gaining(unknown: Rows, truth: Rows) -> u64 {
+  touching(unknown.above & truth.above, unknown.middle & truth.middle, unknown.below & truth.below)
+}
+
+// The cells that have an unknown neighbor that's truly empty.
+pub spec fn sparing(unknown: Rows, truth: Rows) -> u64 {
+  touching(
+    unknown.above & ~truth.above,
+    unknown.middle & ~truth.middle,
+    unknown.below & ~truth.below,
+  )
+}
+
+spec fn touching(above: u64, middle: u64, below: u64) -> u64 {
+  columns = above | middle | below
+  (columns <<% 1) | (columns >> 1) | above | below
+}
+
+proof fn counts_between(live: Rows, unknown: Rows, possible: Rows, truth: Rows) {
+  require is_between(live, unknown, truth)
+  require possible.above == live.above | unknown.above
+  require possible.middle == live.middle | unknown.middle
+  require possible.below == live.below | unknown.below
+  claim are_counts_between(live, unknown, possible, truth) by bits
+}
+
+spec fn are_counts_between(live: Rows, unknown: Rows, possible: Rows, truth: Rows) -> Bool {
+  every i in 0..64 {
+    count_around(live, i) + one_at(gaining(unknown, truth), i) <= count_around(truth, i)
+      and count_around(truth, i) + one_at(sparing(unknown, truth), i) <= count_around(possible, i)
+      and has_bit(if has_bit(truth.middle, i) { possible.middle } else { ~live.middle }, i)
+  }
+}
+
 // The count, a cell at a time.
 spec fn count_around(rows: Rows, i: Int) -> Int {
+  opaque
+
+  claim 0 <= result <= 8
+
   three_at(rows.above, i)
     + one_at(rows.middle, i - 1)
     + one_at(rows.middle, i + 1)
@@ -114,7 +219,5 @@ spec fn three_at(word: u64, i: Int) -> Int {
 }
 
 spec fn one_at(word: u64, i: Int) -> Int {
-  if has_cell(word, i) { 1 } else { 0 }
+  if has_bit(word, i) { 1 } else { 0 }
 }
-
-spec fn has_cell(word: u64, i: Int) -> Bool { 0 <= i < 64 and (word >> i) & 1 == 1 }

@@ -1,9 +1,9 @@
-fn has_bit(word: u64, column: Int) -> Bool { 0 <= column < 64 and (word >> column) & 1 == 1 }
+fn has_cell(word: u64, column: Int) -> Bool { 0 <= column < 64 and (word >> column) & 1 == 1 }
 
 fn neighbors(rows: Rows, column: Int) -> Int {
-  var count = -Int(has_bit(rows.middle, column))
+  var count = -Int(has_cell(rows.middle, column))
   for word in [rows.above, rows.middle, rows.below] {
-    for x in column - 1..=column + 1 { count += Int(has_bit(word, x)) }
+    for x in column - 1..=column + 1 { count += Int(has_cell(word, x)) }
   }
 
   count
@@ -13,7 +13,10 @@ fn neighbors(rows: Rows, column: Int) -> Int {
 fn expect_plain_options(rule: Rule, live: Rows, unknown: Rows, column: Int) {
   var can_be_live = false, can_be_empty = false, can_gain = false, can_spare = false
   for is_live in [false, true] {
-    if not has_bit(unknown.middle, column) and is_live != has_bit(live.middle, column) { continue }
+    if not has_cell(unknown.middle, column) and is_live != has_cell(live.middle, column) {
+      continue
+    }
+
     for gained in 0..=neighbors(unknown, column) {
       if not rule.keeps(is_live, neighbors(live, column) + gained) { continue }
       if is_live { can_be_live = true } else { can_be_empty = true }
@@ -23,10 +26,10 @@ fn expect_plain_options(rule: Rule, live: Rows, unknown: Rows, column: Int) {
   }
 
   found = options(Masks.of(rule), live, unknown)
-  expect has_bit(found.can_be_live, column) == can_be_live
-  expect has_bit(found.can_be_empty, column) == can_be_empty
-  expect has_bit(found.can_gain, column) == can_gain
-  expect has_bit(found.can_spare, column) == can_spare
+  expect has_cell(found.can_be_live, column) == can_be_live
+  expect has_cell(found.can_be_empty, column) == can_be_empty
+  expect has_cell(found.can_gain, column) == can_gain
+  expect has_cell(found.can_spare, column) == can_spare
 }
 
 // Lays out nine bits as a square in the first three columns.
@@ -57,7 +60,7 @@ test "so does every column, under any rule" (rule: Rule, live: Rows, others: Row
 test "the cells that would change are those that the rule doesn't keep" (rule: Rule, live: Rows) {
   changed = changing(Masks.of(rule), live)
   for column in 0..64 {
-    is_kept = rule.keeps(has_bit(live.middle, column), neighbors(live, column))
-    expect has_bit(changed, column) == not is_kept
+    is_kept = rule.keeps(has_cell(live.middle, column), neighbors(live, column))
+    expect has_cell(changed, column) == not is_kept
   }
 }
