@@ -3,10 +3,12 @@
 // The grid is cut into upright strips, so that a row of a strip is one word and the rows around it
 // are the words beside it. A strip owns the columns in its low 62 bits, and its top two bits mirror
 // the next strip's first two. So every cell has all of its neighbors in view in one strip.
+part proofs/board
+
 import ./area { Area, Point }
 import ./drawing { Cell, Drawing }
 import ./rule { Rule }
-import ./slices { Masks, Rows }
+import ./slices { Masks, Options, Rows, fits }
 
 pub const strip_width = 62
 pub const owned_bits: u64 = (1 << strip_width) - 1
@@ -103,13 +105,30 @@ pub inline fn rows_at(words: [u64], word: Int) -> Rows {
 // Decides one unknown cell, and all that follows from it. Returns false at a contradiction, after
 // which the board is only fit to be undone.
 pub fn Board.decide(edit self, word: Size, cell: u64, is_live: Bool) -> Bool {
+  claim every truth: List<u64> {
+    if (old self).allows(truth)
+        and first_word <= word < @end_word()
+        and truth[word] & cell == (if is_live { cell } else { 0 }) {
+      result and @allows(truth)
+    }
+  }
+
   if is_live { @assign(word, cell, 0) } else { @assign(word, 0, cell) }
   @settle()
 }
 
 // Decides cells until no checked cell forces anything more. Returns false at a contradiction.
 pub simd fn Board.settle(edit self) -> Bool {
+  // It never rules out a solution, and only finds a contradiction if there is none.
+  claim every truth: List<u64> {
+    if (old self).allows(truth) { result and @allows(truth) }
+  }
+
   while @pending.pop() is some(word) {
+    invariant every truth: List<u64> {
+      if (old self).allows(truth) { @allows(truth) }
+    }
+
     if not @is_pending[word] { continue }
     if not @examine(word) {
       for other in @pending { @is_pending[other] = false }
@@ -124,6 +143,10 @@ pub simd fn Board.settle(edit self) -> Bool {
 // Examines as many rows as there are lanes, from the one above this word, and decides what they
 // force in those rows and the two that border them.
 inline fn Board.examine(edit self, word: Size) -> Bool {
+  claim every truth: List<u64> {
+    if (old self).allows(truth) { result and @allows(truth) }
+  }
+
   @passes += 1
   for k in 0..lanes - 2 { @is_pending[word + k] = false }
 
@@ -137,6 +160,17 @@ inline fn Board.examine(edit self, word: Size) -> Bool {
   var own_empty = [u64(0); lanes], near_empty = [u64(0); lanes]
   var stuck = [u64(0); lanes]
   for k in 0..lanes {
+    invariant every truth: List<u64> {
+      every j in 0..k {
+        if @allows(truth) {
+          stuck[j] == 0
+            and agrees(truth[top + j], near_live[j], near_empty[j], unknown[j])
+            and agrees(truth[top + j + 1], own_live[j], own_empty[j], unknown[j + 1])
+            and agrees(truth[top + j + 2], near_live[j], near_empty[j], unknown[j + 2])
+        }
+      }
+    }
+
     found = slices.options(@masks, rows_at(live, k + 1), rows_at(unknown, k + 1))
     (all_live, all_empty) = (checked[k] & ~found.can_spare, checked[k] & ~found.can_gain)
     stuck[k] = checked[k] & ~(found.can_be_live | found.can_be_empty)
@@ -144,10 +178,26 @@ inline fn Board.examine(edit self, word: Size) -> Bool {
     own_empty[k] = beside(all_empty) | (checked[k] & ~found.can_be_live)
     near_live[k] = beside(all_live) | all_live
     near_empty[k] = beside(all_empty) | all_empty
+    prove every truth: List<u64> {
+      if @allows(truth) {
+        stuck[k] == 0
+          and agrees(truth[top + k], near_live[k], near_empty[k], unknown[k])
+          and agrees(truth[top + k + 1], own_live[k], own_empty[k], unknown[k + 1])
+          and agrees(truth[top + k + 2], near_live[k], near_empty[k], unknown[k + 2])
+      }
+    } by {
+      forces_only_truth(found, checked[k], rows_at(unknown, k + 1), rows_in(truth, top + k + 1))
+    }
   }
 
   var to_live = [u64(0); lanes + 2], to_empty = [u64(0); lanes + 2]
   for k in 0..lanes {
+    invariant every truth: List<u64> {
+      every j in 0..lanes + 2 {
+        if @allows(truth) { agrees(truth[top + j], to_live[j], to_empty[j], unknown[j]) }
+      }
+    }
+
     if stuck[k] != 0 { return @conflict(top + 1 + k, stuck[k]) }
     to_live[k] |= near_live[k]
     to_live[k + 1] |= own_live[k]
@@ -160,6 +210,14 @@ inline fn Board.examine(edit self, word: Size) -> Bool {
   // A cell that's forced both ways is made live. The cell that needed it empty is then examined
   // again, and is the contradiction.
   for k in 0..lanes + 2 {
+    invariant every truth: List<u64> {
+      if (old self).allows(truth) {
+        @allows(truth) and every j in 0..lanes + 2 {
+          agrees(truth[top + j], to_live[j], to_empty[j], @unknown[top + j])
+        }
+      }
+    }
+
     forced = (to_live[k] | to_empty[k]) & @unknown[top + k]
     if forced != 0 { @assign(top + k, forced & to_live[k], forced & ~to_live[k]) }
   }
@@ -176,6 +234,17 @@ fn Board.conflict(edit self, word: Int, cells: u64) -> Bool {
 
 // Decides unknown cells of one word, along with their mirrors in the strips on either side.
 inline fn Board.assign(edit self, word: Size, to_live: u64, to_empty: u64) {
+  claim every truth: List<u64> {
+    if (old self).allows(truth)
+        and first_word <= word < @end_word()
+        and is_true(truth[word], to_live, to_empty) {
+      @allows(truth)
+    }
+  }
+
+  claim knows_more(@unknown, old @unknown)
+
+  proof mirrors_agree()
   @write(word, to_live, to_empty)
 
   (cells, height) = (to_live | to_empty, @area.height())
@@ -189,6 +258,12 @@ inline fn Board.assign(edit self, word: Size, to_live: u64, to_empty: u64) {
 }
 
 inline fn Board.write(edit self, word: Size, to_live: u64, to_empty: u64) {
+  claim every truth: List<u64> {
+    if (old self).allows(truth) and is_true(truth[word], to_live, to_empty) { @allows(truth) }
+  }
+
+  claim knows_more(@unknown, old @unknown)
+
   @live[word] |= to_live
   @unknown[word] &= ~(to_live | to_empty)
   @added += (to_live & owned_bits).count_ones()
@@ -235,4 +310,31 @@ pub inline fn each_bit(cells: u64, visit: fn(Int)) {
     visit(remaining.trailing_zeros())
     remaining &= remaining - 1
   }
+}
+
+// The words are a solution that the board's decided cells still allow.
+pub spec fn Board.allows(self, truth: [u64]) -> Bool {
+  truth.size == @live.size
+    and truth.size == @unknown.size
+    and is_solution(@masks, @checked, @area.bottom - @area.top, truth)
+    and every word in 0..truth.size {
+      fits(@live[word], @unknown[word], truth[word])
+        and (padding <= word < truth.size - padding or @unknown[word] == 0)
+    }
+}
+
+// Every checked cell holds still, and every mirror is the same as its cell.
+spec fn is_solution(masks: Masks, checked: [u64], height: Int, truth: [u64]) -> Bool {
+  truth.size == checked.size
+    and height >= 0
+    and (every word in 1..truth.size - 1 { masks.keep_all(rows_in(truth, word), checked[word]) })
+    and every word in padding..truth.size - padding - height {
+      truth[word] >> strip_width == truth[word + height] & 3
+    }
+}
+
+spec fn rows_in(words: [u64], word: Int) -> Rows {
+  require 0 < word < words.size - 1
+
+  Rows { above: words[word - 1], middle: words[word], below: words[word + 1] }
 }

@@ -151,6 +151,10 @@ pub spec fn Masks.keep(self, rows: Rows, i: Int) -> Bool {
   has_bit(if has_bit(rows.middle, i) { @live[count] } else { @empty[count] }, i)
 }
 
+pub spec fn Masks.keep_all(self, rows: Rows, cells: u64) -> Bool {
+  every i in 0..64 { not has_bit(cells, i) or @keep(rows, i) }
+}
+
 // The true cells have all of the live ones, and otherwise only unknown ones.
 pub spec fn is_between(live: Rows, unknown: Rows, truth: Rows) -> Bool {
   fits(live.above, unknown.above, truth.above)
