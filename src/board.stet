@@ -7,8 +7,10 @@ part proofs/board
 
 import ./area { Area, Point }
 import ./drawing { Cell, Drawing }
+import ./picture { Picture }
 import ./rule { Rule }
 import ./slices { Masks, Options, Rows, fits }
+import ./terms { drawn_at, is_candidate, live_at }
 
 pub const strip_width = 62
 pub const owned_bits: u64 = (1 << strip_width) - 1
@@ -48,6 +50,10 @@ pub fn Board.new(
   cell_at: fn(Int, Int) -> Cell,
   is_checked: fn(Int, Int) -> Bool,
 ) -> Board {
+  require inner.left <= inner.right, inner.top <= inner.bottom
+  claim result.masks.are_for(rule) and result.area == inner.grown(1)
+  claim is_laid_from(0, result, cell_at)
+
   area = inner.grown(1)
   strips = area.width().ceil_div(strip_width)
   size = strips * area.height() + 2 * padding
@@ -63,20 +69,25 @@ pub fn Board.new(
   }
 
   for word in reverse padding..size - padding {
+    invariant board.area == area and board.masks.are_for(rule)
+    invariant is_laid_from(word, board, cell_at)
+
     start = board.point_of(word, 0)
+    var live: u64 = 0, unknown: u64 = 0, checked: u64 = 0
     for bit in 0..min(64, area.right - start.x) {
+      invariant is_laid_to(bit, area, word, (live, unknown, checked), cell_at)
+
       (x, y, cell) = (start.x + bit, start.y, u64(1) << bit)
       match cell_at(x, y) {
-        :live => board.live[word] |= cell
-        :open => board.unknown[word] |= cell
+        :live => live |= cell
+        :open => unknown |= cell
         :empty => {}
       }
 
-      if 1 <= bit <= strip_width and inner.has(x, y) and is_checked(x, y) {
-        board.checked[word] |= cell
-      }
+      if 1 <= bit <= strip_width and inner.has(x, y) and is_checked(x, y) { checked |= cell }
     }
 
+    (board.live[word], board.unknown[word], board.checked[word]) = (live, unknown, checked)
     board.schedule(word)
   }
 
@@ -86,6 +97,14 @@ pub fn Board.new(
 // Makes a board on which only the cells of this area have to hold still. Any picture that finishes
 // the drawing also solves this board, so if the board has no solution then the drawing has none.
 pub fn Board.of(rule: Rule, drawing: Drawing, inner: Area) -> Board {
+  claim every picture: Picture, truth: List<u64> {
+    if spells(result.area, picture, truth) and is_candidate(rule, drawing, inner, picture) {
+      result.allows(truth)
+    }
+  } by {
+    allows_picture(result, rule, drawing, inner, picture, truth)
+  }
+
   Board(rule, inner, (x, y) => drawing.at(x, y), (_, _) => true)
 }
 
@@ -337,4 +356,30 @@ spec fn rows_in(words: [u64], word: Int) -> Rows {
   require 0 < word < words.size - 1
 
   Rows { above: words[word - 1], middle: words[word], below: words[word + 1] }
+}
+
+// The words have the picture's cells, laid out as they are on a board of this area.
+pub spec fn spells(area: Area, picture: Picture, truth: [u64]) -> Bool {
+  truth.size == words_for(area) and every word in 0..truth.size {
+    every bit in 0..64 {
+      has_bit(truth[word], bit)
+        == (is_cell(area, word, bit) and live_at(picture, x_of(area, word) + bit, y_of(area, word)))
+    }
+  }
+}
+
+spec fn words_for(area: Area) -> Int {
+  (area.right - area.left).ceil_div(strip_width) * (area.bottom - area.top) + 2 * padding
+}
+
+spec fn is_cell(area: Area, word: Int, bit: Int) -> Bool {
+  padding <= word < words_for(area) - padding and x_of(area, word) + bit < area.right
+}
+
+spec fn x_of(area: Area, word: Int) -> Int {
+  area.left + (word - padding) / max(area.bottom - area.top, 1) * strip_width
+}
+
+spec fn y_of(area: Area, word: Int) -> Int {
+  area.top + (word - padding) % max(area.bottom - area.top, 1)
 }

@@ -5,7 +5,7 @@ import ./drawing { Cell, Drawing }
 import ./picture { Picture }
 import ./rule { Rule }
 import ./terms {
-  allows, cant_hold_still, drawn_at, is_still_at, is_still_in, live_at, live_neighbors, respects,
+  allows, cant_hold_still, drawn_at, is_still_at, is_candidate, live_at, live_neighbors,
 }
 
 // That a cell has a value.
@@ -258,10 +258,6 @@ spec fn is_example(
 ) -> Bool {
   is_candidate(rule, drawing, basis, picture)
     and every fact in facts { live_at(picture, fact.x, fact.y) == fact.is_live }
-}
-
-spec fn is_candidate(rule: Rule, drawing: Drawing, basis: Area, picture: Picture) -> Bool {
-  respects(drawing, picture) and is_still_in(rule, picture, basis)
 }
 
 // All that's known in this round is true of the picture.

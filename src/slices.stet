@@ -1,6 +1,8 @@
 // The rule, applied to 64 cells of a row at once. Bit i of every word here is about column i, and
 // nothing branches, so a caller can also run several rows side by side in a vector.
+import ./picture { Picture }
 import ./rule { Rule }
+import ./terms { is_still_at, live_at }
 
 // Each word is all ones if a cell in that state holds still with that many live neighbors.
 pub data Masks { live: [u64; 9], empty: [u64; 9] }
@@ -204,6 +206,34 @@ spec fn are_counts_between(live: Rows, unknown: Rows, possible: Rows, truth: Row
       and count_around(truth, i) + one_at(sparing(unknown, truth), i) <= count_around(possible, i)
       and has_bit(if has_bit(truth.middle, i) { possible.middle } else { ~live.middle }, i)
   }
+}
+
+// The square around cell i of the rows is the one around (x, y) in the picture.
+pub spec fn shows(rows: Rows, i: Int, picture: Picture, x: Int, y: Int) -> Bool {
+  shows_three(rows.above, i, picture, x, y - 1)
+    and shows_three(rows.middle, i, picture, x, y)
+    and shows_three(rows.below, i, picture, x, y + 1)
+}
+
+spec fn shows_three(word: u64, i: Int, picture: Picture, x: Int, y: Int) -> Bool {
+  has_bit(word, i - 1) == live_at(picture, x - 1, y)
+    and has_bit(word, i) == live_at(picture, x, y)
+    and has_bit(word, i + 1) == live_at(picture, x + 1, y)
+}
+
+pub proof fn keeps_still_cell(
+  rule: Rule,
+  masks: Masks,
+  rows: Rows,
+  i: Int,
+  picture: Picture,
+  x: Int,
+  y: Int,
+) {
+  require masks.are_for(rule), 0 <= i < 64, shows(rows, i, picture, x, y)
+  claim masks.keep(rows, i) == is_still_at(rule, picture, x, y)
+
+  prove count_around(rows, i) == terms.live_neighbors(picture, x, y)
 }
 
 // The count, a cell at a time.

@@ -27,12 +27,15 @@ pub spec fn is_impossible(rule: Rule, drawing: Drawing) -> Bool {
 
 // Whatever is added, in the area or around it, one step of the rule changes one of its cells.
 pub spec fn cant_hold_still(rule: Rule, drawing: Drawing, area: Area) -> Bool {
-  every picture: Picture {
-    not (respects(drawing, picture) and is_still_in(rule, picture, area))
-  }
+  every picture: Picture { not is_candidate(rule, drawing, area, picture) }
 }
 
-pub spec fn is_still_in(rule: Rule, picture: Picture, area: Area) -> Bool {
+// The picture respects the drawing, and at least this area of it holds still.
+pub spec fn is_candidate(rule: Rule, drawing: Drawing, area: Area, picture: Picture) -> Bool {
+  respects(drawing, picture) and is_still_in(rule, picture, area)
+}
+
+spec fn is_still_in(rule: Rule, picture: Picture, area: Area) -> Bool {
   every x in area.left..area.right {
     every y in area.top..area.bottom { is_still_at(rule, picture, x, y) }
   }

@@ -78,3 +78,152 @@ spec fn knows_more(unknown: [u64], before: [u64]) -> Bool {
     every i in 0..64 { has_bit(before[word], i) or not has_bit(unknown[word], i) }
   }
 }
+
+// The words of a new board have been filled in from this one on.
+spec fn is_laid_from(first: Int, board: Board, cell_at: fn(Int, Int) -> Cell) -> Bool {
+  size = words_for(board.area)
+  board.live.size == size
+    and board.unknown.size == size
+    and board.checked.size == size
+    and every word in 0..size {
+      words = (board.live[word], board.unknown[word], board.checked[word])
+      is_laid_to(if word < first { 0 } else { 64 }, board.area, word, words, cell_at)
+    }
+}
+
+// The bits before this one are as their cells are, and only checked if their squares are in view.
+spec fn is_laid_to(
+  end: Int,
+  area: Area,
+  word: Int,
+  words: (u64, u64, u64),
+  cell_at: fn(Int, Int) -> Cell,
+) -> Bool {
+  (live, unknown, checked) = words
+  every bit in 0..64 {
+    (x, y) = (x_of(area, word) + bit, y_of(area, word))
+    is_in_view =
+      1 <= bit <= strip_width and area.left < x < area.right - 1 and area.top < y < area.bottom - 1
+    if bit < end and is_cell(area, word, bit) {
+      has_bit(live, bit) == (cell_at(x, y) is :live)
+        and has_bit(unknown, bit) == (cell_at(x, y) is :open)
+        and (is_in_view or not has_bit(checked, bit))
+    } else {
+      not has_bit(live | unknown | checked, bit)
+    }
+  }
+}
+
+proof fn allows_picture(
+  board: Board,
+  rule: Rule,
+  drawing: Drawing,
+  inner: Area,
+  picture: Picture,
+  truth: [u64],
+) {
+  spec area = board.area
+
+  require inner.left <= inner.right, inner.top <= inner.bottom
+  require area.left == inner.left - 1,
+    area.top == inner.top - 1,
+    area.right == inner.right + 1,
+    area.bottom == inner.bottom + 1
+  require board.masks.are_for(rule)
+  require is_laid_from(0, board, (x, y) => drawn_at(drawing, x, y))
+  require is_candidate(rule, drawing, inner, picture), spells(area, picture, truth)
+
+  claim board.allows(truth)
+
+  spec height = area.bottom - area.top
+  prove every word in 0..truth.size {
+    fits(board.live[word], board.unknown[word], truth[word])
+  } by {
+    fits_by_bits(board.live[word], board.unknown[word], truth[word])
+  }
+
+  prove every word in 0..truth.size {
+    if not padding <= word < truth.size - padding { board.unknown[word] == 0 }
+  } by {
+    has_no_bits(board.unknown[word])
+  }
+
+  prove every word in padding..truth.size - padding - height {
+    truth[word] >> strip_width == truth[word + height] & 3
+  } by {
+    mirrors_are_spelled(area, picture, truth, word)
+  }
+
+  prove every word in 1..truth.size - 1 {
+    every bit in 0..64 {
+      if has_bit(board.checked[word], bit) { board.masks.keep(rows_in(truth, word), bit) }
+    }
+  } by {
+    square_is_spelled(area, picture, truth, word, bit)
+    slices.keeps_still_cell(
+      rule,
+      board.masks,
+      rows_in(truth, word),
+      bit,
+      picture,
+      x_of(area, word) + bit,
+      y_of(area, word),
+    )
+  }
+}
+
+proof fn fits_by_bits(live: u64, unknown: u64, truth: u64) {
+  require every i in 0..64 {
+    (has_bit(truth, i) and not has_bit(unknown, i)) == has_bit(live, i)
+  }
+
+  claim fits(live, unknown, truth) by bits
+}
+
+proof fn has_no_bits(word: u64) {
+  require every i in 0..64 { not has_bit(word, i) }
+  claim word == 0 by bits
+}
+
+// The word that's a strip further on is in the same row.
+proof fn mirrors_are_spelled(area: Area, picture: Picture, truth: [u64], word: Int) {
+  spec height = area.bottom - area.top
+
+  require height > 0, spells(area, picture, truth), padding <= word < truth.size - padding - height
+
+  claim truth[word] >> strip_width == truth[word + height] & 3
+
+  prove (word - padding + height) / height == (word - padding) / height + 1
+  prove x_of(area, word + height) == x_of(area, word) + strip_width
+  prove y_of(area, word + height) == y_of(area, word)
+  prove has_bit(truth[word], 62) == has_bit(truth[word + height], 0)
+  prove has_bit(truth[word], 63) == has_bit(truth[word + height], 1)
+}
+
+// The words on each side of a checked cell's are the rows above and below it.
+proof fn square_is_spelled(area: Area, picture: Picture, truth: [u64], word: Int, bit: Int) {
+  spec x = x_of(area, word) + bit
+  spec y = y_of(area, word)
+  spec height = area.bottom - area.top
+
+  require spells(area, picture, truth), is_cell(area, word, bit), 1 <= bit <= strip_width
+  require x < area.right - 1, area.top < y < area.bottom - 1
+
+  claim slices.shows(rows_in(truth, word), bit, picture, x, y)
+
+  spec strip = (word - padding) / height
+  spec row = (word - padding) % height
+  spec strips = (area.right - area.left).ceil_div(strip_width)
+  divides(word - 1 - padding, height, strip, row - 1)
+  divides(word + 1 - padding, height, strip, row + 1)
+  prove strip < strips
+  prove (strip + 1) * height <= strips * height
+  prove padding <= word - 1 and word + 1 < truth.size - padding
+  prove x_of(area, word - 1) == x_of(area, word) and y_of(area, word - 1) == y - 1
+  prove x_of(area, word + 1) == x_of(area, word) and y_of(area, word + 1) == y + 1
+}
+
+proof fn divides(number: Int, divisor: Int, quotient: Int, remainder: Int) {
+  require number == quotient * divisor + remainder, quotient >= 0, 0 <= remainder < divisor
+  claim number / divisor == quotient and number % divisor == remainder
+}
