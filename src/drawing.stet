@@ -1,6 +1,6 @@
 // What the artist asks for: the cells that are fixed, and the cells where additions are allowed.
 import ./area { Area }
-import ./terms { drawn_at }
+import ./terms { drawn_at, is_read_as, is_row_of, is_symbol }
 
 pub type Cell = live | empty | open
 
@@ -20,10 +20,26 @@ table cell_of(symbol: u8) -> Cell? {
 }
 
 pub fn Drawing.parse(text: Str, margin: u16) -> Drawing {
+  spec lines = text.lines()
+  claim succeeds == every line in lines {
+    every symbol in line.bytes { is_symbol(symbol) }
+  }
+
+  claim if succeeds { is_read_as(lines, result) and result.margin == margin }
+  claim if fails unknown {
+    1 <= unknown.line <= lines.size
+      and lines[unknown.line - 1].bytes.get(unknown.column - 1) is some(symbol)
+      and not is_symbol(symbol)
+  }
+
   var rows = List<List<Cell>>(), width: Size = 0
   for y, line in text.lines() {
+    invariant is_read_as(lines[..y], Drawing { rows, width, margin })
+
     var row = List<Cell>()
     for x, symbol in line.bytes {
+      invariant is_row_of(line.bytes[..x], row)
+
       row.push(cell_of(symbol) else fail UnknownSymbol { line: y + 1, column: x + 1 })
     }
 

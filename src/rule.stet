@@ -10,6 +10,23 @@ pub const life = Rule.parse("B3/S23") else panic("Life is a rule")
 
 // Reads a rule such as B36/S23, in either case. A list of counts may be empty, as in B2/S.
 pub fn Rule.parse(text: Str) -> Rule? {
+  claim every births: List<u8>, survivals: List<u8> {
+    if text.lower_ascii() == "b" + births + "/s" + survivals
+        and are_counts(births)
+        and are_counts(survivals) {
+      result is some(rule) and lists(births, rule.births) and lists(survivals, rule.survivals)
+    }
+  }
+
+  // Nothing else is a rule.
+  claim if result is not none {
+    any births: List<u8>, survivals: List<u8> {
+      text.lower_ascii() == "b" + births + "/s" + survivals
+        and are_counts(births)
+        and are_counts(survivals)
+    }
+  }
+
   lowered = text.lower_ascii()
   (births, survivals) = lowered.cut('/')
   Rule {
@@ -19,8 +36,16 @@ pub fn Rule.parse(text: Str) -> Rule? {
 }
 
 fn parse_counts(digits: Str) -> [Bool; 9]? {
+  claim (result is not none) == are_counts(digits.bytes)
+  claim if result is some(is_listed) { lists(digits.bytes, is_listed) }
+
   var is_listed = [false; 9]
-  for digit in digits.bytes { is_listed[try digit.to_digit(9)] = true }
+  for at, digit in digits.bytes {
+    invariant lists(digits.bytes[..at], is_listed)
+
+    is_listed[try digit.to_digit(9)] = true
+  }
+
   is_listed
 }
 
@@ -45,4 +70,14 @@ fn digits_of(is_listed: [Bool; 9]) -> Text {
   }
 
   digits
+}
+
+spec fn are_counts(digits: [u8]) -> Bool {
+  every digit in digits { '0' <= digit <= '8' }
+}
+
+spec fn lists(digits: [u8], is_listed: [Bool; 9]) -> Bool {
+  every count in 0..9 {
+    is_listed[count] == any digit in digits { digit - '0' == count }
+  }
 }

@@ -119,6 +119,31 @@ pub spec fn drawn_at(drawing: Drawing, x: Int, y: Int) -> Cell {
   }
 }
 
+// The drawing has a cell for each symbol of these lines, and is as wide as the longest.
+pub spec fn is_read_as(lines: [Str], drawing: Drawing) -> Bool {
+  drawing.rows.size == lines.size
+    and (every y, row in drawing.rows {
+      is_row_of(lines[y].bytes, row) and row.size <= drawing.width
+    })
+    and (drawing.width == 0 or any row in drawing.rows { row.size == drawing.width })
+}
+
+pub spec fn is_row_of(line: [u8], row: [Cell]) -> Bool {
+  row.size == line.size and every x, cell in row { stands_for(line[x], cell) }
+}
+
+pub spec fn is_symbol(symbol: u8) -> Bool {
+  stands_for(symbol, :live) or stands_for(symbol, :empty) or stands_for(symbol, :open)
+}
+
+spec fn stands_for(symbol: u8, cell: Cell) -> Bool {
+  match cell {
+    :live => symbol is '#' | '+'
+    :empty => symbol == '.'
+    :open => symbol is ' ' | '?'
+  }
+}
+
 // Under a rule with B0, a cell is born two cells beyond the margin, whatever is added.
 pub proof fn space_comes_alive(rule: Rule, drawing: Drawing) {
   require rule.births[0]
