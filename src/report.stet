@@ -3,10 +3,13 @@ import ./area { Area }
 import ./drawing { Drawing }
 import ./picture { Picture }
 import ./solver { Outcome }
+import ./terms { additions, picture_text, trouble_text }
 
 pub data Report { picture: Text, verdict: Text, exit_code: u8 }
 
 pub fn Report.of(outcome: Outcome, drawing: Drawing) -> Report {
+  claim result.tells(outcome, drawing)
+
   match outcome {
     :minimal(found) => Report {
       picture: draw_picture(found, drawing),
@@ -38,9 +41,7 @@ pub fn Report.of(outcome: Outcome, drawing: Drawing) -> Report {
 }
 
 fn added(found: Picture, drawing: Drawing) -> Text {
-  live = found.rows.sum(row => row.count(is_live => is_live))
-  fixed = drawing.rows.sum(row => row.count(cell => cell is :live))
-  (live - fixed).with_noun("cell", "cells")
+  found.additions_in(drawing, found.canvas).with_noun("cell", "cells")
 }
 
 // Places are those of the artist's file, so the margin above and to the left is at 0 and below.
@@ -53,6 +54,8 @@ fn span(noun: Str, first: Int, last: Int) -> Text {
 }
 
 fn draw_picture(found: Picture, drawing: Drawing) -> Text {
+  claim result == picture_text(drawing, found)
+
   draw(found.canvas, (x, y) => {
     if not found.is_live(x, y) { '.' } else if drawing.at(x, y) is :live { '#' } else { '+' }
   })
@@ -60,6 +63,8 @@ fn draw_picture(found: Picture, drawing: Drawing) -> Text {
 
 // The trouble may be a birth just outside the margin, so this draws one more ring of cells.
 fn draw_trouble(trouble: Area, drawing: Drawing) -> Text {
+  claim result == trouble_text(drawing, trouble)
+
   draw(drawing.reach(), (x, y) => trouble_symbol(drawing.at(x, y) is :live, trouble.has(x, y)))
 }
 
@@ -71,11 +76,57 @@ table trouble_symbol(is_live: Bool, is_marked: Bool) -> u8 {
 }
 
 fn draw(area: Area, symbol_at: fn(Int, Int) -> u8) -> Text {
+  claim result == terms.grid_text(area, symbol_at)
+
   var text = ""
   for y in area.top..area.bottom {
-    for x in area.left..area.right { text.push(symbol_at(x, y)) }
+    invariant text == terms.grid_text(Area { ..area, bottom: y }, symbol_at)
+
+    spec above = text
+    for x in area.left..area.right {
+      invariant text == above + terms.row_text(area.left, x, y, symbol_at)
+
+      text.push(symbol_at(x, y))
+    }
+
     text.push('\n')
   }
 
   text
+}
+
+// The report shows the outcome's own picture or area, and its words and its code agree with that.
+pub spec fn Report.tells(self, outcome: Outcome, drawing: Drawing) -> Bool {
+  match outcome {
+    :minimal(found) => @exit_code == 0
+      and @picture == picture_text(drawing, found)
+      and @verdict == "minimal: it holds still with " + cells(additions(drawing, found)) + " added"
+    :stopped_with(found, floor) => @exit_code == 3
+      and @picture == picture_text(drawing, found)
+      and @verdict
+        == "stopped early: it holds still with "
+          + cells(additions(drawing, found))
+          + " added, but fewer may do"
+          + if floor > 0 { " (it takes at least " + decimal_with_commas(floor) + ")" } else { "" }
+    :impossible(area) => @exit_code == 1
+      and @picture == trouble_text(drawing, area)
+      and @verdict == "impossible: the marked area can't hold still (" + place(area) + ")"
+    :space_fills => @exit_code == 1 and @picture == "" and @verdict.starts_with("impossible: ")
+    :stopped_at(area) => @exit_code == 4
+      and @picture == trouble_text(drawing, area)
+      and @verdict.starts_with("stopped early: ")
+  }
+}
+
+spec fn cells(count: Int) -> [u8] {
+  decimal_with_commas(count) + if count == 1 { " cell" } else { " cells" }
+}
+
+spec fn place(area: Area) -> [u8] {
+  "line" + numbers(area.top + 1, area.bottom) + ", column" + numbers(area.left + 1, area.right)
+}
+
+spec fn numbers(first: Int, last: Int) -> [u8] {
+  if first == last { return " " + signed_decimal(first) }
+  "s " + signed_decimal(first) + " to " + signed_decimal(last)
 }

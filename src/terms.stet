@@ -144,6 +144,47 @@ spec fn stands_for(symbol: u8, cell: Cell) -> Bool {
   }
 }
 
+// The picture's canvas, with a symbol for each cell.
+pub spec fn picture_text(drawing: Drawing, picture: Picture) -> [u8] {
+  grid_text(picture.canvas, (x, y) => {
+    if is_added_at(drawing, picture, x, y) {
+      '+'
+    } else if live_at(picture, x, y) {
+      '#'
+    } else {
+      '.'
+    }
+  })
+}
+
+// The drawing, its margin and one more ring, with the cells of an area marked.
+pub spec fn trouble_text(drawing: Drawing, area: Area) -> [u8] {
+  grid_text(rectangle(drawing, Int(drawing.margin) + 1), (x, y) => {
+    is_live = drawn_at(drawing, x, y) is :live
+    if area.left <= x < area.right and area.top <= y < area.bottom {
+      if is_live { 'X' } else { '!' }
+    } else {
+      if is_live { '#' } else { '.' }
+    }
+  })
+}
+
+// The drawing's rectangle, with a band of this width around it.
+pub spec fn rectangle(drawing: Drawing, band: Int) -> Area {
+  require 0 <= band <= 1 << 16
+
+  Area { left: -band, top: -band, right: drawing.width + band, bottom: drawing.rows.size + band }
+}
+
+pub spec fn grid_text(area: Area, symbol_at: fn(Int, Int) -> u8) -> [u8] {
+  range_list(area.top, area.bottom)
+    .flat_map(y => row_text(area.left, area.right, y, symbol_at) + "\n")
+}
+
+pub spec fn row_text(left: Int, right: Int, y: Int, symbol_at: fn(Int, Int) -> u8) -> [u8] {
+  range_list(left, right).map(x => symbol_at(x, y))
+}
+
 // Under a rule with B0, a cell is born two cells beyond the margin, whatever is added.
 pub proof fn space_comes_alive(rule: Rule, drawing: Drawing) {
   require rule.births[0]
