@@ -9,6 +9,7 @@ import ./drawing { Drawing }
 import ./report { Report }
 import ./rule { Rule, life }
 import ./solver { Outcome, Solver }
+import ./terms
 
 // Adds as few cells as it can to a drawing, so that it holds still under a cell rule.
 //
@@ -29,6 +30,8 @@ const error_code = 2
 
 // Ctrl-C stops the search as a limit does, so the best picture so far isn't lost.
 fn solve(options: Options, drawing: Drawing) -> Outcome {
+  claim result.is_true_of(options.rule, drawing)
+
   start = Clock.monotonic()
   var solver = Solver(options.rule, drawing), turns = 0
   sockets.receive_signals([:int], interrupts => {
@@ -44,6 +47,26 @@ fn solve(options: Options, drawing: Drawing) -> Outcome {
 }
 
 fn main() -> u8 {
+  // The drawing is read from the input, and searched with the artist's options.
+  claim before solve(options, drawing) {
+    last cli.read<Options> returned given
+      and given.rule == options.rule
+      and last io.Reader.read_all returned input
+      and terms.is_read_as(input.utf8_lossy().lines(), drawing)
+      and drawing.margin == given.margin
+  }
+
+  // Unless the input is bad or the output is lost, it prints a true outcome of that one search.
+  claim solve.calls.size <= 1
+  claim cli.read failed _ or result == error_code or any solve(options, drawing) returned outcome {
+    any Report.of(_, _) returned report {
+      outcome.is_true_of(options.rule, drawing)
+        and report.tells(outcome, drawing)
+        and result == report.exit_code
+        and io.printed() == report.picture
+    }
+  }
+
   options = cli.read<Options>("holdstill") catch e { return cli.report(e) }
   input = io.reader_or_stdin(options.file?.path()).read_all() catch e {
     return io.report(error_code, "holdstill: {e}")

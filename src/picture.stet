@@ -87,7 +87,9 @@ fn Picture.live_in_row(self, x: Int, y: Int) -> Int {
 
 // Says whether the picture holds still, and has all of the drawing's fixed cells.
 pub fn Picture.finishes(self, drawing: Drawing, rule: Rule) -> Bool {
-  claim if result { is_finished(rule, drawing, self) }
+  claim if result {
+    is_finished(rule, drawing, self) and @canvas == terms.rectangle(drawing, drawing.margin)
+  }
 
   // A birth with no neighbors would fill all of the space that the loops don't visit.
   if rule.births[0] or @canvas != drawing.canvas() { return false }

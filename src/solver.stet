@@ -50,6 +50,18 @@ pub type Outcome =
   | stopped_with(Picture, floor: Int)  // No picture has fewer additions than the floor.
   | stopped_at(Area)  // There's no picture yet, and this is where the work had got to.
 
+// All that an outcome says is true, except perhaps that no picture adds fewer cells.
+pub spec fn Outcome.is_true_of(self, rule: Rule, drawing: Drawing) -> Bool {
+  match self {
+    :minimal(found) | :stopped_with(found, _) => terms.is_finished(rule, drawing, found)
+      and found.canvas == terms.rectangle(drawing, drawing.margin)
+    :impossible(area) =>
+      terms.is_impossible(rule, drawing) and terms.cant_hold_still(rule, drawing, area)
+    :space_fills => terms.is_impossible(rule, drawing)
+    :stopped_at(_) => true
+  }
+}
+
 pub type Solver {
   pub readonly rule: Rule,
   pub readonly drawing: Drawing,
@@ -231,9 +243,7 @@ fn Solver.focus(self) -> Area {
 }
 
 pub fn Solver.outcome(self) -> Outcome {
-  claim if result is :minimal(found) | :stopped_with(found, _) {
-    terms.is_finished(@rule, @drawing, found)
-  }
+  claim result.is_true_of(@rule, @drawing)
 
   // The verdict goes by the picture's own cells, and not by the mender's count of them.
   claim if result is :minimal(found) { terms.additions(@drawing, found) == @floor }
@@ -245,9 +255,6 @@ pub fn Solver.outcome(self) -> Outcome {
   claim if result is :minimal(found) and terms.takes_at_least(@rule, @drawing, @floor) {
     terms.takes_at_least(@rule, @drawing, terms.additions(@drawing, found))
   }
-
-  claim if result is :impossible(area) { terms.cant_hold_still(@rule, @drawing, area) }
-  claim if result is :impossible(_) | :space_fills { terms.is_impossible(@rule, @drawing) }
 
   // A search that's done never says that it stopped early. One that isn't always does, unless it
   // has only to narrow down its trouble.
