@@ -47,11 +47,12 @@ pub fn Audit.new(length: Int, most: Int) -> Audit {
 // Once it has crossed every column, no floor is too high by more than this.
 pub fn Audit.shortfall(self) -> Int { max(-@least, 0) }
 
-// Returns by how much a way to reach column x from the other end shows some floor to be too high.
-pub fn Audit.shortfall_by(self, state: State) -> Int {
+// Returns by how much a way to reach column x from the other end shows some floor to be too high,
+// or none if the audit has no state that carries on from it.
+pub fn Audit.shortfall_by(self, state: State) -> Int? {
   mirrored = ((state.key & older_column) << 1) | ((state.key >> 1) & older_column)
-  met = @wave.find(mirrored) else return 0
-  max(-(Int(met.cost) + state.cost), 0)
+  met = try @wave.find(mirrored)
+  -(Int(met.cost) + state.cost)
 }
 
 // Crosses one more column, or gives up. floors[0] has to be 0.

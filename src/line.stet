@@ -29,6 +29,10 @@ const crowded = 25 * unit / 2
 // A floor that's too high by less than a cell doesn't spoil the audit, but does slow it down.
 const tolerance = unit / 2
 
+// The last floor is made too high by this much, so the audit has to find the best path for itself,
+// from the other end. One that loses it can't be trusted to have found a better one.
+const bait: i32 = 1
+
 // How many columns a beam crosses to look into a setback, the first time.
 const first_reach = 24
 
@@ -127,8 +131,8 @@ fn Line.review_beam(edit self) {
       detour = if beam.is_stuck { none } else { beam.path_to(@path[to].key) }
       for i, cost in softened(beam.cheapest) { @floors[from + i] = min(@floors[from + i], cost) }
       if detour is some(states) { @take_detour(from, states) }
-      @audit.revise(@floors, to + 1, @effort.states << min(@setbacks + 1, max_doublings))
       @go_on()
+      @audit.revise(@floors, to + 1, @effort.states << min(@setbacks + 1, max_doublings))
     }
     else => {}
   }
@@ -190,7 +194,13 @@ fn Line.take_detour(edit self, from: Int, detour: Path) {
 }
 
 fn Line.go_on(edit self) {
-  @best = additions_on(@path, @prices.strip)
+  (additions, last) = (additions_on(@path, @prices.strip), @path.size - 1)
+  if @base + @path[last].cost != unit * (additions.size + @prices.strip.fixed_live()) {
+    panic("the best picture's squares don't cost what its cells do")
+  }
+
+  @floors[last] = @path[last].cost + bait
+  @best = additions
   if @best?.size == @floor { @finish() } else { @stage = :auditing }
 }
 
@@ -199,11 +209,17 @@ fn Line.review_audit(edit self) {
   if @audit.has_given_up {
     // Too many states are a sign that the prices around here are poor, or the floors too high.
     if not @refine([x - 1]) { @look_into(x, max(x - first_reach / 2, 0)) }
-  } else if x == 0 {
+    return
+  }
+
+  if x % 4 != 0 { return }
+  shortfall = @audit.shortfall_by(@path[x]) else panic("the audit has lost the best picture")
+  if shortfall < bait { panic("the audit has overpriced the best picture") }
+  if x == 0 {
     least = @base + @floors[@floors.size - 1] - @audit.shortfall()
     @floor = max(@floor, @prices.additions_for(least))
     if @best?.size == @floor { @finish() } else { @look_into(x, x) }
-  } else if x % 4 == 0 and @audit.shortfall_by(@path[x]) > tolerance {
+  } else if shortfall > tolerance {
     @look_into(x, x)
   }
 }

@@ -1,4 +1,6 @@
 import random
+import sim
+import tasks
 import ./drawing { Drawing }
 import ./helpers { any_drawing, any_rule, small_drawing }
 import ./plain
@@ -60,4 +62,29 @@ test "if the audit gives up, it keeps its picture and doesn't call it minimal" {
   line =
     finished(life, drawing, Effort { rounds: 1, more_rounds: 1, states: 0 }, swept(life, drawing))
   expect line.best is some(additions) and additions.size > line.floor
+}
+
+// Runs a line until its audit starts, spoils it, and says whether it then ends the program.
+fn is_caught(spoil: fn(edit Line)) -> Bool {
+  strip = Strip.of(life, Drawing.parse("#######", 3)) else panic("it's narrow")
+  var line = Line(strip, Effort { rounds: 1, more_rounds: 1 })
+  while line.stage is not :auditing { line.advance(1) }
+  spoil(edit line)
+
+  sim.allow_panics(1)
+  tasks.isolated(() => {
+    var spoiled = copy line
+    while not spoiled.is_finished() { spoiled.advance(2000) }
+  }) catch _ {
+    return true
+  }
+
+  false
+}
+
+test "an audit that loses the best picture ends the program" {
+  expect not is_caught((edit _) => {})
+
+  // With so little credit, the audit drops every way to fill the strip.
+  expect is_caught((edit line) => line.floors[line.floors.size - 1] -= 8 * unit)
 }

@@ -349,5 +349,8 @@ inline fn Prices.costs_from(self, x: Int, side: Side) -> Costs {
 
 // Returns the fewest additions that a picture can have, if its squares cost at least this much.
 pub fn Prices.additions_for(self, cost: Int) -> Int {
+  spec fixed = @strip.fixed_live()
+  claim every added: Size { (unit * (fixed + added) >= cost) == (added >= result) }
+
   max(-(-cost).floor_div(unit) - @strip.fixed_live(), 0)
 }
