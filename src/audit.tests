@@ -1,7 +1,9 @@
 import random
 import ./beam { Beam, Width }
 import ./drawing { Drawing }
-import ./helpers { any_drawing, any_rule, settled_prices, small_drawing }
+import ./helpers {
+  any_drawing, any_lettering, any_rule, level_strip, settled, settled_prices, small_drawing,
+}
 import ./plain
 import ./prices { unit }
 import ./rule { life }
@@ -49,6 +51,25 @@ test "it notices when a beam's floors are made a little too high, from any colum
     complete(edit audit, prices, floors)
     expect audit.has_given_up or audit.shortfall() >= excess
   }
+}
+
+// Each of a beam's costs is that of a real way to fill the columns so far. The floors before the
+// last are those or lower, so the audit has to find a way that's as cheap.
+test "on lettering up to 28 cells across, it notices a last floor that's just too high" (
+  seed: u64,
+) {
+  var rng = random.new(seed)
+  (rule, drawing) = any_lettering(edit rng)
+  prices = settled(level_strip(rule, drawing), 8)
+  length = rng.between(4, prices.strip.length())
+  var beam = Beam.from_start(prices.strip, Width { usual: 50, most: 800 })
+  while beam.x < length and not beam.is_stuck { beam.advance(prices) }
+  if beam.is_stuck { return }
+
+  var floors = copy beam.cheapest, audit = Audit(length, 1 << 15)
+  floors[length] += 1
+  complete(edit audit, prices, floors)
+  if not audit.has_given_up { expect audit.shortfall() >= 1 }
 }
 
 test "after its floors are revised, it ends as a new audit would" (seed: u64) {

@@ -3,7 +3,7 @@ import random
 import ./drawing { Cell, Drawing }
 import ./prices { Prices }
 import ./rule { Rule }
-import ./strip { Strip }
+import ./strip { Strip, max_breadth }
 
 pub fn rule_of(text: Str) -> Rule { Rule.parse(text) else panic("a rule") }
 
@@ -48,8 +48,45 @@ pub fn moved_right(drawing: Drawing, columns: Size) -> Drawing {
   Drawing { rows, width: drawing.width + columns, margin: 0 }
 }
 
+// Returns a drawing that's as high as a line of lettering may be, but only a few cells long. The
+// sweep goes down it, so it's quick even where a strip of it is at its broadest.
+pub fn broad_drawing(edit rng: random.Rng) -> Drawing {
+  (length, breadth) = (rng.between(5, 7), rng.between(13, max_breadth))
+  Drawing { ..any_drawing(edit rng, length - 2, breadth - 2, 0.15), margin: 1 }
+}
+
+const letters = [
+  [" ### ", "#   #", "#    ", "#    ", "#    ", "#   #", " ### "],
+  ["#    ", "#    ", "#    ", "#    ", "#    ", "#    ", "#####"],
+  [" ### ", "#   #", "#   #", "#   #", "#   #", "#   #", " ### "],
+  [" ####", "#    ", "#    ", " ### ", "    #", "    #", "#### "],
+  ["#   #", "#   #", "#   #", "#   #", "#   #", "#   #", " ### "],
+  ["#   #", "#   #", " # # ", "  #  ", "  #  ", "  #  ", "  #  "],
+  ["#####", "    #", "   # ", "  #  ", " #   ", "#    ", "#####"],
+]
+
+// Returns a rule that artists use, and two capitals at any height of a canvas from 13 to 28 high.
+pub fn any_lettering(edit rng: random.Rng) -> (Rule, Drawing) {
+  rule = rule_of(["B3/S23", "B3/S23", "B36/S23", "B3/S12345"][rng.below(4)])
+  (first, second) = (letters[rng.below(letters.size)], letters[rng.below(letters.size)])
+  (gap, spare) = (" ".repeat(rng.between(3, 4)), rng.below(max_breadth - 12))
+  above = rng.below(spare + 1)
+  var text = "\n".repeat(above)
+  for y in 0..7 { text.add("{first[y]}{gap}{second[y]}\n") }
+  (rule, Drawing.parse(text + "\n".repeat(spare - above), 3) catch _ { panic("a drawing") })
+}
+
+// Returns a strip that runs from left to right, even if the drawing is higher than it's long.
+pub fn level_strip(rule: Rule, drawing: Drawing) -> Strip {
+  Strip(rule, drawing.canvas(), false, (x, y) => drawing.at(x, y), (_, _) => true)
+}
+
 pub fn settled_prices(rule: Rule, drawing: Drawing, rounds: Int) -> Prices {
-  var prices = Prices(Strip.of(rule, drawing) else panic("it's narrow"), rounds)
+  settled(Strip.of(rule, drawing) else panic("it's narrow"), rounds)
+}
+
+pub fn settled(take strip: Strip, rounds: Int) -> Prices {
+  var prices = Prices(strip, rounds)
   while not prices.is_settled() { _ = prices.improve() }
   prices
 }

@@ -2,20 +2,24 @@ import random
 import sim
 import tasks
 import ./drawing { Drawing }
-import ./helpers { any_drawing, any_rule, small_drawing }
+import ./helpers { any_drawing, any_lettering, any_rule, broad_drawing, level_strip, small_drawing }
 import ./plain
 import ./rule { Rule, life }
 import ./sweep { Sweep }
 
 // Runs a line to its end, and checks all that it says on the way against the true answer.
 fn finished(rule: Rule, drawing: Drawing, effort: Effort, fewest: Int?) -> Line {
-  var line = Line(Strip.of(rule, drawing) else panic("it's narrow"), effort)
+  finished_on(Strip.of(rule, drawing) else panic("it's narrow"), drawing, effort, fewest)
+}
+
+fn finished_on(strip: Strip, drawing: Drawing, effort: Effort, fewest: Int?) -> Line {
+  var line = Line(strip, effort)
   while not line.is_finished() {
     line.advance(2000)
     if fewest is some(count) { expect line.floor <= count }
   }
 
-  if line.best is some(additions) { expect plain.is_solution(rule, drawing, additions) }
+  if line.best is some(additions) { expect plain.is_solution(strip.rule, drawing, additions) }
   line
 }
 
@@ -48,6 +52,33 @@ test "it agrees with the sweep on longer drawings, either way up" (seed: u64) {
   fewest = swept(rule, drawing)
   line = finished(rule, drawing, any_effort(edit rng), fewest)
   if line.best?.size == line.floor { expect line.floor == fewest }
+}
+
+// The beam is so narrow that it often misses the best picture, and only the audit can notice.
+test "it agrees with the sweep on strips from 13 to 28 cells across" (seed: u64) {
+  var rng = random.new(seed)
+  (rule, drawing) = (any_rule(edit rng), broad_drawing(edit rng))
+  fewest = swept(rule, drawing)
+  effort = Effort { rounds: 6, more_rounds: 6, width: 1 + rng.below(4), states: 1 << 13 }
+  line = finished_on(level_strip(rule, drawing), drawing, effort, fewest)
+  if line.best?.size == line.floor { expect line.floor == fewest }
+}
+
+// It's too large for the sweep, but no picture may beat a floor, whichever way up each was found.
+test "on lettering with any margin, a narrow beam's floor isn't above a wide one's picture" (
+  seed: u64,
+) {
+  var rng = random.new(seed)
+  (rule, drawing) = any_lettering(edit rng)
+  upside_down = Drawing { ..drawing, rows: drawing.rows.reversed() }
+  var wide = Line(level_strip(rule, upside_down), Effort { rounds: 8 })
+  while wide.best is none and wide.is_going_well() and not wide.is_finished() { wide.advance(2000) }
+  additions = wide.best else return
+  expect plain.is_solution(rule, upside_down, additions)
+
+  effort = Effort { rounds: 8, more_rounds: 8, width: 8, states: 1 << 13, setbacks: 2 }
+  line = finished_on(level_strip(rule, drawing), drawing, effort, additions.size)
+  if line.best is some(others) { expect wide.floor <= others.size }
 }
 
 test "the audit makes up for a beam that's too narrow" {

@@ -1,5 +1,6 @@
 import random
-import ./helpers { any_drawing, any_rule, small_drawing }
+import ./drawing { Cell }
+import ./helpers { any_drawing, any_rule, moved_right, small_drawing }
 import ./plain
 import ./rule { life }
 import ./search { Search, no_limit }
@@ -34,6 +35,15 @@ test "it agrees with the other search on longer drawings, either way up" (seed: 
   var search = Search(Board.of(rule, drawing, drawing.reach()), fewest else no_limit)
   while not search.is_complete { search.advance(1000) }
   expect search.best?.size == fewest
+}
+
+// The empty rows make it higher than it's wide, so it isn't turned.
+test "it makes no difference where a drawing is across the broadest strip" (seed: u64) {
+  var rng = random.new(seed)
+  (rule, drawing) = (any_rule(edit rng), any_drawing(edit rng, 6, 11, 0.15))
+  var moved = moved_right(drawing, rng.between(8, 52))
+  moved.rows.grow_to(60, List.filled(moved.width, Cell.empty))
+  expect swept(rule, moved) == swept(rule, drawing)
 }
 
 test "its work grows in proportion to the drawing's length" {
