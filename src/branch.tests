@@ -1,5 +1,5 @@
 import random
-import ./columns { any_columns, next_key, plain_cost }
+import ./columns { any_columns, cheap_ways, next_key, plain_cost, real_columns }
 import ./step { step_of }
 
 test "it finds just the columns that trying every one does" (seed: u64) {
@@ -34,6 +34,39 @@ test "it finds just the columns that trying every one does" (seed: u64) {
   if found.size > 0 {
     expect not extend(step, limits, states, 0, (_, _, _, _) => {})
   }
+}
+
+test "it does so on real lettering, up to 28 cells across" (seed: u64) {
+  var rng = random.new(seed)
+  columns = real_columns(edit rng)
+  (rows, later) = (columns[0].squares.size, columns[1..])
+  before = cheap_ways(columns[0].squares, none, 12, 5000) else return
+  states = List.filled_by(min(before.size, 5), _ => {
+    way = before[rng.below(before.size)]
+    State { key: next_key(way.key, way.column, rows), cost: i32(rng.below(20)), parent: 0 }
+  })
+
+  own = rng.between(40, 100)
+  limits = Limits { own, ahead: [own + rng.below(80), own + rng.below(60)] }
+  var expected = List<(Int, u64, Int)>()
+  for parent, state in states {
+    for way in cheap_ways(later[0].squares, state.key, own - state.cost, 1 << 20)
+        else panic("there's room") {
+      if [(1, 1), (0, 2)].all(((i, depth)) => {
+        state.cost + plain_cost(later, way.key, way.column, depth) < limits.ahead[i]
+      }) {
+        cost = state.cost + plain_cost(later, way.key, way.column, 0)
+        expected.push((parent, next_key(way.key, way.column, rows), cost))
+      }
+    }
+  }
+
+  var found = List<(Int, u64, Int)>()
+  expect extend(step_of(later, [2, 1], 0), limits, states, 1 << 20, (key, cost, _, parent) => {
+    found.push((parent, key, cost))
+  })
+
+  expect found.sorted() == expected.sorted()
 }
 
 test "every row of the broadest strip is in its place" (seed: u64) {

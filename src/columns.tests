@@ -1,6 +1,7 @@
 // Random columns of squares, and the slow and obvious way to add up their costs.
 import random
-import ./prices { Costs, barred }
+import ./helpers { any_lettering, level_strip, settled }
+import ./prices { Costs, Square, barred }
 import ./views { lanes }
 
 // Most patterns are cheap, so that there are many ways to go, and some are barred.
@@ -19,6 +20,44 @@ pub fn any_columns(edit rng: random.Rng, rows: Size, dearest: Int) -> List<Costs
 
     Costs { squares, base: 0 }
   })
+}
+
+// Returns the costs of five columns of real lettering, as the audit meets them.
+pub fn real_columns(edit rng: random.Rng) -> List<Costs> {
+  (rule, drawing) = any_lettering(edit rng)
+  prices = settled(level_strip(rule, drawing), 6)
+  first = rng.between(4, prices.strip.length() - 1)
+  List.filled_by(5, i => prices.costs(first - i, :mirrored))
+}
+
+// One way to fill a column of squares: the state that it follows, and the cells that it adds.
+pub data Way { key: u64, column: Int }
+
+// Returns every way that costs less than the limit, after this state or else after any. It tries
+// the cells a row at a time, and gives up if there are more than `most`.
+pub fn cheap_ways(squares: [Square], after: u64?, limit: Int, most: Int) -> List<Way>? {
+  var ways: List<(Way, Int)> = [(Way { key: 0, column: 0 }, 0)]
+  for y in 0..squares.size + 2 {
+    var longer = List<(Way, Int)>()
+    for (way, cost) in ways {
+      for cells in 0..8 {
+        pair = u64(cells & 3)
+        if after is some(key) and pair != (key >> (2 * y)) & 3 { continue }
+        next = Way { key: way.key | (pair << (2 * y)), column: way.column | ((cells >> 2) << y) }
+        total = cost + if y < 2 { 0 } else { cost_at(squares, next, y - 2) }
+        if total < limit { longer.push((next, total)) }
+      }
+    }
+
+    if longer.size > most { return none }
+    ways = longer
+  }
+
+  ways.map(((way, _)) => way)
+}
+
+fn cost_at(squares: [Square], way: Way, y: Int) -> Int {
+  squares[y][(way.column >> y) & 7][Int((way.key >> (2 * y)) & 63)]
 }
 
 pub fn next_key(key: u64, column: Int, rows: Int) -> u64 {

@@ -1,6 +1,18 @@
 import random
-import ./columns { any_columns, next_key, plain_cost }
+import ./columns { any_columns, cheap_ways, next_key, plain_cost, real_columns }
 import ./step { step_of }
+
+fn cheapest_of(starts: Starts, shares: Int) -> Map<u64, Int> {
+  var found = Map<u64, Int>()
+  for share in 0..shares {
+    expect starts.each(share, shares, 1 << 20, (key, total) => {
+      edit least = found.get_or_insert(key, total)
+      least = min(least, total)
+    })
+  }
+
+  found
+}
 
 test "it finds the cheapest way to each key that trying every pattern does" (seed: u64) {
   var rng = random.new(seed)
@@ -25,16 +37,33 @@ test "it finds the cheapest way to each key that trying every pattern does" (see
 
   step = step_of(columns, [2, 1, 3, 4], 0)
   starts = Starts.of(columns[0].squares, step, limits, cost, 1 << 20) else panic("there's room")
-  var found = Map<u64, Int>()
-  for share in 0..3 {
-    expect starts.each(share, 3, 1 << 20, (key, total) => {
-      edit least = found.get_or_insert(key, total)
-      least = min(least, total)
-    })
-  }
-
+  found = cheapest_of(starts, 3)
   expect found == expected
   if found.size == 0 { return }
   expect not starts.each(0, 1, 0, (_, _) => {})
   expect Starts.of(columns[0].squares, step, limits, cost, 0) is none
+}
+
+test "it does so on real lettering, up to 28 cells across" (seed: u64) {
+  var rng = random.new(seed)
+  columns = real_columns(edit rng)
+  own = rng.between(8, 28)
+  limits = Limits { own, ahead: [own + rng.below(60), own + rng.below(40), own + rng.below(80), 0] }
+  ways = cheap_ways(columns[0].squares, none, own, 5000) else return
+
+  var expected = Map<u64, Int>()
+  for way in ways {
+    if [(1, 1), (0, 2), (2, 3)].all(((i, depth)) => {
+      plain_cost(columns, way.key, way.column, depth) < limits.ahead[i]
+    }) {
+      cost = plain_cost(columns, way.key, way.column, 0)
+      edit least =
+        expected.get_or_insert(next_key(way.key, way.column, columns[0].squares.size), cost)
+      least = min(least, cost)
+    }
+  }
+
+  step = step_of(columns, [2, 1, 3, 4], 0)
+  starts = Starts.of(columns[0].squares, step, limits, 0, 1 << 20) else panic("there's room")
+  expect cheapest_of(starts, 16) == expected
 }
