@@ -95,27 +95,25 @@ test "if the audit gives up, it keeps its picture and doesn't call it minimal" {
   expect line.best is some(additions) and additions.size > line.floor
 }
 
-// Runs a line until its audit starts, spoils it, and says whether it then ends the program.
-fn is_caught(spoil: fn(edit Line)) -> Bool {
-  strip = Strip.of(life, Drawing.parse("#######", 3)) else panic("it's narrow")
-  var line = Line(strip, Effort { rounds: 1, more_rounds: 1 })
-  while line.stage is not :auditing { line.advance(1) }
-  spoil(edit line)
+type Fault = harmless | wrong_base | lost_credit
 
+test "prices that don't add up, or an audit that loses the best picture, end the program" {
+  fault = each(Fault.all)
   sim.allow_panics(1)
-  tasks.isolated(() => {
-    var spoiled = copy line
-    while not spoiled.is_finished() { spoiled.advance(2000) }
+  has_panicked = tasks.isolated(() => {
+    strip = Strip.of(life, Drawing.parse("#######", 3)) else panic("it's narrow")
+    var line = Line(strip, Effort { rounds: 1, more_rounds: 1 })
+    while line.stage is not :auditing { line.advance(1) }
+    if fault is :wrong_base { line.base += 1 }
+    line.go_on()
+
+    // With so little credit, the audit drops every way to fill the strip.
+    if fault is :lost_credit { line.floors[line.floors.size - 1] -= 8 * unit }
+    while not line.is_finished() { line.advance(2000) }
+    false
   }) catch _ {
-    return true
+    true
   }
 
-  false
-}
-
-test "an audit that loses the best picture ends the program" {
-  expect not is_caught((edit _) => {})
-
-  // With so little credit, the audit drops every way to fill the strip.
-  expect is_caught((edit line) => line.floors[line.floors.size - 1] -= 8 * unit)
+  expect has_panicked == (fault is not :harmless)
 }

@@ -70,3 +70,16 @@ test "an area that can't be narrowed is still checked, however its trouble was f
   while not trouble.is_settled() { trouble.advance(life, drawing, 50) }
   expect trouble.evidence is :checked(found) and found.area == crowded
 }
+
+// That's how an area that's too large for a learner is tried.
+test "what only the search refutes is unchecked" {
+  drawing = Drawing.parse(each("#", "##\n#?"), 0)
+  area = drawing.reach()
+  var trial = Trial { area, method: :searching(Search(Board.of(life, drawing, area), no_limit)) }
+  finding = trial.advance(10_000)
+  if drawing.width == 1 {
+    expect finding is :refuted(:unchecked(part)) and part == area
+  } else {
+    expect finding is :let_off
+  }
+}
