@@ -228,9 +228,18 @@ fn Line.review_audit(edit self) {
 fn Line.look_into(edit self, x: Int, from: Int) {
   @setbacks = if x < @last_setback { 0 } else { @setbacks + 1 }
   @last_setback = min(@last_setback, x)
+  if @setbacks == @effort.setbacks and x == 0 { return @lower_floors() }
   if @setbacks >= @effort.setbacks { return @finish() }
 
   width = @effort.width << (@setbacks + 2)
   to = min(x + (first_reach << @setbacks), @prices.strip.length())
   @stage = :correcting(Beam(from, @path[from], Width { usual: width, most: width }), from, to)
+}
+
+// A beam drops a dead end however cheap it is, so one can leave a floor too high at any width. The
+// audit has shown by how much at most, so as a last resort it tries again with that taken off.
+fn Line.lower_floors(edit self) {
+  (length, shortfall) = (@prices.strip.length(), i32(@audit.shortfall()))
+  for edit floor in @floors[..length] { floor = max(floor - shortfall, 0) }
+  @audit = Audit(length, @effort.states << max_doublings)
 }

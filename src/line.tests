@@ -2,7 +2,9 @@ import random
 import sim
 import tasks
 import ./drawing { Drawing }
-import ./helpers { any_drawing, any_lettering, any_rule, broad_drawing, level_strip, small_drawing }
+import ./helpers {
+  any_drawing, any_lettering, any_rule, broad_drawing, level_strip, rule_of, small_drawing,
+}
 import ./plain
 import ./rule { Rule, life }
 import ./sweep { Sweep }
@@ -86,6 +88,13 @@ test "the audit makes up for a beam that's too narrow" {
   fewest = swept(life, drawing)
   line = finished(life, drawing, Effort { rounds: 4, width: 16, setbacks: 6 }, fewest)
   expect line.best?.size == fewest and line.floor == fewest
+}
+
+// It once gave up on this, with a floor of 3.
+test "it makes up for a cheap dead end, which no beam sees" {
+  (rule, drawing) = (rule_of("B35/S012345"), Drawing.parse("???#??#\n?..?#??\n??????#", 0))
+  line = finished(rule, drawing, Effort { rounds: 1, more_rounds: 3, width: 1 }, 4)
+  expect line.best?.size == 4 and line.floor == 4
 }
 
 test "if the audit gives up, it keeps its picture and doesn't call it minimal" {
