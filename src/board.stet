@@ -238,6 +238,14 @@ inline fn Board.examine(edit self, word: Size) -> Bool {
     }
 
     forced = (to_live[k] | to_empty[k]) & @unknown[top + k]
+    prove every truth: List<u64> {
+      if (old self).allows(truth) and forced != 0 {
+        is_right_for(truth, top + k, forced & to_live[k], forced & ~to_live[k])
+      }
+    } by {
+      forced_are_true(truth[top + k], to_live[k], to_empty[k], @unknown[top + k])
+    }
+
     if forced != 0 { @assign(top + k, forced & to_live[k], forced & ~to_live[k]) }
   }
 
@@ -254,16 +262,19 @@ fn Board.conflict(edit self, word: Int, cells: u64) -> Bool {
 // Decides unknown cells of one word, along with their mirrors in the strips on either side.
 inline fn Board.assign(edit self, word: Size, to_live: u64, to_empty: u64) {
   claim every truth: List<u64> {
-    if (old self).allows(truth)
-        and first_word <= word < @end_word()
-        and is_true(truth[word], to_live, to_empty) {
-      @allows(truth)
-    }
+    if (old self).allows(truth) and is_right_for(truth, word, to_live, to_empty) { @allows(truth) }
   }
 
   claim knows_more(@unknown, old @unknown)
 
-  proof mirrors_agree()
+  prove every truth: List<u64> {
+    if @allows(truth) and is_right_for(truth, word, to_live, to_empty) {
+      are_mirrors_right(truth, word, @area.bottom - @area.top, to_live, to_empty)
+    }
+  } by {
+    mirrors_agree(truth, word, @area.bottom - @area.top, to_live, to_empty)
+  }
+
   @write(word, to_live, to_empty)
 
   (cells, height) = (to_live | to_empty, @area.height())
@@ -278,10 +289,18 @@ inline fn Board.assign(edit self, word: Size, to_live: u64, to_empty: u64) {
 
 inline fn Board.write(edit self, word: Size, to_live: u64, to_empty: u64) {
   claim every truth: List<u64> {
-    if (old self).allows(truth) and is_true(truth[word], to_live, to_empty) { @allows(truth) }
+    if (old self).allows(truth) and is_right_for(truth, word, to_live, to_empty) { @allows(truth) }
   }
 
   claim knows_more(@unknown, old @unknown)
+
+  prove every truth: List<u64> {
+    if @allows(truth) and is_right_for(truth, word, to_live, to_empty) {
+      fits(@live[word] | to_live, @unknown[word] & ~(to_live | to_empty), truth[word])
+    }
+  } by {
+    still_fits(@live[word], @unknown[word], truth[word], to_live, to_empty)
+  }
 
   @live[word] |= to_live
   @unknown[word] &= ~(to_live | to_empty)
@@ -347,9 +366,14 @@ spec fn is_solution(masks: Masks, checked: [u64], height: Int, truth: [u64]) -> 
   truth.size == checked.size
     and height >= 0
     and (every word in 1..truth.size - 1 { masks.keep_all(rows_in(truth, word), checked[word]) })
-    and every word in padding..truth.size - padding - height {
-      truth[word] >> strip_width == truth[word + height] & 3
-    }
+    and is_mirrored(truth, height)
+}
+
+spec fn is_mirrored(truth: [u64], height: Int) -> Bool {
+  opaque
+  height >= 0 and every word in padding..truth.size - padding - height {
+    truth[word] >> strip_width == truth[word + height] & 3
+  }
 }
 
 spec fn rows_in(words: [u64], word: Int) -> Rows {

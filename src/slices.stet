@@ -164,7 +164,10 @@ pub spec fn is_between(live: Rows, unknown: Rows, truth: Rows) -> Bool {
     and fits(live.below, unknown.below, truth.below)
 }
 
-pub spec fn fits(live: u64, unknown: u64, truth: u64) -> Bool { truth & ~unknown == live }
+pub spec fn fits(live: u64, unknown: u64, truth: u64) -> Bool {
+  opaque
+  truth & ~unknown == live
+}
 
 // Cell i has the option of being as it truly is, and so do its unknown neighbors.
 pub spec fn Options.cover(self, unknown: Rows, truth: Rows, i: Int) -> Bool {

@@ -45,27 +45,54 @@ proof fn covers_all(found: Options, checked: u64, unknown: Rows, truth: Rows) {
 }
 
 proof fn still_fits(live: u64, unknown: u64, truth: u64, to_live: u64, to_empty: u64) {
-  about fits(live, unknown, truth), is_true(truth, to_live, to_empty)
   claim if fits(live, unknown, truth) and is_true(truth, to_live, to_empty) {
     fits(live | to_live, unknown & ~(to_live | to_empty), truth)
   } by bits
 }
 
-proof fn mirrors_agree() {
-  claim every left: u64, right: u64, to_live: u64, to_empty: u64 {
-    if left >> strip_width == right & 3 {
-      (if is_true(left, to_live, to_empty) {
-        is_true(right, to_live >> strip_width, to_empty >> strip_width)
-      })
-        and (if is_true(right, to_live, to_empty) {
-          is_true(left, to_live <<% strip_width, to_empty <<% strip_width)
-        })
-    }
+spec fn is_right_for(truth: [u64], word: Int, to_live: u64, to_empty: u64) -> Bool {
+  padding <= word < truth.size - padding and is_true(truth[word], to_live, to_empty)
+}
+
+// The same is right for the cells' mirrors, in the strips on either side.
+spec fn are_mirrors_right(
+  truth: [u64],
+  word: Int,
+  height: Int,
+  to_live: u64,
+  to_empty: u64,
+) -> Bool {
+  (word + height >= truth.size - padding
+      or is_right_for(truth, word + height, to_live >> strip_width, to_empty >> strip_width))
+    and (word - height < padding
+      or is_right_for(truth, word - height, to_live <<% strip_width, to_empty <<% strip_width))
+}
+
+proof fn mirrors_agree(truth: [u64], word: Int, height: Int, to_live: u64, to_empty: u64) {
+  require is_mirrored(truth, height), is_right_for(truth, word, to_live, to_empty)
+  claim are_mirrors_right(truth, word, height, to_live, to_empty)
+
+  if word + height < truth.size - padding {
+    mirror_agrees(truth[word], truth[word + height], to_live, to_empty)
+  }
+
+  if word - height >= padding {
+    mirror_agrees(truth[word - height], truth[word], to_live, to_empty)
   }
 }
 
+proof fn mirror_agrees(left: u64, right: u64, to_live: u64, to_empty: u64) {
+  require left >> strip_width == right & 3
+  claim if is_true(left, to_live, to_empty) {
+    is_true(right, to_live >> strip_width, to_empty >> strip_width)
+  } by bits
+
+  claim if is_true(right, to_live, to_empty) {
+    is_true(left, to_live <<% strip_width, to_empty <<% strip_width)
+  } by bits
+}
+
 proof fn forced_are_true(truth: u64, to_live: u64, to_empty: u64, unknown: u64) {
-  about agrees(truth, to_live, to_empty, unknown)
   spec forced = (to_live | to_empty) & unknown
   claim if agrees(truth, to_live, to_empty, unknown) {
     is_true(truth, forced & to_live, forced & ~to_live)
