@@ -69,7 +69,6 @@ pub fn Board.new(
   }
 
   for word in reverse padding..size - padding {
-    invariant board.area == area and board.masks.are_for(rule)
     invariant is_laid_from(word, board, cell_at)
 
     start = board.point_of(word, 0)
@@ -211,12 +210,6 @@ inline fn Board.examine(edit self, word: Size) -> Bool {
 
   var to_live = [u64(0); lanes + 2], to_empty = [u64(0); lanes + 2]
   for k in 0..lanes {
-    invariant every truth: List<u64> {
-      every j in 0..lanes + 2 {
-        if @allows(truth) { agrees(truth[top + j], to_live[j], to_empty[j], unknown[j]) }
-      }
-    }
-
     if stuck[k] != 0 { return @conflict(top + 1 + k, stuck[k]) }
     to_live[k] |= near_live[k]
     to_live[k + 1] |= own_live[k]
@@ -298,8 +291,6 @@ inline fn Board.write(edit self, word: Size, to_live: u64, to_empty: u64) {
     if @allows(truth) and is_right_for(truth, word, to_live, to_empty) {
       fits(@live[word] | to_live, @unknown[word] & ~(to_live | to_empty), truth[word])
     }
-  } by {
-    still_fits(@live[word], @unknown[word], truth[word], to_live, to_empty)
   }
 
   @live[word] |= to_live

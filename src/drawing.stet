@@ -34,8 +34,6 @@ pub fn Drawing.parse(text: Str, margin: u16) -> Drawing {
 
   var rows = List<List<Cell>>(), width: Size = 0
   for y, line in text.lines() {
-    invariant is_read_as(lines[..y], Drawing { rows, width, margin })
-
     var row = List<Cell>()
     for x, symbol in line.bytes {
       invariant is_row_of(line.bytes[..x], row)

@@ -49,8 +49,6 @@ pub fn Picture.additions_in(self, drawing: Drawing, window: Area) -> Int {
 
   var count = 0
   for y in window.top..window.bottom {
-    invariant count == additions_within(drawing, self, Area { ..window, bottom: y })
-
     count += @additions_in_row(drawing, y, window.left, window.right)
   }
 
@@ -61,11 +59,7 @@ fn Picture.additions_in_row(self, drawing: Drawing, y: Int, left: Int, right: In
   claim result == additions_along(drawing, self, y, left, right)
 
   var count = 0
-  for x in left..right {
-    invariant count == additions_along(drawing, self, y, left, x)
-
-    count += Int(@is_addition(drawing, x, y))
-  }
+  for x in left..right { count += Int(@is_addition(drawing, x, y)) }
 
   count
 }
@@ -96,10 +90,6 @@ pub fn Picture.finishes(self, drawing: Drawing, rule: Rule) -> Bool {
 
   reach = drawing.reach()
   for y in reach.top..reach.bottom {
-    invariant every row in reach.top..y {
-      every x in reach.left..reach.right { is_right_at(rule, drawing, self, x, row) }
-    }
-
     if not @finishes_row(drawing, rule, y, reach.left, reach.right) { return false }
   }
 

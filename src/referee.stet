@@ -124,17 +124,9 @@ fn Grid.follows(
   claim if result { is_true(rule, drawing, argument.supposed, basis) }
 
   @round += 1
-  for fact in argument.supposed {
-    invariant keeps_only_fixed(self, drawing)
-    invariant every picture: Picture {
-      if is_example(rule, drawing, argument.supposed, basis, picture) { describes(self, picture) }
-    }
-
-    @set(fact)
-  }
+  for fact in argument.supposed { @set(fact) }
 
   for step in argument.steps {
-    invariant keeps_only_fixed(self, drawing)
     invariant every picture: Picture {
       if is_example(rule, drawing, argument.supposed, basis, picture) { describes(self, picture) }
     }

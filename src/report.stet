@@ -80,8 +80,6 @@ fn draw(area: Area, symbol_at: fn(Int, Int) -> u8) -> Text {
 
   var text = ""
   for y in area.top..area.bottom {
-    invariant text == terms.grid_text(Area { ..area, bottom: y }, symbol_at)
-
     spec above = text
     for x in area.left..area.right {
       invariant text == above + terms.row_text(area.left, x, y, symbol_at)

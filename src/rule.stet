@@ -40,11 +40,7 @@ fn parse_counts(digits: Str) -> [Bool; 9]? {
   claim if result is some(is_listed) { lists(digits.bytes, is_listed) }
 
   var is_listed = [false; 9]
-  for at, digit in digits.bytes {
-    invariant lists(digits.bytes[..at], is_listed)
-
-    is_listed[try digit.to_digit(9)] = true
-  }
+  for digit in digits.bytes { is_listed[try digit.to_digit(9)] = true }
 
   is_listed
 }

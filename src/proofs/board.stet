@@ -30,6 +30,8 @@ proof fn forces_only_truth(found: Options, checked: u64, unknown: Rows, truth: R
   claim agrees(truth.below, near_live, near_empty, unknown.below) by bits
 
   covers_all(found, checked, unknown, truth)
+
+  // A cell is only forced where a checked cell of its square has no other option for it.
   prove is_true(truth.above, near_live & unknown.above, near_empty & unknown.above) by bits
   prove is_true(truth.middle, own_live & unknown.middle, own_empty & unknown.middle) by bits
   prove is_true(truth.below, near_live & unknown.below, near_empty & unknown.below) by bits
@@ -42,12 +44,6 @@ proof fn covers_all(found: Options, checked: u64, unknown: Rows, truth: Rows) {
   claim checked & ~truth.middle & ~found.can_be_empty == 0 by bits
   claim checked & slices.gaining(unknown, truth) & ~found.can_gain == 0 by bits
   claim checked & slices.sparing(unknown, truth) & ~found.can_spare == 0 by bits
-}
-
-proof fn still_fits(live: u64, unknown: u64, truth: u64, to_live: u64, to_empty: u64) {
-  claim if fits(live, unknown, truth) and is_true(truth, to_live, to_empty) {
-    fits(live | to_live, unknown & ~(to_live | to_empty), truth)
-  } by bits
 }
 
 spec fn is_right_for(truth: [u64], word: Int, to_live: u64, to_empty: u64) -> Bool {
@@ -71,25 +67,6 @@ spec fn are_mirrors_right(
 proof fn mirrors_agree(truth: [u64], word: Int, height: Int, to_live: u64, to_empty: u64) {
   require is_mirrored(truth, height), is_right_for(truth, word, to_live, to_empty)
   claim are_mirrors_right(truth, word, height, to_live, to_empty)
-
-  if word + height < truth.size - padding {
-    mirror_agrees(truth[word], truth[word + height], to_live, to_empty)
-  }
-
-  if word - height >= padding {
-    mirror_agrees(truth[word - height], truth[word], to_live, to_empty)
-  }
-}
-
-proof fn mirror_agrees(left: u64, right: u64, to_live: u64, to_empty: u64) {
-  require left >> strip_width == right & 3
-  claim if is_true(left, to_live, to_empty) {
-    is_true(right, to_live >> strip_width, to_empty >> strip_width)
-  } by bits
-
-  claim if is_true(right, to_live, to_empty) {
-    is_true(left, to_live <<% strip_width, to_empty <<% strip_width)
-  } by bits
 }
 
 proof fn forced_are_true(truth: u64, to_live: u64, to_empty: u64, unknown: u64) {
@@ -169,12 +146,6 @@ proof fn allows_picture(
     fits_by_bits(board.live[word], board.unknown[word], truth[word])
   }
 
-  prove every word in 0..truth.size {
-    if not padding <= word < truth.size - padding { board.unknown[word] == 0 }
-  } by {
-    has_no_bits(board.unknown[word])
-  }
-
   prove every word in padding..truth.size - padding - height {
     truth[word] >> strip_width == truth[word + height] & 3
   } by {
@@ -207,11 +178,6 @@ proof fn fits_by_bits(live: u64, unknown: u64, truth: u64) {
   claim fits(live, unknown, truth) by bits
 }
 
-proof fn has_no_bits(word: u64) {
-  require every i in 0..64 { not has_bit(word, i) }
-  claim word == 0 by bits
-}
-
 // The word that's a strip further on is in the same row.
 proof fn mirrors_are_spelled(area: Area, picture: Picture, truth: [u64], word: Int) {
   spec height = area.bottom - area.top
@@ -221,10 +187,6 @@ proof fn mirrors_are_spelled(area: Area, picture: Picture, truth: [u64], word: I
   claim truth[word] >> strip_width == truth[word + height] & 3
 
   prove (word - padding + height) / height == (word - padding) / height + 1
-  prove x_of(area, word + height) == x_of(area, word) + strip_width
-  prove y_of(area, word + height) == y_of(area, word)
-  prove has_bit(truth[word], 62) == has_bit(truth[word + height], 0)
-  prove has_bit(truth[word], 63) == has_bit(truth[word + height], 1)
 }
 
 // The words on each side of a checked cell's are the rows above and below it.
@@ -240,14 +202,8 @@ proof fn square_is_spelled(area: Area, picture: Picture, truth: [u64], word: Int
 
   spec strip = (word - padding) / height
   spec row = (word - padding) % height
-  spec strips = (area.right - area.left).ceil_div(strip_width)
-  divides(word - 1 - padding, height, strip, row - 1)
   divides(word + 1 - padding, height, strip, row + 1)
-  prove strip < strips
-  prove (strip + 1) * height <= strips * height
-  prove padding <= word - 1 and word + 1 < truth.size - padding
   prove x_of(area, word - 1) == x_of(area, word) and y_of(area, word - 1) == y - 1
-  prove x_of(area, word + 1) == x_of(area, word) and y_of(area, word + 1) == y + 1
 }
 
 proof fn divides(number: Int, divisor: Int, quotient: Int, remainder: Int) {
