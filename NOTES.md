@@ -10,6 +10,9 @@
 - **Must backtracking do all of the work?** It's taken to be one method among others. It starts every
   run and goes on taking turns, but a line of lettering is usually settled by a search that goes a
   column at a time. A search also counts as completed once a lower bound meets the best picture.
+- **Must a completed search that finds no picture say "impossible" at once?** It's taken that it may
+  wait until the refutation has been checked, which usually takes a few more milliseconds. A run
+  that's stopped in between says that it stopped early, and shows the area.
 
 ## Rules that must always hold
 1. One step of the rule leaves my finished picture exactly as it is, and nothing is born in the
@@ -20,10 +23,12 @@
 5. If I'm told that it's impossible, a completed search has shown that there's no picture, and that
    the area I'm shown can't hold still.
 6. If the search didn't complete, I'm told that it stopped early.
+7. If I'm told that it takes at least so many cells, no picture adds fewer.
 
 ## Other rules that a user would notice
 - A drawing's rectangle is all of its lines by its longest line, so blank lines and trailing spaces
-  make it larger. A shorter line is open from its end. Any other symbol, even a tab, is refused.
+  make it larger. A shorter line is open from its end. Any other symbol, even a tab, is refused,
+  except for a byte order mark at the very start.
 - The margin is at most 65,535, and the whole canvas is held in memory, at about two bytes a cell.
   One that's at most 28 cells high or wide may take 300 more, if it has up to two million cells.
 - A rule with B0 makes every drawing impossible, since the space outside comes alive. No search is
@@ -32,6 +37,8 @@
   is at 0 and below.
 - Only one troublesome area is shown, and which is arbitrary. It's made as small as a limited effort
   can show, so it's larger if the search is stopped while it's being narrowed.
+- Checking that an area can't hold still takes over 100 bytes for each of its cells, which only
+  matters if it can't be narrowed to less than a million.
 - Among pictures with equally few additions, the choice is arbitrary. A run that completes gives the
   same one every time, on any number of cores.
-- The time limit is tested between turns, and doesn't cover reading, the final check or printing.
+- The time limit is tested between turns, and doesn't cover reading, the picture's check or printing.
