@@ -61,6 +61,10 @@ expect_verdict 'minimal: it holds still with 240 cells added' line --margin 4 --
 letters YOYU 3 > crowded
 expect_verdict 'minimal: it holds still with 75 cells added' crowded --margin 3 --turns 100
 
+# No beam gets across this one, so its first picture has to come another way.
+letters CYUYOO 3 > blocked
+expect_verdict 'stopped early: it holds still' blocked --margin 5 --turns 200
+
 letters SLOW 2 > close
 expect_verdict "impossible: the marked area can't hold still (lines 1 to 7, columns 2 to 8)" \
   close --margin 5 --turns 200
