@@ -1,7 +1,7 @@
 import random
 import sim
 import tasks
-import ./helpers { any_drawing, any_rule, small_drawing }
+import ./helpers { any_drawing, any_rule, crowded_word, small_drawing }
 import ./plain
 import ./rule { life }
 
@@ -100,6 +100,26 @@ test "and where bands go first, and a line then shows their picture to be minima
     Drawing.parse(("##      #       ".repeat(2) + "\n##              ##\n\n\n\n\n\n").repeat(3), 1)
   expect Solver(life, drawing).are_bands_leading()
   expect_honest_at_every_turn(life, drawing, 18)
+}
+
+// The beam is too narrow to get far, and there's no sweep to take over from it.
+test "once a line gives up, a picture or a verdict takes no longer than the learner does" (
+  seed: u64,
+) {
+  var rng = random.new(seed)
+  drawing = crowded_word(edit rng)
+  var trial = Trial(life, drawing, drawing.reach()), turns = 1
+  while trial.advance(turn_work) is :undecided { turns += 1 }
+
+  strip = Strip.of(life, drawing) else panic("it's narrow")
+  line = Line(strip, Effort { rounds: 1, more_rounds: 1, width: 1, states: 0 })
+  var solver = Solver { ..Solver(life, drawing), line, sweep: none, bands: none }
+  while solver.line is not none and solver.is_searching() { solver.run_line() }
+  for _ in 0..turns {
+    if solver.is_searching() { solver.take_turn() }
+  }
+
+  expect solver.outcome() is not :stopped_at(_)
 }
 
 test "with no picture yet, it shows where the beam has got to" {
