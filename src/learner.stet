@@ -118,6 +118,17 @@ pub fn Learner.advance(edit self, work: Int) {
 // Returns what it has learned and forgotten since the last call, in order.
 pub fn Learner.take_notes(edit self) -> List<Note> { replace(edit @notes, []) }
 
+// Returns the open cells that it has made live, once it has found a way for the area to hold still.
+pub fn Learner.additions(self) -> List<Point>? {
+  if @verdict is not :possible { return none }
+
+  @trail.filter_map(fact => {
+    cause = @causes[cell_of(fact)]
+    is_fixed = cause.level == 0 and cause.reason is :given
+    if fact & 1 == 1 and not is_fixed { some(@point_of(cell_of(fact))) } else { none }
+  })
+}
+
 inline fn Learner.is_open(self, cell: Int) -> Bool { not (@holds[2 * cell] | @holds[2 * cell + 1]) }
 
 inline fn Learner.fact_about(self, cell: Int) -> Fact { i32(2 * cell + Int(@holds[2 * cell + 1])) }

@@ -29,6 +29,17 @@ test "it judges any part of a drawing as the plain solver does" (seed: u64) {
   }
 }
 
+test "its additions finish a drawing, if any do" (seed: u64) {
+  var rng = random.new(seed)
+  (rule, drawing) = (any_rule(edit rng), small_drawing(edit rng))
+  var learner = Learner(rule, drawing, drawing.reach())
+  while learner.verdict is :running { learner.advance(100) }
+  match learner.additions() {
+    some(additions) => expect plain.is_solution(rule, drawing, additions)
+    none => expect plain.fewest_additions(rule, drawing) is none
+  }
+}
+
 fn is_refuted_by_sweep(rule: Rule, drawing: Drawing, area: Area) -> Bool {
   var sweep = Sweep.of(rule, drawing, area) else panic("it's narrow")
   while sweep.progress is :running { sweep.advance(1000) }

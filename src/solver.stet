@@ -192,7 +192,10 @@ fn Solver.run_inquiry(edit self) {
   match trial.advance(4 * turn_work) {
     :undecided => @inquiry = trial
     :refuted(found) => @trouble = Trouble(found, trial.work())
-    :let_off => {}
+    // An inquiry into the whole drawing ends with a picture, which no other method may find.
+    :let_off => if trial.area == @drawing.reach() and trial.additions() is some(additions) {
+      @offer(additions)
+    }
   }
 }
 

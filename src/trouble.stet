@@ -32,7 +32,7 @@ fn Evidence.widened(self, area: Area) -> Evidence {
 }
 
 // Asks whether an area's cells can all hold still, if the cells around it don't have to.
-pub type Trial { area: Area, method: Method, allowance: Int = Int.max_value() }
+pub type Trial { pub readonly area: Area, method: Method, allowance: Int = Int.max_value() }
 
 type Method = learning(Learner, Referee) | searching(Search)
 
@@ -65,6 +65,14 @@ pub fn Trial.work(self) -> Int {
   match @method {
     :learning(learner, _) => learner.work
     :searching(search) => search.work()
+  }
+}
+
+// The additions with which the area holds still, if it has found some.
+pub fn Trial.additions(self) -> List<Point>? {
+  match @method {
+    :learning(learner, _) => learner.additions()
+    :searching(search) => search.best
   }
 }
 
