@@ -61,6 +61,10 @@ expect_verdict 'minimal: it holds still with 240 cells added' line --margin 4 --
 letters YOYU 3 > crowded
 expect_verdict 'minimal: it holds still with 75 cells added' crowded --margin 3 --turns 100
 
+# The first beams get stuck on this one. The sweep takes a minute to give the same count.
+letters OCOCCCYOYUOY 3 > stuck
+expect_verdict 'minimal: it holds still with 192 cells added' stuck --margin 4 --turns 100
+
 # No beam gets across this one, so its first picture has to come another way.
 letters CYUYOO 3 > blocked
 expect_verdict 'stopped early: it holds still' blocked --margin 5 --turns 200
