@@ -76,11 +76,15 @@ pub fn any_lettering(edit rng: random.Rng) -> (Rule, Drawing) {
   (rule, Drawing.parse(text + "\n".repeat(spare - above), 3) catch _ { panic("a drawing") })
 }
 
-// Returns a few of the capitals C, O, U and Y, so close that Life leaves them few pictures or none.
-pub fn crowded_word(edit rng: random.Rng) -> Drawing {
-  word = List.filled_by(rng.between(3, 5), _ => [0, 2, 4, 5][rng.below(4)])
-  rows = List.filled_by(7, y => word.map(letter => letters[letter][y]).join("   "))
+// Returns these capitals, so close that Life leaves them few pictures or none.
+pub fn close_set(word: [u8]) -> Drawing {
+  shapes = word.map(letter => letters["CLOSUYZ".find(letter) else panic("it's in the font")])
+  rows = List.filled_by(7, y => shapes.map(shape => shape[y]).join("   "))
   Drawing.parse(rows.join("\n"), 3) catch _ { panic("a drawing") }
+}
+
+pub fn crowded_word(edit rng: random.Rng) -> Drawing {
+  close_set(List.filled_by(rng.between(3, 5), _ => "COUY"[rng.below(4)]))
 }
 
 // Returns a strip that runs from left to right, even if the drawing is higher than it's long.

@@ -3,8 +3,10 @@ import sim
 import tasks
 import ./drawing { Drawing }
 import ./helpers {
-  any_drawing, any_lettering, any_rule, broad_drawing, level_strip, rule_of, small_drawing,
+  any_drawing, any_lettering, any_rule, broad_drawing, close_set, level_strip, rule_of,
+  small_drawing,
 }
+import ./learner { Learner }
 import ./plain
 import ./rule { Rule, life }
 import ./sweep { Sweep }
@@ -81,6 +83,17 @@ test "on lettering with any margin, a narrow beam's floor isn't above a wide one
   effort = Effort { rounds: 8, more_rounds: 8, width: 8, states: 1 << 13, setbacks: 2 }
   line = finished_on(level_strip(rule, drawing), drawing, effort, additions.size)
   if line.best is some(others) { expect wide.floor <= others.size }
+}
+
+test "it finds a picture of every crowded word of four letters that has one" {
+  drawing = close_set(List.filled_by(4, _ => "OUY"[each(0..3)]))
+  var learner = Learner(life, drawing, drawing.reach())
+  while learner.verdict is :running { learner.advance(1000) }
+  if learner.verdict is not :possible { return }
+
+  var line = Line(level_strip(life, drawing))
+  while line.best is none and not line.is_finished() { line.advance(2000) }
+  expect line.best is some(additions) and plain.is_solution(life, drawing, additions)
 }
 
 test "the audit makes up for a beam that's too narrow" {
