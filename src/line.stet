@@ -36,6 +36,14 @@ const bait: i32 = 1
 // How many columns a beam crosses to look into a setback, the first time.
 const first_reach = 24
 
+// What gets a beam stuck may be a choice from further back than it can retreat. So later beams are
+// wider for this many columns before that place, and a few after it.
+const run_up = 48
+const run_out = 8
+
+// They're four times as wide for each beam that has been stuck there, up to this many.
+const max_widenings = 3
+
 // More work than an audit of lettering does for a column, on average.
 const usual_audit = 100_000
 
@@ -56,6 +64,7 @@ pub type Line {
   path: Path = [],
   floors: List<i32> = [],
   base: Int = 0,
+  stuck_columns: List<Int> = [],  // Where each first beam so far has got stuck.
   // The furthest column at which the audit has had a setback, and how many since it got there.
   last_setback: Int = Int.max_value(),
   setbacks: Int = 0,
@@ -92,10 +101,7 @@ pub fn Line.advance(edit self, work: Int) {
   while done < work and not @is_finished() {
     if @stage is :pricing {
       done += @prices.improve()
-      if @prices.is_settled() {
-        widths = Width { usual: @effort.width, most: 64 * @effort.width }
-        @stage = :beaming(Beam.from_start(@prices.strip, widths))
-      }
+      if @prices.is_settled() { @start_beam() }
     } else if @stage is :auditing {
       before = @audit.work
       @audit.advance(@prices, @floors)
@@ -115,11 +121,31 @@ pub fn Line.advance(edit self, work: Int) {
 
 fn Line.finish(edit self) { @stage = :finished }
 
+fn Line.start_beam(edit self) {
+  widths = Width { usual: @effort.width, most: @effort.width << (2 * max_widenings) }
+  @stage = :beaming(Beam.from_start(@prices.strip, widths))
+}
+
+// Starts again after a beam has got stuck, with better prices or else just a wider beam.
+fn Line.try_again(edit self, column: Int) {
+  @stuck_columns.push(column)
+  if @refine([column]) { return }
+  times = @stuck_columns.count(other => (other - column).abs() <= run_out)
+  if times > max_widenings { @finish() } else { @start_beam() }
+}
+
 fn Line.review_beam(edit self) {
   length = @prices.strip.length()
-  if edit @stage is :beaming(beam) { fit_width(edit beam, @effort.width) }
+  if edit @stage is :beaming(beam) {
+    fit_width(edit beam, @effort.width)
+    times = @stuck_columns.count(column => column - run_up <= beam.x <= column + run_out)
+    if times > 0 {
+      beam.set_width(@effort.width << (2 * min(times, max_widenings)))
+    }
+  }
+
   match @stage {
-    :beaming(beam) if beam.is_stuck => if not @refine([beam.x]) { @finish() }
+    :beaming(beam) if beam.is_stuck => @try_again(beam.x)
     :beaming(beam) if beam.x == length => {
       @path = beam.path_to(@prices.strip.live_in(length)) else panic("every path ends there")
       (@floors, @base) = (softened(beam.cheapest), beam.base)
