@@ -85,3 +85,28 @@ test "bad input is refused" with scenarios {
     }
   })
 }
+
+// This much time passes whenever the clock is read, as if the machine were that slow.
+type Pace { step: Duration, time: MonotonicTime }
+
+Pace is Clock {
+  fn now(self) -> Moment { panic("only the monotonic clock is read") }
+  fn monotonic_micros(self) -> Int { panic("only the monotonic clock is read") }
+  fn monotonic(edit self) -> MonotonicTime {
+    @time += @step
+    @time
+  }
+}
+
+// Returns what's reported of a bar that takes many turns.
+fn report_at(step: Duration, options: Options) -> Report {
+  bar = Drawing.parse("#".repeat(60), 3)
+  with Clock = Pace { step, time: Clock.monotonic() }, Signals = sockets.FakeSignals {} {
+    Report.of(solve(options, bar), bar)
+  }
+}
+
+test "a limit in turns gives the same answer on a slow machine" {
+  options = Options { file: none, turns: 3 }
+  expect report_at(6s, options) == report_at(1ms, options)
+}
