@@ -98,9 +98,11 @@ Pace is Clock {
   }
 }
 
-// Returns what's reported of a bar that takes many turns.
+// It takes many turns.
+fn long_bar() -> Drawing { Drawing.parse("#".repeat(200), 3) }
+
 fn report_at(step: Duration, options: Options) -> Report {
-  bar = Drawing.parse("#".repeat(60), 3)
+  bar = long_bar()
   with Clock = Pace { step, time: Clock.monotonic() }, Signals = sockets.FakeSignals {} {
     Report.of(solve(options, bar), bar)
   }
@@ -109,4 +111,17 @@ fn report_at(step: Duration, options: Options) -> Report {
 test "a limit in turns gives the same answer on a slow machine" {
   options = Options { file: none, turns: 3 }
   expect report_at(6s, options) == report_at(1ms, options)
+}
+
+// Each turn takes four seconds, so the default of ten has room for two.
+test "it stops at the first limit that the artist set, and at the default only if there's none" {
+  (turns, seconds) = (each<Size?>(none, 0, 1, 3, 4), each<Int?>(none, 0, 5, 13))
+  var options = Options { file: none, turns }
+  if seconds is some(limit) { options.time = Duration.from_seconds(limit) }
+
+  bar = long_bar()
+  var solver = Solver(life, bar)
+  limits = [turns, seconds.map(limit => limit / 4)].filter_map(limit => limit)
+  for _ in 0..(limits.min() else 2) { solver.take_turn() }
+  expect not solver.is_done() and report_at(4s, options) == Report.of(solver.outcome(), bar)
 }
