@@ -15,11 +15,11 @@ import ./terms
 //
 // In the drawing, # must be live, . must be empty, and a space or ? may be either.
 data Options {
-  file: cli.FileOrDash?,  // the drawing, or else standard input
-  rule: Rule = life,      // the neighbor counts for birth and survival
-  margin: u16 = 2,        // how far outside the drawing cells may be added
-  time: Duration = 10s,   // stop searching after this long
-  turns: Size?,           // stop after this many turns, for an answer that repeats exactly
+  file: cli.FileOrDash?,   // the drawing, or else standard input
+  rule: Rule = life,       // the neighbor counts for birth and survival
+  margin: u16 = 2,         // how far outside the drawing cells may be added
+  time: Duration? = none,  // stop searching after this long (10s by default, without --turns)
+  turns: Size?,            // stop after this many turns, for an answer that repeats exactly
 }
 
 Options is cli.Cli {
@@ -27,6 +27,12 @@ Options is cli.Cli {
 }
 
 const error_code = 2
+const default_time = 10s
+
+// A limit in turns is meant to repeat exactly, so the default doesn't cut it short.
+fn Options.time_limit(self) -> Duration? {
+  if @time is none and @turns is none { default_time } else { @time }
+}
 
 // Ctrl-C stops the search as a limit does, so the best picture so far isn't lost.
 fn solve(options: Options, drawing: Drawing) -> Outcome {
@@ -36,7 +42,7 @@ fn solve(options: Options, drawing: Drawing) -> Outcome {
   var solver = Solver(options.rule, drawing), turns = 0
   sockets.receive_signals([:int], interrupts => {
     while not solver.is_done() and turns != options.turns {
-      if Clock.monotonic() - start >= options.time { break }
+      if options.time_limit() is some(limit) and Clock.monotonic() - start >= limit { break }
       if interrupts.next(wait: 0s) is not none { break }
       solver.take_turn()
       turns += 1
