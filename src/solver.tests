@@ -129,6 +129,13 @@ test "with no picture yet, it shows where the beam has got to" {
   expect solver.outcome() is :stopped_at(area) and area.width() == 1 and 0 < area.left < 400
 }
 
+// The bands run across it, and each is over within a turn.
+test "and on a long banner, where the bands have got to" {
+  var solver = Solver(life, Drawing.parse(("#    ".repeat(420) + "\n".repeat(5)).repeat(6), 1))
+  for _ in 0..3 { solver.take_turn() }
+  expect solver.outcome() is :stopped_at(area) and area.height() >= 30 and area.left > 0
+}
+
 test "of two troubles that propagation finds, it shows the one that the mender meets first" {
   rows = [
     "#   #  #####", "#   #  #", "#   #  #", "#####  ####", "#   #  #", "#   #  #", "#   #  #####",
