@@ -136,6 +136,19 @@ test "and on a long banner, where the bands have got to" {
   expect solver.outcome() is :stopped_at(area) and area.height() >= 30 and area.left > 0
 }
 
+// A line, a page and a banner of dots, none of which holds up a beam.
+test "until there's a picture, the area that a line or bands are working on goes right across" {
+  (across, down) = each((420, 1), (12, 6), (420, 6))
+  text = ("#    ".repeat(across) + "\n".repeat(5)).repeat(down)
+  drawing = Drawing.parse(text, 1)
+  var solver = Solver { ..Solver(life, drawing), sweep: none }
+  for _ in 0..12 {
+    solver.take_turn()
+    :stopped_at(area) = solver.outcome() else return
+    expect area.width() >= drawing.width or area.height() >= drawing.rows.size
+  }
+}
+
 test "of two troubles that propagation finds, it shows the one that the mender meets first" {
   rows = [
     "#   #  #####", "#   #  #", "#   #  #", "#####  ####", "#   #  #", "#   #  #", "#   #  #####",
