@@ -101,8 +101,10 @@ pub fn Bands.offer(edit self, picture: Picture, added: Int) {
   @holds.fill(true)
 }
 
-// A band that's being searched, if there is one.
-pub fn Bands.focus(self) -> Area? { @jobs.first().map(job => @area_of(job.kept)) }
+// A band that's being searched, or else the next that will be.
+pub fn Bands.focus(self) -> Area? {
+  (@jobs.first()?.kept else @waiting.last()).map(span => @area_of(span))
+}
 
 fn Bands.breadth(self) -> Int { @holds.size - 2 }
 

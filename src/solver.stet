@@ -239,9 +239,14 @@ fn Solver.refuted_near(self, point: Point?) -> Evidence? {
   trouble.refuted_near(@rule, @drawing, try point)
 }
 
-// Where the work on a first picture has got to.
+// Where the work on a first picture has got to. A line with no beam is pricing every cell.
 fn Solver.focus(self) -> Area {
-  lead = if @are_bands_leading() { @bands?.focus() } else { @line?.focus() }
+  lead = if @are_bands_leading() {
+    @bands?.focus()
+  } else {
+    @line.map(line => line.focus() else @drawing.reach())
+  }
+
   lead else Area.around(@mender.cursor, 2)
 }
 
