@@ -73,6 +73,15 @@ fn main() -> u8 {
     }
   }
 
+  // It only gives up on options, input or output that failed.
+  claim if result == error_code {
+    cli.read failed _
+      or io.reader_or_stdin failed _
+      or io.Reader.read_all failed _
+      or Drawing.parse failed _
+      or io.with_stdout failed _
+  }
+
   options = cli.read<Options>("holdstill") catch e { return cli.report(e) }
   input = io.reader_or_stdin(options.file?.path()).read_all() catch e {
     return io.report(error_code, "holdstill: {e}")

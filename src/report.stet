@@ -112,7 +112,10 @@ pub spec fn Report.tells(self, outcome: Outcome, drawing: Drawing) -> Bool {
     :space_fills => @exit_code == 1 and @picture == "" and @verdict.starts_with("impossible: ")
     :stopped_at(area) => @exit_code == 4
       and @picture == trouble_text(drawing, area)
-      and @verdict.starts_with("stopped early: ")
+      and @verdict
+        == "stopped early: no picture yet, and still working on the marked area ("
+          + place(area)
+          + ")"
   }
 }
 
