@@ -12,7 +12,10 @@
   column at a time. A search also counts as completed once a lower bound meets the best picture.
 - **Must a completed search that finds no picture say "impossible" at once?** It's taken that it may
   wait until the refutation has been checked, which usually takes a few more milliseconds. A run
-  that's stopped in between says that it stopped early, and shows the area.
+  that's stopped in between says that it stopped early, and shows the area. If the trouble runs all
+  the way across a margin of thousands, as under a rule with B1, the wait can outlast the time limit.
+- **Does the default time limit apply with `--turns`?** It's taken that it doesn't, so that the run
+  repeats exactly. A `--time` that's given still applies, and whichever comes first stops it.
 
 ## Rules that must always hold
 1. One step of the rule leaves my finished picture exactly as it is, and nothing is born in the
@@ -29,16 +32,19 @@
 - A drawing's rectangle is all of its lines by its longest line, so blank lines and trailing spaces
   make it larger. A shorter line is open from its end. Any other symbol, even a tab, is refused,
   except for a byte order mark at the very start.
-- The margin is at most 65,535, and the whole canvas is held in memory, at about two bytes a cell.
+- The margin is at most 65,535, and the whole canvas is held in memory, at two to four bytes a cell.
   One that's at most 28 cells high or wide may take 300 more, if it has up to two million cells.
+  A canvas that's too large for the machine's memory isn't refused.
 - A rule with B0 makes every drawing impossible, since the space outside comes alive. No search is
   needed, and no area is drawn.
 - An area's lines and columns are those of the drawing's file, so the margin above and to the left
   is at 0 and below.
 - Only one troublesome area is shown, and which is arbitrary. It's made as small as a limited effort
   can show, so it's larger if the search is stopped while it's being narrowed.
-- Checking that an area can't hold still takes over 100 bytes for each of its cells, which only
+- Checking that an area can't hold still takes up to 700 bytes for each of its cells, which only
   matters if it can't be narrowed to less than a million.
 - Among pictures with equally few additions, the choice is arbitrary. A run that completes gives the
   same one every time, on any number of cores.
-- The time limit is tested between turns, and doesn't cover reading, the picture's check or printing.
+- The time limit and Ctrl-C are tested between turns, and on a broad line a rare turn takes seconds.
+  The limit doesn't cut short reading, setting up, the picture's check or printing. Ctrl-C during
+  those ends the program with no verdict.
