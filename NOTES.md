@@ -1,34 +1,42 @@
 # Notes
 
 ## Open questions about the spec
-- **What is the margin?** It's taken to be a band of a given width around the drawing's rectangle.
-  Cells may be added there, and in any cell of the drawing that the artist left open.
-- **Which cells are neighbors?** The eight around a cell, as in Life, on a grid with no edge.
-- **What is a troublesome area?** After a completed search, it's a rectangle whose cells can't all
-  hold still, whatever is added in or around it. After an early stop with no picture, it's only
-  where the work had got to, and the message says so.
-- **Must backtracking do all of the work?** It's taken to be one method among others. It starts every
-  run and goes on taking turns, but a line of lettering is usually settled by a search that goes a
-  column at a time. A search also counts as completed once a lower bound meets the best picture.
-- **Must a completed search that finds no picture say "impossible" at once?** It's taken that it may
-  wait until the refutation has been checked, which usually takes a few more milliseconds. A run
-  that's stopped in between says that it stopped early, and shows the area. If the trouble runs all
-  the way across a margin of thousands, as under a rule with B1, the wait can outlast the time limit.
-- **Does the default time limit apply with `--turns`?** It's taken that it doesn't, so that the run
-  repeats exactly. A `--time` that's given still applies, and whichever comes first stops it.
+None.
 
 ## Rules that must always hold
 1. One step of the rule leaves my finished picture exactly as it is, and nothing is born in the
    empty space outside its margin.
 2. Every cell that I fixed as live is live, and every cell that I fixed as empty is empty.
 3. Nothing is added outside my margin.
-4. If I'm told that it's minimal, a completed search has shown that no picture adds fewer cells.
+4. If I'm told that it's minimal, a completed search has shown that no picture gives up fewer cells,
+   and that none that gives up as few adds fewer.
 5. If I'm told that it's impossible, a completed search has shown that there's no picture, and that
-   the area I'm shown can't hold still.
+   the area I'm shown can't hold still, whatever is added or given up.
 6. If the search didn't complete, I'm told that it stopped early.
 7. If I'm told that it takes at least so many cells, no picture adds fewer.
+8. Only soft cells are ever given up. Each one that goes is shown and counted, and the picture holds
+   still as it's printed.
+9. If I'm told only that fewer may be added, no picture gives up fewer.
 
 ## Other rules that a user would notice
+- The margin is a band of the given width around the drawing's rectangle. Cells may be added there,
+  and in any cell of the drawing that the artist left open.
+- A cell's neighbors are the eight around it, as in Life, on a grid with no edge.
+- Keeping one soft cell outweighs any number of additions, and a kept one isn't an addition.
+- If the drawing has a soft cell, a picture's verdict counts the cells given up, even if that's 0,
+  and never says "it takes at least". An early stop ends "fewer may be added" once it's known that
+  no picture gives up fewer, as it always is if none is given up, and else "fewer may be given up".
+- A drawing with no soft cell gets the same picture and verdict with `--soft` as without.
+- After a completed search, the troublesome area is a rectangle. After an early stop with no
+  picture, it's only where the work had got to. On its map, a soft cell is `!` inside the area and
+  `o` outside it.
+- Backtracking is one method among others, and a search also counts as completed once a lower bound
+  meets the best picture.
+- "Impossible" waits until the refutation has been checked, which usually takes a few milliseconds.
+  A run that's stopped in between says that it stopped early, and shows the area. If the trouble
+  runs across a margin of thousands, as under a rule with B1, the wait can outlast the time limit.
+- `--turns` switches off the default time limit. A `--time` that's given still applies, and
+  whichever comes first stops it.
 - A drawing's rectangle is all of its lines by its longest line, so blank lines and trailing spaces
   make it larger. A shorter line is open from its end. Any other symbol, even a tab, is refused,
   except for a byte order mark at the very start.
@@ -43,8 +51,8 @@
   can show, so it's larger if the search is stopped while it's being narrowed.
 - Checking that an area can't hold still takes up to 700 bytes for each of its cells, which only
   matters if it can't be narrowed to less than a million.
-- Among pictures with equally few additions, the choice is arbitrary. A run that completes gives the
-  same one every time, on any number of cores.
+- Among pictures that give up and add equally few cells, the choice is arbitrary. A run that
+  completes gives the same one every time, on any number of cores.
 - The time limit and Ctrl-C are tested between turns, and on a broad line a rare turn takes seconds.
   The limit doesn't cut short reading, setting up, the picture's check or printing. Ctrl-C during
   those ends the program with no verdict.
