@@ -9,6 +9,7 @@ import ./area { Area, Point }
 import ./drawing { Cell, Drawing }
 import ./picture { Picture }
 import ./rule { Rule }
+import ./score { Score }
 import ./slices { Masks, Options, Rows, fits }
 import ./terms { drawn_at, is_candidate, live_at }
 
@@ -25,7 +26,7 @@ const padding = lanes
 data Change { word: Size, to_live: u64, to_empty: u64 }
 
 // A state to go back to.
-pub type Mark { changes: Size, pub readonly added: Int }
+pub type Mark { changes: Size, pub readonly score: Score }
 
 pub type Board {
   pub readonly rule: Rule,
@@ -34,8 +35,9 @@ pub type Board {
   pub readonly live: List<u64>,
   pub readonly unknown: List<u64>,
   pub readonly checked: List<u64>,  // The cells that have to hold still.
-  pub readonly added: Int = 0,      // How many open cells have been made live.
-  pub readonly passes: Int = 0,     // How many passes propagation has made, as a measure of work.
+  pub readonly soft: List<u64>,
+  pub readonly score: Score = Score {},  // That of the cells that have been decided.
+  pub readonly passes: Int = 0,  // How many passes propagation has made, as a measure of work.
   pub readonly last_conflict: Point? = none,
   trail: List<Change> = [],
   pending: List<Size> = [],  // Words that have changed since the cells around them were examined.
@@ -65,6 +67,7 @@ pub fn Board.new(
     live: zeros,
     unknown: zeros,
     checked: zeros,
+    soft: zeros,
     is_pending: List.filled(size, false),
   }
 
@@ -72,7 +75,7 @@ pub fn Board.new(
     invariant is_laid_from(word, board, cell_at)
 
     start = board.point_of(word, 0)
-    var live: u64 = 0, unknown: u64 = 0, checked: u64 = 0
+    var live: u64 = 0, unknown: u64 = 0, checked: u64 = 0, soft: u64 = 0
     for bit in 0..min(64, area.right - start.x) {
       invariant is_laid_to(bit, area, word, (live, unknown, checked), cell_at)
 
@@ -80,6 +83,7 @@ pub fn Board.new(
       match cell_at(x, y) {
         :live => live |= cell
         :open => unknown |= cell
+        :soft => (unknown, soft) = (unknown | cell, soft | cell)
         :empty => {}
       }
 
@@ -87,6 +91,7 @@ pub fn Board.new(
     }
 
     (board.live[word], board.unknown[word], board.checked[word]) = (live, unknown, checked)
+    board.soft[word] = soft
     board.schedule(word)
   }
 
@@ -111,6 +116,8 @@ pub fn Board.of(rule: Rule, drawing: Drawing, inner: Area) -> Board {
 pub const first_word = padding
 pub fn Board.end_word(self) -> Int { @live.size - padding }
 
+pub fn Board.has_soft(self) -> Bool { @soft.any(cells => cells != 0) }
+
 pub fn Board.point_of(self, word: Int, bit: Int) -> Point {
   (strip, row) = ((word - padding) / @area.height(), (word - padding) % @area.height())
   Point { x: @area.left + strip * strip_width + bit, y: @area.top + row }
@@ -120,7 +127,7 @@ pub inline fn rows_at(words: [u64], word: Int) -> Rows {
   Rows { above: words[word - 1], middle: words[word], below: words[word + 1] }
 }
 
-// Decides one unknown cell, and all that follows from it. Returns false at a contradiction, after
+// Decides unknown cells of a word, and all that follows. Returns false at a contradiction, after
 // which the board is only fit to be undone.
 pub fn Board.decide(edit self, word: Size, cell: u64, is_live: Bool) -> Bool {
   claim every truth: List<u64> {
@@ -295,7 +302,8 @@ inline fn Board.write(edit self, word: Size, to_live: u64, to_empty: u64) {
 
   @live[word] |= to_live
   @unknown[word] &= ~(to_live | to_empty)
-  @added += (to_live & owned_bits).count_ones()
+  @score.added += (to_live & ~@soft[word] & owned_bits).count_ones()
+  @score.given_up += (to_empty & @soft[word] & owned_bits).count_ones()
   @trail.push(Change { word, to_live, to_empty })
   @schedule(word)
 }
@@ -311,7 +319,7 @@ inline fn Board.schedule(edit self, word: Size) {
 pub fn Board.set_checked(edit self, word: Size, cells: u64) { @checked[word] = cells }
 
 // Call this on a board that has settled.
-pub fn Board.mark(self) -> Mark { Mark { changes: @trail.size, added: @added } }
+pub fn Board.mark(self) -> Mark { Mark { changes: @trail.size, score: @score } }
 
 pub fn Board.undo(edit self, mark: Mark) {
   for change in @trail[mark.changes..] {
@@ -320,14 +328,16 @@ pub fn Board.undo(edit self, mark: Mark) {
   }
 
   @trail.truncate(mark.changes)
-  @added = mark.added
+  @score = mark.score
 }
 
-// Returns the open cells that have been made live.
-pub fn Board.additions(self) -> List<Point> {
+// Returns the open cells that have been made live, and the soft ones that have been made empty.
+pub fn Board.changes(self) -> List<Point> {
   var points = List<Point>()
   for change in @trail {
-    each_bit(change.to_live & owned_bits, bit => points.push(@point_of(change.word, bit)))
+    soft = @soft[change.word]
+    changed = (change.to_live & ~soft) | (change.to_empty & soft)
+    each_bit(changed & owned_bits, bit => points.push(@point_of(change.word, bit)))
   }
 
   points

@@ -76,9 +76,9 @@ test "propagation forces what the plain version does, and undoing takes it back"
 
   for _ in 0..12 {
     expect_cells(board, model)
-    expect board.added == model.rows.sum(row => row.count(cell => cell is :live)) - fixed
-    expect Set.of(board.additions()).size == board.added
-    expect board.additions().all(point => model.at(point.x, point.y) is :live)
+    expect board.score.added == model.rows.sum(row => row.count(cell => cell is :live)) - fixed
+    expect Set.of(board.changes()).size == board.score.added
+    expect board.changes().all(point => model.at(point.x, point.y) is :live)
 
     // Most decisions are near the seam between two strips.
     word = rng.between(first_word, board.end_word() - 1)

@@ -1,8 +1,10 @@
 // What the artist asks for: the cells that are fixed, and the cells where additions are allowed.
-import ./area { Area }
+import ./area { Area, Point }
+import ./score { Score }
 import ./terms { drawn_at, is_read_as, is_row_of, is_symbol }
 
-pub type Cell = live | empty | open
+// A soft cell is wanted live, but may be given up.
+pub type Cell = live | empty | open | soft
 
 // The first cell of the first row is at (0, 0), so the margin has negative places. A row that's
 // shorter than the width is open from its end.
@@ -61,4 +63,10 @@ pub fn Drawing.at(self, x: Int, y: Int) -> Cell {
 
   if not @canvas().has(x, y) { return :empty }
   if 0 <= y < @rows.size and 0 <= x < @rows[y].size { @rows[y][x] } else { :open }
+}
+
+// A picture's *changes* are the open cells that it adds, and the soft cells that it gives up.
+pub fn Drawing.score_of(self, changes: [Point]) -> Score {
+  given_up = changes.count(point => @at(point.x, point.y) is :soft)
+  Score { given_up, added: changes.size - given_up }
 }

@@ -41,6 +41,23 @@ pub fn small_drawing(edit rng: random.Rng) -> Drawing {
   Drawing { ..any_drawing(edit rng, width, height, 0.35), margin: u16(margin) }
 }
 
+// Makes some, most or all of the live cells soft.
+pub fn softened(edit rng: random.Rng, take drawing: Drawing) -> Drawing {
+  share = [0.4, 0.8, 1.0][rng.below(3)]
+  for edit row in drawing.rows {
+    for edit cell in row {
+      if cell is :live and rng.chance(share) { cell = :soft }
+    }
+  }
+
+  drawing
+}
+
+pub fn small_soft_drawing(edit rng: random.Rng) -> Drawing {
+  drawing = small_drawing(edit rng)
+  softened(edit rng, drawing)
+}
+
 // Returns the same problem, after this many columns of empty cells. The drawing can't have a
 // margin.
 pub fn moved_right(drawing: Drawing, columns: Size) -> Drawing {

@@ -83,7 +83,7 @@ pub fn Learner.new(rule: Rule, drawing: Drawing, area: Area) -> Learner {
       cell = (y - grid.top) * width + x - grid.left
       learner.is_checked[cell] = area.has(x, y)
       match drawing.at(x, y) {
-        :open => learner.agenda.add(cell)
+        :open | :soft => learner.agenda.add(cell)
         :live => learner.assume(i32(2 * cell + 1), :given)
         :empty => learner.assume(i32(2 * cell), :given)
       }

@@ -9,6 +9,7 @@ import ./board { Board }
 import ./drawing { Cell, Drawing }
 import ./picture { Picture }
 import ./rule { Rule }
+import ./score { Score }
 import ./search { Search }
 
 // A search of one window, which is given up when it has done its allowance of work.
@@ -95,7 +96,11 @@ fn Mender.repair(edit self, rule: Rule, drawing: Drawing) -> Attempt {
 
   limit = @picture.additions_in(drawing, window) + 6 + @rng.below(1 + 4 * @failures.isqrt())
   @work += 2 * window.width() * window.height()
-  Attempt { window, search: Search(board, limit), allowance: 2000 * (1 + @failures.isqrt()) }
+  Attempt {
+    window,
+    search: Search(board, Score { added: limit }),
+    allowance: 2000 * (1 + @failures.isqrt()),
+  }
 }
 
 // Looks for another way to finish the window, with the cell at the cursor empty. One that's only as
@@ -110,7 +115,7 @@ fn Mender.trim(edit self, rule: Rule, drawing: Drawing) -> Attempt {
   )
 
   @work += window.width() * window.height()
-  search = Search(board, @picture.additions_in(drawing, window))
+  search = Search(board, Score { added: @picture.additions_in(drawing, window) })
   Attempt { window, search, allowance: 1000 * (1 + @laps) }
 }
 

@@ -103,7 +103,7 @@ fn Picture.finishes_row(self, drawing: Drawing, rule: Rule, y: Int, left: Int, r
     is_respected = match drawing.at(x, y) {
       :live => @is_live(x, y)
       :empty => not @is_live(x, y)
-      :open => true
+      :open | :soft => true
     }
 
     if not is_respected or not @holds_at(rule, x, y) { return false }

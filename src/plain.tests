@@ -3,6 +3,7 @@
 import ./area { Area, Point }
 import ./drawing { Cell, Drawing }
 import ./rule { Rule }
+import ./score { Score }
 
 type Grid { cells: List<List<Cell>>, offset: Int }
 
@@ -32,11 +33,11 @@ fn Grid.holds(self, rule: Rule, x: Int, y: Int) -> Bool {
   if @cells[y][x] is :live { rule.survivals[neighbors] } else { not rule.births[neighbors] }
 }
 
-// Tries both values of every open cell in reading order, and tests a cell once its last neighbor
-// has a value.
-fn Grid.fewest_from(edit self, rule: Rule, tested: Area, at: Int) -> Int? {
+// Tries both values of every open or soft cell in reading order, and tests a cell once its last
+// neighbor has a value. Returns how many are given up, and how many added.
+fn Grid.fewest_from(edit self, rule: Rule, tested: Area, at: Int) -> (Int, Int)? {
   (x, y) = (at % @cells[0].size, at / @cells[0].size)
-  if y == @cells.size { return 0 }
+  if y == @cells.size { return (0, 0) }
 
   drawn = @cells[y][x]
   (own_x, own_y) = (x - 1 - @offset, y - 1 - @offset)
@@ -44,13 +45,16 @@ fn Grid.fewest_from(edit self, rule: Rule, tested: Area, at: Int) -> Int? {
     and y >= 2
     and tested.left <= own_x < tested.right
     and tested.top <= own_y < tested.bottom
-  var fewest: Int? = none
+  var fewest: (Int, Int)? = none
   for value in [Cell.empty, Cell.live] {
-    if drawn is not :open and drawn != value { continue }
+    if drawn is :live | :empty and drawn != value { continue }
     @cells[y][x] = value
     if is_tested and not @holds(rule, x - 1, y - 1) { continue }
-    rest = @fewest_from(rule, tested, at + 1) else continue
-    total = rest + Int(drawn is :open and value is :live)
+    (given_up, added) = @fewest_from(rule, tested, at + 1) else continue
+    total = (
+      given_up + Int(drawn is :soft and value is :empty),
+      added + Int(drawn is :open and value is :live),
+    )
     fewest = min(total, fewest else total)
   }
 
@@ -62,17 +66,30 @@ const everywhere = Area { left: -1000, top: -1000, right: 1000, bottom: 1000 }
 
 // Returns the fewest additions that make the tested cells hold still, or none if nothing does.
 pub fn fewest_additions(rule: Rule, drawing: Drawing, tested: Area = everywhere) -> Int? {
-  var grid = Grid.of(drawing)
-  grid.fewest_from(rule, tested, 0)
+  best_score(rule, drawing, tested)?.added
 }
 
-// Says whether these are different open cells, and make the whole drawing hold still.
-pub fn is_solution(rule: Rule, drawing: Drawing, additions: [Point]) -> Bool {
+// The same, after giving up the fewest soft cells.
+pub fn best_score(rule: Rule, drawing: Drawing, tested: Area = everywhere) -> Score? {
   var grid = Grid.of(drawing)
-  for point in additions {
+  (given_up, added) = try grid.fewest_from(rule, tested, 0)
+  Score { given_up, added }
+}
+
+// Says whether these are different open or soft cells, and changing them makes it all hold still.
+pub fn is_solution(rule: Rule, drawing: Drawing, changes: [Point]) -> Bool {
+  var grid = Grid.of(drawing)
+  if Set.of(changes).size < changes.size { return false }
+  for point in changes {
     edit cell = grid.cells[point.y + grid.offset][point.x + grid.offset]
-    if cell is not :open { return false }
-    cell = :live
+    if cell is :live | :empty { return false }
+    cell = if cell is :open { :live } else { :empty }
+  }
+
+  for edit row in grid.cells {
+    for edit cell in row {
+      if cell is :soft { cell = :live }
+    }
   }
 
   for y in 1..grid.cells.size - 1 {

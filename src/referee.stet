@@ -58,7 +58,7 @@ pub fn Referee.new(rule: Rule, drawing: Drawing, area: Area) -> Referee {
 }
 
 fn known_of(cell: Cell) -> Known {
-  Known { is_live: cell is :live, until: if cell is :open { 0 } else { always } }
+  Known { is_live: cell is :live, until: if cell is :open | :soft { 0 } else { always } }
 }
 
 // Keeps an argument's conclusion as the lemma with this number. Returns false if it's unsound.

@@ -1,43 +1,48 @@
-// Backtracking under a shrinking limit on the number of additions.
+// Backtracking under a shrinking limit on the score.
 //
-// At each node, suppose that every unknown cell stays empty. If that picture holds still, it's the
-// best below this node. If not, some cell would change, and only an addition within one step of it
+// At each node, suppose that every unknown cell stays as drawn. If that picture holds still, it's
+// the best below this node. If not, some cell would change, and only a change within one step of it
 // can help, so the search branches there. Open space that's far from trouble costs it nothing.
 import ./area { Point }
 import ./board { Board, Mark, first_word, rows_at, strip_width }
 import ./rule { Rule }
+import ./score { Score }
 import ./slices { Rows }
 
-pub const no_limit = Int.max_value()
+pub const no_limit = Score { given_up: Int.max_value(), added: Int.max_value() }
 
 // A cell of the board, as one bit of a word.
 data Place { word: Size, cell: u64 }
 
-// A cell that's being tried as live, and has yet to be tried as empty.
+// A cell that's being tried as changed, and has yet to be tried as drawn.
 data Choice { place: Place, mark: Mark }
 
 pub type Search {
   pub readonly board: Board,
-  pub readonly limit: Int,  // Only solutions with at most this many additions are wanted.
+  pub readonly limit: Score,  // Only solutions that score at most this are wanted.
   pub readonly best: List<Point>? = none,
   pub readonly is_complete: Bool,  // No solution is within the limit.
   choices: List<Choice> = [],
   surveyed: Int = 0,
-  troubled: List<u64>,  // This and the next are scratch space for `survey`.
+  troubled: List<u64>,  // This and the next two are scratch space for `survey`.
   claimed: List<u64>,
+  supposed: List<u64>?,  // Without soft cells, the board's live cells serve.
 }
 
-pub fn Search.new(take board: Board, limit: Int) -> Search {
+pub fn Search.new(take board: Board, limit: Score) -> Search {
   is_complete = not board.settle()
   scratch = List.filled(board.live.size, u64(0))
-  Search { board, limit, is_complete, troubled: scratch, claimed: scratch }
+  supposed = if board.has_soft() { some(scratch) } else { none }
+  Search { board, limit, is_complete, troubled: scratch, claimed: scratch, supposed }
 }
 
 // A count of the work done so far, which is roughly in proportion to its time.
 pub fn Search.work(self) -> Int { @board.passes + @surveyed }
 
-// Tells the search that a solution with this many additions is known, so it only has to beat that.
-pub fn Search.must_beat(edit self, additions: Int) { @limit = min(@limit, additions - 1) }
+// Tells the search that a solution with this score is known, so it only has to beat that.
+pub fn Search.must_beat(edit self, score: Score) {
+  @limit = min(@limit, Score { ..score, added: score.added - 1 })
+}
 
 // Searches until it's complete, or has done about this much more work.
 pub fn Search.advance(edit self, work: Int) {
@@ -46,11 +51,11 @@ pub fn Search.advance(edit self, work: Int) {
     match @survey() {
       :branch(place) => {
         @choices.push(Choice { place, mark: @board.mark() })
-        if not @board.decide(place.word, place.cell, true) { @backtrack() }
+        if not @board.decide(place.word, place.cell, not @is_soft(place)) { @backtrack() }
       }
       :solved => {
-        @best = @board.additions()
-        @must_beat(@board.added)
+        @best = @board.changes()
+        @must_beat(@board.score)
         @backtrack()
       }
       :over_limit => @backtrack()
@@ -58,28 +63,50 @@ pub fn Search.advance(edit self, work: Int) {
   }
 }
 
+inline fn Search.is_soft(self, place: Place) -> Bool { @board.soft[place.word] & place.cell != 0 }
+
 fn Search.backtrack(edit self) {
   while @choices.pop() is some(choice) {
     @board.undo(choice.mark)
-    if @board.decide(choice.place.word, choice.place.cell, false) { return }
+    if @board.decide(choice.place.word, choice.place.cell, @is_soft(choice.place)) { return }
   }
 
   @is_complete = true
 }
 
+// Once the limit lets no more be given up, the other soft cells are as good as fixed. Returns false
+// at a contradiction.
+fn Search.keep_soft_cells(edit self) -> Bool {
+  if @limit.minus(@board.score) >= Score { given_up: 1 } { return true }
+  for word in first_word..@board.end_word() {
+    cells = @board.unknown[word] & @board.soft[word]
+    if cells != 0 and not @board.decide(word, cells, true) { return false }
+  }
+
+  true
+}
+
 type Survey = solved | over_limit | branch(Place)
 
-// Looks at every cell that would change if nothing more were added. Those that share no unknown
-// neighbors each need their own additions, which gives a lower bound. The one with the fewest
+// Looks at every cell that would change if all were left as drawn. Those that share no unknown
+// neighbors each need their own changes, which gives a lower bound. The one with the fewest
 // unknown cells around it is where to branch.
 simd fn Search.survey(edit self) -> Survey {
-  var spare = @limit - @board.added
-  if spare < 0 { return :over_limit }
+  if @supposed is not none and not @keep_soft_cells() { return :over_limit }
+  var spare = @limit.minus(@board.score)
+  if spare < Score {} { return :over_limit }
 
+  if edit @supposed is some(words) {
+    for word, edit cells in words {
+      cells = @board.live[word] | (@board.unknown[word] & @board.soft[word])
+    }
+  }
+
+  live: [u64] = if @supposed is some(words) { words } else { @board.live }
   end = @board.end_word()
   @surveyed += 1 + end / 8
   for word in first_word..end {
-    changing = slices.changing(@board.masks, rows_at(@board.live, word))
+    changing = slices.changing(@board.masks, rows_at(live, word))
     @troubled[word] = changing & @board.checked[word]
   }
 
@@ -95,7 +122,10 @@ simd fn Search.survey(edit self) -> Survey {
       unknown = square_at(@board.unknown, word, left)
       if unknown.count_ones() < fewest {
         fewest = unknown.count_ones()
-        survey = :branch(first_place(unknown, word, left))
+
+        // Giving a cell up soon ends in a solution, where additions may wander far.
+        soft = unknown & square_at(live, word, left)
+        survey = :branch(first_place(if soft != 0 { soft } else { unknown }, word, left))
       }
 
       // A mirror could also be claimed in the strip that owns it, so leave those squares out.
@@ -104,8 +134,8 @@ simd fn Search.survey(edit self) -> Survey {
         @claimed[word - 1 + row] |= ((unknown >> (3 * row)) & 7) << left
       }
 
-      spare -= additions_needed(@board.rule, square_at(@board.live, word, left), unknown)
-      if spare < 0 { return :over_limit }
+      spare = spare.minus(score_needed(@board.rule, square_at(live, word, left), unknown))
+      if spare < Score {} { return :over_limit }
     }
   }
 
@@ -125,13 +155,19 @@ inline fn first_place(square: u64, word: Int, left: Int) -> Place {
   Place { word: word - 1 + first / 3, cell: u64(1) << (left + first % 3) }
 }
 
-// Returns how many cells of a square have to be made live, at least, for its center to hold still.
-inline fn additions_needed(rule: Rule, live: u64, unknown: u64) -> Int {
-  neighbors = (live & ~center).count_ones()
-  for count in neighbors..9 {
-    if rule.keeps(live & center != 0, count) { return count - neighbors }
-    if unknown & center != 0 and rule.keeps(true, count) { return count - neighbors + 1 }
+// Returns the least that a square's changes can score, if its center is to hold still.
+inline fn score_needed(rule: Rule, live: u64, unknown: u64) -> Score {
+  (neighbors, open) = ((live & ~center).count_ones(), unknown & ~live)
+  for added in 0..=(open & ~center).count_ones() {
+    if rule.keeps(live & center != 0, neighbors + added) { return Score { added } }
+    if open & center != 0 and rule.keeps(true, neighbors + added) {
+      return Score { added: added + 1 }
+    }
   }
 
-  panic("a settled board leaves every checked cell a way to hold still")
+  if unknown == open {
+    panic("a settled board leaves every checked cell a way to hold still")
+  }
+
+  Score { given_up: 1 }
 }

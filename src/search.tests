@@ -1,10 +1,10 @@
 import random
 import ./drawing { Drawing }
-import ./helpers { any_drawing, any_rule, moved_right, small_drawing }
+import ./helpers { any_drawing, any_rule, moved_right, small_drawing, small_soft_drawing }
 import ./plain
 import ./rule { life }
 
-fn completed(rule: Rule, drawing: Drawing, limit: Int = no_limit) -> Search {
+fn completed(rule: Rule, drawing: Drawing, limit: Score = no_limit) -> Search {
   var search = Search(Board.of(rule, drawing, drawing.reach()), limit)
   while not search.is_complete { search.advance(7) }
   if search.best is some(additions) { expect plain.is_solution(rule, drawing, additions) }
@@ -19,8 +19,8 @@ test "it adds as few cells as the plain solver" (seed: u64) {
 
   // A bound that's too high would only show at the tightest limit.
   if fewest is some(count) {
-    expect completed(rule, drawing, count).best?.size == count
-    expect completed(rule, drawing, count - 1).best is none
+    expect completed(rule, drawing, Score { added: count }).best?.size == count
+    expect completed(rule, drawing, Score { added: count - 1 }).best is none
   }
 }
 
@@ -28,8 +28,28 @@ test "the seam between two strips makes no difference" (seed: u64) {
   var rng = random.new(seed)
   (rule, drawing) = (any_rule(edit rng), any_drawing(edit rng, 6, 5, 0.2))
   fewest = completed(rule, drawing).best?.size
+  limit = fewest.map(added => Score { added }) else no_limit
   for columns in 54..63 {
-    expect completed(rule, moved_right(drawing, columns), fewest else no_limit).best?.size == fewest
+    expect completed(rule, moved_right(drawing, columns), limit).best?.size == fewest
+  }
+}
+
+fn best_score(rule: Rule, drawing: Drawing, limit: Score = no_limit) -> Score? {
+  completed(rule, drawing, limit).best.map(changes => drawing.score_of(changes))
+}
+
+test "with soft cells it scores as the plain solver does, even across a seam" (seed: u64) {
+  var rng = random.new(seed)
+  (rule, drawing) = (any_rule(edit rng), small_soft_drawing(edit rng))
+  best = plain.best_score(rule, drawing)
+  expect best_score(rule, drawing) == best
+  if best is some(score) {
+    expect best_score(rule, drawing, score) == score
+    expect best_score(rule, drawing, Score { ..score, added: score.added - 1 }) is none
+  }
+
+  if drawing.margin == 0 {
+    expect best_score(rule, moved_right(drawing, rng.between(55, 62))) == best
   }
 }
 

@@ -7,6 +7,7 @@ import ./line { Effort, Line }
 import ./mender { Mender }
 import ./picture { Picture }
 import ./rule { Rule }
+import ./score { Score }
 import ./search { Search, no_limit }
 import ./strip { Strip }
 import ./sweep { Sweep }
@@ -202,7 +203,7 @@ fn Solver.run_inquiry(edit self) {
 fn Solver.run_search(edit self, work: Int) {
   claim @search.is_complete or (@floor == old @floor and identical(@trouble, old @trouble))
 
-  if @mender.is_still { @search.must_beat(@mender.added) }
+  if @mender.is_still { @search.must_beat(Score { added: @mender.added }) }
 
   // On a huge board one node outlasts a turn, so the search then sits out until it has paid for it.
   @search_allowance += work
@@ -212,7 +213,7 @@ fn Solver.run_search(edit self, work: Int) {
 
   // The search's limit was one less than the best picture's additions, if there is one.
   if @mender.is_still {
-    @floor = @search.limit + 1
+    @floor = @search.limit.added + 1
   } else {
     // On a large drawing, the last conflict is a much quicker start than all of it.
     found = @refuted_near(@search.board.last_conflict) else :unchecked(@drawing.reach())

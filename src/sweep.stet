@@ -76,7 +76,7 @@ pub fn Sweep.of(rule: Rule, drawing: Drawing, area: Area) -> Sweep? {
 }
 
 // Completed searches have shown that every solution adds at least this many cells.
-pub fn Sweep.floor(self) -> Int { @root.added + @limit }
+pub fn Sweep.floor(self) -> Int { @root.score.added + @limit }
 
 pub fn Sweep.rows(self) -> Int { @board.end_word() - first_word }
 pub fn Sweep.rows_done(self) -> Int { @board.end_word() - 1 - @tail }
@@ -106,7 +106,7 @@ inline fn Sweep.added_in(self, word: Int) -> Int { (@board.live[word] & @open[wo
 
 // Returns a lower bound on the additions of any solution below this node.
 inline fn Sweep.bound(self) -> Int {
-  var bound = @board.added - @root.added, added = @position.added_above
+  var bound = @board.score.added - @root.score.added, added = @position.added_above
   for word in @position.word..@position.word + 3 {
     added += @added_in(word)
     bound = max(bound, added + @floors[word + 1])
@@ -162,7 +162,7 @@ fn Sweep.backtrack(edit self) {
 // Every lower limit has failed, so this solution is the tail's best, and so is each part of it.
 fn Sweep.finish_tail(edit self) {
   if @tail == first_word {
-    additions = @board.additions()
+    additions = @board.changes()
     @progress =
       :solved(additions.map(at => if @is_turned { Point { x: at.y, y: at.x } } else { at }))
     return

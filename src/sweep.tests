@@ -3,6 +3,7 @@ import ./drawing { Cell }
 import ./helpers { any_drawing, any_rule, moved_right, small_drawing }
 import ./plain
 import ./rule { life }
+import ./score { Score }
 import ./search { Search, no_limit }
 
 fn whole_sweep(rule: Rule, drawing: Drawing) -> Sweep? { Sweep.of(rule, drawing, drawing.reach()) }
@@ -32,7 +33,10 @@ test "it agrees with the other search on longer drawings, either way up" (seed: 
   (width, height) = [(5, 11), (11, 5), (4, 16), (7, 7)][rng.below(4)]
   (rule, drawing) = (any_rule(edit rng), any_drawing(edit rng, width, height, 0.15))
   fewest = swept(rule, drawing)
-  var search = Search(Board.of(rule, drawing, drawing.reach()), fewest else no_limit)
+  var search = Search(
+    Board.of(rule, drawing, drawing.reach()),
+    fewest.map(added => Score { added }) else no_limit,
+  )
   while not search.is_complete { search.advance(1000) }
   expect search.best?.size == fewest
 }

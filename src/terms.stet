@@ -102,7 +102,7 @@ pub spec fn live_at(picture: Picture, x: Int, y: Int) -> Bool {
 }
 
 pub spec fn allows(cell: Cell, is_live: Bool) -> Bool {
-  cell is :open or is_live == (cell is :live)
+  cell is :open | :soft or is_live == (cell is :live)
 }
 
 // What the artist asks of a cell.
@@ -141,6 +141,7 @@ spec fn stands_for(symbol: u8, cell: Cell) -> Bool {
     :live => symbol is '#' | '+'
     :empty => symbol == '.'
     :open => symbol is ' ' | '?'
+    :soft => false
   }
 }
 

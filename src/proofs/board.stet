@@ -110,7 +110,7 @@ spec fn is_laid_to(
       1 <= bit <= strip_width and area.left < x < area.right - 1 and area.top < y < area.bottom - 1
     if bit < end and is_cell(area, word, bit) {
       has_bit(live, bit) == (cell_at(x, y) is :live)
-        and has_bit(unknown, bit) == (cell_at(x, y) is :open)
+        and has_bit(unknown, bit) == (cell_at(x, y) is :open | :soft)
         and (is_in_view or not has_bit(checked, bit))
     } else {
       not has_bit(live | unknown | checked, bit)
