@@ -11,6 +11,7 @@ import ./drawing { Cell, Drawing }
 import ./picture { Picture }
 import ./prices { Prices }
 import ./rule { Rule }
+import ./score { Score }
 import ./strip { Strip, max_breadth }
 
 // Cells further out than this are seldom of use, so they're left to the other methods.
@@ -47,13 +48,13 @@ type Job {
   prices: Prices,
   widths: Width,
   beam: Beam? = none,
-  additions: List<Point>? = none,
+  changes: List<Point>? = none,
   is_over: Bool = false,
 }
 
 pub type Bands {
   pub readonly picture: Picture,
-  pub readonly added: Int = 0,
+  pub readonly score: Score = Score {},
   pub readonly laps: Int = 0,           // How many rounds are over.
   pub readonly stuck_at: Area? = none,  // The last cells that a beam gave up on.
   area: Area,
@@ -95,9 +96,9 @@ fn breadth_of(area: Area, is_turned: Bool) -> Int {
 pub fn Bands.is_still(self) -> Bool { @holds.all(holds => holds) }
 
 // Goes on from a picture that holds still, if it's better and no band is being searched.
-pub fn Bands.offer(edit self, picture: Picture, added: Int) {
-  if @laps == 0 or not @jobs.is_empty() or (@is_still() and @added <= added) { return }
-  (@picture, @added) = (picture, added)
+pub fn Bands.offer(edit self, picture: Picture, score: Score) {
+  if @laps == 0 or not @jobs.is_empty() or (@is_still() and @score <= score) { return }
+  (@picture, @score) = (picture, score)
   @holds.fill(true)
 }
 
@@ -213,7 +214,7 @@ fn Job.advance(edit self, work: Int) {
     done += beam.work - before
     if beam.x == length {
       path = beam.path_to(@prices.strip.live_in(length)) else panic("every path ends there")
-      @additions = additions_on(path, @prices.strip)
+      @changes = additions_on(path, @prices.strip)
       @is_over = true
     } else if beam.is_stuck {
       if @prices.refine([beam.x], more_passes) { @beam = none } else { @is_over = true }
@@ -221,21 +222,21 @@ fn Job.advance(edit self, work: Int) {
   }
 }
 
-// Takes a job's additions, unless the band already held still with fewer.
+// Takes a job's changes, unless the band already held still with a lower score.
 fn Bands.conclude(edit self, drawing: Drawing, job: Job) {
-  found = job.additions else {
+  found = job.changes else {
     @stuck_at = job.beam?.blocked_at.map(x => job.prices.strip.middles_of(x))
     return
   }
 
   window = @area_of(job.kept)
-  additions = found.filter(point => window.has(point.x, point.y))
-  before = @picture.additions_in(drawing, window)
+  changes = found.filter(point => window.has(point.x, point.y))
+  (before, after) = (@picture.score_in(drawing, window), drawing.score_of(changes))
   edit holds = @holds[job.kept.first..job.kept.end + 2]
-  if additions.size > before and holds.all(row => row) { return }
+  if after > before and holds.all(row => row) { return }
 
-  @picture.replace(drawing, window, additions)
-  @added += additions.size - before
+  @picture.replace(drawing, window, changes)
+  @score = @score.plus(after).minus(before)
   if @laps == 0 { return }
   for i, edit row in holds {
     row = job.checked.first <= job.kept.first - 1 + i < job.checked.end

@@ -2,7 +2,7 @@ import ./helpers { any_drawing, any_rule }
 import ./rule { life }
 
 fn expect_consistent(bands: Bands, rule: Rule, drawing: Drawing) {
-  expect bands.added == bands.picture.additions_in(drawing, drawing.canvas())
+  expect bands.score == bands.picture.score_in(drawing, drawing.canvas())
   if bands.is_still() { expect bands.picture.finishes(drawing, rule) }
 
   // Each row that's said to hold still does, all the way along.
@@ -21,10 +21,10 @@ test "once it has a picture, that stays finished and never gains cells" (seed: u
   (rule, drawing) = (any_rule(edit rng), any_drawing(edit rng, width, height, 0.04))
   var bands = Bands(drawing)
   while bands.laps < 4 {
-    (was_still, added) = (bands.is_still(), bands.added)
+    (was_still, score) = (bands.is_still(), bands.score)
     bands.advance(rule, drawing, 20_000)
     expect_consistent(bands, rule, drawing)
-    if was_still { expect bands.is_still() and bands.added <= added }
+    if was_still { expect bands.is_still() and bands.score <= score }
   }
 }
 
@@ -38,7 +38,7 @@ test "two rounds finish a drawing and a third trims it, whatever its margin" {
   expect_consistent(bands, life, drawing)
   expect bands.is_still()
   while bands.laps < 3 { bands.advance(life, drawing, 20_000) }
-  expect bands.added == 3 * 25
+  expect bands.score.added == 3 * 25
 }
 
 test "a band that can't be finished doesn't hold up the others" {
@@ -54,9 +54,9 @@ test "it improves a picture that it's offered" {
   var picture = Picture.of(drawing), bands = Bands(drawing)
   beehive = [(1, -1), (2, -1), (3, 0), (1, 1), (2, 1)]
   picture.replace(drawing, drawing.canvas(), beehive.map(((x, y)) => Point { x, y }))
-  bands.offer(picture, 5)
-  expect bands.is_still() and bands.added == 5
+  bands.offer(picture, Score { added: 5 })
+  expect bands.is_still() and bands.score.added == 5
   while bands.laps < 2 { bands.advance(life, drawing, 20_000) }
   expect_consistent(bands, life, drawing)
-  expect bands.added == 3
+  expect bands.score.added == 3
 }

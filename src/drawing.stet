@@ -6,6 +6,8 @@ import ./terms { drawn_at, is_read_as, is_row_of, is_symbol }
 // A soft cell is wanted live, but may be given up.
 pub type Cell = live | empty | open | soft
 
+pub fn Cell.is_drawn_live(self) -> Bool { self is :live | :soft }
+
 // The first cell of the first row is at (0, 0), so the margin has negative places. A row that's
 // shorter than the width is open from its end.
 pub data Drawing { rows: List<List<Cell>>, width: Size, margin: u16 }
@@ -64,6 +66,8 @@ pub fn Drawing.at(self, x: Int, y: Int) -> Cell {
   if not @canvas().has(x, y) { return :empty }
   if 0 <= y < @rows.size and 0 <= x < @rows[y].size { @rows[y][x] } else { :open }
 }
+
+pub fn Drawing.has_soft(self) -> Bool { @rows.any(row => row.has(:soft)) }
 
 // A picture's *changes* are the open cells that it adds, and the soft cells that it gives up.
 pub fn Drawing.score_of(self, changes: [Point]) -> Score {

@@ -82,6 +82,7 @@ pub fn Learner.new(rule: Rule, drawing: Drawing, area: Area) -> Learner {
     for x in area.left - 1..=area.right {
       cell = (y - grid.top) * width + x - grid.left
       learner.is_checked[cell] = area.has(x, y)
+      learner.was_live[cell] = drawing.at(x, y) is :soft
       match drawing.at(x, y) {
         :open | :soft => learner.agenda.add(cell)
         :live => learner.assume(i32(2 * cell + 1), :given)
@@ -118,14 +119,13 @@ pub fn Learner.advance(edit self, work: Int) {
 // Returns what it has learned and forgotten since the last call, in order.
 pub fn Learner.take_notes(edit self) -> List<Note> { replace(edit @notes, []) }
 
-// Returns the open cells that it has made live, once it has found a way for the area to hold still.
-pub fn Learner.additions(self) -> List<Point>? {
+// Returns the cells that it has changed, once it has found a way for the area to hold still.
+pub fn Learner.changes(self, drawing: Drawing) -> List<Point>? {
   if @verdict is not :possible { return none }
 
   @trail.filter_map(fact => {
-    cause = @causes[cell_of(fact)]
-    is_fixed = cause.level == 0 and cause.reason is :given
-    if fact & 1 == 1 and not is_fixed { some(@point_of(cell_of(fact))) } else { none }
+    point = @point_of(cell_of(fact))
+    if (fact & 1 == 1) != drawing.at(point.x, point.y).is_drawn_live() { some(point) } else { none }
   })
 }
 

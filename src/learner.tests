@@ -1,6 +1,6 @@
 import random
 import ./area { Point }
-import ./helpers { any_drawing, any_rule, small_drawing }
+import ./helpers { any_drawing, any_rule, small_drawing, small_soft_drawing }
 import ./plain
 import ./referee { Referee }
 import ./rule { life }
@@ -19,7 +19,8 @@ fn refuted(rule: Rule, drawing: Drawing, area: Area, max_clauses: Int = 2000) ->
 
 test "it judges any part of a drawing as the plain solver does" (seed: u64) {
   var rng = random.new(seed)
-  (rule, drawing) = (any_rule(edit rng), small_drawing(edit rng))
+  (rule, drawing) =
+    (any_rule(edit rng), each(small_drawing(edit rng), small_soft_drawing(edit rng)))
   middle = Point { x: rng.below(drawing.width), y: rng.below(drawing.rows.size) }
   area = Area.around(middle, rng.below(8)).within(drawing.reach())
   part = refuted(rule, drawing, area)
@@ -29,13 +30,14 @@ test "it judges any part of a drawing as the plain solver does" (seed: u64) {
   }
 }
 
-test "its additions finish a drawing, if any do" (seed: u64) {
+test "its changes finish a drawing, if any do" (seed: u64) {
   var rng = random.new(seed)
-  (rule, drawing) = (any_rule(edit rng), small_drawing(edit rng))
+  (rule, drawing) =
+    (any_rule(edit rng), each(small_drawing(edit rng), small_soft_drawing(edit rng)))
   var learner = Learner(rule, drawing, drawing.reach())
   while learner.verdict is :running { learner.advance(100) }
-  match learner.additions() {
-    some(additions) => expect plain.is_solution(rule, drawing, additions)
+  match learner.changes(drawing) {
+    some(changes) => expect plain.is_solution(rule, drawing, changes)
     none => expect plain.fewest_additions(rule, drawing) is none
   }
 }

@@ -2,7 +2,7 @@
 //
 // It keeps one picture, and searches a small window of it at a time, with all else held fixed.
 // First it repairs each cell that would change, without unsettling any other. Then it goes round
-// and round the additions, trying to do without each.
+// and round the changes, trying to do without each.
 import random
 import ./area { Area, Point }
 import ./board { Board }
@@ -17,12 +17,12 @@ type Attempt { window: Area, search: Search, allowance: Int }
 
 pub type Mender {
   pub readonly picture: Picture,
-  pub readonly added: Int = 0,
+  pub readonly score: Score = Score {},
   pub readonly is_still: Bool = false,
   pub readonly cursor: Point,  // Until the picture holds still, every cell before this one does.
   // How many attempts to repair the cell at the cursor have failed.
   pub readonly failures: Int = 0,
-  laps: Int = 0,  // How often the cursor has been round the additions.
+  laps: Int = 0,  // How often the cursor has been round the changes.
   attempt: Attempt? = none,
   rng: random.Rng = random.new(1),
   work: Int = 0,
@@ -34,14 +34,14 @@ pub fn Mender.new(drawing: Drawing) -> Mender {
 }
 
 // Goes on from a solution that was found another way.
-pub fn Mender.adopt(edit self, drawing: Drawing, additions: [Point]) {
-  @replace(drawing, drawing.canvas(), additions)
+pub fn Mender.adopt(edit self, drawing: Drawing, changes: [Point]) {
+  @replace(drawing, drawing.canvas(), changes)
   @go_on_from_still()
 }
 
-// The same, for a whole picture with so many additions.
-pub fn Mender.adopt_picture(edit self, picture: Picture, added: Int) {
-  (@picture, @added) = (picture, added)
+// The same, for a whole picture with this score.
+pub fn Mender.adopt_picture(edit self, picture: Picture, score: Score) {
+  (@picture, @score) = (picture, score)
   @go_on_from_still()
 }
 
@@ -63,7 +63,7 @@ pub fn Mender.advance(edit self, rule: Rule, drawing: Drawing, work: Int) {
       }
     } else if not @is_still and not @picture.holds_at(rule, @cursor.x, @cursor.y) {
       @attempt = @repair(rule, drawing)
-    } else if @is_still and @picture.is_addition(drawing, @cursor.x, @cursor.y) {
+    } else if @is_still and @picture.is_changed(drawing, @cursor.x, @cursor.y) {
       @attempt = @trim(rule, drawing)
     } else {
       @move_on(drawing.reach())
@@ -82,7 +82,7 @@ fn Mender.move_on(edit self, reach: Area) {
   @laps += 1
 }
 
-// Each failure makes the next attempt likely to be wider, longer and freer with additions.
+// Each failure makes the next attempt likely to be wider, longer and freer with changes.
 fn Mender.repair(edit self, rule: Rule, drawing: Drawing) -> Attempt {
   radius = 2 + @rng.below(2 + @failures.isqrt())
   window = @window(drawing, radius)
@@ -94,28 +94,30 @@ fn Mender.repair(edit self, rule: Rule, drawing: Drawing) -> Attempt {
     (x, y) => goal.has(x, y) or @picture.holds_at(rule, x, y),
   )
 
-  limit = @picture.additions_in(drawing, window) + 6 + @rng.below(1 + 4 * @failures.isqrt())
-  @work += 2 * window.width() * window.height()
-  Attempt {
-    window,
-    search: Search(board, Score { added: limit }),
-    allowance: 2000 * (1 + @failures.isqrt()),
+  leeway = Score {
+    given_up: if board.has_soft() { @failures.isqrt() } else { 0 },
+    added: 6 + @rng.below(1 + 4 * @failures.isqrt()),
   }
+
+  limit = @picture.score_in(drawing, window).plus(leeway)
+  @work += 2 * window.width() * window.height()
+  Attempt { window, search: Search(board, limit), allowance: 2000 * (1 + @failures.isqrt()) }
 }
 
-// Looks for another way to finish the window, with the cell at the cursor empty. One that's only as
-// good is taken too, since it may leave room for a saving nearby.
+// Looks for another way to finish the window, with the cell at the cursor as drawn. One that's only
+// as good is taken too, since it may leave room for a saving nearby.
 fn Mender.trim(edit self, rule: Rule, drawing: Drawing) -> Attempt {
   window = @window(drawing, 2 + @rng.below(2 + @laps.bit_width()))
+  drawn = if drawing.at(@cursor.x, @cursor.y) is :soft { Cell.live } else { :empty }
   board = Board(
     rule,
     window.grown(1),
-    (x, y) => if Point { x, y } == @cursor { Cell.empty } else { @cell_at(drawing, window, x, y) },
+    (x, y) => if Point { x, y } == @cursor { drawn } else { @cell_at(drawing, window, x, y) },
     (_, _) => true,
   )
 
   @work += window.width() * window.height()
-  search = Search(board, Score { added: @picture.additions_in(drawing, window) })
+  search = Search(board, @picture.score_in(drawing, window))
   Attempt { window, search, allowance: 1000 * (1 + @laps) }
 }
 
@@ -128,8 +130,8 @@ fn Mender.window(edit self, drawing: Drawing, radius: Int) -> Area {
 
 fn Mender.conclude(edit self, drawing: Drawing) {
   attempt = @attempt.take() else return
-  if attempt.search.best is some(additions) {
-    @replace(drawing, attempt.window, additions)
+  if attempt.search.best is some(changes) {
+    @replace(drawing, attempt.window, changes)
     @failures = 0
   } else if not @is_still {
     @failures += 1
@@ -138,10 +140,10 @@ fn Mender.conclude(edit self, drawing: Drawing) {
   if @is_still { @move_on(drawing.reach()) }
 }
 
-// Puts these additions in place of those that are in the window.
-fn Mender.replace(edit self, drawing: Drawing, window: Area, additions: [Point]) {
-  @added += additions.size - @picture.additions_in(drawing, window)
-  @picture.replace(drawing, window, additions)
+// Puts these changes in place of those that are in the window.
+fn Mender.replace(edit self, drawing: Drawing, window: Area, changes: [Point]) {
+  @score = @score.plus(drawing.score_of(changes)).minus(@picture.score_in(drawing, window))
+  @picture.replace(drawing, window, changes)
 }
 
 fn Mender.cell_at(self, drawing: Drawing, window: Area, x: Int, y: Int) -> Cell {

@@ -1,21 +1,22 @@
-import ./helpers { any_drawing, any_rule }
+import ./helpers { any_drawing, any_rule, softened }
 import ./rule { life }
 
 fn expect_consistent(mender: Mender, rule: Rule, drawing: Drawing) {
-  expect mender.added == mender.picture.additions_in(drawing, drawing.canvas())
+  expect mender.score == mender.picture.score_in(drawing, drawing.canvas())
   if mender.is_still { expect mender.picture.finishes(drawing, rule) }
 }
 
-test "once it has a picture, that stays finished and never gains cells" (seed: u64) {
+test "once it has a picture, that stays finished and never gets worse" (seed: u64) {
   var rng = random.new(seed)
   rule = any_rule(edit rng)
-  drawing = Drawing { ..any_drawing(edit rng, 14, 10, 0.1), margin: u16(rng.below(3)) }
+  hard = Drawing { ..any_drawing(edit rng, 14, 10, 0.1), margin: u16(rng.below(3)) }
+  drawing = each(hard, softened(edit rng, hard))
   var mender = Mender(drawing)
   for _ in 0..30 {
-    (was_still, added) = (mender.is_still, mender.added)
+    (was_still, score) = (mender.is_still, mender.score)
     mender.advance(rule, drawing, 700)
     expect_consistent(mender, rule, drawing)
-    if was_still { expect mender.is_still and mender.added <= added }
+    if was_still { expect mender.is_still and mender.score <= score }
   }
 }
 
@@ -25,7 +26,7 @@ test "it finishes a drawing that's several strips wide" {
   var mender = Mender(drawing)
   mender.advance(life, drawing, 200_000)
   expect_consistent(mender, life, drawing)
-  expect mender.is_still and mender.added == 3 * 60
+  expect mender.is_still and mender.score.added == 3 * 60
 }
 
 test "it trims a wasteful solution" {
@@ -36,7 +37,7 @@ test "it trims a wasteful solution" {
   mender.adopt(drawing, (beehive[..] + stray_block).map(((x, y)) => Point { x, y }))
   expect_consistent(mender, life, drawing)
   mender.advance(life, drawing, 20_000)
-  expect mender.added == 3
+  expect mender.score.added == 3
 }
 
 test "it stays beside a cell that can't be repaired" {
@@ -45,4 +46,17 @@ test "it stays beside a cell that can't be repaired" {
   mender.advance(life, drawing, 20_000)
   expect not mender.is_still and mender.failures > 0
   expect Area.around(Point { x: 10, y: 1 }, 2).has(mender.cursor.x, mender.cursor.y)
+}
+
+test "it gives up a soft cell that can't be kept, and wins back one that can" {
+  var drawing = Drawing.parse("#         #\n         ###\n          #", 2)
+  (drawing.rows[0][0], drawing.rows[1][10]) = (:soft, :soft)
+  var mender = Mender(drawing)
+  if each(false, true) {
+    mender.adopt(drawing, [Point { x: 0, y: 0 }, Point { x: 10, y: 1 }])
+  }
+
+  mender.advance(life, drawing, 20_000)
+  expect_consistent(mender, life, drawing)
+  expect mender.is_still and mender.score == Score { given_up: 1, added: 3 }
 }

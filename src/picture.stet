@@ -3,19 +3,20 @@
 import ./area { Area, Point }
 import ./drawing { Drawing }
 import ./rule { Count, Rule }
+import ./score { Score }
 import ./terms {
-  additions_along, additions_within, allows, drawn_at, is_added_at, is_finished, is_still_at,
-  live_at,
+  additions_along, additions_within, allows, drawn_at, is_finished, is_still_at, live_at,
+  losses_along, losses_within,
 }
 
 // rows[0][0] is the top left cell of the canvas. Every cell that has no place in rows is empty.
 pub data Picture { canvas: Area, rows: List<List<Bool>> }
 
-// Returns the drawing with nothing added.
+// Returns the drawing with nothing changed.
 pub fn Picture.of(drawing: Drawing) -> Picture {
   canvas = drawing.canvas()
   rows = List.filled_by(canvas.height(), y => {
-    List.filled_by(canvas.width(), x => drawing.at(canvas.left + x, canvas.top + y) is :live)
+    List.filled_by(canvas.width(), x => drawing.at(canvas.left + x, canvas.top + y).is_drawn_live())
   })
 
   Picture { canvas, rows }
@@ -28,40 +29,46 @@ pub fn Picture.is_live(self, x: Int, y: Int) -> Bool {
   @canvas.has(x, y) and row < @rows.size and column < @rows[row].size and @rows[row][column]
 }
 
-// Puts these additions in place of those that are in the window.
-pub fn Picture.replace(edit self, drawing: Drawing, window: Area, additions: [Point]) {
+// Puts these changes in place of those that are in the window.
+pub fn Picture.replace(edit self, drawing: Drawing, window: Area, changes: [Point]) {
   for y in window.top..window.bottom {
     edit row = @rows[y - @canvas.top]
-    for x in window.left..window.right { row[x - @canvas.left] = drawing.at(x, y) is :live }
+    for x in window.left..window.right { row[x - @canvas.left] = drawing.at(x, y).is_drawn_live() }
   }
 
-  for point in additions { @rows[point.y - @canvas.top][point.x - @canvas.left] = true }
+  for point in changes {
+    @rows[point.y - @canvas.top][point.x - @canvas.left] = drawing.at(point.x, point.y) is not :soft
+  }
 }
 
-pub fn Picture.is_addition(self, drawing: Drawing, x: Int, y: Int) -> Bool {
-  claim result == is_added_at(drawing, self, x, y)
-
-  @is_live(x, y) and drawing.at(x, y) is not :live
+pub fn Picture.is_changed(self, drawing: Drawing, x: Int, y: Int) -> Bool {
+  @is_live(x, y) != drawing.at(x, y).is_drawn_live()
 }
 
-pub fn Picture.additions_in(self, drawing: Drawing, window: Area) -> Int {
-  claim result == additions_within(drawing, self, window)
+pub fn Picture.score_in(self, drawing: Drawing, window: Area) -> Score {
+  claim result.given_up == losses_within(drawing, self, window)
+  claim result.added == additions_within(drawing, self, window)
 
-  var count = 0
+  var score = Score {}
   for y in window.top..window.bottom {
-    count += @additions_in_row(drawing, y, window.left, window.right)
+    score = score.plus(@score_in_row(drawing, y, window.left, window.right))
   }
 
-  count
+  score
 }
 
-fn Picture.additions_in_row(self, drawing: Drawing, y: Int, left: Int, right: Int) -> Int {
-  claim result == additions_along(drawing, self, y, left, right)
+fn Picture.score_in_row(self, drawing: Drawing, y: Int, left: Int, right: Int) -> Score {
+  claim result.given_up == losses_along(drawing, self, y, left, right)
+  claim result.added == additions_along(drawing, self, y, left, right)
 
-  var count = 0
-  for x in left..right { count += Int(@is_addition(drawing, x, y)) }
+  var given_up = 0, added = 0
+  for x in left..right {
+    (cell, is_live) = (drawing.at(x, y), @is_live(x, y))
+    given_up += Int(cell is :soft and not is_live)
+    added += Int(is_live and not cell.is_drawn_live())
+  }
 
-  count
+  Score { given_up, added }
 }
 
 // Says whether one step of the rule leaves this cell as it is.

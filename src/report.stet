@@ -29,7 +29,7 @@ pub fn Report.of(outcome: Outcome, drawing: Drawing) -> Report {
     :stopped_with(found, floor) => Report {
       picture: draw_picture(found, drawing),
       verdict: "stopped early: it holds still with {added(found, drawing)} added, but fewer may do"
-        + if floor > 0 { " (it takes at least {floor.with_commas()})" } else { "" },
+        + if floor.added > 0 { " (it takes at least {floor.added.with_commas()})" } else { "" },
       exit_code: 3,
     }
     :stopped_at(trouble) => Report {
@@ -41,7 +41,7 @@ pub fn Report.of(outcome: Outcome, drawing: Drawing) -> Report {
 }
 
 fn added(found: Picture, drawing: Drawing) -> Text {
-  found.additions_in(drawing, found.canvas).with_noun("cell", "cells")
+  found.score_in(drawing, found.canvas).added.with_noun("cell", "cells")
 }
 
 // Places are those of the artist's file, so the margin above and to the left is at 0 and below.
@@ -105,7 +105,11 @@ pub spec fn Report.tells(self, outcome: Outcome, drawing: Drawing) -> Bool {
         == "stopped early: it holds still with "
           + cells(additions(drawing, found))
           + " added, but fewer may do"
-          + if floor > 0 { " (it takes at least " + decimal_with_commas(floor) + ")" } else { "" }
+          + if floor.added > 0 {
+            " (it takes at least " + decimal_with_commas(floor.added) + ")"
+          } else {
+            ""
+          }
     :impossible(area) => @exit_code == 1
       and @picture == trouble_text(drawing, area)
       and @verdict == "impossible: the marked area can't hold still (" + place(area) + ")"

@@ -2,6 +2,7 @@ import random
 import ./area { Point }
 import ./helpers { any_rule, small_drawing }
 import ./plain
+import ./score { Score }
 import ./solver { Solver }
 
 test "the printed picture is a minimal solution, and its verdict counts the additions" (seed: u64) {
@@ -34,7 +35,7 @@ test "the printed picture is a minimal solution, and its verdict counts the addi
 test "an early stop is worded as one, with or without a picture" {
   drawing = Drawing.parse("#?\n??", 0)
   block = Picture.of(Drawing.parse("##\n##", 0))
-  expect Report.of(:stopped_with(block, 2), drawing) == Report {
+  expect Report.of(:stopped_with(block, Score { added: 2 }), drawing) == Report {
     picture: "#+\n++\n",
     verdict: "stopped early: it holds still with 3 cells added, but fewer may do (it takes at least 2)",
     exit_code: 3,

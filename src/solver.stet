@@ -48,10 +48,10 @@ pub type Outcome =
   | minimal(Picture)
   | impossible(Area)  // These cells can't all hold still.
   | space_fills  // It's impossible for any drawing, since cells are born with no neighbors.
-  | stopped_with(Picture, floor: Int)  // No picture has fewer additions than the floor.
+  | stopped_with(Picture, floor: Score)  // No picture scores less than the floor.
   | stopped_at(Area)  // There's no picture yet, and this is where the work had got to.
 
-// All that an outcome says is true, except perhaps that no picture adds fewer cells.
+// All that an outcome says is true, except perhaps that no picture scores less.
 pub spec fn Outcome.is_true_of(self, rule: Rule, drawing: Drawing) -> Bool {
   match self {
     :minimal(found) | :stopped_with(found, _) => terms.is_finished(rule, drawing, found)
@@ -71,9 +71,9 @@ pub type Solver {
   sweep: Sweep?,
   line: Line?,
   bands: Bands?,
-  mender: Mender,  // It keeps the best picture so far, whichever method found that.
-  floor: Int = 0,  // Completed searches have ruled out every picture with fewer additions.
-  trouble: Trouble? = none,  // It's set once a completed search has found no picture.
+  mender: Mender,              // It keeps the best picture so far, whichever method found that.
+  floor: Score = Score {},     // Completed searches have ruled out every picture that scores less.
+  trouble: Trouble? = none,    // It's set once a completed search has found no picture.
   last_cursor: Point? = none,  // Where the mender was last stuck.
   last_suspect: Area? = none,
   inquiry: Trial? = none,  // It asks whether the area around that suspect can hold still.
@@ -83,11 +83,17 @@ pub type Solver {
 
 pub fn Solver.new(rule: Rule, take drawing: Drawing) -> Solver {
   search = Search(Board.of(rule, drawing, drawing.reach()), no_limit)
-  sweep = Sweep.of(rule, drawing, drawing.reach())
+  is_hard = not drawing.has_soft()
+  sweep = if is_hard { Sweep.of(rule, drawing, drawing.reach()) } else { none }
   cells = drawing.canvas().width() * drawing.canvas().height()
-  strip = if cells <= max_line_cells { Strip.of(rule, drawing) } else { none }
+  strip = if is_hard and cells <= max_line_cells { Strip.of(rule, drawing) } else { none }
   is_broad = strip is none or (strip?.rows else 0) > broad_line
-  bands = if is_broad and is_worth_banding(drawing) { some(Bands(drawing)) } else { none }
+  bands = if is_hard and is_broad and is_worth_banding(drawing) {
+    some(Bands(drawing))
+  } else {
+    none
+  }
+
   effort = if bands is none { Effort {} } else { broad_effort }
   line = strip.map(whole => Line(whole, effort))
   Solver { rule, search, sweep, line, bands, mender: Mender(drawing), drawing }
@@ -95,7 +101,7 @@ pub fn Solver.new(rule: Rule, take drawing: Drawing) -> Solver {
 
 pub fn Solver.is_done(self) -> Bool {
   if @trouble is some(found) { return found.is_settled() }
-  @rule.births[0] or (@mender.is_still and @mender.added == @floor)
+  @rule.births[0] or (@mender.is_still and @mender.score == @floor)
 }
 
 // Bands or a line that are going well get much further than the other methods. So those only get a
@@ -135,10 +141,10 @@ fn Solver.are_bands_leading(self) -> Bool {
 
 fn Solver.run_bands(edit self) {
   edit bands = @bands else return
-  if @mender.is_still { bands.offer(@mender.picture, @mender.added) }
+  if @mender.is_still { bands.offer(@mender.picture, @mender.score) }
   bands.advance(@rule, @drawing, band_work)
-  if bands.is_still() and (not @mender.is_still or bands.added < @mender.added) {
-    @mender.adopt_picture(bands.picture, bands.added)
+  if bands.is_still() and (not @mender.is_still or bands.score < @mender.score) {
+    @mender.adopt_picture(bands.picture, bands.score)
   }
 
   // The longer they've been stuck, the more widespread the trouble may be.
@@ -160,7 +166,7 @@ fn Solver.sweep_keeps_pace(edit self) -> Bool {
 fn Solver.run_line(edit self) {
   edit line = @line else return
   line.advance(line_work)
-  @floor = max(@floor, line.floor)
+  @floor = max(@floor, Score { added: line.floor })
   (is_finished, blocked_at) = (line.is_finished(), line.blocked_at())
   if line.best is some(additions) { @offer(additions) }
   if is_finished {
@@ -194,8 +200,8 @@ fn Solver.run_inquiry(edit self) {
     :undecided => @inquiry = trial
     :refuted(found) => @trouble = Trouble(found, trial.work())
     // An inquiry into the whole drawing ends with a picture, which no other method may find.
-    :let_off => if trial.area == @drawing.reach() and trial.additions() is some(additions) {
-      @offer(additions)
+    :let_off => if trial.area == @drawing.reach() and trial.changes(@drawing) is some(changes) {
+      @offer(changes)
     }
   }
 }
@@ -203,17 +209,17 @@ fn Solver.run_inquiry(edit self) {
 fn Solver.run_search(edit self, work: Int) {
   claim @search.is_complete or (@floor == old @floor and identical(@trouble, old @trouble))
 
-  if @mender.is_still { @search.must_beat(Score { added: @mender.added }) }
+  if @mender.is_still { @search.must_beat(@mender.score) }
 
   // On a huge board one node outlasts a turn, so the search then sits out until it has paid for it.
   @search_allowance += work
   @search.advance(@search_allowance - @search.work())
-  if @search.best is some(additions) { @offer(additions) }
+  if @search.best is some(changes) { @offer(changes) }
   if not @search.is_complete { return }
 
-  // The search's limit was one less than the best picture's additions, if there is one.
+  // The search's limit was one addition less than the best picture's score, if there is one.
   if @mender.is_still {
-    @floor = @search.limit.added + 1
+    @floor = @search.limit.plus(Score { added: 1 })
   } else {
     // On a large drawing, the last conflict is a much quicker start than all of it.
     found = @refuted_near(@search.board.last_conflict) else :unchecked(@drawing.reach())
@@ -224,7 +230,7 @@ fn Solver.run_search(edit self, work: Int) {
 fn Solver.run_sweep(edit self, work: Int) {
   edit sweep = @sweep else return
   sweep.advance(work)
-  @floor = max(@floor, sweep.floor())
+  @floor = max(@floor, Score { added: sweep.floor() })
   match sweep.progress {
     :running => {}
     :solved(additions) => @offer(additions)
@@ -232,8 +238,10 @@ fn Solver.run_sweep(edit self, work: Int) {
   }
 }
 
-fn Solver.offer(edit self, additions: [Point]) {
-  if not @mender.is_still or additions.size < @mender.added { @mender.adopt(@drawing, additions) }
+fn Solver.offer(edit self, changes: [Point]) {
+  if not @mender.is_still or @drawing.score_of(changes) < @mender.score {
+    @mender.adopt(@drawing, changes)
+  }
 }
 
 fn Solver.refuted_near(self, point: Point?) -> Evidence? {
@@ -255,14 +263,14 @@ pub fn Solver.outcome(self) -> Outcome {
   claim result.is_true_of(@rule, @drawing)
 
   // The verdict goes by the picture's own cells, and not by the mender's count of them.
-  claim if result is :minimal(found) { terms.additions(@drawing, found) == @floor }
+  claim if result is :minimal(found) { terms.score(@drawing, found) == @floor }
   claim if result is :stopped_with(found, floor) {
-    floor == @floor and floor < terms.additions(@drawing, found)
+    floor == @floor and floor < terms.score(@drawing, found)
   }
 
   // So if the floor is a true one, no picture beats one that's called minimal.
   claim if result is :minimal(found) and terms.takes_at_least(@rule, @drawing, @floor) {
-    terms.takes_at_least(@rule, @drawing, terms.additions(@drawing, found))
+    terms.takes_at_least(@rule, @drawing, terms.score(@drawing, found))
   }
 
   // A search that's done never says that it stopped early. One that isn't always does, unless it
@@ -286,8 +294,8 @@ pub fn Solver.outcome(self) -> Outcome {
 
   found = @mender.picture
   if not found.finishes(@drawing, @rule) { panic("the best picture failed its check") }
-  added = found.additions_in(@drawing, found.canvas)
-  if added != @mender.added { panic("the best picture's additions were miscounted") }
-  if added < @floor { panic("the best picture has fewer additions than the floor") }
-  if added == @floor { :minimal(found) } else { :stopped_with(found, @floor) }
+  score = found.score_in(@drawing, found.canvas)
+  if score != @mender.score { panic("the best picture's changes were miscounted") }
+  if score < @floor { panic("the best picture scores less than the floor") }
+  if score == @floor { :minimal(found) } else { :stopped_with(found, @floor) }
 }

@@ -1,58 +1,58 @@
 import random
 import sim
 import tasks
-import ./helpers { any_drawing, any_rule, crowded_word, small_drawing }
+import ./helpers { any_drawing, any_rule, crowded_word, small_drawing, small_soft_drawing }
 import ./plain
 import ./rule { life }
 
-fn additions_in(found: Picture, drawing: Drawing) -> List<Point> {
-  var additions = List<Point>()
+fn changes_in(found: Picture, drawing: Drawing) -> List<Point> {
+  var changes = List<Point>()
   for y in found.canvas.top..found.canvas.bottom {
     for x in found.canvas.left..found.canvas.right {
-      if found.is_live(x, y) and drawing.at(x, y) is not :live { additions.push(Point { x, y }) }
+      if found.is_live(x, y) != (drawing.at(x, y) is :live | :soft) { changes.push(Point { x, y }) }
     }
   }
 
-  additions
+  changes
 }
 
 // Checks what the artist would be told at this point, given the true answer.
-fn expect_honest(solver: Solver, fewest: Int?) {
+fn expect_honest(solver: Solver, best: Score?) {
   (rule, drawing) = (solver.rule, solver.drawing)
   match solver.outcome() {
     :minimal(found) => {
-      additions = additions_in(found, drawing)
-      expect plain.is_solution(rule, drawing, additions) and additions.size == fewest
+      changes = changes_in(found, drawing)
+      expect plain.is_solution(rule, drawing, changes) and drawing.score_of(changes) == best
     }
     :stopped_with(found, floor) => {
-      expect plain.is_solution(rule, drawing, additions_in(found, drawing))
-      expect fewest is some(count) and floor <= count and not solver.is_done()
+      expect plain.is_solution(rule, drawing, changes_in(found, drawing))
+      expect best is some(score) and floor <= score and not solver.is_done()
     }
-    :impossible(area) =>
-      expect fewest is none and plain.fewest_additions(rule, drawing, area) is none
+    :impossible(area) => expect best is none and plain.fewest_additions(rule, drawing, area) is none
     :space_fills => expect rule.births[0]
     :stopped_at(_) => expect not solver.is_done()
   }
 }
 
-fn expect_honest_at_every_turn(rule: Rule, drawing: Drawing, fewest: Int?) {
+fn expect_honest_at_every_turn(rule: Rule, drawing: Drawing, best: Score?) {
   var solver = Solver(rule, drawing)
-  expect_honest(solver, fewest)
+  expect_honest(solver, best)
   while not solver.is_done() {
     solver.take_turn()
-    expect_honest(solver, fewest)
+    expect_honest(solver, best)
   }
 }
 
 test "wherever it's stopped, what it says agrees with the plain solver" (seed: u64) {
   var rng = random.new(seed)
-  (rule, drawing) = (any_rule(edit rng), small_drawing(edit rng))
-  expect_honest_at_every_turn(rule, drawing, plain.fewest_additions(rule, drawing))
+  (rule, drawing) =
+    (any_rule(edit rng), each(small_drawing(edit rng), small_soft_drawing(edit rng)))
+  expect_honest_at_every_turn(rule, drawing, plain.best_score(rule, drawing))
 }
 
 // The dots are too far apart to share any cells, and each needs three.
 test "and on a drawing that takes many turns" {
-  expect_honest_at_every_turn(life, Drawing.parse("#       ".repeat(12), 3), 36)
+  expect_honest_at_every_turn(life, Drawing.parse("#       ".repeat(12), 3), Score { added: 36 })
 }
 
 // Propagation alone doesn't refute the corner, and the search is lost among the dots above it.
@@ -68,11 +68,11 @@ test "trouble is found in a large drawing, behind much that's easy" {
   expect solver.outcome() is :impossible(area) and area.top >= 62 and area.right <= 9
 }
 
-fn swept(rule: Rule, drawing: Drawing) -> Int? {
+fn swept(rule: Rule, drawing: Drawing) -> Score? {
   var sweep = Sweep.of(rule, drawing, drawing.reach()) else panic("it's narrow")
   while sweep.progress is :running { sweep.advance(1000) }
   :solved(additions) = sweep.progress else return none
-  additions.size
+  Score { added: additions.size }
 }
 
 // These outlast the search's first moment. The sweep is taken away, so that it's an outside check.
@@ -80,16 +80,16 @@ test "on longer drawings, what it says at every turn agrees with the sweep" (see
   var rng = random.new(seed)
   rule = any_rule(edit rng)
   drawing = Drawing { ..any_drawing(edit rng, 30, 4, 0.15), margin: 1 }
-  fewest = swept(rule, drawing)
+  best = swept(rule, drawing)
   var solver = Solver { ..Solver(rule, drawing), sweep: none }
   while not solver.is_done() {
     solver.take_turn()
     if solver.outcome() is :impossible(area) {
       var sweep = Sweep.of(rule, drawing, area) else panic("it's narrow")
       while sweep.progress is :running { sweep.advance(1000) }
-      expect fewest is none and sweep.progress is :impossible
+      expect best is none and sweep.progress is :impossible
     } else {
-      expect_honest(solver, fewest)
+      expect_honest(solver, best)
     }
   }
 }
@@ -99,7 +99,7 @@ test "and where bands go first, and a line then shows their picture to be minima
   drawing =
     Drawing.parse(("##      #       ".repeat(2) + "\n##              ##\n\n\n\n\n\n").repeat(3), 1)
   expect Solver(life, drawing).are_bands_leading()
-  expect_honest_at_every_turn(life, drawing, 18)
+  expect_honest_at_every_turn(life, drawing, Score { added: 18 })
 }
 
 // The beam is too narrow to get far, and there's no sweep to take over from it.
@@ -173,8 +173,8 @@ test "a wrong picture, a wrong count or a floor above the picture is never repor
     ("##\n##", 3, 4, true),
   )
 
-  var solver = Solver { ..Solver(life, drawing), floor }
-  solver.mender.adopt_picture(Picture.of(Drawing.parse(picture, 0)), added)
+  var solver = Solver { ..Solver(life, drawing), floor: Score { added: floor } }
+  solver.mender.adopt_picture(Picture.of(Drawing.parse(picture, 0)), Score { added })
   expect is_refused(solver) == is_wrong
 }
 

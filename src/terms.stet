@@ -4,6 +4,7 @@ import ./area { Area }
 import ./drawing { Cell, Drawing }
 import ./picture { Picture }
 import ./rule { Rule }
+import ./score { Score }
 
 // The picture is an answer to the drawing.
 pub spec fn is_finished(rule: Rule, drawing: Drawing, picture: Picture) -> Bool {
@@ -41,14 +42,39 @@ spec fn is_still_in(rule: Rule, picture: Picture, area: Area) -> Bool {
   }
 }
 
-// No answer to the drawing adds fewer cells than this.
-pub spec fn takes_at_least(rule: Rule, drawing: Drawing, floor: Int) -> Bool {
+// No answer to the drawing gives up fewer cells than this, or gives up as many and adds fewer.
+pub spec fn takes_at_least(rule: Rule, drawing: Drawing, floor: Score) -> Bool {
   every other: Picture {
-    if is_finished(rule, drawing, other) { additions(drawing, other) >= floor }
+    if is_finished(rule, drawing, other) {
+      losses(drawing, other) > floor.given_up
+        or (losses(drawing, other) == floor.given_up and additions(drawing, other) >= floor.added)
+    }
   }
 }
 
-// How many cells are live that weren't drawn so.
+pub spec fn score(drawing: Drawing, picture: Picture) -> Score {
+  Score { given_up: losses(drawing, picture), added: additions(drawing, picture) }
+}
+
+// How many soft cells are given up.
+pub spec fn losses(drawing: Drawing, picture: Picture) -> Int {
+  losses_within(drawing, picture, rectangle(drawing, drawing.margin))
+}
+
+pub spec fn losses_within(drawing: Drawing, picture: Picture, area: Area) -> Int {
+  range_list(area.top, area.bottom)
+    .sum(y => { losses_along(drawing, picture, y, area.left, area.right) })
+}
+
+pub spec fn losses_along(drawing: Drawing, picture: Picture, y: Int, left: Int, right: Int) -> Int {
+  range_list(left, right).count(x => is_given_up_at(drawing, picture, x, y))
+}
+
+pub spec fn is_given_up_at(drawing: Drawing, picture: Picture, x: Int, y: Int) -> Bool {
+  drawn_at(drawing, x, y) is :soft and not live_at(picture, x, y)
+}
+
+// How many cells are live that weren't drawn so, as fixed or as soft.
 pub spec fn additions(drawing: Drawing, picture: Picture) -> Int {
   additions_within(drawing, picture, picture.canvas)
 }
@@ -69,7 +95,7 @@ pub spec fn additions_along(
 }
 
 pub spec fn is_added_at(drawing: Drawing, picture: Picture, x: Int, y: Int) -> Bool {
-  live_at(picture, x, y) and drawn_at(drawing, x, y) is not :live
+  live_at(picture, x, y) and drawn_at(drawing, x, y) is :open | :empty
 }
 
 pub spec fn is_still_at(rule: Rule, picture: Picture, x: Int, y: Int) -> Bool {

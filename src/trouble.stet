@@ -68,10 +68,10 @@ pub fn Trial.work(self) -> Int {
   }
 }
 
-// The additions with which the area holds still, if it has found some.
-pub fn Trial.additions(self) -> List<Point>? {
+// The changes with which the area holds still, if it has found some.
+pub fn Trial.changes(self, drawing: Drawing) -> List<Point>? {
   match @method {
-    :learning(learner, _) => learner.additions()
+    :learning(learner, _) => learner.changes(drawing)
     :searching(search) => search.best
   }
 }
