@@ -15,21 +15,27 @@ pub data Drawing { rows: List<List<Cell>>, width: Size, margin: u16 }
 // The line and the column count from 1.
 pub data UnknownSymbol { line: Int, column: Int }
 
-// A + is live so that a finished picture can be used as a drawing.
-table cell_of(symbol: u8) -> Cell? {
-  '#' or '+' => :live
-  '.'        => :empty
-  ' ' or '?' => :open
-  else       => none
+// A + is live and a - is empty so that a finished picture can be used as a drawing.
+table cell_of(symbol: u8, is_soft: Bool) -> Cell? {
+  '#'        | true => :soft
+  'o'        | _    => :soft
+  '#' or '+' | _    => :live
+  '.' or '-' | _    => :empty
+  ' ' or '?' | _    => :open
+  _          | _    => none
 }
 
-pub fn Drawing.parse(text: Str, margin: u16) -> Drawing {
+// If `is_soft` is set, every # is read as an o.
+pub fn Drawing.parse(text: Str, margin: u16, is_soft: Bool = false) -> Drawing {
   spec lines = text.lines()
   claim succeeds == every line in lines {
     every symbol in line.bytes { is_symbol(symbol) }
   }
 
-  claim if succeeds { is_read_as(lines, result) and result.margin == margin }
+  claim if succeeds {
+    is_read_as(lines, is_soft, result) and result.margin == margin
+  }
+
   claim if fails unknown {
     1 <= unknown.line <= lines.size
       and lines[unknown.line - 1].bytes.get(unknown.column - 1) is some(symbol)
@@ -40,9 +46,9 @@ pub fn Drawing.parse(text: Str, margin: u16) -> Drawing {
   for y, line in text.lines() {
     var row = List<Cell>()
     for x, symbol in line.bytes {
-      invariant is_row_of(line.bytes[..x], row)
+      invariant is_row_of(line.bytes[..x], is_soft, row)
 
-      row.push(cell_of(symbol) else fail UnknownSymbol { line: y + 1, column: x + 1 })
+      row.push(cell_of(symbol, is_soft) else fail UnknownSymbol { line: y + 1, column: x + 1 })
     }
 
     width = max(width, row.size)
@@ -67,7 +73,11 @@ pub fn Drawing.at(self, x: Int, y: Int) -> Cell {
   if 0 <= y < @rows.size and 0 <= x < @rows[y].size { @rows[y][x] } else { :open }
 }
 
-pub fn Drawing.has_soft(self) -> Bool { @rows.any(row => row.has(:soft)) }
+pub fn Drawing.has_soft(self) -> Bool {
+  claim result == terms.has_soft(self)
+
+  @rows.any(row => row.has(:soft))
+}
 
 // A picture's *changes* are the open cells that it adds, and the soft cells that it gives up.
 pub fn Drawing.score_of(self, changes: [Point]) -> Score {

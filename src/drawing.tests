@@ -1,5 +1,7 @@
 test "each symbol gives its cell" {
-  expect Drawing.parse("#+. ?", 0).rows == [[:live, :live, :empty, :open, :open]]
+  expect Drawing.parse("#+. ?o-", 0).rows == [[:live, :live, :empty, :open, :open, :soft, :empty]]
+  expect Drawing.parse("#+. ?o-", 0, is_soft: true).rows
+    == [[:soft, :live, :empty, :open, :open, :soft, :empty]]
 }
 
 test "short rows and the margin are open, and all beyond is empty" {

@@ -13,11 +13,13 @@ import ./terms
 
 // Adds as few cells as it can to a drawing, so that it holds still under a cell rule.
 //
-// In the drawing, # must be live, . must be empty, and a space or ? may be either.
+// In the drawing, # must be live, . must be empty, and a space or ? may be either. An o should
+// be live, but is given up if it has to be.
 data Options {
   file: cli.FileOrDash?,   // the drawing, or else standard input
   rule: Rule = life,       // the neighbor counts for birth and survival
   margin: u16 = 2,         // how far outside the drawing cells may be added
+  soft: Bool = false,      // read every # as o, and give up as few as it can
   time: Duration? = none,  // stop searching after this long (10s by default, without --turns)
   turns: Size?,            // stop after this many turns, for an answer that repeats exactly
 }
@@ -58,7 +60,7 @@ fn main() -> u8 {
     last cli.read<Options> returned given
       and given.rule == options.rule
       and last io.Reader.read_all returned input
-      and terms.is_read_as(input.utf8_lossy().lines(), drawing)
+      and terms.is_read_as(input.utf8_lossy().lines(), given.soft, drawing)
       and drawing.margin == given.margin
   }
 
@@ -87,10 +89,10 @@ fn main() -> u8 {
     return io.report(error_code, "holdstill: {e}")
   }
 
-  drawing = Drawing.parse(input.utf8_lossy(), options.margin) catch e {
+  drawing = Drawing.parse(input.utf8_lossy(), options.margin, options.soft) catch e {
     return io.report(
       error_code,
-      "holdstill: line {e.line}, column {e.column}: draw with # (live), . (empty) and space (either)",
+      "holdstill: line {e.line}, column {e.column}: draw with # (live), o (soft), . (empty) and space (either)",
     )
   }
 

@@ -2,7 +2,12 @@
 import server/scenarios { CommandResult, run_command }
 
 fn with_tool(scene: fn()) {
-  scenarios.run(main, autostart: false, files: [("corner", "##\n#\n")], scene)
+  scenarios.run(
+    main,
+    autostart: false,
+    files: [("corner", "##\n#\n"), ("f.txt", "#####\n#\n#\n####\n#\n#\n#\n")],
+    scene,
+  )
 }
 
 test "a minimal picture is printed with its margin, and can be read back" with scenarios {
@@ -51,6 +56,67 @@ test "an impossible drawing is printed with its trouble marked" with scenarios {
   })
 }
 
+test "a soft cell is given up if it has to be, and not to save additions" with scenarios {
+  with_tool(() => {
+    expect run_command("-m 1", input: " o\nooo\n o\n") == CommandResult {
+      stdout: ".....\n..o..\n.o-o.\n..o..\n.....\n",
+      stderr: "minimal: it holds still with 1 cell given up and 0 cells added\n",
+    }
+
+    expect run_command("-m 1", input: "##\n##\n   o\n") == CommandResult {
+      stdout: "......\n.##.++\n.##.+.\n....o.\n....++\n",
+      stderr: "minimal: it holds still with 0 cells given up and 5 cells added\n",
+    }
+
+    expect run_command("-m 0", input: "oo o\noo\n") == CommandResult {
+      stdout: "oo.-\noo..\n",
+      stderr: "minimal: it holds still with 1 cell given up and 0 cells added\n",
+    }
+  })
+}
+
+test "--soft makes every # soft, and a + stays fixed" with scenarios {
+  with_tool(() => {
+    expect run_command("f.txt --soft -m 1") == CommandResult {
+      stdout: "...+...\n.ooooo.\n+-....+\n.o.+.+.\n+o-oo..\n.o.....\n.o.++..\n+o.++..\n.......\n",
+      stderr: "minimal: it holds still with 2 cells given up and 11 cells added\n",
+    }
+
+    expect run_command("--soft -m 1", input: "#####\n+\n#\n####\n#\n#\n#\n") == CommandResult {
+      stdout: "..+..+.\n.-oooo.\n+#.....\n.o.+...\n.o-oo+.\n+o....+\n.o.+++.\n.o.+...\n..+....\n",
+      stderr: "minimal: it holds still with 2 cells given up and 12 cells added\n",
+    }
+
+    expect run_command("--soft -m 0", input: "++-\n+ -\n") == CommandResult {
+      stdout: "##.\n#+.\n",
+      stderr: "minimal: it holds still with 1 cell added\n",
+    }
+  })
+}
+
+test "a picture with soft cells can be read back" with scenarios {
+  with_tool(() => {
+    expect run_command(
+      "-m 0",
+      input: "...+...\n.ooooo.\n+-....+\n.o.+.+.\n+o-oo..\n.o.....\n.o.++..\n+o.++..\n.......\n",
+    )
+      == CommandResult {
+        stdout: "...#...\n.ooooo.\n#.....#\n.o.#.#.\n#o.oo..\n.o.....\n.o.##..\n#o.##..\n.......\n",
+        stderr: "minimal: it holds still with 0 cells given up and 0 cells added\n",
+      }
+  })
+}
+
+test "trouble that no soft cell can mend is impossible" with scenarios {
+  with_tool(() => {
+    expect run_command("-m 0", input: "...#  oo\n#.o.  oo\n##.#\n") == CommandResult {
+      exit_code: 1,
+      stdout: "..........\n....#..oo.\n.#.!...oo.\n.##!#.....\n..........\n",
+      stderr: "impossible: the marked area can't hold still (lines 2 to 3, column 3)\n",
+    }
+  })
+}
+
 test "an empty drawing already holds still" with scenarios {
   with_tool(() => {
     expect run_command("-m 0", input: "")
@@ -74,9 +140,9 @@ test "bad input is refused" with scenarios {
   with_tool(() => {
     expect run_command("x")
       == CommandResult { exit_code: 2, stderr: "holdstill: \"x\": no such file or folder\n" }
-    expect run_command("", input: "#\n#o") == CommandResult {
+    expect run_command("", input: "#\n#O") == CommandResult {
       exit_code: 2,
-      stderr: "holdstill: line 2, column 2: draw with # (live), . (empty) and space (either)\n",
+      stderr: "holdstill: line 2, column 2: draw with # (live), o (soft), . (empty) and space (either)\n",
     }
 
     for options in ["--rule B9/S", "--margin -1", "--turns -1", "--time soon"] {

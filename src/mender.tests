@@ -49,8 +49,7 @@ test "it stays beside a cell that can't be repaired" {
 }
 
 test "it gives up a soft cell that can't be kept, and wins back one that can" {
-  var drawing = Drawing.parse("#         #\n         ###\n          #", 2)
-  (drawing.rows[0][0], drawing.rows[1][10]) = (:soft, :soft)
+  drawing = Drawing.parse("o         #\n         #o#\n          #", 2)
   var mender = Mender(drawing)
   if each(false, true) {
     mender.adopt(drawing, [Point { x: 0, y: 0 }, Point { x: 10, y: 1 }])

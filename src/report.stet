@@ -1,9 +1,10 @@
 // What the artist sees: a picture, a verdict and an exit code.
 import ./area { Area }
-import ./drawing { Drawing }
+import ./drawing { Cell, Drawing }
 import ./picture { Picture }
+import ./score { Score }
 import ./solver { Outcome }
-import ./terms { additions, picture_text, trouble_text }
+import ./terms { additions, has_soft, losses, picture_text, trouble_text }
 
 pub data Report { picture: Text, verdict: Text, exit_code: u8 }
 
@@ -13,7 +14,7 @@ pub fn Report.of(outcome: Outcome, drawing: Drawing) -> Report {
   match outcome {
     :minimal(found) => Report {
       picture: draw_picture(found, drawing),
-      verdict: "minimal: it holds still with {added(found, drawing)} added",
+      verdict: "minimal: it holds still with {describe_changes(found, drawing)}",
       exit_code: 0,
     }
     :impossible(trouble) => Report {
@@ -28,8 +29,8 @@ pub fn Report.of(outcome: Outcome, drawing: Drawing) -> Report {
     }
     :stopped_with(found, floor) => Report {
       picture: draw_picture(found, drawing),
-      verdict: "stopped early: it holds still with {added(found, drawing)} added, but fewer may do"
-        + if floor.added > 0 { " (it takes at least {floor.added.with_commas()})" } else { "" },
+      verdict: "stopped early: it holds still with {describe_changes(found, drawing)}, but fewer may "
+        + doubt(found, drawing, floor),
       exit_code: 3,
     }
     :stopped_at(trouble) => Report {
@@ -40,8 +41,22 @@ pub fn Report.of(outcome: Outcome, drawing: Drawing) -> Report {
   }
 }
 
-fn added(found: Picture, drawing: Drawing) -> Text {
-  found.score_in(drawing, found.canvas).added.with_noun("cell", "cells")
+fn describe_changes(found: Picture, drawing: Drawing) -> Text {
+  added = "{found.score_in(drawing, found.canvas).added.with_noun("cell", "cells")} added"
+  if not drawing.has_soft() { return added }
+  "{given_up(found, drawing).with_noun("cell", "cells")} given up and {added}"
+}
+
+fn given_up(found: Picture, drawing: Drawing) -> Int {
+  found.score_in(drawing, drawing.canvas()).given_up
+}
+
+fn doubt(found: Picture, drawing: Drawing, floor: Score) -> Text {
+  if drawing.has_soft() {
+    return if given_up(found, drawing) == floor.given_up { "be added" } else { "be given up" }
+  }
+
+  if floor.added > 0 { "do (it takes at least {floor.added.with_commas()})" } else { "do" }
 }
 
 // Places are those of the artist's file, so the margin above and to the left is at 0 and below.
@@ -56,23 +71,30 @@ fn span(noun: Str, first: Int, last: Int) -> Text {
 fn draw_picture(found: Picture, drawing: Drawing) -> Text {
   claim result == picture_text(drawing, found)
 
-  draw(found.canvas, (x, y) => {
-    if not found.is_live(x, y) { '.' } else if drawing.at(x, y) is :live { '#' } else { '+' }
-  })
+  draw(found.canvas, (x, y) => picture_symbol(drawing.at(x, y), found.is_live(x, y)))
+}
+
+table picture_symbol(drawn: Cell, is_live: Bool) -> u8 {
+  :soft | true  => 'o'
+  :soft | false => '-'
+  :live | true  => '#'
+  _     | true  => '+'
+  _     | false => '.'
 }
 
 // The trouble may be a birth just outside the margin, so this draws one more ring of cells.
 fn draw_trouble(trouble: Area, drawing: Drawing) -> Text {
   claim result == trouble_text(drawing, trouble)
 
-  draw(drawing.reach(), (x, y) => trouble_symbol(drawing.at(x, y) is :live, trouble.has(x, y)))
+  draw(drawing.reach(), (x, y) => trouble_symbol(drawing.at(x, y), trouble.has(x, y)))
 }
 
-table trouble_symbol(is_live: Bool, is_marked: Bool) -> u8 {
-  true  | true  => 'X'
-  false | true  => '!'
-  true  | false => '#'
-  false | false => '.'
+table trouble_symbol(drawn: Cell, is_marked: Bool) -> u8 {
+  :live | true  => 'X'
+  _     | true  => '!'
+  :live | false => '#'
+  :soft | false => 'o'
+  _     | false => '.'
 }
 
 fn draw(area: Area, symbol_at: fn(Int, Int) -> u8) -> Text {
@@ -98,18 +120,14 @@ pub spec fn Report.tells(self, outcome: Outcome, drawing: Drawing) -> Bool {
   match outcome {
     :minimal(found) => @exit_code == 0
       and @picture == picture_text(drawing, found)
-      and @verdict == "minimal: it holds still with " + cells(additions(drawing, found)) + " added"
+      and @verdict == "minimal: it holds still with " + changes(drawing, found)
     :stopped_with(found, floor) => @exit_code == 3
       and @picture == picture_text(drawing, found)
       and @verdict
         == "stopped early: it holds still with "
-          + cells(additions(drawing, found))
-          + " added, but fewer may do"
-          + if floor.added > 0 {
-            " (it takes at least " + decimal_with_commas(floor.added) + ")"
-          } else {
-            ""
-          }
+          + changes(drawing, found)
+          + ", but fewer may "
+          + ending(drawing, found, floor)
     :impossible(area) => @exit_code == 1
       and @picture == trouble_text(drawing, area)
       and @verdict == "impossible: the marked area can't hold still (" + place(area) + ")"
@@ -121,6 +139,18 @@ pub spec fn Report.tells(self, outcome: Outcome, drawing: Drawing) -> Bool {
           + place(area)
           + ")"
   }
+}
+
+spec fn changes(drawing: Drawing, found: Picture) -> [u8] {
+  if not has_soft(drawing) { return cells(additions(drawing, found)) + " added" }
+  cells(losses(drawing, found)) + " given up and " + cells(additions(drawing, found)) + " added"
+}
+
+spec fn ending(drawing: Drawing, found: Picture, floor: Score) -> [u8] {
+  if has_soft(drawing) and losses(drawing, found) == floor.given_up { return "be added" }
+  if has_soft(drawing) { return "be given up" }
+  if floor.added <= 0 { return "do" }
+  "do (it takes at least " + decimal_with_commas(floor.added) + ")"
 }
 
 spec fn cells(count: Int) -> [u8] {

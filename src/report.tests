@@ -1,6 +1,6 @@
 import random
 import ./area { Point }
-import ./helpers { any_rule, small_drawing }
+import ./helpers { any_rule, small_drawing, small_soft_drawing }
 import ./plain
 import ./score { Score }
 import ./solver { Solver }
@@ -46,4 +46,39 @@ test "an early stop is worded as one, with or without a picture" {
     verdict: "stopped early: no picture yet, and still working on the marked area (line 1, columns 1 to 2)",
     exit_code: 4,
   }
+}
+
+test "only soft cells go, each is shown and counted, and the picture reads back as still" (
+  seed: u64,
+) {
+  var rng = random.new(seed)
+  (rule, drawing) = (any_rule(edit rng), small_soft_drawing(edit rng))
+  best = plain.best_score(rule, drawing) else return
+  var solver = Solver(rule, drawing)
+  while not solver.is_done() { solver.take_turn() }
+  report = Report.of(solver.outcome(), drawing)
+  for row, line in report.picture.lines() {
+    for column, symbol in line.bytes {
+      drawn = drawing.at(column - drawing.margin, row - drawing.margin)
+      expect (symbol is 'o' | '-') == (drawn is :soft) and (symbol == '#') == (drawn is :live)
+    }
+  }
+
+  expect report.picture.count("-") == best.given_up and report.picture.count("+") == best.added
+  expect plain.is_solution(rule, Drawing.parse(report.picture, 0), [])
+  if drawing.has_soft() {
+    expect report.verdict.starts_with("minimal: it holds still with {best.given_up} cell")
+    expect report.verdict.contains(" given up and {best.added} cell")
+  }
+}
+
+test "with soft cells, an early stop says which count may be too high" {
+  drawing = Drawing.parse("o?" + "o".repeat(1000) + "\n??", 0)
+  var found = Picture.of(drawing)
+  for edit row in found.rows { row = List.filled_by(row.size, x => x < 2) }
+  (floor, ending) = each((999, "given up"), (1000, "added"))
+  report = Report.of(:stopped_with(found, Score { given_up: floor, added: 2 }), drawing)
+  expect report.exit_code == 3 and report.picture.starts_with("o+---")
+  expect report.verdict
+    == "stopped early: it holds still with 1,000 cells given up and 3 cells added, but fewer may be {ending}"
 }

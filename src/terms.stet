@@ -145,29 +145,33 @@ pub spec fn drawn_at(drawing: Drawing, x: Int, y: Int) -> Cell {
   }
 }
 
+pub spec fn has_soft(drawing: Drawing) -> Bool {
+  any row in drawing.rows {
+    any cell in row { cell is :soft }
+  }
+}
+
 // The drawing has a cell for each symbol of these lines, and is as wide as the longest.
-pub spec fn is_read_as(lines: [Str], drawing: Drawing) -> Bool {
+pub spec fn is_read_as(lines: [Str], is_soft: Bool, drawing: Drawing) -> Bool {
   drawing.rows.size == lines.size
     and (every y, row in drawing.rows {
-      is_row_of(lines[y].bytes, row) and row.size <= drawing.width
+      is_row_of(lines[y].bytes, is_soft, row) and row.size <= drawing.width
     })
     and (drawing.width == 0 or any row in drawing.rows { row.size == drawing.width })
 }
 
-pub spec fn is_row_of(line: [u8], row: [Cell]) -> Bool {
-  row.size == line.size and every x, cell in row { stands_for(line[x], cell) }
+pub spec fn is_row_of(line: [u8], is_soft: Bool, row: [Cell]) -> Bool {
+  row.size == line.size and every x, cell in row { stands_for(line[x], is_soft, cell) }
 }
 
-pub spec fn is_symbol(symbol: u8) -> Bool {
-  stands_for(symbol, :live) or stands_for(symbol, :empty) or stands_for(symbol, :open)
-}
+pub spec fn is_symbol(symbol: u8) -> Bool { symbol is '#' | '+' | 'o' | '.' | '-' | ' ' | '?' }
 
-spec fn stands_for(symbol: u8, cell: Cell) -> Bool {
+spec fn stands_for(symbol: u8, is_soft: Bool, cell: Cell) -> Bool {
   match cell {
-    :live => symbol is '#' | '+'
-    :empty => symbol == '.'
+    :live => symbol == '+' or (symbol == '#' and not is_soft)
+    :empty => symbol is '.' | '-'
     :open => symbol is ' ' | '?'
-    :soft => false
+    :soft => symbol == 'o' or (symbol == '#' and is_soft)
   }
 }
 
@@ -176,6 +180,10 @@ pub spec fn picture_text(drawing: Drawing, picture: Picture) -> [u8] {
   grid_text(picture.canvas, (x, y) => {
     if is_added_at(drawing, picture, x, y) {
       '+'
+    } else if is_given_up_at(drawing, picture, x, y) {
+      '-'
+    } else if drawn_at(drawing, x, y) is :soft {
+      'o'
     } else if live_at(picture, x, y) {
       '#'
     } else {
@@ -191,7 +199,7 @@ pub spec fn trouble_text(drawing: Drawing, area: Area) -> [u8] {
     if area.left <= x < area.right and area.top <= y < area.bottom {
       if is_live { 'X' } else { '!' }
     } else {
-      if is_live { '#' } else { '.' }
+      if is_live { '#' } else if drawn_at(drawing, x, y) is :soft { 'o' } else { '.' }
     }
   })
 }
