@@ -9,6 +9,12 @@ pub fn Agenda.new(cells: Size) -> Agenda {
   Agenda { places: List.filled(cells, absent), scores: List.filled(cells, 0.0) }
 }
 
+// Makes room for more cells.
+pub fn Agenda.grow_to(edit self, cells: Size) {
+  @places.grow_to(cells, absent)
+  @scores.grow_to(cells, 0.0)
+}
+
 pub fn Agenda.add(edit self, cell: Int) {
   if @places[cell] != absent { return }
   @heap.push(i32(cell))

@@ -79,6 +79,13 @@ pub fn Drawing.has_soft(self) -> Bool {
   @rows.any(row => row.has(:soft))
 }
 
+// Returns the drawing with every soft cell fixed as live, except for these.
+pub fn Drawing.pinned(self, except: [Point]) -> Drawing {
+  var rows = @rows.map(row => row.map(cell => if cell is :soft { Cell.live } else { cell }))
+  for point in except { rows[point.y][point.x] = @rows[point.y][point.x] }
+  Drawing { ..self, rows }
+}
+
 // A picture's *changes* are the open cells that it adds, and the soft cells that it gives up.
 pub fn Drawing.score_of(self, changes: [Point]) -> Score {
   given_up = changes.count(point => @at(point.x, point.y) is :soft)

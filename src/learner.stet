@@ -3,6 +3,8 @@
 // ways to fill the space around the trouble.
 //
 // It notes down an argument for all that it learns, so that a referee needn't take its word.
+part triage
+
 import ./agenda { Agenda }
 import ./area { Area, Point }
 import ./drawing { Drawing }
@@ -19,7 +21,7 @@ inline fn cell_of(fact: Fact) -> Int { fact >> 1 }
 type Reason = given | square(i32) | clause(i32)
 
 // These facts can't all hold. The first two are watched. `levels` is how many decisions they came
-// from, and the fewer the more useful it tends to be.
+// from, and the fewer the more useful it tends to be. One that came from none is always kept.
 data Clause { first: Int, size: Int, levels: Int, lemma: Int }
 
 // A clause to look at when a fact comes to hold, unless the other one is known not to.
@@ -80,7 +82,7 @@ pub fn Learner.new(rule: Rule, drawing: Drawing, area: Area) -> Learner {
 
   for y in area.top - 1..=area.bottom {
     for x in area.left - 1..=area.right {
-      cell = (y - grid.top) * width + x - grid.left
+      cell = learner.cell_at(x, y)
       learner.is_checked[cell] = area.has(x, y)
       learner.was_live[cell] = drawing.at(x, y) is :soft
       match drawing.at(x, y) {
@@ -125,7 +127,8 @@ pub fn Learner.changes(self, drawing: Drawing) -> List<Point>? {
 
   @trail.filter_map(fact => {
     point = @point_of(cell_of(fact))
-    if (fact & 1 == 1) != drawing.at(point.x, point.y).is_drawn_live() { some(point) } else { none }
+    is_changed = (fact & 1 == 1) != drawing.at(point.x, point.y).is_drawn_live()
+    if is_changed and @grid.has(point.x, point.y) { some(point) } else { none }
   })
 }
 
@@ -160,7 +163,13 @@ fn Learner.assume(edit self, fact: Fact, reason: Reason) {
 // Takes back all but this many decisions, and what followed from them.
 fn Learner.go_back(edit self, level: Int) {
   if level == @decisions.size { return }
-  @propagated = @decisions[level]
+  @undo(@decisions[level])
+  @decisions.truncate(level)
+}
+
+// Takes back the facts from this place in the trail on.
+fn Learner.undo(edit self, position: Int) {
+  @propagated = position
   for fact in @trail[@propagated..] {
     (cell, is_live) = (cell_of(fact), fact & 1 == 1)
     (@holds[fact], @was_live[cell]) = (false, is_live)
@@ -170,7 +179,6 @@ fn Learner.go_back(edit self, level: Int) {
   }
 
   @trail.truncate(@propagated)
-  @decisions.truncate(level)
 }
 
 // Draws all conclusions, and returns what's in conflict if anything is.
@@ -324,6 +332,10 @@ inline fn Learner.spelled(self, fact: Fact) -> referee.Fact {
   referee.Fact { x, y, is_live: fact & 1 == 1 }
 }
 
+inline fn Learner.cell_at(self, x: Int, y: Int) -> Int {
+  (y - @grid.top) * @grid.width() + x - @grid.left
+}
+
 inline fn Learner.point_of(self, cell: Int) -> Point {
   Point { x: @grid.left + cell % @grid.width(), y: @grid.top + cell / @grid.width() }
 }
@@ -398,17 +410,18 @@ fn Learner.add_clause(edit self, facts: [Fact], levels: Int, lemma: Int) {
   @watches[second].push(Watch { clause, other: first })
 }
 
-// Takes back every decision, and if there are many clauses, forgets the less useful half.
-fn Learner.restart(edit self) {
-  @go_back(0)
+// Takes back all but so many decisions. If there are many clauses, it takes those back too, and
+// forgets the less useful half.
+fn Learner.restart(edit self, keeping: Int = 0) {
   @conflicts = 0
-  if @clauses.size < @max_clauses { return }
+  if @clauses.size < @max_clauses { return @go_back(keeping) }
 
+  @go_back(0)
   @max_clauses += 300
   (clauses, facts) = (replace(edit @clauses, []), replace(edit @facts, []))
   for edit watches in @watches { watches.clear() }
   for rank, clause in clauses.sorted_by(clause => (clause.levels, -clause.first)) {
-    if rank < clauses.size / 2 {
+    if rank < clauses.size / 2 or clause.levels == 0 {
       @add_clause(facts[clause.first..clause.first + clause.size], clause.levels, clause.lemma)
     } else {
       @notes.push(:forgotten(clause.lemma))

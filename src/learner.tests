@@ -1,6 +1,6 @@
 import random
 import ./area { Point }
-import ./helpers { any_drawing, any_rule, small_drawing, small_soft_drawing }
+import ./helpers { any_drawing, any_rule, small_drawing, small_soft_drawing, softened }
 import ./plain
 import ./referee { Referee }
 import ./rule { life }
@@ -70,4 +70,42 @@ test "it refutes letters that are too close together, though it has to forget cl
   drawing = Drawing.parse(rows.join("\n"), 3)
   part = refuted(life, drawing, drawing.reach(), 10) else panic("it's impossible")
   expect is_refuted_by_sweep(life, drawing, part)
+}
+
+// Runs a triage to its end, and checks that its picture meets its floor.
+fn triaged(rule: Rule, drawing: Drawing, max_clauses: Int = 2000) -> Triage {
+  var triage = Triage(rule, drawing)
+  triage.learner.max_clauses = max_clauses
+  while not triage.is_finished() { triage.advance(100) }
+  if triage.changes(drawing) is some(changes) {
+    expect plain.is_solution(rule, drawing, changes)
+    expect drawing.score_of(changes).given_up == triage.floor
+  }
+
+  triage
+}
+
+test "a triage gives up as few as the plain solver, and the cells that it pins lose nothing" (
+  seed: u64,
+) {
+  var rng = random.new(seed)
+  (rule, drawing) = (any_rule(edit rng), small_soft_drawing(edit rng))
+  (triage, best) = (triaged(rule, drawing), plain.best_score(rule, drawing))
+  expect triage.is_impossible == (best is none)
+  if best is some(score) {
+    expect triage.floor == score.given_up
+    expect plain.best_score(rule, drawing.pinned(triage.at_risk)) == score
+  }
+}
+
+// These are too large for the plain solver, and their clashes overlap. A floor that's too high
+// would depend on the order of the wishes.
+test "and as few of a crowded drawing either way up, though it has to forget clauses" (seed: u64) {
+  var rng = random.new(seed)
+  (rule, hard) = (any_rule(edit rng), any_drawing(edit rng, 12, 6, 0.5))
+  drawing = softened(edit rng, hard)
+  turned = Drawing { ..drawing, rows: drawing.rows.reversed().map(row => row.reversed()) }
+  (one, other) = (triaged(rule, drawing, -1000), triaged(rule, turned))
+  expect one.is_impossible == other.is_impossible
+  expect one.is_impossible or one.floor == other.floor
 }

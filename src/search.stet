@@ -22,6 +22,7 @@ pub type Search {
   pub readonly limit: Score,  // Only solutions that score at most this are wanted.
   pub readonly best: List<Point>? = none,
   pub readonly is_complete: Bool,  // No solution is within the limit.
+  least_given_up: Int,             // It's known that no solution gives up fewer.
   choices: List<Choice> = [],
   surveyed: Int = 0,
   troubled: List<u64>,  // This and the next two are scratch space for `survey`.
@@ -29,11 +30,19 @@ pub type Search {
   supposed: List<u64>?,  // Without soft cells, the board's live cells serve.
 }
 
-pub fn Search.new(take board: Board, limit: Score) -> Search {
+pub fn Search.new(take board: Board, limit: Score, least_given_up: Int = 0) -> Search {
   is_complete = not board.settle()
   scratch = List.filled(board.live.size, u64(0))
   supposed = if board.has_soft() { some(scratch) } else { none }
-  Search { board, limit, is_complete, troubled: scratch, claimed: scratch, supposed }
+  Search {
+    board,
+    limit,
+    is_complete,
+    least_given_up,
+    troubled: scratch,
+    claimed: scratch,
+    supposed,
+  }
 }
 
 // A count of the work done so far, which is roughly in proportion to its time.
@@ -95,6 +104,7 @@ simd fn Search.survey(edit self) -> Survey {
   if @supposed is not none and not @keep_soft_cells() { return :over_limit }
   var spare = @limit.minus(@board.score)
   if spare < Score {} { return :over_limit }
+  if spare.added < 0 and @limit.given_up == @least_given_up { return :over_limit }
 
   if edit @supposed is some(words) {
     for word, edit cells in words {

@@ -4,8 +4,8 @@ import ./helpers { any_drawing, any_rule, moved_right, small_drawing, small_soft
 import ./plain
 import ./rule { life }
 
-fn completed(rule: Rule, drawing: Drawing, limit: Score = no_limit) -> Search {
-  var search = Search(Board.of(rule, drawing, drawing.reach()), limit)
+fn completed(rule: Rule, drawing: Drawing, limit: Score = no_limit, least: Int = 0) -> Search {
+  var search = Search(Board.of(rule, drawing, drawing.reach()), limit, least)
   while not search.is_complete { search.advance(7) }
   if search.best is some(additions) { expect plain.is_solution(rule, drawing, additions) }
   search
@@ -34,8 +34,8 @@ test "the seam between two strips makes no difference" (seed: u64) {
   }
 }
 
-fn best_score(rule: Rule, drawing: Drawing, limit: Score = no_limit) -> Score? {
-  completed(rule, drawing, limit).best.map(changes => drawing.score_of(changes))
+fn best_score(rule: Rule, drawing: Drawing, limit: Score = no_limit, least: Int = 0) -> Score? {
+  completed(rule, drawing, limit, least).best.map(changes => drawing.score_of(changes))
 }
 
 test "with soft cells it scores as the plain solver does, even across a seam" (seed: u64) {
@@ -45,6 +45,7 @@ test "with soft cells it scores as the plain solver does, even across a seam" (s
   expect best_score(rule, drawing) == best
   if best is some(score) {
     expect best_score(rule, drawing, score) == score
+    expect best_score(rule, drawing, no_limit, score.given_up) == score
     expect best_score(rule, drawing, Score { ..score, added: score.added - 1 }) is none
   }
 

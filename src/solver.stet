@@ -3,6 +3,7 @@ import ./area { Area, Point }
 import ./bands { Bands, is_worth_banding }
 import ./board { Board }
 import ./drawing { Drawing }
+import ./learner { Triage }
 import ./line { Effort, Line }
 import ./mender { Mender }
 import ./picture { Picture }
@@ -12,7 +13,7 @@ import ./search { Search, no_limit }
 import ./strip { Strip }
 import ./sweep { Sweep }
 import ./terms
-import ./trouble { Evidence, Trial, Trouble }
+import ./trouble { Evidence, Trial, Trouble, max_learner_cells }
 
 // The work in one method's turn, which takes about a third of a millisecond.
 const turn_work = 10_000
@@ -68,9 +69,11 @@ pub type Solver {
   pub readonly drawing: Drawing,
   search: Search,
   search_allowance: Int = 0,
-  sweep: Sweep?,
-  line: Line?,
-  bands: Bands?,
+  is_triaging: Bool = false,  // It isn't yet known how few soft cells can be given up.
+  triage: Triage? = none,
+  sweep: Sweep? = none,  // This and the line only start once that's known.
+  line: Line? = none,
+  bands: Bands? = none,
   mender: Mender,              // It keeps the best picture so far, whichever method found that.
   floor: Score = Score {},     // Completed searches have ruled out every picture that scores less.
   trouble: Trouble? = none,    // It's set once a completed search has found no picture.
@@ -83,20 +86,35 @@ pub type Solver {
 
 pub fn Solver.new(rule: Rule, take drawing: Drawing) -> Solver {
   search = Search(Board.of(rule, drawing, drawing.reach()), no_limit)
-  is_hard = not drawing.has_soft()
-  sweep = if is_hard { Sweep.of(rule, drawing, drawing.reach()) } else { none }
-  cells = drawing.canvas().width() * drawing.canvas().height()
-  strip = if is_hard and cells <= max_line_cells { Strip.of(rule, drawing) } else { none }
-  is_broad = strip is none or (strip?.rows else 0) > broad_line
-  bands = if is_hard and is_broad and is_worth_banding(drawing) {
-    some(Bands(drawing))
+  var solver = Solver { rule, search, mender: Mender(drawing), drawing }
+  if solver.drawing.has_soft() {
+    reach = solver.drawing.reach()
+    solver.is_triaging = true
+    if reach.width() * reach.height() <= max_learner_cells {
+      solver.triage = Triage(rule, solver.drawing)
+    }
   } else {
-    none
+    (solver.sweep, solver.line) = exact_methods(rule, solver.drawing)
+    if not is_narrow(solver.line) and is_worth_banding(solver.drawing) {
+      solver.bands = Bands(solver.drawing)
+    }
   }
 
-  effort = if bands is none { Effort {} } else { broad_effort }
-  line = strip.map(whole => Line(whole, effort))
-  Solver { rule, search, sweep, line, bands, mender: Mender(drawing), drawing }
+  solver
+}
+
+// Returns the methods that show a long drawing's additions to be the fewest, if it suits them.
+fn exact_methods(rule: Rule, drawing: Drawing) -> (Sweep?, Line?) {
+  if drawing.has_soft() { return (none, none) }
+  sweep = Sweep.of(rule, drawing, drawing.reach())
+  cells = drawing.canvas().width() * drawing.canvas().height()
+  strip = if cells <= max_line_cells { Strip.of(rule, drawing) } else { none }
+  is_banded = (strip?.rows else 0) > broad_line and is_worth_banding(drawing)
+  (sweep, strip.map(whole => Line(whole, if is_banded { broad_effort } else { Effort {} })))
+}
+
+fn is_narrow(line: Line?) -> Bool {
+  line is some(whole) and whole.prices.strip.rows <= broad_line
 }
 
 pub fn Solver.is_done(self) -> Bool {
@@ -111,6 +129,7 @@ pub fn Solver.take_turn(edit self) {
 
   if @inquiry is not none { @run_inquiry() }
   if @inquiry is some(trial) and trial.work() < urgent_work { return }
+  if @is_triaging and @is_searching() { @run_triage() }
 
   if @search.is_complete {
     // Propagation has refuted it at once. The mender may find trouble nearer the drawing's start.
@@ -137,6 +156,27 @@ fn Solver.is_searching(self) -> Bool { @trouble is none and not @is_done() }
 fn Solver.are_bands_leading(self) -> Bool {
   bands = @bands else return false
   bands.laps < if bands.is_still() { leading_laps } else { drafting_laps }
+}
+
+fn Solver.run_triage(edit self) {
+  if edit @triage is some(triage) {
+    triage.advance(4 * turn_work)
+    @floor = max(@floor, Score { given_up: triage.floor })
+    if triage.is_impossible {
+      @trouble = Trouble(:unchecked(@drawing.reach()), triage.work())
+    }
+
+    if triage.changes(@drawing) is some(changes) { @offer(changes) }
+  }
+
+  if not @mender.is_still or @mender.score.given_up > @floor.given_up { return }
+
+  // Only additions are left to save, and every picture that could do so keeps the pinned cells.
+  pinned = @drawing.pinned(@triage.take()?.at_risk else [])
+  @is_triaging = false
+  @search = Search(Board.of(@rule, pinned, pinned.reach()), no_limit, @floor.given_up)
+  @search_allowance = 0
+  (@sweep, @line) = exact_methods(@rule, pinned)
 }
 
 fn Solver.run_bands(edit self) {

@@ -189,3 +189,9 @@ test "a drawing that's wrongly found impossible is never said to be" {
     while not checking.is_done() { checking.take_turn() }
   }) fails tasks.StopReport { .. }
 }
+
+// Each cross has to lose its middle, and the dot needs three. The margin is too wide for a line.
+test "it shows the fewest given up, and then the fewest added, however much room there is" {
+  drawing = Drawing.parse("o        o       o\n        ooo     ooo\n         o       o", 40)
+  expect_honest_at_every_turn(life, drawing, Score { given_up: 2, added: 3 })
+}

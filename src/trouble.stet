@@ -10,7 +10,7 @@ import ./search { Search, no_limit }
 const least_allowance = 200_000
 
 // A learner takes hundreds of bytes a cell, so a larger area is left to the search, which takes 1.
-const max_learner_cells = 1 << 20
+pub const max_learner_cells = 1 << 20
 
 // A completed search has found that an area can't hold still. Only the learner's can be checked,
 // and the artist isn't told of any other until the learner has done it again.
