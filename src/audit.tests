@@ -31,7 +31,7 @@ test "whatever the guesses are, its floor is never above the plain solver's answ
   if audit.has_given_up { return }
 
   for x in 0..length { base += prices.costs(x, :left).base }
-  expect prices.additions_for(base + floors[length] - audit.shortfall()) <= fewest
+  expect prices.weight_for(base + floors[length] - audit.shortfall()) <= fewest
 }
 
 // Good guesses leave the least room for error, so a state that's wrongly dropped shows here.

@@ -6,7 +6,7 @@
 import parallel
 import random
 import ./area { Area, Point }
-import ./beam { Beam, Width, additions_on }
+import ./beam { Beam, Width, changes_on }
 import ./drawing { Cell, Drawing }
 import ./picture { Picture }
 import ./prices { Prices }
@@ -214,7 +214,7 @@ fn Job.advance(edit self, work: Int) {
     done += beam.work - before
     if beam.x == length {
       path = beam.path_to(@prices.strip.live_in(length)) else panic("every path ends there")
-      @changes = additions_on(path, @prices.strip)
+      @changes = changes_on(path, @prices.strip)
       @is_over = true
     } else if beam.is_stuck {
       if @prices.refine([beam.x], more_passes) { @beam = none } else { @is_over = true }

@@ -180,13 +180,20 @@ pub fn Beam.path_to(self, key: u64) -> Path? {
   path
 }
 
-// Returns the cells that a whole path makes live, other than the fixed ones.
-pub fn additions_on(path: [State], strip: Strip) -> List<Point> {
+// Returns the cells that a whole path adds or gives up.
+pub fn changes_on(path: [State], strip: Strip) -> List<Point> {
   var points = List<Point>()
   for x, state in path {
-    added = state.key & ~strip.live_in(x) & older_column
-    each_lane(added, bit => points.push(strip.point_of(x, bit / 2)))
+    changed = (state.key ^ strip.soft_in(x)) & ~strip.live_in(x) & older_column
+    each_lane(changed, bit => points.push(strip.point_of(x, bit / 2)))
   }
 
   points
+}
+
+// Returns how many soft cells a whole path gives up.
+pub fn losses_on(path: [State], strip: Strip) -> Int {
+  var losses = 0
+  for x, state in path { losses += (strip.soft_in(x) & ~state.key).count_ones() }
+  losses
 }

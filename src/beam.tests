@@ -15,7 +15,7 @@ fn beamed(rule: Rule, drawing: Drawing, width: Int) -> Int? {
   }
 
   path = beam.path_to(strip.live_in(strip.length())) else panic("every path ends there")
-  additions = additions_on(path, strip)
+  additions = changes_on(path, strip)
   expect plain.is_solution(rule, drawing, additions)
   expect path.size == strip.length() + 1 and beam.cheapest.size == path.size
   for x, state in path { expect beam.cheapest[x] <= state.cost }
@@ -55,7 +55,7 @@ test "where it's blocked, it goes back and tries again with more states" {
   }
 
   path = beam.path_to(prices.strip.live_in(beam.x)) else panic("every path ends there")
-  expect was_blocked and plain.is_solution(life, drawing, additions_on(path, prices.strip))
+  expect was_blocked and plain.is_solution(life, drawing, changes_on(path, prices.strip))
 }
 
 fn keys_in(wave: Wave) -> List<u64> { wave.layer().parts.flatten().map(state => state.key) }

@@ -2,9 +2,9 @@
 // that it's the best. It prices the strip, sends a beam along it, and audits what the beam saw.
 import ./area { Area, Point }
 import ./audit { Audit }
-import ./beam { Beam, Path, Width, additions_on, column_work }
+import ./beam { Beam, Path, Width, changes_on, column_work, losses_on }
 import ./prices { Prices, unit }
-import ./strip { Strip }
+import ./strip { Rate, Strip }
 
 // How hard to try. Each setback in the audit doubles its states, and the next beam's width.
 pub data Effort {
@@ -56,7 +56,8 @@ type Stage =
 
 pub type Line {
   pub readonly best: List<Point>? = none,
-  pub readonly floor: Int = 0,  // Every picture adds at least this many cells.
+  pub readonly weight: Int = 0,  // The best picture's.
+  pub readonly floor: Int = 0,   // Every picture weighs at least this much.
   pub readonly prices: Prices,
   effort: Effort,
   stage: Stage = :pricing,
@@ -76,6 +77,18 @@ pub fn Line.new(take strip: Strip, effort: Effort = Effort {}) -> Line {
 
 // It has shown its picture to be minimal, or has given up.
 pub fn Line.is_finished(self) -> Bool { @stage is :finished }
+
+// Returns the fewest cells that a picture can add, if it gives up so many.
+pub fn Line.floor_with(self, given_up: Int) -> Int { @floor - @prices.strip.rate * given_up }
+
+// Returns a line that's twice as loath to give up a cell, unless there's none to give up or
+// this one is at the highest rate.
+pub fn Line.stricter(self) -> Line? {
+  if not @prices.strip.has_soft() { return none }
+  var strip = copy @prices.strip
+  strip.rate = try Rate.of(2 * strip.rate)
+  Line(strip, @effort)
+}
 
 // The cells of a column that the first beam can't get across, which may mean that no picture can.
 pub fn Line.blocked_at(self) -> Area? {
@@ -149,7 +162,7 @@ fn Line.review_beam(edit self) {
     :beaming(beam) if beam.x == length => {
       @path = beam.path_to(@prices.strip.live_in(length)) else panic("every path ends there")
       (@floors, @base) = (softened(beam.cheapest), beam.base)
-      @floor = max(@floor, @prices.additions_for(@base))
+      @floor = max(@floor, @prices.weight_for(@base))
       @go_on()
       if not @is_finished() { _ = @refine(crowded_columns(@floors)) }
     }
@@ -220,14 +233,16 @@ fn Line.take_detour(edit self, from: Int, detour: Path) {
 }
 
 fn Line.go_on(edit self) {
-  (additions, last) = (additions_on(@path, @prices.strip), @path.size - 1)
-  if @base + @path[last].cost != unit * (additions.size + @prices.strip.fixed_live()) {
+  (strip, last) = (@prices.strip, @path.size - 1)
+  changes = changes_on(@path, strip)
+  @weight = changes.size + (strip.rate - 1) * losses_on(@path, strip)
+  if @base + @path[last].cost != @prices.per_cell * (@weight + strip.fixed_live()) {
     panic("the best picture's squares don't cost what its cells do")
   }
 
   @floors[last] = @path[last].cost + bait
-  @best = additions
-  if @best?.size == @floor { @finish() } else { @stage = :auditing }
+  @best = changes
+  if @weight == @floor { @finish() } else { @stage = :auditing }
 }
 
 fn Line.review_audit(edit self) {
@@ -243,8 +258,8 @@ fn Line.review_audit(edit self) {
   if shortfall < bait { panic("the audit has overpriced the best picture") }
   if x == 0 {
     least = @base + @floors[@floors.size - 1] - @audit.shortfall()
-    @floor = max(@floor, @prices.additions_for(least))
-    if @best?.size == @floor { @finish() } else { @look_into(x, x) }
+    @floor = max(@floor, @prices.weight_for(least))
+    if @weight == @floor { @finish() } else { @look_into(x, x) }
   } else if shortfall > tolerance {
     @look_into(x, x)
   }

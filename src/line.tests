@@ -4,7 +4,7 @@ import tasks
 import ./drawing { Drawing }
 import ./helpers {
   any_drawing, any_lettering, any_rule, broad_drawing, close_set, level_strip, rule_of,
-  small_drawing,
+  small_drawing, small_soft_drawing,
 }
 import ./learner { Learner }
 import ./plain
@@ -46,6 +46,19 @@ test "it shows the plain solver's answer to be minimal" (seed: u64) {
   line = finished(rule, drawing, any_effort(edit rng), fewest)
   expect line.best?.size == fewest
   if fewest is some(count) { expect line.floor == count }
+}
+
+test "with soft cells, no floor is above the plain solver's least weight, at any rate" (seed: u64) {
+  var rng = random.new(seed)
+  (rule, drawing) = (any_rule(edit rng), small_soft_drawing(edit rng))
+  var strip = Strip.of(rule, drawing) else panic("it's narrow")
+  strip.rate = [24, 48, 96, 192][rng.below(4)]
+  least = plain.least_weight(rule, drawing, strip.rate)
+  line = finished_on(strip, drawing, any_effort(edit rng), least)
+  if line.best is some(changes) {
+    score = drawing.score_of(changes)
+    expect line.weight == strip.rate * score.given_up + score.added
+  }
 }
 
 test "it agrees with the sweep on longer drawings, either way up" (seed: u64) {

@@ -34,8 +34,9 @@ fn Grid.holds(self, rule: Rule, x: Int, y: Int) -> Bool {
 }
 
 // Tries both values of every open or soft cell in reading order, and tests a cell once its last
-// neighbor has a value. Returns how many are given up, and how many added.
-fn Grid.fewest_from(edit self, rule: Rule, tested: Area, at: Int) -> (Int, Int)? {
+// neighbor has a value. Returns how many are given up, and how many added. With a rate, it counts
+// each that's given up as so many additions instead.
+fn Grid.fewest_from(edit self, rule: Rule, tested: Area, rate: Int?, at: Int) -> (Int, Int)? {
   (x, y) = (at % @cells[0].size, at / @cells[0].size)
   if y == @cells.size { return (0, 0) }
 
@@ -50,11 +51,15 @@ fn Grid.fewest_from(edit self, rule: Rule, tested: Area, at: Int) -> (Int, Int)?
     if drawn is :live | :empty and drawn != value { continue }
     @cells[y][x] = value
     if is_tested and not @holds(rule, x - 1, y - 1) { continue }
-    (given_up, added) = @fewest_from(rule, tested, at + 1) else continue
-    total = (
-      given_up + Int(drawn is :soft and value is :empty),
-      added + Int(drawn is :open and value is :live),
-    )
+    (given_up, added) = @fewest_from(rule, tested, rate, at + 1) else continue
+    (lost, gained) =
+      (Int(drawn is :soft and value is :empty), Int(drawn is :open and value is :live))
+    total = if rate is some(weight) {
+      (0, added + gained + weight * lost)
+    } else {
+      (given_up + lost, added + gained)
+    }
+
     fewest = min(total, fewest else total)
   }
 
@@ -72,8 +77,13 @@ pub fn fewest_additions(rule: Rule, drawing: Drawing, tested: Area = everywhere)
 // The same, after giving up the fewest soft cells.
 pub fn best_score(rule: Rule, drawing: Drawing, tested: Area = everywhere) -> Score? {
   var grid = Grid.of(drawing)
-  (given_up, added) = try grid.fewest_from(rule, tested, 0)
+  (given_up, added) = try grid.fewest_from(rule, tested, none, 0)
   Score { given_up, added }
+}
+
+pub fn least_weight(rule: Rule, drawing: Drawing, rate: Int) -> Int? {
+  var grid = Grid.of(drawing)
+  (try grid.fewest_from(rule, everywhere, rate, 0)).1
 }
 
 // Says whether these are different open or soft cells, and changing them makes it all hold still.

@@ -1,15 +1,18 @@
 // Prices that tell a search along a strip what its choices will cost later on.
 //
 // Each way to fill a seam has a price, which one of its two squares is paid and the other pays. So
-// whatever the prices are, a picture's squares cost as much in all as it has live cells. Good
+// whatever the prices are, a picture's squares cost as much in all as its cells do. Good
 // prices leave each square's cheapest patterns those that a good picture has, and they're found by
 // passing messages up and down the strip (it's a damped TRW-S). Bad prices only make a search
 // slower.
 import ./strip { Demand, Strip }
 import ./views { Side, View, lanes, views }
 
-// What one live cell costs.
+// What one live cell costs, on a strip with no soft cells.
 pub const unit = 16
+
+// What it costs to give up a soft cell. Other live cells then cost less, to suit the strip's rate.
+const forfeit = 12 * unit
 
 // The cost of a pattern that isn't allowed. Any higher cost is cut down to this too.
 pub const barred: u8 = 255
@@ -24,6 +27,7 @@ const max_cost: i16 = 3 * ruled_out + 2 * max_price
 // How many columns one core passes messages through at a time.
 const block_length = 8
 
+type CellCost = Int where 1 <= it <= unit
 type Price = i16 where -max_price <= it <= max_price
 type Seam = [Price; lanes]
 
@@ -46,7 +50,8 @@ type Block {
 
 pub type Prices {
   pub readonly strip: Strip,
-  own_costs: Box<[OwnCosts; 2]>,  // For a cell that doesn't have to hold still, and one that does.
+  pub readonly per_cell: CellCost,  // What a live cell costs, unless it's soft.
+  own_costs: Box<[OwnCosts; 4]>,    // For each kind of middle cell.
   blocks: List<Block>,
   rounds_left: Int,
 }
@@ -58,25 +63,31 @@ pub fn Prices.new(take strip: Strip, rounds: Int) -> Prices {
   })
 
   var prices = Prices {
-    own_costs: Box.of([[[[0; lanes]; 8]; 5]; 2]),
+    own_costs: Box.of([[[[0; lanes]; 8]; 5]; 4]),
+    per_cell: if strip.has_soft() { forfeit / strip.rate } else { unit },
     strip,
     blocks,
     rounds_left: max(rounds, 1),
   }
 
-  prices.set_own_costs(unit * fineness)
+  prices.set_own_costs(fineness)
   prices
 }
 
-fn Prices.set_own_costs(edit self, per_cell: Toll) {
+inline fn kind_of(is_checked: Bool, is_soft: Bool) -> Int { Int(is_checked) + 2 * Int(is_soft) }
+
+fn Prices.set_own_costs(edit self, scale: Int) {
+  (per_cell, per_loss) = (i16(scale * @per_cell), i16(scale * forfeit))
   for side, view in views {
     for rest in 0..8 {
       for k in 0..lanes {
         is_live = view.is_live[rest][k]
-        cost = if is_live { per_cell } else { 0 }
+        (cost, loss): (Toll, Toll) = if is_live { (per_cell, 0) } else { (0, per_loss) }
         is_kept = @strip.rule.keeps(is_live, view.neighbors[rest][k])
-        @own_costs[0][side][rest][k] = cost
-        @own_costs[1][side][rest][k] = if is_kept { cost } else { ruled_out }
+        @own_costs[kind_of(false, false)][side][rest][k] = cost
+        @own_costs[kind_of(true, false)][side][rest][k] = if is_kept { cost } else { ruled_out }
+        @own_costs[kind_of(false, true)][side][rest][k] = loss
+        @own_costs[kind_of(true, true)][side][rest][k] = if is_kept { loss } else { ruled_out }
       }
     }
   }
@@ -89,7 +100,7 @@ pub fn Prices.improve(edit self) -> Int {
   require not @is_settled()
 
   (strip, rows) = (@strip, @strip.rows)
-  own_costs: [OwnCosts; 2] = @own_costs
+  own_costs: [OwnCosts; 4] = @own_costs
   @rounds_left -= 1
   is_last = @rounds_left == 0
   if is_last {
@@ -122,7 +133,7 @@ pub fn Prices.improve(edit self) -> Int {
     })
   }
 
-  if is_last { @set_own_costs(unit) }
+  if is_last { @set_own_costs(1) }
   4 * @strip.rows * @blocks.sum(block => block.length * Int(block.is_active))
 }
 
@@ -151,7 +162,7 @@ pub fn Prices.refine(edit self, columns: [Int], rounds: Int) -> Bool {
   }
 
   @rounds_left = rounds
-  @set_own_costs(unit * fineness)
+  @set_own_costs(fineness)
   true
 }
 
@@ -184,13 +195,14 @@ inline fn Block.tolls(self, rows: Int, x: Int, y: Int, demand: Demand) -> Tolls 
 }
 
 // Has each square pass some of its costs to the squares on its right and below it.
-simd fn Block.push_on(edit self, strip: Strip, own_costs: [OwnCosts; 2]) {
+simd fn Block.push_on(edit self, strip: Strip, own_costs: [OwnCosts; 4]) {
   rows = strip.rows
   for diagonal in 0..@length + rows - 1 {
     for x in max(diagonal - rows + 1, 0)..min(diagonal + 1, @length) {
       y = diagonal - x
       demand = strip.demand(@first + x, y)
-      (tolls, own) = (@tolls(rows, x, y, demand), own_costs[Int(demand.is_checked)])
+      (tolls, own) =
+        (@tolls(rows, x, y, demand), own_costs[kind_of(demand.is_checked, demand.is_soft)])
       (right, bottom) = (least_costs(:right, own, tolls), least_costs(:bottom, own, tolls))
       lowest = lowest_of(right, ruled_out)
       if @first + x + 1 < strip.length() {
@@ -202,13 +214,14 @@ simd fn Block.push_on(edit self, strip: Strip, own_costs: [OwnCosts; 2]) {
   }
 }
 
-simd fn Block.push_back(edit self, strip: Strip, own_costs: [OwnCosts; 2]) {
+simd fn Block.push_back(edit self, strip: Strip, own_costs: [OwnCosts; 4]) {
   rows = strip.rows
   for diagonal in reverse 0..@length + rows - 1 {
     for x in max(diagonal - rows + 1, 0)..min(diagonal + 1, @length) {
       y = diagonal - x
       demand = strip.demand(@first + x, y)
-      (tolls, own) = (@tolls(rows, x, y, demand), own_costs[Int(demand.is_checked)])
+      (tolls, own) =
+        (@tolls(rows, x, y, demand), own_costs[kind_of(demand.is_checked, demand.is_soft)])
       (left, top) = (least_costs(:left, own, tolls), least_costs(:top, own, tolls))
       lowest = lowest_of(left, ruled_out)
       if @first + x > 0 { push(edit @upright[x * rows + y], -1, left, lowest) }
@@ -218,7 +231,7 @@ simd fn Block.push_back(edit self, strip: Strip, own_costs: [OwnCosts; 2]) {
 }
 
 // A pass heaps the costs up at its far end, so the last prices are halfway between those of two.
-simd fn Block.settle(edit self, strip: Strip, own_costs: [OwnCosts; 2]) {
+simd fn Block.settle(edit self, strip: Strip, own_costs: [OwnCosts; 4]) {
   before = copy self
   @push_back(strip, own_costs)
   for i, edit seam in @upright { seam = halfway(seam, before.upright[i]) }
@@ -325,8 +338,10 @@ inline fn Prices.costs_from(self, x: Int, side: Side) -> Costs {
   var squares = List<Square>.filled(@strip.rows, [[0; lanes]; 8]), base = 0
   for y, edit square in squares {
     demand = @strip.demand(x, y)
-    (tolls, own) =
-      (block.tolls(@strip.rows, x - block.first, y, demand), @own_costs[Int(demand.is_checked)])
+    (tolls, own) = (
+      block.tolls(@strip.rows, x - block.first, y, demand),
+      @own_costs[kind_of(demand.is_checked, demand.is_soft)],
+    )
     var costs: [[Cost; lanes]; 8] = [[0; lanes]; 8], least: [Cost; lanes] = [max_cost; lanes]
     for rest in 0..8 {
       costs[rest] = costs_in(views[Int(side)], rest, own[Int(side)][rest], tolls)
@@ -347,10 +362,10 @@ inline fn Prices.costs_from(self, x: Int, side: Side) -> Costs {
   Costs { squares, base }
 }
 
-// Returns the fewest additions that a picture can have, if its squares cost at least this much.
-pub fn Prices.additions_for(self, cost: Int) -> Int {
+// Returns the least that a picture can weigh, if its squares cost at least this much.
+pub fn Prices.weight_for(self, cost: Int) -> Int {
   spec fixed = @strip.fixed_live()
-  claim every added: Size { (unit * (fixed + added) >= cost) == (added >= result) }
+  claim every weight: Size { (@per_cell * (fixed + weight) >= cost) == (weight >= result) }
 
-  max(-(-cost).floor_div(unit) - @strip.fixed_live(), 0)
+  max(-(-cost).floor_div(@per_cell) - @strip.fixed_live(), 0)
 }

@@ -7,7 +7,7 @@ import ./rule { life }
 fn floor_of(prices: Prices) -> Int {
   var base = 0
   for x in 0..prices.strip.length() { base += prices.costs(x, :left).base }
-  prices.additions_for(base)
+  prices.weight_for(base)
 }
 
 // Looks up a square's cost by its cells, which are 1 if they're live.

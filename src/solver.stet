@@ -31,6 +31,9 @@ const broad_line = 23
 // Its audit seldom succeeds after a setback, so it gives up before it has taken much memory.
 const broad_effort = Effort { states: 1 << 18, setbacks: 2 }
 
+// Prices take longer to learn which soft cells have to go.
+const soft_rounds = 60
+
 // How many rounds the bands have to themselves, until they have a picture and in all.
 const drafting_laps = 3
 const leading_laps = 8
@@ -105,12 +108,13 @@ pub fn Solver.new(rule: Rule, take drawing: Drawing) -> Solver {
 
 // Returns the methods that show a long drawing's additions to be the fewest, if it suits them.
 fn exact_methods(rule: Rule, drawing: Drawing) -> (Sweep?, Line?) {
-  if drawing.has_soft() { return (none, none) }
-  sweep = Sweep.of(rule, drawing, drawing.reach())
+  sweep = if drawing.has_soft() { none } else { Sweep.of(rule, drawing, drawing.reach()) }
   cells = drawing.canvas().width() * drawing.canvas().height()
   strip = if cells <= max_line_cells { Strip.of(rule, drawing) } else { none }
   is_banded = (strip?.rows else 0) > broad_line and is_worth_banding(drawing)
-  (sweep, strip.map(whole => Line(whole, if is_banded { broad_effort } else { Effort {} })))
+  var effort = if is_banded { broad_effort } else { Effort {} }
+  if drawing.has_soft() { effort.rounds = soft_rounds }
+  (sweep, strip.map(whole => Line(whole, effort)))
 }
 
 fn is_narrow(line: Line?) -> Bool {
@@ -206,11 +210,14 @@ fn Solver.sweep_keeps_pace(edit self) -> Bool {
 fn Solver.run_line(edit self) {
   edit line = @line else return
   line.advance(line_work)
-  @floor = max(@floor, Score { added: line.floor })
+  @floor = max(@floor, Score { ..@floor, added: line.floor_with(@floor.given_up) })
   (is_finished, blocked_at) = (line.is_finished(), line.blocked_at())
-  if line.best is some(additions) { @offer(additions) }
+
+  // Its lightest picture may give up too many cells. If it failed, other prices may do better.
+  next = if is_finished { line.stricter() } else { none }
+  if line.best is some(changes) { @offer(changes) }
   if is_finished {
-    (@line, @inquiry) = (none, none)
+    (@line, @inquiry) = (next, none)
     @suspect(@drawing.reach())
   }
 

@@ -1,7 +1,7 @@
 import random
 import sim
 import tasks
-import ./helpers { any_drawing, any_rule, crowded_word, small_drawing, small_soft_drawing }
+import ./helpers { any_drawing, any_rule, crowded_word, rule_of, small_drawing, small_soft_drawing }
 import ./plain
 import ./rule { life }
 
@@ -194,4 +194,14 @@ test "a drawing that's wrongly found impossible is never said to be" {
 test "it shows the fewest given up, and then the fewest added, however much room there is" {
   drawing = Drawing.parse("o        o       o\n        ooo     ooo\n         o       o", 40)
   expect_honest_at_every_turn(life, drawing, Score { given_up: 2, added: 3 })
+}
+
+// Under this rule a live cell needs two live neighbors, so the first soft cell takes the whole
+// ring. The second has no neighbors.
+test "one soft cell outweighs any number of additions, beside one that has to go" {
+  length = each(5, 20, 90, 300)
+  (side, middle) = ("?".repeat(length), ".".repeat(length))
+  drawing = Drawing.parse(".{side}...\no{middle}?.o\n.{side}...", 0)
+  best = Score { given_up: 1, added: 2 * length + 1 }
+  expect_honest_at_every_turn(rule_of("B/S2"), drawing, best)
 }

@@ -15,7 +15,7 @@ pub const max_breadth = max_rows - 2
 pub type RowCount = Int where 2 <= it <= max_rows
 
 // Bit 2 * y is about the cell in row y, so that two columns can be laid between each other.
-data Column { live: u64, fixed: u64, checked: u64 }
+data Column { live: u64, fixed: u64, checked: u64, soft: u64 }
 
 // Two columns of a square, with the cell in row y as bit 2 * y of the first and the next bit of the
 // second. The cells in `mask` are fixed, and have to be as they are in `live`.
@@ -24,18 +24,23 @@ pub data Fixed { mask: u16, live: u16 }
 pub inline fn Fixed.allows(self, cells: Int) -> Bool { u16(cells) & @mask == @live }
 
 // What a square asks of its cells.
-pub data Demand { left: Fixed, right: Fixed, is_checked: Bool }
+pub data Demand { left: Fixed, right: Fixed, is_checked: Bool, is_soft: Bool }
+
+// A square's cost is a byte, so a cell that's given up can't outweigh every count of additions. It
+// counts as this many instead, and a picture's *weight* is that for each, plus its additions.
+pub type Rate = Int where it is 24 | 48 | 96 | 192
 
 pub type Strip {
   pub readonly rule: Rule,
   pub readonly window: Area,
   pub readonly rows: RowCount,
+  pub rate: Rate = 24,
   is_turned: Bool,  // The strip's x is the drawing's y. Every rule reads the same either way.
   columns: List<Column>,
 }
 
 // Makes a strip in which the cells that pass the test have to hold still. No cell outside the
-// window may be open.
+// window may be open or soft.
 pub fn Strip.new(
   rule: Rule,
   window: Area,
@@ -51,12 +56,13 @@ pub fn Strip.new(
 
   var strip = Strip { rule, window, rows: breadth + 2, is_turned, columns: [] }
   for x in 0..length + 4 {
-    var column = Column { live: 0, fixed: 0, checked: 0 }
+    var column = Column { live: 0, fixed: 0, checked: 0, soft: 0 }
     for y in 0..breadth + 4 {
       point = strip.point_of(x, y)
       cell = cell_at(point.x, point.y)
       column.live |= u64(cell is :live) << (2 * y)
-      column.fixed |= u64(cell is not :open) << (2 * y)
+      column.fixed |= u64(cell is :live | :empty) << (2 * y)
+      column.soft |= u64(cell is :soft) << (2 * y)
       column.checked |= u64(is_checked(point.x, point.y)) << (2 * y)
     }
 
@@ -78,6 +84,11 @@ pub fn Strip.length(self) -> Int { @columns.size - 2 }
 
 // Returns the cells that are fixed as live in columns x and x + 1, laid between each other.
 pub fn Strip.live_in(self, x: Int) -> u64 { @columns[x].live | (@columns[x + 1].live << 1) }
+
+// Returns the soft cells of a column, as `live_in` has the first of its two.
+pub fn Strip.soft_in(self, x: Int) -> u64 { @columns[x].soft }
+
+pub fn Strip.has_soft(self) -> Bool { @columns.any(column => column.soft != 0) }
 
 // Returns the first two cells of a column, which are fixed, as two bits.
 pub fn Strip.top_of(self, x: Int) -> u8 {
@@ -102,6 +113,7 @@ pub inline fn Strip.demand(self, x: Int, y: Int) -> Demand {
     left: fixed_at(left, center, y),
     right: fixed_at(center, right, y),
     is_checked: (center.checked >> (2 * y + 2)) & 1 == 1,
+    is_soft: (center.soft >> (2 * y + 2)) & 1 == 1,
   }
 }
 
