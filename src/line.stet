@@ -4,7 +4,7 @@ import ./area { Area, Point }
 import ./audit { Audit }
 import ./beam { Beam, Path, Width, changes_on, column_work, losses_on }
 import ./prices { Prices, unit }
-import ./strip { Rate, Strip }
+import ./strip { Strip }
 
 // How hard to try. Each setback in the audit doubles its states, and the next beam's width.
 pub data Effort {
@@ -79,15 +79,8 @@ pub fn Line.new(take strip: Strip, effort: Effort = Effort {}) -> Line {
 pub fn Line.is_finished(self) -> Bool { @stage is :finished }
 
 // Returns the fewest cells that a picture can add, if it gives up so many.
-pub fn Line.floor_with(self, given_up: Int) -> Int { @floor - @prices.strip.rate * given_up }
-
-// Returns a line that's twice as loath to give up a cell, unless there's none to give up or
-// this one is at the highest rate.
-pub fn Line.stricter(self) -> Line? {
-  if not @prices.strip.has_soft() { return none }
-  var strip = copy @prices.strip
-  strip.rate = try Rate.of(2 * strip.rate)
-  Line(strip, @effort)
+pub fn Line.floor_with(self, given_up: Int) -> Int {
+  @floor - @prices.strip.rate.additions * given_up
 }
 
 // The cells of a column that the first beam can't get across, which may mean that no picture can.
@@ -235,7 +228,7 @@ fn Line.take_detour(edit self, from: Int, detour: Path) {
 fn Line.go_on(edit self) {
   (strip, last) = (@prices.strip, @path.size - 1)
   changes = changes_on(@path, strip)
-  @weight = changes.size + (strip.rate - 1) * losses_on(@path, strip)
+  @weight = changes.size + (strip.rate.additions - 1) * losses_on(@path, strip)
   if @base + @path[last].cost != @prices.per_cell * (@weight + strip.fixed_live()) {
     panic("the best picture's squares don't cost what its cells do")
   }

@@ -9,6 +9,7 @@ import ./helpers {
 import ./learner { Learner }
 import ./plain
 import ./rule { Rule, life }
+import ./strip { Rate }
 import ./sweep { Sweep }
 
 // Runs a line to its end, and checks all that it says on the way against the true answer.
@@ -52,12 +53,12 @@ test "with soft cells, no floor is above the plain solver's least weight, at any
   var rng = random.new(seed)
   (rule, drawing) = (any_rule(edit rng), small_soft_drawing(edit rng))
   var strip = Strip.of(rule, drawing) else panic("it's narrow")
-  strip.rate = [24, 48, 96, 192][rng.below(4)]
-  least = plain.least_weight(rule, drawing, strip.rate)
+  strip.rate = Rate.all[rng.below(Rate.all.size)]
+  least = plain.least_weight(rule, drawing, strip.rate.additions)
   line = finished_on(strip, drawing, any_effort(edit rng), least)
   if line.best is some(changes) {
     score = drawing.score_of(changes)
-    expect line.weight == strip.rate * score.given_up + score.added
+    expect line.weight == strip.rate.additions * score.given_up + score.added
   }
 }
 

@@ -5,14 +5,11 @@
 // prices leave each square's cheapest patterns those that a good picture has, and they're found by
 // passing messages up and down the strip (it's a damped TRW-S). Bad prices only make a search
 // slower.
-import ./strip { Demand, Strip }
+import ./strip { CellCost, Demand, Strip }
 import ./views { Side, View, lanes, views }
 
 // What one live cell costs, on a strip with no soft cells.
 pub const unit = 16
-
-// What it costs to give up a soft cell. Other live cells then cost less, to suit the strip's rate.
-const forfeit = 12 * unit
 
 // The cost of a pattern that isn't allowed. Any higher cost is cut down to this too.
 pub const barred: u8 = 255
@@ -27,7 +24,6 @@ const max_cost: i16 = 3 * ruled_out + 2 * max_price
 // How many columns one core passes messages through at a time.
 const block_length = 8
 
-type CellCost = Int where 1 <= it <= unit
 type Price = i16 where -max_price <= it <= max_price
 type Seam = [Price; lanes]
 
@@ -64,7 +60,7 @@ pub fn Prices.new(take strip: Strip, rounds: Int) -> Prices {
 
   var prices = Prices {
     own_costs: Box.of([[[[0; lanes]; 8]; 5]; 4]),
-    per_cell: if strip.has_soft() { forfeit / strip.rate } else { unit },
+    per_cell: if strip.has_soft() { strip.rate.per_cell } else { unit },
     strip,
     blocks,
     rounds_left: max(rounds, 1),
@@ -77,7 +73,8 @@ pub fn Prices.new(take strip: Strip, rounds: Int) -> Prices {
 inline fn kind_of(is_checked: Bool, is_soft: Bool) -> Int { Int(is_checked) + 2 * Int(is_soft) }
 
 fn Prices.set_own_costs(edit self, scale: Int) {
-  (per_cell, per_loss) = (i16(scale * @per_cell), i16(scale * forfeit))
+  (per_cell, per_loss) =
+    (i16(scale * @per_cell), i16(scale * @strip.rate.per_cell * @strip.rate.additions))
   for side, view in views {
     for rest in 0..8 {
       for k in 0..lanes {

@@ -10,7 +10,7 @@ import ./picture { Picture }
 import ./rule { Rule }
 import ./score { Score }
 import ./search { Search, no_limit }
-import ./strip { Strip }
+import ./strip { Rate, Strip }
 import ./sweep { Sweep }
 import ./terms
 import ./trouble { Evidence, Trial, Trouble, max_learner_cells }
@@ -72,11 +72,12 @@ pub type Solver {
   pub readonly drawing: Drawing,
   search: Search,
   search_allowance: Int = 0,
-  is_triaging: Bool = false,  // It isn't yet known how few soft cells can be given up.
-  triage: Triage? = none,
-  sweep: Sweep? = none,  // This and the line only start once that's known.
-  line: Line? = none,
-  bands: Bands? = none,
+  is_triaging: Bool,  // It isn't yet known how few soft cells can be given up.
+  triage: Triage?,
+  sweep: Sweep?,  // This and the line only start once that's known.
+  line: Line?,
+  strips: List<Strip> = [],  // Those for later lines, from the last to the first.
+  bands: Bands?,
   mender: Mender,              // It keeps the best picture so far, whichever method found that.
   floor: Score = Score {},     // Completed searches have ruled out every picture that scores less.
   trouble: Trouble? = none,    // It's set once a completed search has found no picture.
@@ -88,37 +89,42 @@ pub type Solver {
   claim if @inquiry is some(trial) { trial.is_about(@rule, @drawing) }
 
 pub fn Solver.new(rule: Rule, take drawing: Drawing) -> Solver {
-  search = Search(Board.of(rule, drawing, drawing.reach()), no_limit)
-  var solver = Solver { rule, search, mender: Mender(drawing), drawing }
-  if solver.drawing.has_soft() {
-    reach = solver.drawing.reach()
-    solver.is_triaging = true
-    if reach.width() * reach.height() <= max_learner_cells {
-      solver.triage = Triage(rule, solver.drawing)
-    }
+  (reach, has_soft) = (drawing.reach(), drawing.has_soft())
+  search = Search(Board.of(rule, drawing, reach), no_limit)
+  is_learnable = reach.width() * reach.height() <= max_learner_cells
+  triage = if has_soft and is_learnable { some(Triage(rule, drawing)) } else { none }
+  sweep = if has_soft { none } else { Sweep.of(rule, drawing, reach) }
+  strip = if has_soft { none } else { strip_of(rule, drawing) }
+  is_broad = strip is none or (strip?.rows else 0) > broad_line
+  bands = if not has_soft and is_broad and is_worth_banding(drawing) {
+    some(Bands(drawing))
   } else {
-    (solver.sweep, solver.line) = exact_methods(rule, solver.drawing)
-    if not is_narrow(solver.line) and is_worth_banding(solver.drawing) {
-      solver.bands = Bands(solver.drawing)
-    }
+    none
   }
 
-  solver
+  line = strip.map(whole => line_along(whole, bands is not none))
+  Solver {
+    rule,
+    search,
+    is_triaging: has_soft,
+    triage,
+    sweep,
+    line,
+    bands,
+    mender: Mender(drawing),
+    drawing,
+  }
 }
 
-// Returns the methods that show a long drawing's additions to be the fewest, if it suits them.
-fn exact_methods(rule: Rule, drawing: Drawing) -> (Sweep?, Line?) {
-  sweep = if drawing.has_soft() { none } else { Sweep.of(rule, drawing, drawing.reach()) }
+fn strip_of(rule: Rule, drawing: Drawing) -> Strip? {
   cells = drawing.canvas().width() * drawing.canvas().height()
-  strip = if cells <= max_line_cells { Strip.of(rule, drawing) } else { none }
-  is_banded = (strip?.rows else 0) > broad_line and is_worth_banding(drawing)
-  var effort = if is_banded { broad_effort } else { Effort {} }
-  if drawing.has_soft() { effort.rounds = soft_rounds }
-  (sweep, strip.map(whole => Line(whole, effort)))
+  if cells <= max_line_cells { Strip.of(rule, drawing) } else { none }
 }
 
-fn is_narrow(line: Line?) -> Bool {
-  line is some(whole) and whole.prices.strip.rows <= broad_line
+fn line_along(strip: Strip, has_bands: Bool) -> Line {
+  var effort = if has_bands and strip.rows > broad_line { broad_effort } else { Effort {} }
+  if strip.has_soft() { effort.rounds = soft_rounds }
+  Line(strip, effort)
 }
 
 pub fn Solver.is_done(self) -> Bool {
@@ -180,7 +186,26 @@ fn Solver.run_triage(edit self) {
   @is_triaging = false
   @search = Search(Board.of(@rule, pinned, pinned.reach()), no_limit, @floor.given_up)
   @search_allowance = 0
-  (@sweep, @line) = exact_methods(@rule, pinned)
+  if @floor.given_up == 0 {
+    @sweep = Sweep.of(@rule, pinned, pinned.reach())
+    if strip_of(@rule, pinned) is some(strip) { @strips.push(strip) }
+  } else {
+    // A line's lightest picture may give up too many cells, or its audit may fail, so others
+    // follow. Pins rule out some such pictures at any rate, but they lead a beam into dead ends.
+    for drawing in [pinned, @drawing] {
+      var strip = strip_of(@rule, drawing) else break
+      for rate in reverse Rate.all {
+        strip.rate = rate
+        @strips.push(strip)
+      }
+    }
+  }
+
+  @start_next_line()
+}
+
+fn Solver.start_next_line(edit self) {
+  @line = @strips.pop().map(strip => line_along(strip, @bands is not none))
 }
 
 fn Solver.run_bands(edit self) {
@@ -212,12 +237,10 @@ fn Solver.run_line(edit self) {
   line.advance(line_work)
   @floor = max(@floor, Score { ..@floor, added: line.floor_with(@floor.given_up) })
   (is_finished, blocked_at) = (line.is_finished(), line.blocked_at())
-
-  // Its lightest picture may give up too many cells. If it failed, other prices may do better.
-  next = if is_finished { line.stricter() } else { none }
   if line.best is some(changes) { @offer(changes) }
   if is_finished {
-    (@line, @inquiry) = (next, none)
+    @start_next_line()
+    @inquiry = none
     @suspect(@drawing.reach())
   }
 

@@ -205,3 +205,13 @@ test "one soft cell outweighs any number of additions, beside one that has to go
   best = Score { given_up: 1, added: 2 * length + 1 }
   expect_honest_at_every_turn(rule_of("B/S2"), drawing, best)
 }
+
+// There are too many dots for the search, and each needs two. The rings are too dear for the first
+// rate, the first two and all of them.
+test "and on a line that's beyond the search" {
+  length = each(15, 20, 120)
+  (side, middle) = ("?".repeat(length), ".".repeat(length))
+  text = ".{side}...{"..???".repeat(30)}\no{middle}?.o{"..?#?".repeat(30)}\n.{side}...{"..???".repeat(30)}"
+  best = Score { given_up: 1, added: 2 * length + 1 + 60 }
+  expect_honest_at_every_turn(rule_of("B/S2"), Drawing.parse(text, 0), best)
+}

@@ -27,14 +27,22 @@ pub inline fn Fixed.allows(self, cells: Int) -> Bool { u16(cells) & @mask == @li
 pub data Demand { left: Fixed, right: Fixed, is_checked: Bool, is_soft: Bool }
 
 // A square's cost is a byte, so a cell that's given up can't outweigh every count of additions. It
-// counts as this many instead, and a picture's *weight* is that for each, plus its additions.
-pub type Rate = Int where it is 24 | 48 | 96 | 192
+// counts as so many instead, and a picture's *weight* is that for each, plus its additions. A
+// higher rate leaves less for one addition to cost, so the prices are coarser and searches slower.
+pub table Rate | additions: Int | per_cell: CellCost {
+  usual        | 24             | 8
+  high         | 32             | 4
+  higher       | 48             | 3
+  highest      | 192            | 1
+}
+
+pub type CellCost = Int where 1 <= it <= 16
 
 pub type Strip {
   pub readonly rule: Rule,
   pub readonly window: Area,
   pub readonly rows: RowCount,
-  pub rate: Rate = 24,
+  pub rate: Rate = :usual,
   is_turned: Bool,  // The strip's x is the drawing's y. Every rule reads the same either way.
   columns: List<Column>,
 }
