@@ -68,7 +68,7 @@ pub type Bands {
 // A band takes as long wherever it is, so a drawing that's mostly blank is quicker to mend.
 pub fn is_worth_banding(drawing: Drawing) -> Bool {
   area = useful_area(drawing)
-  live = drawing.rows.sum(row => row.count(cell => cell is :live))
+  live = drawing.rows.sum(row => row.count(cell => cell.is_drawn_live()))
   32 * live > area.width() * area.height()
 }
 
@@ -178,13 +178,17 @@ fn Bands.job_for(self, rule: Rule, drawing: Drawing, kept: Span) -> Job {
     end: if is_bottom_firm { span.end + 1 } else { span.end - 1 },
   }
 
+  // A beam gives up any soft cell that's dear enough, and then its whole band is refused. So in
+  // some rounds those that have been kept are as good as fixed.
+  is_pinning = @is_still() and @laps % 3 == 0
   (window, rows) = (@area_of(span), @area_of(checked))
   strip = Strip(
     rule,
     window,
     @is_turned,
     (x, y) => {
-      if window.has(x, y) { return drawing.at(x, y) }
+      is_pinned = is_pinning and drawing.at(x, y) is :soft and @picture.is_live(x, y)
+      if window.has(x, y) and not is_pinned { return drawing.at(x, y) }
       if @picture.is_live(x, y) { Cell.live } else { :empty }
     },
     (x, y) => if @is_turned { rows.left <= x < rows.right } else { rows.top <= y < rows.bottom },

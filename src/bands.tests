@@ -1,4 +1,4 @@
-import ./helpers { any_drawing, any_rule }
+import ./helpers { any_drawing, any_rule, softened }
 import ./rule { life }
 
 fn expect_consistent(bands: Bands, rule: Rule, drawing: Drawing) {
@@ -15,10 +15,11 @@ fn expect_consistent(bands: Bands, rule: Rule, drawing: Drawing) {
   }
 }
 
-test "once it has a picture, that stays finished and never gains cells" (seed: u64) {
+test "once it has a picture, that stays finished and never gets worse" (seed: u64) {
   var rng = random.new(seed)
   (width, height) = [(31, 30), (30, 31), (9, 9)][rng.below(3)]
-  (rule, drawing) = (any_rule(edit rng), any_drawing(edit rng, width, height, 0.04))
+  (rule, hard) = (any_rule(edit rng), any_drawing(edit rng, width, height, 0.04))
+  drawing = each(hard, softened(edit rng, hard))
   var bands = Bands(drawing)
   while bands.laps < 4 {
     (was_still, score) = (bands.is_still(), bands.score)

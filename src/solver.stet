@@ -96,11 +96,7 @@ pub fn Solver.new(rule: Rule, take drawing: Drawing) -> Solver {
   sweep = if has_soft { none } else { Sweep.of(rule, drawing, reach) }
   strip = if has_soft { none } else { strip_of(rule, drawing) }
   is_broad = strip is none or (strip?.rows else 0) > broad_line
-  bands = if not has_soft and is_broad and is_worth_banding(drawing) {
-    some(Bands(drawing))
-  } else {
-    none
-  }
+  bands = if is_broad and is_worth_banding(drawing) { some(Bands(drawing)) } else { none }
 
   line = strip.map(whole => line_along(whole, bands is not none))
   Solver {
@@ -165,6 +161,7 @@ fn Solver.is_searching(self) -> Bool { @trouble is none and not @is_done() }
 
 fn Solver.are_bands_leading(self) -> Bool {
   bands = @bands else return false
+  if @line is some(line) and line.prices.strip.rows <= broad_line { return false }
   bands.laps < if bands.is_still() { leading_laps } else { drafting_laps }
 }
 
