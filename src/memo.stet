@@ -1,28 +1,38 @@
-// Remembers how many additions the rest of a sweep needs. It's a cache: an entry may be pushed out,
+// Remembers how high a score the rest of a sweep needs. It's a cache: an entry may be pushed out,
 // which only costs time, but whole keys are compared, so it never answers for another key.
+import ./score { Score }
 
 const initial_slots = 1 << 10
-const max_slots = 1 << 22  // This comes to 96 MB.
+const max_slots = 1 << 22  // This comes to 128 MB.
 
 // The rows from this word on are undecided, and the two rows above it have these live cells.
 pub data Frontier { word: Size, upper: u64, lower: u64 }
 
-// No solution adds fewer cells than this. If it's exact, one adds just that many.
-pub data Need { additions: i32, is_exact: Bool }
+// No solution scores less than this. If it's exact, one scores just that.
+pub data Need { score: Score, is_exact: Bool }
 
-// The tag is twice the frontier's word, plus one if the need is exact, so that a slot is 24 bytes.
-data Slot { upper: u64, lower: u64, tag: u32, additions: i32 }
+// The tag is twice the frontier's word, plus one if the need is exact, so that a slot is 32 bytes.
+data Slot { upper: u64, lower: u64, tag: u32, given_up: i32, added: i32 }
 
 fn Slot.of(frontier: Frontier, need: Need) -> Slot {
   tag = u32(2 * frontier.word + Int(need.is_exact))
-  Slot { upper: frontier.upper, lower: frontier.lower, tag, additions: need.additions }
+  Slot {
+    upper: frontier.upper,
+    lower: frontier.lower,
+    tag,
+    given_up: i32(need.score.given_up),
+    added: i32(need.score.added),
+  }
 }
 
 fn Slot.frontier(self) -> Frontier { Frontier { word: @tag / 2, upper: @upper, lower: @lower } }
-fn Slot.need(self) -> Need { Need { additions: @additions, is_exact: @tag % 2 == 1 } }
 
-// Nothing needs fewer than no additions, so an unused slot is true of any frontier.
-const nothing_known = Need { additions: 0, is_exact: false }
+fn Slot.need(self) -> Need {
+  Need { score: Score { given_up: @given_up, added: @added }, is_exact: @tag % 2 == 1 }
+}
+
+// Nothing needs less than no changes, so an unused slot is true of any frontier.
+const nothing_known = Need { score: Score {}, is_exact: false }
 const unused = Slot.of(Frontier { word: 0, upper: 0, lower: 0 }, nothing_known)
 
 pub type Memo { slots: List<Slot>, stores: Int = 0 } where slots.size > 0

@@ -6,13 +6,13 @@ test "it answers with what was last stored under that very frontier, or with not
   var memo = Memo(), remembered = 0
   for i, frontier in frontiers {
     expect memo.get(frontier) == nothing_known
-    memo.put(frontier, Need { additions: 1, is_exact: false })
-    memo.put(frontier, Need { additions: i32(i), is_exact: true })
+    memo.put(frontier, Need { score: Score { added: 1 }, is_exact: false })
+    memo.put(frontier, Need { score: Score { given_up: i % 7, added: i }, is_exact: true })
   }
 
   for i, frontier in frontiers {
     if memo.get(frontier) == nothing_known { continue }
-    expect memo.get(frontier) == Need { additions: i32(i), is_exact: true }
+    expect memo.get(frontier) == Need { score: Score { given_up: i % 7, added: i }, is_exact: true }
     remembered += 1
   }
 

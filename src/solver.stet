@@ -74,8 +74,8 @@ pub type Solver {
   search_allowance: Int = 0,
   is_triaging: Bool,  // It isn't yet known how few soft cells can be given up.
   triage: Triage?,
-  sweep: Sweep?,  // This and the line only start once that's known.
-  line: Line?,
+  sweep: Sweep?,
+  line: Line?,               // It only starts once that's known.
   strips: List<Strip> = [],  // Those for later lines, from the last to the first.
   bands: Bands?,
   mender: Mender,              // It keeps the best picture so far, whichever method found that.
@@ -93,7 +93,7 @@ pub fn Solver.new(rule: Rule, take drawing: Drawing) -> Solver {
   search = Search(Board.of(rule, drawing, reach), no_limit)
   is_learnable = reach.width() * reach.height() <= max_learner_cells
   triage = if has_soft and is_learnable { some(Triage(rule, drawing)) } else { none }
-  sweep = if has_soft { none } else { Sweep.of(rule, drawing, reach) }
+  sweep = Sweep.of(rule, drawing, reach)
   strip = if has_soft { none } else { strip_of(rule, drawing) }
   is_broad = strip is none or (strip?.rows else 0) > broad_line
   bands = if is_broad and is_worth_banding(drawing) { some(Bands(drawing)) } else { none }
@@ -151,7 +151,10 @@ pub fn Solver.take_turn(edit self) {
     // A dense and broad line is beyond the sweep, whose memo would only take up memory.
     if @is_searching() { @run_mender() }
     if @is_searching() { @run_search(turn_work) }
-    if @is_searching() and (@line is none or @bands is none) { @run_sweep(4 * turn_work) }
+    if @is_searching() and (@line is none or @bands is none or @has_narrow_line()) {
+      @run_sweep(4 * turn_work)
+    }
+
     if @is_searching() { @run_line() }
     if @is_searching() { @run_bands() }
   }
@@ -159,9 +162,13 @@ pub fn Solver.take_turn(edit self) {
 
 fn Solver.is_searching(self) -> Bool { @trouble is none and not @is_done() }
 
+fn Solver.has_narrow_line(self) -> Bool {
+  @line is some(line) and line.prices.strip.rows <= broad_line
+}
+
 fn Solver.are_bands_leading(self) -> Bool {
   bands = @bands else return false
-  if @line is some(line) and line.prices.strip.rows <= broad_line { return false }
+  if @has_narrow_line() { return false }
   bands.laps < if bands.is_still() { leading_laps } else { drafting_laps }
 }
 
@@ -176,7 +183,7 @@ fn Solver.run_triage(edit self) {
     if triage.changes(@drawing) is some(changes) { @offer(changes) }
   }
 
-  if not @mender.is_still or @mender.score.given_up > @floor.given_up { return }
+  if not @mender.is_still or @mender.score.given_up > (@triage?.floor else 0) { return }
 
   // Only additions are left to save, and every picture that could do so keeps the pinned cells.
   pinned = @drawing.pinned(@triage.take()?.at_risk else [])
@@ -297,10 +304,10 @@ fn Solver.run_search(edit self, work: Int) {
 fn Solver.run_sweep(edit self, work: Int) {
   edit sweep = @sweep else return
   sweep.advance(work)
-  @floor = max(@floor, Score { added: sweep.floor() })
+  @floor = max(@floor, sweep.floor())
   match sweep.progress {
     :running => {}
-    :solved(additions) => @offer(additions)
+    :solved(changes) => @offer(changes)
     :impossible => @trouble = Trouble(:unchecked(@drawing.reach()), sweep.work())
   }
 }

@@ -1,7 +1,9 @@
 import random
 import sim
 import tasks
-import ./helpers { any_drawing, any_rule, crowded_word, rule_of, small_drawing, small_soft_drawing }
+import ./helpers {
+  any_drawing, any_rule, crowded_word, rule_of, small_drawing, small_soft_drawing, softened,
+}
 import ./plain
 import ./rule { life }
 
@@ -71,8 +73,8 @@ test "trouble is found in a large drawing, behind much that's easy" {
 fn swept(rule: Rule, drawing: Drawing) -> Score? {
   var sweep = Sweep.of(rule, drawing, drawing.reach()) else panic("it's narrow")
   while sweep.progress is :running { sweep.advance(1000) }
-  :solved(additions) = sweep.progress else return none
-  Score { added: additions.size }
+  :solved(changes) = sweep.progress else return none
+  drawing.score_of(changes)
 }
 
 // These outlast the search's first moment. The sweep is taken away, so that it's an outside check.
@@ -92,6 +94,25 @@ test "on longer drawings, what it says at every turn agrees with the sweep" (see
       expect_honest(solver, best)
     }
   }
+}
+
+// The triage and the lines don't always finish without the sweep.
+test "and so does what it says of longer drawings with soft cells" (seed: u64) {
+  var rng = random.new(seed)
+  (rule, hard) = (any_rule(edit rng), any_drawing(edit rng, 24, 3, 0.3))
+  drawing = Drawing { ..softened(edit rng, hard), margin: 1 }
+  best = swept(rule, drawing) else return
+  var solver = Solver { ..Solver(rule, drawing), sweep: none, bands: none }
+  for _ in 0..12 {
+    if not solver.is_done() { solver.take_turn() }
+    expect_honest(solver, best)
+  }
+}
+
+// A triage is slow to count how many must go, since no small part of it says much.
+test "a solid slab is thinned as little as it can be" {
+  drawing = Drawing.parse(("o".repeat(30) + "\n").repeat(4), 0)
+  expect_honest_at_every_turn(life, drawing, Score { given_up: 58 })
 }
 
 // The dots are too far apart to share any cells, and each needs three. The blocks make it dense.
@@ -213,5 +234,7 @@ test "and on a line that's beyond the search" {
   (side, middle) = ("?".repeat(length), ".".repeat(length))
   text = ".{side}...{"..???".repeat(30)}\no{middle}?.o{"..?#?".repeat(30)}\n.{side}...{"..???".repeat(30)}"
   best = Score { given_up: 1, added: 2 * length + 1 + 60 }
-  expect_honest_at_every_turn(rule_of("B/S2"), Drawing.parse(text, 0), best)
+  var solver = Solver { ..Solver(rule_of("B/S2"), Drawing.parse(text, 0)), sweep: none }
+  while not solver.is_done() { solver.take_turn() }
+  expect_honest(solver, best)
 }

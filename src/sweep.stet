@@ -12,17 +12,19 @@ import ./board { Board, Mark, first_word, strip_width }
 import ./drawing { Drawing }
 import ./memo { Frontier, Memo, Need }
 import ./rule { Rule }
+import ./score { Score }
 
-// The need of a frontier that no number of additions can finish.
-const hopeless = Int(i32.max_value())
+// The need of a frontier that no changes can finish.
+const hopeless = Score { given_up: i32.max_value() }
 
-// The row that's being decided, and how many cells were added above it.
-data Position { word: Size, added_above: Int }
+// The row that's being decided, and the score of those above it.
+data Position { word: Size, above: Score }
 
 type Frame =
-  // It's being tried as empty, and will be tried as live.
+  // It's being tried as drawn, and will be tried as changed.
   | choice(Position, cell: u64, mark: Mark)
-  | row(Position, cutoffs: Int)  // When this is popped, all that's below the position has failed.
+  // When this is popped, all that's below the position has failed.
+  | row(Position, earlier_cutoff: Score)
 
 pub type Progress = running | solved(List<Point>) | impossible
 
@@ -30,18 +32,20 @@ pub type Sweep {
   pub readonly progress: Progress = :running,
   board: Board,
   is_turned: Bool,  // The board's x is the drawing's y. Every rule reads the same either way.
-  root: Mark,       // The counts of additions below leave out those that were forced by this point.
+  root: Mark,       // The scores below leave out the changes that were forced by this point.
   open: List<u64>,  // The cells that were unknown at the root.
   // The board only checks those of these cells that are below the tail's top row.
   checked: List<u64>,
-  floors: List<Int>,  // For each word, the fewest additions in the tail that starts there.
+  floors: List<Score>,  // For each word, the least score of the tail that starts there.
   memo: Memo = Memo(),
   tail: Size,  // Where the tail that's being solved starts.
-  // That tail is known to need at least this many, and is being tried with so many.
-  limit: Int = 0,
+  // That tail is known to need at least this score, and is being tried with it.
+  limit: Score = Score {},
   position: Position,
   frames: List<Frame> = [],
-  cutoffs: Int = 0,  // How many branches have failed only because of the limit.
+  // The least bound of a branch that has failed only because of the limit, since the last row
+  // began.
+  cutoff: Score = hopeless,
   steps: Int = 0,
 }
 
@@ -68,15 +72,15 @@ pub fn Sweep.of(rule: Rule, drawing: Drawing, area: Area) -> Sweep? {
     root: board.mark(),
     open: board.unknown,
     checked,
-    floors: List.filled(board.live.size, 0),
+    floors: List.filled(board.live.size, Score {}),
     tail,
-    position: Position { word: tail, added_above: 0 },
+    position: Position { word: tail, above: Score {} },
     board,
   }
 }
 
-// Completed searches have shown that every solution adds at least this many cells.
-pub fn Sweep.floor(self) -> Int { @root.score.added + @limit }
+// Completed searches have shown that every solution scores at least this.
+pub fn Sweep.floor(self) -> Score { @root.score.plus(@limit) }
 
 pub fn Sweep.rows(self) -> Int { @board.end_word() - first_word }
 pub fn Sweep.rows_done(self) -> Int { @board.end_word() - 1 - @tail }
@@ -87,29 +91,36 @@ pub fn Sweep.advance(edit self, work: Int) {
   start = @work()
   while @progress is :running and @work() - start < work {
     @steps += 1
-    Position { word, added_above } = @position
+    Position { word, above } = @position
     unknown = @board.unknown[word]
-    if @bound() > @limit {
-      @cutoffs += 1
+    bound = @bound()
+    if bound > @limit {
+      @cutoff = min(@cutoff, bound)
       @backtrack()
     } else if unknown == 0 {
-      @enter(Position { word: word + 1, added_above: added_above + @added_in(word) })
+      @enter(Position { word: word + 1, above: above.plus(@score_in(word)) })
     } else {
       cell = u64(1) << unknown.trailing_zeros()
       @frames.push(:choice(@position, cell, @board.mark()))
-      if not @board.decide(word, cell, false) { @backtrack() }
+      if not @board.decide(word, cell, @board.soft[word] & cell != 0) { @backtrack() }
     }
   }
 }
 
-inline fn Sweep.added_in(self, word: Int) -> Int { (@board.live[word] & @open[word]).count_ones() }
+inline fn Sweep.score_in(self, word: Int) -> Score {
+  (live, soft) = (@board.live[word], @board.soft[word])
+  if soft == 0 { return Score { added: (live & @open[word]).count_ones() } }
 
-// Returns a lower bound on the additions of any solution below this node.
-inline fn Sweep.bound(self) -> Int {
-  var bound = @board.score.added - @root.score.added, added = @position.added_above
+  changed = (live ^ soft) & @open[word] & ~@board.unknown[word]
+  Score { given_up: (changed & soft).count_ones(), added: (changed & live).count_ones() }
+}
+
+// Returns a lower bound on the score of any solution below this node.
+inline fn Sweep.bound(self) -> Score {
+  var bound = @board.score.minus(@root.score), score = @position.above
   for word in @position.word..@position.word + 3 {
-    added += @added_in(word)
-    bound = max(bound, added + @floors[word + 1])
+    score = score.plus(@score_in(word))
+    bound = max(bound, score.plus(@floors[word + 1]))
   }
 
   bound
@@ -126,13 +137,14 @@ fn Sweep.enter(edit self, position: Position) {
   if position.word < @tail + 2 { return }
 
   need = @memo.get(@frontier_at(position.word))
-  if position.added_above + need.additions > @limit {
-    if need.additions != hopeless { @cutoffs += 1 }
+  bound = position.above.plus(need.score)
+  if bound > @limit {
+    @cutoff = min(@cutoff, bound)
     @backtrack()
   } else if need.is_exact and @tail > first_word {
     @finish_tail()  // Only the whole drawing's solution has to be spelled out.
   } else {
-    @frames.push(:row(position, @cutoffs))
+    @frames.push(:row(position, replace(edit @cutoff, hopeless)))
   }
 }
 
@@ -142,35 +154,41 @@ fn Sweep.backtrack(edit self) {
       :choice(position, cell, mark) => {
         @board.undo(mark)
         @position = position
-        if @board.decide(position.word, cell, true) { return }
+        if @board.decide(position.word, cell, @board.soft[position.word] & cell == 0) { return }
       }
-      :row(position, cutoffs) => {
-        additions = if @cutoffs == cutoffs { hopeless } else { @limit - position.added_above + 1 }
-        @memo.put(@frontier_at(position.word), Need { additions: i32(additions), is_exact: false })
+      :row(position, earlier_cutoff) => {
+        score = if @cutoff == hopeless { hopeless } else { @next_limit().minus(position.above) }
+        @memo.put(@frontier_at(position.word), Need { score, is_exact: false })
+        @cutoff = min(@cutoff, earlier_cutoff)
       }
     }
   }
 
-  if @cutoffs == 0 {
+  if @cutoff == hopeless {
     @progress = :impossible
   } else {
-    @limit += 1
+    @limit = @next_limit()
     @restart()
   }
+}
+
+// Returns a limit below which all that has failed would fail again. More additions are no use if
+// every branch has to give up more.
+inline fn Sweep.next_limit(self) -> Score {
+  if @cutoff.given_up > @limit.given_up { @cutoff } else { @limit.plus(Score { added: 1 }) }
 }
 
 // Every lower limit has failed, so this solution is the tail's best, and so is each part of it.
 fn Sweep.finish_tail(edit self) {
   if @tail == first_word {
-    additions = @board.changes()
-    @progress =
-      :solved(additions.map(at => if @is_turned { Point { x: at.y, y: at.x } } else { at }))
+    changes = @board.changes()
+    @progress = :solved(changes.map(at => if @is_turned { Point { x: at.y, y: at.x } } else { at }))
     return
   }
 
   for frame in @frames {
     :row(position, _) = frame else continue
-    need = Need { additions: i32(@limit - position.added_above), is_exact: true }
+    need = Need { score: @limit.minus(position.above), is_exact: true }
     @memo.put(@frontier_at(position.word), need)
   }
 
@@ -183,6 +201,6 @@ fn Sweep.finish_tail(edit self) {
 fn Sweep.restart(edit self) {
   @board.undo(@root)
   @frames.clear()
-  @cutoffs = 0
-  @position = Position { word: @tail, added_above: 0 }
+  @cutoff = hopeless
+  @position = Position { word: @tail, above: Score {} }
 }

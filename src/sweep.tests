@@ -1,30 +1,37 @@
 import random
 import ./drawing { Cell }
-import ./helpers { any_drawing, any_rule, moved_right, small_drawing }
+import ./helpers { any_drawing, any_rule, moved_right, small_drawing, small_soft_drawing }
 import ./plain
 import ./rule { life }
-import ./score { Score }
 import ./search { Search, no_limit }
 
 fn whole_sweep(rule: Rule, drawing: Drawing) -> Sweep? { Sweep.of(rule, drawing, drawing.reach()) }
 
-// Returns the fewest additions, and checks that no floor on the way was above that.
-fn swept(rule: Rule, drawing: Drawing) -> Int? {
-  var sweep = whole_sweep(rule, drawing) else panic("it's narrow"), highest_floor = 0
+fn swept(rule: Rule, drawing: Drawing) -> Int? { best_score(rule, drawing)?.added }
+
+// Also checks that no floor on the way was above that.
+fn best_score(rule: Rule, drawing: Drawing) -> Score? {
+  var sweep = whole_sweep(rule, drawing) else panic("it's narrow"), highest_floor = Score {}
   while sweep.progress is :running {
     sweep.advance(7)
     highest_floor = max(highest_floor, sweep.floor())
   }
 
-  :solved(additions) = sweep.progress else return none
-  expect plain.is_solution(rule, drawing, additions) and highest_floor == additions.size
-  additions.size
+  :solved(changes) = sweep.progress else return none
+  expect plain.is_solution(rule, drawing, changes) and highest_floor == drawing.score_of(changes)
+  highest_floor
 }
 
 test "it adds as few cells as the plain solver" (seed: u64) {
   var rng = random.new(seed)
   (rule, drawing) = (any_rule(edit rng), small_drawing(edit rng))
   expect swept(rule, drawing) == plain.fewest_additions(rule, drawing)
+}
+
+test "with soft cells, it scores as the plain solver does" (seed: u64) {
+  var rng = random.new(seed)
+  (rule, drawing) = (any_rule(edit rng), small_soft_drawing(edit rng))
+  expect best_score(rule, drawing) == plain.best_score(rule, drawing)
 }
 
 // These are too large for the plain solver, and long enough for the memo and the floors to matter.
