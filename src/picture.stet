@@ -63,9 +63,11 @@ fn Picture.score_in_row(self, drawing: Drawing, y: Int, left: Int, right: Int) -
 
   var given_up = 0, added = 0
   for x in left..right {
-    (cell, is_live) = (drawing.at(x, y), @is_live(x, y))
-    given_up += Int(cell is :soft and not is_live)
-    added += Int(is_live and not cell.is_drawn_live())
+    if @is_live(x, y) {
+      added += Int(not drawing.at(x, y).is_drawn_live())
+    } else if 0 <= y < drawing.rows.size {
+      given_up += Int(drawing.at(x, y) is :soft)
+    }
   }
 
   Score { given_up, added }

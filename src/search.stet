@@ -3,6 +3,7 @@
 // At each node, suppose that every unknown cell stays as drawn. If that picture holds still, it's
 // the best below this node. If not, some cell would change, and only a change within one step of it
 // can help, so the search branches there. Open space that's far from trouble costs it nothing.
+import cpu/simd512
 import ./area { Point }
 import ./board { Board, Mark, first_word, rows_at, strip_width }
 import ./rule { Rule }
@@ -57,7 +58,8 @@ pub fn Search.must_beat(edit self, score: Score) {
 pub fn Search.advance(edit self, work: Int) {
   start = @work()
   while not @is_complete and @work() - start < work {
-    match @survey() {
+    survey = if @supposed is none or @suppose_soft_cells() { @survey() } else { :over_limit }
+    match survey {
       :branch(place) => {
         @choices.push(Choice { place, mark: @board.mark() })
         if not @board.decide(place.word, place.cell, not @is_soft(place)) { @backtrack() }
@@ -95,22 +97,28 @@ fn Search.keep_soft_cells(edit self) -> Bool {
   true
 }
 
+// Gets a board with soft cells ready for a survey. Returns false at a contradiction.
+fn Search.suppose_soft_cells(edit self) -> Bool {
+  if not @keep_soft_cells() { return false }
+  if edit @supposed is some(words) {
+    for word, edit cells in words {
+      cells = @board.live[word] | (@board.unknown[word] & @board.soft[word])
+    }
+  }
+
+  true
+}
+
 type Survey = solved | over_limit | branch(Place)
 
 // Looks at every cell that would change if all were left as drawn. Those that share no unknown
 // neighbors each need their own changes, which gives a lower bound. The one with the fewest
 // unknown cells around it is where to branch.
 simd fn Search.survey(edit self) -> Survey {
-  if @supposed is not none and not @keep_soft_cells() { return :over_limit }
+  simd512.enable()
   var spare = @limit.minus(@board.score)
   if spare < Score {} { return :over_limit }
   if spare.added < 0 and @limit.given_up == @least_given_up { return :over_limit }
-
-  if edit @supposed is some(words) {
-    for word, edit cells in words {
-      cells = @board.live[word] | (@board.unknown[word] & @board.soft[word])
-    }
-  }
 
   live: [u64] = if @supposed is some(words) { words } else { @board.live }
   end = @board.end_word()
