@@ -28,6 +28,8 @@ dots() {
 # A line that's 100,000 cells long.
 dots 1 10000 | head -n 1 > line
 expect_verdict 0 'minimal: it holds still with 30,000 cells added' line --turns 5000
+expect_verdict 0 'minimal: it holds still with 0 cells given up and 30,000 cells added' \
+  line --soft --turns 5000
 
 # Four million cells, which is too many to show that the picture is minimal. It's then read back.
 dots 200 200 > field
@@ -35,8 +37,15 @@ expect_verdict 3 'stopped early: it holds still with 120,000 cells added' field 
 mv out picture
 expect_verdict 0 'minimal: it holds still with 0 cells added' picture --margin 0 --turns 500
 
+# It's too large for a triage too, but it needs none to know that nothing gives up fewer than 0.
+expect_verdict 3 \
+  'stopped early: it holds still with 0 cells given up and 120,000 cells added, but fewer may be added' \
+  field --soft --turns 1500
+
 printf ' #\n###\n #\n' >> field
 expect_verdict 1 "impossible: the marked area can't hold still (line 2002, column 2)" field
+expect_verdict 3 'stopped early: it holds still with 1 cell given up and 120,000 cells added' \
+  field --soft --turns 1500
 
 printf '#\n' > dot
 expect_verdict 0 'minimal: it holds still with 3 cells added' dot --margin 1000 --turns 1000

@@ -1,18 +1,37 @@
 #!/bin/sh
-# Runs the built program, $PROGRAM, on real lettering. The counts are those of the first version of
-# the program, which had only the search, the sweep and the mender.
+# Runs the built program, $PROGRAM, on real lettering. Without soft cells, the counts are those of
+# the first version of the program, which had only the search, the sweep and the mender.
 set -e
 
 # Prints a line of capitals, so many cells apart.
 letters() {
   awk -v text="$1" -v gap="$2" 'BEGIN {
+    font["A"] = "_###_ #___# #___# ##### #___# #___# #___#"
+    font["B"] = "####_ #___# #___# ####_ #___# #___# ####_"
     font["C"] = "_###_ #___# #____ #____ #____ #___# _###_"
+    font["D"] = "####_ #___# #___# #___# #___# #___# ####_"
+    font["E"] = "##### #____ #____ ####_ #____ #____ #####"
+    font["F"] = "##### #____ #____ ####_ #____ #____ #____"
+    font["G"] = "_###_ #___# #____ #_### #___# #___# _###_"
+    font["H"] = "#___# #___# #___# ##### #___# #___# #___#"
+    font["I"] = "_###_ __#__ __#__ __#__ __#__ __#__ _###_"
+    font["J"] = "__### ___#_ ___#_ ___#_ ___#_ #__#_ _##__"
+    font["K"] = "#___# #__#_ #_#__ ##___ #_#__ #__#_ #___#"
     font["L"] = "#____ #____ #____ #____ #____ #____ #####"
+    font["M"] = "#___# ##_## #_#_# #_#_# #___# #___# #___#"
+    font["N"] = "#___# #___# ##__# #_#_# #__## #___# #___#"
     font["O"] = "_###_ #___# #___# #___# #___# #___# _###_"
+    font["P"] = "####_ #___# #___# ####_ #____ #____ #____"
+    font["Q"] = "_###_ #___# #___# #___# #_#_# #__#_ _##_#"
+    font["R"] = "####_ #___# #___# ####_ #_#__ #__#_ #___#"
     font["S"] = "_#### #____ #____ _###_ ____# ____# ####_"
+    font["T"] = "##### __#__ __#__ __#__ __#__ __#__ __#__"
     font["U"] = "#___# #___# #___# #___# #___# #___# _###_"
+    font["V"] = "#___# #___# #___# #___# #___# _#_#_ __#__"
     font["W"] = "#___# #___# #___# #_#_# #_#_# #_#_# _#_#_"
+    font["X"] = "#___# #___# _#_#_ __#__ _#_#_ #___# #___#"
     font["Y"] = "#___# #___# _#_#_ __#__ __#__ __#__ __#__"
+    font["Z"] = "##### ____# ___#_ __#__ _#___ #____ #####"
     font[" "] = "_____ _____ _____ _____ _____ _____ _____"
     for (y = 0; y < 7; y++) {
       row = ""
@@ -80,3 +99,35 @@ expect_at_most 231 sign --margin 4 --turns 20
 cp line page
 for _ in 2 3 4 5 6 7 8 9 10; do { printf '\n\n\n\n'; cat line; } >> page; done
 expect_at_most 2328 page --margin 4 --turns 40
+
+# HELLO's counts are the owner's.
+letters HELLO 2 > hello
+expect_verdict 'minimal: it holds still with 7 cells given up and 59 cells added' \
+  hello --soft --margin 2 --turns 500
+expect_verdict 'minimal: it holds still with 3 cells given up and 73 cells added' \
+  hello --soft --margin 3 --turns 500
+
+# A separate program that went a cell at a time found the same.
+letters 'THE QUICK BROWN FOX JUMPS OVER THE LAZY DOG' 3 > fox
+expect_verdict 'minimal: it holds still with 41 cells given up and 464 cells added' \
+  fox --soft --margin 2 --turns 1000
+
+# One of its cells takes 25 additions to keep, which is too dear for the first line.
+letters GIJSY 3 > dear
+expect_verdict 'minimal: it holds still with 5 cells given up and 70 cells added' \
+  dear --soft --margin 2 --turns 500
+
+# If nothing has to go, soft lettering does as well as fixed.
+expect_verdict 'minimal: it holds still with 0 cells given up and 58 cells added' \
+  cool --soft --margin 6 --turns 200
+
+# A page keeps nine in ten of its soft cells, and holds still as it's printed.
+cp fox foxes
+for _ in 2 3 4 5 6 7 8 9 10; do { printf '\n\n\n\n\n\n'; cat fox; } >> foxes; done
+expect_verdict 'stopped early: it holds still' foxes --soft --margin 3 --turns 400
+drawn=$(tr -cd '#' < foxes | wc -c)
+kept=$(tr -cd o < out | wc -c)
+[ $((10 * kept)) -ge $((9 * drawn)) ] || { echo "only $kept of $drawn cells are kept"; exit 1; }
+grep -q "with $((drawn - kept)) cells given up" err
+mv out printed
+expect_verdict 'minimal: it holds still with 0 cells given up and 0 cells added' printed --margin 0
