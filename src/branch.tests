@@ -36,7 +36,7 @@ test "it finds just the columns that trying every one does" (seed: u64) {
   }
 }
 
-test "it does so on real lettering, up to 28 cells across" (seed: u64) {
+fn expect_plain_ways_on_lettering(seed: u64) {
   var rng = random.new(seed)
   columns = real_columns(edit rng)
   (rows, later) = (columns[0].squares.size, columns[1..])
@@ -50,7 +50,7 @@ test "it does so on real lettering, up to 28 cells across" (seed: u64) {
   limits = Limits { own, ahead: [own + rng.below(80), own + rng.below(60)] }
   var expected = List<(Int, u64, Int)>()
   for parent, state in states {
-    for way in cheap_ways(later[0].squares, state.key, own - state.cost, 1 << 20)
+    for way in cheap_ways(later[0].squares, state.key, own - state.cost, 1 << 24)
         else panic("there's room") {
       if [(1, 1), (0, 2)].all(((i, depth)) => {
         state.cost + plain_cost(later, way.key, way.column, depth) < limits.ahead[i]
@@ -67,6 +67,14 @@ test "it does so on real lettering, up to 28 cells across" (seed: u64) {
   })
 
   expect found.sorted() == expected.sorted()
+}
+
+test "it does so on real lettering, up to 28 cells across" (seed: u64) {
+  expect_plain_ways_on_lettering(seed)
+}
+
+test "and where the plain version has over a million ways to try" {
+  expect_plain_ways_on_lettering(5160)
 }
 
 test "every row of the broadest strip is in its place" (seed: u64) {
