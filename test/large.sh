@@ -44,8 +44,10 @@ expect_verdict 3 \
 
 printf ' #\n###\n #\n' >> field
 expect_verdict 1 "impossible: the marked area can't hold still (line 2002, column 2)" field
+
+# The cross is last, so the mender has to trim its way past every dot to find the best cell to lose.
 expect_verdict 3 'stopped early: it holds still with 1 cell given up and 120,000 cells added' \
-  field --soft --turns 1500
+  field --soft --turns 6000
 
 printf '#\n' > dot
 expect_verdict 0 'minimal: it holds still with 3 cells added' dot --margin 1000 --turns 1000
