@@ -5,8 +5,8 @@ import ./drawing { Drawing }
 import ./rule { Count, Rule }
 import ./score { Score }
 import ./terms {
-  additions_along, additions_within, allows, drawn_at, is_finished, is_still_at, live_at,
-  losses_along, losses_within,
+  additions_along, additions_within, allows, drawn_at, is_added_at, is_finished, is_still_at,
+  live_at, losses_along, losses_within,
 }
 
 // rows[0][0] is the top left cell of the canvas. Every cell that has no place in rows is empty.
@@ -42,6 +42,10 @@ pub fn Picture.replace(edit self, drawing: Drawing, window: Area, changes: [Poin
 }
 
 pub fn Picture.is_changed(self, drawing: Drawing, x: Int, y: Int) -> Bool {
+  claim result
+    == (is_added_at(drawing, self, x, y)
+      or (drawn_at(drawing, x, y) is :live | :soft and not live_at(self, x, y)))
+
   @is_live(x, y) != drawing.at(x, y).is_drawn_live()
 }
 
