@@ -51,9 +51,9 @@ None.
   can show, so it's larger if the search is stopped while it's being narrowed.
 - Checking that an area can't hold still takes up to 700 bytes for each of its cells, which only
   matters if it can't be narrowed to less than a million.
-- A drawing with soft cells takes as much for each cell to find the fewest that have to go, if its canvas has up
-  to about a million cells. A larger one still gets a picture, but if that gives up any, the verdict
-  is usually "fewer may be given up".
+- A drawing with soft cells takes as much for each cell to find the fewest that have to go, if its
+  canvas has up to about a million cells. A larger one still gets a picture, but if that gives up
+  any, the verdict is usually "fewer may be given up".
 - Among pictures that give up and add equally few cells, the choice is arbitrary. A run that
   completes gives the same one every time, on any number of cores.
 - The time limit and Ctrl-C are tested between turns, and on a broad line a rare turn takes seconds.
