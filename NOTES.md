@@ -1,7 +1,11 @@
 # Notes
 
 ## Open questions about the spec
-None.
+- What should happen if `--size` has room for the drawing, but not for all of its margin? Cutting
+  the picture down could cut off additions, and it wouldn't hold still (rules 1 and 8). So the
+  margin ends at the panel's edge, and the search keeps inside it. The verdict is then about the
+  pictures that fit: it may count more cells than without the size, or be "impossible". The other
+  choice is to refuse such a size.
 
 ## Rules that must always hold
 1. One step of the rule leaves my finished picture exactly as it is, and nothing is born in the
@@ -17,10 +21,19 @@ None.
 8. Only soft cells are ever given up. Each one that goes is shown and counted, and the picture holds
    still as it's printed.
 9. If I'm told only that fewer may be added, no picture gives up fewer.
+10. With a size, every picture has exactly that many rows and columns, and my drawing is in the
+    middle. The rules above are about such pictures, as they're printed.
+11. Without a size, no picture, map or verdict is affected by panels.
 
 ## Other rules that a user would notice
 - The margin is a band of the given width around the drawing's rectangle. Cells may be added there,
   and in any cell of the drawing that the artist left open.
+- With a size, nothing is added beyond the panel, and nothing may be born there: its edge doesn't
+  wrap, and isn't a wall. A panel with room for the whole margin changes nothing but the dots around
+  the picture.
+- A map shows the whole margin and one more ring, even where the panel is smaller than that.
+- A size's numbers may have leading zeros. One that's too small is refused before any search, even
+  under a rule with B0.
 - A cell's neighbors are the eight around it, as in Life, on a grid with no edge.
 - Keeping one soft cell outweighs any number of additions, and a kept one isn't an addition.
 - If the drawing has a soft cell, a picture's verdict counts the cells given up, even if that's 0,
