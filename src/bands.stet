@@ -73,7 +73,7 @@ pub fn is_worth_banding(drawing: Drawing) -> Bool {
 }
 
 fn useful_area(drawing: Drawing) -> Area {
-  drawing.canvas().grown(-max(Int(drawing.margin) - max_margin, 0))
+  drawing.rectangle().grown(max_margin).within(drawing.canvas())
 }
 
 pub fn Bands.new(drawing: Drawing) -> Bands {

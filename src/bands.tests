@@ -1,4 +1,4 @@
-import ./helpers { any_drawing, any_rule, softened }
+import ./helpers { any_drawing, any_rule, on_panel, softened }
 import ./rule { life }
 
 fn expect_consistent(bands: Bands, rule: Rule, drawing: Drawing) {
@@ -40,6 +40,21 @@ test "two rounds finish a drawing and a third trims it, whatever its margin" {
   expect bands.is_still()
   while bands.laps < 3 { bands.advance(life, drawing, 20_000) }
   expect bands.score.added == 3 * 25
+}
+
+test "on a panel that cuts off a wide margin, they do as with that much room drawn by hand" {
+  // The dots are 35 cells wide, and the bands use up to six rows of a margin.
+  (columns, left) = each((0, ""), (3, " "))
+  (rows, band) = each((0, ""), (17, "\n".repeat(6)))
+  drawing = on_panel(Drawing.parse(dots(), 30), columns, rows)
+  lines = dots().lines().map(line => "{left}{line}".pad_end(35 + columns) + "\n")
+  by_hand = Drawing.parse(band + lines.join("") + band, 0)
+
+  var bands = Bands(drawing), model = Bands(by_hand)
+  while bands.laps < 3 { bands.advance(life, drawing, 20_000) }
+  while model.laps < 3 { model.advance(life, by_hand, 20_000) }
+  expect_consistent(bands, life, drawing)
+  expect bands.is_still() and bands.score == model.score
 }
 
 test "a band that can't be finished doesn't hold up the others" {

@@ -1,5 +1,6 @@
 // What the artist asks for: the cells that are fixed, and the cells where additions are allowed.
 import ./area { Area, Point }
+import ./panel { PanelSize }
 import ./score { Score }
 import ./terms { drawn_at, is_read_as, is_row_of, is_symbol }
 
@@ -10,10 +11,18 @@ pub fn Cell.is_drawn_live(self) -> Bool { self is :live | :soft }
 
 // The first cell of the first row is at (0, 0), so the margin has negative places. A row that's
 // shorter than the width is open from its end.
-pub data Drawing { rows: List<List<Cell>>, width: Size, margin: u16 }
+pub data Drawing {
+  rows: List<List<Cell>>,
+  width: Size,
+  margin: u16,
+  panel: Area? = none,  // The cells that are printed, if the artist gave a size.
+}
 
 // The line and the column count from 1.
 pub data UnknownSymbol { line: Int, column: Int }
+
+// The size of a drawing's rectangle, which is wider or higher than the panel.
+pub data TooLarge { width: Size, height: Size }
 
 // A + is live and a - is empty so that a finished picture can be used as a drawing.
 table cell_of(symbol: u8, is_soft: Bool) -> Cell? {
@@ -33,7 +42,7 @@ pub fn Drawing.parse(text: Str, margin: u16, is_soft: Bool = false) -> Drawing {
   }
 
   claim if succeeds {
-    is_read_as(lines, is_soft, result) and result.margin == margin
+    is_read_as(lines, is_soft, result) and result.margin == margin and result.panel is none
   }
 
   claim if fails unknown {
@@ -58,9 +67,28 @@ pub fn Drawing.parse(text: Str, margin: u16, is_soft: Bool = false) -> Drawing {
   Drawing { rows, width, margin }
 }
 
-// The drawing and its margin. Every cell outside it has to be empty.
+// Puts the drawing in the middle of a panel. An odd column goes on the right, and an odd row below.
+pub fn Drawing.center_on(edit self, size: PanelSize) {
+  claim fails == (@width > size.width or @rows.size > size.height)
+  claim if fails needed { needed.width == @width and needed.height == @rows.size }
+  claim if succeeds { terms.is_centered_on(size, self) }
+  claim identical(self, Drawing { ..old self, panel: @panel })
+
+  (spare_columns, spare_rows) = (size.width - @width, size.height - @rows.size)
+  if spare_columns < 0 or spare_rows < 0 { fail TooLarge { width: @width, height: @rows.size } }
+  (left, top) = (-(spare_columns / 2), -(spare_rows / 2))
+  @panel = Area { left, top, right: left + size.width, bottom: top + size.height }
+}
+
+pub fn Drawing.rectangle(self) -> Area {
+  Area { left: 0, top: 0, right: @width, bottom: @rows.size }
+}
+
+// The drawing and its margin. Every cell outside it has to be empty. It ends at the edge of any
+// panel, since a picture wouldn't hold still without the additions that were cut off.
 pub fn Drawing.canvas(self) -> Area {
-  Area { left: 0, top: 0, right: @width, bottom: @rows.size }.grown(@margin)
+  whole = @rectangle().grown(@margin)
+  if @panel is some(panel) { whole.within(panel) } else { whole }
 }
 
 // Every cell that could have a live neighbor, and so has to be checked.

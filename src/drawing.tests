@@ -20,3 +20,22 @@ test "an unknown symbol is refused, with its place" {
   expect Drawing.parse("##\n #é", 1) fails UnknownSymbol { line: 2, column: 3 }
   expect Drawing.parse("\t#", 1) fails UnknownSymbol { line: 1, column: 1 }
 }
+
+test "the margin ends at the edge of a panel, whose odd column and row come last" {
+  var drawing = Drawing.parse("#..\n#\n", 2)
+  drawing.center_on(PanelSize { width: 10, height: 3 })
+  expect drawing.panel == Area { left: -3, top: 0, right: 7, bottom: 3 }
+  expect drawing.canvas() == Area { left: -2, top: 0, right: 5, bottom: 3 }
+  expect drawing.at(0, 2) is :open and drawing.at(-2, 0) is :open
+
+  (x, y) = each((0, -1), (0, 3), (-3, 0), (5, 0))
+  expect drawing.at(x, y) is :empty
+}
+
+test "a panel has to hold the drawing's rectangle, with its blank lines and trailing spaces" {
+  var drawing = Drawing.parse("##\n##   \n\n", 2)
+  (width, height) = each((4, 3), (5, 2), (3, 5))
+  expect drawing.center_on(PanelSize { width, height }) fails TooLarge { width: 5, height: 3 }
+  drawing.center_on(PanelSize { width: 5, height: 3 })
+  expect drawing.canvas() == drawing.rectangle()
+}

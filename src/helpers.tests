@@ -1,6 +1,7 @@
 // Random problems for the tests.
 import random
 import ./drawing { Cell, Drawing }
+import ./panel { PanelSize }
 import ./prices { Prices }
 import ./rule { Rule }
 import ./strip { Strip, max_breadth }
@@ -56,6 +57,28 @@ pub fn softened(edit rng: random.Rng, take drawing: Drawing) -> Drawing {
 pub fn small_soft_drawing(edit rng: random.Rng) -> Drawing {
   drawing = small_drawing(edit rng)
   softened(edit rng, drawing)
+}
+
+// Returns the drawing on a panel that has this many more columns and rows.
+pub fn on_panel(take drawing: Drawing, columns: Size, rows: Size) -> Drawing {
+  size = PanelSize { width: drawing.width + columns, height: drawing.rows.size + rows }
+  drawing.center_on(size) catch _ { panic("it fits") }
+  drawing
+}
+
+// Returns a drawing for the plain solver, whose panel may be larger than its margin or smaller.
+pub fn small_panel_drawing(edit rng: random.Rng) -> Drawing {
+  (width, height, margin, most_columns, most_rows) = [
+    (4, 4, 0, 3, 3),
+    (3, 2, 1, 4, 4),
+    (2, 2, 2, 3, 2),
+    (1, 3, 2, 6, 1),
+    (3, 1, 2, 1, 6),
+    (3, 3, 9, 2, 1),
+  ][rng.below(6)]
+  hard = Drawing { ..any_drawing(edit rng, width, height, 0.5), margin: u16(margin) }
+  drawing = if rng.chance(0.5) { softened(edit rng, hard) } else { hard }
+  on_panel(drawing, rng.below(most_columns + 1), rng.below(most_rows + 1))
 }
 
 // Returns the same problem, after this many columns of empty cells. The drawing can't have a

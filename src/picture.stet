@@ -95,7 +95,7 @@ fn Picture.live_in_row(self, x: Int, y: Int) -> Int {
 // Says whether the picture holds still, and has all of the drawing's fixed cells.
 pub fn Picture.finishes(self, drawing: Drawing, rule: Rule) -> Bool {
   claim if result {
-    is_finished(rule, drawing, self) and @canvas == terms.rectangle(drawing, drawing.margin)
+    is_finished(rule, drawing, self) and @canvas == terms.canvas(drawing)
   }
 
   // A birth with no neighbors would fill all of the space that the loops don't visit.

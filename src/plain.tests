@@ -12,7 +12,11 @@ fn Grid.of(drawing: Drawing) -> Grid {
   (width, height) = (drawing.width + 2 * offset, drawing.rows.size + 2 * offset)
   var cells = List.filled(height, List.filled(width, Cell.empty))
   for y in 2..height - 2 {
-    for x in 2..width - 2 { cells[y][x] = :open }
+    for x in 2..width - 2 {
+      is_cut_off = drawing.panel is some(panel)
+        and not (panel.left <= x - offset < panel.right and panel.top <= y - offset < panel.bottom)
+      if not is_cut_off { cells[y][x] = :open }
+    }
   }
 
   for y, row in drawing.rows {

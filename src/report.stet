@@ -82,11 +82,13 @@ table picture_symbol(drawn: Cell, is_live: Bool) -> u8 {
   _     | false => '.'
 }
 
-// The trouble may be a birth just outside the margin, so this draws one more ring of cells.
+// The trouble may be a birth just outside the margin, so this draws one more ring of cells. The map
+// isn't for the panel, so it has the whole margin.
 fn draw_trouble(trouble: Area, drawing: Drawing) -> Text {
   claim result == trouble_text(drawing, trouble)
 
-  draw(drawing.reach(), (x, y) => trouble_symbol(drawing.at(x, y), trouble.has(x, y)))
+  map = drawing.rectangle().grown(Int(drawing.margin) + 1)
+  draw(map, (x, y) => trouble_symbol(drawing.at(x, y), trouble.has(x, y)))
 }
 
 table trouble_symbol(drawn: Cell, is_marked: Bool) -> u8 {

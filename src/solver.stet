@@ -58,8 +58,8 @@ pub type Outcome =
 // All that an outcome says is true, except perhaps that no picture scores less.
 pub spec fn Outcome.is_true_of(self, rule: Rule, drawing: Drawing) -> Bool {
   match self {
-    :minimal(found) | :stopped_with(found, _) => terms.is_finished(rule, drawing, found)
-      and found.canvas == terms.rectangle(drawing, drawing.margin)
+    :minimal(found) | :stopped_with(found, _) =>
+      terms.is_finished(rule, drawing, found) and found.canvas == terms.canvas(drawing)
     :impossible(area) =>
       terms.is_impossible(rule, drawing) and terms.cant_hold_still(rule, drawing, area)
     :space_fills => terms.is_impossible(rule, drawing)

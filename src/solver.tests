@@ -2,7 +2,8 @@ import random
 import sim
 import tasks
 import ./helpers {
-  any_drawing, any_rule, crowded_word, rule_of, small_drawing, small_soft_drawing, softened,
+  any_drawing, any_rule, crowded_word, on_panel, rule_of, small_drawing, small_panel_drawing,
+  small_soft_drawing, softened,
 }
 import ./plain
 import ./rule { life }
@@ -52,6 +53,12 @@ test "wherever it's stopped, what it says agrees with the plain solver" (seed: u
   expect_honest_at_every_turn(rule, drawing, plain.best_score(rule, drawing))
 }
 
+test "and on a panel, whether or not that has room for the margin" (seed: u64) {
+  var rng = random.new(seed)
+  (rule, drawing) = (any_rule(edit rng), small_panel_drawing(edit rng))
+  expect_honest_at_every_turn(rule, drawing, plain.best_score(rule, drawing))
+}
+
 // The dots are too far apart to share any cells, and each needs three.
 test "and on a drawing that takes many turns" {
   expect_honest_at_every_turn(life, Drawing.parse("#       ".repeat(12), 3), Score { added: 36 })
@@ -93,6 +100,19 @@ test "on longer drawings, what it says at every turn agrees with the sweep" (see
     } else {
       expect_honest(solver, best)
     }
+  }
+}
+
+test "and so does what it says of longer drawings on a low panel" (seed: u64) {
+  var rng = random.new(seed)
+  (rule, hard) = (any_rule(edit rng), any_drawing(edit rng, 24, 3, 0.2))
+  whole = Drawing { ..each(hard, softened(edit rng, hard)), margin: 3 }
+  drawing = on_panel(whole, rng.below(9), rng.below(3))
+  best = swept(rule, drawing) else return
+  var solver = Solver { ..Solver(rule, drawing), sweep: none }
+  for _ in 0..12 {
+    if not solver.is_done() { solver.take_turn() }
+    expect_honest(solver, best)
   }
 }
 

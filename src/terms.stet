@@ -2,6 +2,7 @@
 // calls the program's code.
 import ./area { Area }
 import ./drawing { Cell, Drawing }
+import ./panel { PanelSize }
 import ./picture { Picture }
 import ./rule { Rule }
 import ./score { Score }
@@ -16,7 +17,7 @@ pub spec fn holds_still(rule: Rule, picture: Picture) -> Bool {
   every x: Int, y: Int { is_still_at(rule, picture, x, y) }
 }
 
-// Every fixed cell is as it was drawn, and no cell beyond the margin is live.
+// Every fixed cell is as it was drawn, and no cell beyond the margin or the panel is live.
 pub spec fn respects(drawing: Drawing, picture: Picture) -> Bool {
   every x: Int, y: Int { allows(drawn_at(drawing, x, y), live_at(picture, x, y)) }
 }
@@ -58,7 +59,7 @@ pub spec fn score(drawing: Drawing, picture: Picture) -> Score {
 
 // How many soft cells are given up.
 pub spec fn losses(drawing: Drawing, picture: Picture) -> Int {
-  losses_within(drawing, picture, rectangle(drawing, drawing.margin))
+  losses_within(drawing, picture, canvas(drawing))
 }
 
 pub spec fn losses_within(drawing: Drawing, picture: Picture, area: Area) -> Int {
@@ -138,6 +139,11 @@ pub spec fn drawn_at(drawing: Drawing, x: Int, y: Int) -> Cell {
     return :empty
   }
 
+  if drawing.panel is some(panel)
+      and not (panel.left <= x < panel.right and panel.top <= y < panel.bottom) {
+    return :empty
+  }
+
   if 0 <= y < drawing.rows.size and 0 <= x < drawing.rows[y].size {
     drawing.rows[y][x]
   } else {
@@ -210,6 +216,29 @@ pub spec fn rectangle(drawing: Drawing, band: Int) -> Area {
 
   Area { left: -band, top: -band, right: drawing.width + band, bottom: drawing.rows.size + band }
 }
+
+// The drawing's rectangle and its margin, as far as they're on any panel.
+pub spec fn canvas(drawing: Drawing) -> Area {
+  whole = rectangle(drawing, drawing.margin)
+  panel = drawing.panel else return whole
+  Area {
+    left: max(whole.left, panel.left),
+    top: max(whole.top, panel.top),
+    right: min(whole.right, panel.right),
+    bottom: min(whole.bottom, panel.bottom),
+  }
+}
+
+// The drawing has a panel of just this size, and all of its rectangle is in the middle of that.
+pub spec fn is_centered_on(size: PanelSize, drawing: Drawing) -> Bool {
+  drawing.panel is some(panel)
+    and panel.right - panel.left == size.width
+    and panel.bottom - panel.top == size.height
+    and is_shared_evenly(-panel.left, panel.right - drawing.width)
+    and is_shared_evenly(-panel.top, panel.bottom - drawing.rows.size)
+}
+
+spec fn is_shared_evenly(before: Int, after: Int) -> Bool { 0 <= before <= after <= before + 1 }
 
 pub spec fn grid_text(area: Area, symbol_at: fn(Int, Int) -> u8) -> [u8] {
   range_list(area.top, area.bottom)
