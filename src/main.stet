@@ -6,6 +6,7 @@ import io
 import sockets
 import system
 import ./drawing { Drawing }
+import ./panel { PanelSize }
 import ./report { Report }
 import ./rule { Rule, life }
 import ./solver { Outcome, Solver }
@@ -16,16 +17,21 @@ import ./terms
 // In the drawing, # must be live, . must be empty, and a space or ? may be either. An o should
 // be live, but is given up if it has to be.
 data Options {
-  file: cli.FileOrDash?,   // the drawing, or else standard input
-  rule: Rule = life,       // the neighbor counts for birth and survival
-  margin: u16 = 2,         // how far outside the drawing cells may be added
-  soft: Bool = false,      // read every # as o, and give up as few as it can
-  time: Duration? = none,  // stop searching after this long (10s by default, without --turns)
-  turns: Size?,            // stop after this many turns, for an answer that repeats exactly
+  file: cli.FileOrDash?,    // the drawing, or else standard input
+  rule: Rule = life,        // the neighbor counts for birth and survival
+  margin: u16 = 2,          // how far outside the drawing cells may be added
+  size: PanelSize? = none,  // print the picture W wide and H high, with the drawing in the middle
+  soft: Bool = false,       // read every # as o, and give up as few as it can
+  time: Duration? = none,   // stop searching after this long (10s by default, without --turns)
+  turns: Size?,             // stop after this many turns, for an answer that repeats exactly
 }
 
 Options is cli.Cli {
-  file as "FILE", rule as "-r --rule RULE", margin as "-m --margin CELLS", time as "-t --time"
+  file as "FILE",
+  rule as "-r --rule RULE",
+  margin as "-m --margin CELLS",
+  size as "--size WxH",
+  time as "-t --time"
 }
 
 const error_code = 2
@@ -62,6 +68,11 @@ fn main() -> u8 {
       and last io.Reader.read_all returned input
       and terms.is_read_as(input.utf8_lossy().lines(), given.soft, drawing)
       and drawing.margin == given.margin
+      and if given.size is some(size) {
+        terms.is_centered_on(size, drawing)
+      } else {
+        drawing.panel is none
+      }
   }
 
   // Unless the input is bad or the output is lost, it prints a true outcome of that one search.
@@ -81,6 +92,7 @@ fn main() -> u8 {
       or io.reader_or_stdin failed _
       or io.Reader.read_all failed _
       or Drawing.parse failed _
+      or Drawing.center_on failed _
       or io.with_stdout failed _
   }
 
@@ -89,11 +101,20 @@ fn main() -> u8 {
     return io.report(error_code, "holdstill: {e}")
   }
 
-  drawing = Drawing.parse(input.utf8_lossy(), options.margin, options.soft) catch e {
+  var drawing = Drawing.parse(input.utf8_lossy(), options.margin, options.soft) catch e {
     return io.report(
       error_code,
       "holdstill: line {e.line}, column {e.column}: draw with # (live), o (soft), . (empty) and space (either)",
     )
+  }
+
+  if options.size is some(size) {
+    drawing.center_on(size) catch e {
+      return io.report(
+        error_code,
+        "holdstill: the drawing is {e.width}x{e.height}, which doesn't fit in that size",
+      )
+    }
   }
 
   report = Report.of(solve(options, drawing), drawing)

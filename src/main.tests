@@ -152,6 +152,98 @@ test "bad input is refused" with scenarios {
   })
 }
 
+test "with a size, the drawing is in the middle of just that many columns and rows" with scenarios {
+  with_tool(() => {
+    expect run_command("-m 1 --size 8x6", input: "##\n#\n") == CommandResult {
+      stdout: "........\n........\n...##...\n...#+...\n........\n........\n",
+      stderr: "minimal: it holds still with 1 cell added\n",
+    }
+
+    expect run_command("-m 1 --size 9x8", input: "##\n##\n   o\n") == CommandResult {
+      stdout: ".........\n.........\n..##.++..\n..##.+...\n.....o...\n.....++..\n.........\n.........\n",
+      stderr: "minimal: it holds still with 0 cells given up and 5 cells added\n",
+    }
+
+    expect run_command("f.txt --soft -m 1 --size 12x9") == CommandResult {
+      stdout: ".....+......\n...ooooo....\n..+-....+...\n...o.+.+....\n..+o-oo.....\n"
+        + "...o........\n...o.++.....\n..+o.++.....\n............\n",
+      stderr: "minimal: it holds still with 2 cells given up and 11 cells added\n",
+    }
+
+    expect run_command("-m 0 --size 10x5", input: "oo o\noo\n") == CommandResult {
+      stdout: "..........\n...oo.-...\n...oo.....\n..........\n..........\n",
+      stderr: "minimal: it holds still with 1 cell given up and 0 cells added\n",
+    }
+
+    expect run_command("-m 0 --size 3x2", input: "").stdout == "...\n...\n"
+  })
+}
+
+test "a picture that's stopped early has the size too" with scenarios {
+  with_tool(() => {
+    result = run_command("--turns 2 -m 3 --size 71x10", input: "#".repeat(60))
+    expect result.exit_code == 3 and result.stdout.lines().map(line => line.size) == [71; 10]
+    expect result.stdout.lines()[4][5..65] == "#".repeat(60)
+  })
+}
+
+test "a panel that's smaller than the margin cuts off no addition" with scenarios {
+  with_tool(() => {
+    expect run_command("corner --size 2x2")
+      == CommandResult { stdout: "##\n#+\n", stderr: "minimal: it holds still with 1 cell added\n" }
+    expect run_command("-m 65535 --size 2x2", input: "#") == CommandResult {
+      stdout: "#+\n++\n",
+      stderr: "minimal: it holds still with 3 cells added\n",
+    }
+
+    // With more room, this keeps its soft cell by adding five.
+    expect run_command("-m 1 --size 4x3", input: "##\n##\n   o\n") == CommandResult {
+      stdout: "##..\n##..\n...-\n",
+      stderr: "minimal: it holds still with 1 cell given up and 0 cells added\n",
+    }
+  })
+}
+
+test "a map keeps its own size and places, on a panel that's larger or smaller" with scenarios {
+  with_tool(() => {
+    expect run_command("-m 0 --size 20x9", input: "...#  oo\n#.o.  oo\n##.#\n") == CommandResult {
+      exit_code: 1,
+      stdout: "..........\n....#..oo.\n.#.!...oo.\n.##!#.....\n..........\n",
+      stderr: "impossible: the marked area can't hold still (lines 2 to 3, column 3)\n",
+    }
+
+    expect run_command("-m 1 --size 1x1", input: "#") == CommandResult {
+      exit_code: 1,
+      stdout: ".....\n.....\n..X..\n.....\n.....\n",
+      stderr: "impossible: the marked area can't hold still (line 1, column 1)\n",
+    }
+
+    expect run_command("corner --turns 0 --size 20x9") == run_command("corner --turns 0")
+    expect run_command("corner -r B0/S --size 20x9") == run_command("corner -r B0/S")
+  })
+}
+
+test "a size that's malformed or too small is refused" with scenarios {
+  with_tool(() => {
+    for size in ["4x9", "9x2"] {
+      expect run_command("--size {size}", input: "##\n##   \n\n") == CommandResult {
+        exit_code: 2,
+        stderr: "holdstill: the drawing is 5x3, which doesn't fit in that size\n",
+      }
+    }
+
+    expect run_command("--size 999x9", input: "#".repeat(12_000)).stderr.contains(" 12000x1,")
+    for size in ["12", "10001x8", "8x0", "8X6", "-8x6"] {
+      result = run_command("--size {size}", input: "##\n##\n")
+      expect result.exit_code == 2 and result.stdout == "" and result.stderr.contains("--size")
+    }
+  })
+}
+
+test "the help lists the size" with scenarios {
+  with_tool(() => { expect run_command("--help").stdout.contains("--size WxH") })
+}
+
 // This much time passes whenever the clock is read, as if the machine were that slow.
 type Pace { step: Duration, time: MonotonicTime }
 

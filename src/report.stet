@@ -71,7 +71,8 @@ fn span(noun: Str, first: Int, last: Int) -> Text {
 fn draw_picture(found: Picture, drawing: Drawing) -> Text {
   claim result == picture_text(drawing, found)
 
-  draw(found.canvas, (x, y) => picture_symbol(drawing.at(x, y), found.is_live(x, y)))
+  shown = drawing.panel else found.canvas
+  draw(shown, (x, y) => picture_symbol(drawing.at(x, y), found.is_live(x, y)))
 }
 
 table picture_symbol(drawn: Cell, is_live: Bool) -> u8 {

@@ -1,16 +1,21 @@
 import random
 import ./area { Point }
-import ./helpers { any_rule, small_drawing, small_soft_drawing }
+import ./helpers { any_rule, on_panel, small_drawing, small_panel_drawing, small_soft_drawing }
 import ./plain
+import ./rule { Rule }
 import ./score { Score }
 import ./solver { Solver }
+
+fn finished_report(rule: Rule, drawing: Drawing) -> Report {
+  var solver = Solver(rule, drawing)
+  while not solver.is_done() { solver.take_turn() }
+  Report.of(solver.outcome(), drawing)
+}
 
 test "the printed picture is a minimal solution, and its verdict counts the additions" (seed: u64) {
   var rng = random.new(seed)
   (rule, drawing) = (any_rule(edit rng), small_drawing(edit rng))
-  var solver = Solver(rule, drawing)
-  while not solver.is_done() { solver.take_turn() }
-  report = Report.of(solver.outcome(), drawing)
+  report = finished_report(rule, drawing)
   fewest = plain.fewest_additions(rule, drawing) else {
     expect report.exit_code == 1 and report.verdict.starts_with("impossible")
     return
@@ -54,9 +59,7 @@ test "only soft cells go, each is shown and counted, and the picture reads back 
   var rng = random.new(seed)
   (rule, drawing) = (any_rule(edit rng), small_soft_drawing(edit rng))
   best = plain.best_score(rule, drawing) else return
-  var solver = Solver(rule, drawing)
-  while not solver.is_done() { solver.take_turn() }
-  report = Report.of(solver.outcome(), drawing)
+  report = finished_report(rule, drawing)
   for row, line in report.picture.lines() {
     for column, symbol in line.bytes {
       drawn = drawing.at(column - drawing.margin, row - drawing.margin)
@@ -81,4 +84,36 @@ test "with soft cells, an early stop says which count may be too high" {
   expect report.exit_code == 3 and report.picture.starts_with("o+---")
   expect report.verdict
     == "stopped early: it holds still with 1,000 cells given up and 3 cells added, but fewer may be {ending}"
+}
+
+test "a panel's picture has every counted cell, and holds still as it's printed" (seed: u64) {
+  var rng = random.new(seed)
+  (rule, drawing) = (any_rule(edit rng), small_panel_drawing(edit rng))
+  report = finished_report(rule, drawing)
+  best = plain.best_score(rule, drawing) else {
+    ring = 2 * drawing.margin + 2
+    expect report.exit_code == 1 and report.picture.lines().size == drawing.rows.size + ring
+    expect report.picture.lines().all(line => line.size == drawing.width + ring)
+    return
+  }
+
+  expect report.picture.count("-") == best.given_up and report.picture.count("+") == best.added
+  expect plain.is_solution(rule, Drawing.parse(report.picture, 0), [])
+}
+
+test "a panel with room for the margin only puts dots around the picture" (seed: u64) {
+  var rng = random.new(seed)
+  (rule, drawing) =
+    (any_rule(edit rng), each(small_drawing(edit rng), small_soft_drawing(edit rng)))
+  (columns, rows) = (rng.below(6), rng.below(6))
+  var expected = finished_report(rule, drawing)
+  if expected.exit_code == 0 {
+    (left, right) = (".".repeat(columns / 2), ".".repeat(columns.ceil_div(2)))
+    lines = expected.picture.lines().map(line => "{left}{line}{right}\n")
+    blank = ".".repeat(lines[0].size - 1) + "\n"
+    expected.picture = blank.repeat(rows / 2) + lines.join("") + blank.repeat(rows.ceil_div(2))
+  }
+
+  margins = 2 * drawing.margin
+  expect finished_report(rule, on_panel(drawing, margins + columns, margins + rows)) == expected
 }

@@ -181,9 +181,9 @@ spec fn stands_for(symbol: u8, is_soft: Bool, cell: Cell) -> Bool {
   }
 }
 
-// The picture's canvas, with a symbol for each cell.
+// The panel, or else the picture's canvas, with a symbol for each cell.
 pub spec fn picture_text(drawing: Drawing, picture: Picture) -> [u8] {
-  grid_text(picture.canvas, (x, y) => {
+  grid_text(drawing.panel else picture.canvas, (x, y) => {
     if is_added_at(drawing, picture, x, y) {
       '+'
     } else if is_given_up_at(drawing, picture, x, y) {
