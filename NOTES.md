@@ -31,7 +31,8 @@
 - With a size, nothing is added beyond the panel, and nothing may be born there: its edge doesn't
   wrap, and isn't a wall. A panel with room for the whole margin changes nothing but the dots around
   the picture.
-- A map shows the whole margin and one more ring, even where the panel is smaller than that.
+- A map shows the whole margin and one more ring, even where the panel is smaller than that. It's
+  held in memory, at a byte a cell, so a huge margin isn't free on a small panel.
 - A size's numbers may have leading zeros. One that's too small is refused before any search, even
   under a rule with B0.
 - A cell's neighbors are the eight around it, as in Life, on a grid with no edge.

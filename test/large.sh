@@ -51,3 +51,10 @@ expect_verdict 3 'stopped early: it holds still with 1 cell given up and 120,000
 
 printf '#\n' > dot
 expect_verdict 0 'minimal: it holds still with 3 cells added' dot --margin 1000 --turns 1000
+
+# The largest panel, and the widest margin cut down to a low one.
+expect_verdict 0 'minimal: it holds still with 3 cells added' dot --size 10000x10000 --turns 1000
+awk 'length($0) != 10000 || index($0, "#") != (NR == 5000 ? 5000 : 0) { bad = 1 }
+  END { exit bad || NR != 10000 }' out || { echo 'the dot is not in the middle of 10000x10000'; exit 1; }
+expect_verdict 0 'minimal: it holds still with 3 cells added' \
+  dot --margin 65535 --size 10000x2 --turns 1000

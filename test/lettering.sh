@@ -107,6 +107,15 @@ expect_verdict 'minimal: it holds still with 7 cells given up and 59 cells added
 expect_verdict 'minimal: it holds still with 3 cells given up and 73 cells added' \
   hello --soft --margin 3 --turns 500
 
+# A low panel leaves one row of the margin. The count is that of the same room drawn by hand, and
+# the picture holds still as it's printed.
+expect_verdict 'minimal: it holds still with 9 cells given up and 57 cells added' \
+  hello --soft --margin 3 --size 64x8 --turns 500
+mv out panel
+expect_verdict 'minimal: it holds still with 0 cells given up and 0 cells added' \
+  panel --margin 0 --size 64x8
+tr '+-' '#.' < panel | cmp - out
+
 # A separate program that went a cell at a time found the same.
 letters 'THE QUICK BROWN FOX JUMPS OVER THE LAZY DOG' 3 > fox
 expect_verdict 'minimal: it holds still with 41 cells given up and 464 cells added' \
