@@ -43,3 +43,65 @@ is first.
    minimal in 0.1 s and 25 MB at margin 3, and in 1 s at margin 4. At margins 5 and 6 it stops early
    after 10 s, with the same counts as at 4, and takes about 340 MB. The most that README.md gives
    for any run is 180 MB.
+
+## 2027-01-09, at a365852: two bugs, both minutes with no answer
+
+In both, the verdict is truthful, but the artist gets neither a picture nor "impossible". They may
+have one cause. The drawings come from this, run at the project's top, which centers a word in a
+file of spaces:
+
+```sh
+word() {  # TEXT GAP WIDTH HEIGHT
+  PYTHONPATH=bench python3 -B -c "from lettering import draw
+rows, w, h = draw(['$1'], $2).splitlines(), $3, $4
+left, top = (w - max(map(len, rows))) // 2, (h - 7) // 2
+for y in range(h): print((' ' * left + rows[y - top] if 0 <= y - top < 7 else '').ljust(w))"
+}
+```
+
+### Bug 1: blank space around a short word can leave it with no answer, under Life
+An artist who draws in a file of the panel's size could meet this, with no options at all.
+
+| Input | The right answer | What it did |
+|-|-|-|
+| `word UYU 3 64 32 \| tmp/main --time 5m` | A picture, with at most 60 cells added | Exit code 4, "no picture yet", after 5 minutes |
+| `word VUS 2 64 32 \| tmp/main --time 5m` | A picture, with at most 48 cells added | The same |
+| `word USL 2 64 64 \| tmp/main --time 3m` | "Impossible" | The same, after 3 minutes, and after 5 with `--margin 0` |
+| `word YOYO 3 64 32 \| tmp/main` | A picture, with at most 75 cells added | The same, after 10 s and after 30 s. It had one within 3 minutes |
+
+Those answers are the program's own, when just the same cells are open but the space comes from the
+margin. `word UYU 3 21 7 | tmp/main --margin 64 --size 68x36 --time 200ms` prints the picture, and
+`word USL 2 19 7 | tmp/main --margin 64 --size 68x68` says "impossible" in 10 ms. Without the space,
+at margin 4, UYU, VUS and YOYO are minimal in under 0.2 s.
+
+Of about 4,200 random words of the letters CLOSUVWYZ, in files from 64x32 to 128x64, 32 had no
+answer after 2 s. Of about 37,000 such words with no space around them, at margins from 11 to 30,
+none was left without one.
+
+### Bug 2: a wider margin can lose the picture altogether, under some other rules
+- **Input:** `word VI 3 13 7 | tmp/main --rule B36/S125 --margin 20 --time 5m`
+- **The right answer:** a picture. At margin 4 the program finds one with 68 cells added within
+  0.2 s, and that also fits in any wider margin. README.md suggests a wider margin for lettering
+  that's hard.
+- **What it did:** exit code 4, "no picture yet", after 5 minutes.
+
+Under that rule, even a single T is minimal in 0.4 s at margin 5, and has no picture after 2 s at
+margin 15. Runs of 5 to 20 s showed the same with other drawings under B357/S1358, B34/S34 and
+B35/S236.
+
+### What else was tried
+All of it ran on the built program, with scripts that aren't committed. No run panicked, and none of
+these comparisons found a wrong picture, verdict or floor.
+- About 13,500 drawings from 11 to 58 cells across, made from known still pictures by opening,
+  softening and spoiling cells. About 5,900 were checked against an exact solver written for this
+  review, and 6,800 others against the picture that they were made from.
+- About 2,400 frames, rings, mazes, blobs and bold, slanted or inverted words, under 29 well-known
+  rules, at three margins each. No wider margin's floor was above a narrower one's picture.
+- About 5,600 soft drawings, and 1,600 large curves, pages and words, for panics and missed limits.
+  Gap 1 above also shows at smaller margins: a soft maze under B37/S23 at margin 5 took 32 s under a
+  limit of 20 s, on one core.
+- About 400 runs under valgrind, which has no AVX-512. Each printed just what it does without.
+- Links, a folder, a slow named pipe, closed standard input and error, the program piped into
+  itself, and odd or repeated values of `--time`, `--turns`, `--margin` and `--size`.
+
+The five gaps in the review above are still for the owner to decide.
