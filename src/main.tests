@@ -223,6 +223,48 @@ test "a map keeps its own size and places, on a panel that's larger or smaller" 
   })
 }
 
+const panel_note = ", but it's at the panel's edge, so a larger size may help"
+
+test "trouble beside a cell that the panel cuts off is put down to the panel" with scenarios {
+  with_tool(() => {
+    expect run_command("-m 2 --size 12x2", input: "###\n") == CommandResult {
+      exit_code: 1,
+      stdout: "....!....\n...###...\n.........\n.........\n",
+      stderr: "impossible: the marked area can't hold still (line 0, column 2){panel_note}\n",
+    }
+
+    cool = " ###      ###      ###     #\n"
+      + "#   #    #   #    #   #    #\n"
+      + "#        #   #    #   #    #\n".repeat(3)
+      + "#   #    #   #    #   #    #\n"
+      + " ###      ###      ###     #####\n"
+    result = run_command("-m 3 --size 64x8", input: cool)
+    expect result.exit_code == 1 and result.stdout.lines().map(line => line.size) == [40; 10]
+    expect result.stderr
+      == "impossible: the marked area can't hold still (line 0, column 3){panel_note}\n"
+  })
+}
+
+test "other trouble isn't, and its map also ends a ring beyond the panel" with scenarios {
+  with_tool(() => {
+    expect run_command("-m 2 --size 4x3", input: "...\n.#.\n...\n") == CommandResult {
+      exit_code: 1,
+      stdout: "......\n......\n..X...\n......\n......\n",
+      stderr: "impossible: the marked area can't hold still (line 2, column 2)\n",
+    }
+
+    expect run_command("-m 0 --size 1x1", input: "#\n") == CommandResult {
+      exit_code: 1,
+      stdout: "...\n.X.\n...\n",
+      stderr: "impossible: the marked area can't hold still (line 1, column 1)\n",
+    }
+
+    result = run_command("corner -m 9 --size 3x2 --turns 0")
+    expect result.exit_code == 4 and result.stdout.lines().map(line => line.size) == [5; 4]
+    expect not result.stderr.contains("panel")
+  })
+}
+
 test "a size that's malformed or too small is refused" with scenarios {
   with_tool(() => {
     for size in ["4x9", "9x2"] {
