@@ -2,6 +2,7 @@
 import ./area { Area }
 import ./drawing { Cell, Drawing }
 import ./picture { Picture }
+import ./rule { Rule }
 import ./score { Score }
 import ./solver { Outcome }
 import ./terms { additions, has_soft, losses, picture_text, trouble_text }
@@ -133,7 +134,11 @@ pub spec fn Report.tells(self, outcome: Outcome, drawing: Drawing) -> Bool {
           + ending(drawing, found, floor)
     :impossible(area) => @exit_code == 1
       and @picture == trouble_text(drawing, area)
-      and @verdict == "impossible: the marked area can't hold still (" + place(area) + ")"
+      and @verdict
+        == "impossible: the marked area can't hold still ("
+          + place(area)
+          + ")"
+          + hint(drawing, area)
     :space_fills => @exit_code == 1 and @picture == "" and @verdict.starts_with("impossible: ")
     :stopped_at(area) => @exit_code == 4
       and @picture == trouble_text(drawing, area)
@@ -143,6 +148,28 @@ pub spec fn Report.tells(self, outcome: Outcome, drawing: Drawing) -> Bool {
           + ")"
   }
 }
+
+// An "impossible" that doesn't mention the panel is true at every larger size, and with none.
+pub proof fn no_size_helps(rule: Rule, drawing: Drawing, outcome: Outcome, report: Report) {
+  require outcome.is_true_of(rule, drawing), report.tells(outcome, drawing)
+  require report.exit_code == 1, not report.verdict.ends_with(panel_hint())
+  claim every roomier: Drawing {
+    if terms.is_on_larger_panel(roomier, drawing) { terms.is_impossible(rule, roomier) }
+  } by {
+    if outcome is :impossible(area) {
+      prove hint(drawing, area).size == 0 or report.verdict.ends_with(hint(drawing, area))
+      terms.trouble_stays(rule, drawing, area, roomier)
+    } else {
+      terms.space_comes_alive(rule, roomier)
+    }
+  }
+}
+
+spec fn hint(drawing: Drawing, area: Area) -> [u8] {
+  if terms.is_at_panel_edge(drawing, area) { panel_hint() } else { "" }
+}
+
+spec fn panel_hint() -> [u8] { ", but it's at the panel's edge, so a larger size may help" }
 
 spec fn changes(drawing: Drawing, found: Picture) -> [u8] {
   if not has_soft(drawing) { return cells(additions(drawing, found)) + " added" }

@@ -62,7 +62,7 @@ pub spec fn Outcome.is_true_of(self, rule: Rule, drawing: Drawing) -> Bool {
       terms.is_finished(rule, drawing, found) and found.canvas == terms.canvas(drawing)
     :impossible(area) =>
       terms.is_impossible(rule, drawing) and terms.cant_hold_still(rule, drawing, area)
-    :space_fills => terms.is_impossible(rule, drawing)
+    :space_fills => rule.births[0] and terms.is_impossible(rule, drawing)
     :stopped_at(_) => true
   }
 }

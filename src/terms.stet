@@ -198,9 +198,10 @@ pub spec fn picture_text(drawing: Drawing, picture: Picture) -> [u8] {
   })
 }
 
-// The drawing, its margin and one more ring, with the cells of an area marked.
+// The canvas and one more ring, with the cells of an area marked.
 pub spec fn trouble_text(drawing: Drawing, area: Area) -> [u8] {
-  grid_text(rectangle(drawing, Int(drawing.margin) + 1), (x, y) => {
+  Area { left, top, right, bottom } = canvas(drawing)
+  grid_text(Area { left: left - 1, top: top - 1, right: right + 1, bottom: bottom + 1 }, (x, y) => {
     is_live = drawn_at(drawing, x, y) is :live
     if area.left <= x < area.right and area.top <= y < area.bottom {
       if is_live { 'X' } else { '!' }
@@ -227,6 +228,23 @@ pub spec fn canvas(drawing: Drawing) -> Area {
     right: min(whole.right, panel.right),
     bottom: min(whole.bottom, panel.bottom),
   }
+}
+
+// The panel cuts off a cell of the margin that's in the area, or is a neighbor of one that is.
+pub spec fn is_at_panel_edge(drawing: Drawing, area: Area) -> Bool {
+  any x in area.left - 1..area.right + 1 {
+    any y in area.top - 1..area.bottom + 1 { is_cut_off(drawing, x, y) }
+  }
+}
+
+spec fn is_cut_off(drawing: Drawing, x: Int, y: Int) -> Bool {
+  is_in(rectangle(drawing, drawing.margin), x, y)
+    and drawing.panel is some(panel)
+    and not is_in(panel, x, y)
+}
+
+spec fn is_in(area: Area, x: Int, y: Int) -> Bool {
+  area.left <= x < area.right and area.top <= y < area.bottom
 }
 
 // The drawing has a panel of just this size, and all of its rectangle is in the middle of that.
@@ -258,4 +276,41 @@ pub proof fn space_comes_alive(rule: Rule, drawing: Drawing) {
   prove every picture: Picture {
     if respects(drawing, picture) { not is_still_at(rule, picture, far, far) }
   }
+}
+
+// Trouble that's clear of the panel's edge stays, if a picture is given more of the margin.
+pub proof fn trouble_stays(rule: Rule, drawing: Drawing, area: Area, roomier: Drawing) {
+  require cant_hold_still(rule, drawing, area), not is_at_panel_edge(drawing, area)
+  require is_on_larger_panel(roomier, drawing)
+  claim is_impossible(rule, roomier)
+
+  prove every picture: Picture {
+    if is_finished(rule, roomier, picture) {
+      is_candidate(rule, drawing, area, cropped(drawing, picture))
+    }
+  } by {
+    prove respects(drawing, cropped(drawing, picture))
+    prove is_still_in(rule, cropped(drawing, picture), area)
+  }
+}
+
+// It's the same drawing at the same margin, on a panel that has all of its canvas, or on none.
+pub spec fn is_on_larger_panel(roomier: Drawing, drawing: Drawing) -> Bool {
+  roomier == Drawing { ..drawing, panel: roomier.panel }
+    and if roomier.panel is some(panel) { panel.covers(canvas(drawing)) }
+}
+
+// The picture without the cells that the drawing's panel cuts off.
+spec fn cropped(drawing: Drawing, picture: Picture) -> Picture {
+  claim every x: Int, y: Int {
+    live_at(result, x, y) == (live_at(picture, x, y) and not is_cut_off(drawing, x, y))
+  }
+
+  Area { left, top, .. } = picture.canvas
+  rows = range_list(0, picture.rows.size).map(y => {
+    range_list(0, picture.rows[y].size)
+      .map(x => picture.rows[y][x] and not is_cut_off(drawing, left + x, top + y))
+  })
+
+  Picture { ..picture, rows }
 }
