@@ -1,11 +1,7 @@
 # Notes
 
 ## Open questions about the spec
-- What should happen if `--size` has room for the drawing, but not for all of its margin? Cutting
-  the picture down could cut off additions, and it wouldn't hold still (rules 1 and 8). So the
-  margin ends at the panel's edge, and the search keeps inside it. The verdict is then about the
-  pictures that fit: it may count more cells than without the size, or be "impossible". The other
-  choice is to refuse such a size.
+None.
 
 ## Rules that must always hold
 1. One step of the rule leaves my finished picture exactly as it is, and nothing is born in the
@@ -24,6 +20,8 @@
 10. With a size, every picture has exactly that many rows and columns, and my drawing is in the
     middle. The rules above are about such pictures, as they're printed.
 11. Without a size, no picture, map or verdict is affected by panels.
+12. If an "impossible" doesn't mention the panel, no larger size would give a picture at that margin.
+13. Every map is my canvas and one more ring.
 
 ## Other rules that a user would notice
 - The margin is a band of the given width around the drawing's rectangle. Cells may be added there,
@@ -31,8 +29,8 @@
 - With a size, nothing is added beyond the panel, and nothing may be born there: its edge doesn't
   wrap, and isn't a wall. A panel with room for the whole margin changes nothing but the dots around
   the picture.
-- A map shows the whole margin and one more ring, even where the panel is smaller than that. It's
-  held in memory, at a byte a cell, so a huge margin isn't free on a small panel.
+- Whether "impossible" mentions the panel goes by the area that's shown. If it does, there may still
+  be other trouble that no size would mend.
 - A size's numbers may have leading zeros. One that's too small is refused before any search, even
   under a rule with B0.
 - A cell's neighbors are the eight around it, as in Life, on a grid with no edge.

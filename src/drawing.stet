@@ -94,6 +94,20 @@ pub fn Drawing.canvas(self) -> Area {
 // Every cell that could have a live neighbor, and so has to be checked.
 pub fn Drawing.reach(self) -> Area { @canvas().grown(1) }
 
+// Says whether the panel cuts off a cell of the margin that's in the area or beside it.
+pub fn Drawing.is_at_panel_edge(self, area: Area) -> Bool {
+  claim result == terms.is_at_panel_edge(self, area)
+
+  near = area.grown(1).within(@rectangle().grown(@margin))
+  is_cut = near.width() > 0 and near.height() > 0 and not @canvas().covers(near)
+  prove if is_cut {
+    terms.is_cut_off(self, near.left, near.top)
+      or terms.is_cut_off(self, near.right - 1, near.bottom - 1)
+  }
+
+  is_cut
+}
+
 pub fn Drawing.at(self, x: Int, y: Int) -> Cell {
   claim result == drawn_at(self, x, y)
 

@@ -204,7 +204,7 @@ test "a panel that's smaller than the margin cuts off no addition" with scenario
   })
 }
 
-test "a map keeps its own size and places, on a panel that's larger or smaller" with scenarios {
+test "a map keeps its places, on a panel that's larger or smaller" with scenarios {
   with_tool(() => {
     expect run_command("-m 0 --size 20x9", input: "...#  oo\n#.o.  oo\n##.#\n") == CommandResult {
       exit_code: 1,
@@ -214,8 +214,8 @@ test "a map keeps its own size and places, on a panel that's larger or smaller" 
 
     expect run_command("-m 1 --size 1x1", input: "#") == CommandResult {
       exit_code: 1,
-      stdout: ".....\n.....\n..X..\n.....\n.....\n",
-      stderr: "impossible: the marked area can't hold still (line 1, column 1)\n",
+      stdout: "...\n.X.\n...\n",
+      stderr: "impossible: the marked area can't hold still (line 1, column 1){panel_note}\n",
     }
 
     expect run_command("corner --turns 0 --size 20x9") == run_command("corner --turns 0")

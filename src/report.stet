@@ -20,7 +20,8 @@ pub fn Report.of(outcome: Outcome, drawing: Drawing) -> Report {
     }
     :impossible(trouble) => Report {
       picture: draw_trouble(trouble, drawing),
-      verdict: "impossible: the marked area can't hold still ({describe(trouble)})",
+      verdict: "impossible: the marked area can't hold still ({describe(trouble)})"
+        + blame_panel(trouble, drawing),
       exit_code: 1,
     }
     :space_fills => Report {
@@ -60,6 +61,11 @@ fn doubt(found: Picture, drawing: Drawing, floor: Score) -> Text {
   if floor.added > 0 { "do (it takes at least {floor.added.with_commas()})" } else { "do" }
 }
 
+fn blame_panel(trouble: Area, drawing: Drawing) -> Text {
+  if not drawing.is_at_panel_edge(trouble) { return "" }
+  ", but it's at the panel's edge, so a larger size may help"
+}
+
 // Places are those of the artist's file, so the margin above and to the left is at 0 and below.
 fn describe(area: Area) -> Text {
   "{span("line", area.top + 1, area.bottom)}, {span("column", area.left + 1, area.right)}"
@@ -84,13 +90,11 @@ table picture_symbol(drawn: Cell, is_live: Bool) -> u8 {
   _     | false => '.'
 }
 
-// The trouble may be a birth just outside the margin, so this draws one more ring of cells. The map
-// isn't for the panel, so it has the whole margin.
+// The trouble may be a birth just outside the canvas, so this draws one more ring of cells.
 fn draw_trouble(trouble: Area, drawing: Drawing) -> Text {
   claim result == trouble_text(drawing, trouble)
 
-  map = drawing.rectangle().grown(Int(drawing.margin) + 1)
-  draw(map, (x, y) => trouble_symbol(drawing.at(x, y), trouble.has(x, y)))
+  draw(drawing.reach(), (x, y) => trouble_symbol(drawing.at(x, y), trouble.has(x, y)))
 }
 
 table trouble_symbol(drawn: Cell, is_marked: Bool) -> u8 {

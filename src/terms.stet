@@ -237,7 +237,7 @@ pub spec fn is_at_panel_edge(drawing: Drawing, area: Area) -> Bool {
   }
 }
 
-spec fn is_cut_off(drawing: Drawing, x: Int, y: Int) -> Bool {
+pub spec fn is_cut_off(drawing: Drawing, x: Int, y: Int) -> Bool {
   is_in(rectangle(drawing, drawing.margin), x, y)
     and drawing.panel is some(panel)
     and not is_in(panel, x, y)
