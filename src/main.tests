@@ -282,6 +282,42 @@ test "a size that's malformed or too small is refused" with scenarios {
   })
 }
 
+fn canvas_refusal(size: Str) -> CommandResult {
+  CommandResult {
+    exit_code: 2,
+    stderr: "holdstill: the canvas is {size}, which is over the limit of 100,000,000 cells\n",
+  }
+}
+
+test "a canvas of more than a hundred million cells is refused, under any rule" with scenarios {
+  with_tool(() => {
+    expect run_command("-m 4999 -r B03/S23", input: "## \n##\n") == canvas_refusal("10001x10000")
+    expect run_command("-m 65535", input: "#\n") == canvas_refusal("131071x131071")
+
+    // The other refusals come first.
+    expect run_command("-m 65535", input: "#O").stderr.contains("line 1, column 2")
+    expect run_command("-m 65535 --size 1x1", input: "##").stderr.contains("doesn't fit")
+  })
+}
+
+test "the widest margin works on a small panel, for a picture or a map" with scenarios {
+  with_tool(() => {
+    expect run_command("corner -m 65535 --size 4x4") == CommandResult {
+      stdout: "....\n.##.\n.#+.\n....\n",
+      stderr: "minimal: it holds still with 1 cell added\n",
+    }
+
+    expect run_command("-m 65535 --size 1x1", input: "#\n") == CommandResult {
+      exit_code: 1,
+      stdout: "...\n.X.\n...\n",
+      stderr: "impossible: the marked area can't hold still (line 1, column 1){panel_note}\n",
+    }
+
+    map = run_command("-m 20000 --size 64x16", input: "#####\n  #\n  #\n").stdout
+    expect map.lines().map(line => line.size) == [66; 18]
+  })
+}
+
 test "the help lists the size" with scenarios {
   with_tool(() => { expect run_command("--help").stdout.contains("--size WxH") })
 }
