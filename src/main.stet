@@ -75,6 +75,9 @@ fn main() -> u8 {
       }
   }
 
+  // No canvas over the limit is searched.
+  claim before solve(_, drawing) { terms.canvas_cells(drawing) <= 100_000_000 }
+
   // Unless the input is bad or the output is lost, it prints a true outcome of that one search.
   claim solve.calls.size <= 1
   claim cli.read failed _ or result == error_code or any solve(options, drawing) returned outcome {

@@ -230,6 +230,11 @@ pub spec fn canvas(drawing: Drawing) -> Area {
   }
 }
 
+pub spec fn canvas_cells(drawing: Drawing) -> Int {
+  Area { left, top, right, bottom } = canvas(drawing)
+  (right - left) * (bottom - top)
+}
+
 // The panel cuts off a cell of the margin that's in the area, or is a neighbor of one that is.
 pub spec fn is_at_panel_edge(drawing: Drawing, area: Area) -> Bool {
   any x in area.left - 1..area.right + 1 {
