@@ -21,7 +21,7 @@ None.
     middle. The rules above are about such pictures, as they're printed.
 11. Without a size, no picture, map or verdict is affected by panels.
 12. If an "impossible" doesn't mention the panel, no larger size would give a picture at that margin.
-13. Every map is my canvas and one more ring.
+13. Every map is my canvas and one more ring, and no canvas over the limit is searched.
 
 ## Other rules that a user would notice
 - The margin is a band of the given width around the drawing's rectangle. Cells may be added there,
@@ -54,7 +54,8 @@ None.
   except for a byte order mark at the very start.
 - The margin is at most 65,535, and the whole canvas is held in memory, at two to four bytes a cell.
   One that's at most 28 cells high or wide may take 300 more, if it has up to two million cells.
-  A canvas that's too large for the machine's memory isn't refused.
+  A canvas within the limit isn't refused, even if it's too large for the machine's memory.
+- A canvas over the limit is refused after bad symbols and sizes, and even under a rule with B0.
 - A rule with B0 makes every drawing impossible, since the space outside comes alive. No search is
   needed, and no area is drawn.
 - An area's lines and columns are those of the drawing's file, so the margin above and to the left

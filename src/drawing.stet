@@ -21,8 +21,10 @@ pub data Drawing {
 // The line and the column count from 1.
 pub data UnknownSymbol { line: Int, column: Int }
 
-// The size of a drawing's rectangle, which is wider or higher than the panel.
-pub data TooLarge { width: Size, height: Size }
+// The size of a rectangle that doesn't fit on the panel, or of a canvas that's over the limit.
+pub data TooLarge { width: Int, height: Int }
+
+pub const max_canvas_cells = 100_000_000
 
 // A + is live and a - is empty so that a finished picture can be used as a drawing.
 table cell_of(symbol: u8, is_soft: Bool) -> Cell? {
@@ -89,6 +91,14 @@ pub fn Drawing.rectangle(self) -> Area {
 pub fn Drawing.canvas(self) -> Area {
   whole = @rectangle().grown(@margin)
   if @panel is some(panel) { whole.within(panel) } else { whole }
+}
+
+// The whole canvas is held in memory, so a larger one isn't searched.
+pub fn Drawing.check_canvas(self) {
+  claim fails == (terms.canvas_cells(self) > 100_000_000)
+
+  (width, height) = (@canvas().width(), @canvas().height())
+  if width * height > max_canvas_cells { fail TooLarge { width, height } }
 }
 
 // Every cell that could have a live neighbor, and so has to be checked.

@@ -5,7 +5,7 @@ import cli
 import io
 import sockets
 import system
-import ./drawing { Drawing }
+import ./drawing { Drawing, max_canvas_cells }
 import ./panel { PanelSize }
 import ./report { Report }
 import ./rule { Rule, life }
@@ -96,6 +96,7 @@ fn main() -> u8 {
       or io.Reader.read_all failed _
       or Drawing.parse failed _
       or Drawing.center_on failed _
+      or Drawing.check_canvas failed _
       or io.with_stdout failed _
   }
 
@@ -118,6 +119,14 @@ fn main() -> u8 {
         "holdstill: the drawing is {e.width}x{e.height}, which doesn't fit in that size",
       )
     }
+  }
+
+  drawing.check_canvas() catch e {
+    limit = max_canvas_cells.with_commas()
+    return io.report(
+      error_code,
+      "holdstill: the canvas is {e.width}x{e.height}, which is over the limit of {system.unquoted_line(limit)} cells",
+    )
   }
 
   report = Report.of(solve(options, drawing), drawing)

@@ -52,6 +52,11 @@ expect_verdict 3 'stopped early: it holds still with 1 cell given up and 120,000
 printf '#\n' > dot
 expect_verdict 0 'minimal: it holds still with 3 cells added' dot --margin 1000 --turns 1000
 
+# The largest canvas, by its margin and by its panel.
+printf '##\n##\n' > block
+expect_verdict 1 'impossible: under a rule with B0' block --margin 4999 --rule B03/S23
+expect_verdict 0 'minimal: it holds still with 0 cells added' block --margin 65535 --size 10000x10000
+
 # The largest panel, and the widest margin cut down to a low one.
 expect_verdict 0 'minimal: it holds still with 3 cells added' dot --size 10000x10000 --turns 1000
 awk 'length($0) != 10000 || index($0, "#") != (NR == 5000 ? 5000 : 0) { bad = 1 }
