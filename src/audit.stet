@@ -23,6 +23,9 @@ const checkpoint_spacing = 16
 const max_checkpoints = 4
 const max_checkpoint_size = 4096
 
+// One column can take minutes, so it pauses after this much work, which takes about 20 ms.
+const usual_stint = 1 << 20
+
 type Checkpoint { x: Int, layer: Layer, least: Int, floor: Int }
 
 // What's needed to cross one column. There are no starts if there would be too many.
@@ -44,6 +47,9 @@ pub fn Audit.new(length: Int, most: Int) -> Audit {
   Audit { x: length, most, least: Int.max_value(), feed: Feed.backward_from(length - 1) }
 }
 
+// It's partway across a column.
+pub fn Audit.is_paused(self) -> Bool { @wave.is_paused }
+
 // Once it has crossed every column, no floor is too high by more than this.
 pub fn Audit.shortfall(self) -> Int { max(-@least, 0) }
 
@@ -55,19 +61,21 @@ pub fn Audit.shortfall_by(self, state: State) -> Int? {
   -(Int(met.cost) + state.cost)
 }
 
-// Crosses one more column, or gives up. floors[0] has to be 0.
-pub fn Audit.advance(edit self, prices: Prices, floors: [i32]) {
+// Crosses one more column, or gives up, or does a stint of the work. floors[0] has to be 0.
+pub fn Audit.advance(edit self, prices: Prices, floors: [i32], stint: Int = usual_stint) {
   require @x > 0, floors[0] == 0
 
   if @crossings.is_empty() { @prepare(prices, floors) }
-  Crossing { step, limits, starts: listed } = @crossings.pop() else panic("there's a column")
+  Crossing { step, limits, starts: listed } = @crossings[@crossings.size - 1]
 
   // Past `barred`, a step would leave out states that are within the limit.
   starts = listed else return @give_up()
   if @least < limits.ahead[0] - barred { return @give_up() }
-  tally = @wave.extend(step, limits, @most, starts)
-  if not tally.is_whole { return @give_up() }
+  tally = @wave.extend(step, limits, @most, starts, stint)
+  if tally.ending is :too_many { return @give_up() }
+  if tally.ending is :paused { return }
 
+  _ = @crossings.pop()
   @work += @wave.size() + tally.found
   @wave.merge()
   @least = tally.least

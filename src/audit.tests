@@ -94,6 +94,18 @@ test "after its floors are revised, it ends as a new audit would" (seed: u64) {
   }
 }
 
+test "however short its stints are, it ends as it does with long ones" (seed: u64) {
+  var rng = random.new(seed)
+  prices = settled_prices(any_rule(edit rng), any_drawing(edit rng, 12, 4, 0.05), 1)
+  (length, most) = (prices.strip.length(), 1 << rng.between(6, 12))
+  floors = any_floors(edit rng, length)
+  var pausing = Audit(length, most), steady = Audit(length, most)
+  while pausing.x > 0 and not pausing.has_given_up { pausing.advance(prices, floors, stint: 1) }
+  complete(edit steady, prices, floors)
+  expect pausing.x == steady.x and pausing.shortfall() == steady.shortfall()
+  expect pausing.wave.layer().parts == steady.wave.layer().parts
+}
+
 test "it gives up if there are too many states, or more credit than a byte can hold" {
   prices = settled_prices(life, Drawing.parse("#", 3), 2)
   (rise, most) = each((2 * unit, 10), (256, 1 << 20))

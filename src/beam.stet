@@ -132,7 +132,7 @@ fn Beam.extend(edit self, step: Step<1>) -> Tally {
   loop {
     tally = @wave.extend(step, Limits { own: @limit, ahead: [@limit] }, 3 * @width)
     @work += @wave.size() + tally.found
-    if not tally.is_whole {
+    if tally.ending is :too_many {
       if too_low == @limit - 1 { return tally }
       too_high = @limit
     } else if tally.found == 0 {

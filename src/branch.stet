@@ -22,6 +22,14 @@ pub data Limits<n> { own: Int, ahead: [Int; n] }
 // The position of a state to extend, above 32 bits for the rows at which to take the dearer value.
 type Task = u64
 
+// It has found every state, or more than it may, or has done its work and can go on later.
+pub type Ending = whole | too_many | paused
+
+// How far `extend` has got.
+pub type Cursor { pending: List<Task> = [], next: Int = 0, found: Int = 0 }
+
+pub fn Cursor.new() -> Cursor { Cursor {} }
+
 type Bytes = [u8; lanes]
 
 // The three rows of a key that one square has.
@@ -34,16 +42,18 @@ type Onward = [[Bytes; 8]; max_rows]
 
 // Calls `emit` with the key, the cost, the cost with the guide's outlook and the parent's position
 // for each state that's within the limits, except that one step never costs `barred` or more with
-// the guide's outlook. It stops, and returns false, once it has found more than `most`.
+// the guide's outlook. It may find `most` in all, and do about this much work, counted in states.
 pub inline fn extend<n>(
   step: Step<n>,
   limits: Limits<n>,
   states: [State],
   most: Int,
+  work: Int,
+  edit cursor: Cursor,
   emit: fn(u64, Int, Int, Int),
-) -> Bool {
+) -> Ending {
   rows: RowCount = step.guided.size
-  var pending = List<Task>(), next = 0, found = 0
+  var pending = replace(edit cursor.pending, []), next = cursor.next, found = cursor.found, done = 0
   var windows: Windows = [[0; lanes]; max_rows], onward: Onward = [[[0; lanes]; 8]; max_rows]
   var tasks = [u64(0); lanes], keys = [u64(0); lanes], costs = [i32(0); lanes]
   pending.reserve(4 * lanes)
@@ -54,8 +64,12 @@ pub inline fn extend<n>(
     }
 
     count = min(pending.size, lanes)
-    if count == 0 { return true }
+    if count == 0 or done >= work {
+      cursor = Cursor { pending, next, found }
+      return if count == 0 { :whole } else { :paused }
+    }
 
+    done += lanes
     for k, task in pending.last_items(count) {
       state = states[Int(task >> 32)]
       (tasks[k], keys[k], costs[k]) = (task, state.key, state.cost)
@@ -91,7 +105,7 @@ pub inline fn extend<n>(
     found += kept.count_ones()
   }
 
-  false
+  :too_many
 }
 
 // Decides each lane's column, moves its windows on, and returns its cost. For each row, it sets the

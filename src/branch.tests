@@ -2,6 +2,22 @@ import random
 import ./columns { any_columns, cheap_ways, next_key, plain_cost, real_columns }
 import ./step { step_of }
 
+// Goes on after each pause, and says whether there weren't too many.
+fn extend_fully<n>(
+  step: Step<n>,
+  limits: Limits<n>,
+  states: [State],
+  most: Int,
+  emit: fn(u64, Int, Int, Int),
+) -> Bool {
+  var cursor = Cursor(), ending = Ending.paused
+  while ending is :paused {
+    ending = extend(step, limits, states, most, 100, edit cursor, emit)
+  }
+
+  ending is :whole
+}
+
 test "it finds just the columns that trying every one does" (seed: u64) {
   var rng = random.new(seed)
   rows = 2 + rng.below(5)
@@ -26,13 +42,13 @@ test "it finds just the columns that trying every one does" (seed: u64) {
 
   var found = List<(Int, u64, Int, Int)>()
   step = step_of(columns, [2, 1], u8(top))
-  expect extend(step, limits, states, 1 << 20, (key, own, guided, parent) => {
+  expect extend_fully(step, limits, states, 1 << 20, (key, own, guided, parent) => {
     found.push((parent, key, own, guided))
   })
 
   expect found.sorted() == expected.sorted()
   if found.size > 0 {
-    expect not extend(step, limits, states, 0, (_, _, _, _) => {})
+    expect not extend_fully(step, limits, states, 0, (_, _, _, _) => {})
   }
 }
 
@@ -62,9 +78,13 @@ fn expect_plain_ways_on_lettering(seed: u64) {
   }
 
   var found = List<(Int, u64, Int)>()
-  expect extend(step_of(later, [2, 1], 0), limits, states, 1 << 20, (key, cost, _, parent) => {
-    found.push((parent, key, cost))
-  })
+  expect extend_fully(
+    step_of(later, [2, 1], 0),
+    limits,
+    states,
+    1 << 20,
+    (key, cost, _, parent) => { found.push((parent, key, cost)) },
+  )
 
   expect found.sorted() == expected.sorted()
 }
@@ -83,7 +103,7 @@ test "every row of the broadest strip is in its place" (seed: u64) {
   (columns, key) = (any_columns(edit rng, rows, 12), u64(rng.below(1 << 62)) >> (62 - 2 * rows))
   limits = Limits { own: 250, ahead: [250] }
   states = [State { key, cost: 0, parent: 0 }]
-  _ = extend(step_of(columns, [1], 0), limits, states, 100, (next, own, guided, _) => {
+  _ = extend_fully(step_of(columns, [1], 0), limits, states, 100, (next, own, guided, _) => {
     var column = 0
     for y in 0..rows + 2 { column |= Int((next >> (2 * y + 1)) & 1) << y }
     expect next == next_key(key, column, rows)

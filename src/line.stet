@@ -78,6 +78,9 @@ pub fn Line.new(take strip: Strip, effort: Effort = Effort {}) -> Line {
 // It has shown its picture to be minimal, or has given up.
 pub fn Line.is_finished(self) -> Bool { @stage is :finished }
 
+// It's partway through a step that's too long for one turn.
+pub fn Line.is_paused(self) -> Bool { @audit.is_paused() }
+
 // Returns the fewest cells that a picture can add, if it gives up so many.
 pub fn Line.floor_with(self, given_up: Int) -> Int {
   @floor - @prices.strip.rate.additions * given_up
@@ -101,7 +104,7 @@ pub fn Line.is_going_well(self) -> Bool {
 }
 
 // Does about this much work, which is counted in states. It returns early with its first picture,
-// or when it's first blocked.
+// when it's first blocked, or when it pauses.
 pub fn Line.advance(edit self, work: Int) {
   var done = 0
   while done < work and not @is_finished() {
@@ -111,6 +114,7 @@ pub fn Line.advance(edit self, work: Int) {
     } else if @stage is :auditing {
       before = @audit.work
       @audit.advance(@prices, @floors)
+      if @is_paused() { return }
       done += column_work + @audit.work - before
       @review_audit()
     } else if edit @stage is :beaming(beam) | :correcting(beam, _, _) {

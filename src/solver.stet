@@ -132,6 +132,7 @@ pub fn Solver.is_done(self) -> Bool {
 // moment, which is enough for a small drawing.
 pub fn Solver.take_turn(edit self) {
   if edit @trouble is some(found) { return found.advance(@rule, @drawing, turn_work) }
+  if @line is some(line) and line.is_paused() { return @run_line() }
 
   if @inquiry is not none { @run_inquiry() }
   if @inquiry is some(trial) and trial.work() < urgent_work { return }

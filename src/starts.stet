@@ -3,7 +3,7 @@
 // Most of them are one of a few top halves with one of a few bottom halves, so it lists the halves
 // and pairs them up.
 import masks
-import ./branch { Limits, each_lane }
+import ./branch { Ending, Limits, each_lane }
 import ./prices { Square, barred }
 import ./step { Step, max_depth, with_outlook }
 import ./views { lanes }
@@ -39,13 +39,29 @@ pub fn Starts.estimate(self) -> Int {
   @groups.sum(group => 4 * group.tops.size * group.bottoms.size)
 }
 
-// Calls `emit` with the key and the cost of each state in one of some equal shares. It stops, and
-// returns false, once it has found more than `most`.
-pub inline fn Starts.each(self, share: Int, shares: Int, most: Int, emit: fn(u64, Int)) -> Bool {
-  var found = 0
-  for i, group in @groups {
-    for at in (share + i) % shares..group.tops.size by shares {
+// How far `each` has got: to a group, and past so many of its tops.
+pub data Place { group: Int = 0, passed: Int = 0, found: Int = 0 }
+
+// A top is tried with this many sets of bottoms in the time that it takes to extend a state.
+const sets_per_state = 8
+
+// Calls `emit` with the key and the cost of each state in one of some equal shares. It may find
+// `most` in all, and do about this much work, counted in states.
+pub inline fn Starts.each(
+  self,
+  share: Int,
+  shares: Int,
+  most: Int,
+  work: Int,
+  edit place: Place,
+  emit: fn(u64, Int),
+) -> Ending {
+  var done = 0
+  while @groups.get(place.group) is some(group) {
+    for at in place.passed + (share + place.group) % shares..group.tops.size by shares {
+      if done >= work { return :paused }
       top = group.tops[at]
+      var found = 0
       for bottoms in group.bottoms {
         var fitting = u64.max_value()
         for bound in 0..bounds {
@@ -59,11 +75,16 @@ pub inline fn Starts.each(self, share: Int, shares: Int, most: Int, emit: fn(u64
         found += fitting.count_ones()
       }
 
-      if found > most { return false }
+      done += 1 + found + group.bottoms.size / sets_per_state
+      place.passed += shares
+      place.found += found
+      if place.found > most { return :too_many }
     }
+
+    (place.group, place.passed) = (place.group + 1, 0)
   }
 
-  true
+  :whole
 }
 
 // Finds the states that follow any state that has this cost, or returns none if there are more than

@@ -5,10 +5,15 @@ import ./step { step_of }
 fn cheapest_of(starts: Starts, shares: Int) -> Map<u64, Int> {
   var found = Map<u64, Int>()
   for share in 0..shares {
-    expect starts.each(share, shares, 1 << 20, (key, total) => {
-      edit least = found.get_or_insert(key, total)
-      least = min(least, total)
-    })
+    var place = Place {}, ending = Ending.paused
+    while ending is :paused {
+      ending = starts.each(share, shares, 1 << 20, 3, edit place, (key, total) => {
+        edit least = found.get_or_insert(key, total)
+        least = min(least, total)
+      })
+    }
+
+    expect ending is :whole
   }
 
   found
@@ -40,7 +45,8 @@ test "it finds the cheapest way to each key that trying every pattern does" (see
   found = cheapest_of(starts, 3)
   expect found == expected
   if found.size == 0 { return }
-  expect not starts.each(0, 1, 0, (_, _) => {})
+  var place = Place {}
+  expect starts.each(0, 1, 0, 1 << 30, edit place, (_, _) => {}) is :too_many
   expect Starts.of(columns[0].squares, step, limits, cost, 0) is none
 }
 

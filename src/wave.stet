@@ -1,7 +1,7 @@
 // The partial pictures that a search has at one column of a strip. They're kept in parts by their
 // keys' hashes, so that several cores can extend and merge them without sharing anything.
-import ./branch { Limits, State, extend }
-import ./starts { Starts }
+import ./branch { Cursor, Ending, Limits, State, extend }
+import ./starts { Place, Starts }
 import ./step { Step }
 
 // The count of parts depends only on the count of states, so any machine gets the same answers.
@@ -17,13 +17,18 @@ table parts_for(states: Int) -> Int {
 // What came of extending some states. The least costs are only set if it found any.
 pub data Tally {
   found: Int = 0,
-  is_whole: Bool = true,  // It didn't stop at too many.
+  ending: Ending = :whole,
   least: Int = Int.max_value(),
   least_guided: Int = Int.max_value(),
 }
 
 // Extends one part, and sorts what it finds by the part that it will be in.
-type Worker { outboxes: List<List<State>> = [], tally: Tally = Tally {} }
+type Worker {
+  outboxes: List<List<State>> = [],
+  tally: Tally = Tally {},
+  cursor: Cursor = Cursor(),
+  place: Place = Place {},
+}
 
 // `slots` is a hash table of positions in `states`. It's never cleared and a key may be pushed out,
 // which at worst leaves a key in twice.
@@ -35,6 +40,7 @@ pub type Wave {
   workers: List<Worker> = [],
   busy: Int = 0,        // How many of those have found the next states,
   next_count: Int = 1,  // and for how many parts.
+  pub readonly is_paused: Bool = false,
 }
 
 // A copy of a wave's states, in which each state of the next wave can find its parent.
@@ -96,26 +102,30 @@ pub fn Wave.take_layer(edit self) -> Layer {
 }
 
 // Finds the next states, or about `most` of them, and takes in these starts. It can be tried again
-// with other limits, until `merge` makes them the wave.
+// with other limits, until `merge` makes them the wave. If it pauses after about this much work,
+// the next call goes on from there, and has to ask for the same.
 pub fn Wave.extend<n>(
   edit self,
   step: Step<n>,
   limits: Limits<n>,
   most: Int,
   starts: Starts = Starts.empty(),
+  work: Int = Int.max_value(),
 ) -> Tally {
   @next_count = parts_for(@size() + starts.estimate())
   @busy = max(@count, @next_count)
   @workers.grow_to(@busy, Worker {})
 
-  (parts, busy, next_count) = (@parts[..@count], @busy, @next_count)
+  (parts, busy, next_count, is_new) = (@parts[..@count], @busy, @next_count, not @is_paused)
   @workers[..busy].parallel_each((i, edit worker) => {
+    if is_new { worker.clear(next_count) }
     states: [State] = if i < parts.size { parts[i].states } else { [] }
     share = Share {
       number: i,
       of: busy,
       most_extended: most / parts.size,
       most_started: most / busy,
+      work: work.ceil_div(busy),
     }
 
     worker.extend(step, limits, states, starts, share, next_count)
@@ -125,17 +135,28 @@ pub fn Wave.extend<n>(
   for worker in @workers[..busy] {
     sum = Tally {
       found: sum.found + worker.tally.found,
-      is_whole: sum.is_whole and worker.tally.is_whole,
+      ending: if sum.ending is :too_many or worker.tally.ending is :whole {
+        sum.ending
+      } else {
+        worker.tally.ending
+      },
       least: min(sum.least, worker.tally.least),
       least_guided: min(sum.least_guided, worker.tally.least_guided),
     }
   }
 
+  @is_paused = sum.ending is :paused
   sum
 }
 
-// Which worker it is, and how many states it may find in each of its two ways.
-data Share { number: Int, of: Int, most_extended: Int, most_started: Int }
+// Which worker it is, how many states it may find in each of its two ways, and its work for each.
+data Share { number: Int, of: Int, most_extended: Int, most_started: Int, work: Int }
+
+fn Worker.clear(edit self, parts: Int) {
+  @outboxes.grow_to(parts, [])
+  for edit outbox in @outboxes { outbox.clear() }
+  (@tally, @cursor, @place) = (Tally {}, Cursor(), Place {})
+}
 
 simd fn Worker.extend<n>(
   edit self,
@@ -146,24 +167,37 @@ simd fn Worker.extend<n>(
   share: Share,
   parts: Int,
 ) {
-  @outboxes.grow_to(parts, [])
-  for edit outbox in @outboxes { outbox.clear() }
-
   edit outboxes = @outboxes[..parts]
-  var least = Int.max_value(), least_guided = Int.max_value()
-  is_extended = extend(step, limits, states, share.most_extended, (key, cost, guided, parent) => {
-    state = State { key, cost: i32(cost), parent: u32(parent * max_parts + share.number) }
-    outboxes[part_of(key, parts)].push(state)
-    (least, least_guided) = (min(least, cost), min(least_guided, guided))
-  })
+  var least = @tally.least, least_guided = @tally.least_guided
+  var ending = extend(
+    step,
+    limits,
+    states,
+    share.most_extended,
+    share.work,
+    edit @cursor,
+    (key, cost, guided, parent) => {
+      state = State { key, cost: i32(cost), parent: u32(parent * max_parts + share.number) }
+      outboxes[part_of(key, parts)].push(state)
+      (least, least_guided) = (min(least, cost), min(least_guided, guided))
+    },
+  )
 
-  is_whole = is_extended
-    and starts.each(share.number, share.of, share.most_started, (key, cost) => {
-      outboxes[part_of(key, parts)].push(State { key, cost: i32(cost), parent: 0 })
-      least = min(least, cost)
-    })
+  if ending is :whole {
+    ending = starts.each(
+      share.number,
+      share.of,
+      share.most_started,
+      share.work,
+      edit @place,
+      (key, cost) => {
+        outboxes[part_of(key, parts)].push(State { key, cost: i32(cost), parent: 0 })
+        least = min(least, cost)
+      },
+    )
+  }
 
-  @tally = Tally { found: outboxes.sum(outbox => outbox.size), is_whole, least, least_guided }
+  @tally = Tally { found: outboxes.sum(outbox => outbox.size), ending, least, least_guided }
 }
 
 // Moves on to the states that were found. Of those with one key, it keeps the cheapest.

@@ -8,7 +8,7 @@ fn keep_cheapest(edit cheapest: Map<u64, Int>, key: u64, cost: Int) {
 }
 
 // The counts of states make for one part, for four and for all of them.
-test "however many parts it's in, it keeps the cheapest way to each key" {
+test "however many parts it's in and however often it pauses, it keeps the cheapest way to each key" {
   set_time_limit(120s)
   var rng = random.new(1)
   (count, parts) = each((100, 1), (3000, 4), (140_000, max_parts))
@@ -26,16 +26,22 @@ test "however many parts it's in, it keeps the cheapest way to each key" {
     starts = Starts.of(columns[0].squares, step, limits, own - 24 * round, 1 << 20)
       else panic("there's room")
     var expected = Map<u64, Int>(), found = Map<u64, Int>()
-    expect extend(step, limits, wave.layer().parts.flatten(), 1 << 30, (key, cost, _, _) => {
+    var cursor = Cursor(), place = Place {}
+    (all, plenty) = (wave.layer().parts.flatten(), 1 << 30)
+    expect extend(step, limits, all, plenty, plenty, edit cursor, (key, cost, _, _) => {
       keep_cheapest(edit expected, key, cost)
-    })
+    }) is :whole
 
-    expect starts.each(0, 1, 1 << 30, (key, cost) => keep_cheapest(edit expected, key, cost))
+    expect starts.each(0, 1, plenty, plenty, edit place, (key, cost) => {
+      keep_cheapest(edit expected, key, cost)
+    }) is :whole
 
-    tally = wave.extend(step, limits, 1 << 30, starts)
+    var tally = wave.extend(step, limits, plenty, starts, count / 8)
+    expect tally.ending is :paused
+    while tally.ending is :paused { tally = wave.extend(step, limits, plenty, starts, count / 8) }
     wave.merge()
     for state in wave.layer().parts.flatten() { keep_cheapest(edit found, state.key, state.cost) }
-    expect tally.is_whole and found == expected and tally.least == expected.values().min()
+    expect tally.ending is :whole and found == expected and tally.least == expected.values().min()
     if round == 0 { expect wave.count == parts }
     for key in expected.keys().first_items(20) {
       expect wave.find(key) is some(state) and state.cost == expected[key]
