@@ -11,8 +11,8 @@
 // all. Close ones keep the states few, however long the strip is.
 import ./branch { Limits, State, older_column }
 import ./prices { Prices, barred }
-import ./starts { Starts }
-import ./step { Feed, Step, max_depth, step_of }
+import ./starts { Listing }
+import ./step { Feed, Step, batch, max_depth, step_of }
 import ./wave { Layer, Wave }
 
 // How far each outlook sees. The first is the guide.
@@ -28,8 +28,8 @@ const usual_stint = 1 << 20
 
 type Checkpoint { x: Int, layer: Layer, least: Int, floor: Int }
 
-// What's needed to cross one column. There are no starts if there would be too many.
-type Crossing { step: Step<max_depth>, limits: Limits<max_depth>, starts: Starts? }
+// What's needed to cross one column. There's no listing if a byte can't hold its limits.
+type Crossing { step: Step<max_depth>, limits: Limits<max_depth>, listing: Listing? }
 
 pub type Audit {
   pub readonly x: Int,  // The columns from here on have been crossed.
@@ -48,7 +48,11 @@ pub fn Audit.new(length: Int, most: Int) -> Audit {
 }
 
 // It's partway across a column.
-pub fn Audit.is_paused(self) -> Bool { @wave.is_paused }
+pub fn Audit.is_paused(self) -> Bool { @wave.is_paused or @is_listing() }
+
+fn Audit.is_listing(self) -> Bool {
+  @crossings.last() is some(next) and next.listing is some(listing) and not listing.is_over()
+}
 
 // Once it has crossed every column, no floor is too high by more than this.
 pub fn Audit.shortfall(self) -> Int { max(-@least, 0) }
@@ -65,13 +69,22 @@ pub fn Audit.shortfall_by(self, state: State) -> Int? {
 pub fn Audit.advance(edit self, prices: Prices, floors: [i32], stint: Int = usual_stint) {
   require @x > 0, floors[0] == 0
 
-  if @crossings.is_empty() { @prepare(prices, floors) }
-  Crossing { step, limits, starts: listed } = @crossings[@crossings.size - 1]
+  // The columns of a batch are listed side by side.
+  if @crossings.is_empty() {
+    @prepare(prices, floors, stint.ceil_div(batch))
+  } else if @is_listing() {
+    @crossings.parallel_each((_, edit crossing) => {
+      if edit crossing.listing is some(listing) { listing.advance(stint.ceil_div(batch)) }
+    })
+  }
+
+  if @is_listing() { return }
+  Crossing { step, limits, listing: listed } = @crossings[@crossings.size - 1]
 
   // Past `barred`, a step would leave out states that are within the limit.
-  starts = listed else return @give_up()
-  if @least < limits.ahead[0] - barred { return @give_up() }
-  tally = @wave.extend(step, limits, @most, starts, stint)
+  listing = listed else return @give_up()
+  if listing.has_too_many or @least < limits.ahead[0] - barred { return @give_up() }
+  tally = @wave.extend(step, limits, @most, listing.starts, stint)
   if tally.ending is :too_many { return @give_up() }
   if tally.ending is :paused { return }
 
@@ -90,7 +103,7 @@ pub fn Audit.advance(edit self, prices: Prices, floors: [i32], stint: Int = usua
 
 fn Audit.give_up(edit self) { @has_given_up = true }
 
-fn Audit.prepare(edit self, prices: Prices, floors: [i32]) {
+fn Audit.prepare(edit self, prices: Prices, floors: [i32], work: Int) {
   most = @most
   @crossings = @feed.take_batch(prices, (x, columns, top) => {
     step = step_of(columns, depths, top)
@@ -98,13 +111,11 @@ fn Audit.prepare(edit self, prices: Prices, floors: [i32]) {
     for i, depth in depths { ahead[i] = -Int(floors[max(x - depth, 0)]) }
     (limits, cost) = (Limits { own: -Int(floors[x]), ahead }, -Int(floors[x + 1]))
     is_in_range = limits.own - cost <= barred and ahead.all(limit => limit - cost <= barred)
-    starts = if is_in_range {
-      Starts.of(columns[0].squares, step, limits, cost, most)
-    } else {
-      none
-    }
+    if not is_in_range { return Crossing { step, limits, listing: none } }
 
-    Crossing { step, limits, starts }
+    var listing = Listing(columns[0].squares, step, limits, cost, most)
+    listing.advance(work)
+    Crossing { step, limits, listing }
   })
 }
 

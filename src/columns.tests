@@ -1,7 +1,10 @@
 // Random columns of squares, and the slow and obvious way to add up their costs.
 import random
+import ./branch { Limits }
 import ./helpers { any_lettering, level_strip, settled }
 import ./prices { Costs, Square, barred }
+import ./starts { Listing, Starts }
+import ./step { Step, max_depth }
 import ./views { lanes }
 
 // Most patterns are cheap, so that there are many ways to go, and some are barred.
@@ -28,6 +31,19 @@ pub fn real_columns(edit rng: random.Rng) -> List<Costs> {
   prices = settled(level_strip(rule, drawing), 6)
   first = rng.between(4, prices.strip.length() - 1)
   List.filled_by(5, i => prices.costs(first - i, :mirrored))
+}
+
+// Lists the starts in many short stints. Returns none if there are too many halves.
+pub fn listed(
+  squares: [Square],
+  step: Step<max_depth>,
+  limits: Limits<max_depth>,
+  cost: Int,
+  most: Int,
+) -> Starts? {
+  var listing = Listing(squares, step, limits, cost, most)
+  while not listing.is_over() { listing.advance(20) }
+  if listing.has_too_many { none } else { listing.starts }
 }
 
 // One way to fill a column of squares: the state that it follows, and the cells that it adds.

@@ -87,17 +87,38 @@ pub inline fn Starts.each(
   :whole
 }
 
-// Finds the states that follow any state that has this cost, or returns none if there are more than
-// `most` halves. No limit may be more than `barred` above the cost.
-pub fn Starts.of(
+// Lists the halves a few at a time: the tops, and then the bottoms for each seam that those end in.
+pub type Listing {
+  pub readonly starts: Starts,  // It has them all once the listing is over, unless it has too many.
+  pub readonly has_too_many: Bool = false,
+  most: Int,
+  regrets: List<Regrets> = [],
+  descent: Descent? = none,
+  unmatched: List<List<Half>> = [],  // The tops of each seam. The descent is for the last.
+}
+
+// Halves on their way down some rows.
+type Descent {
+  pending: List<Half>,
+  finished: List<Half> = [],
+  positions: Map<(u64, u8), Int> = Map(),
+  arrivals: Int = 0,
+}
+
+// Taking a half down one row takes as long as extending this many states.
+const half_work = 4
+
+// It's for the states that follow any state that has this cost, and may list `most` halves at once.
+// No limit may be more than `barred` above the cost.
+pub fn Listing.new(
   squares: [Square],
   step: Step<max_depth>,
   limits: Limits<max_depth>,
   cost: Int,
   most: Int,
-) -> Starts? {
-  var starts = Starts { limit: limits.own }
-  if limits.own <= cost { return starts }
+) -> Listing {
+  starts = Starts { limit: limits.own }
+  if limits.own <= cost { return Listing { starts, most } }
 
   (regrets, least) = regrets_of(squares, step)
   var firsts = List<Half>()
@@ -114,22 +135,51 @@ pub fn Starts.of(
     }
   }
 
-  middle = squares.size / 2
-  var tops = try descend(regrets[..middle], firsts, most)
-  tops.sort_by_int(top => top.seam)
-  for group in tops.chunks_by(top => top.seam) {
-    var room = [u8(0); bounds]
-    for top in group {
-      for i in 0..bounds { room[i] = max(room[i], top.room[i]) }
-    }
+  Listing { starts, most, regrets, descent: Descent { pending: firsts } }
+}
 
-    start = Half { key: 0, room, seam: group[0].seam, y: u8(middle) }
-    bottoms =
-      (try descend(regrets, [start], most)).chunks(lanes).map(halves => packed(halves, room))
-    starts.groups.push(Group { tops: copy group, bottoms })
+pub fn Listing.is_over(self) -> Bool { @descent is none }
+
+// Goes on until it's over, or has done about this much work, which is counted in states.
+pub fn Listing.advance(edit self, work: Int) {
+  var steps = work.ceil_div(half_work)
+  while steps > 0 {
+    var descent = @descent.take() else return
+    rows = if @unmatched.is_empty() { @regrets.size / 2 } else { @regrets.size }
+    descent.advance(@regrets[..rows], @most, edit steps)
+    if descent.arrivals > @most {
+      @has_too_many = true
+    } else if descent.pending.is_empty() {
+      @take_in(descent.finished)
+    } else {
+      @descent = descent
+    }
+  }
+}
+
+// Keeps the halves that a descent has found, and starts the next.
+fn Listing.take_in(edit self, take halves: List<Half>) {
+  if @unmatched.pop() is some(tops) {
+    room = most_room(tops)
+    bottoms = halves.chunks(lanes).map(some_halves => packed(some_halves, room))
+    @starts.groups.push(Group { tops, bottoms })
+  } else {
+    halves.sort_by_int(top => top.seam)
+    for tops in reverse halves.chunks_by(top => top.seam) { @unmatched.push(copy tops) }
   }
 
-  starts
+  tops = @unmatched.last() else return
+  start = Half { key: 0, room: most_room(tops), seam: tops[0].seam, y: u8(@regrets.size / 2) }
+  @descent = Descent { pending: [start] }
+}
+
+fn most_room(halves: [Half]) -> Room {
+  var room = [u8(0); bounds]
+  for half in halves {
+    for i in 0..bounds { room[i] = max(room[i], half.room[i]) }
+  }
+
+  room
 }
 
 fn packed(halves: [Half], room: Room) -> Bottoms {
@@ -202,17 +252,17 @@ inline fn weigh(square: Square, below: [u8; lanes], edit regrets: [[u8; lanes]; 
 
 // Takes the halves on to the end of these rows, in every way that they have room for. Of those that
 // differ only in cells that nothing else will see, it keeps the cheapest.
-fn descend(regrets: [Regrets], take pending: List<Half>, most: Int) -> List<Half>? {
-  var finished = List<Half>(), positions = Map<(u64, u8), Int>(), arrivals = 0
-  while pending.pop() is some(half) {
+fn Descent.advance(edit self, regrets: [Regrets], most: Int, edit steps: Int) {
+  while steps > 0 and @pending.pop() is some(half) {
+    steps -= 1
     if half.y == regrets.size {
-      arrivals += 1
-      if arrivals > most { return none }
-      at = positions.get_or_insert((half.key, half.seam), finished.size)
-      if at == finished.size {
-        finished.push(half)
-      } else if half.room[0] > finished[at].room[0] {
-        finished[at] = half
+      @arrivals += 1
+      if @arrivals > most { return }
+      at = @positions.get_or_insert((half.key, half.seam), @finished.size)
+      if at == @finished.size {
+        @finished.push(half)
+      } else if half.room[0] > @finished[at].room[0] {
+        @finished[at] = half
       }
 
       continue
@@ -229,7 +279,7 @@ fn descend(regrets: [Regrets], take pending: List<Half>, most: Int) -> List<Half
       }
 
       if has_room {
-        pending.push(Half {
+        @pending.push(Half {
           key: half.key | (u64(row >> 1) << (2 * half.y + 4)),
           room,
           seam: ((seam >> 2) & 3) | ((seam >> 1) & 16) | u8(((row & 3) << 2) | ((row & 4) << 3)),
@@ -238,6 +288,4 @@ fn descend(regrets: [Regrets], take pending: List<Half>, most: Int) -> List<Half
       }
     })
   }
-
-  finished
 }

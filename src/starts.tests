@@ -1,5 +1,5 @@
 import random
-import ./columns { any_columns, cheap_ways, next_key, plain_cost, real_columns }
+import ./columns { any_columns, cheap_ways, listed, next_key, plain_cost, real_columns }
 import ./step { step_of }
 
 fn cheapest_of(starts: Starts, shares: Int) -> Map<u64, Int> {
@@ -41,13 +41,13 @@ test "it finds the cheapest way to each key that trying every pattern does" (see
   }
 
   step = step_of(columns, [2, 1, 3, 4], 0)
-  starts = Starts.of(columns[0].squares, step, limits, cost, 1 << 20) else panic("there's room")
+  starts = listed(columns[0].squares, step, limits, cost, 1 << 20) else panic("there's room")
   found = cheapest_of(starts, 3)
   expect found == expected
   if found.size == 0 { return }
   var place = Place {}
   expect starts.each(0, 1, 0, 1 << 30, edit place, (_, _) => {}) is :too_many
-  expect Starts.of(columns[0].squares, step, limits, cost, 0) is none
+  expect listed(columns[0].squares, step, limits, cost, 0) is none
 }
 
 test "it does so on real lettering, up to 28 cells across" (seed: u64) {
@@ -70,6 +70,6 @@ test "it does so on real lettering, up to 28 cells across" (seed: u64) {
   }
 
   step = step_of(columns, [2, 1, 3, 4], 0)
-  starts = Starts.of(columns[0].squares, step, limits, 0, 1 << 20) else panic("there's room")
+  starts = listed(columns[0].squares, step, limits, 0, 1 << 20) else panic("there's room")
   expect cheapest_of(starts, 16) == expected
 }

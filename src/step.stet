@@ -68,7 +68,7 @@ pub inline fn with_outlook(square: Square, outlook: Outlook) -> Square {
 }
 
 // How many columns have their tables made at a time, on all cores.
-const batch = 8
+pub const batch = 8
 
 // Goes along a strip, and keeps the costs of just the next few columns.
 pub type Feed {

@@ -1,5 +1,5 @@
 import random
-import ./columns { any_columns }
+import ./columns { any_columns, listed }
 import ./step { max_depth, step_of }
 
 fn keep_cheapest(edit cheapest: Map<u64, Int>, key: u64, cost: Int) {
@@ -23,8 +23,8 @@ test "however many parts it's in and however often it pauses, it keeps the cheap
   var wave = Wave(Layer.of(states))
   for round, own in [60, 100] {
     limits: Limits<max_depth> = Limits { own, ahead: [250; max_depth] }
-    starts = Starts.of(columns[0].squares, step, limits, own - 24 * round, 1 << 20)
-      else panic("there's room")
+    starts =
+      listed(columns[0].squares, step, limits, own - 24 * round, 1 << 20) else panic("there's room")
     var expected = Map<u64, Int>(), found = Map<u64, Int>()
     var cursor = Cursor(), place = Place {}
     (all, plenty) = (wave.layer().parts.flatten(), 1 << 30)
