@@ -48,6 +48,8 @@ pub type Learner {
   is_seen: List<Bool>,   // Scratch space for `learn`.
   trail: List<Fact> = [],
   propagated: Int = 0,
+  unenforced: Int,  // So many of the grid's last cells have yet to be looked at.
+  stint: Int = usual_stint,
   decisions: List<Int> = [],  // Where each one is in the trail.
   agenda: Agenda,
   clauses: List<Clause> = [],
@@ -60,6 +62,9 @@ pub type Learner {
 }
 
 const conflicts_between_restarts = 64
+
+// Conclusions may run across a whole canvas, so it pauses after this many, which take about 20 ms.
+const usual_stint = 1 << 14
 
 pub fn Learner.new(rule: Rule, drawing: Drawing, area: Area) -> Learner {
   grid = area.grown(2)
@@ -76,6 +81,7 @@ pub fn Learner.new(rule: Rule, drawing: Drawing, area: Area) -> Learner {
     is_seen: List.filled(cells, false),
     agenda: Agenda(cells),
     watches: List.filled(2 * cells, []),
+    unenforced: cells,
     work: cells,
     next_lemma: cells,
   }
@@ -93,23 +99,18 @@ pub fn Learner.new(rule: Rule, drawing: Drawing, area: Area) -> Learner {
     }
   }
 
-  // Some rules make demands even of a square in which nothing is fixed.
-  for cell in 0..cells {
-    if learner.verdict is :running and not learner.enforce(cell) {
-      learner.refute(:square(i32(cell)))
-    }
-  }
-
   learner
 }
 
-// Searches until there's a verdict, or it has done about this much more work.
+// Searches until there's a verdict, or it has done about this much more work, or it pauses.
 pub fn Learner.advance(edit self, work: Int) {
   end = @work + work
   while @verdict is :running and @work < end {
     if @propagate() is some(conflict) {
       if @decisions.is_empty() { return @refute(conflict) }
       @learn(conflict)
+    } else if @is_paused() {
+      return
     } else if @conflicts >= conflicts_between_restarts {
       @restart()
     } else {
@@ -117,6 +118,9 @@ pub fn Learner.advance(edit self, work: Int) {
     }
   }
 }
+
+// It has conclusions still to draw.
+fn Learner.is_paused(self) -> Bool { @unenforced > 0 or @propagated < @trail.size }
 
 // Returns what it has learned and forgotten since the last call, in order.
 pub fn Learner.take_notes(edit self) -> List<Note> { replace(edit @notes, []) }
@@ -181,9 +185,18 @@ fn Learner.undo(edit self, position: Int) {
   @trail.truncate(@propagated)
 }
 
-// Draws all conclusions, and returns what's in conflict if anything is.
+// Draws all conclusions, or a stint of them, and returns what's in conflict if anything is.
 fn Learner.propagate(edit self) -> Reason? {
-  while @propagated < @trail.size {
+  end = @trail.size + @stint
+
+  // Some rules make demands even of a square in which nothing is fixed.
+  while @unenforced > 0 and @trail.size < end {
+    middle = @grid.width() * @grid.height() - @unenforced
+    @unenforced -= 1
+    if not @enforce(middle) { return :square(i32(middle)) }
+  }
+
+  while @propagated < @trail.size and @trail.size < end {
     fact = @trail[@propagated]
     @propagated += 1
     @work += 2

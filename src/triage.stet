@@ -10,7 +10,7 @@ data Grant { wish: Fact, position: Int }
 
 pub type Triage {
   pub readonly floor: Int = 0,  // Every picture gives up at least this many cells.
-  pub readonly is_impossible: Bool,
+  pub readonly is_impossible: Bool = false,
   // A picture that gives up no more than the floor keeps every soft cell but these.
   pub readonly at_risk: List<Point> = [],
   learner: Learner,  // The wishes, all together, are its first decision.
@@ -33,12 +33,7 @@ pub fn Triage.new(rule: Rule, drawing: Drawing) -> Triage {
     waiting.sort_by_int(wish => learner.point_of(cell_of(wish)).x)
   }
 
-  Triage {
-    is_impossible: learner.verdict is :refuted(_),
-    waiting,
-    next_cell: learner.tallies.size,
-    learner,
-  }
+  Triage { waiting, next_cell: learner.tallies.size, learner }
 }
 
 pub fn Triage.is_finished(self) -> Bool { @is_impossible or @learner.verdict is :possible }
@@ -48,7 +43,7 @@ pub fn Triage.changes(self, drawing: Drawing) -> List<Point>? { @learner.changes
 
 pub fn Triage.work(self) -> Int { @learner.work }
 
-// Searches until it's finished, or has done about this much more work.
+// Searches until it's finished, or has done about this much more work, or its learner pauses.
 pub fn Triage.advance(edit self, work: Int) {
   end = @work() + work
   while not @is_finished() and @work() < end {
@@ -58,6 +53,8 @@ pub fn Triage.advance(edit self, work: Int) {
       } else {
         @trade(@learner.wishes_behind(@learner.premises(conflict, none)))
       }
+    } else if @learner.is_paused() {
+      break
     } else if @learner.decisions.is_empty() {
       while @granted.pop() is some(grant) { @waiting.push(grant.wish) }
       @learner.decisions.push(@learner.trail.size)

@@ -83,6 +83,7 @@ pub fn Trial.advance(edit self, work: Int) -> Finding {
     }
   }
 
+  before = @work()
   if edit @method is :learning(learner, referee) {
     learner.advance(work)
     if learner.verdict is :possible { return :let_off }
@@ -95,7 +96,8 @@ pub fn Trial.advance(edit self, work: Int) -> Finding {
     if search.is_complete { return :refuted(:unchecked(@area)) }
   }
 
-  @allowance -= work
+  // A learner that pauses hasn't had its turn out.
+  if @work() - before >= work { @allowance -= work }
   if @allowance > 0 { :undecided } else { :let_off }
 }
 
