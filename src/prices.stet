@@ -24,6 +24,9 @@ const max_cost: i16 = 3 * ruled_out + 2 * max_price
 // How many columns one core passes messages through at a time.
 const block_length = 8
 
+// A round of a long strip is cut into stints of this many squares, which take about 20 ms.
+const usual_stint = 1 << 16
+
 type Price = i16 where -max_price <= it <= max_price
 type Seam = [Price; lanes]
 
@@ -50,6 +53,7 @@ pub type Prices {
   own_costs: Box<[OwnCosts; 4]>,    // For each kind of middle cell.
   blocks: List<Block>,
   rounds_left: Int,
+  passed: Int = 0,  // How many blocks this round has been through, there and back.
 }
 
 pub fn Prices.new(take strip: Strip, rounds: Int) -> Prices {
@@ -92,46 +96,75 @@ fn Prices.set_own_costs(edit self, scale: Int) {
 
 pub fn Prices.is_settled(self) -> Bool { @rounds_left == 0 }
 
-// Passes messages to the far corner of the strip and back. Returns the work, counted in states.
-pub fn Prices.improve(edit self) -> Int {
+// Passes messages to the far corner of the strip and back, or through a stint of its squares.
+// Returns the work, counted in states.
+pub fn Prices.improve(edit self, stint: Int = usual_stint) -> Int {
   require not @is_settled()
 
-  (strip, rows) = (@strip, @strip.rows)
-  own_costs: [OwnCosts; 4] = @own_costs
-  @rounds_left -= 1
-  is_last = @rounds_left == 0
-  if is_last {
+  if @rounds_left == 1 and @passed == 0 {
     for edit block in @blocks { block.is_active = true }
   }
 
-  @blocks.parallel_each((_, edit block) => {
+  var active_columns = 0
+  count = stint.ceil_div(block_length * @strip.rows)
+  if @passed < @blocks.size { active_columns += @pass_on(count) }
+  if @passed >= @blocks.size { active_columns += @pass_back(count) }
+  2 * @strip.rows * active_columns
+}
+
+// This and the next go through up to so many blocks, and return how many columns took part.
+fn Prices.pass_on(edit self, count: Int) -> Int {
+  (strip, rows) = (@strip, @strip.rows)
+  own_costs: [OwnCosts; 4] = @own_costs
+  (first, end) = (@passed, min(@passed + count, @blocks.size))
+  @blocks[first..end].parallel_each((_, edit block) => {
     if not block.is_active { return }
     block.upright.grow_to((block.length + 1) * rows, [0; lanes])
     block.level.grow_to(block.length * (rows + 1), [0; lanes])
     block.push_on(strip, own_costs)
   })
 
-  for i in 1..@blocks.size {
-    if not @blocks[i - 1].is_active { continue }
-    @blocks.edit_two(i - 1, i, (edit before, edit after) => {
-      after.upright[..rows].copy_from(before.upright.last_items(rows))
-    })
+  @passed += end - first
+  if end == @blocks.size {
+    for i in 1..@blocks.size {
+      if not @blocks[i - 1].is_active { continue }
+      @blocks.edit_two(i - 1, i, (edit before, edit after) => {
+        after.upright[..rows].copy_from(before.upright.last_items(rows))
+      })
+    }
   }
 
-  @blocks.parallel_each((_, edit block) => {
+  active_columns_in(@blocks[first..end])
+}
+
+fn Prices.pass_back(edit self, count: Int) -> Int {
+  (strip, rows, is_last) = (@strip, @strip.rows, @rounds_left == 1)
+  own_costs: [OwnCosts; 4] = @own_costs
+  first = @passed - @blocks.size
+  end = min(first + count, @blocks.size)
+  @blocks[first..end].parallel_each((_, edit block) => {
     if not block.is_active { return }
     if is_last { block.settle(strip, own_costs) } else { block.push_back(strip, own_costs) }
   })
 
-  for i in 1..@blocks.size {
-    if not @blocks[i].is_active { continue }
-    @blocks.edit_two(i - 1, i, (edit before, edit after) => {
-      before.upright[before.length * rows..].copy_from(after.upright[..rows])
-    })
+  @passed += end - first
+  if end == @blocks.size {
+    for i in 1..@blocks.size {
+      if not @blocks[i].is_active { continue }
+      @blocks.edit_two(i - 1, i, (edit before, edit after) => {
+        before.upright[before.length * rows..].copy_from(after.upright[..rows])
+      })
+    }
+
+    (@rounds_left, @passed) = (@rounds_left - 1, 0)
+    if is_last { @set_own_costs(1) }
   }
 
-  if is_last { @set_own_costs(1) }
-  4 * @strip.rows * @blocks.sum(block => block.length * Int(block.is_active))
+  active_columns_in(@blocks[first..end])
+}
+
+fn active_columns_in(blocks: [Block]) -> Int {
+  blocks.sum(block => block.length * Int(block.is_active))
 }
 
 // Where the cells are so crowded that few patterns can really be used, the prices take far longer

@@ -74,3 +74,17 @@ test "refining a place raises the floor, and is only done once" {
   while not prices.is_settled() { _ = prices.improve() }
   expect floor_of(prices) > before and not prices.refine([5], 10)
 }
+
+test "short stints leave the same prices as whole rounds" (seed: u64) {
+  var rng = random.new(seed)
+  var whole = settled_prices(any_rule(edit rng), any_drawing(edit rng, 70, 3, 0.1), 2)
+  var cut = Prices(whole.strip, 2)
+  stint = 1 + rng.below(200)
+  while not cut.is_settled() { _ = cut.improve(stint) }
+  expect cut.blocks == whole.blocks
+
+  expect whole.refine([5], 3) and cut.refine([5], 3)
+  while not whole.is_settled() { _ = whole.improve() }
+  while not cut.is_settled() { _ = cut.improve(stint) }
+  expect cut.blocks == whole.blocks
+}
