@@ -22,6 +22,9 @@ None.
 11. Without a size, no picture, map or verdict is affected by panels.
 12. If an "impossible" doesn't mention the panel, no larger size would give a picture at that margin.
 13. Every map is my canvas and one more ring, and no canvas over the limit is searched.
+14. On a canvas of up to a million cells, it ends within a second of its limit or of Ctrl-C, even on
+    one core, with its best so far.
+15. A run that completes, or that `--turns` stops, repeats exactly.
 
 ## Other rules that a user would notice
 - The margin is a band of the given width around the drawing's rectangle. Cells may be added there,
@@ -69,6 +72,8 @@ None.
   any, the verdict is usually "fewer may be given up".
 - Among pictures that give up and add equally few cells, the choice is arbitrary. A run that
   completes gives the same one every time, on any number of cores.
-- The time limit and Ctrl-C are tested between turns, and on a broad line a rare turn takes seconds.
-  The limit doesn't cut short reading, setting up, the picture's check or printing. Ctrl-C during
-  those ends the program with no verdict.
+- The time limit and Ctrl-C don't cut short setting up or the picture's check, which take seconds on
+  the largest canvases. The limit starts once the drawing has been read, and Ctrl-C before that ends
+  the program with no verdict.
+- Printing waits for a slow reader, whatever the limit. A Ctrl-C that comes while it's printing gives
+  it 0.7 s to finish, and then ends the program.

@@ -36,6 +36,7 @@ Options is cli.Cli {
 
 const error_code = 2
 const default_time = 10s
+const printing_grace = 700ms
 
 // A limit in turns is meant to repeat exactly, so the default doesn't cut it short.
 fn Options.time_limit(self) -> Duration? {
@@ -47,17 +48,17 @@ fn solve(options: Options, drawing: Drawing) -> Outcome {
   claim result.is_true_of(options.rule, drawing)
 
   start = Clock.monotonic()
-  var solver = Solver(options.rule, drawing), turns = 0
   sockets.receive_signals([:int], interrupts => {
+    var solver = Solver(options.rule, drawing), turns = 0
     while not solver.is_done() and turns != options.turns {
       if options.time_limit() is some(limit) and Clock.monotonic() - start >= limit { break }
       if interrupts.next(wait: 0s) is not none { break }
       solver.take_turn()
       turns += 1
     }
-  })
 
-  solver.outcome()
+    solver.outcome()
+  })
 }
 
 fn main() -> u8 {
@@ -129,10 +130,15 @@ fn main() -> u8 {
     )
   }
 
-  report = Report.of(solve(options, drawing), drawing)
-  io.with_stdout(add => add(report.picture)) catch e {
-    return io.report(error_code, "holdstill: the picture is incomplete: {e}")
-  }
+  // Once the search is over, Ctrl-C only ends the program if the output isn't being read.
+  report = sockets.ignore_signals([:int], () => Report.of(solve(options, drawing), drawing))
+  (exit_code, _) = sockets.until_signal([:int], printing_grace, () => {
+    io.with_stdout(add => add(report.picture)) catch e {
+      return io.report(error_code, "holdstill: the picture is incomplete: {e}")
+    }
 
-  io.report(report.exit_code, "{system.unquoted_line(report.verdict)}")
+    io.report(report.exit_code, "{system.unquoted_line(report.verdict)}")
+  })
+
+  exit_code
 }
