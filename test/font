@@ -41,3 +41,12 @@ letters() {
     }
   }'
 }
+
+# Centers its input in a file of spaces, of this width and height.
+centered() {
+  awk -v width="$1" -v height="$2" '{ rows[NR] = $0 } END {
+    left = int((width - length(rows[1])) / 2)
+    top = int((height - NR) / 2)
+    for (y = 1; y <= height; y++) printf "%-" width "s\n", sprintf("%" left "s", "") rows[y - top]
+  }'
+}

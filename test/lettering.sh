@@ -51,6 +51,15 @@ letters SLOW 2 > close
 expect_verdict "impossible: the marked area can't hold still (lines 1 to 7, columns 2 to 8)" \
   close --margin 5 --turns 200
 
+# Blank space around a word costs it no answer.
+for case in 'UYU 3' 'VUS 2' 'YOYO 3'; do
+  letters $case | centered 64 32 > spaced
+  expect_verdict 'stopped early: it holds still' spaced --turns 200
+done
+
+letters USL 2 | centered 64 64 > spaced
+expect_verdict 'impossible' spaced --turns 500
+
 # These are what the first version had after ten seconds.
 { letters 'COOL SOUL' 4; printf '\n\n\n\n'; letters COUSCOUS 4; } > sign
 expect_at_most 231 sign --margin 4 --turns 20
