@@ -1,9 +1,10 @@
 import random
 import sim
 import tasks
+import ./drawing { Cell }
 import ./helpers {
-  any_drawing, any_rule, crowded_word, on_panel, rule_of, small_drawing, small_panel_drawing,
-  small_soft_drawing, softened,
+  any_drawing, any_rule, close_set, crowded_word, on_panel, rule_of, small_drawing,
+  small_panel_drawing, small_soft_drawing, softened,
 }
 import ./plain
 import ./rule { life }
@@ -257,4 +258,43 @@ test "and on a line that's beyond the search" {
   var solver = Solver { ..Solver(rule_of("B/S2"), Drawing.parse(text, 0)), sweep: none }
   while not solver.is_done() { solver.take_turn() }
   expect_honest(solver, best)
+}
+
+// What's known at this point, with places counted from the canvas's corner.
+fn progress_of(solver: Solver) -> (List<List<Bool>>, Score, Area?) {
+  Area { left, top, .. } = solver.drawing.canvas()
+  match solver.outcome() {
+    :minimal(found) | :stopped_with(found, _) => (found.rows, solver.floor, none)
+    :impossible(area) | :stopped_at(area) => ([], solver.floor, moved(area, -left, -top))
+    :space_fills => panic("no rule here has B0")
+  }
+}
+
+fn moved(area: Area, x: Int, y: Int) -> Area {
+  Area { left: area.left + x, top: area.top + y, right: area.right + x, bottom: area.bottom + y }
+}
+
+test "every turn ends the same, whether the room is drawn as spaces or comes from the margin" (
+  seed: u64,
+) {
+  var rng = random.new(seed)
+  rule = any_rule(edit rng)
+  word = close_set(List.filled_by(rng.between(1, 3), _ => "CLOSUYZ"[rng.below(7)]))
+  tight = if rng.chance(0.3) { softened(edit rng, word) } else { word }
+  (left, top, right, bottom) = (rng.below(30), rng.below(30), rng.below(30), rng.below(30))
+  rows = tight.rows.map(row => List.filled(left, Cell.open) + row)
+  spaced = Drawing {
+    rows: List.filled(top, List<Cell>()) + rows + List.filled(bottom, List<Cell>()),
+    width: left + tight.width + right,
+    margin: u16(rng.below(5)),
+  }
+
+  var drawn = Solver(rule, spaced)
+  var given =
+    Solver(rule, Drawing { ..tight, margin: 40, panel: moved(spaced.canvas(), -left, -top) })
+  for _ in 0..4 {
+    if not drawn.is_done() { drawn.take_turn() }
+    if not given.is_done() { given.take_turn() }
+    expect progress_of(drawn) == progress_of(given)
+  }
 }
