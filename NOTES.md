@@ -25,6 +25,8 @@ None.
 14. On a canvas of up to a million cells, it ends within a second of its limit or of Ctrl-C, even on
     one core, with its best so far.
 15. A run that completes, or that `--turns` stops, repeats exactly.
+16. Open cells around my drawing don't cost me a picture or an "impossible" that I get when the
+    margin gives the same room.
 
 ## Other rules that a user would notice
 - The margin is a band of the given width around the drawing's rectangle. Cells may be added there,

@@ -14,7 +14,7 @@ import ./rule { Rule }
 import ./score { Score }
 import ./strip { Strip, max_breadth }
 
-// Cells further out than this are seldom of use, so they're left to the other methods.
+// Cells further than this from the ink are seldom of use, so they're left to the other methods.
 const max_margin = 6
 
 // Bands run along the longer side, unless it's longer than this.
@@ -65,7 +65,7 @@ pub type Bands {
   rng: random.Rng = random.new(1),
 }
 
-// A band takes as long wherever it is, so a drawing that's mostly blank is quicker to mend.
+// A band takes as long wherever it is, so ink that's widely scattered is quicker to mend.
 pub fn is_worth_banding(drawing: Drawing) -> Bool {
   area = useful_area(drawing)
   live = drawing.rows.sum(row => row.count(cell => cell.is_drawn_live()))
@@ -73,7 +73,7 @@ pub fn is_worth_banding(drawing: Drawing) -> Bool {
 }
 
 fn useful_area(drawing: Drawing) -> Area {
-  drawing.rectangle().grown(max_margin).within(drawing.canvas())
+  drawing.ink().grown(max_margin).within(drawing.canvas())
 }
 
 pub fn Bands.new(drawing: Drawing) -> Bands {

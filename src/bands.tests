@@ -32,13 +32,15 @@ test "once it has a picture, that stays finished and never gets worse" (seed: u6
 // The dots are too far apart to share any cells, and each needs three.
 fn dots() -> Text { ("#      ".repeat(5) + "\n".repeat(7)).repeat(5) }
 
-test "two rounds finish a drawing and a third trims it, whatever its margin" {
-  drawing = Drawing.parse(dots(), each(1, 9))
+// How soon it's trimmed depends on where the bands' edges fall among the dots.
+test "two rounds finish a drawing and a few more trim it, whatever its margin" {
+  (margin, trimming_laps) = each((u16(1), 3), (u16(9), 5))
+  drawing = Drawing.parse(dots(), margin)
   var bands = Bands(drawing)
   while bands.laps < 2 { bands.advance(life, drawing, 20_000) }
   expect_consistent(bands, life, drawing)
   expect bands.is_still()
-  while bands.laps < 3 { bands.advance(life, drawing, 20_000) }
+  while bands.laps < trimming_laps { bands.advance(life, drawing, 20_000) }
   expect bands.score.added == 3 * 25
 }
 

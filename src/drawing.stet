@@ -86,6 +86,20 @@ pub fn Drawing.rectangle(self) -> Area {
   Area { left: 0, top: 0, right: @width, bottom: @rows.size }
 }
 
+// The smallest rectangle with every cell that's drawn live. The methods go by this, so that it
+// makes no difference to them whether the room around it is spaces or margin.
+pub fn Drawing.ink(self) -> Area {
+  var ink: Area? = none
+  for y, row in @rows {
+    left = row.find_where(cell => cell.is_drawn_live()) else continue
+    last = row.find_last_where(cell => cell.is_drawn_live()) else continue
+    span = Area { left, top: y, right: last + 1, bottom: y + 1 }
+    ink = span.joined(ink else span)
+  }
+
+  ink else Area { left: 0, top: 0, right: 0, bottom: 0 }
+}
+
 // The drawing and its margin. Every cell outside it has to be empty. It ends at the edge of any
 // panel, since a picture wouldn't hold still without the additions that were cut off.
 pub fn Drawing.canvas(self) -> Area {

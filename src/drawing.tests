@@ -39,3 +39,9 @@ test "a panel has to hold the drawing's rectangle, with its blank lines and trai
   drawing.center_on(PanelSize { width: 5, height: 3 })
   expect drawing.canvas() == drawing.rectangle()
 }
+
+test "the ink is the rectangle around the live and soft cells" {
+  expect Drawing.parse(".\n\n  ? o  \n  #\n\n", 3).ink()
+    == Area { left: 2, top: 2, right: 5, bottom: 4 }
+  expect Drawing.parse(" .\n", 3).ink().width() == 0
+}

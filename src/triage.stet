@@ -29,7 +29,8 @@ pub fn Triage.new(rule: Rule, drawing: Drawing) -> Triage {
   }
 
   // They're granted along the drawing's length, so that a clash takes back few others.
-  if drawing.width > drawing.rows.size {
+  ink = drawing.ink()
+  if ink.width() > ink.height() {
     waiting.sort_by_int(wish => learner.point_of(cell_of(wish)).x)
   }
 
