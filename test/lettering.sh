@@ -60,6 +60,14 @@ done
 letters USL 2 | centered 64 64 > spaced
 expect_verdict 'impossible' spaced --turns 500
 
+# Nor does a wide margin.
+letters VI 3 > vi
+letters VO 3 > vo
+for margin in 20 100; do
+  expect_verdict 'stopped early: it holds still' vi --rule B36/S125 --margin $margin --turns 300
+  expect_verdict 'stopped early: it holds still' vo --rule B35/S236 --margin $margin --turns 300
+done
+
 # These are what the first version had after ten seconds.
 { letters 'COOL SOUL' 4; printf '\n\n\n\n'; letters COUSCOUS 4; } > sign
 expect_at_most 231 sign --margin 4 --turns 20
