@@ -27,6 +27,10 @@ None.
 15. A run that completes, or that `--turns` stops, repeats exactly.
 16. Open cells around my drawing don't cost me a picture or an "impossible" that I get when the
     margin gives the same room.
+17. If margin 4 gives a word a picture within a second, any wider margin up to 100 gives one within
+    the default time.
+18. "Minimal", "impossible", "it takes at least" and "fewer may be added" are true of all the room
+    that I gave, however the run ends.
 
 ## Other rules that a user would notice
 - The margin is a band of the given width around the drawing's rectangle. Cells may be added there,

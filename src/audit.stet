@@ -24,7 +24,7 @@ const max_checkpoints = 4
 const max_checkpoint_size = 4096
 
 // One column can take minutes, so it pauses after this much work, which takes about 20 ms.
-const usual_stint = 1 << 20
+pub const usual_stint = 1 << 20
 
 type Checkpoint { x: Int, layer: Layer, least: Int, floor: Int }
 

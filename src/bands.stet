@@ -50,6 +50,7 @@ type Job {
   beam: Beam? = none,
   changes: List<Point>? = none,
   is_over: Bool = false,
+  work: Int = 0,  // That of its last turn.
 }
 
 pub type Bands {
@@ -57,6 +58,7 @@ pub type Bands {
   pub readonly score: Score = Score {},
   pub readonly laps: Int = 0,           // How many rounds are over.
   pub readonly stuck_at: Area? = none,  // The last cells that a beam gave up on.
+  pub readonly work: Int = 0,
   area: Area,
   is_turned: Bool,
   holds: List<Bool>,  // Which rows are known to hold still, from the one above the area.
@@ -148,6 +150,7 @@ pub fn Bands.advance(edit self, rule: Rule, drawing: Drawing, work: Int) {
   spans = @waiting.split_off(@waiting.size - count)
   @jobs.append(parallel.map(spans, span => @job_for(rule, drawing, span)))
   @jobs.parallel_each((_, edit job) => job.advance(work))
+  @work += @jobs.sum(job => job.work)
 
   for job in replace(edit @jobs, []) {
     if job.is_over { @conclude(drawing, job) } else { @jobs.push(job) }
@@ -204,10 +207,10 @@ fn Bands.job_for(self, rule: Rule, drawing: Drawing, kept: Span) -> Job {
 
 fn Job.advance(edit self, work: Int) {
   length = @prices.strip.length()
-  var done = 0
-  while done < work and not @is_over {
+  @work = 0
+  while @work < work and not @is_over {
     if not @prices.is_settled() {
-      done += @prices.improve()
+      @work += @prices.improve()
       continue
     }
 
@@ -215,7 +218,7 @@ fn Job.advance(edit self, work: Int) {
     edit beam = @beam else return
     before = beam.work
     beam.advance(@prices)
-    done += beam.work - before
+    @work += beam.work - before
     if beam.x == length {
       path = beam.path_to(@prices.strip.live_in(length)) else panic("every path ends there")
       @changes = changes_on(path, @prices.strip)

@@ -1,7 +1,7 @@
 // Finds the best picture of a drawing that fits in a strip, such as a line of lettering, and shows
 // that it's the best. It prices the strip, sends a beam along it, and audits what the beam saw.
 import ./area { Area, Point }
-import ./audit { Audit }
+import ./audit { Audit, usual_stint }
 import ./beam { Beam, Path, Width, changes_on, column_work, losses_on }
 import ./prices { Prices, unit }
 import ./strip { Strip }
@@ -59,6 +59,7 @@ pub type Line {
   pub readonly weight: Int = 0,  // The best picture's.
   pub readonly floor: Int = 0,   // Every picture weighs at least this much.
   pub readonly prices: Prices,
+  pub readonly work: Int = 0,
   effort: Effort,
   stage: Stage = :pricing,
   audit: Audit,
@@ -106,21 +107,25 @@ pub fn Line.is_going_well(self) -> Bool {
 // Does about this much work, which is counted in states. It returns early with its first picture,
 // when it's first blocked, or when it pauses.
 pub fn Line.advance(edit self, work: Int) {
-  var done = 0
-  while done < work and not @is_finished() {
+  end = @work + work
+  while @work < end and not @is_finished() {
     if @stage is :pricing {
-      done += @prices.improve()
+      @work += @prices.improve()
       if @prices.is_settled() { @start_beam() }
     } else if @stage is :auditing {
       before = @audit.work
       @audit.advance(@prices, @floors)
-      if @is_paused() { return }
-      done += column_work + @audit.work - before
+      if @is_paused() {
+        @work += usual_stint
+        return
+      }
+
+      @work += column_work + @audit.work - before
       @review_audit()
     } else if edit @stage is :beaming(beam) | :correcting(beam, _, _) {
       (before, was_blocked, had_none) = (beam.work, beam.blocked_at is not none, @best is none)
       beam.advance(@prices)
-      done += beam.work - before
+      @work += beam.work - before
       @review_beam()
       if (had_none and @best is not none) or (not was_blocked and @blocked_at() is not none) {
         return

@@ -49,6 +49,17 @@ pub fn Picture.is_changed(self, drawing: Drawing, x: Int, y: Int) -> Bool {
   @is_live(x, y) != drawing.at(x, y).is_drawn_live()
 }
 
+pub fn Picture.changes(self, drawing: Drawing) -> List<Point> {
+  var points = List<Point>()
+  for y in @canvas.top..@canvas.bottom {
+    for x in @canvas.left..@canvas.right {
+      if @is_changed(drawing, x, y) { points.push(Point { x, y }) }
+    }
+  }
+
+  points
+}
+
 pub fn Picture.score_in(self, drawing: Drawing, window: Area) -> Score {
   claim result.given_up == losses_within(drawing, self, window)
   claim result.added == additions_within(drawing, self, window)

@@ -1,4 +1,6 @@
 // Gives each method its turns, and says what's known at any point.
+part scout
+
 import ./area { Area, Point }
 import ./bands { Bands, is_worth_banding }
 import ./board { Board }
@@ -21,6 +23,9 @@ const turn_work = 10_000
 // The same for a line and for each band, whose work is counted in states. It takes 1 to 3 ms.
 const line_work = 60_000
 const band_work = 60_000
+
+// About how much the other methods do in one turn, between them.
+const shared_work = 5 * turn_work
 
 // A line's prices take 256 bytes a cell, so a drawing with more cells is left to the other methods.
 const max_line_cells = 1 << 21
@@ -78,6 +83,8 @@ pub type Solver {
   line: Line?,               // It only starts once that's known.
   strips: List<Strip> = [],  // Those for later lines, from the last to the first.
   bands: Bands?,
+  scouts: List<Scout>,
+  work: Int = 0,               // That of its own methods, by which the scouts get as much time.
   mender: Mender,              // It keeps the best picture so far, whichever method found that.
   floor: Score = Score {},     // Completed searches have ruled out every picture that scores less.
   trouble: Trouble? = none,    // It's set once a completed search has found no picture.
@@ -107,6 +114,7 @@ pub fn Solver.new(rule: Rule, take drawing: Drawing) -> Solver {
     sweep,
     line,
     bands,
+    scouts: scouts_for(drawing),
     mender: Mender(drawing),
     drawing,
   }
@@ -134,6 +142,10 @@ pub fn Solver.take_turn(edit self) {
   if edit @trouble is some(found) { return found.advance(@rule, @drawing, turn_work) }
   if @line is some(line) and line.is_paused() { return @run_line() }
 
+  @run_scouts()
+  if not @is_searching() { return }
+
+  @work += shared_work
   if @inquiry is not none { @run_inquiry() }
   if @inquiry is some(trial) and trial.work() < urgent_work { return }
   if @is_triaging and @is_searching() { @run_triage() }
@@ -216,7 +228,9 @@ fn Solver.start_next_line(edit self) {
 fn Solver.run_bands(edit self) {
   edit bands = @bands else return
   if @mender.is_still { bands.offer(@mender.picture, @mender.score) }
+  before = bands.work
   bands.advance(@rule, @drawing, band_work)
+  @work += bands.work - before
   if bands.is_still() and (not @mender.is_still or bands.score < @mender.score) {
     @mender.adopt_picture(bands.picture, bands.score)
   }
@@ -239,7 +253,9 @@ fn Solver.sweep_keeps_pace(edit self) -> Bool {
 
 fn Solver.run_line(edit self) {
   edit line = @line else return
+  before = line.work
   line.advance(line_work)
+  @work += line.work - before
   @floor = max(@floor, Score { ..@floor, added: line.floor_with(@floor.given_up) })
   (is_finished, blocked_at) = (line.is_finished(), line.blocked_at())
   if line.best is some(changes) { @offer(changes) }

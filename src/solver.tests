@@ -298,3 +298,40 @@ test "every turn ends the same, whether the room is drawn as spaces or comes fro
     expect progress_of(drawn) == progress_of(given)
   }
 }
+
+// The scouts go first in every turn, as they would after a long search with no picture.
+fn scouts_first(rule: Rule, drawing: Drawing) -> Solver {
+  Solver { ..Solver(rule, drawing), work: 1 << 50 }
+}
+
+// Under this rule the cell takes the whole ring, which is longer than any scout's room.
+test "what a scout finds impossible or minimal in its own room isn't said of the canvas" {
+  (side, middle) = ("?".repeat(20), ".".repeat(20))
+  drawing = Drawing.parse(".{side}.\n{each("#", "o")}{middle}?\n.{side}.", 0)
+  var solver = scouts_first(rule_of("B/S2"), drawing)
+  expect solver.scouts.size == 1
+  while not solver.is_done() {
+    solver.take_turn()
+    expect_honest(solver, Score { added: 41 })
+  }
+}
+
+test "with scouts, what it says at every turn agrees with the sweep" (seed: u64) {
+  var rng = random.new(seed)
+  (rule, hard) = (any_rule(edit rng), any_drawing(edit rng, 6, 3, 0.3))
+  whole = Drawing { ..each(hard, softened(edit rng, hard)), margin: 9 }
+  drawing = on_panel(whole, 18, rng.below(3))
+  best = swept(rule, drawing) else return
+  var solver = scouts_first(rule, drawing)
+  for _ in 0..12 {
+    if not solver.is_done() { solver.take_turn() }
+    expect_honest(solver, best)
+  }
+}
+
+// The ring ends six cells from the ink.
+test "a scout whose room has no picture goes on to a wider one" {
+  var solver = scouts_first(rule_of("B/S2"), Drawing.parse(".?????..\n#.....?.\n.?????..", 0))
+  while not solver.scouts.is_empty() { solver.run_scouts() }
+  expect solver.mender.is_still and solver.mender.score == Score { added: 11 }
+}
