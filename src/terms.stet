@@ -305,6 +305,14 @@ pub spec fn is_on_larger_panel(roomier: Drawing, drawing: Drawing) -> Bool {
     and if roomier.panel is some(panel) { panel.covers(canvas(drawing)) }
 }
 
+// A size that's no narrower and no lower gives such a panel.
+pub proof fn sizes_nest(drawing: Drawing, size: PanelSize, roomier: Drawing, larger: PanelSize) {
+  require is_centered_on(size, drawing), is_centered_on(larger, roomier)
+  require roomier == Drawing { ..drawing, panel: roomier.panel }
+  require size.width <= larger.width, size.height <= larger.height
+  claim is_on_larger_panel(roomier, drawing)
+}
+
 // The picture without the cells that the drawing's panel cuts off.
 spec fn cropped(drawing: Drawing, picture: Picture) -> Picture {
   claim every x: Int, y: Int {

@@ -83,6 +83,10 @@ expect_verdict 'minimal: it holds still with 7 cells given up and 59 cells added
 expect_verdict 'minimal: it holds still with 3 cells given up and 73 cells added' \
   hello --soft --margin 3 --turns 500
 
+# Its audit pauses many times in one column, and a limit in turns stops it there.
+letters ZZSY 1 > zzsy
+expect_verdict 'stopped early: it holds still with 1 cell given up' zzsy --soft --margin 10 --turns 90
+
 # A low panel leaves one row of the margin. The count is that of the same room drawn by hand, and
 # the picture holds still as it's printed.
 expect_verdict 'minimal: it holds still with 9 cells given up and 57 cells added' \
