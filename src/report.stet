@@ -161,7 +161,6 @@ pub proof fn no_size_helps(rule: Rule, drawing: Drawing, outcome: Outcome, repor
     if terms.is_on_larger_panel(roomier, drawing) { terms.is_impossible(rule, roomier) }
   } by {
     if outcome is :impossible(area) {
-      prove hint(drawing, area).size == 0 or report.verdict.ends_with(hint(drawing, area))
       terms.trouble_stays(rule, drawing, area, roomier)
     } else {
       terms.space_comes_alive(rule, roomier)
