@@ -20,7 +20,8 @@ None.
 10. With a size, every picture has exactly that many rows and columns, and my drawing is in the
     middle. The rules above are about such pictures, as they're printed.
 11. Without a size, no picture, map or verdict is affected by panels.
-12. If an "impossible" doesn't mention the panel, no larger size would give a picture at that margin.
+12. If an "impossible" doesn't mention the panel, no larger size would give a picture at that
+    margin.
 13. Every map is my canvas and one more ring, and no canvas over the limit is searched.
 14. On a canvas of up to a million cells, it ends within a second of its limit or of Ctrl-C, even on
     one core, with its best so far.
@@ -62,7 +63,7 @@ None.
   make it larger. A shorter line is open from its end. Any other symbol, even a tab, is refused,
   except for a byte order mark at the very start.
 - The margin is at most 65,535, and the whole canvas is held in memory, at two to four bytes a cell.
-  One that's at most 28 cells high or wide may take 300 more, if it has up to two million cells.
+  One that's at most 28 cells high or wide may take 450 more, if it has up to two million cells.
   A canvas within the limit isn't refused, even if it's too large for the machine's memory.
 - A canvas over the limit is refused after bad symbols and sizes, and even under a rule with B0.
 - A rule with B0 makes every drawing impossible, since the space outside comes alive. No search is
@@ -81,5 +82,5 @@ None.
 - The time limit and Ctrl-C don't cut short setting up or the picture's check, which take seconds on
   the largest canvases. The limit starts once the drawing has been read, and Ctrl-C before that ends
   the program with no verdict.
-- Printing waits for a slow reader, whatever the limit. A Ctrl-C that comes while it's printing gives
-  it 0.7 s to finish, and then ends the program.
+- Printing waits for a slow reader, whatever the limit. A Ctrl-C that comes while it's printing
+  gives it 0.7 s to finish, and then ends the program.
