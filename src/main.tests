@@ -26,6 +26,10 @@ test "a cell that's fixed as empty stays empty" with scenarios {
   with_tool(() => {
     expect run_command("-m 0", input: "##?\n#.?\n?.?\n").exit_code == 1
     expect run_command("-m 0", input: "##?\n#.?\n???\n").stdout == "##.\n#.+\n.+.\n"
+    expect run_command("- -m 0", input: "#?.\n?.?\n.?.\n") == CommandResult {
+      stdout: "#+.\n+.+\n.+.\n",
+      stderr: "minimal: it holds still with 4 cells added\n",
+    }
   })
 }
 
@@ -121,6 +125,10 @@ test "an empty drawing already holds still" with scenarios {
   with_tool(() => {
     expect run_command("-m 0", input: "")
       == CommandResult { stderr: "minimal: it holds still with 0 cells added\n" }
+    expect run_command("-m 1", input: "") == CommandResult {
+      stdout: "..\n..\n",
+      stderr: "minimal: it holds still with 0 cells added\n",
+    }
   })
 }
 
@@ -129,6 +137,13 @@ test "a search that's stopped says so" with scenarios {
     for limit in ["--turns 0", "--time 0s"] {
       result = run_command("corner {limit}")
       expect result.exit_code == 4 and result.stderr.starts_with("stopped early: no picture yet")
+    }
+
+    expect run_command("-m 1 --turns 0", input: "##\n#\n") == CommandResult {
+      exit_code: 4,
+      stdout: "!!!!!!\n!!!!!!\n!!XX!!\n!!X!!!\n!!!!!!\n!!!!!!\n",
+      stderr: "stopped early: no picture yet, and still working on the marked area "
+        + "(lines -1 to 4, columns -1 to 4)\n",
     }
 
     result = run_command("--turns 2 -m 3", input: "#".repeat(60))
@@ -144,6 +159,10 @@ test "bad input is refused" with scenarios {
       exit_code: 2,
       stderr: "holdstill: line 2, column 2: draw with # (live), o (soft), . (empty) and space (either)\n",
     }
+
+    bad_rule = run_command("-r B39/S23", input: "##\n##\n")
+    expect bad_rule.exit_code == 2 and bad_rule.stdout == ""
+    expect bad_rule.stderr.contains("must be a rule such as B3/S23")
 
     for options in ["--rule B9/S", "--margin -1", "--turns -1", "--time soon"] {
       result = run_command("corner {options}")
@@ -173,6 +192,11 @@ test "with a size, the drawing is in the middle of just that many columns and ro
     expect run_command("-m 0 --size 10x5", input: "oo o\noo\n") == CommandResult {
       stdout: "..........\n...oo.-...\n...oo.....\n..........\n..........\n",
       stderr: "minimal: it holds still with 1 cell given up and 0 cells added\n",
+    }
+
+    expect run_command("-m 1 --size 07x05", input: "##\n#.\n") == CommandResult {
+      stdout: ".......\n..##...\n..#.+..\n...+...\n.......\n",
+      stderr: "minimal: it holds still with 2 cells added\n",
     }
 
     expect run_command("-m 0 --size 3x2", input: "").stdout == "...\n...\n"
@@ -297,6 +321,8 @@ test "a canvas of more than a hundred million cells is refused, under any rule" 
     // The other refusals come first.
     expect run_command("-m 65535", input: "#O").stderr.contains("line 1, column 2")
     expect run_command("-m 65535 --size 1x1", input: "##").stderr.contains("doesn't fit")
+    tab = run_command("-m 65535 --size 1x1", input: "##\n##\t#\n")
+    expect tab.exit_code == 2 and tab.stdout == "" and tab.stderr.contains("line 2, column 3")
   })
 }
 
@@ -315,6 +341,24 @@ test "the widest margin works on a small panel, for a picture or a map" with sce
 
     map = run_command("-m 20000 --size 64x16", input: "#####\n  #\n  #\n").stdout
     expect map.lines().map(line => line.size) == [66; 18]
+  })
+}
+
+test "a rule may be in small letters, with its counts in any order" with scenarios {
+  with_tool(() => {
+    expect run_command("-r b63/s32 -m 1", input: " ## \n#   \n##  \n") == CommandResult {
+      stdout: "....+.\n..##+.\n.#....\n.##...\n......\n",
+      stderr: "minimal: it holds still with 2 cells added\n",
+    }
+  })
+}
+
+test "a drawing may have a byte order mark and CR LF" with scenarios {
+  with_tool(() => {
+    expect run_command("", input: "\u{feff} #\r\n# #\r\n #\r\n") == CommandResult {
+      stdout: ".......\n.......\n...#...\n..#.#..\n...#...\n.......\n.......\n",
+      stderr: "minimal: it holds still with 0 cells added\n",
+    }
   })
 }
 
