@@ -4,7 +4,7 @@ import ./helpers { any_drawing, any_rule, small_drawing, small_soft_drawing, sof
 import ./plain
 import ./referee { Referee }
 import ./rule { life }
-import ./sweep { Sweep }
+import ./swept
 import ./trouble { review }
 
 // Returns the part of the area that it refutes, if it does. A referee has to take every argument.
@@ -42,18 +42,12 @@ test "its changes finish a drawing, if any do" (seed: u64) {
   }
 }
 
-fn is_refuted_by_sweep(rule: Rule, drawing: Drawing, area: Area) -> Bool {
-  var sweep = Sweep.of(rule, drawing, area) else panic("it's narrow")
-  while sweep.progress is :running { sweep.advance(1000) }
-  sweep.progress is :impossible
-}
-
 // These are too large for the plain solver, and have many more conflicts.
 test "it agrees with the sweep on larger drawings" (seed: u64) {
   var rng = random.new(seed)
   (rule, drawing) = (any_rule(edit rng), any_drawing(edit rng, 24, 6, 0.2))
   part = refuted(rule, drawing, drawing.reach(), 10)
-  expect is_refuted_by_sweep(rule, drawing, part else drawing.reach()) == (part is not none)
+  expect (swept.best_score(rule, drawing, part) is none) == (part is not none)
 }
 
 test "it refutes letters that are too close together, though it has to forget clauses" {
@@ -69,7 +63,7 @@ test "it refutes letters that are too close together, though it has to forget cl
 
   drawing = Drawing.parse(rows.join("\n"), 3)
   part = refuted(life, drawing, drawing.reach(), 10) else panic("it's impossible")
-  expect is_refuted_by_sweep(life, drawing, part)
+  expect swept.best_score(life, drawing, part) is none
 }
 
 // Runs a triage to its end, and checks that its picture meets its floor.

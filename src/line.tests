@@ -10,7 +10,7 @@ import ./learner { Learner }
 import ./plain
 import ./rule { Rule, life }
 import ./strip { Rate }
-import ./sweep { Sweep }
+import ./swept
 
 // Runs a line to its end, and checks all that it says on the way against the true answer.
 fn finished(rule: Rule, drawing: Drawing, effort: Effort, fewest: Int?) -> Line {
@@ -26,13 +26,6 @@ fn finished_on(strip: Strip, drawing: Drawing, effort: Effort, fewest: Int?) -> 
 
   if line.best is some(additions) { expect plain.is_solution(strip.rule, drawing, additions) }
   line
-}
-
-fn swept(rule: Rule, drawing: Drawing) -> Int? {
-  var sweep = Sweep.of(rule, drawing, drawing.reach()) else panic("it's narrow")
-  while sweep.progress is :running { sweep.advance(1000) }
-  :solved(additions) = sweep.progress else return none
-  additions.size
 }
 
 // Poor prices and a narrow beam leave many wrong floors for the audit to find.
@@ -67,7 +60,7 @@ test "it agrees with the sweep on longer drawings, either way up" (seed: u64) {
   (width, height) = [(40, 3), (3, 40), (20, 5), (7, 7)][rng.below(4)]
   rule = any_rule(edit rng)
   drawing = Drawing { ..any_drawing(edit rng, width, height, 0.08), margin: 1 }
-  fewest = swept(rule, drawing)
+  fewest = swept.fewest_additions(rule, drawing)
   line = finished(rule, drawing, any_effort(edit rng), fewest)
   if line.best?.size == line.floor { expect line.floor == fewest }
 }
@@ -76,7 +69,7 @@ test "it agrees with the sweep on longer drawings, either way up" (seed: u64) {
 test "it agrees with the sweep on strips from 13 to 28 cells across" (seed: u64) {
   var rng = random.new(seed)
   (rule, drawing) = (any_rule(edit rng), broad_drawing(edit rng))
-  fewest = swept(rule, drawing)
+  fewest = swept.fewest_additions(rule, drawing)
   effort = Effort { rounds: 6, more_rounds: 6, width: 1 + rng.below(4), states: 1 << 13 }
   line = finished_on(level_strip(rule, drawing), drawing, effort, fewest)
   if line.best?.size == line.floor { expect line.floor == fewest }
@@ -112,7 +105,7 @@ test "it finds a picture of every crowded word of four letters that has one" {
 
 test "the audit makes up for a beam that's too narrow" {
   drawing = Drawing.parse(" ###     #\n#   #    #\n#        #\n#   #    #\n ###     #####", 3)
-  fewest = swept(life, drawing)
+  fewest = swept.fewest_additions(life, drawing)
   line = finished(life, drawing, Effort { rounds: 4, width: 16, setbacks: 6 }, fewest)
   expect line.best?.size == fewest and line.floor == fewest
 }
@@ -126,8 +119,12 @@ test "it makes up for a cheap dead end, which no beam sees" {
 
 test "if the audit gives up, it keeps its picture and doesn't call it minimal" {
   drawing = Drawing.parse("#######", 3)
-  line =
-    finished(life, drawing, Effort { rounds: 1, more_rounds: 1, states: 0 }, swept(life, drawing))
+  line = finished(
+    life,
+    drawing,
+    Effort { rounds: 1, more_rounds: 1, states: 0 },
+    swept.fewest_additions(life, drawing),
+  )
   expect line.best is some(additions) and additions.size > line.floor
 }
 

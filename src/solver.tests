@@ -8,6 +8,7 @@ import ./helpers {
 }
 import ./plain
 import ./rule { life }
+import ./swept
 
 fn changes_in(found: Picture, drawing: Drawing) -> List<Point> {
   var changes = List<Point>()
@@ -78,26 +79,17 @@ test "trouble is found in a large drawing, behind much that's easy" {
   expect solver.outcome() is :impossible(area) and area.top >= 62 and area.right <= 9
 }
 
-fn swept(rule: Rule, drawing: Drawing) -> Score? {
-  var sweep = Sweep.of(rule, drawing, drawing.reach()) else panic("it's narrow")
-  while sweep.progress is :running { sweep.advance(1000) }
-  :solved(changes) = sweep.progress else return none
-  drawing.score_of(changes)
-}
-
 // These outlast the search's first moment. The sweep is taken away, so that it's an outside check.
 test "on longer drawings, what it says at every turn agrees with the sweep" (seed: u64) {
   var rng = random.new(seed)
   rule = any_rule(edit rng)
   drawing = Drawing { ..any_drawing(edit rng, 30, 4, 0.15), margin: 1 }
-  best = swept(rule, drawing)
+  best = swept.best_score(rule, drawing)
   var solver = Solver { ..Solver(rule, drawing), sweep: none }
   while not solver.is_done() {
     solver.take_turn()
     if solver.outcome() is :impossible(area) {
-      var sweep = Sweep.of(rule, drawing, area) else panic("it's narrow")
-      while sweep.progress is :running { sweep.advance(1000) }
-      expect best is none and sweep.progress is :impossible
+      expect best is none and swept.best_score(rule, drawing, area) is none
     } else {
       expect_honest(solver, best)
     }
@@ -109,7 +101,7 @@ test "and so does what it says of longer drawings on a low panel" (seed: u64) {
   (rule, hard) = (any_rule(edit rng), any_drawing(edit rng, 24, 3, 0.2))
   whole = Drawing { ..each(hard, softened(edit rng, hard)), margin: 3 }
   drawing = on_panel(whole, rng.below(9), rng.below(3))
-  best = swept(rule, drawing) else return
+  best = swept.best_score(rule, drawing) else return
   var solver = Solver { ..Solver(rule, drawing), sweep: none }
   for _ in 0..12 {
     if not solver.is_done() { solver.take_turn() }
@@ -122,7 +114,7 @@ test "and so does what it says of longer drawings with soft cells" (seed: u64) {
   var rng = random.new(seed)
   (rule, hard) = (any_rule(edit rng), any_drawing(edit rng, 24, 3, 0.3))
   drawing = Drawing { ..softened(edit rng, hard), margin: 1 }
-  best = swept(rule, drawing) else return
+  best = swept.best_score(rule, drawing) else return
   var solver = Solver { ..Solver(rule, drawing), sweep: none, bands: none }
   for _ in 0..12 {
     if not solver.is_done() { solver.take_turn() }
@@ -323,7 +315,7 @@ test "with scouts, what it says at every turn agrees with the sweep" (seed: u64)
   (rule, hard) = (any_rule(edit rng), any_drawing(edit rng, 6, 3, 0.3))
   whole = Drawing { ..each(hard, softened(edit rng, hard)), margin: 9 }
   drawing = on_panel(whole, 18, rng.below(3))
-  best = swept(rule, drawing) else return
+  best = swept.best_score(rule, drawing) else return
   var solver = scouts_first(rule, drawing)
   for _ in 0..12 {
     if not solver.is_done() { solver.take_turn() }

@@ -4,34 +4,20 @@ import ./helpers { any_drawing, any_rule, moved_right, small_drawing, small_soft
 import ./plain
 import ./rule { life }
 import ./search { Search, no_limit }
+import ./swept
 
 fn whole_sweep(rule: Rule, drawing: Drawing) -> Sweep? { Sweep.of(rule, drawing, drawing.reach()) }
-
-fn swept(rule: Rule, drawing: Drawing) -> Int? { best_score(rule, drawing)?.added }
-
-// Also checks that no floor on the way was above that.
-fn best_score(rule: Rule, drawing: Drawing) -> Score? {
-  var sweep = whole_sweep(rule, drawing) else panic("it's narrow"), highest_floor = Score {}
-  while sweep.progress is :running {
-    sweep.advance(7)
-    highest_floor = max(highest_floor, sweep.floor())
-  }
-
-  :solved(changes) = sweep.progress else return none
-  expect plain.is_solution(rule, drawing, changes) and highest_floor == drawing.score_of(changes)
-  highest_floor
-}
 
 test "it adds as few cells as the plain solver" (seed: u64) {
   var rng = random.new(seed)
   (rule, drawing) = (any_rule(edit rng), small_drawing(edit rng))
-  expect swept(rule, drawing) == plain.fewest_additions(rule, drawing)
+  expect swept.fewest_additions(rule, drawing) == plain.fewest_additions(rule, drawing)
 }
 
 test "with soft cells, it scores as the plain solver does" (seed: u64) {
   var rng = random.new(seed)
   (rule, drawing) = (any_rule(edit rng), small_soft_drawing(edit rng))
-  expect best_score(rule, drawing) == plain.best_score(rule, drawing)
+  expect swept.best_score(rule, drawing) == plain.best_score(rule, drawing)
 }
 
 // These are too large for the plain solver, and long enough for the memo and the floors to matter.
@@ -39,7 +25,7 @@ test "it agrees with the other search on longer drawings, either way up" (seed: 
   var rng = random.new(seed)
   (width, height) = [(5, 11), (11, 5), (4, 16), (7, 7)][rng.below(4)]
   (rule, drawing) = (any_rule(edit rng), any_drawing(edit rng, width, height, 0.15))
-  fewest = swept(rule, drawing)
+  fewest = swept.fewest_additions(rule, drawing)
   var search = Search(
     Board.of(rule, drawing, drawing.reach()),
     fewest.map(added => Score { added }) else no_limit,
@@ -54,7 +40,7 @@ test "it makes no difference where a drawing is across the broadest strip" (seed
   (rule, drawing) = (any_rule(edit rng), any_drawing(edit rng, 6, 11, 0.15))
   var moved = moved_right(drawing, rng.between(8, 52))
   moved.rows.grow_to(60, List.filled(moved.width, Cell.empty))
-  expect swept(rule, moved) == swept(rule, drawing)
+  expect swept.fewest_additions(rule, moved) == swept.fewest_additions(rule, drawing)
 }
 
 test "its work grows in proportion to the drawing's length" {
@@ -70,6 +56,7 @@ test "its work grows in proportion to the drawing's length" {
 
 test "it takes the widest drawing that fits in a strip, and no wider" {
   block = "##".pad_start(58) + "\n"
-  expect swept(life, Drawing.parse("\n".repeat(60) + block + "#".pad_start(58), 0)) == 1
+  expect swept.fewest_additions(life, Drawing.parse("\n".repeat(60) + block + "#".pad_start(58), 0))
+    == 1
   expect whole_sweep(life, Drawing.parse(" ".repeat(59) + "\n".repeat(59), 0)) is none
 }

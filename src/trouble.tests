@@ -2,7 +2,7 @@ import random
 import ./helpers { any_rule, small_drawing }
 import ./plain
 import ./rule { life }
-import ./sweep { Sweep }
+import ./swept
 
 fn narrowed(rule: Rule, drawing: Drawing) -> Area {
   var trouble = Trouble(:unchecked(drawing.reach()))
@@ -44,9 +44,8 @@ test "the sweep judges any part of a drawing as the plain solver does" (seed: u6
   (rule, drawing) = (any_rule(edit rng), small_drawing(edit rng))
   middle = Point { x: rng.below(drawing.width), y: rng.below(drawing.rows.size) }
   area = Area.around(middle, rng.below(3)).within(drawing.reach())
-  var sweep = Sweep.of(rule, drawing, area) else panic("it's narrow")
-  while sweep.progress is :running { sweep.advance(1000) }
-  expect (sweep.progress is :impossible) == (plain.fewest_additions(rule, drawing, area) is none)
+  expect (swept.best_score(rule, drawing, area) is none)
+    == (plain.best_score(rule, drawing, area) is none)
 }
 
 // With the search alone, this was left as the whole drawing.
