@@ -89,11 +89,11 @@ fn expect_plain_ways_on_lettering(seed: u64) {
   expect found.sorted() == expected.sorted()
 }
 
-test "it does so on real lettering, up to 28 cells across" (seed: u64) {
+test "on lettering up to 28 cells across, it finds the plain version's columns" (seed: u64) {
   expect_plain_ways_on_lettering(seed)
 }
 
-test "and where the plain version has over a million ways to try" {
+test "it finds the plain version's columns where that has over a million ways to try" {
   expect_plain_ways_on_lettering(5160)
 }
 

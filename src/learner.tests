@@ -94,7 +94,9 @@ test "a triage gives up as few as the plain solver, and the cells that it pins l
 
 // These are too large for the plain solver, and their clashes overlap. A floor that's too high
 // would depend on the order of the wishes.
-test "and as few of a crowded drawing either way up, though it has to forget clauses" (seed: u64) {
+test "a triage that forgets clauses gives up as few of a crowded drawing either way up" (
+  seed: u64,
+) {
   var rng = random.new(seed)
   (rule, hard) = (any_rule(edit rng), any_drawing(edit rng, 12, 6, 0.5))
   drawing = softened(edit rng, hard)

@@ -269,7 +269,8 @@ test "trouble beside a cell that the panel cuts off is put down to the panel" wi
   })
 }
 
-test "other trouble isn't, and its map also ends a ring beyond the panel" with scenarios {
+test "trouble clear of the panel's edge doesn't mention it, and maps end a ring beyond"
+    with scenarios {
   with_tool(() => {
     expect run_command("-m 2 --size 4x3", input: "...\n.#.\n...\n") == CommandResult {
       exit_code: 1,

@@ -47,7 +47,11 @@ test "every neighborhood has the options that trying each count finds" {
   }
 }
 
-test "so does every column, under any rule" (rule: Rule, live: Rows, others: Rows) {
+test "under any rule, every column has the options that trying each count finds" (
+  rule: Rule,
+  live: Rows,
+  others: Rows,
+) {
   unknown = Rows {
     above: others.above & ~live.above,
     middle: others.middle & ~live.middle,

@@ -55,14 +55,14 @@ test "wherever it's stopped, what it says agrees with the plain solver" (seed: u
   expect_honest_at_every_turn(rule, drawing, plain.best_score(rule, drawing))
 }
 
-test "and on a panel, whether or not that has room for the margin" (seed: u64) {
+test "on a panel with or without room for the margin, it agrees with the plain solver" (seed: u64) {
   var rng = random.new(seed)
   (rule, drawing) = (any_rule(edit rng), small_panel_drawing(edit rng))
   expect_honest_at_every_turn(rule, drawing, plain.best_score(rule, drawing))
 }
 
 // The dots are too far apart to share any cells, and each needs three.
-test "and on a drawing that takes many turns" {
+test "on a drawing that takes many turns, what it says is true after each" {
   expect_honest_at_every_turn(life, Drawing.parse("#       ".repeat(12), 3), Score { added: 36 })
 }
 
@@ -79,47 +79,44 @@ test "trouble is found in a large drawing, behind much that's easy" {
   expect solver.outcome() is :impossible(area) and area.top >= 62 and area.right <= 9
 }
 
-// These outlast the search's first moment. The sweep is taken away, so that it's an outside check.
-test "on longer drawings, what it says at every turn agrees with the sweep" (seed: u64) {
-  var rng = random.new(seed)
-  rule = any_rule(edit rng)
-  drawing = Drawing { ..any_drawing(edit rng, 30, 4, 0.15), margin: 1 }
+// Checks what the solver says after each of so many turns, or until it's done.
+fn expect_agrees_with_sweep(take solver: Solver, turns: Int = Int.max_value()) {
+  (rule, drawing) = (solver.rule, solver.drawing)
   best = swept.best_score(rule, drawing)
-  var solver = Solver { ..Solver(rule, drawing), sweep: none }
-  while not solver.is_done() {
+  for _ in 0..turns {
     solver.take_turn()
     if solver.outcome() is :impossible(area) {
       expect best is none and swept.best_score(rule, drawing, area) is none
     } else {
       expect_honest(solver, best)
     }
+
+    if solver.is_done() { return }
   }
 }
 
-test "and so does what it says of longer drawings on a low panel" (seed: u64) {
+// These outlast the search's first moment. The sweep is taken away, so that it's an outside check.
+test "on longer drawings, what it says at every turn agrees with the sweep" (seed: u64) {
+  var rng = random.new(seed)
+  rule = any_rule(edit rng)
+  drawing = Drawing { ..any_drawing(edit rng, 30, 4, 0.15), margin: 1 }
+  expect_agrees_with_sweep(Solver { ..Solver(rule, drawing), sweep: none })
+}
+
+test "on a low panel, what it says of longer drawings agrees with the sweep" (seed: u64) {
   var rng = random.new(seed)
   (rule, hard) = (any_rule(edit rng), any_drawing(edit rng, 24, 3, 0.2))
   whole = Drawing { ..each(hard, softened(edit rng, hard)), margin: 3 }
   drawing = on_panel(whole, rng.below(9), rng.below(3))
-  best = swept.best_score(rule, drawing) else return
-  var solver = Solver { ..Solver(rule, drawing), sweep: none }
-  for _ in 0..12 {
-    if not solver.is_done() { solver.take_turn() }
-    expect_honest(solver, best)
-  }
+  expect_agrees_with_sweep(Solver { ..Solver(rule, drawing), sweep: none }, turns: 12)
 }
 
 // The triage and the lines don't always finish without the sweep.
-test "and so does what it says of longer drawings with soft cells" (seed: u64) {
+test "with soft cells, what it says of longer drawings agrees with the sweep" (seed: u64) {
   var rng = random.new(seed)
   (rule, hard) = (any_rule(edit rng), any_drawing(edit rng, 24, 3, 0.3))
   drawing = Drawing { ..softened(edit rng, hard), margin: 1 }
-  best = swept.best_score(rule, drawing) else return
-  var solver = Solver { ..Solver(rule, drawing), sweep: none, bands: none }
-  for _ in 0..12 {
-    if not solver.is_done() { solver.take_turn() }
-    expect_honest(solver, best)
-  }
+  expect_agrees_with_sweep(Solver { ..Solver(rule, drawing), sweep: none, bands: none }, turns: 12)
 }
 
 // A triage is slow to count how many must go, since no small part of it says much.
@@ -129,7 +126,7 @@ test "a solid slab is thinned as little as it can be" {
 }
 
 // The dots are too far apart to share any cells, and each needs three. The blocks make it dense.
-test "and where bands go first, and a line then shows their picture to be minimal" {
+test "where bands go first, a line then shows their picture to be minimal" {
   drawing =
     Drawing.parse(("##      #       ".repeat(2) + "\n##              ##\n\n\n\n\n\n").repeat(3), 1)
   expect Solver(life, drawing).are_bands_leading()
@@ -164,7 +161,7 @@ test "with no picture yet, it shows where the beam has got to" {
 }
 
 // The bands run across it, and each is over within a turn.
-test "and on a long banner, where the bands have got to" {
+test "with no picture yet of a long banner, it shows where the bands have got to" {
   var solver = Solver(life, Drawing.parse(("#    ".repeat(420) + "\n".repeat(5)).repeat(6), 1))
   for _ in 0..3 { solver.take_turn() }
   expect solver.outcome() is :stopped_at(area) and area.height() >= 30 and area.left > 0
@@ -242,7 +239,7 @@ test "one soft cell outweighs any number of additions, beside one that has to go
 
 // There are too many dots for the search, and each needs two. The rings are too dear for the first
 // rate, the first two and all of them.
-test "and on a line that's beyond the search" {
+test "one soft cell outweighs any number of additions, on a line that's beyond the search" {
   length = each(15, 20, 120)
   (side, middle) = ("?".repeat(length), ".".repeat(length))
   text = ".{side}...{"..???".repeat(30)}\no{middle}?.o{"..?#?".repeat(30)}\n.{side}...{"..???".repeat(30)}"
@@ -315,12 +312,7 @@ test "with scouts, what it says at every turn agrees with the sweep" (seed: u64)
   (rule, hard) = (any_rule(edit rng), any_drawing(edit rng, 6, 3, 0.3))
   whole = Drawing { ..each(hard, softened(edit rng, hard)), margin: 9 }
   drawing = on_panel(whole, 18, rng.below(3))
-  best = swept.best_score(rule, drawing) else return
-  var solver = scouts_first(rule, drawing)
-  for _ in 0..12 {
-    if not solver.is_done() { solver.take_turn() }
-    expect_honest(solver, best)
-  }
+  expect_agrees_with_sweep(scouts_first(rule, drawing), turns: 12)
 }
 
 // The ring ends six cells from the ink.

@@ -50,7 +50,7 @@ test "it finds the cheapest way to each key that trying every pattern does" (see
   expect listed(columns[0].squares, step, limits, cost, 0) is none
 }
 
-test "it does so on real lettering, up to 28 cells across" (seed: u64) {
+test "on lettering up to 28 cells across, it finds the cheapest way to each key" (seed: u64) {
   var rng = random.new(seed)
   columns = real_columns(edit rng)
   own = rng.between(8, 28)
