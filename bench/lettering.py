@@ -8,23 +8,10 @@ import re
 import subprocess
 import sys
 import time
+from pathlib import Path
 
-FONT = {
-    "A": ".###. #...# #...# ##### #...# #...# #...#", "B": "####. #...# #...# ####. #...# #...# ####.",
-    "C": ".###. #...# #.... #.... #.... #...# .###.", "D": "####. #...# #...# #...# #...# #...# ####.",
-    "E": "##### #.... #.... ####. #.... #.... #####", "F": "##### #.... #.... ####. #.... #.... #....",
-    "G": ".###. #...# #.... #.### #...# #...# .###.", "H": "#...# #...# #...# ##### #...# #...# #...#",
-    "I": ".###. ..#.. ..#.. ..#.. ..#.. ..#.. .###.", "J": "..### ...#. ...#. ...#. ...#. #..#. .##..",
-    "K": "#...# #..#. #.#.. ##... #.#.. #..#. #...#", "L": "#.... #.... #.... #.... #.... #.... #####",
-    "M": "#...# ##.## #.#.# #.#.# #...# #...# #...#", "N": "#...# #...# ##..# #.#.# #..## #...# #...#",
-    "O": ".###. #...# #...# #...# #...# #...# .###.", "P": "####. #...# #...# ####. #.... #.... #....",
-    "Q": ".###. #...# #...# #...# #.#.# #..#. .##.#", "R": "####. #...# #...# ####. #.#.. #..#. #...#",
-    "S": ".#### #.... #.... .###. ....# ....# ####.", "T": "##### ..#.. ..#.. ..#.. ..#.. ..#.. ..#..",
-    "U": "#...# #...# #...# #...# #...# #...# .###.", "V": "#...# #...# #...# #...# #...# .#.#. ..#..",
-    "W": "#...# #...# #...# #.#.# #.#.# #.#.# .#.#.", "X": "#...# #...# .#.#. ..#.. .#.#. #...# #...#",
-    "Y": "#...# #...# .#.#. ..#.. ..#.. ..#.. ..#..", "Z": "##### ....# ...#. ..#.. .#... #.... #####",
-    " ": "..... ..... ..... ..... ..... ..... .....",
-}
+CAPITALS = Path(__file__).parent.parent / "test" / "capitals.txt"
+FONT = {line[0]: line[1:].split() for line in CAPITALS.read_text().splitlines()}
 LIFE, HIGH_LIFE, DAY_AND_NIGHT, MAZE = "B3/S23", "B36/S23", "B3678/S34678", "B3/S12345"
 ALPHABET = "ABCDEFGHIJKLMNOPQRSTUVWXYZ"
 rng = random.Random(1)
@@ -36,7 +23,7 @@ def letters(count, alphabet="CLOSUVWYZ"):
 
 def draw(lines, gap):
     def row(text, y):
-        return (" " * gap).join(FONT[c].split()[y] for c in text).replace(".", " ").rstrip() + "\n"
+        return (" " * gap).join(FONT[c][y] for c in text).replace(".", " ").rstrip() + "\n"
 
     return ("\n" * 4).join("".join(row(text, y) for y in range(7)) for text in lines)
 

@@ -1,6 +1,6 @@
 import random
 import ./drawing { Drawing }
-import ./helpers { any_drawing, any_rule, settled_prices, small_drawing }
+import ./helpers { any_drawing, any_rule, lettering, settled_prices, small_drawing }
 import ./plain
 import ./rule { Rule, life }
 
@@ -45,7 +45,7 @@ test "a beam that's one state wide gets stuck on an impossible drawing" {
 }
 
 test "where it's blocked, it goes back and tries again with more states" {
-  drawing = Drawing.parse(" ###\n#   #\n#   #\n#   #\n#   #\n#   #\n ###", 3)
+  drawing = Drawing.parse(lettering("O", 0), 3)
   prices = settled_prices(life, drawing, 1)
   var beam = Beam.from_start(prices.strip, Width { usual: 1, most: 4096 }), was_blocked = false
   while beam.x < prices.strip.length() {

@@ -95,32 +95,38 @@ pub fn broad_drawing(edit rng: random.Rng) -> Drawing {
   Drawing { ..any_drawing(edit rng, length - 2, breadth - 2, 0.15), margin: 1 }
 }
 
-const letters = [
-  [" ### ", "#   #", "#    ", "#    ", "#    ", "#   #", " ### "],
-  ["#    ", "#    ", "#    ", "#    ", "#    ", "#    ", "#####"],
-  [" ### ", "#   #", "#   #", "#   #", "#   #", "#   #", " ### "],
-  [" ####", "#    ", "#    ", " ### ", "    #", "    #", "#### "],
-  ["#   #", "#   #", "#   #", "#   #", "#   #", "#   #", " ### "],
-  ["#   #", "#   #", " # # ", "  #  ", "  #  ", "  #  ", "  #  "],
-  ["#####", "    #", "   # ", "  #  ", " #   ", "#    ", "#####"],
-]
+// Each line has a letter, and then its seven rows.
+const capitals: Str = embed "../test/capitals.txt"
+
+// Returns the text of a line of capitals, so many cells apart.
+pub fn lettering(word: [u8], gap: Size) -> Text {
+  shapes = word.map(letter => {
+    line = capitals.lines().first_where(line => line[0] == letter) else panic("it's in the font")
+    line[1..].words().list()
+  })
+
+  rows = List.filled_by(7, y => shapes.map(shape => shape[y]).join(".".repeat(gap)) + "\n")
+  rows.join("").replace(".", " ")
+}
+
+// Returns a word of this many capitals, chosen from some that Life can keep whole.
+pub fn any_word(edit rng: random.Rng, size: Size) -> List<u8> {
+  List.filled_by(size, _ => "CLOSUYZ"[rng.below(7)])
+}
 
 // Returns a rule that artists use, and two capitals at any height of a canvas from 13 to 28 high.
 pub fn any_lettering(edit rng: random.Rng) -> (Rule, Drawing) {
   rule = rule_of(["B3/S23", "B3/S23", "B36/S23", "B3/S12345"][rng.below(4)])
-  (first, second) = (letters[rng.below(letters.size)], letters[rng.below(letters.size)])
-  (gap, spare) = (" ".repeat(rng.between(3, 4)), rng.below(max_breadth - 12))
+  word = any_word(edit rng, 2)
+  (gap, spare) = (rng.between(3, 4), rng.below(max_breadth - 12))
   above = rng.below(spare + 1)
-  var text = "\n".repeat(above)
-  for y in 0..7 { text.add("{first[y]}{gap}{second[y]}\n") }
-  (rule, Drawing.parse(text + "\n".repeat(spare - above), 3) catch _ { panic("a drawing") })
+  text = "\n".repeat(above) + lettering(word, gap) + "\n".repeat(spare - above)
+  (rule, Drawing.parse(text, 3) catch _ { panic("a drawing") })
 }
 
 // Returns these capitals, so close that Life leaves them few pictures or none.
 pub fn close_set(word: [u8]) -> Drawing {
-  shapes = word.map(letter => letters["CLOSUYZ".find(letter) else panic("it's in the font")])
-  rows = List.filled_by(7, y => shapes.map(shape => shape[y]).join("   "))
-  Drawing.parse(rows.join("\n"), 3) catch _ { panic("a drawing") }
+  Drawing.parse(lettering(word, 3), 3) catch _ { panic("a drawing") }
 }
 
 pub fn crowded_word(edit rng: random.Rng) -> Drawing {

@@ -1,6 +1,6 @@
 import random
 import ./area { Point }
-import ./helpers { any_drawing, any_rule, small_drawing, small_soft_drawing, softened }
+import ./helpers { any_drawing, any_rule, lettering, small_drawing, small_soft_drawing, softened }
 import ./plain
 import ./referee { Referee }
 import ./rule { life }
@@ -51,17 +51,7 @@ test "it agrees with the sweep on larger drawings" (seed: u64) {
 }
 
 test "it refutes letters that are too close together, though it has to forget clauses" {
-  rows = [
-    "#####   ###",
-    "    #  #   #",
-    "   #   #   #",
-    "  #    #   #",
-    " #     #   #",
-    "#      #   #",
-    "#####   ###",
-  ]
-
-  drawing = Drawing.parse(rows.join("\n"), 3)
+  drawing = Drawing.parse(lettering("ZO", 2), 3)
   part = refuted(life, drawing, drawing.reach(), 10) else panic("it's impossible")
   expect swept.best_score(life, drawing, part) is none
 }

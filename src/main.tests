@@ -1,5 +1,6 @@
 // These tests run the real main on a simulated machine.
 import server/scenarios { CommandResult, run_command }
+import ./helpers { lettering }
 
 fn with_tool(scene: fn()) {
   scenarios.run(
@@ -257,12 +258,7 @@ test "trouble beside a cell that the panel cuts off is put down to the panel" wi
       stderr: "impossible: the marked area can't hold still (line 0, column 2){panel_note}\n",
     }
 
-    cool = " ###      ###      ###     #\n"
-      + "#   #    #   #    #   #    #\n"
-      + "#        #   #    #   #    #\n".repeat(3)
-      + "#   #    #   #    #   #    #\n"
-      + " ###      ###      ###     #####\n"
-    result = run_command("-m 3 --size 64x8", input: cool)
+    result = run_command("-m 3 --size 64x8", input: lettering("COOL", 4))
     expect result.exit_code == 1 and result.stdout.lines().map(line => line.size) == [40; 10]
     expect result.stderr
       == "impossible: the marked area can't hold still (line 0, column 3){panel_note}\n"

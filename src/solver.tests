@@ -3,8 +3,8 @@ import sim
 import tasks
 import ./drawing { Cell }
 import ./helpers {
-  any_drawing, any_rule, close_set, crowded_word, on_panel, rule_of, small_drawing,
-  small_panel_drawing, small_soft_drawing, softened,
+  any_drawing, any_rule, any_word, close_set, crowded_word, lettering, on_panel, rule_of,
+  small_drawing, small_panel_drawing, small_soft_drawing, softened,
 }
 import ./plain
 import ./rule { life }
@@ -181,10 +181,7 @@ test "until there's a picture, the area that a line or bands are working on goes
 }
 
 test "of two troubles that propagation finds, it shows the one that the mender meets first" {
-  rows = [
-    "#   #  #####", "#   #  #", "#   #  #", "#####  ####", "#   #  #", "#   #  #", "#   #  #####",
-  ]
-  var solver = Solver(life, Drawing.parse(rows.join("\n"), 2))
+  var solver = Solver(life, Drawing.parse(lettering("HE", 2), 2))
   while not solver.is_done() { solver.take_turn() }
   expect solver.outcome() is :impossible(area) and area == Area.around(Point { x: 8, y: 3 }, 0)
 }
@@ -267,8 +264,8 @@ test "every turn ends the same, whether the room is drawn as spaces or comes fro
   seed: u64,
 ) {
   var rng = random.new(seed)
-  rule = any_rule(edit rng)
-  word = close_set(List.filled_by(rng.between(1, 3), _ => "CLOSUYZ"[rng.below(7)]))
+  (rule, size) = (any_rule(edit rng), rng.between(1, 3))
+  word = close_set(any_word(edit rng, size))
   tight = if rng.chance(0.3) { softened(edit rng, word) } else { word }
   (left, top, right, bottom) = (rng.below(30), rng.below(30), rng.below(30), rng.below(30))
   rows = tight.rows.map(row => List.filled(left, Cell.open) + row)
