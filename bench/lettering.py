@@ -29,7 +29,7 @@ def draw(lines, gap):
 
 
 # The name, the lines, the gap between letters, the margin, the rule, and for a sign or a page the
-# additions that the first version of the program had after ten seconds.
+# additions that the search and the mender get down to in ten seconds, with no bands.
 LOADS = [
     ("cool5", ["COOL"], 4, 5, LIFE, None),
     ("cool6", ["COOL"], 4, 6, LIFE, None),

@@ -2,37 +2,16 @@
 # Runs the built program, $PROGRAM, on large drawings. The limits are in turns, so that the answers
 # don't depend on the machine's speed.
 set -e
+. "$(dirname "$0")/helpers"
 
-# Expects this exit code and the start of this verdict, from a run with the remaining arguments.
-expect_verdict() {
-  expected="$1 $2"
-  shift 2
-  code=0
-  "$PROGRAM" "$@" --time 1h > out 2> err || code=$?
-  case "$code $(cat err)" in
-    "$expected"*) ;;
-    *) echo "$*: expected '$expected', but got '$code $(cat err)'"; exit 1 ;;
-  esac
-}
-
-# Prints so many lines of so many dots. They're too far apart to share cells, and each needs three.
-dots() {
-  awk -v lines="$1" -v dots="$2" 'BEGIN {
-    for (y = 0; y < lines; y++) {
-      for (x = 0; x < dots; x++) printf "#         "
-      printf "\n\n\n\n\n\n\n\n\n\n"
-    }
-  }'
-}
-
-# A line that's 100,000 cells long.
-dots 1 10000 | head -n 1 > line
+# A line that's 100,000 cells long. The dots are too far apart to share cells, and each needs three.
+dots 100000 1 10 > line
 expect_verdict 0 'minimal: it holds still with 30,000 cells added' line --turns 5000
 expect_verdict 0 'minimal: it holds still with 0 cells given up and 30,000 cells added' \
   line --soft --turns 5000
 
 # Four million cells, which is too many to show that the picture is minimal. It's then read back.
-dots 200 200 > field
+dots 2000 2000 10 > field
 expect_verdict 3 'stopped early: it holds still with 120,000 cells added' field --turns 1500
 mv out picture
 expect_verdict 0 'minimal: it holds still with 0 cells added' picture --margin 0 --turns 500
@@ -60,6 +39,6 @@ expect_verdict 0 'minimal: it holds still with 0 cells added' block --margin 655
 # The largest panel, and the widest margin cut down to a low one.
 expect_verdict 0 'minimal: it holds still with 3 cells added' dot --size 10000x10000 --turns 1000
 awk 'length($0) != 10000 || index($0, "#") != (NR == 5000 ? 5000 : 0) { bad = 1 }
-  END { exit bad || NR != 10000 }' out || { echo 'the dot is not in the middle of 10000x10000'; exit 1; }
+  END { exit bad || NR != 10000 }' out || fail 'the dot is not in the middle'
 expect_verdict 0 'minimal: it holds still with 3 cells added' \
   dot --margin 65535 --size 10000x2 --turns 1000

@@ -2,20 +2,14 @@
 # Tests that if the built program, $PROGRAM, soon has a picture of a word at margin 4, it has one
 # within ten times as many turns at a wider margin.
 set -e
-. "$(dirname "$0")/font"
+. "$(dirname "$0")/helpers"
 
 # Takes a number of turns, and then the program's other arguments.
 has_picture() {
   turns=$1
   shift
-  code=0
-  "$PROGRAM" word "$@" --turns "$turns" > out 2> err || code=$?
-  case $code in
-    0 | 3) return 0 ;;
-    1 | 4) return 1 ;;
-  esac
-  echo "$*: exit code $code: $(cat err)"
-  exit 1
+  expect_exit "$any_verdict" "$PROGRAM" word "$@" --turns "$turns"
+  [ "$code" = 0 ] || [ "$code" = 3 ]
 }
 
 # Sets `picked` to one of its arguments. It's the same on every machine.
@@ -39,7 +33,7 @@ for _ in $(seq 100); do
   tried=$((tried + 1))
   has_picture 40 --rule "$rule" --margin "$margin" ||
     has_picture 400 --rule "$rule" --margin "$margin" ||
-    { echo "$text at gap $gap, under $rule at margin $margin: $(cat err)"; exit 1; }
+    fail "no picture of $text at gap $gap: $(cat err)"
 done
 
 [ "$tried" -ge 40 ] || { echo "only $tried words had a picture at margin 4"; exit 1; }

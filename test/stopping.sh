@@ -2,17 +2,13 @@
 # Tests that the built program, $PROGRAM, ends within a second of being told to, with an answer.
 # It goes by the clock, so it's meant for the optimized build that --thorough makes.
 set -e
-. "$(dirname "$0")/font"
+. "$(dirname "$0")/helpers"
 
-# Fails unless a run's exit code is that of a verdict. One that was killed for being late has 137.
+# Expects a command to print a verdict and its picture or map. One that's killed for being late has
+# exit code 137.
 expect_answer() {
-  code=0
-  "$@" > out 2> err || code=$?
-  case $code in
-    0 | 1 | 3 | 4) [ -s out ] && [ -s err ] && return ;;
-  esac
-  echo "$*: exit code $code: $(cat err)"
-  exit 1
+  expect_exit "$any_verdict" "$@"
+  [ -s out ] && [ -s err ] || fail 'its picture or its verdict is missing'
 }
 
 # Both take a number of seconds, and then the program's arguments.
@@ -43,19 +39,9 @@ for case in 'SP 2 8 B34/S34' 'OB 2 6 B3/S23' 'WFCNAV 3 8 B34/S34' 'MBVS 2 9 B36/
   expect_stop_at_limit 2 word --soft --margin "$3" --rule "$4"
 done
 
-# Prints a drawing of so many columns and rows, with a dot in every eighth of each.
-dots() {
-  awk -v width="$1" -v height="$2" 'BEGIN {
-    for (y = 0; y < height; y++) {
-      for (x = 0; x < width; x++) printf (x % 8 || y % 8) ? " " : "#"
-      print ""
-    }
-  }'
-}
-
 # A million cells, in each shape that has its own methods, and in the one that's slowest to set up.
 for shape in '998 998' '17855 54' '35712 26' '99998 8' '1 333331'; do
-  dots $shape > field
+  dots $shape 8 > field
   expect_stop_at_limit 1 field --margin 1
   expect_stop_at_ctrl_c 1 field --margin 1 --soft
 done
