@@ -30,18 +30,28 @@ test "once it has a picture, that stays finished and never gets worse" (seed: u6
 }
 
 // The dots are too far apart to share any cells, and each needs three.
-fn dots() -> Text { ("#      ".repeat(5) + "\n".repeat(7)).repeat(5) }
+fn dots(across: Size = 5, down: Size = 5) -> Text {
+  ("#      ".repeat(across) + "\n".repeat(7)).repeat(down)
+}
 
-// How soon it's trimmed depends on where the bands' edges fall among the dots.
-test "two rounds finish a drawing and a few more trim it, whatever its margin" {
-  (margin, trimming_laps) = each((u16(1), 3), (u16(9), 5))
-  drawing = Drawing.parse(dots(), margin)
+// The first two rounds have to leave additions to spare, or the trimming wouldn't be tested.
+fn expect_trimmed_in(laps: Int, across: Size, down: Size, margin: u16) {
+  (drawing, fewest) = (Drawing.parse(dots(across, down), margin), 3 * across * down)
   var bands = Bands(drawing)
   while bands.laps < 2 { bands.advance(life, drawing, 20_000) }
   expect_consistent(bands, life, drawing)
-  expect bands.is_still()
-  while bands.laps < trimming_laps { bands.advance(life, drawing, 20_000) }
-  expect bands.score.added == 3 * 25
+  expect bands.is_still() and bands.score.added > fewest
+  while bands.laps < laps { bands.advance(life, drawing, 20_000) }
+  expect bands.score.added == fewest
+}
+
+test "two rounds finish a drawing and a third trims it, at a narrow margin or a wide one" {
+  expect_trimmed_in(3, across: 5, down: 5, margin: 1)
+  expect_trimmed_in(3, across: 6, down: 3, margin: 9)
+}
+
+test "where the bands' edges fall badly among the dots, five rounds trim them" {
+  expect_trimmed_in(5, across: 5, down: 5, margin: 9)
 }
 
 test "on a panel that cuts off a wide margin, they do as with that much room drawn by hand" {
