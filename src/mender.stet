@@ -1,10 +1,11 @@
 // Finds a good picture quickly, however large the drawing is, but never shows that it's the best.
 //
-// It keeps one picture, and searches a small window of it at a time, with all else held fixed.
+// It searches a small window of the best picture at a time, with all else held fixed.
 // First it repairs each cell that would change, without unsettling any other. Then it goes round
 // and round the changes, trying to do without each.
 import random
 import ./area { Area, Point }
+import ./best { Best }
 import ./board { Board }
 import ./drawing { Cell, Drawing }
 import ./picture { Picture }
@@ -16,42 +17,27 @@ import ./search { Search }
 type Attempt { window: Area, search: Search, allowance: Int }
 
 pub type Mender {
-  pub readonly picture: Picture,
-  pub readonly score: Score = Score {},
-  pub readonly is_still: Bool = false,
   pub readonly cursor: Point,  // Until the picture holds still, every cell before this one does.
   // How many attempts to repair the cell at the cursor have failed.
   pub readonly failures: Int = 0,
   laps: Int = 0,  // How often the cursor has been round the changes.
   attempt: Attempt? = none,
+  offers_seen: Int = 0,
   rng: random.Rng = random.new(1),
   work: Int = 0,
 }
 
 pub fn Mender.new(drawing: Drawing) -> Mender {
   reach = drawing.reach()
-  Mender { picture: Picture.of(drawing), cursor: Point { x: reach.left, y: reach.top } }
+  Mender { cursor: Point { x: reach.left, y: reach.top } }
 }
 
-// Goes on from a solution that was found another way.
-pub fn Mender.adopt(edit self, drawing: Drawing, changes: [Point]) {
-  @replace(drawing, drawing.canvas(), changes)
-  @go_on_from_still()
-}
+pub fn Mender.advance(edit self, rule: Rule, drawing: Drawing, edit best: Best, work: Int) {
+  // An attempt is of no use once another method has replaced the picture.
+  if @offers_seen != best.offers_taken {
+    (@attempt, @failures, @offers_seen) = (none, 0, best.offers_taken)
+  }
 
-// The same, for a whole picture with this score.
-pub fn Mender.adopt_picture(edit self, picture: Picture, score: Score) {
-  (@picture, @score) = (picture, score)
-  @go_on_from_still()
-}
-
-fn Mender.go_on_from_still(edit self) {
-  @is_still = true
-  @failures = 0
-  @attempt = none
-}
-
-pub fn Mender.advance(edit self, rule: Rule, drawing: Drawing, work: Int) {
   end = @work + work
   while @work < end {
     if edit @attempt is some(attempt) {
@@ -59,39 +45,39 @@ pub fn Mender.advance(edit self, rule: Rule, drawing: Drawing, work: Int) {
       attempt.search.advance(min(end - @work, attempt.allowance - before))
       @work += 1 + attempt.search.work() - before
       if attempt.search.is_complete or attempt.search.work() >= attempt.allowance {
-        @conclude(drawing)
+        @conclude(drawing, edit best)
       }
-    } else if not @is_still and not @picture.holds_at(rule, @cursor.x, @cursor.y) {
-      @attempt = @repair(rule, drawing)
-    } else if @is_still and @picture.is_changed(drawing, @cursor.x, @cursor.y) {
-      @attempt = @trim(rule, drawing)
+    } else if not best.is_still and not best.picture.holds_at(rule, @cursor.x, @cursor.y) {
+      @attempt = @repair(rule, drawing, best.picture)
+    } else if best.is_still and best.picture.is_changed(drawing, @cursor.x, @cursor.y) {
+      @attempt = @trim(rule, drawing, best.picture)
     } else {
-      @move_on(drawing.reach())
+      @move_on(drawing.reach(), edit best)
     }
   }
 }
 
-fn Mender.move_on(edit self, reach: Area) {
+fn Mender.move_on(edit self, reach: Area, edit best: Best) {
   @work += 1
   @cursor.x += 1
   if @cursor.x < reach.right { return }
   @cursor = Point { x: reach.left, y: @cursor.y + 1 }
   if @cursor.y < reach.bottom { return }
   @cursor.y = reach.top
-  @is_still = true
+  best.mark_still()
   @laps += 1
 }
 
 // Each failure makes the next attempt likely to be wider, longer and freer with changes.
-fn Mender.repair(edit self, rule: Rule, drawing: Drawing) -> Attempt {
+fn Mender.repair(edit self, rule: Rule, drawing: Drawing, picture: Picture) -> Attempt {
   radius = 2 + @rng.below(2 + @failures.isqrt())
   window = @window(drawing, radius)
   goal = Area.around(@cursor, @rng.below(radius + 1))
   board = Board(
     rule,
     window.grown(1),
-    (x, y) => @cell_at(drawing, window, x, y),
-    (x, y) => goal.has(x, y) or @picture.holds_at(rule, x, y),
+    (x, y) => cell_at(drawing, picture, window, x, y),
+    (x, y) => goal.has(x, y) or picture.holds_at(rule, x, y),
   )
 
   leeway = Score {
@@ -99,25 +85,29 @@ fn Mender.repair(edit self, rule: Rule, drawing: Drawing) -> Attempt {
     added: 6 + @rng.below(1 + 4 * @failures.isqrt()),
   }
 
-  limit = @picture.score_in(drawing, window).plus(leeway)
+  limit = picture.score_in(drawing, window).plus(leeway)
   @work += 2 * window.width() * window.height()
   Attempt { window, search: Search(board, limit), allowance: 2000 * (1 + @failures.isqrt()) }
 }
 
 // Looks for another way to finish the window, with the cell at the cursor as drawn. One that's only
 // as good is taken too, since it may leave room for a saving nearby.
-fn Mender.trim(edit self, rule: Rule, drawing: Drawing) -> Attempt {
+fn Mender.trim(edit self, rule: Rule, drawing: Drawing, picture: Picture) -> Attempt {
   window = @window(drawing, 2 + @rng.below(2 + @laps.bit_width()))
   drawn = if drawing.at(@cursor.x, @cursor.y) is :soft { Cell.live } else { :empty }
   board = Board(
     rule,
     window.grown(1),
-    (x, y) => if Point { x, y } == @cursor { drawn } else { @cell_at(drawing, window, x, y) },
+    (x, y) => if Point { x, y } == @cursor {
+      drawn
+    } else {
+      cell_at(drawing, picture, window, x, y)
+    },
     (_, _) => true,
   )
 
   @work += window.width() * window.height()
-  search = Search(board, @picture.score_in(drawing, window))
+  search = Search(board, picture.score_in(drawing, window))
   Attempt { window, search, allowance: 1000 * (1 + @laps) }
 }
 
@@ -128,24 +118,18 @@ fn Mender.window(edit self, drawing: Drawing, radius: Int) -> Area {
   Area.around(Point { x, y }, radius).within(drawing.canvas())
 }
 
-fn Mender.conclude(edit self, drawing: Drawing) {
+fn Mender.conclude(edit self, drawing: Drawing, edit best: Best) {
   attempt = @attempt.take() else return
   if attempt.search.best is some(changes) {
-    @replace(drawing, attempt.window, changes)
+    best.replace(drawing, attempt.window, changes)
     @failures = 0
-  } else if not @is_still {
+  } else if not best.is_still {
     @failures += 1
   }
 
-  if @is_still { @move_on(drawing.reach()) }
+  if best.is_still { @move_on(drawing.reach(), edit best) }
 }
 
-// Puts these changes in place of those that are in the window.
-fn Mender.replace(edit self, drawing: Drawing, window: Area, changes: [Point]) {
-  @score = @score.plus(drawing.score_of(changes)).minus(@picture.score_in(drawing, window))
-  @picture.replace(drawing, window, changes)
-}
-
-fn Mender.cell_at(self, drawing: Drawing, window: Area, x: Int, y: Int) -> Cell {
-  if window.has(x, y) { drawing.at(x, y) } else if @picture.is_live(x, y) { :live } else { :empty }
+fn cell_at(drawing: Drawing, picture: Picture, window: Area, x: Int, y: Int) -> Cell {
+  if window.has(x, y) { drawing.at(x, y) } else if picture.is_live(x, y) { :live } else { :empty }
 }

@@ -41,14 +41,14 @@ fn Scout.due(self) -> Int {
   least_wait + wait_per_cell * @room().width() * @room().height() + @work
 }
 
-fn Scout.has_picture(self) -> Bool { @solver is some(solver) and solver.mender.is_still }
+fn Scout.has_picture(self) -> Bool { @solver is some(solver) and solver.has_picture() }
 
 // Lets the scouts catch up, or get some of the way. Once there's a picture, only a scout that has
 // one goes on, to improve it.
 fn Solver.run_scouts(edit self) {
   var done = 0
   while done < max_scouting and @is_searching() {
-    if @mender.is_still { @scouts.retain(scout => scout.has_picture()) }
+    if @has_picture() { @scouts.retain(scout => scout.has_picture()) }
     at = @scouts.find_min_by(scout => scout.due()) else return
     if @scouts[at].due() >= @work { return }
     done += @run_scout(@scouts.remove(at))
@@ -61,8 +61,8 @@ fn Solver.run_scout(edit self, take scout: Scout) -> Int {
   before = solver.work
   solver.take_turn()
   work = solver.work - before
-  if solver.mender.is_still and (not @mender.is_still or solver.mender.score < @mender.score) {
-    @offer(solver.mender.picture.changes(@drawing))
+  if solver.has_picture() {
+    @best.offer_picture(@drawing, solver.best.picture, solver.best.score)
   }
 
   scout.work += work

@@ -3,6 +3,7 @@ part scout
 
 import ./area { Area, Point }
 import ./bands { Bands, is_worth_banding }
+import ./best { Best }
 import ./board { Board }
 import ./drawing { Drawing }
 import ./learner { Triage }
@@ -84,8 +85,9 @@ pub type Solver {
   strips: List<Strip> = [],  // Those for later lines, from the last to the first.
   bands: Bands?,
   scouts: List<Scout>,
-  work: Int = 0,               // That of its own methods, by which the scouts get as much time.
-  mender: Mender,              // It keeps the best picture so far, whichever method found that.
+  work: Int = 0,  // That of its own methods, by which the scouts get as much time.
+  mender: Mender,
+  best: Best,
   floor: Score = Score {},     // Completed searches have ruled out every picture that scores less.
   trouble: Trouble? = none,    // It's set once a completed search has found no picture.
   last_cursor: Point? = none,  // Where the mender was last stuck.
@@ -116,6 +118,7 @@ pub fn Solver.new(rule: Rule, take drawing: Drawing) -> Solver {
     bands,
     scouts: scouts_for(drawing),
     mender: Mender(drawing),
+    best: Best(drawing),
     drawing,
   }
 }
@@ -133,7 +136,7 @@ fn line_along(strip: Strip, has_bands: Bool) -> Line {
 
 pub fn Solver.is_done(self) -> Bool {
   if @trouble is some(found) { return found.is_settled() }
-  @rule.births[0] or (@mender.is_still and @mender.score == @floor)
+  @rule.births[0] or (@has_picture() and @best.score == @floor)
 }
 
 // Bands or a line that are going well get much further than the other methods. So those only get a
@@ -173,6 +176,8 @@ pub fn Solver.take_turn(edit self) {
   }
 }
 
+fn Solver.has_picture(self) -> Bool { @best.is_still }
+
 fn Solver.is_searching(self) -> Bool { @trouble is none and not @is_done() }
 
 fn Solver.has_narrow_line(self) -> Bool {
@@ -193,10 +198,10 @@ fn Solver.run_triage(edit self) {
       @trouble = Trouble(:unchecked(@drawing.reach()), triage.work())
     }
 
-    if triage.changes(@drawing) is some(changes) { @offer(changes) }
+    if triage.changes(@drawing) is some(changes) { @best.offer(@drawing, changes) }
   }
 
-  if not @mender.is_still or @mender.score.given_up > (@triage?.floor else 0) { return }
+  if not @has_picture() or @best.score.given_up > (@triage?.floor else 0) { return }
 
   // Only additions are left to save, and every picture that could do so keeps the pinned cells.
   pinned = @drawing.pinned(@triage.take()?.at_risk else [])
@@ -227,13 +232,11 @@ fn Solver.start_next_line(edit self) {
 
 fn Solver.run_bands(edit self) {
   edit bands = @bands else return
-  if @mender.is_still { bands.offer(@mender.picture, @mender.score) }
+  if @best.is_still { bands.offer(@best.picture, @best.score) }
   before = bands.work
   bands.advance(@rule, @drawing, band_work)
   @work += bands.work - before
-  if bands.is_still() and (not @mender.is_still or bands.score < @mender.score) {
-    @mender.adopt_picture(bands.picture, bands.score)
-  }
+  if bands.is_still() { @best.offer_picture(@drawing, bands.picture, bands.score) }
 
   // The longer they've been stuck, the more widespread the trouble may be.
   if bands.stuck_at is some(column) { @suspect(column.grown(4 * bands.laps)) }
@@ -258,7 +261,7 @@ fn Solver.run_line(edit self) {
   @work += line.work - before
   @floor = max(@floor, Score { ..@floor, added: line.floor_with(@floor.given_up) })
   (is_finished, blocked_at) = (line.is_finished(), line.blocked_at())
-  if line.best is some(changes) { @offer(changes) }
+  if line.best is some(changes) { @best.offer(@drawing, changes) }
   if is_finished {
     @start_next_line()
     @inquiry = none
@@ -270,7 +273,7 @@ fn Solver.run_line(edit self) {
 }
 
 fn Solver.run_mender(edit self) {
-  @mender.advance(@rule, @drawing, 2 * turn_work)
+  @mender.advance(@rule, @drawing, edit @best, 2 * turn_work)
   if @mender.failures < suspicious_failures or @last_cursor == @mender.cursor { return }
   @last_cursor = @mender.cursor
   @trouble = @refuted_near(@mender.cursor).map(found => Trouble(found))
@@ -279,20 +282,20 @@ fn Solver.run_mender(edit self) {
 
 // Looks for trouble where a method can't get on, unless there's a picture or it's already looking.
 fn Solver.suspect(edit self, area: Area) {
-  if @mender.is_still or @inquiry is not none or @last_suspect == area { return }
+  if @has_picture() or @inquiry is not none or @last_suspect == area { return }
   @last_suspect = area
   @inquiry = Trial(@rule, @drawing, area.grown(inquiry_radius).within(@drawing.reach()))
 }
 
 fn Solver.run_inquiry(edit self) {
   var trial = @inquiry.take() else return
-  if @mender.is_still { return }
+  if @has_picture() { return }
   match trial.advance(4 * turn_work) {
     :undecided => @inquiry = trial
     :refuted(found) => @trouble = Trouble(found, trial.work())
     // An inquiry into the whole drawing ends with a picture, which no other method may find.
     :let_off => if trial.area == @drawing.reach() and trial.changes(@drawing) is some(changes) {
-      @offer(changes)
+      @best.offer(@drawing, changes)
     }
   }
 }
@@ -300,16 +303,16 @@ fn Solver.run_inquiry(edit self) {
 fn Solver.run_search(edit self, work: Int) {
   claim @search.is_complete or (@floor == old @floor and identical(@trouble, old @trouble))
 
-  if @mender.is_still { @search.must_beat(@mender.score) }
+  if @has_picture() { @search.must_beat(@best.score) }
 
   // On a huge board one node outlasts a turn, so the search then sits out until it has paid for it.
   @search_allowance += work
   @search.advance(@search_allowance - @search.work())
-  if @search.best is some(changes) { @offer(changes) }
+  if @search.best is some(changes) { @best.offer(@drawing, changes) }
   if not @search.is_complete { return }
 
   // The search's limit was one addition less than the best picture's score, if there is one.
-  if @mender.is_still {
+  if @has_picture() {
     @floor = @search.limit.plus(Score { added: 1 })
   } else {
     // On a large drawing, the last conflict is a much quicker start than all of it.
@@ -324,14 +327,8 @@ fn Solver.run_sweep(edit self, work: Int) {
   @floor = max(@floor, sweep.floor())
   match sweep.progress {
     :running => {}
-    :solved(changes) => @offer(changes)
+    :solved(changes) => @best.offer(@drawing, changes)
     :impossible => @trouble = Trouble(:unchecked(@drawing.reach()), sweep.work())
-  }
-}
-
-fn Solver.offer(edit self, changes: [Point]) {
-  if not @mender.is_still or @drawing.score_of(changes) < @mender.score {
-    @mender.adopt(@drawing, changes)
   }
 }
 
@@ -353,7 +350,7 @@ fn Solver.focus(self) -> Area {
 pub fn Solver.outcome(self) -> Outcome {
   claim result.is_true_of(@rule, @drawing)
 
-  // The verdict goes by the picture's own cells, and not by the mender's count of them.
+  // The verdict goes by the picture's own cells, and not by the count that was kept of them.
   claim if result is :minimal(found) { terms.score(@drawing, found) == @floor }
   claim if result is :stopped_with(found, floor) {
     floor == @floor and floor < terms.score(@drawing, found)
@@ -381,12 +378,12 @@ pub fn Solver.outcome(self) -> Outcome {
     }
   }
 
-  if not @mender.is_still { return :stopped_at(@focus().within(@drawing.reach())) }
+  if not @has_picture() { return :stopped_at(@focus().within(@drawing.reach())) }
 
-  found = @mender.picture
+  found = @best.picture
   if not found.finishes(@drawing, @rule) { panic("the best picture failed its check") }
   score = found.score_in(@drawing, found.canvas)
-  if score != @mender.score { panic("the best picture's changes were miscounted") }
+  if score != @best.score { panic("the best picture's changes were miscounted") }
   if score < @floor { panic("the best picture scores less than the floor") }
   if score == @floor { :minimal(found) } else { :stopped_with(found, @floor) }
 }

@@ -202,7 +202,7 @@ test "a wrong picture, a wrong count or a floor above the picture is never repor
   )
 
   var solver = Solver { ..Solver(life, drawing), floor: Score { added: floor } }
-  solver.mender.adopt_picture(Picture.of(Drawing.parse(picture, 0)), Score { added })
+  solver.best.offer_picture(drawing, Picture.of(Drawing.parse(picture, 0)), Score { added })
   expect is_refused(solver) == is_wrong
 }
 
@@ -316,5 +316,5 @@ test "with scouts, what it says at every turn agrees with the sweep" (seed: u64)
 test "a scout whose room has no picture goes on to a wider one" {
   var solver = scouts_first(rule_of("B/S2"), Drawing.parse(".?????..\n#.....?.\n.?????..", 0))
   while not solver.scouts.is_empty() { solver.run_scouts() }
-  expect solver.mender.is_still and solver.mender.score == Score { added: 11 }
+  expect solver.has_picture() and solver.best.score == Score { added: 11 }
 }
