@@ -7,13 +7,14 @@ import ./best { Best }
 import ./board { Board }
 import ./drawing { Drawing }
 import ./learner { Triage }
-import ./line { Effort, Line }
+import ./line { Line }
+import ./lineup { is_narrow, line_along, strip_of, strips_after_triage }
 import ./mender { Mender }
 import ./picture { Picture }
 import ./rule { Rule }
 import ./score { Score }
 import ./search { Search, no_limit }
-import ./strip { Rate, Strip }
+import ./strip { Strip }
 import ./sweep { Sweep }
 import ./terms
 import ./trouble { Evidence, Trial, Trouble, max_learner_cells }
@@ -27,18 +28,6 @@ const band_work = 60_000
 
 // About how much the other methods do in one turn, between them.
 const shared_work = 5 * turn_work
-
-// A line's prices take 256 bytes a cell, so a drawing with more cells is left to the other methods.
-const max_line_cells = 1 << 21
-
-// A line with more rows than this is slow to audit, so bands go first.
-const broad_line = 23
-
-// Its audit seldom succeeds after a setback, so it gives up before it has taken much memory.
-const broad_effort = Effort { states: 1 << 18, setbacks: 2 }
-
-// Prices take longer to learn which soft cells have to go.
-const soft_rounds = 60
 
 // How many rounds the bands have to themselves, until they have a picture and in all.
 const drafting_laps = 3
@@ -104,7 +93,7 @@ pub fn Solver.new(rule: Rule, take drawing: Drawing) -> Solver {
   triage = if has_soft and is_learnable { some(Triage(rule, drawing)) } else { none }
   sweep = Sweep.of(rule, drawing, reach)
   strip = if has_soft { none } else { strip_of(rule, drawing) }
-  is_broad = strip is none or (strip?.rows else 0) > broad_line
+  is_broad = not (strip is some(whole) and is_narrow(whole))
   bands = if is_broad and is_worth_banding(drawing) { some(Bands(drawing)) } else { none }
 
   line = strip.map(whole => line_along(whole, bands is not none))
@@ -121,17 +110,6 @@ pub fn Solver.new(rule: Rule, take drawing: Drawing) -> Solver {
     best: Best(drawing),
     drawing,
   }
-}
-
-fn strip_of(rule: Rule, drawing: Drawing) -> Strip? {
-  cells = drawing.canvas().width() * drawing.canvas().height()
-  if cells <= max_line_cells { Strip.of(rule, drawing) } else { none }
-}
-
-fn line_along(strip: Strip, has_bands: Bool) -> Line {
-  var effort = if has_bands and strip.rows > broad_line { broad_effort } else { Effort {} }
-  if strip.has_soft() { effort.rounds = soft_rounds }
-  Line(strip, effort)
 }
 
 pub fn Solver.is_done(self) -> Bool {
@@ -180,9 +158,7 @@ fn Solver.has_picture(self) -> Bool { @best.is_still }
 
 fn Solver.is_searching(self) -> Bool { @trouble is none and not @is_done() }
 
-fn Solver.has_narrow_line(self) -> Bool {
-  @line is some(line) and line.prices.strip.rows <= broad_line
-}
+fn Solver.has_narrow_line(self) -> Bool { @line is some(line) and is_narrow(line.prices.strip) }
 
 fn Solver.are_bands_leading(self) -> Bool {
   bands = @bands else return false
@@ -201,28 +177,18 @@ fn Solver.run_triage(edit self) {
     if triage.changes(@drawing) is some(changes) { @best.offer(@drawing, changes) }
   }
 
-  if not @has_picture() or @best.score.given_up > (@triage?.floor else 0) { return }
+  if @has_picture() and @best.score.given_up <= (@triage?.floor else 0) { @end_triage() }
+}
 
-  // Only additions are left to save, and every picture that could do so keeps the pinned cells.
-  pinned = @drawing.pinned(@triage.take()?.at_risk else [])
+// Only additions are left to save, and every picture that could do so keeps the pinned cells. So
+// the complete searches start again with those fixed.
+fn Solver.end_triage(edit self) {
+  (pinned, given_up) = (@drawing.pinned(@triage.take()?.at_risk else []), @floor.given_up)
   @is_triaging = false
-  @search = Search(Board.of(@rule, pinned, pinned.reach()), no_limit, @floor.given_up)
+  @search = Search(Board.of(@rule, pinned, pinned.reach()), no_limit, given_up)
   @search_allowance = 0
-  if @floor.given_up == 0 {
-    @sweep = Sweep.of(@rule, pinned, pinned.reach())
-    if strip_of(@rule, pinned) is some(strip) { @strips.push(strip) }
-  } else {
-    // A line's lightest picture may give up too many cells, or its audit may fail, so others
-    // follow. Pins rule out some such pictures at any rate, but they lead a beam into dead ends.
-    for drawing in [pinned, @drawing] {
-      var strip = strip_of(@rule, drawing) else break
-      for rate in reverse Rate.all {
-        strip.rate = rate
-        @strips.push(strip)
-      }
-    }
-  }
-
+  if given_up == 0 { @sweep = Sweep.of(@rule, pinned, pinned.reach()) }
+  @strips = strips_after_triage(@rule, @drawing, pinned, given_up)
   @start_next_line()
 }
 

@@ -6,6 +6,7 @@ import ./helpers {
   any_drawing, any_rule, any_word, close_set, crowded_word, lettering, on_panel, rule_of,
   small_drawing, small_panel_drawing, small_soft_drawing, softened,
 }
+import ./line { Effort }
 import ./plain
 import ./rule { life }
 import ./swept
