@@ -1,5 +1,5 @@
-// Gives each method its turns, and says what's known at any point.
-part scout
+// Runs each method, passes on what it finds to the others, and says what's known at any point.
+part schedule, scout
 
 import ./area { Area, Point }
 import ./bands { Bands, is_worth_banding }
@@ -19,29 +19,11 @@ import ./sweep { Sweep }
 import ./terms
 import ./trouble { Evidence, Trial, Trouble, max_learner_cells }
 
-// The work in one method's turn, which takes about a third of a millisecond.
-const turn_work = 10_000
-
-// The same for a line and for each band, whose work is counted in states. It takes 1 to 3 ms.
-const line_work = 60_000
-const band_work = 60_000
-
-// About how much the other methods do in one turn, between them.
-const shared_work = 5 * turn_work
-
-// How many rounds the bands have to themselves, until they have a picture and in all.
-const drafting_laps = 3
-const leading_laps = 8
-
-// The sweep is quicker than a line on a drawing where it takes less work than this for each row.
-const sweep_pace = 1000
-
 // After this many failures to repair a cell, it's worth asking whether that can be done at all.
 const suspicious_failures = 20
 
-// How far around a suspect an inquiry looks, and how much work it does before the rest go on.
+// How far around a suspect an inquiry looks.
 const inquiry_radius = 10
-const urgent_work = 200_000
 
 pub type Outcome =
   | minimal(Picture)
@@ -117,58 +99,13 @@ pub fn Solver.is_done(self) -> Bool {
   @rule.births[0] or (@has_picture() and @best.score == @floor)
 }
 
-// Bands or a line that are going well get much further than the other methods. So those only get a
-// moment, which is enough for a small drawing.
-pub fn Solver.take_turn(edit self) {
-  if edit @trouble is some(found) { return found.advance(@rule, @drawing, turn_work) }
-  if @line is some(line) and line.is_paused() { return @run_line() }
-
-  @run_scouts()
-  if not @is_searching() { return }
-
-  @work += shared_work
-  if @inquiry is not none { @run_inquiry() }
-  if @inquiry is some(trial) and trial.work() < urgent_work { return }
-  if @is_triaging and @is_searching() { @run_triage() }
-
-  if @search.is_complete {
-    // Propagation has refuted it at once. The mender may find trouble nearer the drawing's start.
-    if @is_searching() { @run_mender() }
-    if @is_searching() { @run_search(0) }
-  } else if @are_bands_leading() {
-    if @is_searching() { @run_search(turn_work / 10) }
-    if @is_searching() { @run_bands() }
-  } else if @line is some(line) and line.is_going_well() {
-    if @is_searching() { @run_search(turn_work / 10) }
-    if @is_searching() and not @sweep_keeps_pace() { @run_line() }
-  } else {
-    // A dense and broad line is beyond the sweep, whose memo would only take up memory.
-    if @is_searching() { @run_mender() }
-    if @is_searching() { @run_search(turn_work) }
-    if @is_searching() and (@line is none or @bands is none or @has_narrow_line()) {
-      @run_sweep(4 * turn_work)
-    }
-
-    if @is_searching() { @run_line() }
-    if @is_searching() { @run_bands() }
-  }
-}
-
 fn Solver.has_picture(self) -> Bool { @best.is_still }
 
 fn Solver.is_searching(self) -> Bool { @trouble is none and not @is_done() }
 
-fn Solver.has_narrow_line(self) -> Bool { @line is some(line) and is_narrow(line.prices.strip) }
-
-fn Solver.are_bands_leading(self) -> Bool {
-  bands = @bands else return false
-  if @has_narrow_line() { return false }
-  bands.laps < if bands.is_still() { leading_laps } else { drafting_laps }
-}
-
 fn Solver.run_triage(edit self) {
   if edit @triage is some(triage) {
-    triage.advance(4 * turn_work)
+    triage.advance(triage_work)
     @floor = max(@floor, Score { given_up: triage.floor })
     if triage.is_impossible {
       @trouble = Trouble(:unchecked(@drawing.reach()), triage.work())
@@ -208,18 +145,6 @@ fn Solver.run_bands(edit self) {
   if bands.stuck_at is some(column) { @suspect(column.grown(4 * bands.laps)) }
 }
 
-// Gives the sweep a turn, but only for as long as it keeps up its pace.
-fn Solver.sweep_keeps_pace(edit self) -> Bool {
-  for _ in 0..50 {
-    sweep = @sweep else return false
-    head_start = 2 + sweep.rows() / 128
-    if sweep.work() > sweep_pace * (sweep.rows_done() + head_start) { return false }
-    if @is_searching() { @run_sweep(turn_work / 10) }
-  }
-
-  true
-}
-
 fn Solver.run_line(edit self) {
   edit line = @line else return
   before = line.work
@@ -239,7 +164,7 @@ fn Solver.run_line(edit self) {
 }
 
 fn Solver.run_mender(edit self) {
-  @mender.advance(@rule, @drawing, edit @best, 2 * turn_work)
+  @mender.advance(@rule, @drawing, edit @best, mender_work)
   if @mender.failures < suspicious_failures or @last_cursor == @mender.cursor { return }
   @last_cursor = @mender.cursor
   @trouble = @refuted_near(@mender.cursor).map(found => Trouble(found))
@@ -256,7 +181,7 @@ fn Solver.suspect(edit self, area: Area) {
 fn Solver.run_inquiry(edit self) {
   var trial = @inquiry.take() else return
   if @has_picture() { return }
-  match trial.advance(4 * turn_work) {
+  match trial.advance(inquiry_work) {
     :undecided => @inquiry = trial
     :refuted(found) => @trouble = Trouble(found, trial.work())
     // An inquiry into the whole drawing ends with a picture, which no other method may find.

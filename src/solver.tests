@@ -141,7 +141,7 @@ test "once a line gives up, a picture or a verdict takes no longer than the lear
   var rng = random.new(seed)
   drawing = crowded_word(edit rng)
   var trial = Trial(life, drawing, drawing.reach()), turns = 1
-  while trial.advance(turn_work) is :undecided { turns += 1 }
+  while trial.advance(inquiry_work / 4) is :undecided { turns += 1 }
 
   strip = Strip.of(life, drawing) else panic("it's narrow")
   line = Line(strip, Effort { rounds: 1, more_rounds: 1, width: 1, states: 0 })
