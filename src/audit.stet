@@ -13,6 +13,7 @@ import ./branch { Limits, State, older_column }
 import ./prices { Prices, barred }
 import ./starts { Listing }
 import ./step { Feed, Step, batch, max_depth, step_of }
+import ./stint { stint_states }
 import ./wave { Layer, Wave }
 
 // How far each outlook sees. The first is the guide.
@@ -22,9 +23,6 @@ const depths = [2, 1, 3, 4]
 const checkpoint_spacing = 16
 const max_checkpoints = 4
 const max_checkpoint_size = 4096
-
-// One column can take minutes, so it pauses after this much work, which takes about 20 ms.
-pub const usual_stint = 1 << 20
 
 type Checkpoint { x: Int, layer: Layer, least: Int, floor: Int }
 
@@ -66,7 +64,7 @@ pub fn Audit.shortfall_by(self, state: State) -> Int? {
 }
 
 // Crosses one more column, or gives up, or does a stint of the work. floors[0] has to be 0.
-pub fn Audit.advance(edit self, prices: Prices, floors: [i32], stint: Int = usual_stint) {
+pub fn Audit.advance(edit self, prices: Prices, floors: [i32], stint: Int = stint_states) {
   require @x > 0, floors[0] == 0
 
   // The columns of a batch are listed side by side.

@@ -10,6 +10,7 @@ import ./area { Area, Point }
 import ./drawing { Drawing }
 import ./referee { Argument, Ground, Step }
 import ./rule { Rule }
+import ./stint { stint_conclusions }
 import ./tally { Demand, demands_of, neighbor_weight, own_weight }
 
 // That a cell has a value. It's twice the cell's number, plus one for live.
@@ -48,8 +49,7 @@ pub type Learner {
   is_seen: List<Bool>,   // Scratch space for `learn`.
   trail: List<Fact> = [],
   propagated: Int = 0,
-  unenforced: Int,  // So many of the grid's last cells have yet to be looked at.
-  stint: Int = usual_stint,
+  unenforced: Int,            // So many of the grid's last cells have yet to be looked at.
   decisions: List<Int> = [],  // Where each one is in the trail.
   agenda: Agenda,
   clauses: List<Clause> = [],
@@ -62,9 +62,6 @@ pub type Learner {
 }
 
 const conflicts_between_restarts = 64
-
-// Conclusions may run across a whole canvas, so it pauses after this many, which take about 20 ms.
-const usual_stint = 1 << 14
 
 pub fn Learner.new(rule: Rule, drawing: Drawing, area: Area) -> Learner {
   grid = area.grown(2)
@@ -103,10 +100,10 @@ pub fn Learner.new(rule: Rule, drawing: Drawing, area: Area) -> Learner {
 }
 
 // Searches until there's a verdict, or it has done about this much more work, or it pauses.
-pub fn Learner.advance(edit self, work: Int) {
+pub fn Learner.advance(edit self, work: Int, stint: Int = stint_conclusions) {
   end = @work + work
   while @verdict is :running and @work < end {
-    if @propagate() is some(conflict) {
+    if @propagate(stint) is some(conflict) {
       if @decisions.is_empty() { return @refute(conflict) }
       @learn(conflict)
     } else if @is_paused() {
@@ -186,8 +183,8 @@ fn Learner.undo(edit self, position: Int) {
 }
 
 // Draws all conclusions, or a stint of them, and returns what's in conflict if anything is.
-fn Learner.propagate(edit self) -> Reason? {
-  end = @trail.size + @stint
+fn Learner.propagate(edit self, stint: Int) -> Reason? {
+  end = @trail.size + stint
 
   // Some rules make demands even of a square in which nothing is fixed.
   while @unenforced > 0 and @trail.size < end {

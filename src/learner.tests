@@ -101,15 +101,14 @@ test "however short its stints are, a learner or a triage ends as it does with l
 ) {
   var rng = random.new(seed)
   (rule, hard) = (any_rule(edit rng), any_drawing(edit rng, 12, 6, 0.2))
-  var steady = Learner(rule, hard, hard.reach()), pausing = Learner { ..steady, stint: 1 }
+  var steady = Learner(rule, hard, hard.reach()), pausing = Learner(rule, hard, hard.reach())
   while steady.verdict is :running { steady.advance(100) }
-  while pausing.verdict is :running { pausing.advance(100) }
+  while pausing.verdict is :running { pausing.advance(100, stint: 1) }
   expect pausing.verdict == steady.verdict and pausing.trail == steady.trail
 
   drawing = softened(edit rng, hard)
   var triage = Triage(rule, drawing)
-  triage.learner.stint = 1
-  while not triage.is_finished() { triage.advance(100) }
+  while not triage.is_finished() { triage.advance(100, stint: 1) }
   whole = triaged(rule, drawing)
   expect triage.floor == whole.floor and triage.changes(drawing) == whole.changes(drawing)
 }

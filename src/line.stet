@@ -1,9 +1,10 @@
 // Finds the best picture of a drawing that fits in a strip, such as a line of lettering, and shows
 // that it's the best. It prices the strip, sends a beam along it, and audits what the beam saw.
 import ./area { Area, Point }
-import ./audit { Audit, usual_stint }
+import ./audit { Audit }
 import ./beam { Beam, Path, Width, changes_on, column_work, losses_on }
 import ./prices { Prices, unit }
+import ./stint { stint_states }
 import ./strip { Strip }
 
 // How hard to try. Each setback in the audit doubles its states, and the next beam's width.
@@ -115,8 +116,11 @@ pub fn Line.advance(edit self, work: Int) {
     } else if @stage is :auditing {
       before = @audit.work
       @audit.advance(@prices, @floors)
+
+      // The audit counts no work until it's across a column. Without this charge its long stints
+      // would seem free, and the scouts, who get as much work as the solver does, would get less.
       if @is_paused() {
-        @work += usual_stint
+        @work += stint_states
         return
       }
 

@@ -5,6 +5,7 @@
 // prices leave each square's cheapest patterns those that a good picture has, and they're found by
 // passing messages up and down the strip (it's a damped TRW-S). Bad prices only make a search
 // slower.
+import ./stint { stint_squares }
 import ./strip { CellCost, Demand, Strip }
 import ./views { Side, View, lanes, views }
 
@@ -23,9 +24,6 @@ const max_cost: i16 = 3 * ruled_out + 2 * max_price
 
 // How many columns one core passes messages through at a time.
 const block_length = 8
-
-// A round of a long strip is cut into stints of this many squares, which take about 20 ms.
-const usual_stint = 1 << 16
 
 type Price = i16 where -max_price <= it <= max_price
 type Seam = [Price; lanes]
@@ -98,7 +96,7 @@ pub fn Prices.is_settled(self) -> Bool { @rounds_left == 0 }
 
 // Passes messages to the far corner of the strip and back, or through a stint of its squares.
 // Returns the work, counted in states.
-pub fn Prices.improve(edit self, stint: Int = usual_stint) -> Int {
+pub fn Prices.improve(edit self, stint: Int = stint_squares) -> Int {
   require not @is_settled()
 
   if @rounds_left == 1 and @passed == 0 {

@@ -46,6 +46,9 @@ table shifts_in(phase: Phase) -> List<Shift> {
 
 pub fn Solver.take_turn(edit self) {
   if edit @trouble is some(found) { return found.advance(@rule, @drawing, trouble_work) }
+
+  // A stint is a long turn by itself. And if the others worked between stints, a hard column would
+  // take longer, and what they'd found by its end would depend on the length of a stint.
   if @line is some(line) and line.is_paused() { return @run_line() }
 
   @run_scouts()

@@ -45,10 +45,10 @@ pub fn Triage.changes(self, drawing: Drawing) -> List<Point>? { @learner.changes
 pub fn Triage.work(self) -> Int { @learner.work }
 
 // Searches until it's finished, or has done about this much more work, or its learner pauses.
-pub fn Triage.advance(edit self, work: Int) {
+pub fn Triage.advance(edit self, work: Int, stint: Int = stint_conclusions) {
   end = @work() + work
   while not @is_finished() and @work() < end {
-    if @learner.propagate() is some(conflict) {
+    if @learner.propagate(stint) is some(conflict) {
       if @learner.decisions.size > 1 {
         @learner.learn(conflict)
       } else {
