@@ -45,13 +45,17 @@ type Block {
   is_refined: Bool = false,
 }
 
+// A round is a pass onward through every block, and then a pass back.
+type Heading = onward | back
+
 pub type Prices {
   pub readonly strip: Strip,
   pub readonly per_cell: CellCost,  // What a live cell costs, unless it's soft.
   own_costs: Box<[OwnCosts; 4]>,    // For each kind of middle cell.
   blocks: List<Block>,
   rounds_left: Int,
-  passed: Int = 0,  // How many blocks this round has been through, there and back.
+  heading: Heading = :onward,
+  next_block: Int = 0,  // Where the pass goes on after a pause.
 }
 
 pub fn Prices.new(take strip: Strip, rounds: Int) -> Prices {
@@ -99,70 +103,71 @@ pub fn Prices.is_settled(self) -> Bool { @rounds_left == 0 }
 pub fn Prices.improve(edit self, stint: Int = stint_squares) -> Int {
   require not @is_settled()
 
-  if @rounds_left == 1 and @passed == 0 {
+  if @rounds_left == 1 and @heading is :onward and @next_block == 0 {
     for edit block in @blocks { block.is_active = true }
   }
 
   var active_columns = 0
   count = stint.ceil_div(block_length * @strip.rows)
-  if @passed < @blocks.size { active_columns += @pass_on(count) }
-  if @passed >= @blocks.size { active_columns += @pass_back(count) }
+  if @heading is :onward { active_columns += @pass(count) }
+  if @heading is :back { active_columns += @pass(count) }
   2 * @strip.rows * active_columns
 }
 
-// This and the next go through up to so many blocks, and return how many columns took part.
-fn Prices.pass_on(edit self, count: Int) -> Int {
-  (strip, rows) = (@strip, @strip.rows)
+// Takes the pass through up to so many more blocks, and returns how many columns took part. Within
+// a pass the blocks don't depend on each other, so it takes them in the same order either way.
+fn Prices.pass(edit self, count: Int) -> Int {
+  (strip, heading, is_last) = (@strip, @heading, @rounds_left == 1)
   own_costs: [OwnCosts; 4] = @own_costs
-  (first, end) = (@passed, min(@passed + count, @blocks.size))
+  (first, end) = (@next_block, min(@next_block + count, @blocks.size))
   @blocks[first..end].parallel_each((_, edit block) => {
     if not block.is_active { return }
-    block.upright.grow_to((block.length + 1) * rows, [0; lanes])
-    block.level.grow_to(block.length * (rows + 1), [0; lanes])
-    block.push_on(strip, own_costs)
+    match heading {
+      :onward => {
+        block.make_room(strip.rows)
+        block.push_on(strip, own_costs)
+      }
+      :back if is_last => block.settle(strip, own_costs)
+      :back => block.push_back(strip, own_costs)
+    }
   })
 
-  @passed += end - first
-  if end == @blocks.size {
-    for i in 1..@blocks.size {
-      if not @blocks[i - 1].is_active { continue }
-      @blocks.edit_two(i - 1, i, (edit before, edit after) => {
-        after.upright[..rows].copy_from(before.upright.last_items(rows))
-      })
-    }
-  }
-
-  active_columns_in(@blocks[first..end])
+  @next_block = end
+  if end == @blocks.size { @end_pass() }
+  @blocks[first..end].sum(block => block.length * Int(block.is_active))
 }
 
-fn Prices.pass_back(edit self, count: Int) -> Int {
-  (strip, rows, is_last) = (@strip, @strip.rows, @rounds_left == 1)
-  own_costs: [OwnCosts; 4] = @own_costs
-  first = @passed - @blocks.size
-  end = min(first + count, @blocks.size)
-  @blocks[first..end].parallel_each((_, edit block) => {
-    if not block.is_active { return }
-    if is_last { block.settle(strip, own_costs) } else { block.push_back(strip, own_costs) }
-  })
+fn Prices.end_pass(edit self) {
+  @share_seams()
+  @next_block = 0
+  match @heading {
+    :onward => @heading = :back
+    :back => {
+      (@heading, @rounds_left) = (:onward, @rounds_left - 1)
+      if @is_settled() { @set_own_costs(1) }
+    }
+  }
+}
 
-  @passed += end - first
-  if end == @blocks.size {
-    for i in 1..@blocks.size {
-      if not @blocks[i].is_active { continue }
-      @blocks.edit_two(i - 1, i, (edit before, edit after) => {
+// Has each block that took part hand the seams at its far end to the block that shares them.
+fn Prices.share_seams(edit self) {
+  (rows, heading) = (@strip.rows, @heading)
+  for i in 1..@blocks.size {
+    @blocks.edit_two(i - 1, i, (edit before, edit after) => match heading {
+      :onward => if before.is_active {
+        after.upright[..rows].copy_from(before.upright[before.length * rows..])
+      }
+      :back => if after.is_active {
         before.upright[before.length * rows..].copy_from(after.upright[..rows])
-      })
-    }
-
-    (@rounds_left, @passed) = (@rounds_left - 1, 0)
-    if is_last { @set_own_costs(1) }
+      }
+    })
   }
-
-  active_columns_in(@blocks[first..end])
 }
 
-fn active_columns_in(blocks: [Block]) -> Int {
-  blocks.sum(block => block.length * Int(block.is_active))
+// A block has no prices until its first pass, so that setting up a long strip is quick.
+fn Block.make_room(edit self, rows: Int) {
+  @upright.grow_to((@length + 1) * rows, [0; lanes])
+  @level.grow_to(@length * (rows + 1), [0; lanes])
 }
 
 // Where the cells are so crowded that few patterns can really be used, the prices take far longer
