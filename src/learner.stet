@@ -16,7 +16,10 @@ import ./tally { Demand, demands_of, neighbor_weight, own_weight }
 // That a cell has a value. It's twice the cell's number, plus one for live.
 type Fact = i32
 
+inline fn fact_that(cell: Int, is_live: Bool) -> Fact { i32(2 * cell + Int(is_live)) }
 inline fn cell_of(fact: Fact) -> Int { fact >> 1 }
+inline fn says_live(fact: Fact) -> Bool { fact & 1 == 1 }
+inline fn opposite(fact: Fact) -> Fact { fact ^ 1 }
 
 // Why a fact holds, or what a conflict is with.
 type Reason = given | square(i32) | clause(i32)
@@ -90,8 +93,8 @@ pub fn Learner.new(rule: Rule, drawing: Drawing, area: Area) -> Learner {
       learner.was_live[cell] = drawing.at(x, y) is :soft
       match drawing.at(x, y) {
         :open | :soft => learner.agenda.add(cell)
-        :live => learner.assume(i32(2 * cell + 1), :given)
-        :empty => learner.assume(i32(2 * cell), :given)
+        :live => learner.assume(fact_that(cell, is_live: true), :given)
+        :empty => learner.assume(fact_that(cell, is_live: false), :given)
       }
     }
   }
@@ -128,28 +131,29 @@ pub fn Learner.changes(self, drawing: Drawing) -> List<Point>? {
 
   @trail.filter_map(fact => {
     point = @point_of(cell_of(fact))
-    is_changed = (fact & 1 == 1) != drawing.at(point.x, point.y).is_drawn_live()
+    is_changed = says_live(fact) != drawing.at(point.x, point.y).is_drawn_live()
     if is_changed and @grid.has(point.x, point.y) { some(point) } else { none }
   })
 }
 
-inline fn Learner.is_open(self, cell: Int) -> Bool { not (@holds[2 * cell] | @holds[2 * cell + 1]) }
-
-inline fn Learner.fact_about(self, cell: Int) -> Fact { i32(2 * cell + Int(@holds[2 * cell + 1])) }
+inline fn Learner.is_live(self, cell: Int) -> Bool { @holds[fact_that(cell, is_live: true)] }
+inline fn Learner.is_empty(self, cell: Int) -> Bool { @holds[fact_that(cell, is_live: false)] }
+inline fn Learner.is_open(self, cell: Int) -> Bool { not (@is_empty(cell) | @is_live(cell)) }
+inline fn Learner.fact_about(self, cell: Int) -> Fact { fact_that(cell, @is_live(cell)) }
 
 fn Learner.decide(edit self) {
   while @agenda.pop() is some(cell) {
     @work += 1
     if not @is_open(cell) { continue }
     @decisions.push(@trail.size)
-    return @assume(i32(2 * cell + Int(@was_live[cell])), :given)
+    return @assume(fact_that(cell, @was_live[cell]), :given)
   }
 
   @verdict = :possible
 }
 
 fn Learner.assume(edit self, fact: Fact, reason: Reason) {
-  (cell, is_live) = (cell_of(fact), fact & 1 == 1)
+  (cell, is_live) = (cell_of(fact), says_live(fact))
   @holds[fact] = true
   edit cause = @causes[cell]
   (cause.reason, cause.level, cause.position) = (reason, i32(@decisions.size), i32(@trail.size))
@@ -157,7 +161,7 @@ fn Learner.assume(edit self, fact: Fact, reason: Reason) {
   @tallies[cell] += own_weight(is_live)
   for i in 1..9 { @tallies[cell + @square[i]] += neighbor_weight(is_live) }
   if @decisions.is_empty() and reason is not :given {
-    @notes.push(:learned(cell, @argument([fact ^ 1], @premises(reason, cell), reason)))
+    @notes.push(:learned(cell, @argument([opposite(fact)], @premises(reason, cell), reason)))
   }
 }
 
@@ -172,7 +176,7 @@ fn Learner.go_back(edit self, level: Int) {
 fn Learner.undo(edit self, position: Int) {
   @propagated = position
   for fact in @trail[@propagated..] {
-    (cell, is_live) = (cell_of(fact), fact & 1 == 1)
+    (cell, is_live) = (cell_of(fact), says_live(fact))
     (@holds[fact], @was_live[cell]) = (false, is_live)
     @tallies[cell] -= own_weight(is_live)
     for i in 1..9 { @tallies[cell + @square[i]] -= neighbor_weight(is_live) }
@@ -218,7 +222,7 @@ inline fn Learner.enforce(edit self, middle: Int) -> Bool {
   for i in first..end {
     cell = middle + @square[i]
     if @is_open(cell) {
-      @assume(i32(2 * cell + Int(demand is :own_live | :all_live)), :square(i32(middle)))
+      @assume(fact_that(cell, demand is :own_live | :all_live), :square(i32(middle)))
     }
   }
 
@@ -232,14 +236,14 @@ fn Learner.visit_watches(edit self, fact: Fact) -> i32? {
   while at < @watches[fact].size {
     watch = @watches[fact][at]
     at += 1
-    if @holds[watch.other ^ 1] { continue }
+    if @holds[opposite(watch.other)] { continue }
 
     Clause { first, size, .. } = @clauses[watch.clause]
     edit facts = @facts[first..first + size]
     if facts[0] == fact { facts.swap(0, 1) }
     other = facts[0]
     @watches[fact][at - 1].other = other
-    if @holds[other ^ 1] { continue }
+    if @holds[opposite(other)] { continue }
 
     if facts[2..].find_where(candidate => not @holds[candidate]) is some(i) {
       facts.swap(1, i + 2)
@@ -249,7 +253,7 @@ fn Learner.visit_watches(edit self, fact: Fact) -> i32? {
     } else if @holds[other] {
       return watch.clause
     } else {
-      @assume(other ^ 1, :clause(watch.clause))
+      @assume(opposite(other), :clause(watch.clause))
     }
   }
 
@@ -283,7 +287,7 @@ fn Learner.needed_in(self, middle: Int, forced: Int?) -> [u8; 9] {
   var weights = [u8(0); 9], tally: u8 = 0
   for i in 0..9 {
     cell = middle + @square[i]
-    is_live = @holds[2 * cell + 1] != (cell == forced)
+    is_live = @is_live(cell) != (cell == forced)
     weight = if i == 0 { own_weight(is_live) } else { neighbor_weight(is_live) }
     if not @is_open(cell) and @causes[cell].position < before { weights[i] = weight }
     tally += if cell == forced { weight } else { weights[i] }
@@ -339,7 +343,7 @@ fn Learner.ground_of(self, reason: Reason) -> Ground {
 
 inline fn Learner.spelled(self, fact: Fact) -> referee.Fact {
   Point { x, y } = @point_of(cell_of(fact))
-  referee.Fact { x, y, is_live: fact & 1 == 1 }
+  referee.Fact { x, y, is_live: says_live(fact) }
 }
 
 inline fn Learner.cell_at(self, x: Int, y: Int) -> Int {
@@ -408,7 +412,7 @@ fn Learner.keep(edit self, take facts: List<Fact>) {
   @go_back(if facts.size > 1 { @causes[cell_of(facts[1])].level } else { 0 })
   @add_clause(facts, levels, @next_lemma)
   @next_lemma += 1
-  @assume(facts[0] ^ 1, :clause(i32(@clauses.size - 1)))
+  @assume(opposite(facts[0]), :clause(i32(@clauses.size - 1)))
 }
 
 fn Learner.add_clause(edit self, facts: [Fact], levels: Int, lemma: Int) {

@@ -24,7 +24,9 @@ pub fn Triage.new(rule: Rule, drawing: Drawing) -> Triage {
   var waiting = List<Fact>()
   for y, row in drawing.rows {
     for x, cell in row {
-      if cell is :soft { waiting.push(i32(2 * learner.cell_at(x, y) + 1)) }
+      if cell is :soft {
+        waiting.push(fact_that(learner.cell_at(x, y), is_live: true))
+      }
     }
   }
 
@@ -78,7 +80,7 @@ fn Triage.grant(edit self, wish: Fact) {
   if @learner.is_open(cell_of(wish)) {
     @learner.assume(wish, :given)
   } else if not @learner.holds[wish] {
-    @trade(@learner.wishes_behind([wish ^ 1]) + [wish])
+    @trade(@learner.wishes_behind([opposite(wish)]) + [wish])
   }
 }
 
@@ -110,9 +112,9 @@ fn Triage.trade(edit self, clash: [Fact]) {
   var wishes = @withdraw(clash)
   while wishes.pop_front() is some(one) and wishes.pop_front() is some(other) {
     (both, either) = (@new_fact(), @new_fact())
-    @learner.forbid([both, one ^ 1])
-    @learner.forbid([both, other ^ 1])
-    @learner.forbid([either, one ^ 1, other ^ 1])
+    @learner.forbid([both, opposite(one)])
+    @learner.forbid([both, opposite(other)])
+    @learner.forbid([either, opposite(one), opposite(other)])
     wishes.push_back(both)
     @waiting.push(either)
   }
@@ -149,7 +151,7 @@ fn Triage.new_fact(edit self) -> Fact {
   learner.watches.grow_to(2 * cells, [])
   learner.agenda.grow_to(cells)
   learner.agenda.add(cell)
-  i32(2 * cell + 1)
+  fact_that(cell, is_live: true)
 }
 
 // Adds a clause that's never forgotten.
