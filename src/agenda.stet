@@ -1,18 +1,22 @@
 // The order in which a learner decides cells: first those that were most often in recent conflicts.
 // It's a binary heap that knows where each cell is.
+import ./lists { grow }
 
 const absent: i32 = -1
 
-pub type Agenda { heap: List<i32> = [], places: List<i32>, scores: List<F64>, reward: F64 = 1.0 }
-
-pub fn Agenda.new(cells: Size) -> Agenda {
-  Agenda { places: List.filled(cells, absent), scores: List.filled(cells, 0.0) }
+pub type Agenda {
+  heap: List<i32> = [],
+  places: List<i32> = [],
+  scores: List<F64> = [],
+  reward: F64 = 1.0,
 }
 
-// Makes room for more cells.
+pub fn Agenda.new() -> Agenda { Agenda {} }
+
+// Makes room for this many cells.
 pub fn Agenda.grow_to(edit self, cells: Size) {
-  @places.grow_to(cells, absent)
-  @scores.grow_to(cells, 0.0)
+  grow(edit @places, cells, absent)
+  grow(edit @scores, cells, 0.0)
 }
 
 pub fn Agenda.add(edit self, cell: Int) {

@@ -1,5 +1,6 @@
 test "it gives each cell once, the most promoted first" (promoted: List<u8>) {
-  var agenda = Agenda(16), counts = [0; 16]
+  var agenda = Agenda(), counts = [0; 16]
+  agenda.grow_to(16)
   for cell in 0..32 { agenda.add(cell % 16) }
   for cell in promoted {
     agenda.promote(cell % 16)
@@ -13,7 +14,8 @@ test "it gives each cell once, the most promoted first" (promoted: List<u8>) {
 }
 
 test "a late promotion outweighs early ones, however long it has run" {
-  var agenda = Agenda(2)
+  var agenda = Agenda()
+  agenda.grow_to(2)
   for cell in 0..2 { agenda.add(cell) }
   for _ in 0..20_000 {
     agenda.promote(0)

@@ -8,6 +8,7 @@ part triage
 import ./agenda { Agenda }
 import ./area { Area, Point }
 import ./drawing { Drawing }
+import ./lists { grow }
 import ./referee { Argument, Ground, Step }
 import ./rule { Rule }
 import ./stint { stint_conclusions }
@@ -44,20 +45,22 @@ pub type Learner {
   grid: Area,        // The area and two rings around it. Its cells are numbered in reading order.
   square: [Int; 9],  // How far each cell of a square is from its middle.
   demands: [Demand; 256],
-  is_checked: List<Bool>,
-  tallies: List<u8>,
-  holds: List<Bool>,  // For each fact.
-  causes: List<Cause>,
-  was_live: List<Bool>,  // The value that each cell last had, which is tried first.
-  is_seen: List<Bool>,   // Scratch space for `learn`.
+  next_cell: Int,  // The number for the next cell that's added below the grid.
+  // `make_room` sizes these, from here to `watches`. Most have an item for each cell.
+  is_checked: List<Bool> = [],
+  tallies: List<u8> = [],
+  causes: List<Cause> = [],
+  was_live: List<Bool> = [],  // The value that each cell last had, which is tried first.
+  is_seen: List<Bool> = [],   // Scratch space for `learn`.
+  agenda: Agenda = Agenda(),
+  holds: List<Bool> = [],  // This and the next have an item for each fact.
+  watches: List<List<Watch>> = [],
   trail: List<Fact> = [],
   propagated: Int = 0,
   unenforced: Int,            // So many of the grid's last cells have yet to be looked at.
   decisions: List<Int> = [],  // Where each one is in the trail.
-  agenda: Agenda,
   clauses: List<Clause> = [],
   facts: List<Fact> = [],  // Those of all the clauses.
-  watches: List<List<Watch>>,
   conflicts: Int = 0,
   max_clauses: Int = 2000,
   next_lemma: Int,
@@ -73,19 +76,13 @@ pub fn Learner.new(rule: Rule, drawing: Drawing, area: Area) -> Learner {
     grid,
     square: [0, -width - 1, -width, 1 - width, -1, 1, width - 1, width, width + 1],
     demands: demands_of(rule),
-    is_checked: List.filled(cells, false),
-    tallies: List.filled(cells, 0),
-    holds: List.filled(2 * cells, false),
-    causes: List.filled(cells, Cause {}),
-    was_live: List.filled(cells, false),
-    is_seen: List.filled(cells, false),
-    agenda: Agenda(cells),
-    watches: List.filled(2 * cells, []),
+    next_cell: cells,
     unenforced: cells,
     work: cells,
     next_lemma: cells,
   }
 
+  learner.make_room(cells)
   for y in area.top - 1..=area.bottom {
     for x in area.left - 1..=area.right {
       cell = learner.cell_at(x, y)
@@ -100,6 +97,29 @@ pub fn Learner.new(rule: Rule, drawing: Drawing, area: Area) -> Learner {
   }
 
   learner
+}
+
+fn Learner.make_room(edit self, cells: Size) {
+  grow(edit @is_checked, cells, false)
+  grow(edit @tallies, cells, 0)
+  grow(edit @causes, cells, Cause {})
+  grow(edit @was_live, cells, false)
+  grow(edit @is_seen, cells, false)
+  @agenda.grow_to(cells)
+  grow(edit @holds, 2 * cells, false)
+  grow(edit @watches, 2 * cells, [])
+}
+
+// Returns a fact that only clauses can tie to the others. It's about a new cell below the grid,
+// where nothing has to hold still.
+fn Learner.new_fact(edit self) -> Fact {
+  cell = @next_cell
+  @next_cell += 1
+
+  // Assuming it changes the tallies of its whole square.
+  @make_room(cell + @square[8] + 1)
+  @agenda.add(cell)
+  fact_that(cell, is_live: true)
 }
 
 // Searches until there's a verdict, or it has done about this much more work, or it pauses.
@@ -413,6 +433,13 @@ fn Learner.keep(edit self, take facts: List<Fact>) {
   @add_clause(facts, levels, @next_lemma)
   @next_lemma += 1
   @assume(opposite(facts[0]), :clause(i32(@clauses.size - 1)))
+}
+
+// Adds a clause that's never forgotten.
+fn Learner.forbid(edit self, facts: [Fact]) {
+  @add_clause(facts, levels: 0, lemma: @next_lemma)
+  @next_lemma += 1
+  @max_clauses += 2
 }
 
 fn Learner.add_clause(edit self, facts: [Fact], levels: Int, lemma: Int) {

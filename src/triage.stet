@@ -16,7 +16,6 @@ pub type Triage {
   learner: Learner,  // The wishes, all together, are its first decision.
   waiting: List<Fact>,
   granted: List<Grant> = [],
-  next_cell: Int,  // The number for the next fact that isn't about a real cell.
 }
 
 pub fn Triage.new(rule: Rule, drawing: Drawing) -> Triage {
@@ -36,7 +35,7 @@ pub fn Triage.new(rule: Rule, drawing: Drawing) -> Triage {
     waiting.sort_by_int(wish => learner.point_of(cell_of(wish)).x)
   }
 
-  Triage { waiting, next_cell: learner.tallies.size, learner }
+  Triage { waiting, learner }
 }
 
 pub fn Triage.is_finished(self) -> Bool { @is_impossible or @learner.verdict is :possible }
@@ -111,7 +110,7 @@ fn Triage.trade(edit self, clash: [Fact]) {
   @floor += 1
   var wishes = @withdraw(clash)
   while wishes.pop_front() is some(one) and wishes.pop_front() is some(other) {
-    (both, either) = (@new_fact(), @new_fact())
+    (both, either) = (@learner.new_fact(), @learner.new_fact())
     @learner.forbid([both, opposite(one)])
     @learner.forbid([both, opposite(other)])
     @learner.forbid([either, opposite(one), opposite(other)])
@@ -134,29 +133,4 @@ fn Triage.withdraw(edit self, clash: [Fact]) -> Deque<Fact> {
   points = clash.map(wish => @learner.point_of(cell_of(wish)))
   @at_risk.extend(points.filter(point => @learner.grid.has(point.x, point.y)))
   withdrawn
-}
-
-// The new fact is about a cell below the grid, where nothing has to hold still.
-fn Triage.new_fact(edit self) -> Fact {
-  cell = @next_cell
-  @next_cell += 1
-  edit learner = @learner
-  cells = cell + learner.square[8] + 1
-  learner.is_checked.grow_to(cells, false)
-  learner.tallies.grow_to(cells, 0)
-  learner.holds.grow_to(2 * cells, false)
-  learner.causes.grow_to(cells, Cause {})
-  learner.was_live.grow_to(cells, false)
-  learner.is_seen.grow_to(cells, false)
-  learner.watches.grow_to(2 * cells, [])
-  learner.agenda.grow_to(cells)
-  learner.agenda.add(cell)
-  fact_that(cell, is_live: true)
-}
-
-// Adds a clause that's never forgotten.
-fn Learner.forbid(edit self, facts: [Fact]) {
-  @add_clause(facts, levels: 0, lemma: @next_lemma)
-  @next_lemma += 1
-  @max_clauses += 2
 }
