@@ -60,6 +60,15 @@ pub fn Picture.changes(self, drawing: Drawing) -> List<Point> {
   points
 }
 
+// Cells are given up on the drawing's canvas and added on the picture's, so one count gives both
+// only if those are the same.
+pub fn Picture.score(self, drawing: Drawing) -> Score {
+  require @canvas == drawing.canvas()
+  claim result == terms.score(drawing, self)
+
+  @score_in(drawing, @canvas)
+}
+
 pub fn Picture.score_in(self, drawing: Drawing, window: Area) -> Score {
   claim result.given_up == losses_within(drawing, self, window)
   claim result.added == additions_within(drawing, self, window)
@@ -76,11 +85,14 @@ fn Picture.score_in_row(self, drawing: Drawing, y: Int, left: Int, right: Int) -
   claim result.given_up == losses_along(drawing, self, y, left, right)
   claim result.added == additions_along(drawing, self, y, left, right)
 
+  // Only the drawing's own rows have soft cells. Most of a wide margin is empty, so it's much
+  // quicker not to look those cells up.
+  may_have_soft = 0 <= y < drawing.rows.size
   var given_up = 0, added = 0
   for x in left..right {
     if @is_live(x, y) {
       added += Int(not drawing.at(x, y).is_drawn_live())
-    } else if 0 <= y < drawing.rows.size {
+    } else if may_have_soft {
       given_up += Int(drawing.at(x, y) is :soft)
     }
   }

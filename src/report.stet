@@ -15,7 +15,7 @@ pub fn Report.of(outcome: Outcome, drawing: Drawing) -> Report {
   match outcome {
     :minimal(found) => Report {
       picture: draw_picture(found, drawing),
-      verdict: "minimal: it holds still with {describe_changes(found, drawing)}",
+      verdict: "minimal: it holds still with {describe_score(found.score(drawing), drawing)}",
       exit_code: 0,
     }
     :impossible(trouble) => Report {
@@ -29,11 +29,14 @@ pub fn Report.of(outcome: Outcome, drawing: Drawing) -> Report {
       verdict: "impossible: under a rule with B0, the empty space outside the margin comes alive",
       exit_code: 1,
     }
-    :stopped_with(found, floor) => Report {
-      picture: draw_picture(found, drawing),
-      verdict: "stopped early: it holds still with {describe_changes(found, drawing)}, but fewer may "
-        + doubt(found, drawing, floor),
-      exit_code: 3,
+    :stopped_with(found, floor) => {
+      score = found.score(drawing)
+      Report {
+        picture: draw_picture(found, drawing),
+        verdict: "stopped early: it holds still with {describe_score(score, drawing)}, but fewer may "
+          + doubt(score, drawing, floor),
+        exit_code: 3,
+      }
     }
     :stopped_at(trouble) => Report {
       picture: draw_trouble(trouble, drawing),
@@ -43,19 +46,15 @@ pub fn Report.of(outcome: Outcome, drawing: Drawing) -> Report {
   }
 }
 
-fn describe_changes(found: Picture, drawing: Drawing) -> Text {
-  added = "{found.score_in(drawing, found.canvas).added.with_noun("cell", "cells")} added"
+fn describe_score(score: Score, drawing: Drawing) -> Text {
+  added = "{score.added.with_noun("cell", "cells")} added"
   if not drawing.has_soft() { return added }
-  "{given_up(found, drawing).with_noun("cell", "cells")} given up and {added}"
+  "{score.given_up.with_noun("cell", "cells")} given up and {added}"
 }
 
-fn given_up(found: Picture, drawing: Drawing) -> Int {
-  found.score_in(drawing, drawing.canvas()).given_up
-}
-
-fn doubt(found: Picture, drawing: Drawing, floor: Score) -> Text {
+fn doubt(score: Score, drawing: Drawing, floor: Score) -> Text {
   if drawing.has_soft() {
-    return if given_up(found, drawing) == floor.given_up { "be added" } else { "be given up" }
+    return if score.given_up == floor.given_up { "be added" } else { "be given up" }
   }
 
   if floor.added > 0 { "do (it takes at least {floor.added.with_commas()})" } else { "do" }

@@ -273,7 +273,7 @@ pub fn Solver.outcome(self) -> Outcome {
 
   found = @best.picture
   if not found.finishes(@drawing, @rule) { panic("the best picture failed its check") }
-  score = found.score_in(@drawing, found.canvas)
+  score = found.score(@drawing)
   if score != @best.score { panic("the best picture's changes were miscounted") }
   if score < @floor { panic("the best picture scores less than the floor") }
   if score == @floor { :minimal(found) } else { :stopped_with(found, @floor) }
