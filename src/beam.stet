@@ -1,7 +1,8 @@
 // A search along a strip that keeps only the most promising partial pictures at each column. With a
 // width of a thousand or so it nearly always finds the best picture, but it can't show that.
 import ./area { Point }
-import ./branch { Limits, State, each_lane, older_column }
+import ./bits { each_bit }
+import ./branch { Limits, State, older_column }
 import ./prices { Prices, barred, unit }
 import ./step { Feed, Step, max_depth, step_of }
 import ./strip { Strip }
@@ -185,7 +186,7 @@ pub fn changes_on(path: [State], strip: Strip) -> List<Point> {
   var points = List<Point>()
   for x, state in path {
     changed = (state.key ^ strip.soft_in(x)) & ~strip.live_in(x) & older_column
-    each_lane(changed, bit => points.push(strip.point_of(x, bit / 2)))
+    each_bit(changed, bit => points.push(strip.point_of(x, bit / 2)))
   }
 
   points

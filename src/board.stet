@@ -1,11 +1,12 @@
 // A partly decided grid, in row bitmasks. It propagates forced values, and can undo them.
 //
-// The grid is cut into upright strips, so that a row of a strip is one word and the rows around it
-// are the words beside it. A strip owns the columns in its low 62 bits, and its top two bits mirror
-// the next strip's first two. So every cell has all of its neighbors in view in one strip.
+// The grid is cut into upright *swaths*, so that a row of a swath is one word and the rows around
+// it are the words beside it. A swath owns the columns in its low 62 bits, and its top two bits
+// mirror the next swath's first two. So every cell has all of its neighbors in view in one swath.
 part proofs/board
 
 import ./area { Area, Point }
+import ./bits { each_bit }
 import ./drawing { Cell, Drawing }
 import ./picture { Picture }
 import ./rule { Rule }
@@ -13,14 +14,14 @@ import ./score { Score }
 import ./slices { Masks, Options, Rows, fits }
 import ./terms { drawn_at, is_candidate, live_at }
 
-pub const strip_width = 62
-pub const owned_bits: u64 = (1 << strip_width) - 1
+pub const swath_width = 62
+pub const owned_bits: u64 = (1 << swath_width) - 1
 
 // How many rows are examined side by side.
-const lanes = 4
+const rows_at_once = 4
 
-// The empty words before the first strip, and after the last, that let a pass overhang the grid.
-const padding = lanes
+// The empty words before the first swath, and after the last, that let a pass overhang the grid.
+const padding = rows_at_once
 
 // Some cells of one word that were unknown.
 data Change { word: Size, to_live: u64, to_empty: u64 }
@@ -57,8 +58,8 @@ pub fn Board.new(
   claim is_laid_from(0, result, cell_at)
 
   area = inner.grown(1)
-  strips = area.width().ceil_div(strip_width)
-  size = strips * area.height() + 2 * padding
+  swaths = area.width().ceil_div(swath_width)
+  size = swaths * area.height() + 2 * padding
   zeros = List.filled(size, u64(0))
   var board = Board {
     rule,
@@ -87,7 +88,7 @@ pub fn Board.new(
         :empty => {}
       }
 
-      if 1 <= bit <= strip_width and inner.has(x, y) and is_checked(x, y) { checked |= cell }
+      if 1 <= bit <= swath_width and inner.has(x, y) and is_checked(x, y) { checked |= cell }
     }
 
     (board.live[word], board.unknown[word], board.checked[word]) = (live, unknown, checked)
@@ -112,15 +113,15 @@ pub fn Board.of(rule: Rule, drawing: Drawing, inner: Area) -> Board {
   Board(rule, inner, (x, y) => drawing.at(x, y), (_, _) => true)
 }
 
-// The words that hold cells are first_word..end_word. On a board with one strip, they're its rows.
+// The words that hold cells are first_word..end_word. On a board with one swath, they're its rows.
 pub const first_word = padding
 pub fn Board.end_word(self) -> Int { @live.size - padding }
 
 pub fn Board.has_soft(self) -> Bool { @soft.any(cells => cells != 0) }
 
 pub fn Board.point_of(self, word: Int, bit: Int) -> Point {
-  (strip, row) = ((word - padding) / @area.height(), (word - padding) % @area.height())
-  Point { x: @area.left + strip * strip_width + bit, y: @area.top + row }
+  (swath, row) = ((word - padding) / @area.height(), (word - padding) % @area.height())
+  Point { x: @area.left + swath * swath_width + bit, y: @area.top + row }
 }
 
 pub inline fn rows_at(words: [u64], word: Int) -> Rows {
@@ -165,26 +166,26 @@ pub simd fn Board.settle(edit self) -> Bool {
   true
 }
 
-// Examines as many rows as there are lanes, from the one above this word, and decides what they
-// force in those rows and the two that border them.
+// Examines several rows at once, from the one above this word, and decides what they force in those
+// rows and the two that border them.
 inline fn Board.examine(edit self, word: Size) -> Bool {
   claim every truth: List<u64> {
     if (old self).allows(truth) { result and @allows(truth) }
   }
 
   @passes += 1
-  for k in 0..lanes - 2 { @is_pending[word + k] = false }
+  for k in 0..rows_at_once - 2 { @is_pending[word + k] = false }
 
   top = word - 2
-  live = @live[top..top + lanes + 2]
-  unknown = @unknown[top..top + lanes + 2]
-  checked = @checked[top + 1..top + lanes + 1]
+  live = @live[top..top + rows_at_once + 2]
+  unknown = @unknown[top..top + rows_at_once + 2]
+  checked = @checked[top + 1..top + rows_at_once + 1]
 
   // For each row: the cells that are forced in it, and those that it forces above and below.
-  var own_live = [u64(0); lanes], near_live = [u64(0); lanes]
-  var own_empty = [u64(0); lanes], near_empty = [u64(0); lanes]
-  var stuck = [u64(0); lanes]
-  for k in 0..lanes {
+  var own_live = [u64(0); rows_at_once], near_live = [u64(0); rows_at_once]
+  var own_empty = [u64(0); rows_at_once], near_empty = [u64(0); rows_at_once]
+  var stuck = [u64(0); rows_at_once]
+  for k in 0..rows_at_once {
     invariant every truth: List<u64> {
       every j in 0..k {
         if @allows(truth) {
@@ -215,8 +216,8 @@ inline fn Board.examine(edit self, word: Size) -> Bool {
     }
   }
 
-  var to_live = [u64(0); lanes + 2], to_empty = [u64(0); lanes + 2]
-  for k in 0..lanes {
+  var to_live = [u64(0); rows_at_once + 2], to_empty = [u64(0); rows_at_once + 2]
+  for k in 0..rows_at_once {
     if stuck[k] != 0 { return @conflict(top + 1 + k, stuck[k]) }
     to_live[k] |= near_live[k]
     to_live[k + 1] |= own_live[k]
@@ -228,10 +229,10 @@ inline fn Board.examine(edit self, word: Size) -> Bool {
 
   // A cell that's forced both ways is made live. The cell that needed it empty is then examined
   // again, and is the contradiction.
-  for k in 0..lanes + 2 {
+  for k in 0..rows_at_once + 2 {
     invariant every truth: List<u64> {
       if (old self).allows(truth) {
-        @allows(truth) and every j in 0..lanes + 2 {
+        @allows(truth) and every j in 0..rows_at_once + 2 {
           agrees(truth[top + j], to_live[j], to_empty[j], @unknown[top + j])
         }
       }
@@ -259,7 +260,7 @@ fn Board.conflict(edit self, word: Int, cells: u64) -> Bool {
   false
 }
 
-// Decides unknown cells of one word, along with their mirrors in the strips on either side.
+// Decides unknown cells of one word, along with their mirrors in the swaths on either side.
 inline fn Board.assign(edit self, word: Size, to_live: u64, to_empty: u64) {
   claim every truth: List<u64> {
     if (old self).allows(truth) and is_right_for(truth, word, to_live, to_empty) { @allows(truth) }
@@ -278,12 +279,12 @@ inline fn Board.assign(edit self, word: Size, to_live: u64, to_empty: u64) {
   @write(word, to_live, to_empty)
 
   (cells, height) = (to_live | to_empty, @area.height())
-  if word + height < @end_word() and cells >> strip_width != 0 {
-    @write(word + height, to_live >> strip_width, to_empty >> strip_width)
+  if word + height < @end_word() and cells >> swath_width != 0 {
+    @write(word + height, to_live >> swath_width, to_empty >> swath_width)
   }
 
-  if word - height >= first_word and cells <<% strip_width != 0 {
-    @write(word - height, to_live <<% strip_width, to_empty <<% strip_width)
+  if word - height >= first_word and cells <<% swath_width != 0 {
+    @write(word - height, to_live <<% swath_width, to_empty <<% swath_width)
   }
 }
 
@@ -343,14 +344,6 @@ pub fn Board.changes(self) -> List<Point> {
   points
 }
 
-pub inline fn each_bit(cells: u64, visit: fn(Int)) {
-  var remaining = cells
-  while remaining != 0 {
-    visit(remaining.trailing_zeros())
-    remaining &= remaining - 1
-  }
-}
-
 // The words are a solution that the board's decided cells still allow.
 pub spec fn Board.allows(self, truth: [u64]) -> Bool {
   truth.size == @live.size
@@ -373,7 +366,7 @@ spec fn is_solution(masks: Masks, checked: [u64], height: Int, truth: [u64]) -> 
 spec fn is_mirrored(truth: [u64], height: Int) -> Bool {
   opaque
   height >= 0 and every word in padding..truth.size - padding - height {
-    truth[word] >> strip_width == truth[word + height] & 3
+    truth[word] >> swath_width == truth[word + height] & 3
   }
 }
 
@@ -394,7 +387,7 @@ pub spec fn spells(area: Area, picture: Picture, truth: [u64]) -> Bool {
 }
 
 spec fn words_for(area: Area) -> Int {
-  (area.right - area.left).ceil_div(strip_width) * (area.bottom - area.top) + 2 * padding
+  (area.right - area.left).ceil_div(swath_width) * (area.bottom - area.top) + 2 * padding
 }
 
 spec fn is_cell(area: Area, word: Int, bit: Int) -> Bool {
@@ -402,7 +395,7 @@ spec fn is_cell(area: Area, word: Int, bit: Int) -> Bool {
 }
 
 spec fn x_of(area: Area, word: Int) -> Int {
-  area.left + (word - padding) / max(area.bottom - area.top, 1) * strip_width
+  area.left + (word - padding) / max(area.bottom - area.top, 1) * swath_width
 }
 
 spec fn y_of(area: Area, word: Int) -> Int {

@@ -80,11 +80,14 @@ test "propagation forces what the plain version does, and undoing takes it back"
     expect Set.of(board.changes()).size == board.score.added
     expect board.changes().all(point => model.at(point.x, point.y) is :live)
 
-    // Most decisions are near the seam between two strips.
+    // Most decisions are near the border between two swaths.
     word = rng.between(first_word, board.end_word() - 1)
-    near_seam = board.unknown[word] & 0xf000_0000_0000_000f
+    near_border = board.unknown[word] & 0xf000_0000_0000_000f
     var bits = List<Int>()
-    each_bit(if near_seam != 0 { near_seam } else { board.unknown[word] }, bit => bits.push(bit))
+    each_bit(
+      if near_border != 0 { near_border } else { board.unknown[word] },
+      bit => bits.push(bit),
+    )
     bit = rng.choice(bits) else continue
 
     (point, is_live, mark) = (board.point_of(word, bit), rng.chance(0.7), board.mark())

@@ -5,6 +5,7 @@
 // notes where one more flip would still be cheap enough. Those flips are later lanes' work, so
 // every lane ends in a column, and no column is found twice.
 import masks
+import ./bits { each_bit }
 import ./prices { Square, barred }
 import ./step { Outlook, Step }
 import ./strip { RowCount, max_rows }
@@ -85,7 +86,7 @@ pub inline fn extend<n>(
     var branches = [u64(0); max_rows]
     total = descend(onward, rows, step.top, tasks, total, budget, edit windows, edit branches)
     for y in 0..rows {
-      each_lane(branches[y] & in_use, k => pending.push(tasks[k] | (u64(1) << y)))
+      each_bit(branches[y] & in_use, k => pending.push(tasks[k] | (u64(1) << y)))
     }
 
     var own = outlook(step.outlooks[0][..rows], windows)
@@ -98,7 +99,7 @@ pub inline fn extend<n>(
     }
 
     joined = join_windows(windows, rows)
-    each_lane(kept, k => {
+    each_bit(kept, k => {
       emit(joined[k], Int(costs[k]) + own[k], Int(costs[k]) + total[k], Int(tasks[k] >> 32))
     })
 
@@ -235,12 +236,4 @@ inline fn weigh(squares: [Square], top: u8, windows: Windows, edit onward: Onwar
   var cheapest = [u8(0); lanes]
   for k in 0..lanes { cheapest[k] = min(onward[0][top][k], onward[0][top + 4][k]) }
   cheapest
-}
-
-pub inline fn each_lane(mask: u64, visit: fn(masks.Lane64)) {
-  var remaining = mask
-  while remaining != 0 {
-    visit(remaining.trailing_zeros())
-    remaining &= remaining - 1
-  }
 }

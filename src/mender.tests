@@ -21,7 +21,7 @@ test "once it has a picture, that stays finished and never gets worse" (seed: u6
 }
 
 // The dots are too far apart to share any cells, and each needs three.
-test "it finishes a drawing that's several strips wide" {
+test "it finishes a drawing that's several swaths wide" {
   drawing = Drawing.parse(("#       ".repeat(20) + "\n".repeat(8)).repeat(3), 2)
   var mender = Mender(drawing), best = Best(drawing)
   mender.advance(life, drawing, edit best, 200_000)

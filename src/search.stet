@@ -5,7 +5,7 @@
 // can help, so the search branches there. Open space that's far from trouble costs it nothing.
 import cpu/simd512
 import ./area { Point }
-import ./board { Board, Mark, first_word, rows_at, strip_width }
+import ./board { Board, Mark, first_word, rows_at, swath_width }
 import ./rule { Rule }
 import ./score { Score }
 import ./slices { Rows }
@@ -146,8 +146,8 @@ simd fn Search.survey(edit self) -> Survey {
         survey = :branch(first_place(if soft != 0 { soft } else { unknown }, word, left))
       }
 
-      // A mirror could also be claimed in the strip that owns it, so leave those squares out.
-      if left + 3 > strip_width or unknown & square_at(@claimed, word, left) != 0 { continue }
+      // A mirror could also be claimed in the swath that owns it, so leave those squares out.
+      if left + 3 > swath_width or unknown & square_at(@claimed, word, left) != 0 { continue }
       for row in 0..3 {
         @claimed[word - 1 + row] |= ((unknown >> (3 * row)) & 7) << left
       }

@@ -24,7 +24,7 @@ test "it adds as few cells as the plain solver" (seed: u64) {
   }
 }
 
-test "the seam between two strips makes no difference" (seed: u64) {
+test "the border between two swaths makes no difference" (seed: u64) {
   var rng = random.new(seed)
   (rule, drawing) = (any_rule(edit rng), any_drawing(edit rng, 6, 5, 0.2))
   fewest = completed(rule, drawing).best?.size
@@ -38,7 +38,7 @@ fn best_score(rule: Rule, drawing: Drawing, limit: Score = no_limit, least: Int 
   completed(rule, drawing, limit, least).best.map(changes => drawing.score_of(changes))
 }
 
-test "with soft cells it scores as the plain solver does, even across a seam" (seed: u64) {
+test "with soft cells it scores as the plain solver does, even across a border" (seed: u64) {
   var rng = random.new(seed)
   (rule, drawing) = (any_rule(edit rng), small_soft_drawing(edit rng))
   best = plain.best_score(rule, drawing)

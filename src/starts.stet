@@ -3,7 +3,8 @@
 // Most of them are one of a few top halves with one of a few bottom halves, so it lists the halves
 // and pairs them up.
 import masks
-import ./branch { Ending, Limits, each_lane }
+import ./bits { each_bit }
+import ./branch { Ending, Limits }
 import ./prices { Square, barred }
 import ./step { Step, max_depth, with_outlook }
 import ./views { lanes }
@@ -68,7 +69,7 @@ pub inline fn Starts.each(
           fitting &= masks.bitmask_x64(k => bottoms.spent[bound][k] < top.room[bound])
         }
 
-        each_lane(
+        each_bit(
           fitting,
           k => emit(top.key | bottoms.keys[k], @limit - top.room[0] + bottoms.spent[0][k]),
         )
@@ -271,7 +272,7 @@ fn Descent.advance(edit self, regrets: [Regrets], most: Int, edit steps: Int) {
     (costs, seam) = (regrets[half.y], half.seam)
     var affordable: u64 = 0
     for row in 0..8 { affordable |= u64(costs[0][row][seam] < half.room[0]) << row }
-    each_lane(affordable, row => {
+    each_bit(affordable, row => {
       var room = half.room, has_room = true
       for i in 0..bounds {
         room[i] = room[i].saturating_sub(costs[i][row][seam])

@@ -2,13 +2,13 @@
 // backtracking tries every way to finish one letter with every way to finish the next. This search
 // doesn't, so its time only grows in proportion to the drawing's length.
 //
-// It lays the drawing along one strip, and decides its rows from the top down. Two things prune it:
+// It lays the drawing along one swath, and decides its rows from the top down. Two things prune it:
 // - All that the rest can see of the decided rows is the last two, so what the rest needed is kept
 //   in a memo under those two.
 // - It solves the last row alone, then the last two, and so on up to the whole drawing. Each of
 //   those tails is a floor under the cost of its rows in the next (a "Russian doll" search).
 import ./area { Area, Point }
-import ./board { Board, Mark, first_word, strip_width }
+import ./board { Board, Mark, first_word, swath_width }
 import ./drawing { Drawing }
 import ./memo { Frontier, Memo, Need }
 import ./rule { Rule }
@@ -49,10 +49,10 @@ pub type Sweep {
   steps: Int = 0,
 }
 
-// Only the area's cells have to hold still. Returns none if it doesn't fit in a strip either way
+// Only the area's cells have to hold still. Returns none if it doesn't fit in a swath either way
 // up.
 pub fn Sweep.of(rule: Rule, drawing: Drawing, area: Area) -> Sweep? {
-  if min(area.width(), area.height()) + 2 > strip_width { return none }
+  if min(area.width(), area.height()) + 2 > swath_width { return none }
 
   is_turned = area.width() > area.height()
   var board = if is_turned {

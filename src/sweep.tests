@@ -35,7 +35,7 @@ test "it agrees with the other search on longer drawings, either way up" (seed: 
 }
 
 // The empty rows make it higher than it's wide, so it isn't turned.
-test "it makes no difference where a drawing is across the broadest strip" (seed: u64) {
+test "it makes no difference where a drawing is across the broadest swath" (seed: u64) {
   var rng = random.new(seed)
   (rule, drawing) = (any_rule(edit rng), any_drawing(edit rng, 6, 11, 0.15))
   var moved = moved_right(drawing, rng.between(8, 52))
@@ -54,7 +54,7 @@ test "its work grows in proportion to the drawing's length" {
   expect works[1] < 5 * works[0]
 }
 
-test "it takes the widest drawing that fits in a strip, and no wider" {
+test "it takes the widest drawing that fits in a swath, and no wider" {
   block = "##".pad_start(58) + "\n"
   expect swept.fewest_additions(life, Drawing.parse("\n".repeat(60) + block + "#".pad_start(58), 0))
     == 1

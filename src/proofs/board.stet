@@ -50,7 +50,7 @@ spec fn is_right_for(truth: [u64], word: Int, to_live: u64, to_empty: u64) -> Bo
   padding <= word < truth.size - padding and is_true(truth[word], to_live, to_empty)
 }
 
-// The same is right for the cells' mirrors, in the strips on either side.
+// The same is right for the cells' mirrors, in the swaths on either side.
 spec fn are_mirrors_right(
   truth: [u64],
   word: Int,
@@ -59,9 +59,9 @@ spec fn are_mirrors_right(
   to_empty: u64,
 ) -> Bool {
   (word + height >= truth.size - padding
-      or is_right_for(truth, word + height, to_live >> strip_width, to_empty >> strip_width))
+      or is_right_for(truth, word + height, to_live >> swath_width, to_empty >> swath_width))
     and (word - height < padding
-      or is_right_for(truth, word - height, to_live <<% strip_width, to_empty <<% strip_width))
+      or is_right_for(truth, word - height, to_live <<% swath_width, to_empty <<% swath_width))
 }
 
 proof fn mirrors_agree(truth: [u64], word: Int, height: Int, to_live: u64, to_empty: u64) {
@@ -107,7 +107,7 @@ spec fn is_laid_to(
   every bit in 0..64 {
     (x, y) = (x_of(area, word) + bit, y_of(area, word))
     is_in_view =
-      1 <= bit <= strip_width and area.left < x < area.right - 1 and area.top < y < area.bottom - 1
+      1 <= bit <= swath_width and area.left < x < area.right - 1 and area.top < y < area.bottom - 1
     if bit < end and is_cell(area, word, bit) {
       has_bit(live, bit) == (cell_at(x, y) is :live)
         and has_bit(unknown, bit) == (cell_at(x, y) is :open | :soft)
@@ -147,7 +147,7 @@ proof fn allows_picture(
   }
 
   prove every word in padding..truth.size - padding - height {
-    truth[word] >> strip_width == truth[word + height] & 3
+    truth[word] >> swath_width == truth[word + height] & 3
   } by {
     mirrors_are_spelled(area, picture, truth, word)
   }
@@ -178,13 +178,13 @@ proof fn fits_by_bits(live: u64, unknown: u64, truth: u64) {
   claim fits(live, unknown, truth) by bits
 }
 
-// The word that's a strip further on is in the same row.
+// The word that's a swath further on is in the same row.
 proof fn mirrors_are_spelled(area: Area, picture: Picture, truth: [u64], word: Int) {
   spec height = area.bottom - area.top
 
   require height > 0, spells(area, picture, truth), padding <= word < truth.size - padding - height
 
-  claim truth[word] >> strip_width == truth[word + height] & 3
+  claim truth[word] >> swath_width == truth[word + height] & 3
 
   prove (word - padding + height) / height == (word - padding) / height + 1
 }
@@ -195,14 +195,14 @@ proof fn square_is_spelled(area: Area, picture: Picture, truth: [u64], word: Int
   spec y = y_of(area, word)
   spec height = area.bottom - area.top
 
-  require spells(area, picture, truth), is_cell(area, word, bit), 1 <= bit <= strip_width
+  require spells(area, picture, truth), is_cell(area, word, bit), 1 <= bit <= swath_width
   require x < area.right - 1, area.top < y < area.bottom - 1
 
   claim slices.shows(rows_in(truth, word), bit, picture, x, y)
 
-  spec strip = (word - padding) / height
+  spec swath = (word - padding) / height
   spec row = (word - padding) % height
-  divides(word + 1 - padding, height, strip, row + 1)
+  divides(word + 1 - padding, height, swath, row + 1)
   prove x_of(area, word - 1) == x_of(area, word) and y_of(area, word - 1) == y - 1
 }
 
