@@ -9,7 +9,7 @@ import ./agenda { Agenda }
 import ./area { Area, Point }
 import ./drawing { Drawing }
 import ./lists { grow }
-import ./referee { Argument, Ground, Step }
+import ./referee { Argument, Ground, Inference }
 import ./rule { Rule }
 import ./stint { stint_conclusions }
 import ./tally { Demand, demands_of, neighbor_weight, own_weight }
@@ -347,7 +347,7 @@ fn Learner.argument(
   steps = derived.map(fact => {
     cause = @causes[cell_of(fact)]
     ground = if cause.level == 0 { Ground.lemma(cell_of(fact)) } else { @ground_of(cause.reason) }
-    Step { fact: @spelled(fact), ground }
+    Inference { fact: @spelled(fact), ground }
   })
 
   Argument { supposed: supposed.map(fact => @spelled(fact)), steps, conflict: @ground_of(conflict) }

@@ -1,8 +1,8 @@
 // The size of the panel that a picture is shown on, such as 64x16.
 
-pub type Side = Int where 1 <= it <= 10_000
+pub type SideLength = Int where 1 <= it <= 10_000
 
-pub data PanelSize { width: Side, height: Side }
+pub data PanelSize { width: SideLength, height: SideLength }
 
 pub fn PanelSize.parse(text: Str) -> PanelSize? {
   claim every width: List<u8>, height: List<u8> {
@@ -20,7 +20,7 @@ pub fn PanelSize.parse(text: Str) -> PanelSize? {
   PanelSize { width: try parse_side(width), height: try parse_side(try height) }
 }
 
-fn parse_side(digits: Str) -> Side? { Side.of(try digits.parse_digits(10)) }
+fn parse_side(digits: Str) -> SideLength? { SideLength.of(try digits.parse_digits(10)) }
 
 pub PanelSize is Shown {
   fn text(self) -> Text { "{@width}x{@height}" }

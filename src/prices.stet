@@ -6,7 +6,7 @@
 // passing messages up and down the strip (it's a damped TRW-S). Bad prices only make a search
 // slower.
 import ./stint { stint_squares }
-import ./strip { CellCost, Demand, Strip }
+import ./strip { CellCost, Constraint, Strip }
 import ./views { Side, View, lanes, views }
 
 // What one live cell costs, on a strip with no soft cells.
@@ -26,7 +26,9 @@ const max_cost: i16 = 3 * ruled_out + 2 * max_price
 const block_length = 8
 
 type Price = i16 where -max_price <= it <= max_price
-type Seam = [Price; lanes]
+
+// The price of each way to fill one seam.
+type SeamPrices = [Price; lanes]
 
 // A pattern's cost is a sum of tolls. One of them is for its middle cell.
 type Toll = i16 where -max_price <= it <= ruled_out
@@ -39,9 +41,9 @@ type OwnCosts = [[[Toll; lanes]; 8]; 5]
 type Block {
   first: Int,
   length: Int,
-  upright: List<Seam>,     // Item x * rows + y is on the left of square (first + x, y).
-  level: List<Seam>,       // Item x * (rows + 1) + y is above it.
-  is_active: Bool = true,  // It takes part in every round, and not just the last.
+  upright: List<SeamPrices>,  // Item x * rows + y is on the left of square (first + x, y).
+  level: List<SeamPrices>,    // Item x * (rows + 1) + y is above it.
+  is_active: Bool = true,     // It takes part in every round, and not just the last.
   is_refined: Bool = false,
 }
 
@@ -202,15 +204,15 @@ pub fn Prices.refine(edit self, columns: [Int], rounds: Int) -> Bool {
 // How many blocks on each side of a column are refined with it.
 const refined_blocks = 2
 
-fn make_finer(edit seam: Seam) {
+fn make_finer(edit seam: SeamPrices) {
   for edit price in seam { price *= fineness }
 }
 
 // What the four seams of a square add to its patterns' costs. The first two also rule out the
 // patterns that go against its fixed cells, since between them they have all nine.
-data Tolls { left: [Toll; lanes], right: [Toll; lanes], top: Seam, bottom: Seam }
+data Tolls { left: [Toll; lanes], right: [Toll; lanes], top: SeamPrices, bottom: SeamPrices }
 
-inline fn Block.tolls(self, rows: Int, x: Int, y: Int, demand: Demand) -> Tolls {
+inline fn Block.tolls(self, rows: Int, x: Int, y: Int, constraint: Constraint) -> Tolls {
   (left, right) = (@upright[x * rows + y], @upright[(x + 1) * rows + y])
   var tolls = Tolls {
     left: [0; lanes],
@@ -220,8 +222,8 @@ inline fn Block.tolls(self, rows: Int, x: Int, y: Int, demand: Demand) -> Tolls 
   }
 
   for k in 0..lanes {
-    tolls.left[k] = if demand.left.allows(k) { left[k] } else { ruled_out }
-    tolls.right[k] = if demand.right.allows(k) { -right[k] } else { ruled_out }
+    tolls.left[k] = if constraint.left.allows(k) { left[k] } else { ruled_out }
+    tolls.right[k] = if constraint.right.allows(k) { -right[k] } else { ruled_out }
   }
 
   tolls
@@ -233,9 +235,11 @@ simd fn Block.push_on(edit self, strip: Strip, own_costs: [OwnCosts; 4]) {
   for diagonal in 0..@length + rows - 1 {
     for x in max(diagonal - rows + 1, 0)..min(diagonal + 1, @length) {
       y = diagonal - x
-      demand = strip.demand(@first + x, y)
-      (tolls, own) =
-        (@tolls(rows, x, y, demand), own_costs[kind_of(demand.is_checked, demand.is_soft)])
+      constraint = strip.constraint_at(@first + x, y)
+      (tolls, own) = (
+        @tolls(rows, x, y, constraint),
+        own_costs[kind_of(constraint.is_checked, constraint.is_soft)],
+      )
       (right, bottom) = (least_costs(:right, own, tolls), least_costs(:bottom, own, tolls))
       lowest = lowest_of(right, ruled_out)
       if @first + x + 1 < strip.length() {
@@ -252,9 +256,11 @@ simd fn Block.push_back(edit self, strip: Strip, own_costs: [OwnCosts; 4]) {
   for diagonal in reverse 0..@length + rows - 1 {
     for x in max(diagonal - rows + 1, 0)..min(diagonal + 1, @length) {
       y = diagonal - x
-      demand = strip.demand(@first + x, y)
-      (tolls, own) =
-        (@tolls(rows, x, y, demand), own_costs[kind_of(demand.is_checked, demand.is_soft)])
+      constraint = strip.constraint_at(@first + x, y)
+      (tolls, own) = (
+        @tolls(rows, x, y, constraint),
+        own_costs[kind_of(constraint.is_checked, constraint.is_soft)],
+      )
       (left, top) = (least_costs(:left, own, tolls), least_costs(:top, own, tolls))
       lowest = lowest_of(left, ruled_out)
       if @first + x > 0 { push(edit @upright[x * rows + y], -1, left, lowest) }
@@ -271,8 +277,8 @@ simd fn Block.settle(edit self, strip: Strip, own_costs: [OwnCosts; 4]) {
   for i, edit seam in @level { seam = halfway(seam, before.level[i]) }
 }
 
-inline fn halfway(one: Seam, other: Seam) -> Seam {
-  var seam: Seam = [0; lanes]
+inline fn halfway(one: SeamPrices, other: SeamPrices) -> SeamPrices {
+  var seam: SeamPrices = [0; lanes]
   for k in 0..lanes {
     seam[k] = (one[k] + other[k] + fineness) >> (2 * fineness).trailing_zeros()
   }
@@ -282,7 +288,7 @@ inline fn halfway(one: Seam, other: Seam) -> Seam {
 
 // Passes on 7/16 of the extra that each way to fill a seam costs the square. With a half the floor
 // would be higher, but the searches would have more near ties to look through.
-inline fn push(edit seam: Seam, sign: i16, costs: [Cost; lanes], lowest: Lowest) {
+inline fn push(edit seam: SeamPrices, sign: i16, costs: [Cost; lanes], lowest: Lowest) {
   for k in 0..lanes {
     share = ((costs[k].clamp(lowest, lowest + max_push) - lowest) * 7) >> 4
     seam[k] = (seam[k] + sign * share).clamp(-max_price, max_price)
@@ -370,10 +376,10 @@ inline fn Prices.costs_from(self, x: Int, side: Side) -> Costs {
   block = @blocks[x / block_length]
   var squares = List<Square>.filled(@strip.rows, [[0; lanes]; 8]), base = 0
   for y, edit square in squares {
-    demand = @strip.demand(x, y)
+    constraint = @strip.constraint_at(x, y)
     (tolls, own) = (
-      block.tolls(@strip.rows, x - block.first, y, demand),
-      @own_costs[kind_of(demand.is_checked, demand.is_soft)],
+      block.tolls(@strip.rows, x - block.first, y, constraint),
+      @own_costs[kind_of(constraint.is_checked, constraint.is_soft)],
     )
     var costs: [[Cost; lanes]; 8] = [[0; lanes]; 8], least: [Cost; lanes] = [max_cost; lanes]
     for rest in 0..8 {

@@ -14,11 +14,11 @@ pub data Fact { x: Int, y: Int, is_live: Bool }
 // What some facts may go against: a cell's holding still, or an earlier lemma.
 pub type Ground = cell(Point) | lemma(Int)
 
-// The fact follows, since its opposite would go against the ground.
-pub data Step { fact: Fact, ground: Ground }
+// A step of an argument. The fact follows, since its opposite would go against the ground.
+pub data Inference { fact: Fact, ground: Ground }
 
 // If the supposed facts held, then the steps would follow, and they'd go against the last ground.
-pub data Argument { supposed: List<Fact>, steps: List<Step>, conflict: Ground }
+pub data Argument { supposed: List<Fact>, steps: List<Inference>, conflict: Ground }
 
 // These facts can't all hold, if the cells of the basis hold still.
 type Lemma { facts: List<Fact>, basis: Area }
@@ -142,7 +142,7 @@ fn Grid.infer(
   rule: Rule,
   drawing: ProofOnly<Drawing>,
   lemmas: Map<Int, Lemma>,
-  step: Step,
+  step: Inference,
   basis: Area,
 ) -> Bool {
   proved require keeps_only_fixed(self, drawing)

@@ -13,9 +13,9 @@ fn referee_of(text: Str) -> Referee {
 // The live cell needs both open ones, and a third in the row would cause a birth above it.
 const row = "?#?"
 
-const both_sides: List<Step> = [
-  Step { fact: live(0, 0), ground: cell(1, 0) },
-  Step { fact: live(2, 0), ground: cell(1, 0) },
+const both_sides: List<Inference> = [
+  Inference { fact: live(0, 0), ground: cell(1, 0) },
+  Inference { fact: live(2, 0), ground: cell(1, 0) },
 ]
 
 test "a sound argument refutes the cells that it rests on" {
@@ -26,10 +26,10 @@ test "a sound argument refutes the cells that it rests on" {
 
 test "an argument is refused if a step is missing or doesn't follow, or it supposes something" {
   var referee = referee_of(row)
-  (supposed, steps): (List<Fact>, List<Step>) = each(
+  (supposed, steps): (List<Fact>, List<Inference>) = each(
     ([], [both_sides[0]]),
-    ([], [both_sides[0], Step { fact: live(2, 0), ground: cell(3, 0) }]),
-    ([], [both_sides[0], Step { fact: live(2, 0), ground: :lemma(7) }]),
+    ([], [both_sides[0], Inference { fact: live(2, 0), ground: cell(3, 0) }]),
+    ([], [both_sides[0], Inference { fact: live(2, 0), ground: :lemma(7) }]),
     ([live(2, 0)], [both_sides[0]]),
   )
 
@@ -40,9 +40,9 @@ test "a lemma can be used until it's forgotten, and brings its basis with it" {
   var referee = referee_of(row)
   expect referee.admit(7, Argument { supposed: [empty(2, 0)], steps: [], conflict: cell(1, 0) })
   expect referee.admit(8, Argument { supposed: [empty(0, 0)], steps: [], conflict: cell(1, 0) })
-  steps: List<Step> = [
-    Step { fact: live(2, 0), ground: :lemma(7) },
-    Step { fact: live(0, 0), ground: :lemma(8) },
+  steps: List<Inference> = [
+    Inference { fact: live(2, 0), ground: :lemma(7) },
+    Inference { fact: live(0, 0), ground: :lemma(8) },
   ]
   argument = Argument { supposed: [], steps, conflict: cell(1, 1) }
   expect referee.conclude(argument)?.area == Area { left: 1, top: 0, right: 2, bottom: 2 }

@@ -13,10 +13,10 @@ import ./slices { Rows }
 pub const no_limit = Score { given_up: Int.max_value(), added: Int.max_value() }
 
 // A cell of the board, as one bit of a word.
-data Place { word: Size, cell: u64 }
+data BoardCell { word: Size, cell: u64 }
 
 // A cell that's being tried as changed, and has yet to be tried as drawn.
-data Choice { place: Place, mark: Mark }
+data Choice { place: BoardCell, mark: Mark }
 
 pub type Search {
   pub readonly board: Board,
@@ -74,7 +74,9 @@ pub fn Search.advance(edit self, work: Int) {
   }
 }
 
-inline fn Search.is_soft(self, place: Place) -> Bool { @board.soft[place.word] & place.cell != 0 }
+inline fn Search.is_soft(self, place: BoardCell) -> Bool {
+  @board.soft[place.word] & place.cell != 0
+}
 
 fn Search.backtrack(edit self) {
   while @choices.pop() is some(choice) {
@@ -109,7 +111,7 @@ fn Search.suppose_soft_cells(edit self) -> Bool {
   true
 }
 
-type Survey = solved | over_limit | branch(Place)
+type Survey = solved | over_limit | branch(BoardCell)
 
 // Looks at every cell that would change if all were left as drawn. Those that share no unknown
 // neighbors each need their own changes, which gives a lower bound. The one with the fewest
@@ -168,9 +170,9 @@ inline fn square_at(words: [u64], word: Int, left: Int) -> u64 {
   ((above >> left) & 7) | (((middle >> left) & 7) << 3) | (((below >> left) & 7) << 6)
 }
 
-inline fn first_place(square: u64, word: Int, left: Int) -> Place {
+inline fn first_place(square: u64, word: Int, left: Int) -> BoardCell {
   first = square.trailing_zeros()
-  Place { word: word - 1 + first / 3, cell: u64(1) << (left + first % 3) }
+  BoardCell { word: word - 1 + first / 3, cell: u64(1) << (left + first % 3) }
 }
 
 // Returns the least that a square's changes can score, if its center is to hold still.

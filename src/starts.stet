@@ -41,7 +41,7 @@ pub fn Starts.estimate(self) -> Int {
 }
 
 // How far `each` has got: to a group, and past so many of its tops.
-pub data Place { group: Int = 0, passed: Int = 0, found: Int = 0 }
+pub data Bookmark { group: Int = 0, passed: Int = 0, found: Int = 0 }
 
 // A top is tried with this many sets of bottoms in the time that it takes to extend a state.
 const sets_per_state = 8
@@ -54,12 +54,12 @@ pub inline fn Starts.each(
   shares: Int,
   most: Int,
   work: Int,
-  edit place: Place,
+  edit bookmark: Bookmark,
   emit: fn(u64, Int),
 ) -> Ending {
   var done = 0
-  while @groups.get(place.group) is some(group) {
-    for at in place.passed + (share + place.group) % shares..group.tops.size by shares {
+  while @groups.get(bookmark.group) is some(group) {
+    for at in bookmark.passed + (share + bookmark.group) % shares..group.tops.size by shares {
       if done >= work { return :paused }
       top = group.tops[at]
       var found = 0
@@ -77,12 +77,12 @@ pub inline fn Starts.each(
       }
 
       done += 1 + found + group.bottoms.size / sets_per_state
-      place.passed += shares
-      place.found += found
-      if place.found > most { return :too_many }
+      bookmark.passed += shares
+      bookmark.found += found
+      if bookmark.found > most { return :too_many }
     }
 
-    (place.group, place.passed) = (place.group + 1, 0)
+    (bookmark.group, bookmark.passed) = (bookmark.group + 1, 0)
   }
 
   :whole

@@ -5,9 +5,9 @@ import ./step { step_of }
 fn cheapest_of(starts: Starts, shares: Int) -> Map<u64, Int> {
   var found = Map<u64, Int>()
   for share in 0..shares {
-    var place = Place {}, ending = Ending.paused
+    var bookmark = Bookmark {}, ending = Ending.paused
     while ending is :paused {
-      ending = starts.each(share, shares, 1 << 20, 3, edit place, (key, total) => {
+      ending = starts.each(share, shares, 1 << 20, 3, edit bookmark, (key, total) => {
         edit least = found.get_or_insert(key, total)
         least = min(least, total)
       })
@@ -45,8 +45,8 @@ test "it finds the cheapest way to each key that trying every pattern does" (see
   found = cheapest_of(starts, 3)
   expect found == expected
   if found.size == 0 { return }
-  var place = Place {}
-  expect starts.each(0, 1, 0, 1 << 30, edit place, (_, _) => {}) is :too_many
+  var bookmark = Bookmark {}
+  expect starts.each(0, 1, 0, 1 << 30, edit bookmark, (_, _) => {}) is :too_many
   expect listed(columns[0].squares, step, limits, cost, 0) is none
 }
 

@@ -24,7 +24,7 @@ pub data Fixed { mask: u16, live: u16 }
 pub inline fn Fixed.allows(self, cells: Int) -> Bool { u16(cells) & @mask == @live }
 
 // What a square asks of its cells.
-pub data Demand { left: Fixed, right: Fixed, is_checked: Bool, is_soft: Bool }
+pub data Constraint { left: Fixed, right: Fixed, is_checked: Bool, is_soft: Bool }
 
 // A square's cost is a byte, so a cell that's given up can't outweigh every count of additions. It
 // counts as so many instead, and a picture's *weight* is that for each, plus its additions. A
@@ -115,9 +115,9 @@ pub fn Strip.middles_of(self, x: Int) -> Area {
   Area { left: first.x, top: first.y, right: last.x + 1, bottom: last.y + 1 }
 }
 
-pub inline fn Strip.demand(self, x: Int, y: Int) -> Demand {
+pub inline fn Strip.constraint_at(self, x: Int, y: Int) -> Constraint {
   (left, center, right) = (@columns[x], @columns[x + 1], @columns[x + 2])
-  Demand {
+  Constraint {
     left: fixed_at(left, center, y),
     right: fixed_at(center, right, y),
     is_checked: (center.checked >> (2 * y + 2)) & 1 == 1,

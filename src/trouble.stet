@@ -136,13 +136,13 @@ pub fn refuted_near(rule: Rule, drawing: Drawing, point: Point) -> Evidence? {
   none
 }
 
-type Side = bottom | right | top | left
+type Edge = bottom | right | top | left
 
-// An area that can't hold still. Each side in turn is moved in for as long as that stays true.
+// An area that can't hold still. Each edge in turn is moved in for as long as that stays true.
 pub type Trouble {
   pub readonly evidence: Evidence,
   allowance: Int,
-  sides: List<Side> = [:left, :top, :right, :bottom],  // The last is the one that's moving.
+  edges: List<Edge> = [:left, :top, :right, :bottom],  // The last is the one that's moving.
   stride: Int? = none,  // How far to try moving it. It's halved at each failure.
   trial: Trial? = none,
 }
@@ -154,33 +154,33 @@ pub fn Trouble.new(evidence: Evidence, work_taken: Int = 0) -> Trouble {
 }
 
 // It's as small as it will get, and has been checked.
-pub fn Trouble.is_settled(self) -> Bool { @sides.is_empty() and @evidence is :checked(_) }
+pub fn Trouble.is_settled(self) -> Bool { @edges.is_empty() and @evidence is :checked(_) }
 
 // Does about this much work on trying a smaller area, or at the end on checking this one.
 pub fn Trouble.advance(edit self, rule: Rule, drawing: Drawing, work: Int) {
   claim if (old self).is_about(rule, drawing) { @is_about(rule, drawing) }
 
-  if @sides.last() is some(side) {
-    @narrow(rule, drawing, side, work)
+  if @edges.last() is some(edge) {
+    @narrow(rule, drawing, edge, work)
   } else if @evidence is :unchecked(area) {
     @confirm(rule, drawing, area, work)
   }
 }
 
-fn Trouble.narrow(edit self, rule: Rule, drawing: Drawing, side: Side, work: Int) {
+fn Trouble.narrow(edit self, rule: Rule, drawing: Drawing, edge: Edge, work: Int) {
   area = @evidence.area()
-  extent = if side is :left | :right { area.width() } else { area.height() }
+  extent = if edge is :left | :right { area.width() } else { area.height() }
   stride = min(@stride else extent, extent / 2)
   if stride == 0 {
-    _ = @sides.pop()
+    _ = @edges.pop()
     @stride = none
     return
   }
 
-  var trial = @trial.take() else Trial(rule, drawing, moved_in(area, side, stride), @allowance)
+  var trial = @trial.take() else Trial(rule, drawing, moved_in(area, edge, stride), @allowance)
   match trial.advance(work) {
     :undecided => @trial = trial
-    :refuted(part) => @evidence = part.widened(moved_to(area, side, part.area()))
+    :refuted(part) => @evidence = part.widened(moved_to(area, edge, part.area()))
     :let_off => @stride = stride / 2
   }
 }
@@ -195,8 +195,8 @@ fn Trouble.confirm(edit self, rule: Rule, drawing: Drawing, area: Area, work: In
   }
 }
 
-fn moved_in(area: Area, side: Side, stride: Int) -> Area {
-  match side {
+fn moved_in(area: Area, edge: Edge, stride: Int) -> Area {
+  match edge {
     :left => Area { ..area, left: area.left + stride }
     :top => Area { ..area, top: area.top + stride }
     :right => Area { ..area, right: area.right - stride }
@@ -204,9 +204,9 @@ fn moved_in(area: Area, side: Side, stride: Int) -> Area {
   }
 }
 
-// Moves just one side, so that which trouble is shown doesn't depend on how it was refuted.
-fn moved_to(area: Area, side: Side, part: Area) -> Area {
-  match side {
+// Moves just one edge, so that which trouble is shown doesn't depend on how it was refuted.
+fn moved_to(area: Area, edge: Edge, part: Area) -> Area {
+  match edge {
     :left => Area { ..area, left: part.left }
     :top => Area { ..area, top: part.top }
     :right => Area { ..area, right: part.right }

@@ -1,7 +1,7 @@
 // The partial pictures that a search has at one column of a strip. They're kept in parts by their
 // keys' hashes, so that several cores can extend and merge them without sharing anything.
 import ./branch { Cursor, Ending, Limits, State, extend }
-import ./starts { Place, Starts }
+import ./starts { Bookmark, Starts }
 import ./step { Step }
 
 // The count of parts depends only on the count of states, so any machine gets the same answers.
@@ -27,7 +27,7 @@ type Worker {
   outboxes: List<List<State>> = [],
   tally: Tally = Tally {},
   cursor: Cursor = Cursor(),
-  place: Place = Place {},
+  bookmark: Bookmark = Bookmark {},
 }
 
 // `slots` is a hash table of positions in `states`. It's never cleared and a key may be pushed out,
@@ -155,7 +155,7 @@ data Share { number: Int, of: Int, most_extended: Int, most_started: Int, work: 
 fn Worker.clear(edit self, parts: Int) {
   @outboxes.grow_to(parts, [])
   for edit outbox in @outboxes { outbox.clear() }
-  (@tally, @cursor, @place) = (Tally {}, Cursor(), Place {})
+  (@tally, @cursor, @bookmark) = (Tally {}, Cursor(), Bookmark {})
 }
 
 simd fn Worker.extend<n>(
@@ -189,7 +189,7 @@ simd fn Worker.extend<n>(
       share.of,
       share.most_started,
       share.work,
-      edit @place,
+      edit @bookmark,
       (key, cost) => {
         outboxes[part_of(key, parts)].push(State { key, cost: i32(cost), parent: 0 })
         least = min(least, cost)

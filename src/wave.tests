@@ -26,13 +26,13 @@ test "however many parts it's in and however often it pauses, it keeps the cheap
     starts =
       listed(columns[0].squares, step, limits, own - 24 * round, 1 << 20) else panic("there's room")
     var expected = Map<u64, Int>(), found = Map<u64, Int>()
-    var cursor = Cursor(), place = Place {}
+    var cursor = Cursor(), bookmark = Bookmark {}
     (all, plenty) = (wave.layer().parts.flatten(), 1 << 30)
     expect extend(step, limits, all, plenty, plenty, edit cursor, (key, cost, _, _) => {
       keep_cheapest(edit expected, key, cost)
     }) is :whole
 
-    expect starts.each(0, 1, plenty, plenty, edit place, (key, cost) => {
+    expect starts.each(0, 1, plenty, plenty, edit bookmark, (key, cost) => {
       keep_cheapest(edit expected, key, cost)
     }) is :whole
 
