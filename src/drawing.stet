@@ -15,7 +15,9 @@ pub data Drawing {
   rows: List<List<Cell>>,
   width: Size,
   margin: u16,
-  panel: Area? = none,  // The cells that are printed, if the artist gave a size.
+  // No cell beyond this may be live. In the artist's drawing it's the panel, if they gave a size.
+  // In a scout's copy it's the scout's room.
+  boundary: Area? = none,
 }
 
 // The line and the column count from 1.
@@ -44,7 +46,7 @@ pub fn Drawing.parse(text: Str, margin: u16, is_soft: Bool = false) -> Drawing {
   }
 
   claim if succeeds {
-    is_read_as(lines, is_soft, result) and result.margin == margin and result.panel is none
+    is_read_as(lines, is_soft, result) and result.margin == margin and result.boundary is none
   }
 
   claim if fails unknown {
@@ -74,13 +76,16 @@ pub fn Drawing.center_on(edit self, size: PanelSize) {
   claim fails == (@width > size.width or @rows.size > size.height)
   claim if fails needed { needed.width == @width and needed.height == @rows.size }
   claim if succeeds { terms.is_centered_on(size, self) }
-  claim identical(self, Drawing { ..old self, panel: @panel })
+  claim identical(self, Drawing { ..old self, boundary: @boundary })
 
   (spare_columns, spare_rows) = (size.width - @width, size.height - @rows.size)
   if spare_columns < 0 or spare_rows < 0 { fail TooLarge { width: @width, height: @rows.size } }
   (left, top) = (-(spare_columns / 2), -(spare_rows / 2))
-  @panel = Area { left, top, right: left + size.width, bottom: top + size.height }
+  @boundary = Area { left, top, right: left + size.width, bottom: top + size.height }
 }
+
+// Returns the same drawing, with only this part of its canvas.
+pub fn Drawing.confined_to(self, room: Area) -> Drawing { Drawing { ..self, boundary: room } }
 
 pub fn Drawing.rectangle(self) -> Area {
   Area { left: 0, top: 0, right: @width, bottom: @rows.size }
@@ -100,11 +105,11 @@ pub fn Drawing.ink(self) -> Area {
   ink else Area { left: 0, top: 0, right: 0, bottom: 0 }
 }
 
-// The drawing and its margin. Every cell outside it has to be empty. It ends at the edge of any
-// panel, since a picture wouldn't hold still without the additions that were cut off.
+// The drawing and its margin. Every cell outside it has to be empty. It ends at any boundary,
+// since a picture on a panel wouldn't hold still without the additions that were cut off.
 pub fn Drawing.canvas(self) -> Area {
   whole = @rectangle().grown(@margin)
-  if @panel is some(panel) { whole.within(panel) } else { whole }
+  if @boundary is some(boundary) { whole.within(boundary) } else { whole }
 }
 
 // The whole canvas is held in memory, so a larger one isn't searched.

@@ -24,7 +24,7 @@ test "an unknown symbol is refused, with its place" {
 test "the margin ends at the edge of a panel, whose odd column and row come last" {
   var drawing = Drawing.parse("#..\n#\n", 2)
   drawing.center_on(PanelSize { width: 10, height: 3 })
-  expect drawing.panel == Area { left: -3, top: 0, right: 7, bottom: 3 }
+  expect drawing.boundary == Area { left: -3, top: 0, right: 7, bottom: 3 }
   expect drawing.canvas() == Area { left: -2, top: 0, right: 5, bottom: 3 }
   expect drawing.at(0, 2) is :open and drawing.at(-2, 0) is :open
 

@@ -72,7 +72,7 @@ fn main() -> u8 {
       and if given.size is some(size) {
         terms.is_centered_on(size, drawing)
       } else {
-        drawing.panel is none
+        drawing.boundary is none
       }
   }
 

@@ -13,7 +13,7 @@ fn Grid.of(drawing: Drawing) -> Grid {
   var cells = List.filled(height, List.filled(width, Cell.empty))
   for y in 2..height - 2 {
     for x in 2..width - 2 {
-      is_cut_off = drawing.panel is some(panel)
+      is_cut_off = drawing.boundary is some(panel)
         and not (panel.left <= x - offset < panel.right and panel.top <= y - offset < panel.bottom)
       if not is_cut_off { cells[y][x] = :open }
     }

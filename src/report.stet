@@ -77,7 +77,7 @@ fn span(noun: Str, first: Int, last: Int) -> Text {
 fn draw_picture(found: Picture, drawing: Drawing) -> Text {
   claim result == picture_text(drawing, found)
 
-  shown = drawing.panel else found.canvas
+  shown = drawing.boundary else found.canvas
   draw(shown, (x, y) => picture_symbol(drawing.at(x, y), found.is_live(x, y)))
 }
 

@@ -91,7 +91,7 @@ test "a panel's picture has every counted cell, and holds still as it's printed"
   (rule, drawing) = (any_rule(edit rng), small_panel_drawing(edit rng))
   report = finished_report(rule, drawing)
   best = plain.best_score(rule, drawing) else {
-    (panel, margins) = (drawing.panel else panic("it has one"), 2 * drawing.margin)
+    (panel, margins) = (drawing.boundary else panic("it has one"), 2 * drawing.margin)
     width = min(drawing.width + margins, panel.width())
     height = min(drawing.rows.size + margins, panel.height())
     expect report.exit_code == 1 and report.picture.lines().size == height + 2

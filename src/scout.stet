@@ -72,5 +72,5 @@ fn Solver.run_scout(edit self, take scout: Scout) -> Int {
 }
 
 fn Solver.solver_within(self, room: Area) -> Solver {
-  Solver { ..Solver(@rule, Drawing { ..@drawing, panel: room }), scouts: [] }
+  Solver { ..Solver(@rule, @drawing.confined_to(room)), scouts: [] }
 }

@@ -278,7 +278,7 @@ test "every turn ends the same, whether the room is drawn as spaces or comes fro
 
   var drawn = Solver(rule, spaced)
   var given =
-    Solver(rule, Drawing { ..tight, margin: 40, panel: moved(spaced.canvas(), -left, -top) })
+    Solver(rule, Drawing { ..tight, margin: 40, boundary: moved(spaced.canvas(), -left, -top) })
   expect drawn.scouts.map(scout => scout.rooms.map(room => moved(room, -left, -top)))
     == given.scouts.map(scout => scout.rooms)
   for _ in 0..4 {

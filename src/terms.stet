@@ -1,5 +1,5 @@
 // What the promises to the artist mean, for the claims to use. None of it is built, and none of it
-// calls the program's code.
+// calls the program's code. They're worded for the artist's drawing, whose boundary is its panel.
 import ./area { Area }
 import ./drawing { Cell, Drawing }
 import ./panel { PanelSize }
@@ -139,7 +139,7 @@ pub spec fn drawn_at(drawing: Drawing, x: Int, y: Int) -> Cell {
     return :empty
   }
 
-  if drawing.panel is some(panel)
+  if drawing.boundary is some(panel)
       and not (panel.left <= x < panel.right and panel.top <= y < panel.bottom) {
     return :empty
   }
@@ -183,7 +183,7 @@ spec fn stands_for(symbol: u8, is_soft: Bool, cell: Cell) -> Bool {
 
 // The panel, or else the picture's canvas, with a symbol for each cell.
 pub spec fn picture_text(drawing: Drawing, picture: Picture) -> [u8] {
-  grid_text(drawing.panel else picture.canvas, (x, y) => {
+  grid_text(drawing.boundary else picture.canvas, (x, y) => {
     if is_added_at(drawing, picture, x, y) {
       '+'
     } else if is_given_up_at(drawing, picture, x, y) {
@@ -221,7 +221,7 @@ pub spec fn rectangle(drawing: Drawing, band: Int) -> Area {
 // The drawing's rectangle and its margin, as far as they're on any panel.
 pub spec fn canvas(drawing: Drawing) -> Area {
   whole = rectangle(drawing, drawing.margin)
-  panel = drawing.panel else return whole
+  panel = drawing.boundary else return whole
   Area {
     left: max(whole.left, panel.left),
     top: max(whole.top, panel.top),
@@ -244,7 +244,7 @@ pub spec fn is_at_panel_edge(drawing: Drawing, area: Area) -> Bool {
 
 pub spec fn is_cut_off(drawing: Drawing, x: Int, y: Int) -> Bool {
   is_in(rectangle(drawing, drawing.margin), x, y)
-    and drawing.panel is some(panel)
+    and drawing.boundary is some(panel)
     and not is_in(panel, x, y)
 }
 
@@ -254,7 +254,7 @@ spec fn is_in(area: Area, x: Int, y: Int) -> Bool {
 
 // The drawing has a panel of just this size, and all of its rectangle is in the middle of that.
 pub spec fn is_centered_on(size: PanelSize, drawing: Drawing) -> Bool {
-  drawing.panel is some(panel)
+  drawing.boundary is some(panel)
     and panel.right - panel.left == size.width
     and panel.bottom - panel.top == size.height
     and is_shared_evenly(-panel.left, panel.right - drawing.width)
@@ -301,14 +301,14 @@ pub proof fn trouble_stays(rule: Rule, drawing: Drawing, area: Area, roomier: Dr
 
 // It's the same drawing at the same margin, on a panel that has all of its canvas, or on none.
 pub spec fn is_on_larger_panel(roomier: Drawing, drawing: Drawing) -> Bool {
-  roomier == Drawing { ..drawing, panel: roomier.panel }
-    and if roomier.panel is some(panel) { panel.covers(canvas(drawing)) }
+  roomier == Drawing { ..drawing, boundary: roomier.boundary }
+    and if roomier.boundary is some(panel) { panel.covers(canvas(drawing)) }
 }
 
 // A size that's no narrower and no lower gives such a panel.
 pub proof fn sizes_nest(drawing: Drawing, size: PanelSize, roomier: Drawing, larger: PanelSize) {
   require is_centered_on(size, drawing), is_centered_on(larger, roomier)
-  require roomier == Drawing { ..drawing, panel: roomier.panel }
+  require roomier == Drawing { ..drawing, boundary: roomier.boundary }
   require size.width <= larger.width, size.height <= larger.height
   claim is_on_larger_panel(roomier, drawing)
 }
