@@ -17,7 +17,10 @@ import ./tally { Demand, demands_of, neighbor_weight, own_weight }
 // That a cell has a value. It's twice the cell's number, plus one for live.
 type Fact = i32
 
-inline fn fact_that(cell: Int, is_live: Bool) -> Fact { i32(2 * cell + Int(is_live)) }
+// A fact as an Int, which indexes a list without the range check that making a Fact takes.
+inline fn index_of(cell: Int, is_live: Bool) -> Int { 2 * cell + Int(is_live) }
+
+inline fn fact_that(cell: Int, is_live: Bool) -> Fact { i32(index_of(cell, is_live)) }
 inline fn cell_of(fact: Fact) -> Int { fact >> 1 }
 inline fn says_live(fact: Fact) -> Bool { fact & 1 == 1 }
 inline fn opposite(fact: Fact) -> Fact { fact ^ 1 }
@@ -156,8 +159,8 @@ pub fn Learner.changes(self, drawing: Drawing) -> List<Point>? {
   })
 }
 
-inline fn Learner.is_live(self, cell: Int) -> Bool { @holds[fact_that(cell, is_live: true)] }
-inline fn Learner.is_empty(self, cell: Int) -> Bool { @holds[fact_that(cell, is_live: false)] }
+inline fn Learner.is_live(self, cell: Int) -> Bool { @holds[index_of(cell, is_live: true)] }
+inline fn Learner.is_empty(self, cell: Int) -> Bool { @holds[index_of(cell, is_live: false)] }
 inline fn Learner.is_open(self, cell: Int) -> Bool { not (@is_empty(cell) | @is_live(cell)) }
 inline fn Learner.fact_about(self, cell: Int) -> Fact { fact_that(cell, @is_live(cell)) }
 
